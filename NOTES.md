@@ -1,0 +1,46 @@
+# Notes
+
+## Open questions
+The brief is silent on these. Each says what the app does today.
+
+- **Should the app take payment?** It doesn't. Each box shows its total and the maker's own note on how to pay.
+- **May a buyer add to a box that's overdue?** Yes, until it's shipped or closed. Otherwise the maker's delay would cost the buyer a second postage.
+- **Does new postage apply to boxes that are already open?** No. A box keeps the sizes and postage that it was opened with.
+- **May a buyer change their mind?** Only on the day of the claim. Otherwise they could put a cutting back and claim it again, and so keep it waiting for ever.
+- **Do weekends and holidays move a deadline?** No. Every calendar day counts, so a last shipping day can be a Sunday, and the maker has to ship before it.
+
+## Rules that must always hold
+**Boxes**
+1. A box's last shipping day is the earliest deadline of anything in it.
+2. A cutting's deadline is the day it was claimed, plus the days that it can wait.
+3. A box's postage is that of the smallest size that holds everything in it.
+4. No box is empty, or holds more than its largest size does.
+5. Each cutting goes to one buyer.
+6. A shipped box never changes. Nothing is added to it or taken out, and it isn't shipped twice.
+7. A buyer pays the price that they saw, and never more postage than they were shown. A claimed cutting's price, space and deadline don't change.
+8. A buyer has at most one open box.
+
+**Who may see and do what**
+
+| Who | May see | May do |
+|-|-|-|
+| A visitor | The cuttings on sale, the box sizes and their postage | Join and sign in |
+| A buyer (member) | Also their own boxes and address, and how to pay | Claim cuttings, put one back on the day they claimed it, close and reopen their own box, and change their own address |
+| A helper (staff) | Also every cutting and box, and the address that each box goes to | Also list, edit and withdraw cuttings, take a cutting out of a box, mark boxes shipped, and invite or disable buyers |
+| The maker (admin) | The same | Also change the shop's settings and postage, and give out roles |
+
+9. Only its buyer can add to a box, and only the maker or a helper can ship it.
+10. No buyer sees another's box or address, or learns who claimed a cutting.
+
+## Other rules
+- A listing is one cutting. To sell several of a plant, the maker lists each.
+- Days are those of the shop's time zone. A cutting that can wait 0 days ships on the day it's claimed.
+- Space is counted in whole "spaces", and the maker decides how big one is. Shapes aren't considered.
+- Each size holds more than the one before it, and costs no less. A cutting on sale has to fit in the largest.
+- A buyer gives an address before their first claim. A change of address applies to every box that hasn't shipped.
+- Closing a box tells the maker that it can go now. Nothing can be added or put back while it's closed, and the next claim starts a new box.
+- The maker may ship a box that's still open. If it has changed since they saw it, they're told, and it isn't shipped.
+- The most urgent box has the earliest last shipping day. On the same day closed boxes come first, and then the oldest.
+- A cutting that's put back goes on sale again. One that the maker takes out is off sale until they list it again. A box that loses its last cutting is gone.
+- The buyer gets an email when their box ships, and when the maker takes a cutting out of it.
+- The currency can't be changed while there are any boxes, shipped or not.
