@@ -1,9 +1,12 @@
 // What the server saves, and the rules that it follows. Rows are held in memory, and each change is
 // synced to a log on disk before the reply is sent.
+import time { Date }
+import tzdata
 import server/members
 import server/saved_state
 import server/store
 import ../share/cutting { Details }
+import ../share/shop_settings { Settings }
 import ./roles { Role }
 
 // A form shows the message that follows each `where`.
@@ -23,12 +26,21 @@ pub CuttingIndexes is store.Indexes<Text, Cutting> {
 }
 
 pub type State {
+  pub settings: Settings = Settings {},
+
   // By user id. Show these to others, and not email addresses.
   pub names: store.Table<Text, UserName> = store.Table(),
   pub cuttings: store.Table<Text, Cutting, store.InMemory, CuttingIndexes> = store.Table(),
 }
 
 pub State is store.Tables
+
+// The date in the shop's time zone, which is what every deadline goes by.
+pub fn State.today(self, now: Moment) -> Date {
+  name = @settings.time_zone else return time.date(now)
+  zone = tzdata.load(name) else panic("a time zone is checked before it's saved")
+  zone.to_local(now).date
+}
 
 pub const database = saved_state.Database<State>.new()
 
@@ -51,8 +63,11 @@ pub State is saved_state.Stored {
   // This runs after every change, whichever mutation, job or sign-up made it. If a rule is broken,
   // nothing is saved.
   fn rules(before: State, after: State, edit tx: saved_state.Tx) {
-    State { names, cuttings } = after
+    State { settings, names, cuttings } = after
     is_staff = tx.role >= Role.staff.rank()
+
+    may_set = settings == before.settings or tx.role >= Role.admin.rank()
+    tx.guard_rule("only the maker can change the settings", may_set)
 
     only_own_name = names.all_changes(before.names, (member_id, _, _) => member_id == tx.user_id)
     tx.guard_rule("only staff can set someone else's name", only_own_name or is_staff)

@@ -33,3 +33,9 @@ test "only staff can list or edit a cutting" {
   expect broken_rule("ann", db => db.cuttings.put(id, cheap))
     == "only staff can list or edit a cutting"
 }
+
+test "only the maker can change the settings" {
+  expect broken_rule("mo", :admin, db => db.settings.name = "Fernery") is none
+  expect broken_rule("sam", :staff, db => db.settings.name = "Fernery")
+    == "only the maker can change the settings"
+}

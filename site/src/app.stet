@@ -6,6 +6,7 @@ import ./account_screen
 import ./sale_screen
 import ./people_screen
 import ./reset_screens
+import ./settings_screen
 import ./sign_in { SignInForm }
 
 const config = site.Config {}

@@ -1,24 +1,35 @@
 // What goes around the screens.
 import avatar { Avatar }
 import icons { Icon }
+import locale
 import router
 import widgets/dialog
 import widgets/toasts
 import ../../src/account { Me }
+import ../../src/shop { Shop }
 import ./sign_in { SignInAgain }
 
 pub view Layout(children: view()) {
   live me = await Server.account.me()
+  live shop = await Server.shop.front()
 
   // Shows what other people have done meanwhile.
   task live { await Server.follow_changes() }
 
-  <title>"Keep My Box Open"</title>
+  // Nothing is saved at midnight, so a page that's left open has to ask for the new day.
+  task follow_days {
+    loop {
+      await sleep(1m)
+      if locale.local_date(Clock.now(), zone: @shop.time_zone) != @shop.today { Server.refresh() }
+    }
+  }
+
+  <title>{@shop.name}</title>
   if Server.session_ended { <SignInAgain/> }
 
   // An invisible screen keeps its typing and its scroll position.
   <div class="shell" class.signed-out={Server.session_ended}>
-    <TopBar me={@me}/>
+    <TopBar shop_name={@shop.name} me={@me}/>
     children()
   </div>
   <dialog.ConfirmDialog/>
@@ -31,22 +42,29 @@ pub view Layout(children: view()) {
 pub view Wide(children: view()) in Layout { <main class="flow">children()</main> }
 pub view Narrow(children: view()) in Layout { <main class="flow narrow">children()</main> }
 
-view TopBar(me: Me?) {
-  live section = router.segments().first() else ""
-
+view TopBar(shop_name: Str, me: Me?) {
   <header>
-    <a class="brand" href="/"><Icon name={icons.sprout}/>"Keep My Box Open"</a>
+    <a class="brand" href="/"><Icon name={icons.sprout}/> {shop_name}</a>
     <nav>
-      <a href="/" aria-current={if @section == "" { "page" }}>
-        <Icon name={icons.leaf}/>"Sale"
-      </a>
+      <NavLink section=""><Icon name={icons.leaf}/> "Sale"</NavLink>
+      if me?.is_admin == true {
+        <NavLink section="settings"><Icon name={icons.settings}/> "Settings"</NavLink>
+      }
     </nav>
     if me is some(member) {
       <a class="row" href="/account" aria-label="Your account"><Avatar name={member.name}/></a>
-    } else if @section == "" {
+    } else if router.segments().is_empty() {
       <a class="button" href="/sign-in">"Sign in"</a>
     }
   </header>
+}
+
+view NavLink(section: Str, children: view()) {
+  live is_current = (router.segments().first() else "") == section
+
+  <a href="/{section}" aria-current={if @is_current { "page" }}>
+    children()
+  </a>
 }
 
 // An input and its label. If what's typed is refused, Stet puts the reason after the label, inside
