@@ -11,6 +11,14 @@ pub fn cuttings_on_sale(db: State) -> List<(Text, Cutting)> {
   db.cuttings.all_by(it => it.on_sale).reversed().to_list()
 }
 
+pub fn all_cuttings(db: State, _staff: Staff) -> List<(Text, Cutting)> {
+  db.cuttings.all().reversed().to_list()
+}
+
+pub fn cutting(db: State, _staff: Staff, id: Str) -> Cutting {
+  db.cuttings.get(id) else fail calls.not_found("That cutting has been deleted.")
+}
+
 pub fn settings(db: State, staff: Staff) -> Settings {
   if staff.role < Role.admin.rank() {
     fail calls.forbidden("Only the maker can change the shop's settings.")

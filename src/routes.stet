@@ -8,6 +8,7 @@ import ./people
 import ./reset
 import ./shop
 import ./state { database }
+import ./stock
 
 // To keep one user from filling the server, add `calls_per_tenant` (`stet doc OVERLOAD`).
 pub fn config() -> http.Config {
@@ -21,6 +22,7 @@ pub fn add(edit router: backend.Router) {
   account.add_routes(edit router)
   sale.add_routes(edit router)
   shop.add_routes(edit router)
+  stock.add_routes(edit router)
   people.add_routes(edit router)
   reset.add_routes(edit router)
   backend.add_sign_out(edit router, database)

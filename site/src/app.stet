@@ -4,10 +4,12 @@ import site
 import ./layout { Narrow }
 import ./account_screen
 import ./sale_screen
+import ./cutting_screens
 import ./people_screen
 import ./reset_screens
 import ./settings_screen
 import ./sign_in { SignInForm }
+import ./stock_screen
 
 const config = site.Config {}
 

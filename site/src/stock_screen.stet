@@ -1,0 +1,65 @@
+// Every cutting that the maker has listed.
+import fields
+import icons { Icon }
+import extra/data_table { DataTable, FilterOption }
+import ../../share/money { Money }
+import ../../src/shop
+import ../../src/stock { Standing, Stocked }
+import ./layout { Wide }
+import ./words
+
+table label_of(standing: Standing) -> Str {
+  :on_sale  => "On sale"
+  :off_sale => "Off sale"
+}
+
+data Row { id: Text, name: Text, price: Money, space: Int, wait_days: Int, standing: Standing }
+Row is fields.Fields
+
+fn row_for(cutting: Stocked) -> Row {
+  Stocked { id, details, standing } = cutting
+  (price, space, wait_days) = (details.price, details.space, details.wait_days)
+  Row { id, name: details.name, price, space, wait_days, standing }
+}
+
+view StockScreen() at "/cuttings" in Wide {
+  live shop = await Server.shop.front()
+  live cuttings = await Server.stock.all()
+  live standings = Standing.all.map(it => FilterOption { value: it.name, label: label_of(it) })
+  live columns = [
+    data_table.column("name", "Cutting", cell_class: "wrap"),
+    data_table.column("price", "Price"),
+    data_table.column("space", "Spaces"),
+    data_table.column("wait_days", "Can wait"),
+    data_table.column("standing", "Status", options: @standings),
+  ]
+  live table = data_table.table(@cuttings.map(row_for), row => row.id, @columns)
+
+  <title>"Cuttings"</title>
+  <header>
+    <h1>"Cuttings"</h1>
+    <a class="button primary" href="/cuttings/new"><Icon name={icons.plus}/>"List a cutting"</a>
+  </header>
+  if @cuttings.is_empty() {
+    <div class="empty">
+      <h2>"Nothing is listed yet"</h2>
+      <p>"List your first cutting, and it goes on sale straight away."</p>
+    </div>
+  } else {
+    <DataTable table={@table} label="Cuttings">
+      view cell(row, field) {
+        match field {
+          "name" => <a class="row-link" href="/cuttings/{row.id}">{row.name}</a>
+          "price" => "{words.price(row.price, @shop)}"
+          "wait_days" => "{words.days(row.wait_days)}"
+          "standing" => <StandingBadge standing={row.standing}/>
+          else => "{@table.cell_text(row, field)}"
+        }
+      }
+    </DataTable>
+  }
+}
+
+pub view StandingBadge(standing: Standing) {
+  <span class="badge" class.success={standing is :on_sale}>{label_of(standing)}</span>
+}

@@ -1,0 +1,66 @@
+// The maker's side of the cuttings: listing them, editing them and taking them off sale.
+import calls { Edit, Seen }
+import server/backend { Staff, Tx }
+import ../share/cutting { Details }
+import ../share/sizes { largest }
+import ./access
+import ./state { Cutting, State }
+
+pub type Standing = on_sale | off_sale
+
+pub data Stocked { key id: Text, details: Details, standing: Standing }
+
+fn stocked(id: Str, cutting: Cutting) -> Stocked {
+  standing: Standing = match cutting.status {
+    :on_sale => :on_sale
+    :off_sale => :off_sale
+  }
+
+  Stocked { id, details: cutting.details, standing }
+}
+
+export query all(staff: Staff, db: State) -> List<Stocked> {
+  access.all_cuttings(db, staff).map(((id, cutting)) => stocked(id, cutting))
+}
+
+export query one(staff: Staff, db: State, id: Text) -> Stocked {
+  stocked(id, access.cutting(db, staff, id))
+}
+
+// Puts a cutting on sale, and returns its id.
+export mutation add(_staff: Staff, edit db: State, edit tx: Tx, details: Details) -> Text {
+  check_fits(db, details)
+  id = tx.new_id()
+  db.cuttings.insert(id, Cutting { details })
+  id
+}
+
+export mutation update(staff: Staff, edit db: State, id: Text, change: Edit<Details>) -> Details {
+  var cutting = access.cutting(db, staff, id)
+  cutting.details = change.over(cutting.details)
+  check_fits(db, cutting.details)
+  db.cuttings.put(id, cutting)
+  cutting.details
+}
+
+export mutation set_on_sale(staff: Staff, edit db: State, seen: Seen<Stocked>, is_on_sale: Bool) {
+  id = seen.value.id
+  var cutting = access.cutting(db, staff, id)
+  seen.check_unchanged(stocked(id, cutting))
+  if is_on_sale { check_fits(db, cutting.details) }
+  cutting.status = if is_on_sale { :on_sale } else { :off_sale }
+  db.cuttings.put(id, cutting)
+}
+
+export mutation delete(staff: Staff, edit db: State, seen: Seen<Stocked>) {
+  id = seen.value.id
+  seen.check_unchanged(stocked(id, access.cutting(db, staff, id)))
+  db.cuttings.remove(id)
+}
+
+fn check_fits(db: State, details: Details) {
+  most = largest(db.settings.sizes).capacity
+  if details.space > most {
+    fail calls.invalid("That won't fit in the largest box, which holds {most}.", field: "space")
+  }
+}
