@@ -16,6 +16,7 @@ h2 { font-size: 1.3rem }
 
 /* Fields that sit side by side for as long as there's room. */
 .fields { display: grid; grid-template-columns: repeat(auto-fit, minmax(9rem, 1fr)); gap: 1rem; align-items: start }
+.address-lines { min-height: 5.5rem }
 .name-fields { grid-template-columns: 2fr 1fr }
 .size-fields { grid-template-columns: 2fr 1fr 1fr auto; gap: .5rem }
 .size-fields > button { margin-top: 1.6rem }

@@ -1,7 +1,9 @@
 // Who may see and do what. Queries and mutations get their rows from these functions, and don't
 // test the user themselves.
 import calls
-import server/backend { Staff }
+import server/backend { Staff, User }
+import server/private_rows { Private }
+import ../share/address { Address }
 import ../share/shop_settings { Settings }
 import ./roles { Role }
 import ./state { Cutting, State }
@@ -25,4 +27,19 @@ pub fn settings(db: State, staff: Staff) -> Settings {
   }
 
   db.settings
+}
+
+// This is the only way to look inside a private row, as main.stet claims.
+pub fn open_private<T>(user: User, stored: Private<T>) -> read T? {
+  from stored
+
+  claim (result is not none) == (stored.owner == user.id or user.role >= Role.staff.rank())
+
+  owner = if user.role >= Role.staff.rank() { stored.owner } else { user.id }
+  stored.read(private_rows.read_as(owner))
+}
+
+pub fn address(db: State, user: User, buyer_id: Str) -> Address? {
+  stored = try db.addresses.get(buyer_id)
+  copy open_private(user, stored)
 }

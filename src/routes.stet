@@ -4,6 +4,7 @@ import server/http
 import ./account
 import ./account_mail
 import ./sale
+import ./addresses
 import ./people
 import ./reset
 import ./shop
@@ -23,6 +24,7 @@ pub fn add(edit router: backend.Router) {
   sale.add_routes(edit router)
   shop.add_routes(edit router)
   stock.add_routes(edit router)
+  addresses.add_routes(edit router)
   people.add_routes(edit router)
   reset.add_routes(edit router)
   backend.add_sign_out(edit router, database)

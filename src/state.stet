@@ -3,8 +3,10 @@
 import time { Date }
 import tzdata
 import server/members
+import server/private_rows { Private }
 import server/saved_state
 import server/store
+import ../share/address { Address }
 import ../share/cutting { Details }
 import ../share/shop_settings { Settings }
 import ./roles { Role }
@@ -31,6 +33,7 @@ pub type State {
   // By user id. Show these to others, and not email addresses.
   pub names: store.Table<Text, UserName> = store.Table(),
   pub cuttings: store.Table<Text, Cutting, store.InMemory, CuttingIndexes> = store.Table(),
+  pub addresses: store.Table<Text, Private<Address>> = store.Table(),  // by user id
 }
 
 pub State is store.Tables
@@ -63,7 +66,7 @@ pub State is saved_state.Stored {
   // This runs after every change, whichever mutation, job or sign-up made it. If a rule is broken,
   // nothing is saved.
   fn rules(before: State, after: State, edit tx: saved_state.Tx) {
-    State { settings, names, cuttings } = after
+    State { settings, names, cuttings, addresses } = after
     is_staff = tx.role >= Role.staff.rank()
 
     may_set = settings == before.settings or tx.role >= Role.admin.rank()
@@ -71,6 +74,12 @@ pub State is saved_state.Stored {
 
     only_own_name = names.all_changes(before.names, (member_id, _, _) => member_id == tx.user_id)
     tx.guard_rule("only staff can set someone else's name", only_own_name or is_staff)
+
+    only_own_address = addresses.all_changes(before.addresses, (id, _, address) => {
+      id == tx.user_id and address?.owner == id
+    })
+
+    tx.guard_rule("an address is only changed by its owner, and never removed", only_own_address)
 
     same_cuttings = cuttings.all_changes(before.cuttings, (_, _, _) => false)
     tx.guard_rule("only staff can list or edit a cutting", same_cuttings or is_staff)

@@ -10,10 +10,14 @@ const fern = Details {
   wait_days: 5,
 }
 
+const home = Address { recipient: "Ann", lines: "1 Fern Way" }
+const away = Address { recipient: "Ann", lines: "2 Moss Lane" }
+
 // Returns the name of the rule that stops `user_id` from making this edit, if any does.
 fn broken_rule(user_id: Str, role: Role = :member, make_edit: fn(edit State)) -> Text? {
   var before = State {}
   before.cuttings.insert("fern", Cutting { details: fern })
+  before.addresses.insert("ann", Private("ann", home))
   var after = copy before, tx = saved_state.fake_tx(user_id, Moment.epoch(), role.rank())
   make_edit(edit after)
   saved_state.run_rules(before, after, edit tx)
@@ -38,4 +42,12 @@ test "only the maker can change the settings" {
   expect broken_rule("mo", :admin, db => db.settings.name = "Fernery") is none
   expect broken_rule("sam", :staff, db => db.settings.name = "Fernery")
     == "only the maker can change the settings"
+}
+
+test "an address is only changed by its owner, and never removed" {
+  rule = "an address is only changed by its owner, and never removed"
+  expect broken_rule("ann", db => db.addresses.put("ann", Private("ann", away))) is none
+  expect broken_rule("mo", :admin, db => db.addresses.put("ann", Private("ann", away))) == rule
+  expect broken_rule("ann", db => db.addresses.put("ann", Private("bo", away))) == rule
+  expect broken_rule("ann", db => db.addresses.remove("ann")) == rule
 }

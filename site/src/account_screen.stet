@@ -1,10 +1,13 @@
 // A user's own account.
+import widgets/toasts
 import ../../src/account
+import ../../src/addresses
+import ./address_form { AddressForm }
 import ./layout { Field, Narrow }
 
 view AccountScreen() at "/account" in Narrow {
   live is_staff = await Server.account.is_staff()
-  var is_changed = false
+  live address = await Server.addresses.mine()
 
   <title>"Your account"</title>
   <header>
@@ -12,6 +15,21 @@ view AccountScreen() at "/account" in Narrow {
     if @is_staff { <a class="button" href="/people">"People"</a> }
     <button on.click={Server.sign_out("/")}>"Sign out"</button>
   </header>
+  <section class="card stack">
+    <hgroup>
+      <h2>"Where your boxes go"</h2>
+      <p>"A change applies to any box that hasn't shipped. Only you and the shop can see it."</p>
+    </hgroup>
+    <AddressForm saved={@address} on.save={toasts.show("Your address is saved.", kind: :success)}>
+      <button class="primary">"Save address"</button>
+    </AddressForm>
+  </section>
+  <PasswordForm/>
+}
+
+view PasswordForm() {
+  var is_changed = false
+
   <form
     class="card"
     on.submit={
@@ -21,6 +39,7 @@ view AccountScreen() at "/account" in Narrow {
       @is_changed = true
     }
   >
+    <h2>"Password"</h2>
     <Field
       label="Current password"
       name="old_password"
@@ -35,7 +54,7 @@ view AccountScreen() at "/account" in Narrow {
       required
       autocomplete="new-password"
     />
-    <button class="primary">"Change password"</button>
+    <footer><button>"Change password"</button></footer>
     <p role="status">
       if @is_changed { "Your password has been changed." }
     </p>
