@@ -6,11 +6,27 @@ import server/private_rows { Private }
 import ../share/address { Address }
 import ../share/shop_settings { Settings }
 import ./roles { Role }
-import ./state { Cutting, State }
+import ./state { Cutting, SavedBox, State }
+
+// ## Cuttings
 
 // Anyone may see these, even without an account. The newest comes first.
 pub fn cuttings_on_sale(db: State) -> List<(Text, Cutting)> {
   db.cuttings.all_by(it => it.on_sale).reversed().to_list()
+}
+
+// A buyer learns that a cutting has been claimed, but never by whom.
+pub fn cutting_on_sale(db: State, user: User, id: Str) -> Cutting {
+  gone = calls.not_found("That cutting is no longer on sale.")
+  cutting = db.cuttings.get(id) else fail gone
+  name = cutting.details.name
+  match cutting.status {
+    :on_sale => cutting
+    :off_sale => fail gone
+    :claimed(box_id) if db.boxes.get(box_id)?.buyer_id == user.id =>
+      fail calls.invalid("You've already claimed {name}.")
+    :claimed(_) => fail calls.invalid("Someone else has just claimed {name}.")
+  }
 }
 
 pub fn all_cuttings(db: State, _staff: Staff) -> List<(Text, Cutting)> {
@@ -20,6 +36,23 @@ pub fn all_cuttings(db: State, _staff: Staff) -> List<(Text, Cutting)> {
 pub fn cutting(db: State, _staff: Staff, id: Str) -> Cutting {
   db.cuttings.get(id) else fail calls.not_found("That cutting has been deleted.")
 }
+
+pub fn unclaimed_cutting(db: State, staff: Staff, id: Str) -> Cutting {
+  found = cutting(db, staff, id)
+  if found.status is :claimed(_) {
+    fail calls.invalid("{found.details.name} has been claimed, so it can't be changed.")
+  }
+
+  found
+}
+
+// ## Boxes
+
+pub fn open_box(db: State, user: User) -> (Text, SavedBox)? {
+  db.boxes.find(it => it.open_for, user.id)
+}
+
+// ## Settings and addresses
 
 pub fn settings(db: State, staff: Staff) -> Settings {
   if staff.role < Role.admin.rank() {

@@ -5,6 +5,8 @@ import ./account { joined, signed_in }
 import ./addresses { buyer, move_to }
 import ./main { play }
 import ./people { invited }
+import ./sale { claiming }
+import ./stock { listed }
 
 // This fails if a user can see or change what's another's, or use what's only for staff. It finds
 // each export by itself. What the app is meant to share is listed here.
@@ -15,6 +17,7 @@ test "each route keeps users apart" with scenarios {
     :shared("/_calls/reset/*"),
     :shared("/_calls/sale/listings"),
     :shared("/_calls/shop/front"),
+    :shared_input("/_calls/sale/claim_cutting", "id"),
   ])
 }
 
@@ -59,6 +62,8 @@ fn set_up_users(name: Str) -> Customer {
   expect signed_out.post("/_calls/sign_out", "").status() == 204
   ((clerk, _), (leaver, leaver_id)) =
     (invited("clerk-{name}", :staff), invited("left-{name}", :staff))
+  user.send(claiming(listed("Fern")))
+  for number in 1..=4 { _ = listed("Moss {number}") }  // The test uses some of these up.
   Customer {
     people: [user],
     staff: [copy admin, copy clerk],  // They may see every user's data.

@@ -1,11 +1,68 @@
-// The cuttings that are on sale.
-import server/backend { User }
+// The cuttings that are on sale, and claiming one.
+import calls { Seen }
+import server/backend { Tx, User }
 import ../share/cutting { Details }
+import ../share/money { Money }
+import ../share/parcel { Item, Parcel }
+import ../share/quote { quote }
 import ./access
-import ./state { State }
+import ./state { Cutting, SavedBox, State }
 
 pub data Listing { key id: Text, details: Details }
 
+fn listing(id: Str, cutting: Cutting) -> Listing { Listing { id, details: cutting.details } }
+
 export query listings(_user: User?, db: State) -> List<Listing> by anyone {
-  access.cuttings_on_sale(db).map(((id, saved)) => Listing { id, details: saved.details })
+  access.cuttings_on_sale(db).map(((id, cutting)) => listing(id, cutting))
+}
+
+// What's in the caller's open box, if they have one.
+export query my_parcel(user: User?, db: State) -> Parcel? by anyone {
+  (_, box) = try access.open_box(db, try user)
+  box.parcel
+}
+
+// Puts a cutting in the caller's open box, or in a new one. `postage_shown` is how much the page
+// said that this would add to their postage.
+export mutation claim_cutting(
+  user: User,
+  edit db: State,
+  edit tx: Tx,
+  seen: Seen<Listing>,
+  postage_shown: Money,
+) {
+  id = seen.value.id
+  var cutting = access.cutting_on_sale(db, user, id)
+  seen.check_unchanged(listing(id, cutting), message: changed_listing)
+  if access.address(db, user, user.id) is none {
+    fail calls.invalid("Tell us where to send your box first.").with_code("no_address")
+  }
+
+  open = access.open_box(db, user)
+  item = Item(id, cutting.details, db.today(tx.now))
+  parcel = agreed_parcel(db, open?.1.parcel, item, postage_shown)
+  box_id = open?.0 else tx.new_id()
+  db.boxes.put(box_id, SavedBox { buyer_id: user.id, parcel, stage: :open })
+  cutting.status = :claimed(box_id)
+  db.cuttings.put(id, cutting)
+}
+
+const changed_listing =
+  "The maker has just changed this listing. Have another look before you add it."
+
+// Returns the parcel with the item in it, unless it doesn't fit or costs more than was shown.
+fn agreed_parcel(db: State, open: Parcel?, item: Item, postage_shown: Money) -> Parcel {
+  claim if succeeds { result.postage() - (open?.postage() else 0) <= postage_shown }
+
+  offer = quote(open, db.settings.sizes, item) else fail calls.invalid(
+    "{item.name} won't fit in your box, even at its largest size. Close that box to start another."
+  )
+
+  if offer.extra_postage > postage_shown {
+    fail calls.invalid(
+      "The postage for {item.name} has gone up since you saw it, so it wasn't added. Check the new postage, and add it again if you still want it."
+    )
+  }
+
+  offer.parcel
 }

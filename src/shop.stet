@@ -33,6 +33,13 @@ export mutation save_settings(staff: Staff, edit db: State, change: Edit<Setting
     fail calls.invalid("Choose a time zone from the list.", field: "time_zone")
   }
 
+  if wanted.currency != db.settings.currency and db.boxes.size() > 0 {
+    fail calls.invalid(
+      "The currency can't change now that there are boxes in it.",
+      field: "currency",
+    )
+  }
+
   check_room_for_stock(db, wanted.sizes)
   db.settings = wanted
   db.settings

@@ -8,14 +8,16 @@ import server/saved_state
 import server/store
 import ../share/address { Address }
 import ../share/cutting { Details }
+import ../share/parcel { Parcel }
 import ../share/shop_settings { Settings }
 import ./roles { Role }
+import ./rules
 
 // A form shows the message that follows each `where`.
 pub type UserName = Text
   where not it.is_blank() and it.char_count() <= 100, "Enter a name of up to 100 characters."
 
-pub type Status = on_sale | off_sale
+pub type Status = on_sale | off_sale | claimed(box_id: Text)
 
 pub data Cutting { details: Details, status: Status = :on_sale }
 
@@ -27,12 +29,27 @@ pub CuttingIndexes is store.Indexes<Text, Cutting> {
   }
 }
 
+// A box is closed by its buyer, to say that it can go now.
+pub type Stage = open | closed | shipped(day: Date)
+
+pub data SavedBox { buyer_id: Text, parcel: Parcel, stage: Stage }
+
+pub data BoxIndexes { open_for: store.Index<Text> }
+
+pub BoxIndexes is store.Indexes<Text, SavedBox> {
+  fn add_keys(edit self, _id: Text, box: SavedBox) {
+    // The store refuses a change that would give a buyer a second open box.
+    if box.stage is :open { @open_for.add_unique(box.buyer_id) }
+  }
+}
+
 pub type State {
   pub settings: Settings = Settings {},
 
   // By user id. Show these to others, and not email addresses.
   pub names: store.Table<Text, UserName> = store.Table(),
   pub cuttings: store.Table<Text, Cutting, store.InMemory, CuttingIndexes> = store.Table(),
+  pub boxes: store.Table<Text, SavedBox, store.InMemory, BoxIndexes> = store.Table(),
   pub addresses: store.Table<Text, Private<Address>> = store.Table(),  // by user id
 }
 
@@ -66,11 +83,14 @@ pub State is saved_state.Stored {
   // This runs after every change, whichever mutation, job or sign-up made it. If a rule is broken,
   // nothing is saved.
   fn rules(before: State, after: State, edit tx: saved_state.Tx) {
-    State { settings, names, cuttings, addresses } = after
+    State { settings, names, cuttings: _, boxes, addresses } = after
     is_staff = tx.role >= Role.staff.rank()
 
     may_set = settings == before.settings or tx.role >= Role.admin.rank()
     tx.guard_rule("only the maker can change the settings", may_set)
+
+    same_money = settings.currency == before.settings.currency or boxes.size() == 0
+    tx.guard_rule("the currency doesn't change while there are boxes", same_money)
 
     only_own_name = names.all_changes(before.names, (member_id, _, _) => member_id == tx.user_id)
     tx.guard_rule("only staff can set someone else's name", only_own_name or is_staff)
@@ -81,7 +101,33 @@ pub State is saved_state.Stored {
 
     tx.guard_rule("an address is only changed by its owner, and never removed", only_own_address)
 
-    same_cuttings = cuttings.all_changes(before.cuttings, (_, _, _) => false)
-    tx.guard_rule("only staff can list or edit a cutting", same_cuttings or is_staff)
+    may_edit = is_staff or rules.only_moves_own_cuttings(before, after, tx.user_id)
+    tx.guard_rule("only staff can list or edit a cutting", may_edit)
+
+    tx.guard_rule("a shipped box never changes", rules.shipped_boxes_stay(before, after))
+    tx.guard_rule(
+      "a box keeps its buyer and its sizes",
+      rules.boxes_keep_their_terms(before, after),
+    )
+    tx.guard_rule(
+      "only its buyer can add to a box, and only while it's open",
+      rules.only_buyers_add(before, after, tx.user_id),
+    )
+    tx.guard_rule(
+      "only a cutting that's on sale can be claimed, and only as it's listed",
+      rules.claims_are_as_listed(before, after, before.today(tx.now)),
+    )
+  }
+
+  // These run after every change too, and a new release tests them on the rows that it starts with.
+  fn invariants(before: State, after: State, edit checks: saved_state.Checks) {
+    checks.guard_rule(
+      "a cutting is in only one box, and only once",
+      rules.contents_are_claimed(before, after),
+    )
+    checks.guard_rule(
+      "a cutting doesn't change while it's in a box",
+      rules.claimed_cuttings_stay(before, after),
+    )
   }
 }

@@ -6,7 +6,7 @@ import ../share/sizes { largest }
 import ./access
 import ./state { Cutting, State }
 
-pub type Standing = on_sale | off_sale
+pub type Standing = on_sale | off_sale | claimed
 
 pub data Stocked { key id: Text, details: Details, standing: Standing }
 
@@ -14,6 +14,7 @@ fn stocked(id: Str, cutting: Cutting) -> Stocked {
   standing: Standing = match cutting.status {
     :on_sale => :on_sale
     :off_sale => :off_sale
+    :claimed(_) => :claimed
   }
 
   Stocked { id, details: cutting.details, standing }
@@ -36,7 +37,7 @@ export mutation add(_staff: Staff, edit db: State, edit tx: Tx, details: Details
 }
 
 export mutation update(staff: Staff, edit db: State, id: Text, change: Edit<Details>) -> Details {
-  var cutting = access.cutting(db, staff, id)
+  var cutting = access.unclaimed_cutting(db, staff, id)
   cutting.details = change.over(cutting.details)
   check_fits(db, cutting.details)
   db.cuttings.put(id, cutting)
@@ -45,7 +46,7 @@ export mutation update(staff: Staff, edit db: State, id: Text, change: Edit<Deta
 
 export mutation set_on_sale(staff: Staff, edit db: State, seen: Seen<Stocked>, is_on_sale: Bool) {
   id = seen.value.id
-  var cutting = access.cutting(db, staff, id)
+  var cutting = access.unclaimed_cutting(db, staff, id)
   seen.check_unchanged(stocked(id, cutting))
   if is_on_sale { check_fits(db, cutting.details) }
   cutting.status = if is_on_sale { :on_sale } else { :off_sale }
@@ -54,7 +55,7 @@ export mutation set_on_sale(staff: Staff, edit db: State, seen: Seen<Stocked>, i
 
 export mutation delete(staff: Staff, edit db: State, seen: Seen<Stocked>) {
   id = seen.value.id
-  seen.check_unchanged(stocked(id, access.cutting(db, staff, id)))
+  seen.check_unchanged(stocked(id, access.unclaimed_cutting(db, staff, id)))
   db.cuttings.remove(id)
 }
 

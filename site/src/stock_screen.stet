@@ -11,6 +11,7 @@ import ./words
 table label_of(standing: Standing) -> Str {
   :on_sale  => "On sale"
   :off_sale => "Off sale"
+  :claimed  => "Claimed"
 }
 
 data Row { id: Text, name: Text, price: Money, space: Int, wait_days: Int, standing: Standing }

@@ -1,0 +1,91 @@
+// The rules about boxes and cuttings, each as a test of one change. state.stet applies them to
+// every change, whichever mutation made it.
+import time { Date }
+import ../share/parcel { Item }
+import ./state { SavedBox, State }
+
+// ## Boxes
+
+pub fn shipped_boxes_stay(before: State, after: State) -> Bool {
+  after.boxes.all_old_rows(before.boxes, box => box.stage is not :shipped(_))
+}
+
+pub fn boxes_keep_their_terms(before: State, after: State) -> Bool {
+  after.boxes.all_changes(before.boxes, (_, old_box, new_box) => {
+    box = new_box else return true
+    earlier = old_box else return box.parcel.sizes == before.settings.sizes
+    box.buyer_id == earlier.buyer_id and box.parcel.sizes == earlier.parcel.sizes
+  })
+}
+
+pub fn only_buyers_add(before: State, after: State, user_id: Str) -> Bool {
+  after.boxes.all_changes(before.boxes, (_, old_box, new_box) => {
+    box = new_box else return true
+    may_add = box.buyer_id == user_id and (old_box is none or old_box?.stage == :open)
+    may_add or box.parcel.items.all(item => has_item(old_box, item))
+  })
+}
+
+pub fn claims_are_as_listed(before: State, after: State, today: Date) -> Bool {
+  after.boxes.all_changes(before.boxes, (box_id, old_box, new_box) => {
+    box = new_box else return true
+    box.parcel.items.all(item => {
+      has_item(old_box, item)
+        or (was_on_offer(before, item, today) and is_claimed_for(after, item.cutting_id, box_id))
+    })
+  })
+}
+
+fn has_item(box: SavedBox?, item: Item) -> Bool {
+  box is some(found) and found.parcel.items.has(item)
+}
+
+fn was_on_offer(before: State, item: Item, today: Date) -> Bool {
+  cutting = before.cuttings.get(item.cutting_id) else return false
+  cutting.status is :on_sale
+    and item.price == cutting.details.price
+    and item.space == cutting.details.space
+    and item.claimed_on == today
+    and today.plus_days(cutting.details.wait_days) == item.deadline
+}
+
+// ## Cuttings
+
+pub fn claimed_cuttings_stay(before: State, after: State) -> Bool {
+  after.cuttings.all_changes(before.cuttings, (id, old_cutting, _) => {
+    some(:claimed(box_id)) = old_cutting?.status else return true
+    not is_in_box(after, id, box_id)
+  })
+}
+
+// All that a buyer can do to a cutting is move it between the sale and their own box.
+pub fn only_moves_own_cuttings(before: State, after: State, user_id: Str) -> Bool {
+  after.cuttings.all_changes(before.cuttings, (_, old_cutting, new_cutting) => {
+    (some(was), some(now)) = (old_cutting, new_cutting) else return false
+    was.details == now.details and match (was.status, now.status) {
+      (:on_sale, :claimed(box_id)) => after.boxes.get(box_id)?.buyer_id == user_id
+      else => false
+    }
+  })
+}
+
+// ## Boxes and cuttings agree
+
+// A cutting's row names just one box, so a cutting that passes this is in no other.
+pub fn contents_are_claimed(before: State, after: State) -> Bool {
+  after.boxes.all_changes(before.boxes, (box_id, _, new_box) => {
+    box = new_box else return true
+    box.parcel.items.all(item => {
+      is_claimed_for(after, item.cutting_id, box_id)
+        and box.parcel.items.count(other => other.cutting_id == item.cutting_id) == 1
+    })
+  })
+}
+
+fn is_claimed_for(db: State, cutting_id: Str, box_id: Str) -> Bool {
+  db.cuttings.get(cutting_id)?.status == :claimed(box_id)
+}
+
+fn is_in_box(db: State, cutting_id: Str, box_id: Str) -> Bool {
+  db.boxes.get(box_id) is some(box) and box.parcel.holds(cutting_id)
+}
