@@ -1,8 +1,9 @@
 // These tests break each rule on purpose. The mutations never do, so nothing else would notice if a
 // rule were weakened or removed.
+import ../share/parcel { Item, march, parcel_of }
 
-const fern = Details {
-  name: "Fern",
+const plant = Details {
+  name: "Plant",
   kind: :fern,
   description: "",
   price: 4,
@@ -13,15 +14,67 @@ const fern = Details {
 const home = Address { recipient: "Ann", lines: "1 Fern Way" }
 const away = Address { recipient: "Ann", lines: "2 Moss Lane" }
 
-// Returns the name of the rule that stops `user_id` from making this edit, if any does.
-fn broken_rule(user_id: Str, role: Role = :member, make_edit: fn(edit State)) -> Text? {
-  var before = State {}
-  before.cuttings.insert("fern", Cutting { details: fern })
-  before.addresses.insert("ann", Private("ann", home))
-  var after = copy before, tx = saved_state.fake_tx(user_id, Moment.epoch(), role.rank())
+// The fern is on sale, and the vine isn't. Ann has an open box, a closed one and a shipped one,
+// each with two cuttings that she claimed on March 1.
+fn sample_state() -> State {
+  var db = State {}
+  db.cuttings.insert("fern", Cutting { details: plant })
+  db.cuttings.insert("vine", Cutting { details: plant, status: :off_sale })
+  db.addresses.insert("ann", Private("ann", home))
+  for (box_id, stage) in [
+    ("shipped", Stage.shipped(march(2))), ("closed", :closed), ("open", :open),
+  ] {
+    for number in 1..=2 {
+      db.cuttings.insert("{box_id} {number}", Cutting { details: plant })
+      force_in(edit db, box_id, Item("{box_id} {number}", plant, march(1)))
+    }
+
+    set_stage(edit db, box_id, stage)
+  }
+
+  db
+}
+
+// Adds an item to a box, or to a new one of `buyer_id`'s, with none of a mutation's checks.
+fn force_in(edit db: State, box_id: Str, item: Item, buyer_id: Str = "ann") {
+  var box = db.boxes.get(box_id) else SavedBox { buyer_id, parcel: parcel_of([item]), stage: :open }
+  if db.boxes.has(box_id) { box.parcel = box.parcel.plus(item) else never }
+  db.boxes.put(box_id, box)
+  set_status(edit db, item.cutting_id, :claimed(box_id))
+}
+
+fn set_status(edit db: State, id: Str, status: Status) {
+  expect db.cuttings.update(id, cutting => { cutting.status = copy status })
+}
+
+fn set_stage(edit db: State, id: Str, stage: Stage) {
+  expect db.boxes.update(id, box => { box.stage = stage })
+}
+
+fn claimed_today(id: Str) -> Item { Item(id, plant, march(3)) }
+
+// Returns the name of the first rule that stops `user_id` from making this edit, if any does.
+fn broken_rule(
+  user_id: Str,
+  role: Role = :member,
+  day: Int = 3,
+  make_edit: fn(edit State),
+) -> Text? {
+  before = sample_state()
+  var after = copy before, tx = saved_state.fake_tx(user_id, march(day).start_of_day(), role.rank())
   make_edit(edit after)
   saved_state.run_rules(before, after, edit tx)
   tx.broken_rule.map(rule => "{rule.text()}")
+}
+
+// ## The shop and its people
+
+test "only the maker can change the settings" {
+  expect broken_rule("mo", :admin, db => db.settings.name = "Fernery") is none
+  expect broken_rule("sam", :staff, db => db.settings.name = "Fernery")
+    == "only the maker can change the settings"
+  expect broken_rule("mo", :admin, db => db.settings.currency = :eur)
+    == "the currency doesn't change while there are boxes"
 }
 
 test "only staff can set someone else's name" {
@@ -31,23 +84,74 @@ test "only staff can set someone else's name" {
     == "only staff can set someone else's name"
 }
 
-test "only staff can list or edit a cutting" {
-  (id, cheap) = (each("fern", "new"), Cutting { details: Details { ..fern, price: 1 } })
-  expect broken_rule("sam", :staff, db => db.cuttings.put(id, cheap)) is none
-  expect broken_rule("ann", db => db.cuttings.put(id, cheap))
-    == "only staff can list or edit a cutting"
-}
-
-test "only the maker can change the settings" {
-  expect broken_rule("mo", :admin, db => db.settings.name = "Fernery") is none
-  expect broken_rule("sam", :staff, db => db.settings.name = "Fernery")
-    == "only the maker can change the settings"
-}
-
 test "an address is only changed by its owner, and never removed" {
   rule = "an address is only changed by its owner, and never removed"
   expect broken_rule("ann", db => db.addresses.put("ann", Private("ann", away))) is none
   expect broken_rule("mo", :admin, db => db.addresses.put("ann", Private("ann", away))) == rule
   expect broken_rule("ann", db => db.addresses.put("ann", Private("bo", away))) == rule
   expect broken_rule("ann", db => db.addresses.remove("ann")) == rule
+}
+
+test "only staff can list or edit a cutting" {
+  (id, cheap) = (each("fern", "new"), Cutting { details: Details { ..plant, price: 1 } })
+  rule = "only staff can list or edit a cutting"
+  expect broken_rule("sam", :staff, db => db.cuttings.put(id, cheap)) is none
+  expect broken_rule("ann", db => db.cuttings.put(id, cheap)) == rule
+  expect broken_rule("ann", db => set_status(edit db, "vine", :on_sale)) == rule
+}
+
+// ## Boxes
+
+test "a shipped box never changes, even for the maker" {
+  rule = "a shipped box never changes"
+  expect broken_rule("ann", db => force_in(edit db, "shipped", claimed_today("fern"))) == rule
+  expect broken_rule("mo", :admin, db => set_stage(edit db, "shipped", :closed)) == rule
+  expect broken_rule("mo", :admin, db => db.boxes.remove("shipped")) == rule
+}
+
+test "a box keeps its buyer and its sizes" {
+  rule = "a box keeps its buyer and its sizes"
+  expect broken_rule("mo", :admin, db => _ =
+      db.boxes.update("open", box => { box.buyer_id = "bo" }))
+    == rule
+  expect broken_rule(
+    "ann",
+    db => _ = db.boxes.update("open", box => box.parcel.sizes[0].postage = 0),
+  ) == rule
+}
+
+test "only its buyer can add to a box, and only while it's open" {
+  (rule, fern) =
+    ("only its buyer can add to a box, and only while it's open", claimed_today("fern"))
+  expect broken_rule("ann", db => force_in(edit db, "open", fern)) is none
+  expect broken_rule("bo", db => force_in(edit db, "new", fern, buyer_id: "bo")) is none
+  expect broken_rule("ann", db => force_in(edit db, "closed", fern)) == rule
+  expect broken_rule("mo", :admin, db => force_in(edit db, "open", fern)) == rule
+  expect broken_rule("mo", :admin, db => force_in(edit db, "new", fern, buyer_id: "bo")) == rule
+}
+
+test "only a cutting that's on sale can be claimed, and only as it's listed" {
+  fern = claimed_today("fern")
+  item = each(
+    claimed_today("vine"),
+    claimed_today("open 1"),
+    Item { ..fern, price: 3 },
+    Item { ..fern, space: 1 },
+    Item { ..fern, deadline: march(9) },
+    Item { ..fern, claimed_on: march(4) },
+  )
+  expect broken_rule("mo", :admin, db => force_in(edit db, "new", item, buyer_id: "mo"))
+    == "only a cutting that's on sale can be claimed, and only as it's listed"
+}
+
+test "a cutting is in only one box, and only once" {
+  again = Item("open 1", plant, march(1))
+  expect broken_rule("ann", db => force_in(edit db, "open", again))
+    == "a cutting is in only one box, and only once"
+}
+
+test "a cutting doesn't change while it's in a box" {
+  (rule, id) = ("a cutting doesn't change while it's in a box", each("open 1", "shipped 1"))
+  expect broken_rule("mo", :admin, db => set_status(edit db, id, :on_sale)) == rule
+  expect broken_rule("mo", :admin, db => db.cuttings.remove(id)) == rule
 }
