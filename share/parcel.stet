@@ -73,7 +73,13 @@ pub fn Parcel.size(self) -> BoxSize {
 }
 
 pub fn Parcel.postage(self) -> Money {
-  claim result == @size().postage
+  claim any size in @sizes {
+    size.postage == result and @space_used() <= size.capacity and every other in @sizes {
+      other.capacity < @space_used() or size.capacity <= other.capacity
+    }
+  }
+
+  // No size that would hold everything is cheaper.
   claim every size in @sizes { size.capacity < @space_used() or result <= size.postage }
 
   @size().postage

@@ -74,12 +74,13 @@ pub fn only_moves_own_cuttings(before: State, after: State, user_id: Str) -> Boo
 // A cutting's row names just one box, so a cutting that passes this is in no other.
 pub fn contents_are_claimed(before: State, after: State) -> Bool {
   after.boxes.all_changes(before.boxes, (box_id, _, new_box) => {
-    box = new_box else return true
-    box.parcel.items.all(item => {
-      is_claimed_for(after, item.cutting_id, box_id)
-        and box.parcel.items.count(other => other.cutting_id == item.cutting_id) == 1
-    })
+    items = new_box?.parcel.items else return true
+    are_distinct(items) and items.all(item => is_claimed_for(after, item.cutting_id, box_id))
   })
+}
+
+fn are_distinct(items: [Item]) -> Bool {
+  Set.of(items.map(item => item.cutting_id)).size == items.size
 }
 
 fn is_claimed_for(db: State, cutting_id: Str, box_id: Str) -> Bool {

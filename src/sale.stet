@@ -42,7 +42,8 @@ export mutation claim_cutting(
   item = Item(id, cutting.details, db.today(tx.now))
   parcel = agreed_parcel(db, open?.1.parcel, item, postage_shown)
   box_id = open?.0 else tx.new_id()
-  db.boxes.put(box_id, SavedBox { buyer_id: user.id, parcel, stage: :open })
+  box = SavedBox { buyer_id: user.id, parcel, stage: :open }
+  if open is none { db.boxes.insert(box_id, box) } else { db.boxes.put(box_id, box) }
   cutting.status = :claimed(box_id)
   db.cuttings.put(id, cutting)
 }

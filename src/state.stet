@@ -104,19 +104,28 @@ pub State is saved_state.Stored {
     may_edit = is_staff or rules.only_moves_own_cuttings(before, after, tx.user_id)
     tx.guard_rule("only staff can list or edit a cutting", may_edit)
 
-    tx.guard_rule("a shipped box never changes", rules.shipped_boxes_stay(before, after))
-    tx.guard_rule(
+    // `stet prove` shows that no mutation can break the rest.
+    kept_shipped =
+      tx.keeps_rule("a shipped box never changes", rules.shipped_boxes_stay(before, after))
+    proved require kept_shipped
+
+    kept_terms = tx.keeps_rule(
       "a box keeps its buyer and its sizes",
       rules.boxes_keep_their_terms(before, after),
     )
-    tx.guard_rule(
+    proved require kept_terms
+
+    kept_adding = tx.keeps_rule(
       "only its buyer can add to a box, and only while it's open",
       rules.only_buyers_add(before, after, tx.user_id),
     )
-    tx.guard_rule(
+    proved require kept_adding
+
+    kept_claims = tx.keeps_rule(
       "only a cutting that's on sale can be claimed, and only as it's listed",
       rules.claims_are_as_listed(before, after, before.today(tx.now)),
     )
+    proved require kept_claims
   }
 
   // These run after every change too, and a new release tests them on the rows that it starts with.
@@ -125,9 +134,11 @@ pub State is saved_state.Stored {
       "a cutting is in only one box, and only once",
       rules.contents_are_claimed(before, after),
     )
-    checks.guard_rule(
+
+    kept_in_box = checks.keeps_rule(
       "a cutting doesn't change while it's in a box",
       rules.claimed_cuttings_stay(before, after),
     )
+    proved require kept_in_box
   }
 }
