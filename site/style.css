@@ -10,9 +10,11 @@
 
 .shell { background: var(--paper) }
 .brand { font-family: var(--font-heading); font-size: 1.2rem }
-.brand svg { color: var(--primary-text) }
+.account-link { text-decoration: none }
 h1 { font-size: 2rem }
-h2 { font-size: 1.3rem }
+h2 { font-size: 1.35rem }
+h2, h3 { font-family: var(--font-heading) }
+form label { max-width: none }
 
 /* Fields that sit side by side for as long as there's room. */
 .fields { display: grid; grid-template-columns: repeat(auto-fit, minmax(9rem, 1fr)); gap: 1rem; align-items: start }
@@ -28,3 +30,38 @@ h2 { font-size: 1.3rem }
 .sign-in-again > .row { order: -1 }
 .sign-in-again::backdrop { background: var(--background) }
 fieldset[name=code] { display: contents }
+
+/* The sale */
+.welcome h1 { font-size: clamp(1.9rem, 4vw, 2.6rem) }
+.welcome p { font-size: 1.05rem; max-width: 44rem; white-space: pre-line }
+.filters { display: flex; flex-wrap: wrap; align-items: center; gap: .5rem }
+.filters > input { flex: 1 1 12rem; width: auto }
+.filters > select { flex: 0 1 auto; width: auto }
+
+.listings { display: grid; grid-template-columns: repeat(auto-fill, minmax(15rem, 1fr)); gap: 1rem; margin: 0; padding: 0; list-style: none }
+.listing { display: grid; grid-template-rows: auto 1fr auto; overflow: hidden; border: 1px solid var(--border); border-radius: calc(var(--radius) + 4px); background: var(--card) }
+.listing > .picture { height: 9.5rem }
+.listing > .about { display: grid; align-content: start; gap: .4rem; padding: .85rem .9rem .6rem }
+.listing > .offer { display: grid; gap: .35rem; padding: 0 .9rem .9rem }
+.listing .title { display: flex; align-items: baseline; justify-content: space-between; gap: .75rem }
+.listing p { margin: 0 }
+.listing h3 { font-size: 1.2rem; line-height: 1.25; overflow-wrap: anywhere }
+.facts { display: flex; flex-wrap: wrap; gap: .1rem .8rem; font-size: .85rem }
+.facts > span { display: inline-flex; align-items: center; gap: .3rem }
+.facts svg { color: var(--muted-foreground) }
+.description { color: var(--muted-foreground); font-size: .85rem; overflow-wrap: anywhere }
+
+.picture { overflow: hidden; background: light-dark(hsl(var(--tint) 38% 90%), hsl(var(--tint) 16% 19%)) }
+.kind-foliage { --tint: 95 }
+.kind-vine { --tint: 55 }
+.kind-fern { --tint: 150 }
+.kind-moss { --tint: 75 }
+.kind-succulent { --tint: 28 }
+.kind-flowering { --tint: 345 }
+
+@media (max-width: 40rem) {
+  .listing { grid-template: "picture about" 1fr "offer offer" auto / 6.5rem 1fr; gap: .6rem 0 }
+  .listing > .picture { grid-area: picture; height: 5.7rem; margin: .9rem 0 0 .9rem; border-radius: var(--radius) }
+  .listing > .about { padding-bottom: 0 }
+  .listing > .offer { grid-area: offer }
+}

@@ -1,6 +1,6 @@
 import test_tabs { BrowserTab, css }
 import server/scenarios { anonymous }
-import ../share/cutting { Name, Space, WaitDays }
+import ../share/cutting { Kind, Name, Space, WaitDays }
 import ../share/money { Price }
 import ../share/sizes { BoxSize }
 import ./account { joined, signed_in }
@@ -11,8 +11,14 @@ import ./shop { change_settings }
 with scenarios
 
 // The maker lists a cutting.
-pub fn listed(name: Name, price: Price = 4, space: Space = 1, wait_days: WaitDays = 7) -> Listing {
-  details = Details { name, kind: :fern, description: "", price, space, wait_days }
+pub fn listed(
+  name: Name,
+  kind: Kind = :fern,
+  price: Price = 4,
+  space: Space = 1,
+  wait_days: WaitDays = 7,
+) -> Listing {
+  details = Details { name, kind, description: "", price, space, wait_days }
   id = signed_in("admin").send(Server.stock.add(details))
   copy anonymous().send(Server.sale.listings()).first_where(it => it.id == id) else never
 }

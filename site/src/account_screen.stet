@@ -15,7 +15,7 @@ view AccountScreen() at "/account" in Narrow {
     if @is_staff { <a class="button" href="/people">"People"</a> }
     <button on.click={Server.sign_out("/")}>"Sign out"</button>
   </header>
-  <section class="card stack">
+  <div class="card stack">
     <hgroup>
       <h2>"Where your boxes go"</h2>
       <p>"A change applies to any box that hasn't shipped. Only you and the shop can see it."</p>
@@ -23,7 +23,7 @@ view AccountScreen() at "/account" in Narrow {
     <AddressForm saved={@address} on.save={toasts.show("Your address is saved.", kind: :success)}>
       <button class="primary">"Save address"</button>
     </AddressForm>
-  </section>
+  </div>
   <PasswordForm/>
 }
 

@@ -55,7 +55,9 @@ view TopBar(shop_name: Str, me: Me?) {
       }
     </nav>
     if me is some(member) {
-      <a class="row" href="/account" aria-label="Your account"><Avatar name={member.name}/></a>
+      <a class="account-link" href="/account" aria-label="Your account">
+        <Avatar name={member.name}/>
+      </a>
     } else if router.segments().is_empty() {
       <a class="button" href="/sign-in">"Sign in"</a>
     }

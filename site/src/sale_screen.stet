@@ -1,15 +1,72 @@
 // The first screen, which has every cutting that's on sale.
-import ../../src/sale
+import text_search
+import ../../share/cutting { Kind }
+import ../../src/sale { Listing }
+import ../../src/shop
 import ./layout { Wide }
+import ./listing_card { ListingCard }
 
-view SaleScreen() at "/" in Wide {
+table Order | label: Str {
+  newest    | "Newest first"
+  cheapest  | "Cheapest first"
+  smallest  | "Smallest first"
+  hardiest  | "Longest wait first"
+}
+
+view SaleScreen(
+  edit search: Text = "",
+  edit kind: Kind? = none,
+  edit order: Order = :newest,
+) at "/" in Wide {
+  live shop = await Server.shop.front()
   live listings = await Server.sale.listings()
+  live shown = in_order(@listings.filter(it => matches(it, @search, @kind)), @order)
 
-  <h1>"Cuttings for sale"</h1>
+  <hgroup class="welcome">
+    <h1>"Cuttings for sale"</h1>
+    <p>{@shop.welcome}</p>
+  </hgroup>
   if @listings.is_empty() {
-    <div class="empty"><h2>"Nothing is on sale right now"</h2></div>
+    <div class="empty">
+      <h2>"Nothing is on sale right now"</h2>
+      <p>"New cuttings appear here as soon as they're listed."</p>
+    </div>
+  } else {
+    <Filters search={edit @search} kind={edit @kind} order={edit @order}/>
+    if @shown.is_empty() { <p class="empty">"No cutting matches that."</p> }
   }
-  <ul>
-    for listing in @listings { <li>{listing.details.name}</li> }
+  <ul class="listings">
+    for listing in @shown {
+      <ListingCard listing={listing} shop={@shop}>""</ListingCard>
+    }
   </ul>
+}
+
+view Filters(edit search: Text, edit kind: Kind?, edit order: Order) {
+  <div class="filters">
+    <input type="search" aria-label="Search" placeholder="Search cuttings" value={edit @search}/>
+    <select aria-label="Kind" value={edit @kind}>
+      <option value="">"All kinds"</option>
+      for choice in Kind.all { <option value={choice.name}>{choice.label}</option> }
+    </select>
+    <select aria-label="Order" value={edit @order}>
+      for choice in Order.all { <option value={choice.name}>{choice.label}</option> }
+    </select>
+  </div>
+}
+
+fn matches(listing: Listing, search: Str, kind: Kind?) -> Bool {
+  details = listing.details
+  (kind is none or kind == details.kind)
+    and text_search.contains("{details.name} {details.description}", search.trim())
+}
+
+// The server sends the newest first, and a sort keeps that order among equals.
+fn in_order(listings: List<Listing>, order: Order) -> List<Listing> {
+  match order {
+    :newest => listings
+    :cheapest => listings.sorted_by(it => it.details.price)
+    :smallest => listings.sorted_by(it => it.details.space)
+    :hardiest => listings.sorted_by(it => -it.details.wait_days)
+  }
 }

@@ -36,7 +36,7 @@ view ShopFields(edit draft: Draft<Settings>, time_zone: Text?) {
   var typed_zone = ""
   live zones = Server.shop.time_zones(@typed_zone)
 
-  <section class="card stack">
+  <div class="card stack">
     <h2>"Your shop"</h2>
     <Field label="Shop name" value={edit @draft.name} required/>
     <label>"Welcome message" <textarea value={edit @draft.welcome}></textarea></label>
@@ -65,13 +65,13 @@ view ShopFields(edit draft: Draft<Settings>, time_zone: Text?) {
         <small>"Shipping days go by your clock."</small>
       </label>
     </div>
-  </section>
+  </div>
 }
 
 fn zone_option(name: Text) -> Option { Option { value: name, label: name.replace("_", " ") } }
 
 view SizeFields(edit draft: Draft<Settings>) {
-  <section class="card stack">
+  <div class="card stack">
     <hgroup>
       <h2>"Box sizes"</h2>
       <p>
@@ -110,5 +110,5 @@ view SizeFields(edit draft: Draft<Settings>) {
         "Add a size"
       </button>
     </div>
-  </section>
+  </div>
 }

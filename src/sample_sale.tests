@@ -1,0 +1,54 @@
+// A realistic sale, for tests of the layout and for screenshots.
+import test_tabs { css }
+import server/scenarios
+import ../share/cutting { Details, Kind }
+import ../share/money { Price }
+import ./account { signed_in }
+import ./main { play }
+import ./shop { change_settings }
+import ./stock
+
+table Sample | title: Str              | kind: Kind | price: Price | space: Int | wait_days: Int | note: Str {
+  cushion    | "Cushion moss"          | :moss      | 4.5          | 2          | 21             | "A palm-sized pad, rinsed and free of pests."
+  begonia    | "Begonia amphioxus"     | :foliage   | 18           | 3          | 3              | "Rooted tip with red spots. It sulks in dry air."
+  turtles    | "String of turtles"     | :vine      | 6            | 1          | 14             | "Three strands, each about 10 cm."
+  lemon      | "Lemon button fern"     | :fern      | 7            | 4          | 8              | "A division with plenty of root."
+  jewel      | "Jewel orchid"          | :flowering | 22           | 3          | 6              | "Macodes petola, with gold veins that glitter."
+  haworthia  | "Haworthia cooperi"     | :succulent | 9            | 2          | 30             | "For an open terrarium only."
+  fittonia   | "Fittonia ‘White Anne’" | :foliage   | 4            | 2          | 5              | "Faints when it's thirsty, and always recovers."
+  oakleaf    | "Oakleaf creeping fig"  | :vine      | 5.5          | 1          | 10             | "Tiny leaves that will cover a back wall."
+  rabbit     | "Rabbit's foot fern"    | :fern      | 14           | 8          | 12             | "A large piece, with furry rhizomes."
+  sinningia  | "Sinningia pusilla"     | :flowering | 12           | 1          | 2              | "Fits in a thimble, and flowers all year."
+  mood       | "Mood moss"             | :moss      | 5            | 2          | 18             | ""
+  marcgravia | "Marcgravia sintenisii" | :vine      | 28           | 2          | 4              | "A shingling vine whose new leaves are orange."
+  pilea      | "Pilea ‘Moon Valley’"   | :foliage   | 5            | 2          | 9              | "Deeply quilted leaves."
+  heart      | "Heart fern"            | :fern      | 11           | 5          | 7              | "Glossy fronds on black stems."
+}
+
+pub fn stock_the_shop() {
+  maker = signed_in("admin")
+  change_settings(it => {
+    it.name = "Fern & Glass"
+    it.payment_note =
+      "Pay by bank transfer to Fern & Glass, account 12-3456-78, before your box ships."
+  })
+
+  for it in Sample.all {
+    (kind, price, space, wait_days) = (it.kind, it.price, it.space, it.wait_days)
+    details = Details { name: it.title, kind, description: it.note, price, space, wait_days }
+    _ = maker.send(Server.stock.add(details))
+  }
+}
+
+test "every screen fits on a phone" with scenarios, test_tabs {
+  set_time_limit(2m)
+  play(() => {
+    stock_the_shop()
+    tab = signed_in("admin").open_tab("/")
+    tab.resize(360, 740)
+    for address in ["/", "/cuttings", "/cuttings/new", "/settings", "/account", "/people"] {
+      tab.visit(address)
+      expect not tab.overflows_horizontally(css("html"))
+    }
+  })
+}
