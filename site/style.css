@@ -34,6 +34,9 @@ fieldset[name=code] { display: contents }
 /* The sale */
 .welcome h1 { font-size: clamp(1.9rem, 4vw, 2.6rem) }
 .welcome p { font-size: 1.05rem; max-width: 44rem; white-space: pre-line }
+.sale { display: grid; grid-template-columns: minmax(0, 1fr) 17rem; gap: 1.5rem; align-items: start }
+.sale > aside { order: 1; position: sticky; top: 4.5rem }
+.how-it-works ol { display: grid; gap: .4rem; margin: 0; padding-inline-start: 1.2rem }
 .filters { display: flex; flex-wrap: wrap; align-items: center; gap: .5rem }
 .filters > input { flex: 1 1 12rem; width: auto }
 .filters > select { flex: 0 1 auto; width: auto }
@@ -51,6 +54,10 @@ fieldset[name=code] { display: contents }
 .facts svg { color: var(--muted-foreground) }
 .description { color: var(--muted-foreground); font-size: .85rem; overflow-wrap: anywhere }
 
+.effect { display: flex; gap: .35rem; font-size: .85rem }
+.effect svg { flex: none; margin-top: .15rem }
+.offer > :last-child { margin-top: .25rem }
+
 .picture { overflow: hidden; background: light-dark(hsl(var(--tint) 38% 90%), hsl(var(--tint) 16% 19%)) }
 .kind-foliage { --tint: 95 }
 .kind-vine { --tint: 55 }
@@ -58,6 +65,36 @@ fieldset[name=code] { display: contents }
 .kind-moss { --tint: 75 }
 .kind-succulent { --tint: 28 }
 .kind-flowering { --tint: 345 }
+
+/* A box */
+.carton { display: grid; grid-template-columns: repeat(var(--columns), minmax(0, 1fr)); gap: 4px; padding: 8px; border: 5px solid light-dark(#c9a36f, #7a6040); border-radius: 8px; background: light-dark(#e6cfa6, #4a3b28) }
+.cell { aspect-ratio: 1; overflow: hidden; border-radius: 5px }
+.cell svg { scale: 1.25; transform-origin: bottom; margin-top: 10% }
+.cell.free { border: 1.5px dashed light-dark(#b08c58, #8b7250) }
+.shade-0 { background: light-dark(#cfe8c4, #2c4a2a) }
+.shade-1 { background: light-dark(#f6d5dc, #55303a) }
+.shade-2 { background: light-dark(#c9e4ee, #274653) }
+.shade-3 { background: light-dark(#fdf3bd, #5c5622) }
+.shade-4 { background: light-dark(#dfd6f2, #40365c) }
+.shade-5 { background: light-dark(#fffaf0, #565650) }
+.room { margin: .4rem 0 0; text-align: center; font-size: .85rem }
+.deadline { display: grid; align-content: start }
+.deadline p { display: flex; flex-wrap: wrap; align-items: center; gap: 0 .6rem; margin: 0 }
+.deadline strong { font-family: var(--font-heading); font-size: 1.5rem }
+.receipt { display: grid; grid-template-columns: 1fr; gap: .3rem; margin: 0 }
+.receipt > div { display: flex; justify-content: space-between; gap: 1rem }
+.receipt dt { color: inherit }
+.receipt dd { margin: 0; font-variant-numeric: tabular-nums }
+.receipt > .total { padding-top: .4rem; border-top: 1px solid var(--border); font-weight: 700 }
+.saving { margin: .4rem 0 0; font-size: .85rem }
+
+@media (max-width: 52rem) {
+  .sale { grid-template-columns: minmax(0, 1fr) }
+  .sale > aside { order: 0; position: static }
+  .box-panel { display: grid; grid-template-columns: 8rem 1fr; gap: .5rem 1rem }
+  .box-panel > .wide-only { display: none }
+  .box-panel > .drawing { grid-row: span 2 }
+}
 
 @media (max-width: 40rem) {
   .listing { grid-template: "picture about" 1fr "offer offer" auto / 6.5rem 1fr; gap: .6rem 0 }

@@ -1,7 +1,11 @@
 // The sale, as a visitor and a buyer see it.
-import test_tabs { BrowserTab, css, open_tab }
+import test_tabs { BrowserTab, css, in_row, open_tab, wait }
 import server/scenarios
+import ./account { joined }
+import ./addresses { buyer }
 import ./main { play }
+import ./sale { claiming, open_box_of }
+import ./shop { change_settings }
 import ./stock { listed }
 
 with scenarios, test_tabs
@@ -36,5 +40,79 @@ test "a visitor searches, filters and sorts the sale" {
     expect names(tab) == ["Moss fern"]
     tab.type("Kind", "Vine")
     expect tab.is_visible("No cutting matches that.")
+  })
+}
+
+fn offer_for(tab: BrowserTab, name: Str) -> List<Text> { tab.texts(in_row(name, css(".effect"))) }
+
+test "a first claim asks for an address, and then opens a box" {
+  play(() => {
+    _ = listed("Palm", price: 9, space: 7, wait_days: 4)
+    ann = joined("ann")
+    tab = ann.open_tab("/")
+    expect tab.texts(css(".how-it-works dl > div"))
+      == ["Small 6 spaces $5.00", "Medium 12 spaces $8.00", "Large 24 spaces $12.00"]
+    expect offer_for(tab, "Palm") == ["New Medium box, $8.00 postage", "Ships by Fri, Mar 5"]
+    tab.click("Add Palm to my box")
+    tab.type("Name on the parcel", "Ann Ames")
+    tab.type("Address", "1 Fern Way")
+    tab.click("Save and claim")
+    expect tab.is_visible("Palm is in your box.")
+    expect open_box_of(ann) == "Palm: Medium 8.00 by 2027-03-05"
+  })
+}
+
+test "each listing says what it would do to the box's size and its last shipping day" {
+  play(() => {
+    ann = buyer("ann")
+    ann.send(claiming(listed("Moss", space: 4, wait_days: 5)))
+    _ = listed("Snug", space: 2, wait_days: 5)
+    _ = listed("Frail", space: 1, wait_days: 4)
+    _ = listed("Bulky", space: 3, wait_days: 9)
+    _ = listed("Tall", space: 20, wait_days: 1)
+    _ = listed("Huge", space: 21)
+    tab = ann.open_tab("/")
+    expect offer_for(tab, "Snug") == ["Fits, with no extra postage"]
+    expect offer_for(tab, "Frail") == ["Fits, with no extra postage", "Ships sooner, by Fri, Mar 5"]
+    expect offer_for(tab, "Bulky") == ["Moves up to Medium, $3.00 more postage"]
+    expect offer_for(tab, "Tall")
+      == ["Moves up to Large, $7.00 more postage", "Ships sooner, by Tue, Mar 2"]
+    expect offer_for(tab, "Huge") == ["Too big for the room that's left"]
+
+    tab.click("Fits my box (2)")
+    expect names(tab) == ["Frail", "Snug"]
+    tab.click("Add Frail to my box")
+    expect tab.is_visible("Fits my box (0)") and names(tab).is_empty()
+  })
+}
+
+test "the open box's drawing, deadline and total follow each claim" {
+  play(() => {
+    _ = listed("Moss", price: 4.5, space: 4, wait_days: 9)
+    _ = listed("Fern", price: 7, space: 3, wait_days: 2)
+    tab = buyer("ann").open_tab("/")
+    tab.click("Add Moss to my box")
+    expect tab.texts(css(".deadline")) == ["Last shipping day Wed, Mar 10 In 9 days Set by Moss"]
+    tab.click("Add Fern to my box")
+    expect tab.texts(css(".deadline")) == ["Last shipping day Wed, Mar 3 In 2 days Set by Fern"]
+    expect tab.texts(css(".room")) == ["Medium box, 7 of 12 spaces"]
+    expect tab.count(css(".cell[title=Moss]")) == 4 and tab.count(css(".cell[title=Fern]")) == 3
+    expect tab.count(css(".cell.free")) == 5
+    expect tab.texts(css(".receipt > div"))
+      == ["2 cuttings $11.50", "Postage, Medium $8.00", "Total $19.50"]
+    expect tab.is_visible("One box saves $2.00 in postage.")
+  })
+}
+
+test "a page that's left open moves on at the shop's midnight" {
+  set_time_limit(2m)
+  play(() => {
+    change_settings(it => it.time_zone = "Pacific/Auckland")  // where it's 22:00
+    ann = buyer("ann")
+    ann.send(claiming(listed("Fern", wait_days: 0)))
+    tab = ann.open_tab("/")
+    expect tab.texts(css(".deadline .badge")) == ["Today"]
+    wait(2h + 2m)
+    expect tab.texts(css(".deadline .badge")) == ["1 day overdue"]
   })
 }

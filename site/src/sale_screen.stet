@@ -1,10 +1,13 @@
 // The first screen, which has every cutting that's on sale.
 import text_search
 import ../../share/cutting { Kind }
+import ../../src/account
 import ../../src/sale { Listing }
 import ../../src/shop
+import ./box_panel { HowItWorks, OpenBoxPanel }
 import ./layout { Wide }
 import ./listing_card { ListingCard }
+import ./offers { AddressQuestion, Offer }
 
 table Order | label: Str {
   newest    | "Newest first"
@@ -17,32 +20,60 @@ view SaleScreen(
   edit search: Text = "",
   edit kind: Kind? = none,
   edit order: Order = :newest,
+  edit only_fitting: Bool = false,
 ) at "/" in Wide {
+  live me = await Server.account.me()
   live shop = await Server.shop.front()
   live listings = await Server.sale.listings()
-  live shown = in_order(@listings.filter(it => matches(it, @search, @kind)), @order)
+  live open = await Server.sale.my_parcel()
+  live fitting = @listings.filter(it => offers.fits_as_it_is(it, @open, @shop))
+  live offered = if @only_fitting and @open is not none { @fitting } else { @listings }
+  live shown = in_order(@offered.filter(it => matches(it, @search, @kind)), @order)
 
   <hgroup class="welcome">
     <h1>"Cuttings for sale"</h1>
     <p>{@shop.welcome}</p>
   </hgroup>
-  if @listings.is_empty() {
-    <div class="empty">
-      <h2>"Nothing is on sale right now"</h2>
-      <p>"New cuttings appear here as soon as they're listed."</p>
-    </div>
-  } else {
-    <Filters search={edit @search} kind={edit @kind} order={edit @order}/>
-    if @shown.is_empty() { <p class="empty">"No cutting matches that."</p> }
-  }
-  <ul class="listings">
-    for listing in @shown {
-      <ListingCard listing={listing} shop={@shop}>""</ListingCard>
+  <div class="sale">
+    if @open is some(parcel) {
+      <OpenBoxPanel parcel={parcel} shop={@shop}/>
+    } else {
+      <HowItWorks shop={@shop}/>
     }
-  </ul>
+    <div class="stack">
+      if @listings.is_empty() {
+        <div class="empty">
+          <h2>"Nothing is on sale right now"</h2>
+          <p>"New cuttings appear here as soon as they're listed."</p>
+        </div>
+      } else {
+        <Filters search={edit @search} kind={edit @kind} order={edit @order}>
+          if @open is not none {
+            <label>
+              <input type="checkbox" role="switch" checked={edit @only_fitting}/>
+              "Fits my box ({@fitting.size})"
+            </label>
+          }
+        </Filters>
+        if @shown.is_empty() { <p class="empty">"No cutting matches that."</p> }
+      }
+      <ul class="listings" tabindex="-1">
+        for listing in @shown {
+          <ListingCard listing={listing} shop={@shop}>
+            if @me is none {
+              <a class="button" href="/sign-in">"Sign in to claim"</a>
+            } else {
+              <Offer listing={listing} open={@open} shop={@shop}/>
+            }
+          </ListingCard>
+        }
+      </ul>
+    </div>
+  </div>
+  <AddressQuestion/>
 }
 
-view Filters(edit search: Text, edit kind: Kind?, edit order: Order) {
+view Filters(edit search: Text, edit kind: Kind?, edit order: Order, children: view()) {
   <div class="filters">
     <input type="search" aria-label="Search" placeholder="Search cuttings" value={edit @search}/>
     <select aria-label="Kind" value={edit @kind}>
@@ -52,6 +83,7 @@ view Filters(edit search: Text, edit kind: Kind?, edit order: Order) {
     <select aria-label="Order" value={edit @order}>
       for choice in Order.all { <option value={choice.name}>{choice.label}</option> }
     </select>
+    children()
   </div>
 }
 

@@ -1,6 +1,8 @@
 // How amounts and days are worded, so that every screen says them the same way.
 import locale
+import time { Date }
 import ../../share/money { Money }
+import ../../share/parcel { Parcel }
 import ../../src/shop { Shop }
 
 pub fn price(amount: Money, shop: Shop) -> Text { locale.money(amount, shop.currency.code) }
@@ -10,4 +12,22 @@ pub fn days(count: Int) -> Text { count.with_noun("day", "days") }
 
 pub fn can_wait(wait_days: Int) -> Text {
   if wait_days == 0 { "Ships the same day" } else { "Can wait {days(wait_days)}" }
+}
+
+// Such as "Thu, Mar 4".
+pub fn day(date: Date) -> Text {
+  "{locale.date(date, :short_weekday)}, {locale.date(date, :month_and_day)}"
+}
+
+pub fn time_left(deadline: Date, today: Date) -> Text {
+  left = time.days_between(today, deadline)
+  match left {
+    0 => "Today"
+    1 => "Tomorrow"
+    else => if left > 0 { "In {days(left)}" } else { "{days(-left)} overdue" }
+  }
+}
+
+pub fn room(parcel: Parcel) -> Text {
+  "{parcel.size().name} box, {parcel.space_used()} of {spaces(parcel.size().capacity)}"
 }

@@ -1,0 +1,96 @@
+// What each listing would do to the buyer's box, and the button that claims it.
+import calls { Seen }
+import icons { Icon }
+import widgets/dialog
+import widgets/toasts
+import ../../share/money { Money }
+import ../../share/parcel { Item, Parcel }
+import ../../share/quote { Quote, quote }
+import ../../src/sale { Listing }
+import ../../src/shop { Shop }
+import ./address_form { AddressForm }
+import ./words
+
+// `open` is what's in the buyer's open box.
+fn quote_for(listing: Listing, open: Parcel?, shop: Shop) -> Quote? {
+  quote(open, shop.sizes, Item(listing.id, listing.details, shop.today))
+}
+
+pub fn fits_as_it_is(listing: Listing, open: Parcel?, shop: Shop) -> Bool {
+  quote_for(listing, open, shop)?.fit == :fits
+}
+
+pub view Offer(listing: Listing, open: Parcel?, shop: Shop) {
+  live decision = calls.deciding_on(listing)
+
+  if quote_for(listing, open, shop) is some(offer) {
+    <Effects offer={offer} shop={shop}/>
+    <button
+      class.primary={offer.fit is not :moves_up}
+      aria-label="Add {listing.details.name} to my box"
+      on.click={await add_to_box(Request { seen: @decision.seen, postage: offer.extra_postage })}
+    >
+      "Add to my box"
+    </button>
+  } else {
+    <p class="effect muted"><Icon name={icons.package_x}/> "Too big for the room that's left"</p>
+    <a class="button" href="/boxes">"Close my box to start another"</a>
+  }
+}
+
+view Effects(offer: Quote, shop: Shop) {
+  live size = offer.parcel.size().name
+  live postage = words.price(offer.extra_postage, shop)
+  live last_day = words.day(offer.parcel.deadline())
+
+  match offer.fit {
+    :starts_box => {
+      <p class="effect"><Icon name={icons.package_open}/> "New {@size} box, {@postage} postage"</p>
+      <p class="effect"><Icon name={icons.calendar}/> "Ships by {@last_day}"</p>
+    }
+    :fits => <p class="effect success"><Icon name={icons.check}/> "Fits, with no extra postage"</p>
+    :moves_up => <p class="effect">
+      <Icon name={icons.arrow_up}/> "Moves up to {@size}, {@postage} more postage"
+    </p>
+  }
+  if offer.is_sooner {
+    <p class="effect warning"><Icon name={icons.calendar_clock}/> "Ships sooner, by {@last_day}"</p>
+  }
+}
+
+// A claim, with the extra postage that the buyer was shown for it.
+data Request { seen: Seen<Listing>, postage: Money }
+
+// A first claim waits here while the buyer gives their address.
+var waiting: Request? = none
+
+fn add_to_box(request: Request) {
+  await Server.sale.claim_cutting(request.seen, request.postage) catch refusal {
+    if refusal.code != "no_address" { fail refusal }
+    @waiting = request
+    return
+  }
+
+  toasts.show("{request.seen.value.details.name} is in your box.", kind: :success)
+}
+
+action finish_waiting_claim() {
+  skip if running
+
+  request = @waiting.take() else return
+  await add_to_box(request)
+}
+
+// The screen draws this, and not a listing, so that it stays if someone else claims the cutting.
+pub view AddressQuestion() {
+  if @waiting is not none {
+    <dialog.Dialog aria-label="Your address" on.close={@waiting = none}>
+      <h2>"Where should your box go?"</h2>
+      <p class="muted">"We only ask once. Only you and the shop can see it."</p>
+      <AddressForm saved={none} on.save={finish_waiting_claim()}>
+        <button type="button" on.click={@waiting = none}>"Cancel"</button>
+        <button class="primary">"Save and claim"</button>
+      </AddressForm>
+    </dialog.Dialog>
+  }
+}

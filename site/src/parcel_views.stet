@@ -1,0 +1,77 @@
+// The parts that show a box, for buyers and the maker alike.
+import time { Date }
+import ../../share/parcel { Item, Parcel }
+import ../../src/shop { Shop }
+import ./plant { Plant }
+import ./words
+
+// The box from above, with a cell for each space. A cutting is drawn in the first of its cells.
+pub view BoxDrawing(parcel: Parcel) {
+  live capacity = parcel.size().capacity
+
+  <div
+    class="carton"
+    role="img"
+    aria-label={words.room(parcel)}
+    style.--columns={columns_for(@capacity)}
+  >
+    for position, item in parcel.items {
+      for cell in 0..item.space {
+        <span class="cell shade-{position % 6}" title={item.name}>
+          if cell == 0 { <Plant kind={item.kind} name={item.name}/> }
+        </span>
+      }
+    }
+    for _cell in 0..parcel.room_left() { <span class="cell free"></span> }
+  </div>
+}
+
+// Makes the box a little wider than it's deep.
+fn columns_for(capacity: Int) -> Int {
+  var columns = 3
+  while columns * columns * 3 < capacity * 4 { columns += 1 }
+  columns
+}
+
+pub view Deadline(parcel: Parcel, today: Date) {
+  <div class="deadline">
+    <small class="muted">"Last shipping day"</small>
+    <p>
+      <strong>{words.day(parcel.deadline())}</strong>
+      <TimeLeft deadline={parcel.deadline()} today={today}/>
+    </p>
+    <small class="muted">"Set by {parcel.most_delicate().name}"</small>
+  </div>
+}
+
+pub view TimeLeft(deadline: Date, today: Date) {
+  live left = time.days_between(today, deadline)
+
+  <span
+    class="badge"
+    class.danger={@left <= 0}
+    class.warning={1 <= @left <= 2}
+    class.success={@left > 2}
+  >
+    {words.time_left(deadline, today)}
+  </span>
+}
+
+pub view Receipt(parcel: Parcel, shop: Shop) {
+  <dl class="receipt">
+    <div>
+      <dt>{parcel.items.size.with_noun("cutting", "cuttings")}</dt>
+      <dd>{words.price(parcel.total() - parcel.postage(), shop)}</dd>
+    </div>
+    <div>
+      <dt>"Postage, {parcel.size().name}"</dt>
+      <dd>{words.price(parcel.postage(), shop)}</dd>
+    </div>
+    <div class="total"><dt>"Total"</dt><dd>{words.price(parcel.total(), shop)}</dd></div>
+  </dl>
+  if parcel.postage_saved() > 0 {
+    <p class="saving success">
+      "One box saves {words.price(parcel.postage_saved(), shop)} in postage."
+    </p>
+  }
+}
