@@ -17,6 +17,9 @@ pub fn cuttings_on_sale(db: State) -> List<(Text, Cutting)> {
 
 // A buyer learns that a cutting has been claimed, but never by whom.
 pub fn cutting_on_sale(db: State, user: User, id: Str) -> Cutting {
+  claim succeeds == (db.cuttings.row(id)?.status == :on_sale)
+  claim if succeeds { db.cuttings.row(id) == result }
+
   gone = calls.not_found("That cutting is no longer on sale.")
   cutting = db.cuttings.get(id) else fail gone
   name = cutting.details.name
@@ -48,7 +51,26 @@ pub fn unclaimed_cutting(db: State, staff: Staff, id: Str) -> Cutting {
 
 // ## Boxes
 
+// The newest comes first.
+pub fn own_boxes(db: State, user: User) -> List<(Text, SavedBox)> {
+  claim every (_, box) in result { box.buyer_id == user.id }
+
+  db.boxes.all_with_key(it => it.buyer, user.id).reversed().to_list()
+}
+
+// Someone else's box is refused in the same words as one that doesn't exist.
+pub fn own_box(db: State, user: User, id: Str) -> SavedBox {
+  claim succeeds == (db.boxes.row(id)?.buyer_id == user.id)
+
+  if db.boxes.get(id) is some(box) and box.buyer_id == user.id { return box }
+  fail calls.not_found("That box is no longer there.")
+}
+
 pub fn open_box(db: State, user: User) -> (Text, SavedBox)? {
+  claim if result is some((id, box)) {
+    db.boxes.row(id) == box and box.buyer_id == user.id and box.stage is :open
+  }
+
   db.boxes.find(it => it.open_for, user.id)
 }
 

@@ -5,6 +5,7 @@ import ./account
 import ./account_mail
 import ./sale
 import ./addresses
+import ./boxes
 import ./people
 import ./reset
 import ./shop
@@ -25,6 +26,7 @@ pub fn add(edit router: backend.Router) {
   shop.add_routes(edit router)
   stock.add_routes(edit router)
   addresses.add_routes(edit router)
+  boxes.add_routes(edit router)
   people.add_routes(edit router)
   reset.add_routes(edit router)
   backend.add_sign_out(edit router, database)

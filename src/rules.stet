@@ -26,6 +26,16 @@ pub fn only_buyers_add(before: State, after: State, user_id: Str) -> Bool {
   })
 }
 
+pub fn only_changes_own_box(before: State, after: State, user_id: Str, today: Date) -> Bool {
+  after.boxes.all_changes(before.boxes, (_, old_box, new_box) => {
+    if new_box?.stage is some(:shipped(_)) { return false }
+    earlier = old_box else return new_box?.buyer_id == user_id
+    earlier.buyer_id == user_id and earlier.parcel.items.all(item => {
+      has_item(new_box, item) or (earlier.stage is :open and item.claimed_on == today)
+    })
+  })
+}
+
 pub fn claims_are_as_listed(before: State, after: State, today: Date) -> Bool {
   after.boxes.all_changes(before.boxes, (box_id, old_box, new_box) => {
     box = new_box else return true
@@ -64,6 +74,7 @@ pub fn only_moves_own_cuttings(before: State, after: State, user_id: Str) -> Boo
     (some(was), some(now)) = (old_cutting, new_cutting) else return false
     was.details == now.details and match (was.status, now.status) {
       (:on_sale, :claimed(box_id)) => after.boxes.get(box_id)?.buyer_id == user_id
+      (:claimed(box_id), :on_sale | :off_sale) => before.boxes.get(box_id)?.buyer_id == user_id
       else => false
     }
   })
@@ -76,6 +87,22 @@ pub fn contents_are_claimed(before: State, after: State) -> Bool {
   after.boxes.all_changes(before.boxes, (box_id, _, new_box) => {
     items = new_box?.parcel.items else return true
     are_distinct(items) and items.all(item => is_claimed_for(after, item.cutting_id, box_id))
+  })
+}
+
+// The other way round: no cutting is left claimed for a box that doesn't hold it.
+pub fn no_cutting_is_lost(before: State, after: State) -> Bool {
+  claims_arrived = after.cuttings.all_changes(before.cuttings, (id, _, cutting) => {
+    some(:claimed(box_id)) = cutting?.status else return true
+    is_in_box(after, id, box_id)
+  })
+
+  claims_arrived and after.boxes.all_changes(before.boxes, (box_id, old_box, _) => {
+    items = old_box?.parcel.items else return true
+    items.all(item => {
+      is_in_box(after, item.cutting_id, box_id)
+        or not is_claimed_for(after, item.cutting_id, box_id)
+    })
   })
 }
 

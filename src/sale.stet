@@ -54,6 +54,12 @@ const changed_listing =
 // Returns the parcel with the item in it, unless it doesn't fit or costs more than was shown.
 fn agreed_parcel(db: State, open: Parcel?, item: Item, postage_shown: Money) -> Parcel {
   claim if succeeds { result.postage() - (open?.postage() else 0) <= postage_shown }
+  claim if succeeds { result.items.has(item) }
+  claim if succeeds {
+    every other in result.items {
+      other == item or (open is some(current) and current.items.has(other))
+    }
+  }
 
   offer = quote(open, db.settings.sizes, item) else fail calls.invalid(
     "{item.name} won't fit in your box, even at its largest size. Close that box to start another."

@@ -10,6 +10,7 @@ import ../share/address { Address }
 import ../share/cutting { Details }
 import ../share/parcel { Parcel }
 import ../share/shop_settings { Settings }
+import ../share/sizes { largest }
 import ./roles { Role }
 import ./rules
 
@@ -34,10 +35,12 @@ pub type Stage = open | closed | shipped(day: Date)
 
 pub data SavedBox { buyer_id: Text, parcel: Parcel, stage: Stage }
 
-pub data BoxIndexes { open_for: store.Index<Text> }
+pub data BoxIndexes { buyer: store.Index<Text>, open_for: store.Index<Text> }
 
 pub BoxIndexes is store.Indexes<Text, SavedBox> {
   fn add_keys(edit self, _id: Text, box: SavedBox) {
+    @buyer.add(box.buyer_id)
+
     // The store refuses a change that would give a buyer a second open box.
     if box.stage is :open { @open_for.add_unique(box.buyer_id) }
   }
@@ -56,11 +59,16 @@ pub type State {
 pub State is store.Tables
 
 // The date in the shop's time zone, which is what every deadline goes by.
-pub fn State.today(self, now: Moment) -> Date {
-  name = @settings.time_zone else return time.date(now)
+pub fn State.today(self, now: Moment) -> Date { date_in(@settings.time_zone, now) }
+
+fn date_in(time_zone: Text?, now: Moment) -> Date {
+  name = time_zone else return time.date(now)
   zone = tzdata.load(name) else panic("a time zone is checked before it's saved")
   zone.to_local(now).date
 }
+
+// Whether a new box could hold a cutting that takes this much space.
+pub fn State.can_ship(self, space: Int) -> Bool { space <= largest(@settings.sizes).capacity }
 
 pub const database = saved_state.Database<State>.new()
 
@@ -85,6 +93,7 @@ pub State is saved_state.Stored {
   fn rules(before: State, after: State, edit tx: saved_state.Tx) {
     State { settings, names, cuttings: _, boxes, addresses } = after
     is_staff = tx.role >= Role.staff.rank()
+    today = before.today(tx.now)
 
     may_set = settings == before.settings or tx.role >= Role.admin.rank()
     tx.guard_rule("only the maker can change the settings", may_set)
@@ -121,9 +130,15 @@ pub State is saved_state.Stored {
     )
     proved require kept_adding
 
+    kept_own = tx.keeps_rule(
+      "a buyer only changes their own box, and only puts back what they claimed today",
+      is_staff or rules.only_changes_own_box(before, after, tx.user_id, today),
+    )
+    proved require kept_own
+
     kept_claims = tx.keeps_rule(
       "only a cutting that's on sale can be claimed, and only as it's listed",
-      rules.claims_are_as_listed(before, after, before.today(tx.now)),
+      rules.claims_are_as_listed(before, after, today),
     )
     proved require kept_claims
   }
@@ -134,6 +149,7 @@ pub State is saved_state.Stored {
       "a cutting is in only one box, and only once",
       rules.contents_are_claimed(before, after),
     )
+    checks.guard_rule("a claimed cutting is in its box", rules.no_cutting_is_lost(before, after))
 
     kept_in_box = checks.keeps_rule(
       "a cutting doesn't change while it's in a box",

@@ -1,5 +1,6 @@
 // These tests break each rule on purpose. The mutations never do, so nothing else would notice if a
 // rule were weakened or removed.
+import ./boxes { remove_from }
 import ../share/parcel { Item, march, parcel_of }
 
 const plant = Details {
@@ -49,6 +50,11 @@ fn set_status(edit db: State, id: Str, status: Status) {
 
 fn set_stage(edit db: State, id: Str, stage: Stage) {
   expect db.boxes.update(id, box => { box.stage = stage })
+}
+
+fn remove_first(edit db: State, box_id: Str) {
+  box = db.boxes.get(box_id) else never
+  remove_from(edit db, box_id, box, "{box_id} 1")
 }
 
 fn claimed_today(id: Str) -> Item { Item(id, plant, march(3)) }
@@ -130,6 +136,17 @@ test "only its buyer can add to a box, and only while it's open" {
   expect broken_rule("mo", :admin, db => force_in(edit db, "new", fern, buyer_id: "bo")) == rule
 }
 
+test "a buyer only changes their own box, and only puts back what they claimed today" {
+  rule = "a buyer only changes their own box, and only puts back what they claimed today"
+  expect broken_rule("ann", db => set_stage(edit db, "open", :closed)) is none
+  expect broken_rule("bo", db => set_stage(edit db, "open", :closed)) == rule
+  expect broken_rule("ann", db => set_stage(edit db, "open", :shipped(march(3)))) == rule
+  expect broken_rule("ann", day: 1, db => remove_first(edit db, "open")) is none
+  expect broken_rule("ann", day: 2, db => remove_first(edit db, "open")) == rule
+  expect broken_rule("ann", day: 1, db => remove_first(edit db, "closed")) == rule
+  expect broken_rule("sam", :staff, db => remove_first(edit db, "closed")) is none
+}
+
 test "only a cutting that's on sale can be claimed, and only as it's listed" {
   fern = claimed_today("fern")
   item = each(
@@ -154,4 +171,10 @@ test "a cutting doesn't change while it's in a box" {
   (rule, id) = ("a cutting doesn't change while it's in a box", each("open 1", "shipped 1"))
   expect broken_rule("mo", :admin, db => set_status(edit db, id, :on_sale)) == rule
   expect broken_rule("mo", :admin, db => db.cuttings.remove(id)) == rule
+}
+
+test "a claimed cutting is in its box" {
+  rule = "a claimed cutting is in its box"
+  expect broken_rule("mo", :admin, db => db.boxes.remove("open")) == rule
+  expect broken_rule("mo", :admin, db => set_status(edit db, "fern", :claimed("open"))) == rule
 }

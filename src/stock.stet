@@ -60,8 +60,8 @@ export mutation delete(staff: Staff, edit db: State, seen: Seen<Stocked>) {
 }
 
 fn check_fits(db: State, details: Details) {
-  most = largest(db.settings.sizes).capacity
-  if details.space > most {
+  if not db.can_ship(details.space) {
+    most = largest(db.settings.sizes).capacity
     fail calls.invalid("That won't fit in the largest box, which holds {most}.", field: "space")
   }
 }

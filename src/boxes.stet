@@ -1,0 +1,81 @@
+// A buyer's own boxes, and what they can do to one besides adding to it.
+import calls
+import server/backend { Now, User }
+import ../share/parcel { Item, Parcel }
+import ./access
+import ./state { SavedBox, State }
+
+pub type Stage = state.Stage
+
+pub data ShownBox { key id: Text, parcel: Parcel, stage: Stage }
+
+pub fn shown(id: Str, box: SavedBox) -> ShownBox {
+  ShownBox { id, parcel: box.parcel, stage: box.stage }
+}
+
+// The newest comes first.
+export query mine(user: User, db: State) -> List<ShownBox> {
+  access.own_boxes(db, user).map(((id, box)) => shown(id, box))
+}
+
+export query payment_note(_user: User, db: State) -> Text { db.settings.payment_note }
+
+// Tells the maker that the box can go now. The buyer's next claim starts a new one.
+export mutation close(user: User, edit db: State, id: Text) {
+  box = unshipped(access.own_box(db, user, id))
+  db.boxes.put(id, SavedBox { ..box, stage: :closed })
+}
+
+export mutation reopen(user: User, edit db: State, id: Text) {
+  box = unshipped(access.own_box(db, user, id))
+  if box.stage is :open { return }
+  if access.open_box(db, user) is not none {
+    fail calls.invalid("You have another box open. Close that one first.")
+  }
+
+  db.boxes.put(id, SavedBox { ..box, stage: :open })
+}
+
+export mutation put_back(user: User, edit db: State, now: Now, box_id: Text, cutting_id: Text) {
+  box = unshipped(access.own_box(db, user, box_id))
+  item = item_in(box, cutting_id)
+  if box.stage is :closed { fail calls.invalid("That box is closed. Reopen it first.") }
+  today = db.today(now)
+  if box.parcel.items.any(it => it.cutting_id == cutting_id and it.claimed_on != today) {
+    fail calls.invalid(
+      "A cutting can only be put back on the day that it's claimed. Ask the shop about {item.name}."
+    )
+  }
+
+  // The sizes may have shrunk since this box was opened.
+  remove_from(edit db, box_id, box, cutting_id, goes_on_sale: db.can_ship(item.space))
+}
+
+pub fn unshipped(take box: SavedBox) -> SavedBox {
+  if box.stage is :shipped(_) { fail calls.invalid("That box has already shipped.") }
+  box
+}
+
+pub fn item_in(box: SavedBox, cutting_id: Str) -> Item {
+  box.parcel.items.first_where(item => item.cutting_id == cutting_id)
+    else fail calls.not_found("That cutting is no longer in the box.")
+}
+
+// A box that loses its last cutting is removed.
+pub fn remove_from(
+  edit db: State,
+  box_id: Str,
+  box: SavedBox,
+  cutting_id: Str,
+  goes_on_sale: Bool = false,
+) {
+  var cutting = db.cuttings.get(cutting_id) else panic("a claimed cutting is never deleted")
+  if cutting.status != :claimed(box_id) { panic("what's in a box is claimed for it") }
+  cutting.status = if goes_on_sale { :on_sale } else { :off_sale }
+  db.cuttings.put(cutting_id, cutting)
+
+  match box.parcel.minus(cutting_id) {
+    some(rest) => db.boxes.put(box_id, SavedBox { ..box, parcel: rest })
+    none => db.boxes.remove(box_id)
+  }
+}
