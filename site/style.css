@@ -88,7 +88,26 @@ fieldset[name=code] { display: contents }
 .receipt > .total { padding-top: .4rem; border-top: 1px solid var(--border); font-weight: 700 }
 .saving { margin: .4rem 0 0; font-size: .85rem }
 
+.box { display: grid; grid-template-columns: minmax(0, 1fr) 18rem; gap: 1.25rem 2.5rem; align-items: start }
+.box > header { grid-column: 1 / -1; display: flex; flex-wrap: wrap; align-items: start; justify-content: space-between; gap: .75rem; padding-bottom: 1rem; border-bottom: 1px solid var(--border) }
+.notes h3 { font-size: 1.05rem }
+.notes p, address { margin: 0; font-style: normal; white-space: pre-line; overflow-wrap: anywhere }
+
+.contents-list { margin: 0; padding: 0; list-style: none; border-bottom: 1px solid var(--border) }
+.contents-list > li { display: flex; align-items: center; gap: .25rem 1rem; margin: 0; padding: .6rem 0; border-top: 1px solid var(--border) }
+.contents-list .cell { flex: none; width: 2.75rem }
+.contents-list .what { display: grid; flex: 1; min-width: 0; overflow-wrap: anywhere }
+.contents-list .price { min-width: 3.5rem; text-align: end; font-variant-numeric: tabular-nums }
+.item-button { width: 4.75rem; text-align: end }
+.contents-list:not(:has(button)) .item-button { display: none }
+.wait { display: grid; gap: .2rem; width: 10rem; --bar: var(--success-mark) }
+.wait.shortest { --bar: var(--warning-mark); font-weight: 600 }
+.track { height: 6px; border-radius: 3px; background: var(--secondary) }
+.track > span { display: block; height: 100%; border-radius: inherit; background: var(--bar) }
+
 @media (max-width: 52rem) {
+  .box { grid-template-columns: minmax(0, 1fr) }
+  .box .carton { max-width: 20rem; margin-inline: auto }
   .sale { grid-template-columns: minmax(0, 1fr) }
   .sale > aside { order: 0; position: static }
   .box-panel { display: grid; grid-template-columns: 8rem 1fr; gap: .5rem 1rem }
@@ -97,6 +116,11 @@ fieldset[name=code] { display: contents }
 }
 
 @media (max-width: 40rem) {
+  .contents-list > li { display: grid; grid-template-columns: auto minmax(0, 1fr) auto; column-gap: .75rem }
+  .contents-list .cell { grid-row: span 2 }
+  .contents-list .price { grid-area: 1 / 3 }
+  .wait { width: auto }
+  .item-button { grid-area: 2 / 3 }
   .listing { grid-template: "picture about" 1fr "offer offer" auto / 6.5rem 1fr; gap: .6rem 0 }
   .listing > .picture { grid-area: picture; height: 5.7rem; margin: .9rem 0 0 .9rem; border-radius: var(--radius) }
   .listing > .about { padding-bottom: 0 }

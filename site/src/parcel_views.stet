@@ -1,5 +1,6 @@
 // The parts that show a box, for buyers and the maker alike.
 import time { Date }
+import ../../share/address { Address }
 import ../../share/parcel { Item, Parcel }
 import ../../src/shop { Shop }
 import ./plant { Plant }
@@ -74,4 +75,41 @@ pub view Receipt(parcel: Parcel, shop: Shop) {
       "One box saves {words.price(parcel.postage_saved(), shop)} in postage."
     </p>
   }
+}
+
+// The cuttings in the order that they have to ship. With `today`, each has a bar for the days that
+// it has left. `button` draws whatever can be done to one.
+pub view Contents(parcel: Parcel, shop: Shop, today: Date?, button: view(Item)) {
+  <ul class="contents-list" tabindex="-1">
+    for item in parcel.items.sorted_by(it => it.deadline) {
+      shade = (parcel.items.find(item) else 0) % 6
+      <li>
+        <span class="cell shade-{shade}"><Plant kind={item.kind} name={item.name}/></span>
+        <div class="what">
+          <strong>{item.name}</strong>
+          <small class="muted">"{words.spaces(item.space)}, claimed {words.day(item.claimed_on)}"</small>
+        </div>
+        if today is some(day) { <WaitBar item={item} parcel={parcel} today={day}/> }
+        <span class="price">{words.price(item.price, shop)}</span>
+        <span class="item-button">button(item)</span>
+      </li>
+    }
+  </ul>
+}
+
+view WaitBar(item: Item, parcel: Parcel, today: Date) {
+  live longest = parcel.items.map(it => days_to_go(it, today)).max() else 0
+  live percent = 100 * days_to_go(item, today) / max(@longest, 1)
+
+  <div class="wait" class.shortest={item.deadline == parcel.deadline()}>
+    <small>"Ship by {words.day(item.deadline)}"</small>
+    <span class="track"><span style.width="{@percent}%"></span></span>
+  </div>
+}
+
+// This counts today, so that a cutting that's due today still has a bar.
+fn days_to_go(item: Item, today: Date) -> Int { max(time.days_between(today, item.deadline) + 1, 0) }
+
+pub view AddressBlock(address: Address) {
+  <address>"{address.recipient}\n{address.lines}"</address>
 }

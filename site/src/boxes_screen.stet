@@ -1,0 +1,125 @@
+// A buyer's own boxes.
+import icons { Icon }
+import widgets/toasts
+import ../../share/address { Address }
+import ../../share/parcel { Item, Parcel }
+import ../../src/addresses
+import ../../src/boxes { ShownBox }
+import ../../src/sale { Listing }
+import ../../src/shop { Shop }
+import ./layout { Wide }
+import ./listing_card { ListingCard }
+import ./offers { Offer }
+import ./parcel_views { AddressBlock, BoxDrawing, Contents, Deadline, Receipt }
+import ./words
+
+view BoxesScreen() at "/boxes" in Wide {
+  live shop = await Server.shop.front()
+  live mine = await Server.boxes.mine()
+  live listings = await Server.sale.listings()
+  live address = await Server.addresses.mine()
+  live payment_note = await Server.boxes.payment_note()
+  live open = @mine.first_where(box => box.stage is :open)
+  live closed = @mine.filter(box => box.stage is :closed)
+
+  <title>"My boxes"</title>
+  <h1>"My boxes"</h1>
+  if @open is some(box) {
+    <WaitingBox box={box} shop={@shop} address={@address} payment_note={@payment_note} key={box.id}/>
+  } else {
+    <div class="empty">
+      <h2>"You have no open box"</h2>
+      <p>"Claim a cutting to start one."</p>
+      <a class="button primary" href="/">"Go to the sale"</a>
+    </div>
+  }
+  for box in @closed {
+    <WaitingBox box={box} shop={@shop} address={@address} payment_note={@payment_note}/>
+  }
+  if @open is some(box) { <StillFits parcel={box.parcel} listings={@listings} shop={@shop}/> }
+}
+
+// A box that hasn't shipped.
+view WaitingBox(box: ShownBox, shop: Shop, address: Address?, payment_note: Str) {
+  live is_open = box.stage is :open
+
+  <article class="card box" class.open={@is_open} class.closed={not @is_open}>
+    <header>
+      <hgroup>
+        <h2>if @is_open { "Your open box" } else { "Closed and ready to ship" }</h2>
+        <p>
+          if @is_open { "Keep adding until it ships." } else { "The shop knows that it can go now." }
+        </p>
+      </hgroup>
+      if @is_open {
+        <button on.click={await Server.boxes.close(box.id)}><Icon name={icons.package_check}/> "I'm done, close my box"</button>
+      } else {
+        <button on.click={await Server.boxes.reopen(box.id)}><Icon name={icons.package_open}/> "Reopen"</button>
+      }
+    </header>
+    <div class="stack">
+      <Deadline parcel={box.parcel} today={shop.today}/>
+      <Contents parcel={box.parcel} shop={shop} today={shop.today}>
+        view button(item) {
+          if @is_open and item.claimed_on == shop.today { <PutBack box_id={box.id} item={item}/> }
+        }
+      </Contents>
+      <div class="fields notes">
+        if address is some(saved) {
+          <div><h3>"Going to"</h3> <AddressBlock address={saved}/> <a href="/account">"Change address"</a></div>
+        }
+        if not payment_note.is_blank() { <div><h3>"How to pay"</h3> <p>{payment_note}</p></div> }
+      </div>
+    </div>
+    <div class="stack">
+      <div>
+        <BoxDrawing parcel={box.parcel}/>
+        <p class="room">{words.room(box.parcel)}</p>
+      </div>
+      <div><Receipt parcel={box.parcel} shop={shop}/></div>
+    </div>
+  </article>
+}
+
+view PutBack(box_id: Text, item: Item) {
+  <button
+    class="ghost small"
+    aria-label="Put back {item.name}"
+    title="You can put a cutting back on the day that you claim it."
+    on.click={
+      await Server.boxes.put_back(box_id, item.cutting_id)
+      toasts.show("You've put {item.name} back.")
+    }
+  >
+    "Put back"
+  </button>
+}
+
+view StillFits(parcel: Parcel, listings: List<Listing>, shop: Shop) {
+  live fitting = listings.filter(listing => offers.fits_as_it_is(listing, parcel, shop))
+
+  <section class="still-fits">
+    <hgroup>
+      <h2>"What would still fit"</h2>
+      <p>{room_advice(parcel, shop)}</p>
+    </hgroup>
+    if @fitting.is_empty() {
+      <p class="empty">"Nothing on sale fits without a larger box."</p>
+    }
+    <ul class="listings" tabindex="-1">
+      for listing in @fitting {
+        <ListingCard listing={listing} shop={shop}>
+          <Offer listing={listing} open={parcel} shop={shop}/>
+        </ListingCard>
+      }
+    </ul>
+  </section>
+}
+
+fn room_advice(parcel: Parcel, shop: Shop) -> Text {
+  (size, left) = (parcel.size().name, parcel.room_left())
+  room = if left == 0 { "Your {size} box is full." } else { "Your {size} box has {words.spaces(left)} left." }
+  next = parcel.next_size() else return "{room} That's the largest size."
+  extra = words.price(next.postage - parcel.postage(), shop)
+  "{room} {next.name} holds {next.capacity}, for {extra} more."
+}
