@@ -6,7 +6,7 @@ import server/private_rows { Private }
 import ../share/address { Address }
 import ../share/shop_settings { Settings }
 import ./roles { Role }
-import ./state { Cutting, SavedBox, State }
+import ./state { Cutting, SavedBox, Shipment, State }
 
 // ## Cuttings
 
@@ -74,6 +74,19 @@ pub fn open_box(db: State, user: User) -> (Text, SavedBox)? {
   db.boxes.find(it => it.open_for, user.id)
 }
 
+// The oldest comes first.
+pub fn unshipped_boxes(db: State, _staff: Staff) -> List<(Text, SavedBox)> {
+  db.boxes.all_by(it => it.unshipped).to_list()
+}
+
+pub fn shipped_boxes(db: State, _staff: Staff) -> List<(Text, SavedBox)> {
+  db.boxes.all_by(it => it.shipped_on).reversed().to_list()
+}
+
+pub fn box(db: State, _staff: Staff, id: Str) -> SavedBox {
+  db.boxes.get(id) else fail calls.not_found("That box has been emptied, so it's gone.")
+}
+
 // ## Settings and addresses
 
 pub fn settings(db: State, staff: Staff) -> Settings {
@@ -96,5 +109,10 @@ pub fn open_private<T>(user: User, stored: Private<T>) -> read T? {
 
 pub fn address(db: State, user: User, buyer_id: Str) -> Address? {
   stored = try db.addresses.get(buyer_id)
+  copy open_private(user, stored)
+}
+
+pub fn shipment(db: State, user: User, box_id: Str) -> Shipment? {
+  stored = try db.shipments.get(box_id)
   copy open_private(user, stored)
 }

@@ -3,9 +3,11 @@ import server/scenarios { anonymous }
 import server/two_worlds
 import ./account { joined, signed_in }
 import ./addresses { buyer, move_to }
+import ./boxes { newest_box }
 import ./main { play }
 import ./people { invited }
 import ./sale { claiming }
+import ./shipping { shipping }
 import ./stock { listed }
 
 // This fails if a user can see or change what's another's, or use what's only for staff. It finds
@@ -62,12 +64,19 @@ fn set_up_users(name: Str) -> Customer {
   expect signed_out.post("/_calls/sign_out", "").status() == 204
   ((clerk, _), (leaver, leaver_id)) =
     (invited("clerk-{name}", :staff), invited("left-{name}", :staff))
+  user.send(claiming(listed("Vine")))
+  admin.send(shipping(newest_box(user), tracking: "{name}-tracking"))
   user.send(claiming(listed("Fern")))
   for number in 1..=4 { _ = listed("Moss {number}") }  // The test uses some of these up.
   Customer {
     people: [user],
     staff: [copy admin, copy clerk],  // They may see every user's data.
-    staff_only: ["/_calls/people/*", "/_calls/stock/*", "/_calls/shop/* except /_calls/shop/front"],
+    staff_only: [
+      "/_calls/people/*",
+      "/_calls/stock/*",
+      "/_calls/shipping/*",
+      "/_calls/shop/* except /_calls/shop/front",
+    ],
     refused: [(signed_out, "/_calls/account/my_name"), (clerk, only_for_admins)],
     leavers: [(leaver, admin.new_call(Server.people.set_disabled(leaver_id, true)))],
   }

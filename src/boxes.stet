@@ -1,21 +1,33 @@
 // A buyer's own boxes, and what they can do to one besides adding to it.
 import calls
 import server/backend { Now, User }
+import ../share/address { Address }
 import ../share/parcel { Item, Parcel }
 import ./access
 import ./state { SavedBox, State }
 
 pub type Stage = state.Stage
 
-pub data ShownBox { key id: Text, parcel: Parcel, stage: Stage }
+pub data ShownBox { key id: Text, parcel: Parcel, stage: Stage, address: Address, tracking: Text }
 
-pub fn shown(id: Str, box: SavedBox) -> ShownBox {
-  ShownBox { id, parcel: box.parcel, stage: box.stage }
+// Until a box has shipped, it goes to wherever its buyer lives now.
+pub fn shown(db: State, user: User, id: Str, box: SavedBox) -> ShownBox {
+  shipment = access.shipment(db, user, id)
+  address = shipment?.address
+    else access.address(db, user, box.buyer_id)
+    else panic("a buyer gives an address before their first claim")
+  ShownBox {
+    id,
+    parcel: box.parcel,
+    stage: box.stage,
+    address,
+    tracking: shipment?.tracking else "",
+  }
 }
 
 // The newest comes first.
 export query mine(user: User, db: State) -> List<ShownBox> {
-  access.own_boxes(db, user).map(((id, box)) => shown(id, box))
+  access.own_boxes(db, user).map(((id, box)) => shown(db, user, id, box))
 }
 
 export query payment_note(_user: User, db: State) -> Text { db.settings.payment_note }

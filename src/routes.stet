@@ -8,6 +8,7 @@ import ./addresses
 import ./boxes
 import ./people
 import ./reset
+import ./shipping
 import ./shop
 import ./state { database }
 import ./stock
@@ -27,6 +28,7 @@ pub fn add(edit router: backend.Router) {
   stock.add_routes(edit router)
   addresses.add_routes(edit router)
   boxes.add_routes(edit router)
+  shipping.add_routes(edit router)
   people.add_routes(edit router)
   reset.add_routes(edit router)
   backend.add_sign_out(edit router, database)

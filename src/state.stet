@@ -35,16 +35,27 @@ pub type Stage = open | closed | shipped(day: Date)
 
 pub data SavedBox { buyer_id: Text, parcel: Parcel, stage: Stage }
 
-pub data BoxIndexes { buyer: store.Index<Text>, open_for: store.Index<Text> }
+pub data BoxIndexes {
+  buyer: store.Index<Text>,
+  open_for: store.Index<Text>,
+  unshipped: store.Index<Text>,
+  shipped_on: store.Index<Date>,
+}
 
 pub BoxIndexes is store.Indexes<Text, SavedBox> {
-  fn add_keys(edit self, _id: Text, box: SavedBox) {
+  fn add_keys(edit self, id: Text, box: SavedBox) {
     @buyer.add(box.buyer_id)
+    if box.stage is :shipped(day) { @shipped_on.add(day) } else { @unshipped.add(id) }
 
     // The store refuses a change that would give a buyer a second open box.
     if box.stage is :open { @open_for.add_unique(box.buyer_id) }
   }
 }
+
+pub type Tracking = Text where it.char_count() <= 100, "Keep this to 100 characters."
+
+// The address is a copy, so that it stays as it was if the buyer moves.
+pub data Shipment { address: Address, tracking: Tracking }
 
 pub type State {
   pub settings: Settings = Settings {},
@@ -53,7 +64,8 @@ pub type State {
   pub names: store.Table<Text, UserName> = store.Table(),
   pub cuttings: store.Table<Text, Cutting, store.InMemory, CuttingIndexes> = store.Table(),
   pub boxes: store.Table<Text, SavedBox, store.InMemory, BoxIndexes> = store.Table(),
-  pub addresses: store.Table<Text, Private<Address>> = store.Table(),  // by user id
+  pub addresses: store.Table<Text, Private<Address>> = store.Table(),   // by user id
+  pub shipments: store.Table<Text, Private<Shipment>> = store.Table(),  // by box id
 }
 
 pub State is store.Tables
@@ -91,7 +103,7 @@ pub State is saved_state.Stored {
   // This runs after every change, whichever mutation, job or sign-up made it. If a rule is broken,
   // nothing is saved.
   fn rules(before: State, after: State, edit tx: saved_state.Tx) {
-    State { settings, names, cuttings: _, boxes, addresses } = after
+    State { settings, names, cuttings: _, boxes, addresses, shipments } = after
     is_staff = tx.role >= Role.staff.rank()
     today = before.today(tx.now)
 
@@ -109,6 +121,15 @@ pub State is saved_state.Stored {
     })
 
     tx.guard_rule("an address is only changed by its owner, and never removed", only_own_address)
+
+    is_buyers_shipment = shipments.all_changes(before.shipments, (box_id, _, shipment) => {
+      is_staff and boxes.get(box_id) is some(box) and shipment?.owner == box.buyer_id
+    })
+
+    tx.guard_rule(
+      "only staff can record a shipment, and it's the buyer's to read",
+      is_buyers_shipment,
+    )
 
     may_edit = is_staff or rules.only_moves_own_cuttings(before, after, tx.user_id)
     tx.guard_rule("only staff can list or edit a cutting", may_edit)

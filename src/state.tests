@@ -98,6 +98,14 @@ test "an address is only changed by its owner, and never removed" {
   expect broken_rule("ann", db => db.addresses.remove("ann")) == rule
 }
 
+test "only staff can record a shipment, and it's the buyer's to read" {
+  rule = "only staff can record a shipment, and it's the buyer's to read"
+  sent = Shipment { address: home, tracking: "" }
+  expect broken_rule("sam", :staff, db => db.shipments.put("shipped", Private("ann", sent))) is none
+  expect broken_rule("sam", :staff, db => db.shipments.put("shipped", Private("bo", sent))) == rule
+  expect broken_rule("ann", db => db.shipments.put("shipped", Private("ann", sent))) == rule
+}
+
 test "only staff can list or edit a cutting" {
   (id, cheap) = (each("fern", "new"), Cutting { details: Details { ..plant, price: 1 } })
   rule = "only staff can list or edit a cutting"

@@ -1,9 +1,7 @@
 // A buyer's own boxes.
 import icons { Icon }
 import widgets/toasts
-import ../../share/address { Address }
 import ../../share/parcel { Item, Parcel }
-import ../../src/addresses
 import ../../src/boxes { ShownBox }
 import ../../src/sale { Listing }
 import ../../src/shop { Shop }
@@ -17,7 +15,6 @@ view BoxesScreen() at "/boxes" in Wide {
   live shop = await Server.shop.front()
   live mine = await Server.boxes.mine()
   live listings = await Server.sale.listings()
-  live address = await Server.addresses.mine()
   live payment_note = await Server.boxes.payment_note()
   live open = @mine.first_where(box => box.stage is :open)
   live closed = @mine.filter(box => box.stage is :closed)
@@ -25,7 +22,7 @@ view BoxesScreen() at "/boxes" in Wide {
   <title>"My boxes"</title>
   <h1>"My boxes"</h1>
   if @open is some(box) {
-    <WaitingBox box={box} shop={@shop} address={@address} payment_note={@payment_note} key={box.id}/>
+    <WaitingBox box={box} shop={@shop} payment_note={@payment_note} key={box.id}/>
   } else {
     <div class="empty">
       <h2>"You have no open box"</h2>
@@ -34,27 +31,39 @@ view BoxesScreen() at "/boxes" in Wide {
     </div>
   }
   for box in @closed {
-    <WaitingBox box={box} shop={@shop} address={@address} payment_note={@payment_note}/>
+    <WaitingBox box={box} shop={@shop} payment_note={@payment_note}/>
   }
-  if @open is some(box) { <StillFits parcel={box.parcel} listings={@listings} shop={@shop}/> }
+  if @open is some(box) {
+    <StillFits parcel={box.parcel} listings={@listings} shop={@shop}/>
+  }
 }
 
 // A box that hasn't shipped.
-view WaitingBox(box: ShownBox, shop: Shop, address: Address?, payment_note: Str) {
+view WaitingBox(box: ShownBox, shop: Shop, payment_note: Str) {
   live is_open = box.stage is :open
 
   <article class="card box" class.open={@is_open} class.closed={not @is_open}>
     <header>
       <hgroup>
-        <h2>if @is_open { "Your open box" } else { "Closed and ready to ship" }</h2>
+        <h2>
+          if @is_open { "Your open box" } else { "Closed and ready to ship" }
+        </h2>
         <p>
-          if @is_open { "Keep adding until it ships." } else { "The shop knows that it can go now." }
+          if @is_open {
+            "Keep adding until it ships."
+          } else {
+            "The shop knows that it can go now."
+          }
         </p>
       </hgroup>
       if @is_open {
-        <button on.click={await Server.boxes.close(box.id)}><Icon name={icons.package_check}/> "I'm done, close my box"</button>
+        <button on.click={await Server.boxes.close(box.id)}>
+          <Icon name={icons.package_check}/> "I'm done, close my box"
+        </button>
       } else {
-        <button on.click={await Server.boxes.reopen(box.id)}><Icon name={icons.package_open}/> "Reopen"</button>
+        <button on.click={await Server.boxes.reopen(box.id)}>
+          <Icon name={icons.package_open}/> "Reopen"
+        </button>
       }
     </header>
     <div class="stack">
@@ -65,9 +74,11 @@ view WaitingBox(box: ShownBox, shop: Shop, address: Address?, payment_note: Str)
         }
       </Contents>
       <div class="fields notes">
-        if address is some(saved) {
-          <div><h3>"Going to"</h3> <AddressBlock address={saved}/> <a href="/account">"Change address"</a></div>
-        }
+        <div>
+          <h3>"Going to"</h3>
+          <AddressBlock address={box.address}/>
+          <a href="/account">"Change address"</a>
+        </div>
         if not payment_note.is_blank() { <div><h3>"How to pay"</h3> <p>{payment_note}</p></div> }
       </div>
     </div>
@@ -96,7 +107,7 @@ view PutBack(box_id: Text, item: Item) {
 }
 
 view StillFits(parcel: Parcel, listings: List<Listing>, shop: Shop) {
-  live fitting = listings.filter(listing => offers.fits_as_it_is(listing, parcel, shop))
+  live fitting = listings.filter(listing => offers.fits_as_it_is(listing, copy parcel, shop))
 
   <section class="still-fits">
     <hgroup>
@@ -118,7 +129,12 @@ view StillFits(parcel: Parcel, listings: List<Listing>, shop: Shop) {
 
 fn room_advice(parcel: Parcel, shop: Shop) -> Text {
   (size, left) = (parcel.size().name, parcel.room_left())
-  room = if left == 0 { "Your {size} box is full." } else { "Your {size} box has {words.spaces(left)} left." }
+  room = if left == 0 {
+    "Your {size} box is full."
+  } else {
+    "Your {size} box has {words.spaces(left)} left."
+  }
+
   next = parcel.next_size() else return "{room} That's the largest size."
   extra = words.price(next.postage - parcel.postage(), shop)
   "{room} {next.name} holds {next.capacity}, for {extra} more."

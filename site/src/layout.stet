@@ -47,7 +47,9 @@ view TopBar(shop_name: Str, me: Me?) {
     <a class="brand" href="/"><Icon name={icons.sprout}/> {shop_name}</a>
     <nav>
       <NavLink section=""><Icon name={icons.leaf}/> "Sale"</NavLink>
-      if me is not none { <NavLink section="boxes"><Icon name={icons.package_open}/> "My boxes"</NavLink> }
+      if me is not none {
+        <NavLink section="boxes"><Icon name={icons.package_open}/> "My boxes"</NavLink>
+      }
       if me?.is_staff == true {
         <NavLink section="cuttings"><Icon name={icons.scissors}/> "Cuttings"</NavLink>
       }

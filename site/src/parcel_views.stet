@@ -87,7 +87,9 @@ pub view Contents(parcel: Parcel, shop: Shop, today: Date?, button: view(Item)) 
         <span class="cell shade-{shade}"><Plant kind={item.kind} name={item.name}/></span>
         <div class="what">
           <strong>{item.name}</strong>
-          <small class="muted">"{words.spaces(item.space)}, claimed {words.day(item.claimed_on)}"</small>
+          <small class="muted">
+            "{words.spaces(item.space)}, claimed {words.day(item.claimed_on)}"
+          </small>
         </div>
         if today is some(day) { <WaitBar item={item} parcel={parcel} today={day}/> }
         <span class="price">{words.price(item.price, shop)}</span>
@@ -108,7 +110,9 @@ view WaitBar(item: Item, parcel: Parcel, today: Date) {
 }
 
 // This counts today, so that a cutting that's due today still has a bar.
-fn days_to_go(item: Item, today: Date) -> Int { max(time.days_between(today, item.deadline) + 1, 0) }
+fn days_to_go(item: Item, today: Date) -> Int {
+  max(time.days_between(today, item.deadline) + 1, 0)
+}
 
 pub view AddressBlock(address: Address) {
   <address>"{address.recipient}\n{address.lines}"</address>

@@ -1,0 +1,86 @@
+// The maker's side of the boxes: which have to go first, and marking them shipped.
+import calls { Edit, Seen }
+import server/backend { Staff, Tx, User }
+import server/private_rows { Private }
+import ./access
+import ./account
+import ./boxes { ShownBox, item_in, remove_from, unshipped }
+import ./state { SavedBox, Shipment, State }
+
+pub type Tracking = state.Tracking
+
+pub data Order { buyer: Text, box: ShownBox }
+
+fn order(db: State, staff: Staff, id: Str, box: SavedBox) -> Order {
+  Order {
+    buyer: account.name_of(db, box.buyer_id),
+    box: boxes.shown(db, User.of_staff(staff), id, box),
+  }
+}
+
+export query waiting(staff: Staff, db: State) -> List<Order> {
+  by_urgency(access.unshipped_boxes(db, staff).map(((id, box)) => order(db, staff, id, box)))
+}
+
+// On the same day, closed boxes come first, since the open ones may still grow. A sort keeps the
+// order of equals, and the oldest are passed first.
+fn by_urgency(orders: List<Order>) -> List<Order> {
+  claim is_permutation(result, orders)
+  claim every i in 1..result.size {
+    result[i - 1].box.parcel.deadline() <= result[i].box.parcel.deadline()
+  }
+
+  orders.sorted_by(it => (it.box.parcel.deadline(), it.box.stage is :open))
+}
+
+// The most recently shipped comes first.
+export query shipped(staff: Staff, db: State) -> List<Order> {
+  access.shipped_boxes(db, staff).map(((id, box)) => order(db, staff, id, box))
+}
+
+export query one(staff: Staff, db: State, id: Text) -> Order {
+  order(db, staff, id, access.box(db, staff, id))
+}
+
+// `seen` has the contents and the address that the maker packed by. If the buyer has changed either
+// since, the box isn't shipped, so nobody pays for a cutting that was left on the bench.
+// allow(mass-assignment): The address in `seen` is only compared.
+export mutation mark_shipped(
+  staff: Staff,
+  edit db: State,
+  edit tx: Tx,
+  seen: Seen<ShownBox>,
+  tracking: Tracking,
+) {
+  id = seen.value.id
+  box = unshipped(access.box(db, staff, id))
+  current = order(db, staff, id, box).box
+  seen.check_unchanged(current, message: changed_box)
+
+  db.boxes.put(id, SavedBox { ..box, stage: :shipped(db.today(tx.now)) })
+  db.shipments.insert(id, Private(box.buyer_id, Shipment { address: current.address, tracking }))
+}
+
+const changed_box =
+  "This box has changed since you looked at it. Check its contents and its address again."
+
+export mutation set_tracking(
+  staff: Staff,
+  edit db: State,
+  id: Text,
+  change: Edit<Tracking>,
+) -> Tracking {
+  box = access.box(db, staff, id)
+  var shipment = access.shipment(db, User.of_staff(staff), id)
+    else fail calls.invalid("That box hasn't shipped yet.")
+  shipment.tracking = change.over(shipment.tracking)
+  db.shipments.put(id, Private(box.buyer_id, shipment))
+  shipment.tracking
+}
+
+// For a cutting that has wilted, or that its buyer no longer wants. It's left off sale.
+export mutation take_out(staff: Staff, edit db: State, box_id: Text, cutting_id: Text) {
+  box = unshipped(access.box(db, staff, box_id))
+  item = item_in(box, cutting_id)
+  remove_from(edit db, box_id, box, item.cutting_id)
+}
