@@ -6,7 +6,9 @@ import ./account_screen
 import ./sale_screen
 import ./boxes_screen
 import ./cutting_screens
+import ./order_screen
 import ./people_screen
+import ./queue_screen
 import ./reset_screens
 import ./settings_screen
 import ./sign_in { SignInForm }

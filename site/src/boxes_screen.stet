@@ -8,7 +8,7 @@ import ../../src/shop { Shop }
 import ./layout { Wide }
 import ./listing_card { ListingCard }
 import ./offers { Offer }
-import ./parcel_views { AddressBlock, BoxDrawing, Contents, Deadline, Receipt }
+import ./parcel_views { AddressBlock, Contents, Deadline, SizeAndCost }
 import ./words
 
 view BoxesScreen() at "/boxes" in Wide {
@@ -82,13 +82,7 @@ view WaitingBox(box: ShownBox, shop: Shop, payment_note: Str) {
         if not payment_note.is_blank() { <div><h3>"How to pay"</h3> <p>{payment_note}</p></div> }
       </div>
     </div>
-    <div class="stack">
-      <div>
-        <BoxDrawing parcel={box.parcel}/>
-        <p class="room">{words.room(box.parcel)}</p>
-      </div>
-      <div><Receipt parcel={box.parcel} shop={shop}/></div>
-    </div>
+    <SizeAndCost parcel={box.parcel} shop={shop}/>
   </article>
 }
 
@@ -107,7 +101,7 @@ view PutBack(box_id: Text, item: Item) {
 }
 
 view StillFits(parcel: Parcel, listings: List<Listing>, shop: Shop) {
-  live fitting = listings.filter(listing => offers.fits_as_it_is(listing, copy parcel, shop))
+  live fitting = offers.that_fit(listings, parcel, shop)
 
   <section class="still-fits">
     <hgroup>

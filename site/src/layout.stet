@@ -51,6 +51,7 @@ view TopBar(shop_name: Str, me: Me?) {
         <NavLink section="boxes"><Icon name={icons.package_open}/> "My boxes"</NavLink>
       }
       if me?.is_staff == true {
+        <NavLink section="shipping"><Icon name={icons.truck}/> "To ship"</NavLink>
         <NavLink section="cuttings"><Icon name={icons.scissors}/> "Cuttings"</NavLink>
       }
       if me?.is_admin == true {

@@ -16,8 +16,9 @@ fn quote_for(listing: Listing, open: Parcel?, shop: Shop) -> Quote? {
   quote(open, shop.sizes, Item(listing.id, listing.details, shop.today))
 }
 
-pub fn fits_as_it_is(listing: Listing, open: Parcel?, shop: Shop) -> Bool {
-  quote_for(listing, open, shop)?.fit == :fits
+// The listings that would go in the open box without moving it to a larger size.
+pub fn that_fit(listings: [Listing], open: Parcel?, shop: Shop) -> List<Listing> {
+  listings.filter(listing => quote_for(listing, open, shop)?.fit == :fits)
 }
 
 pub view Offer(listing: Listing, open: Parcel?, shop: Shop) {

@@ -2,6 +2,7 @@
 import time { Date }
 import ../../share/address { Address }
 import ../../share/parcel { Item, Parcel }
+import ../../src/boxes { Stage }
 import ../../src/shop { Shop }
 import ./plant { Plant }
 import ./words
@@ -116,4 +117,22 @@ fn days_to_go(item: Item, today: Date) -> Int {
 
 pub view AddressBlock(address: Address) {
   <address>"{address.recipient}\n{address.lines}"</address>
+}
+
+pub view SizeAndCost(parcel: Parcel, shop: Shop) {
+  <div class="stack">
+    <div>
+      <BoxDrawing parcel={parcel}/>
+      <p class="room">{words.room(parcel)}</p>
+    </div>
+    <div><Receipt parcel={parcel} shop={shop}/></div>
+  </div>
+}
+
+pub view StageBadge(stage: Stage) {
+  match stage {
+    :open => <span class="badge">"Open"</span>
+    :closed => <span class="badge primary">"Closed"</span>
+    :shipped(day) => <span class="badge success">"Shipped {words.day(day)}"</span>
+  }
 }

@@ -26,7 +26,7 @@ view SaleScreen(
   live shop = await Server.shop.front()
   live listings = await Server.sale.listings()
   live open = await Server.sale.my_parcel()
-  live fitting = @listings.filter(it => offers.fits_as_it_is(it, @open, @shop))
+  live fitting = offers.that_fit(@listings, @open, @shop)
   live offered = if @only_fitting and @open is not none { @fitting } else { @listings }
   live shown = in_order(@offered.filter(it => matches(it, @search, @kind)), @order)
 

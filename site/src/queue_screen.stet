@@ -1,0 +1,102 @@
+// The boxes that the maker has yet to ship, with the most urgent first.
+import time { Date }
+import ../../src/shipping { Order }
+import ../../src/shop { Shop }
+import ./layout { Wide }
+import ./parcel_views { BoxDrawing, StageBadge, TimeLeft }
+import ./ship_button { ShipButton }
+import ./words
+
+table Urgency | title: Str {
+  overdue     | "Overdue"
+  today       | "Due today"
+  tomorrow    | "Due tomorrow"
+  later       | "Later"
+}
+
+fn urgency_of(order: Order, today: Date) -> Urgency {
+  left = time.days_between(today, order.box.parcel.deadline())
+  if left < 0 {
+    :overdue
+  } else if left == 0 {
+    :today
+  } else if left == 1 {
+    :tomorrow
+  } else {
+    :later
+  }
+}
+
+view QueueScreen() at "/shipping" in Wide {
+  live shop = await Server.shop.front()
+  live orders = await Server.shipping.waiting()
+
+  <title>"To ship"</title>
+  <header>
+    <hgroup><h1>"To ship"</h1> <p>"Today is {words.day(@shop.today)}."</p></hgroup>
+  </header>
+  if @orders.is_empty() {
+    <div class="empty">
+      <h2>"No boxes are waiting"</h2>
+      <p>"A box appears here as soon as someone claims a cutting."</p>
+    </div>
+  } else {
+    <Tally orders={@orders} shop={@shop}/>
+  }
+
+  // One list, so that a box keeps its open dialog if it moves under another heading.
+  <ol class="queue" tabindex="-1">
+    for position, order in @orders key order.box.id {
+      urgency = urgency_of(order, @shop.today)
+      <li>
+        if position == 0 or urgency_of(@orders[position - 1], @shop.today) != urgency {
+          <h2 class.danger={urgency is :overdue}>{urgency.title}</h2>
+        }
+        <QueuedBox order={order} shop={@shop}/>
+      </li>
+    }
+  </ol>
+}
+
+view Tally(orders: List<Order>, shop: Shop) {
+  live urgencies = orders.map(order => urgency_of(order, shop.today))
+
+  <dl class="stats">
+    for urgency in Urgency.all {
+      count = @urgencies.count(it => it == urgency)
+      <div>
+        <dt>{urgency.title}</dt>
+        <dd class.danger={urgency is :overdue and count > 0}>"{count}"</dd>
+      </div>
+    }
+    <div>
+      <dt>"Value waiting"</dt>
+      <dd>{words.price(orders.sum(order => order.box.parcel.total()), shop)}</dd>
+    </div>
+  </dl>
+}
+
+view QueuedBox(order: Order, shop: Shop) {
+  live parcel = order.box.parcel
+
+  <div class="card queued">
+    <BoxDrawing parcel={@parcel}/>
+    <div class="who">
+      <h3>
+        <a href="/shipping/{order.box.id}">{order.buyer}</a> <StageBadge stage={order.box.stage}/>
+      </h3>
+      <p>{@parcel.items.map(item => item.name).join(", ")}</p>
+      <small class="muted">"{words.room(@parcel)} · {words.price(@parcel.total(), shop)}"</small>
+    </div>
+    <div class="when">
+      <p>
+        <strong>{words.day(@parcel.deadline())}</strong> <TimeLeft
+          deadline={@parcel.deadline()}
+          today={shop.today}
+        />
+      </p>
+      <small class="muted">"Set by {@parcel.most_delicate().name}"</small>
+    </div>
+    <ShipButton order={order} shop={shop}/>
+  </div>
+}

@@ -1,0 +1,61 @@
+import calls
+import icons { Icon }
+import widgets/dialog
+import widgets/toasts
+import ../../src/boxes { ShownBox }
+import ../../src/shipping { Order }
+import ../../src/shop { Shop }
+import ./layout { Field }
+import ./parcel_views { AddressBlock }
+import ./words
+
+// Shipping can't be undone, so this first shows what should be in the box, and where it goes.
+pub view ShipButton(order: Order, shop: Shop) {
+  live decision = calls.deciding_on(order.box)
+  live is_due = order.box.parcel.deadline() <= shop.today
+  var is_asking = false
+
+  <button
+    class.primary={@is_due or order.box.stage is :closed}
+    aria-label="Ship {order.buyer}'s box"
+    on.click={@is_asking = true}
+  >
+    <Icon name={icons.truck}/>
+    "Ship"
+  </button>
+  if @is_asking {
+    <dialog.Dialog aria-label="Ship this box" on.close={@is_asking = false}>
+      <h2>"Ship {order.buyer}'s box"</h2>
+      <form
+        on.submit={
+          await Server.shipping.mark_shipped(@decision.seen, form)
+          toasts.show("{order.buyer}'s box is marked as shipped.", kind: :success)
+        }
+      >
+        if order.box.stage is :open and not @is_due {
+          <p class="alert warning">
+            "This box is still open, and could wait until {words.day(order.box.parcel.deadline())}. If it ships now, anything more will need new postage."
+          </p>
+        }
+        <LastCheck box={order.box}/>
+        <Field label="Tracking number, if there is one" name="tracking" autocomplete="off"/>
+        <footer>
+          <button type="button" on.click={@is_asking = false}>"Not yet"</button>
+          <button class="primary">"Mark shipped"</button>
+        </footer>
+      </form>
+    </dialog.Dialog>
+  }
+}
+
+view LastCheck(box: ShownBox) {
+  <div class="fields notes">
+    <div>
+      <h3>"{box.parcel.size().name} box"</h3>
+      <ul class="packed">
+        for item in box.parcel.items { <li>{item.name}</li> }
+      </ul>
+    </div>
+    <div><h3>"Going to"</h3> <AddressBlock address={box.address}/></div>
+  </div>
+}

@@ -1,0 +1,84 @@
+// The boxes, as the maker sees them.
+import test_tabs { css, wait }
+import server/scenarios
+import ./account { signed_in }
+import ./boxes { newest_box }
+import ./main { play }
+import ./sale { claiming, open_box_of }
+import ./shipping { buyer_with_box }
+import ./stock { listed }
+
+with scenarios, test_tabs
+
+test "the queue counts and groups the boxes by how soon they're due" {
+  play(() => {
+    for (name, days) in [("ann", 5), ("bo", 1), ("cy", 3), ("di", 2), ("ed", 0)] {
+      _ = buyer_with_box(name, wait_days: days)
+    }
+
+    flo = buyer_with_box("flo", wait_days: 9)
+    flo.send(claiming(listed("Orchid", price: 20, space: 6, wait_days: 4)))
+    flo.send(Server.boxes.close(newest_box(flo).id))
+    wait(48h)
+    tab = signed_in("admin").open_tab("/shipping")
+    expect tab.texts(css(".stats > div"))
+      == ["Overdue 2", "Due today 1", "Due tomorrow 1", "Later 2", "Value waiting $77.00"]
+    expect tab.texts(css(".queue h2, .queue h3 a"))
+      == ["Overdue", "ed", "bo", "Due today", "di", "Due tomorrow", "cy", "Later", "flo", "ann"]
+    expect tab.texts(css(".queued .when"))[0] == "Mon, Mar 1 2 days overdue Set by ed's fern"
+    expect tab.texts(css(".queued .who"))[4]
+      == "flo Closed flo's fern, Orchid Medium box, 7 of 12 spaces · $32.00"
+  })
+}
+
+test "the maker is warned about shipping an open box early, and ships it" {
+  play(() => {
+    ann = buyer_with_box("ann")
+    tab = signed_in("admin").open_tab("/")
+    tab.click("To ship")
+    tab.click("Ship ann's box")
+    expect tab.has_text(css("dialog"), "This box is still open, and could wait until Mon, Mar 8.")
+    expect tab.texts(css("dialog address")) == ["ann 1 ann Street"]
+    tab.type("Tracking number, if there is one", "AB123")
+    tab.click("Mark shipped")
+    expect tab.is_visible("No boxes are waiting") and newest_box(ann).tracking == "AB123"
+
+    tab.visit("/shipping/{newest_box(ann).id}")
+    expect tab.is_visible("Shipped Mon, Mar 1") and not tab.is_visible("Take out ann's fern")
+    tab.type("Tracking number", "AB124")
+    tab.click("Save")
+    expect newest_box(ann).tracking == "AB124"
+  })
+}
+
+test "if a cutting is added while the maker is confirming, they have to look again" {
+  play(() => {
+    ann = buyer_with_box("ann")
+    tab = signed_in("admin").open_tab("/shipping")
+    tab.click("Ship ann's box")
+    ann.send(claiming(listed("Moss")))
+    wait(5s)
+    tab.click("Mark shipped")
+    expect tab.has_text(css("dialog"), "has changed since") and newest_box(ann).stage is :open
+    expect tab.texts(css(".packed li")) == ["ann's fern", "Moss"]
+    tab.click("Mark shipped")
+    expect newest_box(ann).stage is :shipped(_)
+  })
+}
+
+test "the maker takes cuttings out of a box, until it's gone" {
+  play(() => {
+    ann = buyer_with_box("ann")
+    ann.send(claiming(listed("Orchid", price: 20, space: 6, wait_days: 2)))
+    tab = signed_in("admin").open_tab("/shipping")
+    tab.click("ann")
+    expect tab.texts(css(".total")) == ["Total $32.00"]
+    tab.click("Take out Orchid")
+    tab.click("Take it out")
+    expect tab.texts(css(".total")) == ["Total $9.00"]
+    expect tab.texts(css(".deadline strong")) == ["Mon, Mar 8"]
+    tab.click("Take out ann's fern")
+    tab.click("Take it out")
+    expect tab.is_visible("No boxes are waiting") and open_box_of(ann) == "no box"
+  })
+}
