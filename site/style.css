@@ -105,6 +105,11 @@ fieldset[name=code] { display: contents }
 .track { height: 6px; border-radius: 3px; background: var(--secondary) }
 .track > span { display: block; height: 100%; border-radius: inherit; background: var(--bar) }
 
+.past-box { padding-block: .4rem }
+.past-box > summary { display: flex; align-items: center; gap: .75rem }
+.past-box .names { flex: 1; min-width: 0; overflow: hidden; text-overflow: ellipsis; white-space: nowrap }
+.past-box > .box { padding-block: .75rem }
+
 /* The maker's queue */
 .queue { display: grid; gap: .6rem; margin: 0; padding: 0; list-style: none }
 .queue > li > h2 { margin: 1rem 0 .5rem }

@@ -1,10 +1,14 @@
 // A realistic sale, for tests of the layout and for screenshots.
 import test_tabs { css }
-import server/scenarios
+import server/scenarios { TestClient, wait }
 import ../share/cutting { Details, Kind }
 import ../share/money { Price }
-import ./account { signed_in }
+import ./account { joined, signed_in }
+import ./addresses { move_to }
+import ./boxes { newest_box }
 import ./main { play }
+import ./sale { claiming }
+import ./shipping { shipping }
 import ./shop { change_settings }
 import ./stock
 
@@ -25,7 +29,7 @@ table Sample | title: Str              | kind: Kind | price: Price | space: Int 
   heart      | "Heart fern"            | :fern      | 11           | 5          | 7              | "Glossy fronds on black stems."
 }
 
-pub fn stock_the_shop() {
+fn stock_the_shop() {
   maker = signed_in("admin")
   change_settings(it => {
     it.name = "Fern & Glass"
@@ -40,15 +44,62 @@ pub fn stock_the_shop() {
   }
 }
 
+// Four buyers fill their boxes over three days. Ann, who is returned, has also had one shipped.
+pub fn run_the_sale() -> TestClient {
+  stock_the_shop()
+  ann = buyer_of("Ann", [:mood, :oakleaf])
+  signed_in("admin").send(shipping(newest_box(ann), tracking: "RR123456785GB"))
+  claim_all(ann, [:cushion, :lemon])
+  _ = buyer_of("Bartholomew", [:sinningia])
+  wait(24h)
+  _ = buyer_of("Chidi", [:begonia])
+  dana = buyer_of("Dana", [:rabbit, :heart])
+  dana.send(Server.boxes.close(newest_box(dana).id))
+  wait(48h)
+  claim_all(ann, [:jewel])
+  ann
+}
+
+fn buyer_of(name: Str, wanted: [Sample]) -> TestClient {
+  person = joined(name)
+  _ = move_to(
+    person,
+    "14 Greenhouse Lane\nLittle Mossing\nLM4 2QT",
+    recipient: "{name} Fairweather",
+  )
+  claim_all(person, wanted)
+  person
+}
+
+fn claim_all(person: TestClient, wanted: [Sample]) {
+  for listing in person.send(Server.sale.listings()) {
+    if wanted.any(it => it.title == listing.details.name) { person.send(claiming(listing)) }
+  }
+}
+
 test "every screen fits on a phone" with scenarios, test_tabs {
   set_time_limit(2m)
   play(() => {
-    stock_the_shop()
-    tab = signed_in("admin").open_tab("/")
-    tab.resize(360, 740)
-    for address in ["/", "/cuttings", "/cuttings/new", "/settings", "/account", "/people"] {
-      tab.visit(address)
-      expect not tab.overflows_horizontally(css("html"))
-    }
+    ann = run_the_sale()
+    expect_to_fit(ann, ["/", "/boxes", "/account"])
+    expect_to_fit(signed_in("admin"), [
+      "/",
+      "/shipping",
+      "/shipping?tab=shipped",
+      "/shipping/{newest_box(ann).id}",
+      "/cuttings",
+      "/cuttings/new",
+      "/settings",
+      "/people",
+    ])
   })
+}
+
+fn expect_to_fit(person: TestClient, addresses: [Text]) {
+  tab = person.open_tab("/")
+  tab.resize(360, 740)
+  for address in addresses {
+    tab.visit(address)
+    expect not tab.overflows_horizontally(css("html"))
+  }
 }

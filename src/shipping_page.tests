@@ -5,7 +5,7 @@ import ./account { signed_in }
 import ./boxes { newest_box }
 import ./main { play }
 import ./sale { claiming, open_box_of }
-import ./shipping { buyer_with_box }
+import ./shipping { buyer_with_box, shipping }
 import ./stock { listed }
 
 with scenarios, test_tabs
@@ -80,5 +80,35 @@ test "the maker takes cuttings out of a box, until it's gone" {
     tab.click("Take out ann's fern")
     tab.click("Take it out")
     expect tab.is_visible("No boxes are waiting") and open_box_of(ann) == "no box"
+  })
+}
+
+test "shipped boxes are listed for the maker and for their buyer, and so are their cuttings" {
+  play(() => {
+    (ann, bo, maker) = (buyer_with_box("ann"), buyer_with_box("bo"), signed_in("admin"))
+    tab = maker.open_tab("/shipping")
+    tab.click("Shipped")
+    expect tab.is_visible("Nothing has shipped yet.")
+    tab.close()
+
+    maker.send(shipping(newest_box(bo)))
+    wait(24h)
+    ann.send(claiming(listed("Moss", price: 2.5)))
+    maker.send(shipping(newest_box(ann), tracking: "AB123"))
+    ann.send(claiming(listed("Vine")))
+    office = maker.open_tab("/shipping?tab=shipped")
+    expect office.texts(css("tbody tr"))
+      == ["ann Mar 2, 2027 ann's fern, Moss AB123 $11.50", "bo Mar 1, 2027 bo's fern $9.00"]
+    office.click("Cuttings")
+    rows = office.texts(css("tbody tr"))
+    expect rows[0] == "Vine $4.00 1 7 days Claimed ann"
+      and rows[1] == "Moss $2.50 1 7 days Shipped ann"
+    office.click("Vine")
+    expect office.is_visible("ann's box") and not office.is_visible("Take off sale")
+
+    home = ann.open_tab("/boxes")
+    expect home.texts(css("summary")) == ["Shipped Tue, Mar 2 ann's fern, Moss $11.50"]
+    home.click(css("summary"))
+    expect home.is_visible("AB123")
   })
 }

@@ -4,28 +4,35 @@ import server/backend { Staff, Tx }
 import ../share/cutting { Details }
 import ../share/sizes { largest }
 import ./access
+import ./account { name_of }
 import ./state { Cutting, State }
 
-pub type Standing = on_sale | off_sale | claimed
+pub type Standing = on_sale | off_sale | claimed | shipped
 
-pub data Stocked { key id: Text, details: Details, standing: Standing }
+// The box that a cutting has been claimed for.
+pub data Holder { box_id: Text, buyer: Text }
 
-fn stocked(id: Str, cutting: Cutting) -> Stocked {
-  standing: Standing = match cutting.status {
-    :on_sale => :on_sale
-    :off_sale => :off_sale
-    :claimed(_) => :claimed
+pub data Stocked { key id: Text, details: Details, standing: Standing, holder: Holder? = none }
+
+fn stocked(db: State, staff: Staff, id: Str, cutting: Cutting) -> Stocked {
+  details = cutting.details
+  match cutting.status {
+    :on_sale => Stocked { id, details, standing: :on_sale }
+    :off_sale => Stocked { id, details, standing: :off_sale }
+    :claimed(box_id) => {
+      box = access.box(db, staff, box_id)
+      standing: Standing = if box.stage is :shipped(_) { :shipped } else { :claimed }
+      Stocked { id, details, standing, holder: Holder { box_id, buyer: name_of(db, box.buyer_id) } }
+    }
   }
-
-  Stocked { id, details: cutting.details, standing }
 }
 
 export query all(staff: Staff, db: State) -> List<Stocked> {
-  access.all_cuttings(db, staff).map(((id, cutting)) => stocked(id, cutting))
+  access.all_cuttings(db, staff).map(((id, cutting)) => stocked(db, staff, id, cutting))
 }
 
 export query one(staff: Staff, db: State, id: Text) -> Stocked {
-  stocked(id, access.cutting(db, staff, id))
+  stocked(db, staff, id, access.cutting(db, staff, id))
 }
 
 // Puts a cutting on sale, and returns its id.
@@ -47,7 +54,7 @@ export mutation update(staff: Staff, edit db: State, id: Text, change: Edit<Deta
 export mutation set_on_sale(staff: Staff, edit db: State, seen: Seen<Stocked>, is_on_sale: Bool) {
   id = seen.value.id
   var cutting = access.unclaimed_cutting(db, staff, id)
-  seen.check_unchanged(stocked(id, cutting))
+  seen.check_unchanged(stocked(db, staff, id, cutting))
   if is_on_sale { check_fits(db, cutting.details) }
   cutting.status = if is_on_sale { :on_sale } else { :off_sale }
   db.cuttings.put(id, cutting)
@@ -55,7 +62,7 @@ export mutation set_on_sale(staff: Staff, edit db: State, seen: Seen<Stocked>, i
 
 export mutation delete(staff: Staff, edit db: State, seen: Seen<Stocked>) {
   id = seen.value.id
-  seen.check_unchanged(stocked(id, access.unclaimed_cutting(db, staff, id)))
+  seen.check_unchanged(stocked(db, staff, id, access.unclaimed_cutting(db, staff, id)))
   db.cuttings.remove(id)
 }
 

@@ -9,6 +9,7 @@ import ./layout { Wide }
 import ./listing_card { ListingCard }
 import ./offers { Offer }
 import ./parcel_views { AddressBlock, Contents, Deadline, SizeAndCost }
+import ./past_boxes { PastBoxes }
 import ./words
 
 view BoxesScreen() at "/boxes" in Wide {
@@ -18,6 +19,7 @@ view BoxesScreen() at "/boxes" in Wide {
   live payment_note = await Server.boxes.payment_note()
   live open = @mine.first_where(box => box.stage is :open)
   live closed = @mine.filter(box => box.stage is :closed)
+  live shipped = @mine.filter(box => box.stage is :shipped(_))
 
   <title>"My boxes"</title>
   <h1>"My boxes"</h1>
@@ -35,6 +37,9 @@ view BoxesScreen() at "/boxes" in Wide {
   }
   if @open is some(box) {
     <StillFits parcel={box.parcel} listings={@listings} shop={@shop}/>
+  }
+  if not @shipped.is_empty() {
+    <PastBoxes shipped={@shipped} shop={@shop} payment_note={@payment_note}/>
   }
 }
 

@@ -44,8 +44,31 @@ view CuttingScreen(id: Text) at "/cuttings/{id}" in Narrow {
     <h1>{@cutting.details.name}</h1>
     <StandingBadge standing={@cutting.standing}/>
   </header>
-  <SaleButtons cutting={@cutting}/>
-  <DetailsEditor cutting={@cutting} shop={@shop} key={id}/>
+  if @cutting.holder is some(holder) {
+    <div class="card stack">
+      <p>
+        "This cutting is in "
+        <a href="/shipping/{holder.box_id}">"{holder.buyer}'s box"</a>
+        ", so it can't be changed."
+      </p>
+      <div><CopyButton details={@cutting.details}/></div>
+    </div>
+  } else {
+    <SaleButtons cutting={@cutting}/>
+    <DetailsEditor cutting={@cutting} shop={@shop} key={id}/>
+  }
+}
+
+view CopyButton(details: Details) {
+  <button
+    on.click={
+      id = await Server.stock.add(details)
+      toasts.show("Another one is on sale. This is the new one.", kind: :success)
+      router.push("/cuttings/{id}")
+    }
+  >
+    "List another like it"
+  </button>
 }
 
 view SaleButtons(cutting: Stocked) {
@@ -53,15 +76,7 @@ view SaleButtons(cutting: Stocked) {
   live is_on_sale = cutting.standing is :on_sale
 
   <div class="row">
-    <button
-      on.click={
-        id = await Server.stock.add(cutting.details)
-        toasts.show("Another one is on sale. This is the new one.", kind: :success)
-        router.push("/cuttings/{id}")
-      }
-    >
-      "List another like it"
-    </button>
+    <CopyButton details={cutting.details}/>
     <button on.click={await Server.stock.set_on_sale(@decision.seen, not @is_on_sale)}>
       if @is_on_sale { "Take off sale" } else { "Put on sale" }
     </button>

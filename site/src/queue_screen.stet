@@ -1,10 +1,12 @@
 // The boxes that the maker has yet to ship, with the most urgent first.
 import time { Date }
+import widgets/tabs
 import ../../src/shipping { Order }
 import ../../src/shop { Shop }
 import ./layout { Wide }
 import ./parcel_views { BoxDrawing, StageBadge, TimeLeft }
 import ./ship_button { ShipButton }
+import ./shipped_table { ShippedTable }
 import ./words
 
 table Urgency | title: Str {
@@ -27,32 +29,47 @@ fn urgency_of(order: Order, today: Date) -> Urgency {
   }
 }
 
-view QueueScreen() at "/shipping" in Wide {
+table Tab | title: Str {
+  waiting | "Waiting"
+  shipped | "Shipped"
+}
+
+view QueueScreen(edit tab: Tab = :waiting) at "/shipping" in Wide {
   live shop = await Server.shop.front()
   live orders = await Server.shipping.waiting()
 
   <title>"To ship"</title>
-  <header>
-    <hgroup><h1>"To ship"</h1> <p>"Today is {words.day(@shop.today)}."</p></hgroup>
-  </header>
-  if @orders.is_empty() {
+  <hgroup><h1>"To ship"</h1><p>"Today is {words.day(@shop.today)}."</p></hgroup>
+  <tabs.Tabs id="boxes" aria-label="Boxes" items={Tab.all} selected={@tab} on.select={@tab = value}>
+    view label(choice) { {choice.title} }
+  </tabs.Tabs>
+  <tabs.Panel id="boxes" class="stack">
+    match @tab {
+      :waiting => <Queue orders={@orders} shop={@shop}/>
+      :shipped => <ShippedTable shop={@shop}/>
+    }
+  </tabs.Panel>
+}
+
+view Queue(orders: List<Order>, shop: Shop) {
+  if orders.is_empty() {
     <div class="empty">
       <h2>"No boxes are waiting"</h2>
       <p>"A box appears here as soon as someone claims a cutting."</p>
     </div>
   } else {
-    <Tally orders={@orders} shop={@shop}/>
+    <Tally orders={orders} shop={shop}/>
   }
 
   // One list, so that a box keeps its open dialog if it moves under another heading.
   <ol class="queue" tabindex="-1">
-    for position, order in @orders key order.box.id {
-      urgency = urgency_of(order, @shop.today)
+    for position, order in orders key order.box.id {
+      urgency = urgency_of(order, shop.today)
       <li>
-        if position == 0 or urgency_of(@orders[position - 1], @shop.today) != urgency {
+        if position == 0 or urgency_of(orders[position - 1], shop.today) != urgency {
           <h2 class.danger={urgency is :overdue}>{urgency.title}</h2>
         }
-        <QueuedBox order={order} shop={@shop}/>
+        <QueuedBox order={order} shop={shop}/>
       </li>
     }
   </ol>
@@ -85,7 +102,7 @@ view QueuedBox(order: Order, shop: Shop) {
       <h3>
         <a href="/shipping/{order.box.id}">{order.buyer}</a> <StageBadge stage={order.box.stage}/>
       </h3>
-      <p>{@parcel.items.map(item => item.name).join(", ")}</p>
+      <p>{words.contents(@parcel)}</p>
       <small class="muted">"{words.room(@parcel)} · {words.price(@parcel.total(), shop)}"</small>
     </div>
     <div class="when">

@@ -2,6 +2,7 @@
 import fields
 import icons { Icon }
 import extra/data_table { DataTable, FilterOption }
+import ../../share/cutting { Details }
 import ../../share/money { Money }
 import ../../src/shop
 import ../../src/stock { Standing, Stocked }
@@ -12,15 +13,25 @@ table label_of(standing: Standing) -> Str {
   :on_sale  => "On sale"
   :off_sale => "Off sale"
   :claimed  => "Claimed"
+  :shipped  => "Shipped"
 }
 
-data Row { id: Text, name: Text, price: Money, space: Int, wait_days: Int, standing: Standing }
+data Row {
+  id: Text,
+  name: Text,
+  price: Money,
+  space: Int,
+  wait_days: Int,
+  standing: Standing,
+  buyer: Text,
+}
+
 Row is fields.Fields
 
 fn row_for(cutting: Stocked) -> Row {
-  Stocked { id, details, standing } = cutting
-  (price, space, wait_days) = (details.price, details.space, details.wait_days)
-  Row { id, name: details.name, price, space, wait_days, standing }
+  Details { name, price, space, wait_days, .. } = cutting.details
+  buyer = cutting.holder?.buyer else ""
+  Row { id: cutting.id, name, price, space, wait_days, standing: cutting.standing, buyer }
 }
 
 view StockScreen() at "/cuttings" in Wide {
@@ -33,6 +44,7 @@ view StockScreen() at "/cuttings" in Wide {
     data_table.column("space", "Spaces"),
     data_table.column("wait_days", "Can wait"),
     data_table.column("standing", "Status", options: @standings),
+    data_table.column("buyer", "Buyer"),
   ]
   live table = data_table.table(@cuttings.map(row_for), row => row.id, @columns)
 
@@ -62,5 +74,7 @@ view StockScreen() at "/cuttings" in Wide {
 }
 
 pub view StandingBadge(standing: Standing) {
-  <span class="badge" class.success={standing is :on_sale}>{label_of(standing)}</span>
+  <span class="badge" class.success={standing is :on_sale} class.warning={standing is :claimed}>
+    {label_of(standing)}
+  </span>
 }

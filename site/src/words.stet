@@ -31,3 +31,5 @@ pub fn time_left(deadline: Date, today: Date) -> Text {
 pub fn room(parcel: Parcel) -> Text {
   "{parcel.size().name} box, {parcel.space_used()} of {spaces(parcel.size().capacity)}"
 }
+
+pub fn contents(parcel: Parcel) -> Text { parcel.items.map(item => item.name).join(", ") }
