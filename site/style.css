@@ -5,7 +5,7 @@
 :root {
   --radius: 10px;
   --font-heading: "Iowan Old Style", "Palatino Linotype", Palatino, Georgia, serif;
-  --paper: light-dark(#f8f6ef, #151814);
+  --paper: light-dark(#f8f6ef, #12110f);
 }
 
 .shell { background: var(--paper) }
@@ -15,6 +15,8 @@ h1 { font-size: 2rem }
 h2 { font-size: 1.35rem }
 h2, h3 { font-family: var(--font-heading) }
 form label { max-width: none }
+
+.table-card { --background: var(--card) }
 
 /* Fields that sit side by side for as long as there's room. */
 .fields { display: grid; grid-template-columns: repeat(auto-fit, minmax(9rem, 1fr)); gap: 1rem; align-items: start }
@@ -70,6 +72,7 @@ fieldset[name=code] { display: contents }
 .carton { display: grid; grid-template-columns: repeat(var(--columns), minmax(0, 1fr)); gap: 4px; padding: 8px; border: 5px solid light-dark(#c9a36f, #7a6040); border-radius: 8px; background: light-dark(#e6cfa6, #4a3b28) }
 .cell { aspect-ratio: 1; overflow: hidden; border-radius: 5px }
 .cell svg { scale: 1.25; transform-origin: bottom; margin-top: 10% }
+.cell:not(.free, :has(svg)) { background-image: repeating-linear-gradient(135deg, #0000 0 5px, #8882 5px 7px) }
 .cell.free { border: 1.5px dashed light-dark(#b08c58, #8b7250) }
 .shade-0 { background: light-dark(#cfe8c4, #2c4a2a) }
 .shade-1 { background: light-dark(#f6d5dc, #55303a) }
@@ -77,19 +80,19 @@ fieldset[name=code] { display: contents }
 .shade-3 { background: light-dark(#fdf3bd, #5c5622) }
 .shade-4 { background: light-dark(#dfd6f2, #40365c) }
 .shade-5 { background: light-dark(#fffaf0, #565650) }
-.room { margin: .4rem 0 0; text-align: center; font-size: .85rem }
+.room { margin: .4rem 0 0; text-align: center; font-size: .85rem; text-wrap: balance }
 .deadline { display: grid; align-content: start }
 .deadline p { display: flex; flex-wrap: wrap; align-items: center; gap: 0 .6rem; margin: 0 }
 .deadline strong { font-family: var(--font-heading); font-size: 1.5rem }
 .receipt { display: grid; grid-template-columns: 1fr; gap: .3rem; margin: 0 }
 .receipt > div { display: flex; justify-content: space-between; gap: 1rem }
-.receipt dt { color: inherit }
+.receipt dt { color: inherit; font-size: inherit }
 .receipt dd { margin: 0; font-variant-numeric: tabular-nums }
 .receipt > .total { padding-top: .4rem; border-top: 1px solid var(--border); font-weight: 700 }
 .saving { margin: .4rem 0 0; font-size: .85rem }
 
 .box { display: grid; grid-template-columns: minmax(0, 1fr) 18rem; gap: 1.25rem 2.5rem; align-items: start }
-.box > header { grid-column: 1 / -1; display: flex; flex-wrap: wrap; align-items: start; justify-content: space-between; gap: .75rem; padding-bottom: 1rem; border-bottom: 1px solid var(--border) }
+.box > header { grid-column: 1 / -1; display: flex; flex-wrap: wrap; align-items: start; justify-content: space-between; gap: .75rem; margin: 0; padding-bottom: 1rem; border-bottom: 1px solid var(--border) }
 .notes h3 { font-size: 1.05rem }
 .notes p, address { margin: 0; font-style: normal; white-space: pre-line; overflow-wrap: anywhere }
 
@@ -135,8 +138,8 @@ fieldset[name=code] { display: contents }
   .box { grid-template-columns: minmax(0, 1fr) }
   .box .carton { max-width: 20rem; margin-inline: auto }
   .sale { grid-template-columns: minmax(0, 1fr) }
-  .sale > aside { order: 0; position: static }
-  .box-panel { display: grid; grid-template-columns: 8rem 1fr; gap: .5rem 1rem }
+  .sale > aside { position: static }
+  .sale > .box-panel { order: 0; display: grid; grid-template-columns: 8rem 1fr; gap: .5rem 1rem }
   .box-panel > .wide-only { display: none }
   .box-panel > .drawing { grid-row: span 2 }
 }

@@ -78,7 +78,7 @@ view Queue(orders: List<Order>, shop: Shop) {
 view Tally(orders: List<Order>, shop: Shop) {
   live urgencies = orders.map(order => urgency_of(order, shop.today))
 
-  <dl class="stats">
+  <dl class="stats wide-only">
     for urgency in Urgency.all {
       count = @urgencies.count(it => it == urgency)
       <div>

@@ -40,15 +40,17 @@ pub view ShippedTable(shop: Shop) {
   if @orders?.size == 0 {
     <p class="empty">"Nothing has shipped yet."</p>
   } else {
-    <DataTable table={@table} label="Shipped boxes">
-      view cell(row, field) {
-        match field {
-          "buyer" => <a class="row-link" href="/shipping/{row.id}">{row.buyer}</a>
-          "day" => "{locale.date(row.day)}"
-          "total" => "{words.price(row.total, shop)}"
-          else => "{@table.cell_text(row, field)}"
+    <div class="card table-card">
+      <DataTable table={@table} label="Shipped boxes">
+        view cell(row, field) {
+          match field {
+            "buyer" => <a class="row-link" href="/shipping/{row.id}">{row.buyer}</a>
+            "day" => "{locale.date(row.day)}"
+            "total" => "{words.price(row.total, shop)}"
+            else => "{@table.cell_text(row, field)}"
+          }
         }
-      }
-    </DataTable>
+      </DataTable>
+    </div>
   }
 }

@@ -59,17 +59,19 @@ view StockScreen() at "/cuttings" in Wide {
       <p>"List your first cutting, and it goes on sale straight away."</p>
     </div>
   } else {
-    <DataTable table={@table} label="Cuttings">
-      view cell(row, field) {
-        match field {
-          "name" => <a class="row-link" href="/cuttings/{row.id}">{row.name}</a>
-          "price" => "{words.price(row.price, @shop)}"
-          "wait_days" => "{words.days(row.wait_days)}"
-          "standing" => <StandingBadge standing={row.standing}/>
-          else => "{@table.cell_text(row, field)}"
+    <div class="card table-card">
+      <DataTable table={@table} label="Cuttings">
+        view cell(row, field) {
+          match field {
+            "name" => <a class="row-link" href="/cuttings/{row.id}">{row.name}</a>
+            "price" => "{words.price(row.price, @shop)}"
+            "wait_days" => "{words.days(row.wait_days)}"
+            "standing" => <StandingBadge standing={row.standing}/>
+            else => "{@table.cell_text(row, field)}"
+          }
         }
-      }
-    </DataTable>
+      </DataTable>
+    </div>
   }
 }
 
