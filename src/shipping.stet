@@ -5,6 +5,7 @@ import server/private_rows { Private }
 import ./access
 import ./account
 import ./boxes { ShownBox, item_in, remove_from, unshipped }
+import ./letters
 import ./state { SavedBox, Shipment, State }
 
 pub type Tracking = state.Tracking
@@ -59,6 +60,7 @@ export mutation mark_shipped(
 
   db.boxes.put(id, SavedBox { ..box, stage: :shipped(db.today(tx.now)) })
   db.shipments.insert(id, Private(box.buyer_id, Shipment { address: current.address, tracking }))
+  letters.say_shipped(db, edit tx, box, tracking)
 }
 
 const changed_box =
@@ -79,8 +81,15 @@ export mutation set_tracking(
 }
 
 // For a cutting that has wilted, or that its buyer no longer wants. It's left off sale.
-export mutation take_out(staff: Staff, edit db: State, box_id: Text, cutting_id: Text) {
+export mutation take_out(
+  staff: Staff,
+  edit db: State,
+  edit tx: Tx,
+  box_id: Text,
+  cutting_id: Text,
+) {
   box = unshipped(access.box(db, staff, box_id))
   item = item_in(box, cutting_id)
-  remove_from(edit db, box_id, box, item.cutting_id)
+  remove_from(edit db, box_id, box, cutting_id)
+  letters.say_taken_out(db, edit tx, box, item)
 }

@@ -53,7 +53,8 @@ view TakeOut(box: ShownBox, item: Item) {
     class="ghost small screen-only"
     aria-label="Take out {item.name}"
     on.click={
-      detail = "The buyer won't pay for it. It stays off sale until you put it on sale again."
+      detail =
+        "The buyer is told, and won't pay for it. It stays off sale until you put it on sale again."
       if await dialog.confirm(
         "Take out {item.name}?",
         detail,
