@@ -61,6 +61,10 @@ fieldset[name=code] { display: contents }
 .offer > :last-child { margin-top: .25rem }
 
 .picture { overflow: hidden; background: light-dark(hsl(var(--tint) 38% 90%), hsl(var(--tint) 16% 19%)) }
+.picture img { display: block; width: 100%; height: 100%; object-fit: cover }
+.photo-picker { display: flex; flex-wrap: wrap; align-items: center; gap: 1rem 1.25rem; text-align: start }
+.photo-picker > .picture { flex: none; width: 12rem; height: 9rem; border-radius: var(--radius) }
+.photo-picker > .stack { flex: 1 1 14rem }
 .kind-foliage { --tint: 95 }
 .kind-vine { --tint: 55 }
 .kind-fern { --tint: 150 }

@@ -6,7 +6,7 @@ import server/private_rows { Private }
 import ../share/address { Address }
 import ../share/shop_settings { Settings }
 import ./roles { Role }
-import ./state { Cutting, SavedBox, Shipment, State }
+import ./state { Cutting, Photo, SavedBox, Shipment, State }
 
 // ## Cuttings
 
@@ -14,6 +14,9 @@ import ./state { Cutting, SavedBox, Shipment, State }
 pub fn cuttings_on_sale(db: State) -> List<(Text, Cutting)> {
   db.cuttings.all_by(it => it.on_sale).reversed().to_list()
 }
+
+// Anyone may see a photo, even once its cutting has left the sale.
+pub fn photo(db: State, cutting_id: Str) -> Photo? { db.cuttings.get(cutting_id)?.photo }
 
 // A buyer learns that a cutting has been claimed, but never by whom.
 pub fn cutting_on_sale(db: State, user: User, id: Str) -> Cutting {

@@ -6,6 +6,7 @@ import ./addresses { buyer, move_to }
 import ./boxes { newest_box }
 import ./main { play }
 import ./people { invited }
+import ./photos { photographing }
 import ./sale { claiming }
 import ./shipping { shipping }
 import ./stock { listed }
@@ -19,6 +20,7 @@ test "each route keeps users apart" with scenarios {
     :shared("/_calls/reset/*"),
     :shared("/_calls/sale/listings"),
     :shared("/_calls/shop/front"),
+    :shared("GET /photos/:id"),
     :shared_input("/_calls/sale/claim_cutting", "id"),
   ])
 }
@@ -68,11 +70,13 @@ fn set_up_users(name: Str) -> Customer {
   admin.send(shipping(newest_box(user), tracking: "{name}-tracking"))
   user.send(claiming(listed("Fern")))
   for number in 1..=4 { _ = listed("Moss {number}") }  // The test uses some of these up.
+  admin.send(photographing(listed("Orchid").id))
   Customer {
     people: [user],
     staff: [copy admin, copy clerk],  // They may see every user's data.
     staff_only: [
       "/_calls/people/*",
+      "/_calls/photos/*",
       "/_calls/stock/*",
       "/_calls/shipping/*",
       "/_calls/shop/* except /_calls/shop/front",

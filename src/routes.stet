@@ -1,14 +1,16 @@
 // The server's routes.
 import server/backend
 import server/http
+import server/verbs { Verbs }
 import ./account
 import ./account_mail
-import ./sale
 import ./addresses
 import ./boxes
 import ./letters
 import ./people
+import ./photos
 import ./reset
+import ./sale
 import ./shipping
 import ./shop
 import ./state { database }
@@ -24,14 +26,16 @@ pub fn config() -> http.Config {
 // A file's add_routes serves its queries and mutations.
 pub fn add(edit router: backend.Router) {
   account.add_routes(edit router)
-  sale.add_routes(edit router)
-  shop.add_routes(edit router)
-  stock.add_routes(edit router)
   addresses.add_routes(edit router)
   boxes.add_routes(edit router)
-  shipping.add_routes(edit router)
   people.add_routes(edit router)
+  photos.add_routes(edit router)
   reset.add_routes(edit router)
+  sale.add_routes(edit router)
+  shipping.add_routes(edit router)
+  shop.add_routes(edit router)
+  stock.add_routes(edit router)
+  router.stream("GET /photos/:id", photos.send)
   backend.add_sign_out(edit router, database)
   router.background(() => account_mail.send_codes(database))
   router.background(() => account_mail.send_links(database))

@@ -2,7 +2,7 @@
 // every change, whichever mutation made it.
 import time { Date }
 import ../share/parcel { Item }
-import ./state { SavedBox, State }
+import ./state { Cutting, SavedBox, State }
 
 // ## Boxes
 
@@ -72,7 +72,7 @@ pub fn claimed_cuttings_stay(before: State, after: State) -> Bool {
 pub fn only_moves_own_cuttings(before: State, after: State, user_id: Str) -> Bool {
   after.cuttings.all_changes(before.cuttings, (_, old_cutting, new_cutting) => {
     (some(was), some(now)) = (old_cutting, new_cutting) else return false
-    was.details == now.details and match (was.status, now.status) {
+    was == Cutting { ..now, status: was.status } and match (was.status, now.status) {
       (:on_sale, :claimed(box_id)) => after.boxes.get(box_id)?.buyer_id == user_id
       (:claimed(box_id), :on_sale | :off_sale) => before.boxes.get(box_id)?.buyer_id == user_id
       else => false

@@ -8,9 +8,12 @@ import ../share/quote { quote }
 import ./access
 import ./state { Cutting, SavedBox, State }
 
-pub data Listing { key id: Text, details: Details }
+// `photo` is the version of its photo, if it has one.
+pub data Listing { key id: Text, details: Details, photo: Text? }
 
-fn listing(id: Str, cutting: Cutting) -> Listing { Listing { id, details: cutting.details } }
+fn listing(id: Str, cutting: Cutting) -> Listing {
+  Listing { id, details: cutting.details, photo: cutting.photo?.version }
+}
 
 export query listings(_user: User?, db: State) -> List<Listing> by anyone {
   access.cuttings_on_sale(db).map(((id, cutting)) => listing(id, cutting))

@@ -2,6 +2,7 @@
 // synced to a log on disk before the reply is sent.
 import time { Date }
 import tzdata
+import server/backend_uploads { SavedFile }
 import server/members
 import server/private_rows { Private }
 import server/saved_state
@@ -20,7 +21,10 @@ pub type UserName = Text
 
 pub type Status = on_sale | off_sale | claimed(box_id: Text)
 
-pub data Cutting { details: Details, status: Status = :on_sale }
+// `version` goes in the photo's address, so that a browser fetches a new one.
+pub data Photo { version: Text, file: SavedFile }
+
+pub data Cutting { details: Details, status: Status = :on_sale, photo: Photo? = none }
 
 pub data CuttingIndexes { on_sale: store.Index<Text> }
 
@@ -98,6 +102,7 @@ pub const store_options: saved_state.Options = saved_state.Options {
 pub State is saved_state.Stored {
   keeps_members = true
   keeps_jobs = true
+  keeps_files = true
   staff_role = Role.staff.rank()  // The lowest rank for an export that takes `Staff`.
 
   // This runs after every change, whichever mutation, job or sign-up made it. If a rule is broken,

@@ -5,24 +5,34 @@ import ../share/cutting { Details }
 import ../share/sizes { largest }
 import ./access
 import ./account { name_of }
-import ./state { Cutting, State }
+import ./state { Cutting, State, Status }
 
 pub type Standing = on_sale | off_sale | claimed | shipped
 
 // The box that a cutting has been claimed for.
 pub data Holder { box_id: Text, buyer: Text }
 
-pub data Stocked { key id: Text, details: Details, standing: Standing, holder: Holder? = none }
+pub data Stocked {
+  key id: Text,
+  details: Details,
+  photo: Text?,
+  standing: Standing,
+  holder: Holder?,
+}
 
 fn stocked(db: State, staff: Staff, id: Str, cutting: Cutting) -> Stocked {
-  details = cutting.details
-  match cutting.status {
-    :on_sale => Stocked { id, details, standing: :on_sale }
-    :off_sale => Stocked { id, details, standing: :off_sale }
+  (standing, holder) = whereabouts(db, staff, cutting.status)
+  Stocked { id, details: cutting.details, photo: cutting.photo?.version, standing, holder }
+}
+
+fn whereabouts(db: State, staff: Staff, status: Status) -> (Standing, Holder?) {
+  match status {
+    :on_sale => (:on_sale, none)
+    :off_sale => (:off_sale, none)
     :claimed(box_id) => {
       box = access.box(db, staff, box_id)
-      standing: Standing = if box.stage is :shipped(_) { :shipped } else { :claimed }
-      Stocked { id, details, standing, holder: Holder { box_id, buyer: name_of(db, box.buyer_id) } }
+      holder = Holder { box_id, buyer: name_of(db, box.buyer_id) }
+      (if box.stage is :shipped(_) { :shipped } else { :claimed }, holder)
     }
   }
 }

@@ -8,6 +8,7 @@ import ../../share/cutting { Details, Kind }
 import ../../src/shop { Shop }
 import ../../src/stock { Stocked }
 import ./layout { Field, Narrow }
+import ./photo_picker { PhotoPicker }
 import ./stock_screen { StandingBadge }
 
 view NewCuttingScreen() at "/cuttings/new" in Narrow {
@@ -55,6 +56,7 @@ view CuttingScreen(id: Text) at "/cuttings/{id}" in Narrow {
     </div>
   } else {
     <SaleButtons cutting={@cutting}/>
+    <PhotoPicker cutting={@cutting}/>
     <DetailsEditor cutting={@cutting} shop={@shop} key={id}/>
   }
 }

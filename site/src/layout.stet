@@ -46,16 +46,16 @@ view TopBar(shop_name: Str, me: Me?) {
   <header>
     <a class="brand" href="/"><Icon name={icons.sprout}/> {shop_name}</a>
     <nav>
-      <NavLink section=""><Icon name={icons.leaf}/> "Sale"</NavLink>
+      <NavLink href="/"><Icon name={icons.leaf}/> "Sale"</NavLink>
       if me is not none {
-        <NavLink section="boxes"><Icon name={icons.package_open}/> "My boxes"</NavLink>
+        <NavLink href="/boxes"><Icon name={icons.package_open}/> "My boxes"</NavLink>
       }
       if me?.is_staff == true {
-        <NavLink section="shipping"><Icon name={icons.truck}/> "To ship"</NavLink>
-        <NavLink section="cuttings"><Icon name={icons.scissors}/> "Cuttings"</NavLink>
+        <NavLink href="/shipping"><Icon name={icons.truck}/> "To ship"</NavLink>
+        <NavLink href="/cuttings"><Icon name={icons.scissors}/> "Cuttings"</NavLink>
       }
       if me?.is_admin == true {
-        <NavLink section="settings"><Icon name={icons.settings}/> "Settings"</NavLink>
+        <NavLink href="/settings"><Icon name={icons.settings}/> "Settings"</NavLink>
       }
     </nav>
     if me is some(member) {
@@ -68,10 +68,10 @@ view TopBar(shop_name: Str, me: Me?) {
   </header>
 }
 
-view NavLink(section: Str, children: view()) {
-  live is_current = (router.segments().first() else "") == section
+view NavLink(href: Href, children: view()) {
+  live section = "/{router.segments().first() else ""}"
 
-  <a href="/{section}" aria-current={if @is_current { "page" }}>
+  <a href={href} aria-current={if @section == "{href}" { "page" }}>
     children()
   </a>
 }

@@ -1,4 +1,5 @@
 import icons { Icon }
+import ../../share/cutting { Details }
 import ../../src/sale { Listing }
 import ../../src/shop { Shop }
 import ./plant { Plant }
@@ -9,9 +10,7 @@ pub view ListingCard(listing: Listing, shop: Shop, children: view()) {
   live details = listing.details
 
   <li class="listing" tabindex="-1">
-    <div class="picture kind-{@details.kind.name}">
-      <Plant kind={@details.kind} name={@details.name}/>
-    </div>
+    <Picture id={listing.id} details={@details} photo={listing.photo}/>
     <div class="about">
       <div class="title">
         <h3>{@details.name}</h3>
@@ -25,4 +24,17 @@ pub view ListingCard(listing: Listing, shop: Shop, children: view()) {
     </div>
     <div class="offer">children()</div>
   </li>
+}
+
+// A cutting's photo, which opens at its full size, or else a drawing.
+pub view Picture(id: Str, details: Details, photo: Text?) {
+  <div class="picture kind-{details.kind.name}">
+    if photo is some(version) {
+      <a href="/photos/{id}?v={version}" rel="external" target="_blank">
+        <img src="/photos/{id}?v={version}" alt="Photo of {details.name}" loading="lazy"/>
+      </a>
+    } else {
+      <Plant kind={details.kind} name={details.name}/>
+    }
+  </div>
 }
