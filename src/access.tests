@@ -21,7 +21,7 @@ test "each route keeps users apart" with scenarios {
     :shared("/_calls/sale/listings"),
     :shared("/_calls/shop/front"),
     :shared("GET /photos/:id"),
-    :shared_input("/_calls/sale/claim_cutting", "id"),
+    :shared("/_calls/sale/claim_cutting"),
   ])
 }
 
@@ -50,6 +50,20 @@ test "no other buyer or visitor can tell where someone lives" with scenarios {
       () => move_to(ann, "1 Fern Way"),
       () => move_to(ann, "2 Moss Lane"),
     )
+  })
+}
+
+test "nobody but staff can tell who claimed a cutting" with scenarios {
+  set_time_limit(5m)
+  two_worlds.run(play, worlds => {
+    (ann, bo, cy, fern) = (buyer("ann"), buyer("bo"), buyer("cy"), listed("Fern"))
+    _ = worlds.secretly_either(
+      owner: signed_in("admin"),
+      outsiders: [copy cy, anonymous()],
+      () => ann.post_call(claiming(fern)),
+      () => bo.post_call(claiming(fern)),
+    )
+    expect cy.send(claiming(fern)) fails _
   })
 }
 

@@ -1,0 +1,118 @@
+// What happens between people: races, screens that are out of date, lost replies and crashes.
+import tasks
+import test_tabs { css }
+import server/scenarios { becomes_true, kill, start, wait }
+import ./account { signed_in }
+import ./addresses { buyer }
+import ./boxes { newest_box }
+import ./main { play }
+import ./sale { claiming, open_box_of }
+import ./shipping { buyer_with_box, shipping }
+import ./stock { listed, names_on_sale }
+
+with scenarios
+
+test "five buyers race for one cutting, and exactly one gets it" {
+  set_time_limit(2m)
+  play(() => {
+    simulate(only: [], () => {
+      (fern, buyers) = (listed("Fern"), ["ann", "bo", "cy", "di", "ed"].map(name => buyer(name)))
+      replies = tasks.map_index(buyers.size, i => buyers[i].post_call(claiming(fern)))
+      expect replies.count(reply => reply.status() == 200) == 1
+      for i, person in buyers {
+        expect (open_box_of(person) != "no box") == (replies[i].status() == 200)
+      }
+    })
+  })
+}
+
+test "claims from three devices at once share one box, and don't overfill it" {
+  set_time_limit(2m)
+  play(() => {
+    simulate(only: [], () => {
+      (ann, palms) = (buyer("ann"), ["A", "B", "C"].map(name => listed(name, space: 10)))
+      _ = tasks.map_index(palms.size, i => ann.post_call(claiming(palms[i])))
+      expect ann.send(Server.boxes.mine()).map(box => box.parcel.space_used()) == [20]
+      expect names_on_sale().size == 1
+    })
+  })
+}
+
+test "if a claim races with shipping, just one succeeds, and no box leaves without its cutting" {
+  set_time_limit(2m)
+  play(() => {
+    simulate(only: [], () => {
+      (ann, maker, moss) = (buyer_with_box("ann"), signed_in("admin"), listed("Moss"))
+      attempts = [(copy ann, claiming(moss, postage_shown: 0)), (maker, shipping(newest_box(ann)))]
+      worked = tasks.map_index(2, i => attempts[i].0.post_call(attempts[i].1).status() == 200)
+      box = newest_box(ann)
+      expect worked[0] != worked[1]
+      expect box.parcel.holds(moss.id) == worked[0] and (box.stage is :shipped(_)) == worked[1]
+    })
+  })
+}
+
+test "of two buyers who both see a cutting, the slower is told that it's gone" with test_tabs {
+  play(() => {
+    _ = listed("Fern")
+    (ann, bo) = (buyer("ann").open_tab("/"), buyer("bo").open_tab("/"))
+    bo.set_network(:late_request(2s))
+    bo.click("Add Fern to my box")
+    ann.click("Add Fern to my box")
+    expect becomes_true(10s, () => bo.is_visible("Someone else has just claimed Fern."))
+    expect ann.is_visible("Your open box") and not bo.is_visible("Your open box")
+  })
+}
+
+test "a buyer whose box has just shipped isn't surprised by new postage" with test_tabs {
+  play(() => {
+    (ann, maker, _) = (buyer_with_box("ann"), signed_in("admin"), listed("Moss"))
+    tab = ann.open_tab("/")
+    tab.set_network(:late_request(2s))
+    tab.click("Add Moss to my box")
+    maker.send(shipping(newest_box(ann)))
+    tab.set_network(:ok)
+    wait(10s)
+    expect tab.has_text(css("body"), "The postage for Moss has gone up since you saw it")
+    expect tab.is_visible("New Small box, $5.00 postage") and open_box_of(ann) == "no box"
+    tab.click("Add Moss to my box")
+    expect open_box_of(ann) == "Moss: Small 5.00 by 2027-03-08"
+  })
+}
+
+test "a claim is made once, and reported as made, whatever the network does" with test_tabs {
+  play(() => {
+    (ann, _) = (buyer("ann"), listed("Fern"))
+    tab = ann.open_tab("/")
+    tab.set_network(each(:lost_request(1), :lost_reply(1), :repeat(5s)))
+    tab.click("Add Fern to my box")
+    expect becomes_true(45s, () => tab.is_visible("Fern is in your box."))
+    wait(10s)
+    expect open_box_of(ann) == "Fern: Small 5.00 by 2027-03-08"
+  })
+}
+
+test "a claim is saved once, even if the server crashes or its disk fails" {
+  set_time_limit(2m)
+  play(() => {
+    (ann, bo, fern) = (buyer("ann"), buyer("bo"), listed("Fern"))
+    same_call = ann.with_header("idempotency-key", "first-claim")
+    _ = simulate(() => same_call.post_call(claiming(fern)))
+    same_call.send(claiming(fern))
+    expect open_box_of(ann) == "Fern: Small 5.00 by 2027-03-08"
+    expect bo.send(claiming(fern)) fails e and e.message == "Someone else has just claimed Fern."
+  })
+}
+
+test "open and shipped boxes are as they were after a restart" {
+  play(() => {
+    (ann, maker) = (buyer_with_box("ann"), signed_in("admin"))
+    maker.send(shipping(newest_box(ann), tracking: "AB123"))
+    ann.send(claiming(listed("Moss")))
+    before = ann.send(Server.boxes.mine())
+    kill()
+    start([])
+    expect ann.send(Server.boxes.mine()) == before
+    expect maker.send(Server.shipping.waiting()).map(order => order.box.id) == [before[0].id]
+  })
+}
