@@ -8,6 +8,9 @@ import ../share/shop_settings { Settings }
 import ./roles { Role }
 import ./state { Cutting, Photo, SavedBox, Shipment, State }
 
+pub fn is_staff(user: User) -> Bool { user.role >= Role.staff.rank() }
+pub fn is_admin(user: User) -> Bool { user.role >= Role.admin.rank() }
+
 // ## Cuttings
 
 // Anyone may see these, even without an account. The newest comes first.
@@ -93,7 +96,7 @@ pub fn box(db: State, _staff: Staff, id: Str) -> SavedBox {
 // ## Settings and addresses
 
 pub fn settings(db: State, staff: Staff) -> Settings {
-  if staff.role < Role.admin.rank() {
+  if not is_admin(User.of_staff(staff)) {
     fail calls.forbidden("Only the maker can change the shop's settings.")
   }
 
@@ -106,7 +109,7 @@ pub fn open_private<T>(user: User, stored: Private<T>) -> read T? {
 
   claim (result is not none) == (stored.owner == user.id or user.role >= Role.staff.rank())
 
-  owner = if user.role >= Role.staff.rank() { stored.owner } else { user.id }
+  owner = if is_staff(user) { stored.owner } else { user.id }
   stored.read(private_rows.read_as(owner))
 }
 

@@ -95,7 +95,7 @@ fn set_up_users(name: Str) -> Customer {
       "/_calls/shipping/*",
       "/_calls/shop/* except /_calls/shop/front",
     ],
-    refused: [(signed_out, "/_calls/account/my_name"), (clerk, only_for_admins)],
+    refused: [(signed_out, "/_calls/boxes/mine"), (clerk, only_for_admins)],
     leavers: [(leaver, admin.new_call(Server.people.set_disabled(leaver_id, true)))],
   }
 }

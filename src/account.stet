@@ -2,17 +2,15 @@
 import calls
 import server/backend { Password, Session, User }
 import ../share/joining { anyone_may_join }
+import ./access
 import ./account_mail
-import ./roles { Role }
 import ./state { database, State }
 
 pub type UserName = state.UserName
 
 pub fn name_of(db: State, user_id: Str) -> Text { db.names.get(user_id) else "" }
 
-export query my_name(user: User, db: State) -> Text { name_of(db, user.id) }
-
-// What the page needs to know to draw someone's menu.
+// What the page needs to know to offer someone the right screens.
 pub data Me { name: Text, is_staff: Bool, is_admin: Bool }
 
 // This is none for a visitor.
@@ -20,13 +18,10 @@ export query me(user: User?, db: State) -> Me? by anyone {
   member = try user
   Me {
     name: name_of(db, member.id),
-    is_staff: member.role >= Role.staff.rank(),
-    is_admin: member.role >= Role.admin.rank(),
+    is_staff: access.is_staff(member),
+    is_admin: access.is_admin(member),
   }
 }
-
-export query is_staff(user: User) -> Bool { user.role >= Role.staff.rank() }
-export query is_admin(user: User) -> Bool { user.role >= Role.admin.rank() }
 
 // The page calls this twice: the first call mails a code, and the second brings it. Without that, a
 // stranger could take someone's address, and be given their records by staff who go by it. The

@@ -1,7 +1,7 @@
 // The boxes, as the maker sees them.
-import test_tabs { css, wait }
+import test_tabs { css, open_tab, wait }
 import server/scenarios
-import ./account { signed_in }
+import ./account { sign_in_by_form, signed_in }
 import ./boxes { newest_box }
 import ./main { play }
 import ./sale { claiming, open_box_of }
@@ -9,6 +9,19 @@ import ./shipping { buyer_with_box, shipping }
 import ./stock { listed }
 
 with scenarios, test_tabs
+
+test "the maker starts at the queue, which a buyer isn't offered and can't open" {
+  play(() => {
+    office = open_tab("/sign-in")
+    sign_in_by_form(office, "admin", "a-password")
+    expect office.is_visible("No boxes are waiting")
+    office.click("Sale")
+    expect office.is_visible("List a cutting")
+
+    home = buyer_with_box("ann").open_tab("/shipping")
+    expect home.texts(css("nav a")) == ["Sale", "My boxes"] and home.is_visible("Go to the sale")
+  })
+}
 
 test "the queue counts and groups the boxes by how soon they're due" {
   play(() => {

@@ -6,13 +6,13 @@ import ./address_form { AddressForm }
 import ./layout { Field, Narrow }
 
 view AccountScreen() at "/account" in Narrow {
-  live is_staff = await Server.account.is_staff()
+  live me = await Server.account.me()
   live address = await Server.addresses.mine()
 
   <title>"Your account"</title>
   <header>
     <h1>"Your account"</h1>
-    if @is_staff { <a class="button" href="/people">"People"</a> }
+    if @me?.is_staff == true { <a class="button" href="/people">"People"</a> }
     <button on.click={Server.sign_out("/")}>"Sign out"</button>
   </header>
   <div class="card stack">

@@ -6,10 +6,14 @@ import ./layout { Field, Narrow }
 
 view PeopleScreen() at "/people" in Narrow {
   live everyone = await Server.people.list()
-  live is_admin = await Server.account.is_admin()
+  live me = await Server.account.me()
+  live is_admin = @me?.is_admin == true
 
   <title>"People"</title>
-  <h1>"People"</h1>
+  <hgroup>
+    <h1>"People"</h1>
+    <p>"Members buy. Staff also list cuttings and ship boxes, and admins change the settings."</p>
+  </hgroup>
   <ul class="list">
     for person in @everyone { <PersonRow person={person} is_admin={@is_admin}/> }
   </ul>

@@ -45,6 +45,9 @@ view SaleScreen(
         <div class="empty">
           <h2>"Nothing is on sale right now"</h2>
           <p>"New cuttings appear here as soon as they're listed."</p>
+          if @me?.is_staff == true {
+            <a class="button primary" href="/cuttings/new">"List a cutting"</a>
+          }
         </div>
       } else {
         <Filters search={edit @search} kind={edit @kind} order={edit @order}>

@@ -11,7 +11,7 @@ view SignInScreen() at "/sign-in" in Narrow {
   task go_on {
     run while @me is not none
 
-    router.replace("/")
+    router.replace(if @me?.is_staff == true { "/shipping" } else { "/" })
   }
 
   <title>"Sign in"</title>
