@@ -68,6 +68,18 @@ pub fn claimed_cuttings_stay(before: State, after: State) -> Bool {
   })
 }
 
+pub fn sale_can_ship(before: State, after: State) -> Bool {
+  if after.settings.sizes != before.settings.sizes {
+    on_sale = after.cuttings.all_by(it => it.on_sale).values()
+    return on_sale.all(cutting => after.can_ship(cutting.details.space))
+  }
+
+  after.cuttings.all_changes(before.cuttings, (_, _, new_cutting) => {
+    cutting = new_cutting else return true
+    cutting.status is not :on_sale or after.can_ship(cutting.details.space)
+  })
+}
+
 // All that a buyer can do to a cutting is move it between the sale and their own box.
 pub fn only_moves_own_cuttings(before: State, after: State, user_id: Str) -> Bool {
   after.cuttings.all_changes(before.cuttings, (_, old_cutting, new_cutting) => {

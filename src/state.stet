@@ -139,6 +139,8 @@ pub State is saved_state.Stored {
     may_edit = is_staff or rules.only_moves_own_cuttings(before, after, tx.user_id)
     tx.guard_rule("only staff can list or edit a cutting", may_edit)
 
+    tx.guard_rule("whatever is on sale fits in the largest box", rules.sale_can_ship(before, after))
+
     // `stet prove` shows that no mutation can break the rest.
     kept_shipped =
       tx.keeps_rule("a shipped box never changes", rules.shipped_boxes_stay(before, after))
@@ -176,6 +178,10 @@ pub State is saved_state.Stored {
       rules.contents_are_claimed(before, after),
     )
     checks.guard_rule("a claimed cutting is in its box", rules.no_cutting_is_lost(before, after))
+
+    has_address =
+      after.boxes.all_new_values(before.boxes, box => box.buyer_id, id => after.addresses.has(id))
+    checks.guard_rule("every box has an address to go to", has_address)
 
     kept_in_box = checks.keeps_rule(
       "a cutting doesn't change while it's in a box",

@@ -2,6 +2,7 @@
 // rule were weakened or removed.
 import ./boxes { remove_from }
 import ../share/parcel { Item, march, parcel_of }
+import ../share/sizes { BoxSize }
 
 const plant = Details {
   name: "Plant",
@@ -21,7 +22,7 @@ fn sample_state() -> State {
   var db = State {}
   db.cuttings.insert("fern", Cutting { details: plant })
   db.cuttings.insert("vine", Cutting { details: plant, status: :off_sale })
-  db.addresses.insert("ann", Private("ann", home))
+  for id in ["ann", "bo"] { db.addresses.insert(id, Private(id, home)) }
   for (box_id, stage) in [
     ("shipped", Stage.shipped(march(2))), ("closed", :closed), ("open", :open),
   ] {
@@ -114,6 +115,13 @@ test "only staff can list or edit a cutting" {
   expect broken_rule("ann", db => set_status(edit db, "vine", :on_sale)) == rule
 }
 
+test "whatever is on sale fits in the largest box" {
+  (rule, tree) = ("whatever is on sale fits in the largest box", Details { ..plant, space: 25 })
+  tin = BoxSize { name: "Tin", capacity: 1, postage: 2 }
+  expect broken_rule("mo", :admin, db => db.cuttings.put("tree", Cutting { details: tree })) == rule
+  expect broken_rule("mo", :admin, db => db.settings.sizes = [tin]) == rule
+}
+
 // ## Boxes
 
 test "a shipped box never changes, even for the maker" {
@@ -185,4 +193,9 @@ test "a claimed cutting is in its box" {
   rule = "a claimed cutting is in its box"
   expect broken_rule("mo", :admin, db => db.boxes.remove("open")) == rule
   expect broken_rule("mo", :admin, db => set_status(edit db, "fern", :claimed("open"))) == rule
+}
+
+test "every box has an address to go to" {
+  expect broken_rule("cy", db => force_in(edit db, "new", claimed_today("fern"), buyer_id: "cy"))
+    == "every box has an address to go to"
 }
