@@ -14,7 +14,7 @@
 h1 { font-size: 2rem }
 h2 { font-size: 1.35rem }
 h2, h3 { font-family: var(--font-heading) }
-form label { max-width: none }
+form, form label { max-width: none }
 
 .table-card { --background: var(--card) }
 
@@ -26,6 +26,7 @@ form label { max-width: none }
 .size-fields > button { margin-top: 1.6rem }
 
 .sign-in { width: 100%; max-width: 24rem; margin-inline: auto }
+.sign-in button { width: 100% }
 .signed-out { visibility: hidden }
 .sign-in-again { width: 26rem; border: 0; background: none; box-shadow: none }
 .sign-in-again[open] { display: grid; gap: 1rem }

@@ -61,3 +61,14 @@ test "a buyer closes their box, and reopens it" {
     expect tab.is_visible("Your open box") and tab.is_visible("Put back Moss")
   })
 }
+
+test "signing out hides a buyer's box in every tab" {
+  play(() => {
+    ann = buyer("ann")
+    ann.send(claiming(listed("Moss")))
+    tab = ann.open_tab("/boxes")
+    expect tab.is_visible("Your open box")
+    ann.open_tab("/account").click("Sign out")
+    expect tab.is_visible("Sign in") and not tab.is_visible("Your open box")
+  })
+}

@@ -21,7 +21,7 @@ pub view HowItWorks(shop: Shop) {
   <aside class="card stack how-it-works" aria-label="How it works">
     <h2>"One box, one postage"</h2>
     <ol>
-      <li>"Claim a cutting, and it's yours alone."</li>
+      <li>"Claim a cutting, and it's yours. You can change your mind that same day."</li>
       <li>"Your box stays open, so come back for more."</li>
       <li>"It ships by the day that its most delicate cutting has to go."</li>
     </ol>

@@ -55,7 +55,7 @@ view WaitingBox(box: ShownBox, shop: Shop, payment_note: Str) {
         </h2>
         <p>
           if @is_open {
-            "Keep adding until it ships."
+            "Keep adding until it ships. You can put a cutting back on the day that you claim it."
           } else {
             "The shop knows that it can go now."
           }
@@ -95,7 +95,6 @@ view PutBack(box_id: Text, item: Item) {
   <button
     class="ghost small"
     aria-label="Put back {item.name}"
-    title="You can put a cutting back on the day that you claim it."
     on.click={
       await Server.boxes.put_back(box_id, item.cutting_id)
       toasts.show("You've put {item.name} back.")
@@ -106,7 +105,8 @@ view PutBack(box_id: Text, item: Item) {
 }
 
 view StillFits(parcel: Parcel, listings: List<Listing>, shop: Shop) {
-  live fitting = offers.that_fit(listings, parcel, shop)
+  live open = some(copy parcel)
+  live fitting = offers.that_fit(listings, @open, shop)
 
   <section class="still-fits">
     <hgroup>
@@ -119,7 +119,7 @@ view StillFits(parcel: Parcel, listings: List<Listing>, shop: Shop) {
     <ul class="listings" tabindex="-1">
       for listing in @fitting {
         <ListingCard listing={listing} shop={shop}>
-          <Offer listing={listing} open={parcel} shop={shop}/>
+          <Offer listing={listing} open={@open} shop={shop}/>
         </ListingCard>
       }
     </ul>

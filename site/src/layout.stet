@@ -58,13 +58,15 @@ view TopBar(shop_name: Str, me: Me?) {
         <NavLink href="/settings"><Icon name={icons.settings}/> "Settings"</NavLink>
       }
     </nav>
-    if me is some(member) {
-      <a class="account-link" href="/account" aria-label="Your account">
-        <Avatar name={member.name}/>
-      </a>
-    } else if router.segments().is_empty() {
-      <a class="button" href="/sign-in">"Sign in"</a>
-    }
+    <div>
+      if me is some(member) {
+        <a class="account-link" href="/account" aria-label="Your account">
+          <Avatar name={member.name}/>
+        </a>
+      } else if router.segments().is_empty() {
+        <a class="button" href="/sign-in">"Sign in"</a>
+      }
+    </div>
   </header>
 }
 
