@@ -125,3 +125,17 @@ test "shipped boxes are listed for the maker and for their buyer, and so are the
     expect home.is_visible("AB123")
   })
 }
+
+test "a box is as urgent as its most delicate cutting, and stands out from its last day" {
+  play(() => {
+    (ann, _) = (buyer_with_box("ann", wait_days: 9), buyer_with_box("bo", wait_days: 2))
+    ann.send(claiming(listed("Orchid", wait_days: 0)))
+    tab = signed_in("admin").open_tab("/shipping")
+    expect tab.texts(css(".queue h2, .queue h3 a")) == ["Due today", "ann", "Later", "bo"]
+    expect tab.texts(css(".badge.danger")) == ["Today"]
+    expect tab.texts(css(".badge.warning")) == ["In 2 days"]
+    expect tab.name_of(css(".queued .primary")) == "Ship ann's box"
+    tab.click("Ship ann's box")
+    expect tab.is_visible("Mark shipped") and not tab.has_text(css("dialog"), "still open")
+  })
+}
