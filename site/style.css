@@ -62,7 +62,9 @@ fieldset[name=code] { display: contents }
 .offer > :last-child { margin-top: .25rem }
 
 .picture { overflow: hidden; background: light-dark(hsl(var(--tint) 38% 90%), hsl(var(--tint) 16% 19%)) }
-.picture img { display: block; width: 100%; height: 100%; object-fit: cover }
+.picture > button, .picture > button > img { display: block; width: 100%; height: 100%; padding: 0; border-radius: 0; object-fit: cover; cursor: zoom-in }
+.enlarged { width: 44rem }
+.enlarged > .frame { height: 60dvh; margin-top: 1rem }
 .photo-picker { display: flex; flex-wrap: wrap; align-items: center; gap: 1rem 1.25rem; text-align: start }
 .photo-picker > .picture { flex: none; width: 12rem; height: 9rem; border-radius: var(--radius) }
 .photo-picker > .stack { flex: 1 1 14rem }

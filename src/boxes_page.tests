@@ -26,7 +26,7 @@ test "a box lists its cuttings by deadline, and only today's can be put back" {
 
     // The fern has the same shade in the list as its two cells have in the drawing.
     expect tab.count(css(".contents-list li:first-child .shade-1")) == 1
-    expect tab.count(css(".carton .shade-1[title=Fern]")) == 2
+    expect tab.count(css(".carton .shade-1[data-tip=Fern]")) == 2
     expect tab.texts(css(".deadline p")) == ["Thu, Mar 4 Tomorrow"]
     expect tab.texts(css(".total")) == ["Total $19.50"]
     expect tab.texts(css("address")) == ["ann 1 ann Street"] and tab.is_visible("Pay in acorns.")

@@ -40,10 +40,13 @@ test "the maker's photo is redrawn as a JPEG, shown on the sale, and can be remo
     tab.add_file("dot.gif", "image/gif", dot())
     tab.drop_files(css(".photo-picker"), ["dot.gif"])
     expect becomes_true(10s, () => tab.is_visible("Replace photo"))
-    expect anonymous().get("/photos/{fern.id}").header("content-type") == "image/jpeg"
+    expect anonymous().get("/photos/{fern.id}?v=1").header("content-type") == "image/jpeg"
 
     tab.click("Sale")
     expect (tab.attribute(css(".listing img"), "src") else "").starts_with("/photos/{fern.id}?")
+    tab.click("Enlarge the photo of Fern")
+    expect tab.is_visible(css("dialog img"))
+    tab.click("Close")
     tab.back()
     tab.click("Remove photo")
     expect anonymous().get("/photos/{fern.id}").status() == 404

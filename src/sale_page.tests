@@ -96,7 +96,8 @@ test "the open box's drawing, deadline and total follow each claim" {
     tab.click("Add Fern to my box")
     expect tab.texts(css(".deadline")) == ["Last shipping day Wed, Mar 3 In 2 days Set by Fern"]
     expect tab.texts(css(".room")) == ["Medium box, 7 of 12 spaces"]
-    expect tab.count(css(".cell[title=Moss]")) == 4 and tab.count(css(".cell[title=Fern]")) == 3
+    expect tab.count(css(".cell[data-tip=Moss]")) == 4
+      and tab.count(css(".cell[data-tip=Fern]")) == 3
     expect tab.count(css(".cell.free")) == 5
     expect tab.texts(css(".receipt > div"))
       == ["2 cuttings $11.50", "Postage, Medium $8.00", "Total $19.50"]

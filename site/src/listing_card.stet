@@ -1,4 +1,6 @@
 import icons { Icon }
+import extra/zoomable { Zoomable }
+import widgets/dialog
 import ../../share/cutting { Details }
 import ../../src/sale { Listing }
 import ../../src/shop { Shop }
@@ -26,15 +28,32 @@ pub view ListingCard(listing: Listing, shop: Shop, children: view()) {
   </li>
 }
 
-// A cutting's photo, which opens at its full size, or else a drawing.
+// A cutting's photo, or else a drawing of its kind.
 pub view Picture(id: Str, details: Details, photo: Text?) {
   <div class="picture kind-{details.kind.name}">
     if photo is some(version) {
-      <a href="/photos/{id}?v={version}" rel="external" target="_blank">
-        <img src="/photos/{id}?v={version}" alt="Photo of {details.name}" loading="lazy"/>
-      </a>
+      <Photo source="/photos/{id}?v={version}" name={details.name}/>
     } else {
       <Plant kind={details.kind} name={details.name}/>
     }
   </div>
+}
+
+view Photo(source: Url, name: Str) {
+  var is_enlarged = false
+
+  <button class="plain" aria-label="Enlarge the photo of {name}" on.click={@is_enlarged = true}>
+    <img src={source} alt="" loading="lazy"/>
+  </button>
+  if @is_enlarged {
+    <dialog.Dialog class="enlarged" aria-label={name} on.close={@is_enlarged = false}>
+      <div class="row">
+        <h2>{name}</h2>
+        <button class="end" on.click={@is_enlarged = false}>"Close"</button>
+      </div>
+      <div class="frame">
+        <Zoomable label="Photo of {name}" fills><img src={source} alt={name}/></Zoomable>
+      </div>
+    </dialog.Dialog>
+  }
 }

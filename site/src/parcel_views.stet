@@ -19,7 +19,7 @@ pub view BoxDrawing(parcel: Parcel) {
   >
     for position, item in parcel.items {
       for cell in 0..item.space {
-        <span class="cell shade-{position % 6}" title={item.name}>
+        <span class="cell shade-{position % 6}" data-tip={item.name}>
           if cell == 0 { <Plant kind={item.kind} name={item.name}/> }
         </span>
       }
