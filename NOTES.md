@@ -26,7 +26,7 @@ The brief is silent on these. Each says what the app does today.
 |-|-|-|
 | A visitor | The cuttings on sale, the box sizes and their postage | Join and sign in |
 | A buyer (member) | Also their own boxes and address, and how to pay | Claim cuttings, put one back on the day they claimed it, close and reopen their own box, and change their own address |
-| A helper (staff) | Also every cutting and box, and the address that each box goes to | Also list, edit and withdraw cuttings, take a cutting out of a box, mark boxes shipped, and invite or disable buyers |
+| A helper (staff) | Also every cutting and box, the address that each box goes to, and everyone's name and email | Also list, edit and withdraw cuttings, take a cutting out of a box, mark boxes shipped, and invite or disable buyers |
 | The maker (admin) | The same | Also change the shop's settings and postage, and give out roles |
 
 9. Only its buyer can add to a box, and only the maker or a helper can ship it.
