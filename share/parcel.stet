@@ -18,6 +18,7 @@ pub data Item {
 
 pub fn Item.new(cutting_id: Str, details: Details, today: Date) -> Item {
   claim result.cutting_id == cutting_id and result.claimed_on == today
+  claim result.name == details.name and result.kind == details.kind
   claim result.price == details.price and result.space == details.space
   claim today.plus_days(details.wait_days) == result.deadline
 
@@ -61,7 +62,12 @@ pub fn Parcel.deadline(self) -> Date {
 
 // ## The size and the cost
 
-pub fn Parcel.space_used(self) -> Int { space_of(@items) }
+pub fn Parcel.space_used(self) -> Int {
+  // The claims about size and postage call this, so only this one would notice a mistake in it.
+  claim result == @items.sum(item => item.space)
+
+  space_of(@items)
+}
 
 pub fn Parcel.size(self) -> BoxSize {
   claim @sizes.has(result) and @space_used() <= result.capacity
@@ -86,11 +92,19 @@ pub fn Parcel.postage(self) -> Money {
 }
 
 // How much more would fit without moving to a larger size.
-pub fn Parcel.room_left(self) -> Int { @size().capacity - @space_used() }
+pub fn Parcel.room_left(self) -> Int {
+  claim result >= 0 and @space_used() + result == @size().capacity
+
+  @size().capacity - @space_used()
+}
 
 pub fn Parcel.next_size(self) -> BoxSize? { smallest_holding(@sizes, @size().capacity + 1) }
 
-pub fn Parcel.total(self) -> Money { @items.sum(item => item.price) + @postage() }
+pub fn Parcel.total(self) -> Money {
+  claim result - @postage() == @items.sum(item => item.price)
+
+  @items.sum(item => item.price) + @postage()
+}
 
 // How much more it would cost to post each item by itself. This is 0 if that would be cheaper, as
 // it can be when a larger size costs a lot more.
@@ -106,6 +120,8 @@ fn Parcel.postage_alone(self, item: Item) -> Money {
 // ## Adding and removing
 
 pub fn Parcel.holds(self, cutting_id: Str) -> Bool {
+  claim result == any item in @items { item.cutting_id == cutting_id }
+
   @items.any(item => item.cutting_id == cutting_id)
 }
 
@@ -116,10 +132,30 @@ pub fn Parcel.plus(self, item: Item) -> Parcel? { pack(@sizes, @items + [item]) 
 pub fn Parcel.minus(self, cutting_id: Str) -> Parcel? {
   claim (result is none) == every item in @items { item.cutting_id == cutting_id }
 
+  // Just that cutting goes. The others keep their terms and their order.
+  claim if result is some(rest) {
+    rest.sizes == @sizes and rest.items == @items.filter(item => item.cutting_id != cutting_id)
+  }
+
+  // Nobody still pays for that cutting, or loses another.
+  claim if result is some(rest) {
+    not rest.holds(cutting_id)
+      and every item in @items { item.cutting_id == cutting_id or rest.items.has(item) }
+  }
+
   pack(@sizes, @items.filter(item => item.cutting_id != cutting_id))
 }
 
 // Adding a cutting never keeps the others waiting longer.
 pub proof fn adding_never_delays(parcel: Parcel, item: Item) {
   claim if parcel.plus(item) is some(fuller) { fuller.deadline() <= parcel.deadline() }
+}
+
+// Removing a cutting never raises the postage or the total, or brings the deadline forward.
+pub proof fn removing_never_costs_more(parcel: Parcel, cutting_id: Text) {
+  claim if parcel.minus(cutting_id) is some(rest) {
+    rest.postage() <= parcel.postage()
+      and rest.total() <= parcel.total()
+      and rest.deadline() >= parcel.deadline()
+  }
 }

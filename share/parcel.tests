@@ -29,6 +29,13 @@ test "removing the most delicate cutting moves the deadline out, and the postage
   expect rest.minus("Moss") is none
 }
 
+test "a cutting is removed by its id, and its twin stays where it was" {
+  (moss, fern) = (item("Moss"), item("Fern", claimed_on: 2))
+  twin = Item { ..fern, cutting_id: "twin" }
+  parcel = parcel_of([twin, fern, moss])
+  expect parcel.minus("Fern") == parcel_of([twin, moss]) and parcel.minus("Palm") == parcel
+}
+
 test "the total has one postage, and the saving compares that with one for each cutting" {
   parcel = parcel_of([item("Moss"), item("Fern", space: 2), item("Vine", space: 7)])
   expect parcel.total() == 20 and parcel.postage_saved() == 10
