@@ -26,13 +26,17 @@ pub fn quote(open: Parcel?, sizes: Sizes, item: Item) -> Quote? {
   claim if result is some(offer) and open is some(current) {
     offer.parcel.items == current.items + [item]
       and offer.parcel.sizes == current.sizes
-      and (offer.fit is :fits) == (item.space <= current.room_left())
+      and offer.fit == (if item.space <= current.room_left() { Fit.fits } else { :moves_up })
       and offer.extra_postage == offer.parcel.postage() - current.postage()
       and offer.is_sooner == (item.deadline < current.deadline())
   }
 
   claim if result is some(offer) and open is none {
-    offer.parcel.items == [item] and offer.extra_postage == offer.parcel.postage()
+    offer.parcel.items == [item]
+      and offer.parcel.sizes == sizes
+      and offer.fit is :starts_box
+      and offer.extra_postage == offer.parcel.postage()
+      and not offer.is_sooner
   }
 
   // What's said to fit never costs more to post.
