@@ -82,7 +82,14 @@ pub fn open_box(db: State, user: User) -> (Text, SavedBox)? {
 
 // The oldest comes first.
 pub fn unshipped_boxes(db: State, _staff: Staff) -> List<(Text, SavedBox)> {
-  db.boxes.all_by(it => it.unshipped).to_list()
+  claim every id: Text {
+    if db.boxes.row(id) is some(box) and box.stage is not :shipped(_) { result.has((id, box)) }
+  }
+
+  claim every (id, box) in result { db.boxes.row(id) == box and box.stage is not :shipped(_) }
+  claim result.all_distinct(row => row.0)
+
+  db.boxes.all_with_key(it => it.is_shipped, false).to_list()
 }
 
 pub fn shipped_boxes(db: State, _staff: Staff) -> List<(Text, SavedBox)> {

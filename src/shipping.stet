@@ -13,6 +13,8 @@ pub type Tracking = state.Tracking
 pub data Order { buyer: Text, box: ShownBox }
 
 fn order(db: State, staff: Staff, id: Str, box: SavedBox) -> Order {
+  claim result.box.id == id and result.box.parcel == box.parcel and result.box.stage == box.stage
+
   Order {
     buyer: account.name_of(db, box.buyer_id),
     box: boxes.shown(db, User.of_staff(staff), id, box),
@@ -20,6 +22,26 @@ fn order(db: State, staff: Staff, id: Str, box: SavedBox) -> Order {
 }
 
 export query waiting(staff: Staff, db: State) -> List<Order> {
+  // Every box that hasn't shipped is in the queue.
+  claim succeeds and every id: Text {
+    if db.boxes.row(id) is some(box) and box.stage is not :shipped(_) {
+      any it in result { it.box.id == id }
+    }
+  }
+
+  // Nothing else is, and each is shown as it's saved.
+  claim succeeds and every it in result {
+    db.boxes.row(it.box.id) is some(box)
+      and box.stage is not :shipped(_)
+      and it.box.parcel == box.parcel
+      and it.box.stage == box.stage
+  }
+
+  // None is there twice.
+  claim succeeds and result.all_distinct(it => it.box.id)
+
+  claim succeeds and is_by_urgency(result)
+
   by_urgency(access.unshipped_boxes(db, staff).map(((id, box)) => order(db, staff, id, box)))
 }
 
@@ -27,11 +49,19 @@ export query waiting(staff: Staff, db: State) -> List<Order> {
 // order of equals, and the oldest are passed first.
 fn by_urgency(orders: List<Order>) -> List<Order> {
   claim is_permutation(result, orders)
-  claim every i in 1..result.size {
-    result[i - 1].box.parcel.deadline() <= result[i].box.parcel.deadline()
-  }
+  claim if orders.all_distinct(it => it.box.id) { result.all_distinct(it => it.box.id) }
+  claim is_by_urgency(result)
 
   orders.sorted_by(it => (it.box.parcel.deadline(), it.box.stage is :open))
+}
+
+spec fn is_by_urgency(orders: [Order]) -> Bool {
+  every i in 1..orders.size {
+    (first, next) = (orders[i - 1].box, orders[i].box)
+    first.parcel.deadline() < next.parcel.deadline()
+      or (first.parcel.deadline() == next.parcel.deadline()
+        and (first.stage is not :open or next.stage is :open))
+  }
 }
 
 // The most recently shipped comes first.

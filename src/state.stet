@@ -42,14 +42,15 @@ pub data SavedBox { buyer_id: Text, parcel: Parcel, stage: Stage }
 pub data BoxIndexes {
   buyer: store.Index<Text>,
   open_for: store.Index<Text>,
-  unshipped: store.Index<Text>,
+  is_shipped: store.Index<Bool>,
   shipped_on: store.Index<Date>,
 }
 
 pub BoxIndexes is store.Indexes<Text, SavedBox> {
-  fn add_keys(edit self, id: Text, box: SavedBox) {
+  fn add_keys(edit self, _id: Text, box: SavedBox) {
     @buyer.add(box.buyer_id)
-    if box.stage is :shipped(day) { @shipped_on.add(day) } else { @unshipped.add(id) }
+    @is_shipped.add(box.stage is :shipped(_))
+    if box.stage is :shipped(day) { @shipped_on.add(day) }
 
     // The store refuses a change that would give a buyer a second open box.
     if box.stage is :open { @open_for.add_unique(box.buyer_id) }

@@ -20,7 +20,9 @@ fn quote_for(listing: Listing, open: Parcel?, shop: Shop) -> Quote? {
 pub fn that_fit(listings: [Listing], open: Parcel?, shop: Shop) -> List<Listing> {
   claim every listing: Listing {
     result.has(listing)
-      == (listings.has(listing) and open is some(parcel) and listing.details.space <= parcel.room_left())
+      == (listings.has(listing)
+        and open is some(parcel)
+        and listing.details.space <= parcel.room_left())
   }
 
   listings.filter(listing => quote_for(listing, open, shop)?.fit == :fits)
