@@ -143,6 +143,10 @@ pub fn Parcel.minus(self, cutting_id: Str) -> Parcel? {
       and every item in @items { item.cutting_id == cutting_id or rest.items.has(item) }
   }
 
+  claim if result is some(rest) and @items.all_distinct(item => item.cutting_id) {
+    rest.items.all_distinct(item => item.cutting_id)
+  }
+
   pack(@sizes, @items.filter(item => item.cutting_id != cutting_id))
 }
 

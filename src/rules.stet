@@ -3,6 +3,7 @@
 import time { Date }
 import ../share/parcel { Item }
 import ./state { Cutting, SavedBox, State }
+import ./valid
 
 // ## Boxes
 
@@ -96,29 +97,52 @@ pub fn only_moves_own_cuttings(before: State, after: State, user_id: Str) -> Boo
 
 // A cutting's row names just one box, so a cutting that passes this is in no other.
 pub fn contents_are_claimed(before: State, after: State) -> Bool {
-  after.boxes.all_changes(before.boxes, (box_id, _, new_box) => {
-    items = new_box?.parcel.items else return true
-    are_distinct(items) and items.all(item => is_claimed_for(after, item.cutting_id, box_id))
-  })
+  after.boxes.all_changes(before.boxes, (id, _, _) => box_agrees(after, id))
 }
 
 // The other way round: no cutting is left claimed for a box that doesn't hold it.
 pub fn no_cutting_is_lost(before: State, after: State) -> Bool {
-  claims_arrived = after.cuttings.all_changes(before.cuttings, (id, _, cutting) => {
-    some(:claimed(box_id)) = cutting?.status else return true
-    is_in_box(after, id, box_id)
-  })
+  claims_arrived =
+    after.cuttings.all_changes(before.cuttings, (id, _, _) => cutting_agrees(after, id))
 
-  claims_arrived and after.boxes.all_changes(before.boxes, (box_id, old_box, _) => {
+  claims_arrived and after.boxes.all_changes(before.boxes, (_, old_box, _) => {
     items = old_box?.parcel.items else return true
-    items.all(item => {
-      is_in_box(after, item.cutting_id, box_id)
-        or not is_claimed_for(after, item.cutting_id, box_id)
-    })
+    items.all(item => cutting_agrees(after, item.cutting_id))
   })
 }
 
+// This reads every row, so it's for a start.
+pub fn all_rows_agree(db: State) -> Bool {
+  claim result == valid.is_valid(db)
+
+  db.boxes.all().keys().all(id => box_agrees(db, id))
+    and db.cuttings.all().keys().all(id => cutting_agrees(db, id))
+}
+
+fn box_agrees(db: State, id: Text) -> Bool {
+  claim result == valid.has_valid_box(db, id)
+
+  items = db.boxes.get(id)?.parcel.items else return true
+  are_distinct(items)
+    and items.all(item => is_claimed_for(db, item.cutting_id, id) and is_as_listed(db, item))
+}
+
+fn cutting_agrees(db: State, id: Text) -> Bool {
+  claim result == valid.has_valid_cutting(db, id)
+
+  some(:claimed(box_id)) = db.cuttings.get(id)?.status else return true
+  is_in_box(db, id, box_id)
+}
+
+fn is_as_listed(db: State, item: Item) -> Bool {
+  db.cuttings.get(item.cutting_id) is some(cutting)
+    and cutting.details.price == item.price
+    and cutting.details.space == item.space
+}
+
 fn are_distinct(items: [Item]) -> Bool {
+  claim result == items.all_distinct(item => item.cutting_id)
+
   Set.of(items.map(item => item.cutting_id)).size == items.size
 }
 

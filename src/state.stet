@@ -14,6 +14,7 @@ import ../share/shop_settings { Settings }
 import ../share/sizes { largest }
 import ./roles { Role }
 import ./rules
+import ./valid { is_valid }
 
 // A form shows the message that follows each `where`.
 pub type UserName = Text
@@ -170,12 +171,17 @@ pub State is saved_state.Stored {
       rules.claims_are_as_listed(before, after, today),
     )
     proved require kept_claims
+
+    // No mutation puts a cutting in two boxes, or loses one. Only tests skip a proof.
+    if not tx.skips_proof {
+      proved require if is_valid(before) { is_valid(after) }
+    }
   }
 
   // These run after every change too, and a new release tests them on the rows that it starts with.
   fn invariants(before: State, after: State, edit checks: saved_state.Checks) {
     checks.guard_rule(
-      "a cutting is in only one box, and only once",
+      "a cutting is in only one box, only once, and as it's listed",
       rules.contents_are_claimed(before, after),
     )
     checks.guard_rule("a claimed cutting is in its box", rules.no_cutting_is_lost(before, after))
@@ -189,5 +195,11 @@ pub State is saved_state.Stored {
       rules.claimed_cuttings_stay(before, after),
     )
     proved require kept_in_box
+
+    // At a start `before` is empty. This gives the proof in `rules` a valid state to begin from.
+    checks.guard_rule(
+      "the stored rows agree",
+      before.cuttings.size() > 0 or rules.all_rows_agree(after),
+    )
   }
 }

@@ -177,10 +177,27 @@ test "only a cutting that's on sale can be claimed, and only as it's listed" {
     == "only a cutting that's on sale can be claimed, and only as it's listed"
 }
 
-test "a cutting is in only one box, and only once" {
+test "a cutting is in only one box, only once, and as it's listed" {
   again = Item("open 1", plant, march(1))
   expect broken_rule("ann", db => force_in(edit db, "open", again))
-    == "a cutting is in only one box, and only once"
+    == "a cutting is in only one box, only once, and as it's listed"
+
+  expect broken_rule("mo", :admin, db => {
+    db.cuttings.put("fern", Cutting { details: Details { ..plant, price: 9 } })
+    force_in(edit db, "new", claimed_today("fern"), buyer_id: "mo")
+  }) == "a cutting is in only one box, only once, and as it's listed"
+}
+
+test "a start's check of all the rows finds a cutting that's in two boxes, or in none" {
+  var db = sample_state()
+  expect rules.all_rows_agree(db)
+  if each(true, false) {
+    force_in(edit db, "new", claimed_today("shipped 1"), buyer_id: "bo")
+  } else {
+    set_status(edit db, "fern", :claimed("open"))
+  }
+
+  expect not rules.all_rows_agree(db)
 }
 
 test "a cutting doesn't change while it's in a box" {

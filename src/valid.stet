@@ -1,0 +1,38 @@
+// What's true of all the saved rows together. state.stet proves that every mutation keeps it true,
+// and checks it on the rows that a new release starts with.
+import ./state { State }
+
+pub spec fn is_valid(db: State) -> Bool {
+  (every id: Text { has_valid_box(db, id) }) and every id: Text { has_valid_cutting(db, id) }
+}
+
+// Each cutting in the box is there once, is claimed for that box, and is as it was listed.
+pub spec fn has_valid_box(db: State, box_id: Text) -> Bool {
+  box = db.boxes.row(box_id) else return true
+  box.parcel.items.all_distinct(item => item.cutting_id) and every item in box.parcel.items {
+    db.cuttings.row(item.cutting_id) is some(cutting)
+      and cutting.status == :claimed(box_id)
+      and cutting.details.price == item.price
+      and cutting.details.space == item.space
+  }
+}
+
+// If the cutting is claimed, it's in the box that it's claimed for.
+pub spec fn has_valid_cutting(db: State, id: Text) -> Bool {
+  some(:claimed(box_id)) = db.cuttings.row(id)?.status else return true
+  db.boxes.row(box_id) is some(box) and any item in box.parcel.items { item.cutting_id == id }
+}
+
+pub proof fn a_new_shop_is_valid() { claim is_valid(State {}) }
+
+// The brief's rule: a cutting that's in one box is in no other, and nobody else is offered it.
+pub proof fn each_cutting_goes_to_one_buyer(db: State, cutting_id: Text, box_id: Text) {
+  require is_valid(db) and db.boxes.row(box_id) is some(box) and box.parcel.holds(cutting_id)
+  claim every other_id: Text {
+    if db.boxes.row(other_id) is some(other) and other.parcel.holds(cutting_id) {
+      other_id == box_id
+    }
+  }
+
+  claim db.cuttings.row(cutting_id)?.status != :on_sale
+}
