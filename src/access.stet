@@ -110,7 +110,7 @@ pub fn settings(db: State, staff: Staff) -> Settings {
   db.settings
 }
 
-// This is the only way to look inside a private row, as main.stet claims.
+// This is the only way for a query or a mutation to look inside a private row, as main.stet claims.
 pub fn open_private<T>(user: User, stored: Private<T>) -> read T? {
   from stored
 

@@ -17,8 +17,9 @@ import ./people
 import ./routes
 import ./state { database }
 
-// Only its owner and the staff can look inside a private row. This doesn't cover a copy of one.
-claim never uses private_rows.read_as except [access.open_private]
+// Only its owner and the staff can look inside a private row, apart from the rules, which show
+// nobody what they read. This doesn't cover a copy of one.
+claim never uses private_rows.read_as except [access.open_private, state.State.rules]
 
 fn main() {
   system.private_file_modes()  // so that this machine's other users can't read what it saves

@@ -1,8 +1,9 @@
 // The rules about boxes and cuttings, each as a test of one change. state.stet applies them to
 // every change, whichever mutation made it.
 import time { Date }
+import server/private_rows { Private }
 import ../share/parcel { Item }
-import ./state { Cutting, SavedBox, State }
+import ./state { Cutting, SavedBox, Shipment, State }
 import ./valid
 
 // ## Boxes
@@ -58,6 +59,36 @@ fn was_on_offer(before: State, item: Item, today: Date) -> Bool {
     and item.space == cutting.details.space
     and item.claimed_on == today
     and today.plus_days(cutting.details.wait_days) == item.deadline
+}
+
+// ## Shipments
+
+// Without its shipment, a shipped box would show wherever its buyer lives now.
+pub fn shipments_match_boxes(before: State, after: State) -> Bool {
+  boxes_match = after.boxes.all_changes(before.boxes, (id, old_box, new_box) => {
+    is_shipped(old_box) == is_shipped(new_box) or is_shipped(new_box) == after.shipments.has(id)
+  })
+
+  boxes_match and after.shipments.all_changes(before.shipments, (id, old_row, new_row) => {
+    (old_row is none) == (new_row is none) or is_shipped(after.boxes.get(id)) == (new_row is not none)
+  })
+}
+
+pub fn shipments_keep_their_address(before: State, after: State) -> Bool {
+  after.shipments.all_changes(before.shipments, (box_id, old_row, new_row) => {
+    shipment = inside(new_row) else return false
+    if inside(old_row) is some(was) { return shipment == Shipment { ..was, tracking: shipment.tracking } }
+    box = after.boxes.get(box_id) else return false
+    inside(before.addresses.get(box.buyer_id)) == shipment.address
+  })
+}
+
+fn is_shipped(box: SavedBox?) -> Bool { box?.stage is some(:shipped(_)) }
+
+// main.stet claims that only the rules can reach this.
+fn inside<T: Copy + Owned>(row: Private<T>?) -> T? {
+  stored = try row
+  copy stored.read(private_rows.read_as(stored.owner))
 }
 
 // ## Cuttings

@@ -148,6 +148,12 @@ pub State is saved_state.Stored {
       tx.keeps_rule("a shipped box never changes", rules.shipped_boxes_stay(before, after))
     proved require kept_shipped
 
+    kept_address = tx.keeps_rule(
+      "a box goes to its buyer's address, and then only its tracking number can change",
+      rules.shipments_keep_their_address(before, after),
+    )
+    proved require kept_address
+
     kept_terms = tx.keeps_rule(
       "a box keeps its buyer and its sizes",
       rules.boxes_keep_their_terms(before, after),
@@ -195,6 +201,12 @@ pub State is saved_state.Stored {
       rules.claimed_cuttings_stay(before, after),
     )
     proved require kept_in_box
+
+    kept_shipments = checks.keeps_rule(
+      "a box has a shipment if it has shipped, and only then",
+      rules.shipments_match_boxes(before, after),
+    )
+    proved require kept_shipments
 
     // At a start `before` is empty. This gives the proof in `rules` a valid state to begin from.
     checks.guard_rule(

@@ -34,6 +34,7 @@ fn sample_state() -> State {
     set_stage(edit db, box_id, stage)
   }
 
+  db.shipments.insert("shipped", sent_to(home))
   db
 }
 
@@ -51,6 +52,15 @@ fn set_status(edit db: State, id: Str, status: Status) {
 
 fn set_stage(edit db: State, id: Str, stage: Stage) {
   expect db.boxes.update(id, box => { box.stage = stage })
+}
+
+fn sent_to(address: Address, tracking: Tracking = "", owner: Str = "ann") -> Private<Shipment> {
+  Private(owner, Shipment { address, tracking })
+}
+
+fn ship(edit db: State, id: Str, address: Address) {
+  set_stage(edit db, id, :shipped(march(3)))
+  db.shipments.insert(id, sent_to(address))
 }
 
 fn remove_first(edit db: State, box_id: Str) {
@@ -101,10 +111,11 @@ test "an address is only changed by its owner, and never removed" {
 
 test "only staff can record a shipment, and it's the buyer's to read" {
   rule = "only staff can record a shipment, and it's the buyer's to read"
-  sent = Shipment { address: home, tracking: "" }
-  expect broken_rule("sam", :staff, db => db.shipments.put("shipped", Private("ann", sent))) is none
-  expect broken_rule("sam", :staff, db => db.shipments.put("shipped", Private("bo", sent))) == rule
-  expect broken_rule("ann", db => db.shipments.put("shipped", Private("ann", sent))) == rule
+  (tracked, bos) = (sent_to(home, tracking: "AB123"), sent_to(home, owner: "bo"))
+  expect broken_rule("sam", :staff, db => db.shipments.put("shipped", tracked)) is none
+  expect broken_rule("sam", :staff, db => db.shipments.put("shipped", bos)) == rule
+  expect broken_rule("ann", db => db.shipments.put("shipped", tracked)) == rule
+  expect broken_rule("mo", :admin, db => db.shipments.remove("shipped")) == rule
 }
 
 test "only staff can list or edit a cutting" {
@@ -129,6 +140,26 @@ test "a shipped box never changes, even for the maker" {
   expect broken_rule("ann", db => force_in(edit db, "shipped", claimed_today("fern"))) == rule
   expect broken_rule("mo", :admin, db => set_stage(edit db, "shipped", :closed)) == rule
   expect broken_rule("mo", :admin, db => db.boxes.remove("shipped")) == rule
+}
+
+test "a box goes to its buyer's address, and then only its tracking number can change" {
+  rule = "a box goes to its buyer's address, and then only its tracking number can change"
+  expect broken_rule("sam", :staff, db => ship(edit db, "closed", home)) is none
+  expect broken_rule("mo", :admin, db => ship(edit db, "closed", away)) == rule
+  moved = each(away, Address { ..home, recipient: "Bo" })
+  expect broken_rule("mo", :admin, db => db.shipments.put("shipped", sent_to(moved))) == rule
+
+  // Not even to where the buyer lives now.
+  expect broken_rule("ann", :staff, db => {
+    db.addresses.put("ann", Private("ann", moved))
+    db.shipments.put("shipped", sent_to(moved))
+  }) == rule
+}
+
+test "a box has a shipment if it has shipped, and only then" {
+  rule = "a box has a shipment if it has shipped, and only then"
+  expect broken_rule("mo", :admin, db => set_stage(edit db, "open", :shipped(march(3)))) == rule
+  expect broken_rule("mo", :admin, db => db.shipments.put("open", sent_to(home))) == rule
 }
 
 test "a box keeps its buyer and its sizes" {
