@@ -20,6 +20,14 @@ pub fn boxes_keep_their_terms(before: State, after: State) -> Bool {
   })
 }
 
+pub fn one_open_box_each(before: State, after: State) -> Bool {
+  after.boxes.all_changes(before.boxes, (_, old_box, new_box) => {
+    box = new_box else return true
+    was_open = old_box?.stage == :open and old_box?.buyer_id == box.buyer_id
+    box.stage is not :open or was_open or after.boxes.count_by(it => it.open_for, box.buyer_id) <= 1
+  })
+}
+
 pub fn only_buyers_add(before: State, after: State, user_id: Str) -> Bool {
   after.boxes.all_changes(before.boxes, (_, old_box, new_box) => {
     box = new_box else return true
@@ -70,14 +78,18 @@ pub fn shipments_match_boxes(before: State, after: State) -> Bool {
   })
 
   boxes_match and after.shipments.all_changes(before.shipments, (id, old_row, new_row) => {
-    (old_row is none) == (new_row is none) or is_shipped(after.boxes.get(id)) == (new_row is not none)
+    (old_row is none) == (new_row is none)
+      or is_shipped(after.boxes.get(id)) == (new_row is not none)
   })
 }
 
 pub fn shipments_keep_their_address(before: State, after: State) -> Bool {
   after.shipments.all_changes(before.shipments, (box_id, old_row, new_row) => {
     shipment = inside(new_row) else return false
-    if inside(old_row) is some(was) { return shipment == Shipment { ..was, tracking: shipment.tracking } }
+    if inside(old_row) is some(was) {
+      return shipment == Shipment { ..was, tracking: shipment.tracking }
+    }
+
     box = after.boxes.get(box_id) else return false
     inside(before.addresses.get(box.buyer_id)) == shipment.address
   })
@@ -108,8 +120,12 @@ pub fn sale_can_ship(before: State, after: State) -> Bool {
 
   after.cuttings.all_changes(before.cuttings, (_, _, new_cutting) => {
     cutting = new_cutting else return true
-    cutting.status is not :on_sale or after.can_ship(cutting.details.space)
+    fits_if_on_sale(after, cutting)
   })
+}
+
+fn fits_if_on_sale(db: State, cutting: Cutting) -> Bool {
+  cutting.status is not :on_sale or db.can_ship(cutting.details.space)
 }
 
 // All that a buyer can do to a cutting is move it between the sale and their own box.
@@ -148,6 +164,7 @@ pub fn all_rows_agree(db: State) -> Bool {
 
   db.boxes.all().keys().all(id => box_agrees(db, id))
     and db.cuttings.all().keys().all(id => cutting_agrees(db, id))
+    and db.cuttings.all().values().all(cutting => fits_if_on_sale(db, cutting))
 }
 
 fn box_agrees(db: State, id: Text) -> Bool {

@@ -86,7 +86,11 @@ fn date_in(time_zone: Text?, now: Moment) -> Date {
 }
 
 // Whether a new box could hold a cutting that takes this much space.
-pub fn State.can_ship(self, space: Int) -> Bool { space <= largest(@settings.sizes).capacity }
+pub fn State.can_ship(self, space: Int) -> Bool {
+  claim result == any size in @settings.sizes { space <= size.capacity }
+
+  space <= largest(@settings.sizes).capacity
+}
 
 pub const database = saved_state.Database<State>.new()
 
@@ -108,42 +112,49 @@ pub State is saved_state.Stored {
   staff_role = Role.staff.rank()  // The lowest rank for an export that takes `Staff`.
 
   // This runs after every change, whichever mutation, job or sign-up made it. If a rule is broken,
-  // nothing is saved.
+  // nothing is saved. `stet prove` shows that no change can break one.
   fn rules(before: State, after: State, edit tx: saved_state.Tx) {
     State { settings, names, cuttings: _, boxes, addresses, shipments } = after
     is_staff = tx.role >= Role.staff.rank()
     today = before.today(tx.now)
 
     may_set = settings == before.settings or tx.role >= Role.admin.rank()
-    tx.guard_rule("only the maker can change the settings", may_set)
+    kept_settings = tx.keeps_rule("only the maker can change the settings", may_set)
+    proved require kept_settings
 
     same_money = settings.currency == before.settings.currency or boxes.size() == 0
-    tx.guard_rule("the currency doesn't change while there are boxes", same_money)
+    kept_currency = tx.keeps_rule("the currency doesn't change while there are boxes", same_money)
+    proved require kept_currency
 
     only_own_name = names.all_changes(before.names, (member_id, _, _) => member_id == tx.user_id)
-    tx.guard_rule("only staff can set someone else's name", only_own_name or is_staff)
+    kept_names = tx.keeps_rule("only staff can set someone else's name", only_own_name or is_staff)
+    proved require kept_names
 
     only_own_address = addresses.all_changes(before.addresses, (id, _, address) => {
       id == tx.user_id and address?.owner == id
     })
 
-    tx.guard_rule("an address is only changed by its owner, and never removed", only_own_address)
+    kept_own_address =
+      tx.keeps_rule("an address is only changed by its owner, and never removed", only_own_address)
+    proved require kept_own_address
 
     is_buyers_shipment = shipments.all_changes(before.shipments, (box_id, _, shipment) => {
       is_staff and boxes.get(box_id) is some(box) and shipment?.owner == box.buyer_id
     })
 
-    tx.guard_rule(
+    kept_owners = tx.keeps_rule(
       "only staff can record a shipment, and it's the buyer's to read",
       is_buyers_shipment,
     )
+    proved require kept_owners
 
     may_edit = is_staff or rules.only_moves_own_cuttings(before, after, tx.user_id)
-    tx.guard_rule("only staff can list or edit a cutting", may_edit)
+    kept_listings = tx.keeps_rule("only staff can list or edit a cutting", may_edit)
+    proved require kept_listings
 
+    // This one is proved as part of `is_valid`, below.
     tx.guard_rule("whatever is on sale fits in the largest box", rules.sale_can_ship(before, after))
 
-    // `stet prove` shows that no mutation can break the rest.
     kept_shipped =
       tx.keeps_rule("a shipped box never changes", rules.shipped_boxes_stay(before, after))
     proved require kept_shipped
@@ -178,7 +189,7 @@ pub State is saved_state.Stored {
     )
     proved require kept_claims
 
-    // No mutation puts a cutting in two boxes, or loses one. Only tests skip a proof.
+    // No change puts a cutting in two boxes, or loses one. Only tests skip a proof.
     if not tx.skips_proof {
       proved require if is_valid(before) { is_valid(after) }
     }
@@ -194,13 +205,18 @@ pub State is saved_state.Stored {
 
     has_address =
       after.boxes.all_new_values(before.boxes, box => box.buyer_id, id => after.addresses.has(id))
-    checks.guard_rule("every box has an address to go to", has_address)
+    kept_has_address = checks.keeps_rule("every box has an address to go to", has_address)
+    proved require kept_has_address
 
     kept_in_box = checks.keeps_rule(
       "a cutting doesn't change while it's in a box",
       rules.claimed_cuttings_stay(before, after),
     )
     proved require kept_in_box
+
+    kept_one_open =
+      checks.keeps_rule("a buyer has at most one open box", rules.one_open_box_each(before, after))
+    proved require kept_one_open
 
     kept_shipments = checks.keeps_rule(
       "a box has a shipment if it has shipped, and only then",

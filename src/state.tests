@@ -173,6 +173,16 @@ test "a box keeps its buyer and its sizes" {
   ) == rule
 }
 
+test "a buyer has at most one open box" {
+  rule = "a buyer has at most one open box"
+  expect broken_rule("ann", db => set_stage(edit db, "closed", :open)) == rule
+  expect broken_rule("ann", db => force_in(edit db, "new", claimed_today("fern"))) == rule
+  expect broken_rule("ann", db => {
+    set_stage(edit db, "open", :closed)
+    set_stage(edit db, "closed", :open)
+  }) is none
+}
+
 test "only its buyer can add to a box, and only while it's open" {
   (rule, fern) =
     ("only its buyer can add to a box, and only while it's open", claimed_today("fern"))

@@ -3,7 +3,7 @@
 import ./state { State }
 
 pub spec fn is_valid(db: State) -> Bool {
-  (every id: Text { has_valid_box(db, id) }) and every id: Text { has_valid_cutting(db, id) }
+  (every id: Text { has_valid_box(db, id) }) and (every id: Text { has_valid_cutting(db, id) }) and every id: Text { fits_if_on_sale(db, id) }
 }
 
 // Each cutting in the box is there once, is claimed for that box, and is as it was listed.
@@ -21,6 +21,12 @@ pub spec fn has_valid_box(db: State, box_id: Text) -> Bool {
 pub spec fn has_valid_cutting(db: State, id: Text) -> Bool {
   some(:claimed(box_id)) = db.cuttings.row(id)?.status else return true
   db.boxes.row(box_id) is some(box) and any item in box.parcel.items { item.cutting_id == id }
+}
+
+spec fn fits_if_on_sale(db: State, id: Text) -> Bool {
+  if db.cuttings.row(id) is some(cutting) and cutting.status is :on_sale {
+    any size in db.settings.sizes { cutting.details.space <= size.capacity }
+  }
 }
 
 pub proof fn a_new_shop_is_valid() { claim is_valid(State {}) }
