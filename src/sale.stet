@@ -2,21 +2,27 @@
 import calls { Seen }
 import server/backend { Tx, User }
 import ../share/cutting { Details }
-import ../share/money { Money }
+import ../share/money { Currency, Money }
 import ../share/parcel { Item, Parcel }
 import ../share/quote { quote }
 import ./access
 import ./state { Cutting, SavedBox, State }
 
-// `photo` is the version of its photo, if it has one.
-pub data Listing { key id: Text, details: Details, photo: Text? }
+// `photo` is the version of its photo, if it has one. The currency is here so that a claim is
+// refused if it has changed since the buyer saw the price.
+pub data Listing { key id: Text, details: Details, currency: Currency, photo: Text? }
 
-fn listing(id: Str, cutting: Cutting) -> Listing {
-  Listing { id, details: cutting.details, photo: cutting.photo?.version }
+fn listing(db: State, id: Str, cutting: Cutting) -> Listing {
+  Listing {
+    id,
+    details: cutting.details,
+    currency: db.settings.currency,
+    photo: cutting.photo?.version,
+  }
 }
 
 export query listings(_user: User?, db: State) -> List<Listing> by anyone {
-  access.cuttings_on_sale(db).map(((id, cutting)) => listing(id, cutting))
+  access.cuttings_on_sale(db).map(((id, cutting)) => listing(db, id, cutting))
 }
 
 // What's in the caller's open box, if they have one.
@@ -36,7 +42,7 @@ export mutation claim_cutting(
 ) {
   id = seen.value.id
   var cutting = access.cutting_on_sale(db, user, id)
-  seen.check_unchanged(listing(id, cutting), message: changed_listing)
+  seen.check_unchanged(listing(db, id, cutting), message: changed_listing)
   if access.address(db, user, user.id) is none {
     fail calls.invalid("Tell us where to send your box first.").with_code("no_address")
   }

@@ -92,6 +92,16 @@ test "nobody pays a price or a postage that they weren't shown" {
   })
 }
 
+test "nobody pays in a currency that they weren't shown" {
+  play(() => {
+    (ann, fern) = (buyer("ann"), listed("Fern"))
+    change_settings(it => it.currency = :gbp)
+    expect ann.send(claiming(fern)) fails e and e.message == changed_listing
+    ann.send(claiming(ann.send(Server.sale.listings())[0]))
+    expect open_box_of(ann) == "Fern: Small 5.00 by 2027-03-08"
+  })
+}
+
 test "new postage applies to new boxes, and not to open ones" {
   play(() => {
     (ann, bo) = (buyer("ann"), buyer("bo"))
