@@ -59,7 +59,10 @@ pub fn unclaimed_cutting(db: State, staff: Staff, id: Str) -> Cutting {
 
 // The newest comes first.
 pub fn own_boxes(db: State, user: User) -> List<(Text, SavedBox)> {
-  claim every (_, box) in result { box.buyer_id == user.id }
+  claim every (id, box) in result { db.boxes.row(id) == box and box.buyer_id == user.id }
+  claim every id: Text {
+    if db.boxes.row(id) is some(box) and box.buyer_id == user.id { result.has((id, box)) }
+  }
 
   db.boxes.all_with_key(it => it.buyer, user.id).reversed().to_list()
 }
@@ -75,6 +78,12 @@ pub fn own_box(db: State, user: User, id: Str) -> SavedBox {
 pub fn open_box(db: State, user: User) -> (Text, SavedBox)? {
   claim if result is some((id, box)) {
     db.boxes.row(id) == box and box.buyer_id == user.id and box.stage is :open
+  }
+
+  claim if result is none {
+    every id: Text {
+      db.boxes.row(id)?.buyer_id != user.id or db.boxes.row(id)?.stage != :open
+    }
   }
 
   db.boxes.find(it => it.open_for, user.id)

@@ -1,10 +1,11 @@
 // A buyer's own boxes, and what they can do to one besides adding to it.
 import calls
 import server/backend { Now, User }
+import server/private_rows { Private }
 import ../share/address { Address }
 import ../share/parcel { Item, Parcel }
 import ./access
-import ./state { SavedBox, State }
+import ./state { SavedBox, Shipment, State }
 
 pub type Stage = state.Stage
 
@@ -12,6 +13,15 @@ pub data ShownBox { key id: Text, parcel: Parcel, stage: Stage, address: Address
 
 // Until a box has shipped, it goes to wherever its buyer lives now.
 pub fn shown(db: State, user: User, id: Str, box: SavedBox) -> ShownBox {
+  claim result.id == id and result.parcel == box.parcel and result.stage == box.stage
+  claim if db.shipments.row(id) is some(sent) {
+    if sent.owner == user.id or access.is_staff(user) {
+      sent == Private(sent.owner, Shipment { address: result.address, tracking: result.tracking })
+    }
+  } else {
+    db.addresses.row(box.buyer_id) is some(home) and home == Private(home.owner, result.address)
+  }
+
   shipment = access.shipment(db, user, id)
   address = shipment?.address
     else access.address(db, user, box.buyer_id)
@@ -27,6 +37,16 @@ pub fn shown(db: State, user: User, id: Str, box: SavedBox) -> ShownBox {
 
 // The newest comes first.
 export query mine(user: User, db: State) -> List<ShownBox> {
+  claim succeeds and every it in result {
+    db.boxes.row(it.id) is some(box) and box.buyer_id == user.id and box.parcel == it.parcel
+  }
+
+  claim succeeds and every id: Text {
+    if db.boxes.row(id)?.buyer_id == user.id {
+      any it in result { it.id == id }
+    }
+  }
+
   access.own_boxes(db, user).map(((id, box)) => shown(db, user, id, box))
 }
 
@@ -81,6 +101,10 @@ pub fn remove_from(
   cutting_id: Str,
   goes_on_sale: Bool = false,
 ) {
+  claim db.boxes.row(box_id)?.parcel == box.parcel.minus(cutting_id)
+  claim db.boxes.differs_only_at(old db.boxes, box_id)
+  claim db.cuttings.differs_only_at(old db.cuttings, cutting_id)
+
   var cutting = db.cuttings.get(cutting_id) else panic("a claimed cutting is never deleted")
   if cutting.status != :claimed(box_id) { panic("what's in a box is claimed for it") }
   cutting.status = if goes_on_sale { :on_sale } else { :off_sale }

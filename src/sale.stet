@@ -22,14 +22,23 @@ fn listing(db: State, id: Str, cutting: Cutting) -> Listing {
 }
 
 export query listings(_user: User?, db: State) -> List<Listing> by anyone {
+  claim succeeds and every id: Text {
+    if db.cuttings.row(id)?.status == :on_sale {
+      any it in result { it.id == id }
+    }
+  }
+
+  claim succeeds and every it in result {
+    db.cuttings.row(it.id) is some(cutting)
+      and cutting.status is :on_sale
+      and it.details == cutting.details
+  }
+
   access.cuttings_on_sale(db).map(((id, cutting)) => listing(db, id, cutting))
 }
 
 // What's in the caller's open box, if they have one.
-export query my_parcel(user: User?, db: State) -> Parcel? by anyone {
-  (_, box) = try access.open_box(db, try user)
-  box.parcel
-}
+export query my_parcel(user: User?, db: State) -> Parcel? by anyone { open_parcel(db, try user) }
 
 // Puts a cutting in the caller's open box, or in a new one. `postage_shown` is how much the page
 // said that this would add to their postage.
@@ -40,6 +49,31 @@ export mutation claim_cutting(
   seen: Seen<Listing>,
   postage_shown: Money,
 ) {
+  spec was = old db
+  spec had = open_parcel(was, user)
+
+  // The buyer gets that cutting on the terms that they saw, and keeps what they had.
+  claim if succeeds {
+    db.cuttings.row(seen.value.id)?.status is some(:claimed(box_id))
+      and db.boxes.row(box_id) is some(box)
+      and box.buyer_id == user.id
+      and db.settings.currency == seen.value.currency
+      and box.parcel.items
+        == (had?.items else []) + [Item(seen.value.id, seen.value.details, was.today(tx.now))]
+      and box.parcel.postage() - (had?.postage() else 0) <= postage_shown
+  }
+
+  // A fair claim is accepted.
+  claim if was.cuttings.row(seen.value.id) is some(cutting)
+      and cutting.status is :on_sale
+      and seen.value == listing(was, seen.value.id, cutting)
+      and was.addresses.row(user.id)?.owner == user.id
+      and quote(had, was.settings.sizes, Item(seen.value.id, cutting.details, was.today(tx.now)))
+        is some(offer)
+      and offer.extra_postage <= postage_shown {
+    succeeds
+  }
+
   id = seen.value.id
   var cutting = access.cutting_on_sale(db, user, id)
   seen.check_unchanged(listing(db, id, cutting), message: changed_listing)
@@ -56,6 +90,8 @@ export mutation claim_cutting(
   cutting.status = :claimed(box_id)
   db.cuttings.put(id, cutting)
 }
+
+fn open_parcel(db: State, user: User) -> Parcel? { access.open_box(db, user)?.1.parcel }
 
 const changed_listing =
   "The maker has just changed this listing. Have another look before you add it."

@@ -13,8 +13,6 @@ pub type Tracking = state.Tracking
 pub data Order { buyer: Text, box: ShownBox }
 
 fn order(db: State, staff: Staff, id: Str, box: SavedBox) -> Order {
-  claim result.box.id == id and result.box.parcel == box.parcel and result.box.stage == box.stage
-
   Order {
     buyer: account.name_of(db, box.buyer_id),
     box: boxes.shown(db, User.of_staff(staff), id, box),
@@ -83,6 +81,17 @@ export mutation mark_shipped(
   seen: Seen<ShownBox>,
   tracking: Tracking,
 ) {
+  // What's shipped is what the maker saw, and it goes to the address that they saw.
+  claim if succeeds {
+    db.boxes.row(seen.value.id) is some(box)
+      and box.stage is :shipped(_)
+      and box.parcel == seen.value.parcel
+      and db.shipments.row(seen.value.id)
+        == Private(box.buyer_id, Shipment { address: seen.value.address, tracking })
+  }
+
+  claim db.boxes.differs_only_at(old db.boxes, seen.value.id)
+
   id = seen.value.id
   box = unshipped(access.box(db, staff, id))
   current = order(db, staff, id, box).box

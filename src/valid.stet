@@ -3,7 +3,9 @@
 import ./state { State }
 
 pub spec fn is_valid(db: State) -> Bool {
-  (every id: Text { has_valid_box(db, id) }) and (every id: Text { has_valid_cutting(db, id) }) and every id: Text { fits_if_on_sale(db, id) }
+  (every id: Text { has_valid_box(db, id) })
+    and (every id: Text { has_valid_cutting(db, id) })
+    and every id: Text { fits_if_on_sale(db, id) }
 }
 
 // Each cutting in the box is there once, is claimed for that box, and is as it was listed.
