@@ -8,7 +8,7 @@ import ./main { play }
 import ./people { invited }
 import ./photos { photographing }
 import ./sale { claiming }
-import ./shipping { shipping }
+import ./shipping { buyer_with_box, shipping }
 import ./stock { listed }
 
 // This fails if a user can see or change what's another's, or use what's only for staff. It finds
@@ -64,6 +64,21 @@ test "nobody but staff can tell who claimed a cutting" with scenarios {
       () => bo.post_call(claiming(fern)),
     )
     expect cy.send(claiming(fern)) fails _
+  })
+}
+
+test "no other buyer or visitor can tell whether someone's box has shipped" with scenarios {
+  set_time_limit(5m)
+  two_worlds.run(play, worlds => {
+    (ann, bo, maker) = (buyer_with_box("ann"), buyer_with_box("bo"), signed_in("admin"))
+    box = newest_box(ann)
+    _ = worlds.secretly_either(
+      owner: copy ann,
+      outsiders: [copy bo, anonymous()],
+      () => ann.post_call(Server.boxes.close(box.id)),
+      () => maker.post_call(shipping(box, tracking: "AB123")),
+    )
+    expect bo.send(Server.boxes.put_back(box.id, box.parcel.items[0].cutting_id)) fails _
   })
 }
 
