@@ -1,109 +1,318 @@
-// Plays random sales against the real server and against a plain model of the brief, and compares
-// every box after every step. The model uses none of the app's own rules.
+// Plays random sales against the real server and against a plain model of the brief. After every
+// step it compares whether that was accepted, every box, the queue and what's on sale. The model
+// uses none of the app's own rules.
+import calls { Edit }
 import time
-import server/scenarios { TestClient, wait }
+import server/scenarios { Reply, TestClient, wait }
+import ../share/money { Price }
 import ../share/parcel { march }
+import ../share/shop_settings { Settings }
+import ../share/sizes { BoxSize, Sizes }
 import ./account { signed_in }
-import ./addresses { buyer }
+import ./addresses { buyer, move_to }
 import ./boxes { ShownBox }
 import ./main { play }
 import ./sale { Listing, claiming }
 import ./shipping { shipping }
-import ./stock { listed }
+import ./stock { as_stocked, listed }
+import ./shop
 
 type Buyer = Int where 0 <= it < 2
 type Plant = Int where 0 <= it < 6
 
-// Closing and shipping apply to the buyer's open box.
-type Step = claim_one(Buyer, Plant) | put_back(Buyer, Plant) | close(Buyer) | ship(Buyer) | next_day
+// Boxes count from the oldest, at any stage and whoever's they are, and the count wraps round.
+type Nth = Int where 0 <= it < 4
+type Rates = usual | dear | cramped
+
+// Putting back and taking out apply to whichever box holds the plant, or else to the oldest.
+type Step =
+  | claim_one(Buyer, Plant)
+  | put_back(Buyer, Plant)
+  | close(Buyer, Nth)
+  | reopen(Buyer, Nth)
+  | move_house(Buyer)
+  | take_out(Plant)
+  | ship(Nth)
+  | set_on_sale(Plant, Bool)
+  | set_rates(Rates)
+  | next_day
 
 const spaces = [1, 5, 6, 7, 11, 13]
-const waits = [3, 0, 9, 1, 5, 2]
+const waits = [3, 0, 9, 1, 3, 2]
+const prices = [4, 9, 2, 15, 30, 0]
 
-// Days count from 0, which is March 1.
+// Each size's capacity and postage. The last plant fits in no cramped box.
+fn Rates.sizes(self) -> List<(Int, Int)> {
+  match self {
+    :usual => [(6, 5), (12, 8), (24, 12)]
+    :dear => [(5, 6), (13, 9), (18, 9), (30, 20)]
+    :cramped => [(7, 3), (12, 7)]
+  }
+}
+
+// This is none if no size has room.
+fn Rates.postage(self, space: Int) -> Int? { @sizes().filter(size => size.0 >= space).min()?.1 }
+
+// ## The model
+
+// Days count from 0, which is March 1, and a buyer's houses count from 0 too.
 data Claim { plant: Plant, day: Int }
-data ModelBox { buyer: Buyer, claims: List<Claim> = [], stage: Text = "open" }
-data Model { boxes: List<ModelBox> = [], day: Int = 0 }
+type ModelStage = open | closed | shipped(day: Int, house: Int)
+data ModelBox { buyer: Buyer, rates: Rates, claims: List<Claim> = [], stage: ModelStage = :open }
+
+data Model {
+  boxes: List<ModelBox> = [],
+  on_sale: List<Bool> = List.filled(6, true),
+  houses: List<Int> = [0, 0],
+  rates: Rates = :usual,
+  day: Int = 0,
+}
 
 fn ModelBox.space(self) -> Int { @claims.sum(it => spaces[it.plant]) }
 
+fn ModelBox.deadline(self) -> Int { @claims.map(it => it.day + waits[it.plant]).min() else never }
+
 fn Model.open_box(self, buyer: Buyer) -> Int? {
-  @boxes.find_where(box => box.buyer == buyer and box.stage == "open")
+  @boxes.find_where(box => box.buyer == buyer and box.stage is :open)
 }
 
-fn Model.apply(edit self, step: Step) {
+fn Model.box_with(self, plant: Plant) -> Int? {
+  @boxes.find_where(box => box.claims.any(it => it.plant == plant))
+}
+
+// This is none if that box has shipped, or there are no boxes.
+fn Model.unshipped(self, nth: Nth) -> Int? {
+  if @boxes.is_empty() or @boxes[nth % @boxes.size].stage is :shipped(_, _) { return none }
+  nth % @boxes.size
+}
+
+fn Model.remove(edit self, at: Int, plant: Plant) {
+  @boxes[at].claims.retain(it => it.plant != plant)
+  @boxes.retain(box => not box.claims.is_empty())
+}
+
+// Returns false, and changes nothing, if the step should be refused.
+fn Model.apply(edit self, step: Step) -> Bool {
   match step {
     :claim_one(buyer, plant) => {
-      if @boxes.any(box => box.claims.any(it => it.plant == plant)) { return }
-      if @open_box(buyer) is none { @boxes.push(ModelBox { buyer }) }
-      at = @open_box(buyer) else never
-      if @boxes[at].space() + spaces[plant] <= 24 {
-        @boxes[at].claims.push(Claim { plant, day: @day })
-      }
+      open = @open_box(buyer)
+      var box = if open is some(at) { copy @boxes[at] } else { ModelBox { buyer, rates: @rates } }
+      box.claims.push(Claim { plant, day: @day })
+      if not @on_sale[plant] or box.rates.postage(box.space()) is none { return false }
+      if open is some(at) { @boxes[at] = box } else { @boxes.push(box) }
+      @on_sale[plant] = false
     }
     :put_back(buyer, plant) => {
-      (at, todays) = (@open_box(buyer) else return, Claim { plant, day: @day })
-      @boxes[at].claims.retain(it => it != todays)
-      @boxes.retain(box => not box.claims.is_empty())
+      at = @open_box(buyer) else return false
+      if not @boxes[at].claims.has(Claim { plant, day: @day }) { return false }
+      @remove(at, plant)
+      @on_sale[plant] = @rates.postage(spaces[plant]) is not none
     }
-    :close(buyer) => if @open_box(buyer) is some(at) { @boxes[at].stage = "closed" }
-    :ship(buyer) => if @open_box(buyer) is some(at) { @boxes[at].stage = "shipped" }
+    :close(buyer, nth) => {
+      at = @unshipped(nth) else return false
+      if @boxes[at].buyer != buyer { return false }
+      @boxes[at].stage = :closed
+    }
+    :reopen(buyer, nth) => {
+      at = @unshipped(nth) else return false
+      if @boxes[at].buyer != buyer or (@open_box(buyer) else at) != at { return false }
+      @boxes[at].stage = :open
+    }
+    :move_house(buyer) => @houses[buyer] += 1
+    :take_out(plant) => {
+      at = @box_with(plant) else return false
+      if @boxes[at].stage is :shipped(_, _) { return false }
+      @remove(at, plant)
+    }
+    :ship(nth) => {
+      at = @unshipped(nth) else return false
+      @boxes[at].stage = :shipped(@day, @houses[@boxes[at].buyer])
+    }
+    :set_on_sale(plant, is_on_sale) => {
+      if @box_with(plant) is not none { return false }
+      if is_on_sale and @rates.postage(spaces[plant]) is none { return false }
+      @on_sale[plant] = is_on_sale
+    }
+    :set_rates(rates) => {
+      for plant in 0..6 {
+        if @on_sale[plant] and rates.postage(spaces[plant]) is none { return false }
+      }
+
+      @rates = rates
+    }
     :next_day => @day += 1
   }
+
+  true
 }
 
-fn Model.boxes_of(self, buyer: Buyer) -> List<Text> {
-  @boxes.filter(box => box.buyer == buyer).reversed().map(box => {
-    postage = if box.space() <= 6 { 5 } else if box.space() <= 12 { 8 } else { 12 }
-    deadline = box.claims.map(it => it.day + waits[it.plant]).min() else never
-    "{box.stage} {box.claims.map(it => "{it.plant}").join("+")} {postage}.00 {deadline}"
-  })
+fn Model.describe(self, box: ModelBox) -> Text {
+  (stage, house) = match box.stage {
+    :open => (Text("open"), @houses[box.buyer])
+    :closed => (Text("closed"), @houses[box.buyer])
+    :shipped(day, house) => ("shipped on {day}", house)
+  }
+
+  contents = box.claims.map(it => "{it.plant}").join("+")
+  postage = box.rates.postage(box.space()) else never
+  total = postage + box.claims.sum(it => prices[it.plant])
+  "{contents} {stage}, by {box.deadline()}, {postage}.00 of {total}.00, to {street(box.buyer, house)}"
 }
 
-fn real_boxes_of(person: TestClient) -> List<Text> {
-  person.send(Server.boxes.mine()).map(box => {
-    stage = match box.stage {
-      :open => "open"
-      :closed => "closed"
-      :shipped(_) => "shipped"
+fn street(buyer: Buyer, house: Int) -> Text { "{house + 1} {names[buyer]} Street" }
+
+// Day by day, with each day's closed boxes first, and otherwise the oldest first.
+fn Model.queue(self) -> List<Text> {
+  var queue = List<Text>()
+  for day in 0..=(@day + 9) {
+    for stage in [ModelStage.closed, :open] {
+      due = @boxes.filter(box => box.stage == stage and box.deadline() == day)
+      queue.append(due.map(box => @describe(box)))
     }
+  }
 
-    deadline = time.days_between(march(1), box.parcel.deadline())
-    "{stage} {box.parcel.items.map(it => it.name).join("+")} {box.parcel.postage()} {deadline}"
-  })
+  queue
 }
 
-// A refusal is fine here, since the model says whether anything should have changed.
-fn take_step(step: Step, buyers: [TestClient], maker: TestClient, plants: [Listing]) {
+// ## The real server
+
+const names: List<Text> = ["ann", "bo"]
+
+data Sale { buyers: List<TestClient>, maker: TestClient, plants: List<Listing> }
+
+fn describe(box: ShownBox) -> Text {
+  stage = match box.stage {
+    :open => Text("open")
+    :closed => Text("closed")
+    :shipped(day) => "shipped on {time.days_between(march(1), day)}"
+  }
+
+  (parcel, contents) = (box.parcel, box.parcel.items.map(it => it.name).join("+"))
+  deadline = time.days_between(march(1), parcel.deadline())
+  "{contents} {stage}, by {deadline}, {parcel.postage()} of {parcel.total()}, to {box.address.lines}"
+}
+
+// `boxes` has every box, with the oldest first. Returns whether the step was accepted.
+fn Sale.apply(self, step: Step, boxes: [ShownBox], houses: [Int]) -> Bool {
   reply = match step {
-    :claim_one(who, plant) => buyers[who].post_call(claiming(plants[plant]))
-    :put_back(who, plant) => buyers[who].post_call(
-      Server.boxes.put_back(open_box(buyers[who])?.id else "", plants[plant].id)
-    )
-    :close(who) => buyers[who].post_call(Server.boxes.close(open_box(buyers[who])?.id else ""))
-    :ship(who) => maker.post_call(shipping(open_box(buyers[who]) else return))
-    :next_day => return wait(24h)
+    :claim_one(who, plant) => @buyers[who].post_call(claiming(@plants[plant]))
+    :put_back(who, plant) => {
+      id = @plants[plant].id
+      @buyers[who].post_call(Server.boxes.put_back(id_of_box_with(boxes, id), id))
+    }
+    :close(who, nth) => @buyers[who].post_call(Server.boxes.close(nth_box(boxes, nth)?.id else ""))
+    :reopen(who, nth) =>
+      @buyers[who].post_call(Server.boxes.reopen(nth_box(boxes, nth)?.id else ""))
+    :move_house(who) => move_to(@buyers[who], street(who, houses[who] + 1))
+    :take_out(plant) => {
+      id = @plants[plant].id
+      @maker.post_call(Server.shipping.take_out(id_of_box_with(boxes, id), id))
+    }
+    :ship(nth) => @maker.post_call(shipping(nth_box(boxes, nth) else return false))
+    :set_on_sale(plant, is_on_sale) =>
+      @maker.post_call(Server.stock.set_on_sale(as_stocked(@plants[plant]), is_on_sale))
+    :set_rates(rates) => @set_rates(rates)
+    :next_day => {
+      wait(24h)
+      return true
+    }
   }
 
   expect reply.status() < 500
+  reply.status() == 200
 }
 
-fn open_box(person: TestClient) -> ShownBox? {
-  copy person.send(Server.boxes.mine()).first_where(box => box.stage is :open)
+fn nth_box(boxes: [ShownBox], nth: Nth) -> ShownBox? { copy boxes.get(nth % max(boxes.size, 1)) }
+
+fn id_of_box_with(boxes: [ShownBox], cutting_id: Str) -> Text {
+  holder = boxes.first_where(box => box.parcel.holds(cutting_id))
+  holder?.id else boxes.first()?.id else ""
 }
 
-// Sixteen steps are enough to fill a box, and can't outlast a sign-in.
-test "any run of claims, returns, closings and shipments matches the model" (steps: [Step; 16])
-    with scenarios {
-  set_time_limit(5m)
+fn Sale.set_rates(self, rates: Rates) -> Reply {
+  sizes = rates.sizes().map(((capacity, postage)) => {
+    BoxSize { name: "For {capacity}", capacity, postage: Price.units(postage * 100) }
+  })
+
+  saved = @maker.send(Server.shop.settings())
+  wanted = Settings { ..saved, sizes: Sizes.of(sizes) else never }
+  @maker.post_call(Server.shop.save_settings(Edit.of(saved, wanted)))
+}
+
+// Returns every box, with the oldest first.
+fn Sale.expect_to_match(self, model: Model) -> List<ShownBox> {
+  var boxes = List<ShownBox>()
+  for who in 0..2 {
+    mine = @buyers[who].send(Server.boxes.mine())
+    expected = model.boxes.filter(box => box.buyer == who).reversed()
+    expect mine.map(describe) == expected.map(box => model.describe(box))
+    boxes.append(mine)
+  }
+
+  expect @maker.send(Server.shipping.waiting()).map(it => describe(it.box)) == model.queue()
+  on_sale = @buyers[0].send(Server.sale.listings())
+  expect @plants.map(plant => on_sale.has(plant)) == model.on_sale
+  expect on_sale.size == model.on_sale.count(it => it)
+  boxes.sorted_by(box => box.id[..])
+}
+
+// Returns the positions of the steps that were refused.
+fn compare(steps: [Step]) -> List<Int> {
+  var refused = List<Int>()
   play(() => {
-    (buyers, maker) = ([buyer("ann"), buyer("bo")], signed_in("admin"))
-    plants = List.filled_by(6, i => listed("{i}", space: spaces[i], wait_days: waits[i]))
-    var model = Model {}
-    for step in steps {
-      take_step(step, buyers, maker, plants)
-      model.apply(step)
-      for who in 0..2 { expect real_boxes_of(buyers[who]) == model.boxes_of(who) }
+    plants = List.filled_by(6, i => {
+      listed("{i}", price: Price.units(prices[i] * 100), space: spaces[i], wait_days: waits[i])
+    })
+
+    sale = Sale { buyers: names.map(name => buyer(name)), maker: signed_in("admin"), plants }
+    var model = Model {}, boxes = List<ShownBox>()
+    for position, step in steps {
+      is_accepted = sale.apply(step, boxes, model.houses)
+      expect is_accepted == model.apply(step)
+      if not is_accepted { refused.push(position) }
+      boxes = sale.expect_to_match(model)
     }
   })
+
+  refused
+}
+
+with scenarios
+
+// The first claims give the other steps something to work on. Sixteen steps can't outlast a
+// sign-in.
+test "any run of a sale matches the model" (first: [(Buyer, Plant); 3], steps: [Step; 16]) {
+  set_time_limit(5m)
+  _ = compare(first.map(((who, plant)) => Step.claim_one(who, plant)) + steps)
+}
+
+// Random runs seldom line up this many steps.
+test "a sale that shrinks its sizes, reopens a box and ships a closed one matches the model" {
+  expect compare([
+    :set_rates(:cramped),  // This is refused, since the last plant is on sale.
+    :claim_one(0, 5),
+    :claim_one(0, 0),
+    :set_rates(:cramped),
+    :claim_one(1, 4),
+    :claim_one(1, 2),  // Refused: his box is a cramped one.
+    :claim_one(0, 2),  // Hers has room.
+    :put_back(0, 5),
+    :set_on_sale(5, true),  // Refused: it no longer fits.
+    :close(1, 1),           // His box goes ahead of hers, which is due on the same day.
+    :close(0, 0),
+    :set_rates(:dear),
+    :claim_one(0, 3),
+    :reopen(0, 0),  // Refused: she has another box open.
+    :next_day,
+    :put_back(0, 3),  // Refused: it's a day too late.
+    :take_out(3),
+    :reopen(0, 0),
+    :take_out(0),
+    :set_on_sale(0, true),
+    :move_house(1),
+    :ship(1),
+    :move_house(1),
+    :take_out(4),  // Refused: it has shipped.
+    :claim_one(1, 0),
+  ]) == [0, 5, 8, 13, 15, 23]
 }
