@@ -2,6 +2,7 @@
 import test_tabs { css, open_tab, wait }
 import server/scenarios
 import ./account { sign_in_by_form, signed_in }
+import ./addresses { move_to }
 import ./boxes { newest_box }
 import ./main { play }
 import ./sale { claiming, open_box_of }
@@ -137,5 +138,36 @@ test "a box is as urgent as its most delicate cutting, and stands out from its l
     expect tab.name_of(css(".queued .primary")) == "Ship ann's box"
     tab.click("Ship ann's box")
     expect tab.is_visible("Mark shipped") and not tab.has_text(css("dialog"), "still open")
+  })
+}
+
+test "a printed slip has the box's address, contents and total, and none of the controls" {
+  play(() => {
+    (ann, _, maker) = (buyer_with_box("ann"), buyer_with_box("bo"), signed_in("admin"))
+    ann.send(claiming(listed("Orchid", price: 20, space: 6, wait_days: 2)))
+    is_shipped = each(false, true)
+    if is_shipped { maker.send(shipping(newest_box(ann))) }
+    _ = move_to(ann, "2 New Road", recipient: "Ann Ames")
+    tab = maker.open_tab("/shipping/{newest_box(ann).id}")
+    tab.resize(720, 1000)  // about the width of a sheet of paper
+    controls: [Str] = if is_shipped {
+      ["To ship", "Print slip", "Tracking number", "Save"]
+    } else {
+      ["To ship", "Print slip", "Ship ann's box", "Take out Orchid"]
+    }
+
+    expect controls.all(control => tab.is_visible(control))
+    tab.set_printing(true)
+    expect not controls.any(control => tab.is_visible(control))
+
+    expect tab.is_visible("Keep My Box Open") and tab.is_visible("ann's box")
+    expect tab.texts(css("address"))
+      == [if is_shipped { "ann 1 ann Street" } else { "Ann Ames 2 New Road" }]
+    expect tab.texts(css(".what strong, .contents-list .price"))
+      == ["Orchid", "$20.00", "ann's fern", "$4.00"]
+    expect tab.texts(css(".receipt > div"))
+      == ["2 cuttings $24.00", "Postage, Medium $8.00", "Total $32.00"]
+    expect tab.is_visible("Wed, Mar 3") == not is_shipped
+    expect not tab.overflows_horizontally(css("html"))
   })
 }
