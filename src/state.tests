@@ -229,13 +229,13 @@ test "a cutting is in only one box, only once, and as it's listed" {
   }) == "a cutting is in only one box, only once, and as it's listed"
 }
 
-test "a start's check of all the rows finds a cutting that's in two boxes, or in none" {
+test "a start's check finds a cutting that's in two boxes, in none, or too large to sell" {
   var db = sample_state()
   expect rules.all_rows_agree(db)
-  if each(true, false) {
-    force_in(edit db, "new", claimed_today("shipped 1"), buyer_id: "bo")
-  } else {
-    set_status(edit db, "fern", :claimed("open"))
+  match each(1, 2, 3) {
+    1 => force_in(edit db, "new", claimed_today("shipped 1"), buyer_id: "bo")
+    2 => set_status(edit db, "fern", :claimed("open"))
+    else => db.cuttings.put("tree", Cutting { details: Details { ..plant, space: 25 } })
   }
 
   expect not rules.all_rows_agree(db)
@@ -245,6 +245,16 @@ test "a cutting doesn't change while it's in a box" {
   (rule, id) = ("a cutting doesn't change while it's in a box", each("open 1", "shipped 1"))
   expect broken_rule("mo", :admin, db => set_status(edit db, id, :on_sale)) == rule
   expect broken_rule("mo", :admin, db => db.cuttings.remove(id)) == rule
+}
+
+// This looks like a start, and the other rules pass it, since it edits no box or cutting.
+test "all the rows are checked if there were no cuttings before" {
+  var before = sample_state()
+  before.cuttings.clear()
+  var after = copy before, tx = saved_state.fake_tx("ann", march(3).start_of_day())
+  after.names.put("ann", "Ann")
+  saved_state.run_rules(before, after, edit tx)
+  expect tx.broken_rule.map(rule => "{rule.text()}") == "the stored rows agree"
 }
 
 test "a claimed cutting is in its box" {
