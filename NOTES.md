@@ -16,8 +16,8 @@ The brief is silent on these. Each says what the app does today.
 3. A box's postage is that of the smallest size that holds everything in it.
 4. No box is empty, or holds more than its largest size does.
 5. Each cutting goes to one buyer.
-6. A shipped box never changes. Nothing is added to it or taken out, and it isn't shipped twice.
-7. A buyer pays the price that they saw, and never more postage than they were shown. A claimed cutting's price, space and deadline don't change.
+6. A shipped box never changes. Nothing is added to it or taken out, and it isn't shipped twice. It keeps the address that it went to, and only its tracking number can be edited.
+7. A buyer pays the price that they saw, in the currency that they saw, and never more postage than they were shown. A claimed cutting's price, space and deadline don't change.
 8. A buyer has at most one open box.
 
 **Who may see and do what**

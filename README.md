@@ -15,25 +15,40 @@ Open http://127.0.0.1:8081 and sign in as the maker. Set your time zone and box 
 Admins give out roles on the People screen, and can demote or disable each other.
 
 ## What's proved, and what's only tested
-`stet prove --thorough` proves these for every input. The ones about saved data cover every mutation, including any that's added later.
+`stet prove --thorough` proves what's on the left for every input. The proofs trust Stet's store, and say nothing of a call that panics, which saves nothing.
+
+**About saved data.** These cover every mutation, including any that's added later. Each is also checked on every change.
+
+| Proved | Where that stops |
+|-|-|
+| Each cutting goes to one buyer: it's in one box at most, only once, and isn't on sale meanwhile. No cutting is left claimed for a box that doesn't hold it. | Rows that an earlier release saved are checked when a new one starts, which it refuses to do if they break this. |
+| A cutting can only be claimed while it's on sale, at its listed price and space. Its deadline is the day of the claim plus the days that it can wait. Neither those nor its listing can change while it's in that box. | Working out which day it is in the shop's time zone is only tested. |
+| A shipped box never changes. It has a saved copy of the address that its buyer had when it shipped, and only its tracking number can be edited. | |
+| Only its buyer can add to a box, and only while it's open. A buyer has one open box at most. They can't ship a box or change anyone else's, and can only put back what they claimed today. | Signing in and giving out roles are Stet's own code, and are only tested here. |
+| A box keeps its buyer and its sizes. Whatever is on sale fits in the largest size. The currency doesn't change while there are boxes. | |
+| Only the maker changes the settings, only staff list or edit a cutting, and only its owner changes an address. | |
+
+**About the answers.** These cover today's functions.
 
 | Proved | Only tested |
 |-|-|
-| A box's last shipping day is the earliest deadline in it, and adding a cutting never makes it later. A cutting's deadline is the day of its claim plus the days that it can wait. | Working out which day it is in the shop's time zone |
-| A box's postage is that of the smallest size that holds everything, and no size that would hold it is cheaper. | The totals, and the postage that's saved |
-| A cutting is said to fit exactly when there's room in the box's present size, and then it costs no extra postage. | The lists that the page makes from that answer |
-| A cutting can only be claimed while it's on sale, at its listed price and space. Its listing then can't change, or go back on sale, while it's in that box. | That a fair claim is accepted |
-| A shipped box never changes. Only its buyer can add to a box, and only while it's open. A buyer can't ship a box, or change anyone else's. | That a box isn't shipped if it has changed since the maker saw it |
-| The maker's queue is sorted by last shipping day, and the sort loses no box. | Finding the boxes for it, and the order within a day |
-| Only its buyer and the staff can open a saved address or shipment. | That no reply gives away a copy, another's box, or who claimed a cutting |
+| A box's last shipping day is the earliest deadline in it, and adding a cutting never makes it later. | |
+| A box's postage is that of the smallest size that holds everything, and no size that would hold it is cheaper. Its total is that plus its cuttings' prices. | The postage that's saved |
+| A cutting is said to fit exactly when there's room in the box's present size, and then it costs no extra postage. The page's list of what still fits has just those. | That the page passes it the right box, and draws the answer |
+| The sale lists every cutting that's on sale, and no other. A claim adds just that cutting, at the price and in the currency that the buyer saw, for no more postage than they were shown. It's accepted if the listing is unchanged, it fits, the postage hasn't risen and they have an address. | That the page sends the postage that it showed |
+| Removing a cutting leaves the others as they were. It never raises the postage or the total, or brings the deadline forward. | That putting back and taking out are accepted when they should be, remove the cutting that was named, and leave it on or off sale |
+| The maker's queue has every unshipped box once, and no other. It's sorted by last shipping day, with closed boxes first within a day. | That the oldest comes first after that, and the list of shipped boxes |
+| A box is only shipped with the contents and the address that the maker saw. | That shipping, closing and reopening are accepted when they should be |
+| A buyer's list of boxes has all of theirs, and no others. Only its owner and the staff can open a saved address or shipment, apart from the rules on saved data. | That the order of that list gives nothing away |
+| Another person's address, shipment or box makes no difference to the sale, a buyer's open box or their address, or to how a claim, a closing, a reopening or a putting back is answered. So those don't tell them who claimed a cutting. | Every other reply, and what a buyer can see after such a call. Nothing checks how long a reply takes. |
 
-These aren't proved, but the server checks them on every change, and saves nothing that breaks one: no cutting is in two boxes, no box is empty or overfull, a buyer has one open box at most, and only staff list cuttings. Each claim is also checked against the postage that its buyer was shown.
+That no box is empty or overfull is part of its type, which is checked whenever one is made or changed.
 
-Nothing about the page or the emails is proved. `stet test --thorough --scripts` opens the page as each kind of person and reads back its figures. It also tries races, lost replies, crashes and restarts, and compares random sales with a plain model. Printing isn't tested.
+Nothing else about the page is proved, and nothing about the emails. `stet test --thorough --scripts` opens the page as each kind of person and reads back its figures. It tries races, lost replies, crashes and restarts. It compares random sales with a plain model, which covers the boxes, the queue, what's on sale and which steps are refused. It reads the packing slip in its print styles, but doesn't press Print or split it into sheets.
 
 ## The code
 - share/ has the pure rules, which the server and the page both use. Start with parcel.stet and quote.stet.
-- src/ is the server. state.stet has the saved data, rules.stet what every change has to obey, and access.stet who may see what. The other files export what the page calls.
+- src/ is the server. state.stet has the saved data, rules.stet what every change has to obey, and access.stet who may see what. valid.stet and privacy.stet are only for proofs. Most other files export what the page calls.
 - site/src/ is the page, with a file for each screen.
 - After changing a saved type, run `stet accept`, and commit saved/.
 
