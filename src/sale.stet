@@ -106,6 +106,14 @@ fn agreed_parcel(db: State, open: Parcel?, item: Item, postage_shown: Money) -> 
     }
   }
 
+  // A cutting that wasn't in the box is then in it just once.
+  claim if succeeds and open is some(current) and not current.holds(item.cutting_id) {
+    current.items.all_distinct(it => it.cutting_id)
+      == result.items.all_distinct(it => it.cutting_id)
+  }
+
+  claim if succeeds and open is none { result.items == [item] }
+
   offer = quote(open, db.settings.sizes, item) else fail calls.invalid(
     "{item.name} won't fit in your box, even at its largest size. Close that box to start another."
   )
