@@ -62,6 +62,23 @@ test "a first claim asks for an address, and then opens a box" {
   })
 }
 
+test "a buyer who leaves the question, and gives their address elsewhere, isn't asked again" {
+  play(() => {
+    (_, ann) = (listed("Fern"), joined("ann"))
+    tab = ann.open_tab("/account")
+    tab.click("Sale")
+    tab.click("Add Fern to my box")
+    tab.back()
+    tab.type("Name on the parcel", "Ann Ames")
+    tab.type("Address", "1 Fern Way")
+    tab.click("Save address")
+    tab.click("Sale")
+    expect not tab.is_visible("Where should your box go?") and open_box_of(ann) == "no box"
+    tab.click("Add Fern to my box")
+    expect open_box_of(ann) == "Fern: Small 5.00 by 2027-03-08"
+  })
+}
+
 test "each listing says what it would do to the box's size and its last shipping day" {
   play(() => {
     ann = buyer("ann")
