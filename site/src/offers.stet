@@ -6,6 +6,7 @@ import widgets/toasts
 import ../../share/money { Money }
 import ../../share/parcel { Item, Parcel }
 import ../../share/quote { Quote, quote }
+import ../../src/addresses
 import ../../src/sale { Listing }
 import ../../src/shop { Shop }
 import ./address_form { AddressForm }
@@ -28,7 +29,8 @@ pub fn that_fit(listings: [Listing], open: Parcel?, shop: Shop) -> List<Listing>
   listings.filter(listing => quote_for(listing, open, shop)?.fit == :fits)
 }
 
-pub view Offer(listing: Listing, open: Parcel?, shop: Shop) {
+// A first claim is passed to `on.no_address`, to be made once the buyer has given one.
+pub view Offer(listing: Listing, open: Parcel?, shop: Shop, on.no_address: Request) {
   live decision = calls.deciding_on(listing)
 
   if quote_for(listing, open, shop) is some(offer) {
@@ -36,7 +38,13 @@ pub view Offer(listing: Listing, open: Parcel?, shop: Shop) {
     <button
       class.primary={offer.fit is not :moves_up}
       aria-label="Add {listing.details.name} to my box"
-      on.click={await add_to_box(Request { seen: @decision.seen, postage: offer.extra_postage })}
+      on.click={
+        request = Request { seen: @decision.seen, postage: offer.extra_postage }
+        await add_to_box(request) catch refusal {
+          if refusal.code != "no_address" { fail refusal }
+          await on.no_address(request)
+        }
+      }
     >
       "Add to my box"
     </button>
@@ -67,36 +75,37 @@ view Effects(offer: Quote, shop: Shop) {
 }
 
 // A claim, with the extra postage that the buyer was shown for it.
-data Request { seen: Seen<Listing>, postage: Money }
-
-// A first claim waits here while the buyer gives their address.
-var waiting: Request? = none
+pub type Request { seen: Seen<Listing>, postage: Money }
 
 fn add_to_box(request: Request) {
-  await Server.sale.claim_cutting(request.seen, request.postage) catch refusal {
-    if refusal.code != "no_address" { fail refusal }
-    @waiting = request
-    return
-  }
-
+  await Server.sale.claim_cutting(request.seen, request.postage)
   toasts.show("{request.seen.value.details.name} is in your box.", kind: :success)
 }
 
-action finish_waiting_claim() {
-  skip if running
+// The screen draws this, and not a listing, so that it stays if someone else claims the cutting.
+pub view AddressQuestion(edit waiting: Request?) {
+  action finish_claim() {
+    skip if running
 
-  request = @waiting.take() else return
-  await add_to_box(request)
+    request = @waiting.take() else return
+    await add_to_box(request)
+  }
+
+  if @waiting is not none {
+    <AddressDialog on.save={finish_claim()} on.cancel={@waiting = none}/>
+  }
 }
 
-// The screen draws this, and not a listing, so that it stays if someone else claims the cutting.
-pub view AddressQuestion() {
-  if @waiting is not none {
-    <dialog.Dialog aria-label="Your address" on.close={@waiting = none}>
+view AddressDialog(on.save, on.cancel) {
+  // They had none when they claimed, but may save one in another tab.
+  live address = Server.addresses.mine()
+
+  if @address is some(saved) {
+    <dialog.Dialog aria-label="Your address" on.close={on.cancel()}>
       <h2>"Where should your box go?"</h2>
       <p class="muted">"We only ask once. Only you and the shop can see it."</p>
-      <AddressForm saved={none} on.save={finish_waiting_claim()}>
-        <button type="button" on.click={@waiting = none}>"Cancel"</button>
+      <AddressForm saved={saved} on.save={await on.save()}>
+        <button type="button" on.click={on.cancel()}>"Cancel"</button>
         <button class="primary">"Save and claim"</button>
       </AddressForm>
     </dialog.Dialog>

@@ -7,7 +7,7 @@ import ../../src/shop
 import ./box_panel { HowItWorks, OpenBoxPanel }
 import ./layout { Wide }
 import ./listing_card { ListingCard }
-import ./offers { AddressQuestion, Offer }
+import ./offers { AddressQuestion, Offer, Request }
 
 table Order | label: Str {
   newest    | "Newest first"
@@ -29,6 +29,9 @@ view SaleScreen(
   live fitting = offers.that_fit(@listings, @open, @shop)
   live offered = if @only_fitting and @open is not none { @fitting } else { @listings }
   live shown = in_order(@offered.filter(it => matches(it, @search, @kind)), @order)
+
+  // A first claim waits here while the buyer gives their address. Leaving the screen drops it.
+  var waiting: Request? = none
 
   <hgroup class="welcome">
     <h1>"Cuttings for sale"</h1>
@@ -66,14 +69,14 @@ view SaleScreen(
             if @me is none {
               <a class="button" href="/sign-in">"Sign in to claim"</a>
             } else {
-              <Offer listing={listing} open={@open} shop={@shop}/>
+              <Offer listing={listing} open={@open} shop={@shop} on.no_address={@waiting = value}/>
             }
           </ListingCard>
         }
       </ul>
     </div>
   </div>
-  <AddressQuestion/>
+  <AddressQuestion waiting={edit @waiting}/>
 }
 
 view Filters(edit search: Text, edit kind: Kind?, edit order: Order, children: view()) {
