@@ -79,6 +79,29 @@ test "a buyer who leaves the question, and gives their address elsewhere, isn't 
   })
 }
 
+test "if a first claim is refused, the buyer is told why, and their address is saved" {
+  play(() => {
+    (fern, ann) = (listed("Fern"), joined("ann"))
+    tab = ann.open_tab("/")
+    tab.click("Add Fern to my box")
+    tab.type("Name on the parcel", "Ann Ames")
+    tab.type("Address", "1 Fern Way")
+    reason = if each(true, false) {
+      buyer("bo").send(claiming(fern))
+      "Someone else has just claimed Fern."
+    } else {
+      change_settings(it => it.sizes[0].postage = 7)
+      "The postage for Fern has gone up"
+    }
+
+    wait(3s)
+    tab.click("Save and claim")
+    expect tab.has_text(css("body"), reason) and open_box_of(ann) == "no box"
+    expect ann.send(Server.addresses.mine())?.lines == "1 Fern Way"
+    expect not tab.has_text(css("body"), "may not have been saved")
+  })
+}
+
 test "each listing says what it would do to the box's size and its last shipping day" {
   play(() => {
     ann = buyer("ann")
