@@ -1,12 +1,14 @@
 // The sale, as a visitor and a buyer see it.
+import calls { Edit }
 import test_tabs { BrowserTab, css, in_row, open_tab, wait }
 import server/scenarios
-import ./account { joined }
+import ../share/cutting { Details }
+import ./account { joined, signed_in }
 import ./addresses { buyer }
 import ./main { play }
-import ./sale { claiming, open_box_of }
+import ./sale { Listing, claiming, open_box_of }
 import ./shop { change_settings }
-import ./stock { listed }
+import ./stock { as_stocked, listed }
 
 with scenarios, test_tabs
 
@@ -79,24 +81,44 @@ test "a buyer who leaves the question, and gives their address elsewhere, isn't 
   })
 }
 
-test "if a first claim is refused, the buyer is told why, and their address is saved" {
+type Meanwhile = nothing | claimed | withdrawn | new_price | new_postage | new_currency
+
+// Returns what a buyer who then claims the cutting, as they first saw it, should be told.
+fn Meanwhile.happen_to(self, fern: Listing) -> Text {
+  maker = signed_in("admin")
+  dearer = Edit.of(fern.details, Details { ..fern.details, price: 9 })
+  match self {
+    :nothing => {}
+    :claimed => buyer("bo").send(claiming(fern))
+    :withdrawn => maker.send(Server.stock.set_on_sale(as_stocked(fern), false))
+    :new_price => _ = maker.send(Server.stock.update(fern.id, dearer))
+    :new_postage => change_settings(it => it.sizes[0].postage = 7)
+    :new_currency => change_settings(it => it.currency = :gbp)
+  }
+
+  match self {
+    :nothing => "Fern is in your box."
+    :claimed => "Someone else has just claimed Fern."
+    :withdrawn => "That cutting is no longer on sale."
+    :new_price | :new_currency => "changed"
+    :new_postage => "The postage for Fern has gone up"
+  }
+}
+
+test "however a first claim ends, the buyer is told, and their address is saved" {
+  set_time_limit(2m)
+  meanwhile = each(Meanwhile.all)
   play(() => {
     (fern, ann) = (listed("Fern"), joined("ann"))
     tab = ann.open_tab("/")
     tab.click("Add Fern to my box")
     tab.type("Name on the parcel", "Ann Ames")
     tab.type("Address", "1 Fern Way")
-    reason = if each(true, false) {
-      buyer("bo").send(claiming(fern))
-      "Someone else has just claimed Fern."
-    } else {
-      change_settings(it => it.sizes[0].postage = 7)
-      "The postage for Fern has gone up"
-    }
-
+    outcome = meanwhile.happen_to(fern)
     wait(3s)
     tab.click("Save and claim")
-    expect tab.has_text(css("body"), reason) and open_box_of(ann) == "no box"
+    expect tab.has_text(css("body"), outcome)
+    expect (open_box_of(ann) == "no box") == (meanwhile is not :nothing)
     expect ann.send(Server.addresses.mine())?.lines == "1 Fern Way"
     expect not tab.has_text(css("body"), "may not have been saved")
   })
