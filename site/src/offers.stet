@@ -84,15 +84,18 @@ fn add_to_box(request: Request) {
 
 // The screen draws this, and not a listing, so that it stays if someone else claims the cutting.
 pub view AddressQuestion(edit waiting: Request?) {
-  action finish_claim() {
-    skip if running
+  var ready: Request? = none
 
-    request = @waiting.take() else return
+  // If the form's submit made the claim, a refusal would be reported as a lost address.
+  task finish_claim {
+    run while @ready is not none
+
+    request = @ready else return
     await add_to_box(request)
   }
 
   if @waiting is not none {
-    <AddressDialog on.save={finish_claim()} on.cancel={@waiting = none}/>
+    <AddressDialog on.save={@ready = @waiting.take()} on.cancel={@waiting = none}/>
   }
 }
 
