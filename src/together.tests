@@ -80,6 +80,22 @@ test "a buyer whose box has just shipped isn't surprised by new postage" with te
   })
 }
 
+test "postage that rose on the screen just before a press isn't charged unasked" with test_tabs {
+  play(() => {
+    (ann, maker, _) = (buyer_with_box("ann"), signed_in("admin"), listed("Moss"))
+    tab = ann.open_tab("/")
+    expect tab.is_visible("Fits, with no extra postage")
+    maker.send(shipping(newest_box(ann)))
+    wait(1s)
+    tab.click("Add Moss to my box")
+    expect open_box_of(ann) == "no box"
+    expect tab.has_text(css("body"), "The postage for Moss has gone up since you saw it")
+    wait(1s)
+    tab.click("Add Moss to my box")
+    expect open_box_of(ann) == "Moss: Small 5.00 by 2027-03-08"
+  })
+}
+
 test "a claim is made once, and reported as made, whatever the network does" with test_tabs {
   play(() => {
     (ann, _) = (buyer("ann"), listed("Fern"))
