@@ -39,6 +39,7 @@ The brief is silent on these. Each says what the app does today.
 - Space is counted in whole "spaces", and the maker decides how big one is. Shapes aren't considered.
 - Each size holds more than the one before it, and costs no less. A cutting on sale has to fit in the largest.
 - A buyer gives an address before their first claim. A change of address applies to every box that hasn't shipped.
+- If a listing's postage rises while a buyer's page is open, other than by a claim that they make there, their next press is refused once, with the reason.
 - Closing a box tells the maker that it can go now. Nothing can be added or put back while it's closed, and the next claim starts a new box.
 - The maker may ship a box that's still open. If it has changed since they saw it, they're told, and it isn't shipped.
 - The most urgent box has the earliest last shipping day. On the same day closed boxes come first, and then the oldest.

@@ -35,23 +35,51 @@ pub view Offer(listing: Listing, open: Parcel?, shop: Shop, on.no_address: Reque
 
   if quote_for(listing, open, shop) is some(offer) {
     <Effects offer={offer} shop={shop}/>
-    <button
-      class.primary={offer.fit is not :moves_up}
-      aria-label="Add {listing.details.name} to my box"
-      on.click={
-        request = Request { seen: @decision.seen, postage: offer.extra_postage }
+    <AddButton
+      name={listing.details.name}
+      offer={offer}
+      on.add={
+        request = Request { seen: @decision.seen, postage: value }
         await add_to_box(request) catch refusal {
           if refusal.code != "no_address" { fail refusal }
           await on.no_address(request)
         }
       }
-    >
-      "Add to my box"
-    </button>
+    />
   } else {
     <p class="effect muted"><Icon name={icons.package_x}/> "Too big for the room that's left"</p>
     <a class="button" href="/boxes">"Close my box to start another"</a>
   }
+}
+
+// How many of this page's claims have ended, whether or not they were accepted.
+var claims_ended = 0
+
+// The postage can rise on the screen, as when the box ships, and the buyer may not have noticed. So
+// this sends the lowest that it has shown since their last claim, and the server refuses a rise.
+// `calls.deciding_on` would stop a press after their own claim too, which changes every listing's.
+view AddButton(name: Str, offer: Quote, on.add: Money) {
+  var lowest = offer.extra_postage
+
+  task follow_falls {
+    restart on offer.extra_postage
+
+    @lowest = min(@lowest, offer.extra_postage)
+  }
+
+  task start_over {
+    restart on @claims_ended
+
+    @lowest = offer.extra_postage
+  }
+
+  <button
+    class.primary={offer.fit is not :moves_up}
+    aria-label="Add {name} to my box"
+    on.click={await on.add(@lowest)}
+  >
+    "Add to my box"
+  </button>
 }
 
 view Effects(offer: Quote, shop: Shop) {
@@ -78,7 +106,12 @@ view Effects(offer: Quote, shop: Shop) {
 pub type Request { seen: Seen<Listing>, postage: Money }
 
 fn add_to_box(request: Request) {
-  await Server.sale.claim_cutting(request.seen, request.postage)
+  await Server.sale.claim_cutting(request.seen, request.postage) catch refusal {
+    @claims_ended += 1
+    fail refusal
+  }
+
+  @claims_ended += 1
   toasts.show("{request.seen.value.details.name} is in your box.", kind: :success)
 }
 
