@@ -9,9 +9,13 @@ import ./stock { listed }
 
 with scenarios
 
-// A GIF of one pixel.
+// A GIF of one transparent pixel.
 fn dot() -> List<u8> {
   codec.from_base64("R0lGODlhAQABAIAAAAAAAP///yH5BAEAAAAALAAAAAABAAEAAAIBRAA7") else never
+}
+
+fn white_dot() -> List<u8> {
+  codec.from_base64("R0lGODlhAQABAIAAAP///wAAACwAAAAAAQABAAACAkQBADs=") else never
 }
 
 pub fn photographing(cutting_id: Str, bytes: List<u8> = dot()) -> calls.ExportCall<()> {
@@ -51,6 +55,21 @@ test "the maker's photo is redrawn as a JPEG, shown on the sale, and can be remo
     tab.click("Remove photo")
     expect anonymous().get("/photos/{fern.id}").status() == 404
   })
+}
+
+// Returns the photo that buyers get, once the maker has dropped this picture on the page.
+fn as_redrawn(picture: List<u8>) -> List<u8> {
+  fern = listed("Fern")
+  tab = signed_in("admin").open_tab("/cuttings/{fern.id}")
+  tab.add_file("dot.gif", "image/gif", picture)
+  tab.drop_files(css(".photo-picker"), ["dot.gif"])
+  expect becomes_true(10s, () => tab.is_visible("Replace photo"))
+  anonymous().get("/photos/{fern.id}").bytes()
+}
+
+test "what's transparent in a photo comes out white" with test_tabs {
+  set_time_limit(2m)
+  play(() => { expect as_redrawn(dot()) == as_redrawn(white_dot()) })
 }
 
 test "a photo has to be a picture, from staff, of a cutting that isn't claimed" {
