@@ -34,7 +34,7 @@ The brief is silent on these. Each says what the app does today.
 
 ## Other rules
 - A listing is one cutting. To sell several of a plant, the maker lists each.
-- A cutting's photo is public, even after it has left the sale. The page shrinks it and drops its metadata before sending it.
+- A cutting's photo is public, even after it has left the sale. The page shrinks it, puts it on white and drops its metadata before sending it.
 - Days are those of the shop's time zone. A cutting that can wait 0 days ships on the day it's claimed.
 - Space is counted in whole "spaces", and the maker decides how big one is. Shapes aren't considered.
 - Each size holds more than the one before it, and costs no less. A cutting on sale has to fit in the largest.

@@ -59,6 +59,10 @@ fn shrunk(file: File) -> File {
 
   canvas = OffscreenCanvas(width, height)
   pen = canvas.get_context("2d") else panic("a new canvas has a 2D context")
+
+  // In a JPEG, whatever is left transparent is black.
+  pen.fill_style = "white"
+  pen.fill_rect(0, 0, width, height)
   pen.draw_image(bitmap, 0, 0, width, height)
   File([await canvas.convert_to_blob(quality: 0.85, type: "image/jpeg")], "cutting.jpg")
 }
