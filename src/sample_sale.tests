@@ -95,6 +95,15 @@ test "every screen fits on a phone" with scenarios, test_tabs {
   })
 }
 
+test "a link in the welcome message fits on a phone" with scenarios, test_tabs {
+  set_time_limit(2m)
+  play(() => {
+    link = "https://www.example.com/fernandglass/terrarium_care_notes"
+    change_settings(it => it.welcome = "Care notes: {link}")
+    expect_to_fit(joined("ann"), ["/"])
+  })
+}
+
 fn expect_to_fit(person: TestClient, addresses: [Text]) {
   tab = person.open_tab("/")
   tab.resize(360, 740)
