@@ -10,7 +10,7 @@ import ./main { play }
 import ./sale { claiming }
 import ./shipping { shipping }
 import ./shop { change_settings }
-import ./stock
+import ./stock { listed }
 
 table Sample | title: Str              | kind: Kind | price: Price | space: Int | wait_days: Int | note: Str {
   cushion    | "Cushion moss"          | :moss      | 4.5          | 2          | 21             | "A palm-sized pad, rinsed and free of pests."
@@ -103,6 +103,40 @@ test "a link in the welcome message fits on a phone" with scenarios, test_tabs {
     expect_to_fit(joined("ann"), ["/"])
   })
 }
+
+test "every screen fits on a phone when each text is one word of the longest length"
+    with scenarios, test_tabs {
+  set_time_limit(2m)
+  play(() => {
+    change_settings(it => {
+      (it.name, it.welcome, it.payment_note) = (word(40), word(400), word(400))
+      it.sizes[0].name = word(20)
+    })
+
+    (ann, maker, unclaimed) = (joined("w".repeat(60)), signed_in("admin"), listed(word(80)))
+    expect_to_fit(ann, ["/"])
+    _ = move_to(ann, word(400), recipient: word(100))
+    ann.send(claiming(listed(word(80))))
+    sent = newest_box(ann)
+    maker.send(shipping(sent, tracking: word(100)))
+    claimed = listed(word(80))
+    ann.send(claiming(claimed))
+    expect_to_fit(ann, ["/", "/boxes", "/account"])
+    expect_to_fit(maker, [
+      "/shipping",
+      "/shipping?tab=shipped",
+      "/shipping/{sent.id}",
+      "/shipping/{newest_box(ann).id}",
+      "/cuttings",
+      "/cuttings/{unclaimed.id}",
+      "/cuttings/{claimed.id}",
+      "/settings",
+      "/people",
+    ])
+  })
+}
+
+fn word(length: Int) -> Text { "W".repeat(length) }
 
 fn expect_to_fit(person: TestClient, addresses: [Text]) {
   tab = person.open_tab("/")
