@@ -10,11 +10,15 @@
 
 .shell { background: var(--paper) }
 .brand { font-family: var(--font-heading); font-size: 1.2rem }
+.brand > span { display: -webkit-box; -webkit-box-orient: vertical; -webkit-line-clamp: 2; overflow: hidden; line-height: 1.2 }
 .account-link { text-decoration: none }
 h1 { font-size: 2rem }
 h2 { font-size: 1.35rem }
 h2, h3 { font-family: var(--font-heading) }
 form, form label { max-width: none }
+
+/* What people type may have a link or a word that is wider than the screen. */
+.brand, h1, h2, h3, p, small, dt, address, .packed { overflow-wrap: anywhere }
 
 .table-card { --background: var(--card) }
 
@@ -51,11 +55,11 @@ fieldset[name=code] { display: contents }
 .listing > .offer { display: grid; gap: .35rem; padding: 0 .9rem .9rem }
 .listing .title { display: flex; align-items: baseline; justify-content: space-between; gap: .75rem }
 .listing p { margin: 0 }
-.listing h3 { font-size: 1.2rem; line-height: 1.25; overflow-wrap: anywhere }
+.listing h3 { font-size: 1.2rem; line-height: 1.25 }
 .facts { display: flex; flex-wrap: wrap; gap: .1rem .8rem; font-size: .85rem }
 .facts > span { display: inline-flex; align-items: center; gap: .3rem }
 .facts svg { color: var(--muted-foreground) }
-.description { color: var(--muted-foreground); font-size: .85rem; overflow-wrap: anywhere }
+.description { color: var(--muted-foreground); font-size: .85rem }
 
 .effect { display: flex; gap: .35rem; font-size: .85rem }
 .effect svg { flex: none; margin-top: .15rem }
@@ -101,7 +105,7 @@ fieldset[name=code] { display: contents }
 .box { display: grid; grid-template-columns: minmax(0, 1fr) 18rem; gap: 1.25rem 2.5rem; align-items: start }
 .box > header { grid-column: 1 / -1; display: flex; flex-wrap: wrap; align-items: start; justify-content: space-between; gap: .75rem; margin: 0; padding-bottom: 1rem; border-bottom: 1px solid var(--border) }
 .notes h3 { font-size: 1.05rem }
-.notes p, address { margin: 0; font-style: normal; white-space: pre-line; overflow-wrap: anywhere }
+.notes p, address { margin: 0; font-style: normal; white-space: pre-line }
 
 .contents-list { margin: 0; padding: 0; list-style: none; border-bottom: 1px solid var(--border) }
 .contents-list > li { display: flex; align-items: center; gap: .25rem 1rem; margin: 0; padding: .6rem 0; border-top: 1px solid var(--border) }
@@ -127,7 +131,7 @@ fieldset[name=code] { display: contents }
 .queued .carton { gap: 2px; padding: 3px; border-width: 3px }
 .queued .cell { border-radius: 2px; border-width: 1px }
 .who h3, .when p { display: flex; flex-wrap: wrap; align-items: center; gap: 0 .5rem }
-.who h3 { font-size: 1.2rem; overflow-wrap: anywhere }
+.who h3 { font-size: 1.2rem }
 .who .badge { font-family: var(--font-sans) }
 .who p, .when p { margin: 0 }
 .packed { margin: 0; padding-inline-start: 1.1rem }

@@ -46,7 +46,7 @@ pub view Narrow(children: view()) in Layout { <main class="flow narrow">children
 
 view TopBar(shop_name: Str, me: Me?) {
   <header>
-    <a class="brand" href="/"><Icon name={icons.sprout}/> {shop_name}</a>
+    <a class="brand" href="/"><Icon name={icons.sprout}/> <span>{shop_name}</span></a>
     <nav>
       <NavLink href="/"><Icon name={icons.leaf}/> "Sale"</NavLink>
       if me is not none {
