@@ -51,7 +51,7 @@ fn line(db: State, label: Str, amount: Money) -> Text {
 }
 
 fn post(db: State, edit tx: Tx, buyer_id: Str, subject: Str, text: Str) {
-  to = tx.members.get(buyer_id)?.name else return
+  to = tx.members.get(buyer_id)?.name else panic("a buyer's account is never removed")
   Letters {}.add(edit tx, buyer_id, Letter { to, shop_name: db.settings.name, subject, text })
 }
 

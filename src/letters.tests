@@ -2,6 +2,7 @@ import server/scenarios { Checkpoint, checkpoint, last_as_reply, wait }
 import ./account { signed_in }
 import ./boxes { newest_box }
 import ./main { play }
+import ./people { id_of }
 import ./sale { claiming }
 import ./shipping { buyer_with_box, shipping }
 import ./stock { listed }
@@ -50,5 +51,17 @@ test "a buyer is told what's left when the maker takes a cutting out" {
     later = checkpoint()
     maker.send(Server.shipping.take_out(box.id, box.parcel.items[0].cutting_id))
     expect only_mail("ann", later)[0].ends_with("there's no postage to pay either.")
+  })
+}
+
+test "a buyer's account can't be removed, and they're mailed even once it's disabled" {
+  play(() => {
+    (box, maker) = (newest_box(buyer_with_box("ann")), signed_in("admin"))
+    id = id_of(maker, "ann")
+    expect maker.post_call(Server.people.withdraw(id)).status() == 409
+    maker.send(Server.people.set_disabled(id, true))
+    since = checkpoint()
+    maker.send(shipping(box))
+    expect only_mail("ann", since)[0] == "Your box is on its way."
   })
 }
