@@ -24,7 +24,7 @@ Admins give out roles on the People screen, and can demote or disable each other
 | Each cutting goes to one buyer: it's in one box at most, only once, and isn't on sale meanwhile. No cutting is left claimed for a box that doesn't hold it. | Rows that an earlier release saved are checked when a new one starts, which it refuses to do if they break this. |
 | A cutting can only be claimed while it's on sale, at its listed price and space. Its deadline is the day of the claim plus the days that it can wait. Neither those nor its listing can change while it's in that box. | Working out which day it is in the shop's time zone is only tested. |
 | A shipped box never changes. It has a saved copy of the address that its buyer had when it shipped, and only its tracking number can be edited. | |
-| Only its buyer can add to a box, and only while it's open. A buyer has one open box at most. They can't ship a box or change anyone else's, and can only put back what they claimed today. | Signing in and giving out roles are Stet's own code, and are only tested here. |
+| Only its buyer can add to a box, and only while it's open. A buyer has one open box at most. They can't ship a box or change anyone else's, and can only put back what they claimed today. | A buyer is proved to rank below staff. Signing in and giving out roles are Stet's own code, and are only tested here. |
 | A box keeps its buyer and its sizes. Whatever is on sale fits in the largest size. The currency doesn't change while there are boxes. | |
 | Only the maker changes the settings, only staff list or edit a cutting, and only its owner changes an address. | |
 
@@ -35,10 +35,10 @@ Admins give out roles on the People screen, and can demote or disable each other
 | A box's last shipping day is the earliest deadline in it, and adding a cutting never makes it later. | |
 | A box's postage is that of the smallest size that holds everything, and no size that would hold it is cheaper. Its total is that plus its cuttings' prices. | The postage that's saved |
 | A cutting is said to fit exactly when there's room in the box's present size, and then it costs no extra postage. The page's list of what still fits has just those. | That the page passes it the right box, and draws the answer |
-| The sale lists every cutting that's on sale, and no other. A claim adds just that cutting, at the price and in the currency that the buyer saw, for no more postage than they were shown. It's accepted if the listing is unchanged, it fits, the postage hasn't risen and they have an address. | That the page sends the postage that it showed |
+| The sale lists every cutting that's on sale, and no other. A claim adds just that cutting, at the price and in the currency that the buyer saw, for no more postage than they were shown. It's accepted if the listing is unchanged, it fits, the postage hasn't risen and they have an address. | That the page sends the postage that it showed, and stops a press if that has just risen |
 | Removing a cutting leaves the others as they were. It never raises the postage or the total, or brings the deadline forward. | That putting back and taking out are accepted when they should be, remove the cutting that was named, and leave it on or off sale |
-| The maker's queue has every unshipped box once, and no other. It's sorted by last shipping day, with closed boxes first within a day. | That the oldest comes first after that, and the list of shipped boxes |
-| A box is only shipped with the contents and the address that the maker saw. | That shipping, closing and reopening are accepted when they should be |
+| The maker's queue has every unshipped box once, and no other. It's sorted by last shipping day, with closed boxes first within a day. | That the oldest comes first after that, the buyer's name on each, and the list of shipped boxes |
+| A box is only shipped with the contents and the address that the maker confirms. Those can be newer than a slip that they printed earlier. | That the page sends what its dialog showed, the day that's saved, and that shipping, closing and reopening are accepted when they should be |
 | A buyer's list of boxes has all of theirs, and no others. Only its owner and the staff can open a saved address or shipment, apart from the rules on saved data. | That the order of that list gives nothing away |
 | Another person's address, shipment or box makes no difference to the sale, a buyer's open box or their address, or to how a claim, a closing, a reopening or a putting back is answered. So those don't tell them who claimed a cutting. | Every other reply, and what a buyer can see after such a call. Nothing checks how long a reply takes. |
 

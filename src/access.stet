@@ -101,6 +101,7 @@ pub fn unshipped_boxes(db: State, _staff: Staff) -> List<(Text, SavedBox)> {
   db.boxes.all_with_key(it => it.is_shipped, false).to_list()
 }
 
+// The latest day comes first, and within a day, the newest box.
 pub fn shipped_boxes(db: State, _staff: Staff) -> List<(Text, SavedBox)> {
   db.boxes.all_by(it => it.shipped_on).reversed().to_list()
 }

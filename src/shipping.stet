@@ -62,7 +62,6 @@ spec fn is_by_urgency(orders: [Order]) -> Bool {
   }
 }
 
-// The most recently shipped comes first.
 export query shipped(staff: Staff, db: State) -> List<Order> {
   access.shipped_boxes(db, staff).map(((id, box)) => order(db, staff, id, box))
 }
@@ -71,8 +70,8 @@ export query one(staff: Staff, db: State, id: Text) -> Order {
   order(db, staff, id, access.box(db, staff, id))
 }
 
-// `seen` has the contents and the address that the maker packed by. If the buyer has changed either
-// since, the box isn't shipped, so nobody pays for a cutting that was left on the bench.
+// `seen` has the contents and the address that the maker confirmed. If the buyer has changed either
+// since, the box isn't shipped.
 // allow(mass-assignment): The address in `seen` is only compared.
 export mutation mark_shipped(
   staff: Staff,
