@@ -1,7 +1,9 @@
 // What happens between people: races, screens that are out of date, lost replies and crashes.
+import calls { Edit }
 import tasks
 import test_tabs { css }
 import server/scenarios { becomes_true, kill, start, wait }
+import ../share/cutting { Details }
 import ./account { signed_in }
 import ./addresses { buyer }
 import ./boxes { newest_box }
@@ -93,6 +95,22 @@ test "postage that rose on the screen just before a press isn't charged unasked"
     wait(1s)
     tab.click("Add Moss to my box")
     expect open_box_of(ann) == "Moss: Small 5.00 by 2027-03-08"
+  })
+}
+
+test "a price that changed on the screen just before a press isn't charged unasked" with test_tabs {
+  play(() => {
+    (ann, moss) = (buyer("ann"), listed("Moss"))
+    tab = ann.open_tab("/")
+    dearer = Edit.of(moss.details, Details { ..moss.details, price: 9 })
+    _ = signed_in("admin").send(Server.stock.update(moss.id, dearer))
+    wait(1s)
+    expect tab.is_visible("$9.00")
+    tab.click("Add Moss to my box")
+    expect open_box_of(ann) == "no box" and tab.has_text(css("body"), "this has changed since")
+    wait(1s)
+    tab.click("Add Moss to my box")
+    expect newest_box(ann).parcel.total() == 14
   })
 }
 
