@@ -4,14 +4,7 @@
 The brief is silent on these. Each says what the app does today.
 
 - **Should the maker be able to lock a box while they pack it?** They can't. A buyer can add a cutting or change their address after the slip is printed. The Ship dialog shows the box as it is then, but may not point the change out, so a box can leave with an old label, or without a cutting that it's charged for.
-- **Should one buyer's claims be limited?** They aren't. Anyone may join, and could claim the whole sale without paying. Disabling them leaves their boxes in the queue, unmarked, and the maker takes the cuttings out one at a time.
 - **Should a box show its buyer's email address?** It shows their name and postal address. Two buyers can have the same name, and the maker then can't tell which account a box belongs to.
-- **Should a box that's marked shipped by mistake be recoverable?** It isn't, and its buyer has been mailed.
-- **Should the app take payment?** It doesn't. Each box shows its total and the maker's own note on how to pay.
-- **May a buyer add to a box that's overdue?** Yes, until it's shipped or closed. Otherwise the maker's delay would cost the buyer a second postage.
-- **Does new postage apply to boxes that are already open?** No. A box keeps the sizes and postage that it was opened with.
-- **May a buyer change their mind?** Only on the day of the claim. Otherwise they could put a cutting back and claim it again, and so keep it waiting for ever.
-- **Do weekends and holidays move a deadline?** No. Every calendar day counts, so a last shipping day can be a Sunday, and the maker has to ship before it.
 
 ## Rules that must always hold
 **Boxes**
@@ -40,13 +33,20 @@ The brief is silent on these. Each says what the app does today.
 - A listing is one cutting. To sell several of a plant, the maker lists each.
 - A cutting's photo is public, even after it has left the sale. The page shrinks it, puts it on white and drops its metadata before sending it.
 - Days are those of the shop's time zone. A cutting that can wait 0 days ships on the day it's claimed. Changing the zone leaves saved dates as they are, so it can move the day on which a cutting may be put back.
+- Every calendar day counts toward a deadline, so a last shipping day can be a Sunday.
 - Space is counted in whole "spaces", and the maker decides how big one is. Shapes aren't considered.
 - Each size holds more than the one before it, and costs no less. A cutting has to fit in the largest to be put on sale or edited.
+- A box keeps the sizes and postage that it was opened with.
+- A buyer's claims aren't limited.
+- The app takes no payment itself. Each box shows its total and the maker's own note on how to pay.
+- An overdue box can be added to, for as long as it's open.
 - A buyer gives an address before their first claim. A change of address applies to every box that hasn't shipped.
 - If a listing's postage rises while a buyer's page is open, other than by a claim that they make there, their next press is refused once, with the reason.
 - Closing a box tells the maker that it can go now. Nothing can be added or put back while it's closed, and the next claim starts a new box. Of a closing and a reopening from two devices, the last to arrive stands.
 - The maker may ship a box that's still open. If it changes while they have its Ship dialog open, they're told, and it isn't shipped.
+- Shipping can't be undone.
 - The most urgent box has the earliest last shipping day. On the same day closed boxes come first, and then the oldest.
+- A cutting can be put back only on the day of its claim.
 - A cutting that's put back goes on sale again, unless it no longer fits in any size. One that the maker takes out is off sale until they list it again. A box that loses its last cutting is gone.
 - The buyer gets an email when their box ships, and when the maker takes a cutting out of it.
 - The currency can't be changed while there are any boxes, shipped or not.
