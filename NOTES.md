@@ -3,7 +3,6 @@
 ## Open questions
 The brief is silent on these. Each says what the app does today.
 
-- **Should the maker be able to lock a box while they pack it?** They can't. A buyer can add a cutting or change their address after the slip is printed. The Ship dialog shows the box as it is then, but may not point the change out, so a box can leave with an old label, or without a cutting that it's charged for.
 - **Should a box show its buyer's email address?** It shows their name and postal address. Two buyers can have the same name, and the maker then can't tell which account a box belongs to.
 
 ## Rules that must always hold
@@ -16,6 +15,7 @@ The brief is silent on these. Each says what the app does today.
 6. A shipped box never changes. Nothing is added to it or taken out, and it isn't shipped twice. It keeps the address that it went to, and only its tracking number can be edited.
 7. A buyer pays the price that they saw, in the currency that they saw, and never more postage than they were shown. A claimed cutting's price, space and deadline don't change.
 8. A buyer has at most one open box.
+9. While a box is being packed, nothing that a buyer does changes its contents, its total or where it goes.
 
 **Who may see and do what**
 
@@ -23,11 +23,11 @@ The brief is silent on these. Each says what the app does today.
 |-|-|-|
 | A visitor | The cuttings on sale, the box sizes and their postage | Join and sign in |
 | A buyer (member) | Also their own boxes and address, and how to pay | Claim cuttings, put one back on the day they claimed it, close and reopen their own box, and change their own address |
-| A helper (staff) | Also every cutting and box, the address that each box goes to, and everyone's name and email | Also list, edit and withdraw cuttings, take a cutting out of a box, mark boxes shipped, and invite or disable buyers |
+| A helper (staff) | Also every cutting and box, the address that each box goes to, and everyone's name and email | Also list, edit and withdraw cuttings, start and stop packing a box, take a cutting out of one, mark boxes shipped, and invite or disable buyers |
 | The maker (admin) | The same | Also change the shop's settings and postage, and give out roles |
 
-9. Only its buyer can add to a box, and only the maker or a helper can ship it.
-10. No buyer sees another's box or address, or learns who claimed a cutting.
+10. Only its buyer can add to a box. Only the maker or a helper can start or stop packing it, or ship it.
+11. No buyer sees another's box or address, or learns who claimed a cutting.
 
 ## Other rules
 - A listing is one cutting. To sell several of a plant, the maker lists each.
@@ -40,10 +40,13 @@ The brief is silent on these. Each says what the app does today.
 - A buyer's claims aren't limited.
 - The app takes no payment itself. Each box shows its total and the maker's own note on how to pay.
 - An overdue box can be added to, for as long as it's open.
-- A buyer gives an address before their first claim. A change of address applies to every box that hasn't shipped.
+- A buyer gives an address before their first claim. A change of address applies to every box that's open or closed.
 - If a listing's postage rises while a buyer's page is open, other than by a claim that they make there, their next press is refused once, with the reason.
 - Closing a box tells the maker that it can go now. Nothing can be added or put back while it's closed, and the next claim starts a new box. Of a closing and a reopening from two devices, the last to arrive stands.
-- The maker may ship a box that's still open. If it changes while they have its Ship dialog open, they're told, and it isn't shipped.
+- Staff can start packing an open or closed box. Starting again changes nothing, and a shipped box can't be started.
+- A box that's being packed isn't its buyer's open box, so their next claim starts another. They can't put anything back, close it or reopen it. It ships to the address that it had when packing began.
+- Staff can take a cutting out of a box that's being packed, and it stays locked.
+- The maker may ship an open or closed box without packing it first. If it changes while they have its Ship dialog open, they're told, and it isn't shipped.
 - Shipping can't be undone.
 - The most urgent box has the earliest last shipping day. On the same day closed boxes come first, and then the oldest.
 - A cutting can be put back only on the day of its claim.

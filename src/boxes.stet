@@ -11,7 +11,7 @@ pub type Stage = state.Stage
 
 pub data ShownBox { key id: Text, parcel: Parcel, stage: Stage, address: Address, tracking: Text }
 
-// Until a box has shipped, it goes to wherever its buyer lives now.
+// Until a box is being packed or has shipped, it goes to wherever its buyer lives now.
 pub fn shown(db: State, user: User, id: Str, box: SavedBox) -> ShownBox {
   claim result.id == id and result.parcel == box.parcel and result.stage == box.stage
   claim if db.shipments.row(id) is some(sent) {
@@ -54,12 +54,12 @@ export query payment_note(_user: User, db: State) -> Text { db.settings.payment_
 
 // Tells the maker that the box can go now. The buyer's next claim starts a new one.
 export mutation close(user: User, edit db: State, id: Text) {
-  box = unshipped(access.own_box(db, user, id))
+  box = unlocked(access.own_box(db, user, id))
   db.boxes.put(id, SavedBox { ..box, stage: :closed })
 }
 
 export mutation reopen(user: User, edit db: State, id: Text) {
-  box = unshipped(access.own_box(db, user, id))
+  box = unlocked(access.own_box(db, user, id))
   if box.stage is :open { return }
   if access.open_box(db, user) is not none {
     fail calls.invalid("You have another box open. Close that one first.")
@@ -69,7 +69,7 @@ export mutation reopen(user: User, edit db: State, id: Text) {
 }
 
 export mutation put_back(user: User, edit db: State, now: Now, box_id: Text, cutting_id: Text) {
-  box = unshipped(access.own_box(db, user, box_id))
+  box = unlocked(access.own_box(db, user, box_id))
   item = item_in(box, cutting_id)
   if box.stage is :closed { fail calls.invalid("That box is closed. Reopen it first.") }
   today = db.today(now)
@@ -81,6 +81,15 @@ export mutation put_back(user: User, edit db: State, now: Now, box_id: Text, cut
 
   // The sizes may have shrunk since this box was opened.
   remove_from(edit db, box_id, box, cutting_id, goes_on_sale: db.can_ship(item.space))
+}
+
+// A box that its buyer can still change.
+fn unlocked(take box: SavedBox) -> SavedBox {
+  if box.stage is :packing(_) {
+    fail calls.invalid("That box is being packed, so it can't be changed.")
+  }
+
+  unshipped(box)
 }
 
 pub fn unshipped(take box: SavedBox) -> SavedBox {
@@ -112,6 +121,9 @@ pub fn remove_from(
 
   match box.parcel.minus(cutting_id) {
     some(rest) => db.boxes.put(box_id, SavedBox { ..box, parcel: rest })
-    none => db.boxes.remove(box_id)
+    none => {
+      db.boxes.remove(box_id)
+      if box.stage is :packing(_) { db.shipments.remove(box_id) }
+    }
   }
 }

@@ -184,6 +184,7 @@ fn describe(box: ShownBox) -> Text {
   stage = match box.stage {
     :open => Text("open")
     :closed => Text("closed")
+    :packing(_) => Text("being packed")
     :shipped(day) => "shipped on {time.days_between(march(1), day)}"
   }
 

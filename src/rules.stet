@@ -12,6 +12,14 @@ pub fn shipped_boxes_stay(before: State, after: State) -> Bool {
   after.boxes.all_old_rows(before.boxes, box => box.stage is not :shipped(_))
 }
 
+pub fn leaves_packing_alone(before: State, after: State) -> Bool {
+  after.boxes.all_changes(before.boxes, (_, old_box, new_box) => {
+    not is_being_packed(old_box) and not is_being_packed(new_box)
+  })
+}
+
+pub fn is_being_packed(box: SavedBox?) -> Bool { box?.stage is some(:packing(_)) }
+
 pub fn boxes_keep_their_terms(before: State, after: State) -> Bool {
   after.boxes.all_changes(before.boxes, (_, old_box, new_box) => {
     box = new_box else return true
@@ -71,21 +79,22 @@ fn was_on_offer(before: State, item: Item, today: Date) -> Bool {
 
 // ## Shipments
 
-// Without its shipment, a shipped box would show wherever its buyer lives now.
+// Without its shipment, a box would show wherever its buyer lives now.
 pub fn shipments_match_boxes(before: State, after: State) -> Bool {
   boxes_match = after.boxes.all_changes(before.boxes, (id, old_box, new_box) => {
-    is_shipped(old_box) == is_shipped(new_box) or is_shipped(new_box) == after.shipments.has(id)
+    needs_shipment(old_box) == needs_shipment(new_box)
+      or needs_shipment(new_box) == after.shipments.has(id)
   })
 
   boxes_match and after.shipments.all_changes(before.shipments, (id, old_row, new_row) => {
     (old_row is none) == (new_row is none)
-      or is_shipped(after.boxes.get(id)) == (new_row is not none)
+      or needs_shipment(after.boxes.get(id)) == (new_row is not none)
   })
 }
 
 pub fn shipments_keep_their_address(before: State, after: State) -> Bool {
   after.shipments.all_changes(before.shipments, (box_id, old_row, new_row) => {
-    shipment = inside(new_row) else return false
+    shipment = inside(new_row) else return is_being_packed(before.boxes.get(box_id))
     if inside(old_row) is some(was) {
       return shipment == Shipment { ..was, tracking: shipment.tracking }
     }
@@ -95,7 +104,7 @@ pub fn shipments_keep_their_address(before: State, after: State) -> Bool {
   })
 }
 
-fn is_shipped(box: SavedBox?) -> Bool { box?.stage is some(:shipped(_)) }
+fn needs_shipment(box: SavedBox?) -> Bool { box?.stage is some(:packing(_) | :shipped(_)) }
 
 // main.stet claims that only the rules can reach this.
 fn inside<T: Copy + Owned>(row: Private<T>?) -> T? {

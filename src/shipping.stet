@@ -1,4 +1,4 @@
-// The maker's side of the boxes: which have to go first, and marking them shipped.
+// The maker's side of the boxes: which have to go first, packing them and marking them shipped.
 import calls { Edit, Seen }
 import server/backend { Staff, Tx, User }
 import server/private_rows { Private }
@@ -70,6 +70,15 @@ export query one(staff: Staff, db: State, id: Text) -> Order {
   order(db, staff, id, access.box(db, staff, id))
 }
 
+// Locks a box against its buyer, and fixes where it goes, so that its slip stays true.
+export mutation start_packing(staff: Staff, edit db: State, id: Text) {
+  box = unshipped(access.box(db, staff, id))
+  if box.stage is :packing(_) { return }
+  address = boxes.shown(db, User.of_staff(staff), id, box).address
+  db.boxes.put(id, SavedBox { ..box, stage: :packing(was_open: box.stage is :open) })
+  db.shipments.insert(id, Private(box.buyer_id, Shipment { address, tracking: "" }))
+}
+
 // `seen` has the contents and the address that the maker confirmed. If the buyer has changed either
 // since, the box isn't shipped.
 // allow(mass-assignment): The address in `seen` is only compared.
@@ -97,7 +106,7 @@ export mutation mark_shipped(
   seen.check_unchanged(current, message: changed_box)
 
   db.boxes.put(id, SavedBox { ..box, stage: :shipped(db.today(tx.now)) })
-  db.shipments.insert(id, Private(box.buyer_id, Shipment { address: current.address, tracking }))
+  db.shipments.put(id, Private(box.buyer_id, Shipment { address: current.address, tracking }))
   letters.say_shipped(db, edit tx, box, tracking)
 }
 
@@ -111,8 +120,9 @@ export mutation set_tracking(
   change: Edit<Tracking>,
 ) -> Tracking {
   box = access.box(db, staff, id)
-  var shipment = access.shipment(db, User.of_staff(staff), id)
-    else fail calls.invalid("That box hasn't shipped yet.")
+  if box.stage is not :shipped(_) { fail calls.invalid("That box hasn't shipped yet.") }
+  var shipment =
+    access.shipment(db, User.of_staff(staff), id) else panic("a shipped box has a shipment")
   shipment.tracking = change.over(shipment.tracking)
   db.shipments.put(id, Private(box.buyer_id, shipment))
   shipment.tracking

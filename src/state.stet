@@ -35,8 +35,9 @@ pub CuttingIndexes is store.Indexes<Text, Cutting> {
   }
 }
 
-// A box is closed by its buyer, to say that it can go now.
-pub type Stage = open | closed | shipped(day: Date)
+// A box is closed by its buyer, to say that it can go now. Staff lock it against its buyer by
+// starting to pack it.
+pub type Stage = open | closed | packing(was_open: Bool) | shipped(day: Date)
 
 pub data SavedBox { buyer_id: Text, parcel: Parcel, stage: Stage }
 
@@ -60,7 +61,8 @@ pub BoxIndexes is store.Indexes<Text, SavedBox> {
 
 pub type Tracking = Text where it.char_count() <= 100, "Keep this to 100 characters."
 
-// The address is a copy, so that it stays as it was if the buyer moves.
+// A box has one from when it's being packed, or has shipped. The address is a copy, so that it
+// stays as it was if the buyer moves.
 pub data Shipment { address: Address, tracking: Tracking }
 
 pub type State {
@@ -139,7 +141,8 @@ pub State is saved_state.Stored {
     proved require kept_own_address
 
     is_buyers_shipment = shipments.all_changes(before.shipments, (box_id, _, shipment) => {
-      is_staff and boxes.get(box_id) is some(box) and shipment?.owner == box.buyer_id
+      row = shipment else return is_staff and rules.is_being_packed(before.boxes.get(box_id))
+      is_staff and boxes.get(box_id) is some(box) and row.owner == box.buyer_id
     })
 
     kept_owners = tx.keeps_rule(
@@ -158,6 +161,12 @@ pub State is saved_state.Stored {
     kept_shipped =
       tx.keeps_rule("a shipped box never changes", rules.shipped_boxes_stay(before, after))
     proved require kept_shipped
+
+    kept_packing = tx.keeps_rule(
+      "only staff can start or stop packing a box, or change one that's being packed",
+      is_staff or rules.leaves_packing_alone(before, after),
+    )
+    proved require kept_packing
 
     kept_address = tx.keeps_rule(
       "a box goes to its buyer's address, and then only its tracking number can change",
@@ -219,7 +228,7 @@ pub State is saved_state.Stored {
     proved require kept_one_open
 
     kept_shipments = checks.keeps_rule(
-      "a box has a shipment if it has shipped, and only then",
+      "a box has a shipment if it's being packed or has shipped, and only then",
       rules.shipments_match_boxes(before, after),
     )
     proved require kept_shipments

@@ -15,16 +15,20 @@ const plant = Details {
 
 const home = Address { recipient: "Ann", lines: "1 Fern Way" }
 const away = Address { recipient: "Ann", lines: "2 Moss Lane" }
+const packing = Stage.packing(was_open: true)
 
-// The fern is on sale, and the vine isn't. Ann has an open box, a closed one and a shipped one,
-// each with two cuttings that she claimed on March 1.
+// The fern is on sale, and the vine isn't. Ann has a box at each stage, and each has two cuttings
+// that she claimed on March 1.
 fn sample_state() -> State {
   var db = State {}
   db.cuttings.insert("fern", Cutting { details: plant })
   db.cuttings.insert("vine", Cutting { details: plant, status: :off_sale })
   for id in ["ann", "bo"] { db.addresses.insert(id, Private(id, home)) }
   for (box_id, stage) in [
-    ("shipped", Stage.shipped(march(2))), ("closed", :closed), ("open", :open),
+    ("shipped", Stage.shipped(march(2))),
+    ("packing", packing),
+    ("closed", :closed),
+    ("open", :open),
   ] {
     for number in 1..=2 {
       db.cuttings.insert("{box_id} {number}", Cutting { details: plant })
@@ -34,7 +38,7 @@ fn sample_state() -> State {
     set_stage(edit db, box_id, stage)
   }
 
-  db.shipments.insert("shipped", sent_to(home))
+  for id in ["shipped", "packing"] { db.shipments.insert(id, sent_to(home)) }
   db
 }
 
@@ -60,6 +64,11 @@ fn sent_to(address: Address, tracking: Tracking = "", owner: Str = "ann") -> Pri
 
 fn ship(edit db: State, id: Str, address: Address) {
   set_stage(edit db, id, :shipped(march(3)))
+  db.shipments.put(id, sent_to(address))
+}
+
+fn start_packing(edit db: State, id: Str, address: Address) {
+  set_stage(edit db, id, packing)
   db.shipments.insert(id, sent_to(address))
 }
 
@@ -116,6 +125,8 @@ test "only staff can record a shipment, and it's the buyer's to read" {
   expect broken_rule("sam", :staff, db => db.shipments.put("shipped", bos)) == rule
   expect broken_rule("ann", db => db.shipments.put("shipped", tracked)) == rule
   expect broken_rule("mo", :admin, db => db.shipments.remove("shipped")) == rule
+  expect broken_rule("ann", db => db.shipments.remove("packing")) == rule
+  expect broken_rule("ann", db => db.shipments.put("packing", sent_to(away))) == rule
 }
 
 test "only staff can list or edit a cutting" {
@@ -142,10 +153,23 @@ test "a shipped box never changes, even for the maker" {
   expect broken_rule("mo", :admin, db => db.boxes.remove("shipped")) == rule
 }
 
+test "only staff can start or stop packing a box, or change one that's being packed" {
+  rule = "only staff can start or stop packing a box, or change one that's being packed"
+  expect broken_rule("sam", :staff, db => start_packing(edit db, "open", home)) is none
+  expect broken_rule("sam", :staff, db => remove_first(edit db, "packing")) is none
+  expect broken_rule("ann", db => set_stage(edit db, "open", packing)) == rule
+  expect broken_rule("ann", db => set_stage(edit db, "packing", :closed)) == rule
+  expect broken_rule("ann", day: 1, db => remove_first(edit db, "packing")) == rule
+  expect broken_rule("ann", db => force_in(edit db, "packing", claimed_today("fern"))) == rule
+}
+
 test "a box goes to its buyer's address, and then only its tracking number can change" {
   rule = "a box goes to its buyer's address, and then only its tracking number can change"
   expect broken_rule("sam", :staff, db => ship(edit db, "closed", home)) is none
   expect broken_rule("mo", :admin, db => ship(edit db, "closed", away)) == rule
+  expect broken_rule("mo", :admin, db => start_packing(edit db, "closed", away)) == rule
+  expect broken_rule("sam", :staff, db => ship(edit db, "packing", home)) is none
+  expect broken_rule("mo", :admin, db => ship(edit db, "packing", away)) == rule
   moved = each(away, Address { ..home, recipient: "Bo" })
   expect broken_rule("mo", :admin, db => db.shipments.put("shipped", sent_to(moved))) == rule
 
@@ -156,8 +180,11 @@ test "a box goes to its buyer's address, and then only its tracking number can c
   }) == rule
 }
 
-test "a box has a shipment if it has shipped, and only then" {
-  rule = "a box has a shipment if it has shipped, and only then"
+test "a box has a shipment if it's being packed or has shipped, and only then" {
+  rule = "a box has a shipment if it's being packed or has shipped, and only then"
+  expect broken_rule("mo", :admin, db => set_stage(edit db, "open", packing)) == rule
+  expect broken_rule("mo", :admin, db => set_stage(edit db, "packing", :closed)) == rule
+  expect broken_rule("mo", :admin, db => db.shipments.remove("packing")) == rule
   expect broken_rule("mo", :admin, db => set_stage(edit db, "open", :shipped(march(3)))) == rule
   expect broken_rule("mo", :admin, db => db.shipments.put("open", sent_to(home))) == rule
 }

@@ -133,6 +133,7 @@ pub view StageBadge(stage: Stage) {
   match stage {
     :open => <span class="badge">"Open"</span>
     :closed => <span class="badge primary">"Closed"</span>
+    :packing(_) => <span class="badge warning">"Being packed"</span>
     :shipped(day) => <span class="badge success">"Shipped {words.day(day)}"</span>
   }
 }

@@ -1,0 +1,95 @@
+// Locking a box while it's packed.
+import calls { Edit }
+import server/scenarios { TestClient, kill, start }
+import ./account { signed_in }
+import ./addresses { buyer, move_to }
+import ./boxes { newest_box }
+import ./main { play }
+import ./people { invited }
+import ./sale { claiming, open_box_of }
+import ./shipping { buyer_with_box, shipping }
+import ./stock { listed }
+
+with scenarios
+
+// Has the maker start packing someone's newest box, and returns its id.
+pub fn start_packing_for(person: TestClient) -> Text {
+  id = newest_box(person).id
+  signed_in("admin").send(Server.shipping.start_packing(id))
+  id
+}
+
+test "a buyer can't add to a box that's being packed, put anything back, close it or reopen it" {
+  play(() => {
+    (ann, moss) = (buyer_with_box("ann"), listed("Moss"))
+    id = start_packing_for(ann)
+    packed = newest_box(ann)
+    expect ann.send(claiming(moss, postage_shown: 0)) fails e and e.message.contains("gone up")
+    ann.send(claiming(moss, postage_shown: 5))
+    for call in [
+      Server.boxes.put_back(id, packed.parcel.items[0].cutting_id),
+      Server.boxes.close(id),
+      Server.boxes.reopen(id),
+    ] {
+      expect ann.send(call) fails e
+        and e.message == "That box is being packed, so it can't be changed."
+    }
+
+    expect open_box_of(ann) == "Moss: Small 5.00 by 2027-03-08"
+    expect ann.send(Server.boxes.mine())[1] == packed
+  })
+}
+
+test "a box keeps the address that it had when packing began, and other boxes follow a move" {
+  play(() => {
+    (ann, (helper, _)) = (buyer_with_box("ann"), invited("sam", :staff))
+    id = start_packing_for(ann)
+    packed = newest_box(ann)
+    ann.send(claiming(listed("Moss")))
+    _ = move_to(ann, "2 New Road")
+    helper.send(Server.shipping.start_packing(id))
+    kill()
+    start([])
+    expect helper.send(Server.shipping.one(id)).box == packed
+
+    helper.send(shipping(packed))
+    expect ann.send(Server.boxes.mine()).map(box => box.address.lines)
+      == ["2 New Road", "1 ann Street"]
+  })
+}
+
+test "a box stays locked as staff take cuttings out, until it's gone" {
+  play(() => {
+    (ann, maker, orchid) = (buyer_with_box("ann"), signed_in("admin"), listed("Orchid"))
+    ann.send(claiming(orchid))
+    id = start_packing_for(ann)
+    maker.send(Server.shipping.take_out(id, orchid.id))
+    box = newest_box(ann)
+    expect box.stage is :packing(_) and box.parcel.total() == 9
+    maker.send(Server.shipping.take_out(id, box.parcel.items[0].cutting_id))
+    expect ann.send(Server.boxes.mine()).is_empty()
+    expect maker.send(Server.shipping.start_packing(id)) fails e and e.kind is :not_found
+  })
+}
+
+test "a box has no tracking number to edit until it has shipped" {
+  play(() => {
+    ann = buyer_with_box("ann")
+    id = if each(true, false) { start_packing_for(ann) } else { newest_box(ann).id }
+    expect signed_in("admin").send(Server.shipping.set_tracking(id, Edit.of("", "AB123"))) fails e
+      and e.message == "That box hasn't shipped yet."
+  })
+}
+
+test "a buyer can't start packing any box, and nobody can start on a shipped one" {
+  play(() => {
+    (ann, bo, maker) = (buyer_with_box("ann"), buyer("bo"), signed_in("admin"))
+    box = newest_box(ann)
+    call = Server.shipping.start_packing(box.id)
+    for person in [copy ann, bo] { expect person.send(call) fails e and e.kind is :forbidden }
+    maker.send(shipping(box))
+    as_shipped = newest_box(ann)
+    expect maker.send(call) fails e and e.message == "That box has already shipped."
+    expect newest_box(ann) == as_shipped
+  })
+}
