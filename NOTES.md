@@ -46,9 +46,10 @@ The brief is silent on these. Each says what the app does today.
 - Staff can start packing an open or closed box. Starting again changes nothing, and a shipped box can't be started.
 - A box that's being packed isn't its buyer's open box, so their next claim starts another. They can't put anything back, close it or reopen it. It ships to the address that it had when packing began.
 - Staff can take a cutting out of a box that's being packed, and it stays locked.
+- When staff stop packing a box, it's open or closed as it was before, and follows its buyer's present address again. If they now have another open box, it comes back closed. Stopping a box that's open or closed changes nothing, and a shipped box can't be stopped.
 - The maker may ship an open or closed box without packing it first. If it changes while they have its Ship dialog open, they're told, and it isn't shipped.
 - Shipping can't be undone.
-- The most urgent box has the earliest last shipping day. On the same day closed boxes come first, and then the oldest.
+- The most urgent box has the earliest last shipping day. On the same day, boxes that are being packed come first, then closed ones, then open ones, and within each the oldest.
 - A cutting can be put back only on the day of its claim.
 - A cutting that's put back goes on sale again, unless it no longer fits in any size. One that the maker takes out is off sale until they list it again. A box that loses its last cutting is gone.
 - The buyer gets an email when their box ships, and when the maker takes a cutting out of it.

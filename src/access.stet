@@ -89,6 +89,10 @@ pub fn open_box(db: State, user: User) -> (Text, SavedBox)? {
   db.boxes.find(it => it.open_for, user.id)
 }
 
+pub fn has_open_box(db: State, _staff: Staff, buyer_id: Text) -> Bool {
+  db.boxes.count_by(it => it.open_for, buyer_id) > 0
+}
+
 // The oldest comes first.
 pub fn unshipped_boxes(db: State, _staff: Staff) -> List<(Text, SavedBox)> {
   claim every id: Text {

@@ -3,7 +3,7 @@ import calls { Edit }
 import server/scenarios { TestClient, kill, start }
 import ./account { signed_in }
 import ./addresses { buyer, move_to }
-import ./boxes { newest_box }
+import ./boxes { Stage, newest_box }
 import ./main { play }
 import ./people { invited }
 import ./sale { claiming, open_box_of }
@@ -72,6 +72,33 @@ test "a box stays locked as staff take cuttings out, until it's gone" {
   })
 }
 
+test "a box that's no longer being packed is as it was, unless its buyer has opened another" {
+  play(() => {
+    (ann, moss, was_open, has_another) =
+      (buyer_with_box("ann"), listed("Moss"), each(true, false), each(true, false))
+    if not was_open { ann.send(Server.boxes.close(newest_box(ann).id)) }
+    id = start_packing_for(ann)
+    _ = move_to(ann, "2 New Road")
+    if has_another { ann.send(claiming(moss)) }
+
+    // The second stop changes nothing.
+    maker = signed_in("admin")
+    for _ in 0..2 {
+      maker.send(Server.shipping.stop_packing(id))
+      box = maker.send(Server.shipping.one(id)).box
+      expect box.stage == (if was_open and not has_another { Stage.open } else { :closed })
+      expect box.address.lines == "2 New Road"
+    }
+
+    if has_another {
+      expect open_box_of(ann) == "Moss: Small 5.00 by 2027-03-08"
+    } else if was_open {
+      ann.send(claiming(moss, postage_shown: 0))
+      expect open_box_of(ann) == "ann's fern, Moss: Small 5.00 by 2027-03-08"
+    }
+  })
+}
+
 test "a box has no tracking number to edit until it has shipped" {
   play(() => {
     ann = buyer_with_box("ann")
@@ -81,11 +108,12 @@ test "a box has no tracking number to edit until it has shipped" {
   })
 }
 
-test "a buyer can't start packing any box, and nobody can start on a shipped one" {
+test "a buyer can't start or stop packing any box, and nobody can once it has shipped" {
   play(() => {
     (ann, bo, maker) = (buyer_with_box("ann"), buyer("bo"), signed_in("admin"))
+    if each(true, false) { _ = start_packing_for(ann) }
     box = newest_box(ann)
-    call = Server.shipping.start_packing(box.id)
+    call = each(Server.shipping.start_packing(box.id), Server.shipping.stop_packing(box.id))
     for person in [copy ann, bo] { expect person.send(call) fails e and e.kind is :forbidden }
     maker.send(shipping(box))
     as_shipped = newest_box(ann)

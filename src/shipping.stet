@@ -43,14 +43,16 @@ export query waiting(staff: Staff, db: State) -> List<Order> {
   by_urgency(access.unshipped_boxes(db, staff).map(((id, box)) => order(db, staff, id, box)))
 }
 
-// On the same day, closed boxes come first, since the open ones may still grow. A sort keeps the
-// order of equals, and the oldest are passed first.
+// On the same day, boxes that are being packed come first, and open ones last, since they may still
+// grow. A sort keeps the order of equals, and the oldest are passed first.
 fn by_urgency(orders: List<Order>) -> List<Order> {
   claim is_permutation(result, orders)
   claim if orders.all_distinct(it => it.box.id) { result.all_distinct(it => it.box.id) }
   claim is_by_urgency(result)
 
-  orders.sorted_by(it => (it.box.parcel.deadline(), it.box.stage is :open))
+  orders.sorted_by(
+    it => (it.box.parcel.deadline(), it.box.stage is not :packing(_), it.box.stage is :open)
+  )
 }
 
 spec fn is_by_urgency(orders: [Order]) -> Bool {
@@ -58,7 +60,8 @@ spec fn is_by_urgency(orders: [Order]) -> Bool {
     (first, next) = (orders[i - 1].box, orders[i].box)
     first.parcel.deadline() < next.parcel.deadline()
       or (first.parcel.deadline() == next.parcel.deadline()
-        and (first.stage is not :open or next.stage is :open))
+        and (first.stage is not :open or next.stage is :open)
+        and (next.stage is not :packing(_) or first.stage is :packing(_)))
   }
 }
 
@@ -77,6 +80,15 @@ export mutation start_packing(staff: Staff, edit db: State, id: Text) {
   address = boxes.shown(db, User.of_staff(staff), id, box).address
   db.boxes.put(id, SavedBox { ..box, stage: :packing(was_open: box.stage is :open) })
   db.shipments.insert(id, Private(box.buyer_id, Shipment { address, tracking: "" }))
+}
+
+// The box goes back to how it was, unless that would give its buyer two open boxes.
+export mutation stop_packing(staff: Staff, edit db: State, id: Text) {
+  box = unshipped(access.box(db, staff, id))
+  :packing(was_open) = box.stage else return
+  reopens = was_open and not access.has_open_box(db, staff, box.buyer_id)
+  db.boxes.put(id, SavedBox { ..box, stage: if reopens { :open } else { :closed } })
+  db.shipments.remove(id)
 }
 
 // `seen` has the contents and the address that the maker confirmed. If the buyer has changed either

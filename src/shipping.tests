@@ -4,6 +4,7 @@ import ./account { signed_in }
 import ./addresses { buyer, move_to }
 import ./boxes { newest_box }
 import ./main { play }
+import ./packing { start_packing_for }
 import ./people { invited }
 import ./sale { claiming, open_box_of }
 import ./stock { as_stocked, listed, names_on_sale }
@@ -36,6 +37,20 @@ test "boxes are in order of deadline, then closed before open, and then oldest f
     expect queue() == ["ann", "di", "bo", "cy"]
     signed_in("admin").send(shipping(newest_box(ann)))
     expect queue() == ["di", "bo", "cy"]
+  })
+}
+
+test "within a day, boxes that are being packed come first, then closed ones, and then open ones" {
+  play(() => {
+    (_, bo, cy) = (buyer_with_box("ann"), buyer_with_box("bo"), buyer_with_box("cy"))
+    bo.send(Server.boxes.close(newest_box(bo).id))
+    _ = start_packing_for(cy)
+    _ = buyer_with_box("di", wait_days: 2)
+    expect queue() == ["di", "cy", "bo", "ann"]
+
+    // Among those being packed, only their age counts.
+    _ = start_packing_for(bo)
+    expect queue() == ["di", "bo", "cy", "ann"]
   })
 }
 
