@@ -32,6 +32,8 @@ type Step =
   | reopen(Buyer, Nth)
   | move_house(Buyer)
   | take_out(Plant)
+  | start_packing(Nth)
+  | stop_packing(Nth)
   | ship(Nth)
   | set_on_sale(Plant, Bool)
   | set_rates(Rates)
@@ -58,7 +60,15 @@ fn Rates.postage(self, space: Int) -> Int? { @sizes().filter(size => size.0 >= s
 // Days count from 0, which is March 1, and a buyer's houses count from 0 too.
 data Claim { plant: Plant, day: Int }
 type ModelStage = open | closed | shipped(day: Int, house: Int)
-data ModelBox { buyer: Buyer, rates: Rates, claims: List<Claim> = [], stage: ModelStage = :open }
+
+// While a box is being packed, `packed_for` is the house that it goes to, and it keeps its stage.
+data ModelBox {
+  buyer: Buyer,
+  rates: Rates,
+  claims: List<Claim> = [],
+  stage: ModelStage = :open,
+  packed_for: Int? = none,
+}
 
 data Model {
   boxes: List<ModelBox> = [],
@@ -73,7 +83,7 @@ fn ModelBox.space(self) -> Int { @claims.sum(it => spaces[it.plant]) }
 fn ModelBox.deadline(self) -> Int { @claims.map(it => it.day + waits[it.plant]).min() else never }
 
 fn Model.open_box(self, buyer: Buyer) -> Int? {
-  @boxes.find_where(box => box.buyer == buyer and box.stage is :open)
+  @boxes.find_where(box => box.buyer == buyer and box.stage is :open and box.packed_for is none)
 }
 
 fn Model.box_with(self, plant: Plant) -> Int? {
@@ -85,6 +95,8 @@ fn Model.unshipped(self, nth: Nth) -> Int? {
   if @boxes.is_empty() or @boxes[nth % @boxes.size].stage is :shipped(_, _) { return none }
   nth % @boxes.size
 }
+
+fn Model.house_for(self, box: ModelBox) -> Int { box.packed_for else @houses[box.buyer] }
 
 fn Model.remove(edit self, at: Int, plant: Plant) {
   @boxes[at].claims.retain(it => it.plant != plant)
@@ -110,12 +122,13 @@ fn Model.apply(edit self, step: Step) -> Bool {
     }
     :close(buyer, nth) => {
       at = @unshipped(nth) else return false
-      if @boxes[at].buyer != buyer { return false }
+      if @boxes[at].buyer != buyer or @boxes[at].packed_for is not none { return false }
       @boxes[at].stage = :closed
     }
     :reopen(buyer, nth) => {
       at = @unshipped(nth) else return false
       if @boxes[at].buyer != buyer or (@open_box(buyer) else at) != at { return false }
+      if @boxes[at].packed_for is not none { return false }
       @boxes[at].stage = :open
     }
     :move_house(buyer) => @houses[buyer] += 1
@@ -124,9 +137,19 @@ fn Model.apply(edit self, step: Step) -> Bool {
       if @boxes[at].stage is :shipped(_, _) { return false }
       @remove(at, plant)
     }
+    :start_packing(nth) => {
+      at = @unshipped(nth) else return false
+      @boxes[at].packed_for = @house_for(@boxes[at])
+    }
+    :stop_packing(nth) => {
+      at = @unshipped(nth) else return false
+      if (@open_box(@boxes[at].buyer) else at) != at { @boxes[at].stage = :closed }
+      @boxes[at].packed_for = none
+    }
     :ship(nth) => {
       at = @unshipped(nth) else return false
-      @boxes[at].stage = :shipped(@day, @houses[@boxes[at].buyer])
+      @boxes[at].stage = :shipped(@day, @house_for(@boxes[at]))
+      @boxes[at].packed_for = none
     }
     :set_on_sale(plant, is_on_sale) => {
       if @box_with(plant) is not none { return false }
@@ -146,27 +169,31 @@ fn Model.apply(edit self, step: Step) -> Bool {
   true
 }
 
-fn Model.describe(self, box: ModelBox) -> Text {
-  (stage, house) = match box.stage {
-    :open => (Text("open"), @houses[box.buyer])
-    :closed => (Text("closed"), @houses[box.buyer])
-    :shipped(day, house) => ("shipped on {day}", house)
+fn ModelBox.label(self) -> Text {
+  if @packed_for is not none { return "being packed" }
+  match @stage {
+    :open => "open"
+    :closed => "closed"
+    :shipped(day, _) => "shipped on {day}"
   }
+}
 
+fn Model.describe(self, box: ModelBox) -> Text {
+  house = if box.stage is :shipped(_, sent_to) { sent_to } else { @house_for(box) }
   contents = box.claims.map(it => "{it.plant}").join("+")
   postage = box.rates.postage(box.space()) else never
   total = postage + box.claims.sum(it => prices[it.plant])
-  "{contents} {stage}, by {box.deadline()}, {postage}.00 of {total}.00, to {street(box.buyer, house)}"
+  "{contents} {box.label()}, by {box.deadline()}, {postage}.00 of {total}.00, to {street(box.buyer, house)}"
 }
 
 fn street(buyer: Buyer, house: Int) -> Text { "{house + 1} {names[buyer]} Street" }
 
-// Day by day, with each day's closed boxes first, and otherwise the oldest first.
+// Day by day, then stage by stage, and otherwise the oldest first.
 fn Model.queue(self) -> List<Text> {
   var queue = List<Text>()
   for day in 0..=(@day + 9) {
-    for stage in [ModelStage.closed, :open] {
-      due = @boxes.filter(box => box.stage == stage and box.deadline() == day)
+    for label in ["being packed", "closed", "open"] {
+      due = @boxes.filter(box => box.label() == label and box.deadline() == day)
       queue.append(due.map(box => @describe(box)))
     }
   }
@@ -209,6 +236,10 @@ fn Sale.apply(self, step: Step, boxes: [ShownBox], houses: [Int]) -> Bool {
       id = @plants[plant].id
       @maker.post_call(Server.shipping.take_out(id_of_box_with(boxes, id), id))
     }
+    :start_packing(nth) =>
+      @maker.post_call(Server.shipping.start_packing(nth_box(boxes, nth)?.id else ""))
+    :stop_packing(nth) =>
+      @maker.post_call(Server.shipping.stop_packing(nth_box(boxes, nth)?.id else ""))
     :ship(nth) => @maker.post_call(shipping(nth_box(boxes, nth) else return false))
     :set_on_sale(plant, is_on_sale) =>
       @maker.post_call(Server.stock.set_on_sale(as_stocked(@plants[plant]), is_on_sale))
@@ -316,4 +347,30 @@ test "a sale that shrinks its sizes, reopens a box and ships a closed one matche
     :take_out(4),  // Refused: it has shipped.
     :claim_one(1, 0),
   ]) == [0, 5, 8, 13, 15, 23]
+}
+
+test "a sale that packs two boxes of one buyer's, who keeps moving, matches the model" {
+  expect compare([
+    :claim_one(0, 0),
+    :start_packing(0),
+    :put_back(0, 0),  // This is refused, and so are the next two.
+    :close(0, 0),
+    :reopen(0, 0),
+    :move_house(0),
+    :claim_one(0, 4),
+    :claim_one(0, 3),
+    :start_packing(1),
+    :move_house(0),
+    :start_packing(0),
+    :take_out(3),
+    :stop_packing(1),  // It's open again.
+    :stop_packing(1),
+    :stop_packing(0),  // So this one comes back closed.
+    :start_packing(0),
+    :move_house(0),
+    :ship(0),
+    :stop_packing(0),  // Refused: it has shipped.
+    :start_packing(1),
+    :take_out(4),
+  ]) == [2, 3, 4, 18]
 }

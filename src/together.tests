@@ -6,8 +6,10 @@ import server/scenarios { becomes_true, kill, start, wait }
 import ../share/cutting { Details }
 import ./account { signed_in }
 import ./addresses { buyer }
+import ../share/address { Address }
 import ./boxes { newest_box }
 import ./main { play }
+import ./packing { start_packing_for }
 import ./sale { claiming, open_box_of }
 import ./shipping { buyer_with_box, shipping }
 import ./stock { listed, names_on_sale }
@@ -50,6 +52,44 @@ test "if a claim races with shipping, just one succeeds, and no box leaves witho
       box = newest_box(ann)
       expect worked[0] != worked[1]
       expect box.parcel.holds(moss.id) == worked[0] and (box.stage is :shipped(_)) == worked[1]
+    })
+  })
+}
+
+test "if a claim and a move race with packing, the box is locked either before or after each" {
+  set_time_limit(2m)
+  play(() => {
+    (ann, maker, moss) = (buyer_with_box("ann"), signed_in("admin"), listed("Moss"))
+    (box, new_home) = (newest_box(ann), Address { recipient: "ann", lines: "2 New Road" })
+    simulate(only: [], () => {
+      calls = [
+        ann.new_call(claiming(moss, postage_shown: 0)),
+        ann.new_call(Server.addresses.save(Edit.of(some(copy box.address), some(copy new_home)))),
+        maker.new_call(Server.shipping.start_packing(box.id)),
+      ]
+
+      // The last task is the maker's, who reads the slip as soon as the box is locked.
+      results = tasks.map_index(3, i => {
+        (calls[i].send().status() == 200, maker.send(Server.shipping.one(box.id)).box)
+      })
+
+      slip = results[2].1
+      expect results[1].0 and results[2].0 and slip.parcel.holds(moss.id) == results[0].0
+      expect ann.send(Server.boxes.mine()) == [slip]
+    })
+  })
+}
+
+test "if a claim races with stopping packing, its buyer ends up with one open box" {
+  set_time_limit(2m)
+  play(() => {
+    (ann, maker, moss) = (buyer_with_box("ann"), signed_in("admin"), listed("Moss"))
+    stopping = Server.shipping.stop_packing(start_packing_for(ann))
+    simulate(only: [], () => {
+      attempts = [(copy ann, claiming(moss)), (copy maker, copy stopping)]
+      _ = tasks.map_index(2, i => attempts[i].0.send(attempts[i].1))
+      boxes = ann.send(Server.boxes.mine()).map(box => (box.stage, box.parcel.items.size))
+      expect boxes == [(:open, 2)] or boxes == [(:open, 1), (:closed, 1)]
     })
   })
 }
