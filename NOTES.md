@@ -43,10 +43,11 @@ The brief is silent on these. Each says what the app does today.
 - A buyer gives an address before their first claim. A change of address applies to every box that's open or closed.
 - If a listing's postage rises while a buyer's page is open, other than by a claim that they make there, their next press is refused once, with the reason.
 - Closing a box tells the maker that it can go now. Nothing can be added or put back while it's closed, and the next claim starts a new box. Of a closing and a reopening from two devices, the last to arrive stands.
-- Staff can start packing an open or closed box. Starting again changes nothing, and a shipped box can't be started.
+- Staff can start packing an open or closed box. They're warned first if it's open and not yet due. Starting again changes nothing, and a shipped box can't be started.
 - A box that's being packed isn't its buyer's open box, so their next claim starts another. They can't put anything back, close it or reopen it. It ships to the address that it had when packing began.
-- Staff can take a cutting out of a box that's being packed, and it stays locked.
-- When staff stop packing a box, it's open or closed as it was before, and follows its buyer's present address again. If they now have another open box, it comes back closed. Stopping a box that's open or closed changes nothing, and a shipped box can't be stopped.
+- "Print slip" is offered only for a box that's being packed or has shipped. Any other box says on paper that it can still change.
+- Staff can take a cutting out of a box that's being packed, and are told to print the slip again, or to throw it away if that empties the box. The box stays locked.
+- When staff stop packing a box, they're told to throw the slip away. The box is open or closed as it was before, and follows its buyer's present address again. If they now have another open box, it comes back closed. Stopping a box that's open or closed changes nothing, and a shipped box can't be stopped.
 - The maker may ship an open or closed box without packing it first. If it changes while they have its Ship dialog open, they're told, and it isn't shipped.
 - Shipping can't be undone.
 - The most urgent box has the earliest last shipping day. On the same day, boxes that are being packed come first, then closed ones, then open ones, and within each the oldest.

@@ -127,7 +127,8 @@ fieldset[name=code] { display: contents }
 /* The maker's queue */
 .queue { display: grid; gap: .6rem; margin: 0; padding: 0; list-style: none }
 .queue > li > h2 { margin: 1rem 0 .5rem }
-.queued { display: grid; grid-template-columns: 6rem minmax(0, 1fr) 15rem auto; align-items: center; gap: .5rem 1.25rem; padding: .9rem 1rem }
+.queued { display: grid; grid-template-columns: 6rem minmax(0, 1fr) 15rem minmax(15rem, auto); align-items: center; gap: .5rem 1.25rem; padding: .9rem 1rem }
+.queued > .actions { justify-content: end }
 .queued .carton { gap: 2px; padding: 3px; border-width: 3px }
 .queued .cell { border-radius: 2px; border-width: 1px }
 .who h3, .when p { display: flex; flex-wrap: wrap; align-items: center; gap: 0 .5rem }
@@ -137,15 +138,18 @@ fieldset[name=code] { display: contents }
 .packed { margin: 0; padding-inline-start: 1.1rem }
 .tracking { align-items: end }
 
+@media screen {
+  .print-only { display: none }
+}
+
 @media print {
   .screen-only { display: none }
   .shell { background: none }
 }
 
 @media (max-width: 52rem) {
-  .queued { grid-template-columns: 4.5rem minmax(0, 1fr) auto; column-gap: .75rem }
-  .queued > .who { grid-column: 2 / -1 }
-  .queued > .when { grid-column: 1 / 3 }
+  .queued { grid-template-columns: 4.5rem minmax(0, 1fr); column-gap: .75rem }
+  .queued > .when, .queued > .actions { grid-column: 1 / -1 }
   .box { grid-template-columns: minmax(0, 1fr) }
   .box .carton { max-width: 20rem; margin-inline: auto }
   .sale { grid-template-columns: minmax(0, 1fr) }

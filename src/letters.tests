@@ -2,6 +2,7 @@ import server/scenarios { Checkpoint, checkpoint, last_as_reply, wait }
 import ./account { signed_in }
 import ./boxes { newest_box }
 import ./main { play }
+import ./packing { start_packing_for }
 import ./people { id_of }
 import ./sale { claiming }
 import ./shipping { buyer_with_box, shipping }
@@ -41,15 +42,16 @@ test "a buyer is told what's left when the maker takes a cutting out" {
     (ann, maker, moss) =
       (buyer_with_box("ann"), signed_in("admin"), listed("Moss", space: 6, wait_days: 1))
     ann.send(claiming(moss))
+    if each(false, true) { _ = start_packing_for(ann) }
     (box, since) = (newest_box(ann), checkpoint())
-    maker.send(Server.shipping.take_out(box.id, moss.id))
+    _ = maker.send(Server.shipping.take_out(box.id, moss.id))
     lines = only_mail("ann", since)
     expect lines[0].starts_with("We've taken Moss out")
       and lines[0].ends_with("ships by 2027-03-08.")
     expect lines[3] == "Total: 9.00 USD"
 
     later = checkpoint()
-    maker.send(Server.shipping.take_out(box.id, box.parcel.items[0].cutting_id))
+    _ = maker.send(Server.shipping.take_out(box.id, box.parcel.items[0].cutting_id))
     expect only_mail("ann", later)[0].ends_with("there's no postage to pay either.")
   })
 }

@@ -63,10 +63,10 @@ test "a box stays locked as staff take cuttings out, until it's gone" {
     (ann, maker, orchid) = (buyer_with_box("ann"), signed_in("admin"), listed("Orchid"))
     ann.send(claiming(orchid))
     id = start_packing_for(ann)
-    maker.send(Server.shipping.take_out(id, orchid.id))
+    needs_new_slip = maker.send(Server.shipping.take_out(id, orchid.id))
     box = newest_box(ann)
-    expect box.stage is :packing(_) and box.parcel.total() == 9
-    maker.send(Server.shipping.take_out(id, box.parcel.items[0].cutting_id))
+    expect needs_new_slip and box.stage is :packing(_) and box.parcel.total() == 9
+    expect not maker.send(Server.shipping.take_out(id, box.parcel.items[0].cutting_id))
     expect ann.send(Server.boxes.mine()).is_empty()
     expect maker.send(Server.shipping.start_packing(id)) fails e and e.kind is :not_found
   })

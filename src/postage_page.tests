@@ -21,7 +21,7 @@ fn Elsewhere.happen_to(self, ann: TestClient) {
   match self {
     :nothing => {}
     :ship => maker.send(shipping(box))
-    :take_out => maker.send(Server.shipping.take_out(box.id, box.parcel.items[0].cutting_id))
+    :take_out => _ = maker.send(Server.shipping.take_out(box.id, box.parcel.items[0].cutting_id))
     :raise_postage => change_settings(it => it.sizes[0].postage = 7)
     :close => ann.send(Server.boxes.close(box.id))
     :claim_another => ann.send(claiming(listed("Vine", space: 2)))

@@ -140,16 +140,18 @@ export mutation set_tracking(
   shipment.tracking
 }
 
-// For a cutting that has wilted, or that its buyer no longer wants. It's left off sale.
+// For a cutting that has wilted, or that its buyer no longer wants. It's left off sale. Returns
+// whether the box is still being packed, and so needs a new slip.
 export mutation take_out(
   staff: Staff,
   edit db: State,
   edit tx: Tx,
   box_id: Text,
   cutting_id: Text,
-) {
+) -> Bool {
   box = unshipped(access.box(db, staff, box_id))
   item = item_in(box, cutting_id)
   remove_from(edit db, box_id, box, cutting_id)
   letters.say_taken_out(db, edit tx, box, item)
+  box.stage is :packing(_) and db.boxes.has(box_id)
 }

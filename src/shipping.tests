@@ -71,9 +71,11 @@ test "nothing changes a shipped box, and the next claim starts a new one" {
       expect ann.send(call) fails e and e.message == reason
     }
 
-    for call in [shipping(box), shipping(as_shipped), Server.shipping.take_out(id, fern_id)] {
+    for call in [shipping(box), shipping(as_shipped)] {
       expect helper.send(call) fails e and e.message == reason
     }
+
+    expect helper.send(Server.shipping.take_out(id, fern_id)) fails e and e.message == reason
 
     // Her page may still say that the moss fits for nothing.
     moss = listed("Moss")
@@ -119,7 +121,7 @@ test "a cutting that the maker takes out is off sale until they list it again" {
     orchid = listed("Orchid", space: 6, wait_days: 2)
     ann.send(claiming(orchid))
     wait(24h)
-    maker.send(Server.shipping.take_out(newest_box(ann).id, orchid.id))
+    _ = maker.send(Server.shipping.take_out(newest_box(ann).id, orchid.id))
     expect open_box_of(ann) == "ann's fern: Small 5.00 by 2027-03-08" and names_on_sale().is_empty()
     maker.send(Server.stock.set_on_sale(as_stocked(orchid), true))
     expect names_on_sale() == ["Orchid"]

@@ -5,6 +5,7 @@ import ./account { sign_in_by_form, signed_in }
 import ./addresses { move_to }
 import ./boxes { newest_box }
 import ./main { play }
+import ./packing { start_packing_for }
 import ./sale { claiming, open_box_of }
 import ./shipping { buyer_with_box, shipping }
 import ./stock { listed }
@@ -145,15 +146,18 @@ test "a printed slip has the box's address, contents and total, and none of the 
   play(() => {
     (ann, _, maker) = (buyer_with_box("ann"), buyer_with_box("bo"), signed_in("admin"))
     ann.send(claiming(listed("Orchid", price: 20, space: 6, wait_days: 2)))
-    is_shipped = each(false, true)
+    (is_packed, is_shipped) = (each(false, true), each(false, true))
+    if is_packed { _ = start_packing_for(ann) }
     if is_shipped { maker.send(shipping(newest_box(ann))) }
     _ = move_to(ann, "2 New Road", recipient: "Ann Ames")
     tab = maker.open_tab("/shipping/{newest_box(ann).id}")
     tab.resize(720, 1000)  // about the width of a sheet of paper
     controls: [Str] = if is_shipped {
       ["To ship", "Print slip", "Tracking number", "Save"]
+    } else if is_packed {
+      ["To ship", "Print slip", "Stop packing ann's box", "Ship ann's box", "Take out Orchid"]
     } else {
-      ["To ship", "Print slip", "Ship ann's box", "Take out Orchid"]
+      ["To ship", "Start packing ann's box", "Ship ann's box", "Take out Orchid"]
     }
 
     expect controls.all(control => tab.is_visible(control))
@@ -162,7 +166,7 @@ test "a printed slip has the box's address, contents and total, and none of the 
 
     expect tab.is_visible("Keep My Box Open") and tab.is_visible("ann's box")
     expect tab.texts(css("address"))
-      == [if is_shipped { "ann 1 ann Street" } else { "Ann Ames 2 New Road" }]
+      == [if is_packed or is_shipped { "ann 1 ann Street" } else { "Ann Ames 2 New Road" }]
     expect tab.texts(css(".what strong, .contents-list .price"))
       == ["Orchid", "$20.00", "ann's fern", "$4.00"]
     expect tab.texts(css(".receipt > div"))

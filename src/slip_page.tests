@@ -5,8 +5,10 @@ import ./account { signed_in }
 import ./addresses { buyer, move_to }
 import ./boxes { ShownBox, newest_box }
 import ./main { play }
+import ./packing { start_packing_for }
+import ./people { invited }
 import ./sale { claiming }
-import ./shipping { shipping }
+import ./shipping { buyer_with_box, shipping }
 import ./stock { listed }
 
 with scenarios, test_tabs
@@ -25,11 +27,10 @@ test "a box ships as its slip was printed, though its buyer then claims more or 
     ann.send(claiming(listed("Fern")))
     id = newest_box(ann).id
     tab = maker.open_tab("/shipping/{id}")
-    if not tab.is_visible("Print slip") {
-      tab.click("Start packing ann's box")
-      tab.click("Start packing")
-    }
-
+    expect not tab.is_visible("Print slip")
+    tab.click("Start packing ann's box")
+    expect tab.has_text(css("dialog"), "This box is still open, and could wait until Mon, Mar 8.")
+    tab.click(css("dialog button", text: "Start packing"))
     printed = slip(tab)
     expect tab.is_visible("Print slip") and printed == ["ann 1 ann Street", "Fern", "Total $9.00"]
 
@@ -81,14 +82,15 @@ test "a sheet says that its box can still change, or else nothing that its buyer
     box = newest_box(ann)
     if is_closed { ann.send(Server.boxes.close(box.id)) }
     tab = maker.open_tab("/shipping/{box.id}")
-    if is_packed and tab.is_visible("Start packing ann's box") {
+    if is_packed {
       tab.click("Start packing ann's box")
-      if not is_closed { tab.click("Start packing") }
+      if not is_closed { tab.click(css("dialog button", text: "Start packing")) }
     }
 
     if is_shipped { maker.send(shipping(newest_box(ann))) }
     wait(3s)
     can_change = sheet_says(tab, "This box can still change")
+    expect can_change == not (is_packed or is_shipped)
     expect tab.is_visible("Print slip") == not can_change
     if can_change { return }
 
@@ -98,5 +100,91 @@ test "a sheet says that its box can still change, or else nothing that its buyer
       wait(3s)
       expect slip(tab) == printed
     }
+  })
+}
+
+test "a box that can still change says so on paper alone, even from its Ship dialog" {
+  play(() => {
+    ann = buyer_with_box("ann")
+    tab = signed_in("admin").open_tab(each("/shipping", "/shipping/{newest_box(ann).id}"))
+    tab.click("Ship ann's box")
+    expect not tab.screen().contains("can still change")
+    expect sheet_says(tab, "This box can still change")
+  })
+}
+
+test "the maker starts packing from the queue, with a warning only for an open box that can wait" {
+  play(() => {
+    (ann, bo, _) = (buyer_with_box("ann"), buyer_with_box("bo"), buyer_with_box("cy", wait_days: 0))
+    bo.send(Server.boxes.close(newest_box(bo).id))
+    tab = signed_in("admin").open_tab("/shipping")
+    tab.click("Start packing ann's box")
+    tab.click("Not yet")
+    for name in ["bo", "cy"] { tab.click("Start packing {name}'s box") }
+    expect tab.texts(css(".queued h3")) == ["cy Being packed", "bo Being packed", "ann Open"]
+    expect tab.texts(css(".when strong")) == ["Mon, Mar 1", "Mon, Mar 8", "Mon, Mar 8"]
+
+    tab.click("Start packing ann's box")
+    tab.click(css("dialog button", text: "Start packing"))
+    _ = move_to(ann, "2 New Road")
+    wait(3s)
+    tab.click("Ship ann's box")
+    expect tab.texts(css("dialog address")) == ["ann 1 ann Street"]
+    expect not tab.has_text(css("dialog"), "still open")
+    tab.click("Mark shipped")
+    expect newest_box(ann).stage is :shipped(_) and newest_box(ann).address.lines == "1 ann Street"
+  })
+}
+
+test "whoever stops packing a box is told to throw its slip away" {
+  play(() => {
+    ann = buyer_with_box("ann")
+    tab = invited("sam", :staff).0.open_tab("/shipping/{start_packing_for(ann)}")
+    _ = move_to(ann, "2 New Road")
+    wait(3s)
+    tab.click("Stop packing ann's box")
+    tab.click("Keep packing")
+    expect tab.is_visible("Being packed") and tab.texts(css("address")) == ["ann 1 ann Street"]
+
+    tab.click("Stop packing ann's box")
+    expect tab.has_text(css("dialog"), "Throw the slip away")
+    tab.click(css("dialog button", text: "Stop packing"))
+    expect tab.is_visible("Open") and not tab.is_visible("Print slip")
+    expect tab.texts(css("address")) == ["The Owner 2 New Road"]
+  })
+}
+
+test "whoever takes a cutting out of a box that's being packed is told to print the slip again" {
+  play(() => {
+    ann = buyer_with_box("ann")
+    ann.send(claiming(listed("Orchid", price: 20, space: 6, wait_days: 2)))
+    tab = invited("sam", :staff).0.open_tab("/shipping/{start_packing_for(ann)}")
+    figures = css(".deadline strong, .receipt > div:not(:first-child)")
+    expect tab.texts(figures) == ["Wed, Mar 3", "Postage, Medium $8.00", "Total $32.00"]
+    tab.click("Take out Orchid")
+    expect tab.has_text(css("dialog"), "Print the slip again.")
+    tab.click("Take it out")
+    expect tab.texts(figures) == ["Mon, Mar 8", "Postage, Small $5.00", "Total $9.00"]
+    expect tab.is_visible("Orchid is out. Print the slip again.")
+    expect tab.is_visible("Being packed") and not sheet_says(tab, "Print the slip again")
+
+    tab.click("Take out ann's fern")
+    expect tab.has_text(css("dialog"), "throw its slip away")
+    tab.click("Take it out")
+    expect tab.is_visible("No boxes are waiting")
+  })
+}
+
+test "they're told so too if packing began while they were being asked" {
+  play(() => {
+    ann = buyer_with_box("ann")
+    ann.send(claiming(listed("Orchid")))
+    tab = invited("sam", :staff).0.open_tab("/shipping/{newest_box(ann).id}")
+    tab.click("Take out Orchid")
+    expect not tab.has_text(css("dialog"), "slip")
+    _ = start_packing_for(ann)
+    wait(3s)
+    tab.click("Take it out")
+    expect tab.is_visible("Orchid is out. Print the slip again.")
   })
 }

@@ -10,7 +10,8 @@ import ../../src/boxes { ShownBox }
 import ../../src/shipping { Tracking }
 import ../../src/shop
 import ./layout { Field, Wide }
-import ./parcel_views { AddressBlock, Contents, Deadline, SizeAndCost, StageBadge }
+import ./pack_button { PackButton }
+import ./parcel_views { AddressBlock, Contents, Deadline, NotASlip, SizeAndCost, StageBadge }
 import ./ship_button { ShipButton }
 
 view OrderScreen(id: Text) at "/shipping/{id}" in Wide {
@@ -23,10 +24,16 @@ view OrderScreen(id: Text) at "/shipping/{id}" in Wide {
   <header>
     <hgroup><h1>"{@order.buyer}'s box"</h1> <p><StageBadge stage={@box.stage}/></p></hgroup>
     <div class="row screen-only">
-      <button on.click={window.print()}><Icon name={icons.printer}/> "Print slip"</button>
-      if @is_waiting { <ShipButton order={@order} shop={@shop}/> }
+      if @box.stage is :packing(_) | :shipped(_) {
+        <button on.click={window.print()}><Icon name={icons.printer}/> "Print slip"</button>
+      }
+      if @is_waiting {
+        <PackButton order={@order} shop={@shop}/>
+        <ShipButton order={@order} shop={@shop}/>
+      }
     </div>
   </header>
+  <NotASlip stage={@box.stage}/>
   <article class="card box">
     <div class="stack">
       <div class="fields notes">
@@ -53,21 +60,35 @@ view TakeOut(box: ShownBox, item: Item) {
     class="ghost small screen-only"
     aria-label="Take out {item.name}"
     on.click={
-      detail =
-        "The buyer is told, and won't pay for it. It stays off sale until you put it on sale again."
       if await dialog.confirm(
         "Take out {item.name}?",
-        detail,
+        what_taking_out_does(box),
         accept: "Take it out",
         is_destructive: true,
       ) {
-        await Server.shipping.take_out(box.id, item.cutting_id)
+        // Someone may have started packing it since the question was asked.
+        needs_new_slip = await Server.shipping.take_out(box.id, item.cutting_id)
+        if needs_new_slip {
+          toasts.show("{item.name} is out. Print the slip again.", kind: :warning)
+        }
+
         if box.parcel.items.size == 1 { router.replace("/shipping") }
       }
     }
   >
     "Take out"
   </button>
+}
+
+fn what_taking_out_does(box: ShownBox) -> Text {
+  usual =
+    "The buyer is told, and won't pay for it. It stays off sale until you put it on sale again."
+  if box.stage is not :packing(_) { return usual }
+  if box.parcel.items.size == 1 {
+    return "{usual} This empties the box, so throw its slip away."
+  }
+
+  "{usual} Print the slip again."
 }
 
 view TrackingForm(box: ShownBox) {

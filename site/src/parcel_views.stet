@@ -137,3 +137,12 @@ pub view StageBadge(stage: Stage) {
     :shipped(day) => <span class="badge success">"Shipped {words.day(day)}"</span>
   }
 }
+
+// The browser can print any box, so this tells a sheet that isn't safe to pack from.
+pub view NotASlip(stage: Stage) {
+  if stage is :open | :closed {
+    <p class="alert warning print-only">
+      <strong>"This box can still change. Start packing it before you print its slip."</strong>
+    </p>
+  }
+}

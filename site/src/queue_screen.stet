@@ -4,6 +4,7 @@ import widgets/tabs
 import ../../src/shipping { Order }
 import ../../src/shop { Shop }
 import ./layout { Wide }
+import ./pack_button { PackButton }
 import ./parcel_views { BoxDrawing, StageBadge, TimeLeft }
 import ./ship_button { ShipButton }
 import ./shipped_table { ShippedTable }
@@ -114,6 +115,9 @@ view QueuedBox(order: Order, shop: Shop) {
       </p>
       <small class="muted">"Set by {@parcel.most_delicate().name}"</small>
     </div>
-    <ShipButton order={order} shop={shop}/>
+    <div class="row actions">
+      <PackButton order={order} shop={shop}/>
+      <ShipButton order={order} shop={shop}/>
+    </div>
   </div>
 }

@@ -6,7 +6,7 @@ import ../../src/boxes { ShownBox }
 import ../../src/shipping { Order }
 import ../../src/shop { Shop }
 import ./layout { Field }
-import ./parcel_views { AddressBlock }
+import ./parcel_views { AddressBlock, NotASlip }
 import ./words
 
 // Shipping can't be undone, so this first shows what should be in the box, and where it goes.
@@ -16,7 +16,7 @@ pub view ShipButton(order: Order, shop: Shop) {
   var is_asking = false
 
   <button
-    class.primary={@is_due or order.box.stage is :closed}
+    class.primary={@is_due or order.box.stage is :closed | :packing(_)}
     aria-label="Ship {order.buyer}'s box"
     on.click={@is_asking = true}
   >
@@ -34,9 +34,10 @@ pub view ShipButton(order: Order, shop: Shop) {
       >
         if order.box.stage is :open and not @is_due {
           <p class="alert warning">
-            "This box is still open, and could wait until {words.day(order.box.parcel.deadline())}. If it ships now, anything more will need new postage."
+            "{words.could_wait(order.box.parcel.deadline())} If it ships now, anything more will need new postage."
           </p>
         }
+        <NotASlip stage={order.box.stage}/>  // An open dialog is printed in place of the page.
         <LastCheck box={order.box}/>
         <Field label="Tracking number, if there is one" name="tracking" autocomplete="off"/>
         <footer>

@@ -28,6 +28,10 @@ pub fn time_left(deadline: Date, today: Date) -> Text {
   }
 }
 
+pub fn could_wait(deadline: Date) -> Text {
+  "This box is still open, and could wait until {day(deadline)}."
+}
+
 pub fn room(parcel: Parcel) -> Text {
   "{parcel.size().name} box, {parcel.space_used()} of {spaces(parcel.size().capacity)}"
 }
