@@ -46,6 +46,7 @@ The brief is silent on these. Each says what the app does today.
 - Staff can start packing an open or closed box. They're warned first if it's open and not yet due. Starting again changes nothing, and a shipped box can't be started.
 - A box that's being packed isn't its buyer's open box, so their next claim starts another. They can't put anything back, close it or reopen it. It ships to the address that it had when packing began.
 - "Print slip" is offered only for a box that's being packed or has shipped. Any other box says on paper that it can still change.
+- The address form names each of a buyer's boxes that's being packed, says that it keeps its old address, and tells them to ask the shop.
 - Staff can take a cutting out of a box that's being packed, and are told to print the slip again, or to throw it away if that empties the box. The box stays locked.
 - When staff stop packing a box, they're told to throw the slip away. The box is open or closed as it was before, and follows its buyer's present address again. If they now have another open box, it comes back closed. Stopping a box that's open or closed changes nothing, and a shipped box can't be stopped.
 - The maker may ship an open or closed box without packing it first. If it changes while they have its Ship dialog open, they're told, and it isn't shipped.

@@ -89,6 +89,10 @@ pub fn open_box(db: State, user: User) -> (Text, SavedBox)? {
   db.boxes.find(it => it.open_for, user.id)
 }
 
+pub fn has_box_being_packed(db: State, user: User) -> Bool {
+  db.boxes.count_by(it => it.packing_for, user.id) > 0
+}
+
 pub fn has_open_box(db: State, _staff: Staff, buyer_id: Text) -> Bool {
   db.boxes.count_by(it => it.open_for, buyer_id) > 0
 }

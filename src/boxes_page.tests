@@ -1,9 +1,12 @@
 // A buyer's boxes, as they see them.
 import test_tabs { css, wait }
 import server/scenarios
+import ./account { signed_in }
 import ./addresses { buyer }
 import ./main { play }
+import ./packing { start_packing_for }
 import ./sale { claiming, open_box_of }
+import ./shipping { shipping }
 import ./shop { change_settings }
 import ./stock { listed }
 
@@ -63,6 +66,69 @@ test "a buyer closes their box, and reopens it" {
     expect not tab.is_visible("Put back Moss")
     tab.click("Reopen")
     expect tab.is_visible("Your open box") and tab.is_visible("Put back Moss")
+  })
+}
+
+test "a buyer sees that their box is being packed, and a claim starts another at the postage shown" {
+  play(() => {
+    (ann, maker, _) = (buyer("ann"), signed_in("admin"), listed("Moss"))
+    ann.send(claiming(listed("Fern")))
+    id = start_packing_for(ann)
+    tab = ann.open_tab("/boxes")
+    expect tab.texts(css(".box h2")) == ["Being packed"] and tab.count(css(".box button")) == 0
+    expect not tab.is_visible("Change address")
+
+    tab.click("Go to the sale")
+    expect tab.is_visible("New Small box, $5.00 postage")
+    tab.click("Add Moss to my box")
+    tab.click("My boxes")
+    boxes = css(".box h2, .box .what strong, .box .total")
+    expect tab.texts(boxes)
+      == ["Your open box", "Moss", "Total $9.00", "Being packed", "Fern", "Total $9.00"]
+
+    maker.send(shipping(maker.send(Server.shipping.one(id)).box))
+    wait(3s)
+    expect tab.texts(css("summary")) == ["Shipped Mon, Mar 1 Fern $9.00"]
+    expect open_box_of(ann) == "Moss: Small 5.00 by 2027-03-08"
+  })
+}
+
+test "a press that was meant for a box that's now being packed is refused once, and says why" {
+  play(() => {
+    (ann, _) = (buyer("ann"), listed("Moss"))
+    ann.send(claiming(listed("Fern")))
+    tab = ann.open_tab("/")
+    expect tab.is_visible("Fits, with no extra postage")
+    _ = start_packing_for(ann)
+    wait(1s)
+    tab.click("Add Moss to my box")
+    expect tab.has_text(css("body"), "Your box is being packed, so this would start a new one.")
+    expect open_box_of(ann) == "no box"
+    wait(1s)
+    tab.click("Add Moss to my box")
+    expect open_box_of(ann) == "Moss: Small 5.00 by 2027-03-08"
+  })
+}
+
+test "a buyer who moves is told that a box that's being packed still goes to the old address" {
+  play(() => {
+    ann = buyer("ann")
+    ann.send(claiming(listed("Fern")))
+    id = start_packing_for(ann)
+    ann.send(claiming(listed("Moss")))
+    tab = ann.open_tab("/account")
+    expect tab.has_text(css(".alert"), "a new address won't apply to it")
+    tab.type("Address", "2 New Road")
+    tab.click("Save address")
+    expect tab.texts(css(".alert")) == [
+      "Your box with Fern is being packed, so it still goes to ann, 1 ann Street. To send it elsewhere, ask the shop.",
+    ]
+    tab.click("My boxes")
+    expect tab.texts(css("address")) == ["ann 2 New Road", "ann 1 ann Street"]
+
+    signed_in("admin").send(Server.shipping.stop_packing(id))
+    tab.visit("/account")
+    expect tab.count(css(".alert")) == 0
   })
 }
 

@@ -14,12 +14,13 @@ import ./stock { listed, names_on_sale }
 with scenarios, test_tabs
 
 // What the maker does, or the buyer does on another device.
-type Elsewhere = nothing | ship | take_out | raise_postage | close | claim_another
+type Elsewhere = nothing | start_packing | ship | take_out | raise_postage | close | claim_another
 
 fn Elsewhere.happen_to(self, ann: TestClient) {
   (maker, box) = (signed_in("admin"), newest_box(ann))
   match self {
     :nothing => {}
+    :start_packing => maker.send(Server.shipping.start_packing(box.id))
     :ship => maker.send(shipping(box))
     :take_out => _ = maker.send(Server.shipping.take_out(box.id, box.parcel.items[0].cutting_id))
     :raise_postage => change_settings(it => it.sizes[0].postage = 7)

@@ -83,7 +83,7 @@ export mutation claim_cutting(
 
   open = access.open_box(db, user)
   item = Item(id, cutting.details, db.today(tx.now))
-  parcel = agreed_parcel(db, open?.1.parcel, item, postage_shown)
+  parcel = agreed_parcel(db, user, open?.1.parcel, item, postage_shown)
   box_id = open?.0 else tx.new_id()
   box = SavedBox { buyer_id: user.id, parcel, stage: :open }
   if open is none { db.boxes.insert(box_id, box) } else { db.boxes.put(box_id, box) }
@@ -97,7 +97,7 @@ const changed_listing =
   "The maker has just changed this listing. Have another look before you add it."
 
 // Returns the parcel with the item in it, unless it doesn't fit or costs more than was shown.
-fn agreed_parcel(db: State, open: Parcel?, item: Item, postage_shown: Money) -> Parcel {
+fn agreed_parcel(db: State, user: User, open: Parcel?, item: Item, postage_shown: Money) -> Parcel {
   claim if succeeds { result.postage() - (open?.postage() else 0) <= postage_shown }
   claim if succeeds { result.items.has(item) }
   claim if succeeds {
@@ -119,8 +119,15 @@ fn agreed_parcel(db: State, open: Parcel?, item: Item, postage_shown: Money) -> 
   )
 
   if offer.extra_postage > postage_shown {
+    is_locked_out = open is none and access.has_box_being_packed(db, user)
+    cause = if is_locked_out {
+      "Your box is being packed, so this would start a new one. "
+    } else {
+      ""
+    }
+
     fail calls.invalid(
-      "The postage for {item.name} has gone up since you saw it, so it wasn't added. Check the new postage, and add it again if you still want it."
+      "{cause}The postage for {item.name} has gone up since you saw it, so it wasn't added. Check the new postage, and add it again if you still want it."
     )
   }
 

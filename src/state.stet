@@ -44,6 +44,7 @@ pub data SavedBox { buyer_id: Text, parcel: Parcel, stage: Stage }
 pub data BoxIndexes {
   buyer: store.Index<Text>,
   open_for: store.Index<Text>,
+  packing_for: store.Index<Text>,
   is_shipped: store.Index<Bool>,
   shipped_on: store.Index<Date>,
 }
@@ -53,6 +54,7 @@ pub BoxIndexes is store.Indexes<Text, SavedBox> {
     @buyer.add(box.buyer_id)
     @is_shipped.add(box.stage is :shipped(_))
     if box.stage is :shipped(day) { @shipped_on.add(day) }
+    if box.stage is :packing(_) { @packing_for.add(box.buyer_id) }
 
     // The store refuses a change that would give a buyer a second open box.
     if box.stage is :open { @open_for.add_unique(box.buyer_id) }

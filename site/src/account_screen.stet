@@ -18,7 +18,7 @@ view AccountScreen() at "/account" in Narrow {
   <div class="card stack">
     <hgroup>
       <h2>"Where your boxes go"</h2>
-      <p>"A change applies to any box that hasn't shipped. Only you and the shop can see it."</p>
+      <p>"A change applies to any box that's open or closed. Only you and the shop can see it."</p>
     </hgroup>
     <AddressForm saved={@address} on.save={toasts.show("Your address is saved.", kind: :success)}>
       <button class="primary">"Save address"</button>

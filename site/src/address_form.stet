@@ -1,7 +1,9 @@
 import editing { Draft }
 import ../../share/address { Address }
 import ../../src/addresses
+import ../../src/boxes
 import ./layout { Field }
+import ./words
 
 // `children` are the form's buttons.
 pub view AddressForm(saved: Address?, on.save, children: view()) {
@@ -25,6 +27,24 @@ pub view AddressForm(saved: Address?, on.save, children: view()) {
         required
       ></textarea>
     </label>
+    <BoxesBeingPacked saved={saved}/>
     <footer>children()</footer>
   </form>
+}
+
+// These boxes don't follow a change of address.
+view BoxesBeingPacked(saved: Address?) {
+  live mine = Server.boxes.mine()
+
+  for box in (@mine else []) if box.stage is :packing(_) {
+    <p class="alert" class.warning={box.address != saved} role="status">
+      "Your box with {words.contents(box.parcel)} is being packed, so "
+      if box.address == saved {
+        "a new address won't apply to it."
+      } else {
+        "it still goes to {box.address.recipient}, {box.address.lines.lines().join(", ")}."
+      }
+      " To send it elsewhere, ask the shop."
+    </p>
+  }
 }

@@ -18,6 +18,7 @@ view BoxesScreen() at "/boxes" in Wide {
   live listings = await Server.sale.listings()
   live payment_note = await Server.boxes.payment_note()
   live open = @mine.first_where(box => box.stage is :open)
+  live packing = @mine.filter(box => box.stage is :packing(_))
   live closed = @mine.filter(box => box.stage is :closed)
   live shipped = @mine.filter(box => box.stage is :shipped(_))
 
@@ -32,7 +33,7 @@ view BoxesScreen() at "/boxes" in Wide {
       <a class="button primary" href="/">"Go to the sale"</a>
     </div>
   }
-  for box in @closed {
+  for box in @packing + @closed {
     <WaitingBox box={box} shop={@shop} payment_note={@payment_note}/>
   }
   if @open is some(box) {
@@ -46,16 +47,25 @@ view BoxesScreen() at "/boxes" in Wide {
 // A box that hasn't shipped.
 view WaitingBox(box: ShownBox, shop: Shop, payment_note: Str) {
   live is_open = box.stage is :open
+  live is_packing = box.stage is :packing(_)
 
   <article class="card box" class.open={@is_open} class.closed={not @is_open}>
     <header>
       <hgroup>
         <h2>
-          if @is_open { "Your open box" } else { "Closed and ready to ship" }
+          if @is_open {
+            "Your open box"
+          } else if @is_packing {
+            "Being packed"
+          } else {
+            "Closed and ready to ship"
+          }
         </h2>
         <p>
           if @is_open {
             "Keep adding until it ships. You can put a cutting back on the day that you claim it."
+          } else if @is_packing {
+            "The shop is packing this box, so you can't change it now."
           } else {
             "The shop knows that it can go now."
           }
@@ -65,7 +75,7 @@ view WaitingBox(box: ShownBox, shop: Shop, payment_note: Str) {
         <button on.click={await Server.boxes.close(box.id)}>
           <Icon name={icons.package_check}/> "I'm done, close my box"
         </button>
-      } else {
+      } else if not @is_packing {
         <button on.click={await Server.boxes.reopen(box.id)}>
           <Icon name={icons.package_open}/> "Reopen"
         </button>
@@ -82,7 +92,11 @@ view WaitingBox(box: ShownBox, shop: Shop, payment_note: Str) {
         <div>
           <h3>"Going to"</h3>
           <AddressBlock address={box.address}/>
-          <a href="/account">"Change address"</a>
+          if @is_packing {
+            <small class="muted">"To send it elsewhere, ask the shop."</small>
+          } else {
+            <a href="/account">"Change address"</a>
+          }
         </div>
         if not payment_note.is_blank() { <div><h3>"How to pay"</h3> <p>{payment_note}</p></div> }
       </div>
