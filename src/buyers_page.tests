@@ -7,6 +7,7 @@ import ./boxes { newest_box }
 import ./main { play }
 import ./people { invited }
 import ./sale { claiming }
+import ./shipping { shipping }
 import ./stock { listed }
 
 with scenarios, test_tabs
@@ -43,6 +44,60 @@ test "two buyers of one name are told apart, and a disabled one's box is marked 
       expect tab.is_visible(sams[i].email) and not tab.is_visible(sams[1 - i].email)
       tab.set_printing(true)
       expect not tab.screen().contains("@")
+      tab.set_printing(false)
+    }
+  })
+}
+
+type Who = Int where 0 <= it < 2
+type Step = set_disabled(Who, Bool) | start_packing(Who) | ship(Who)
+
+test "whatever staff do, a box shows its own buyer's email, and a mark if it waits for a disabled one" (
+  steps: [Step; 5],
+) {
+  set_time_limit(5m)
+  play(() => {
+    (sams, maker, (helper, _)) = (two_sams(), signed_in("admin"), invited("hal", :staff))
+    box_ids = sams.map(sam => newest_box(sam.client).id)
+    tab = helper.open_tab("/shipping")
+    var is_disabled = [false, false], is_waiting = [true, true]
+    for step in steps {
+      match step {
+        :set_disabled(who, wanted) => {
+          maker.send(Server.people.set_disabled(sams[who].id, wanted))
+          is_disabled[who] = wanted
+        }
+        :start_packing(who) if is_waiting[who] =>
+          helper.send(Server.shipping.start_packing(box_ids[who]))
+        :ship(who) if is_waiting[who] => {
+          helper.send(shipping(helper.send(Server.shipping.one(box_ids[who])).box))
+          is_waiting[who] = false
+        }
+        else => {}
+      }
+
+      wait(3s)
+      for who in 0..2 {
+        if not is_waiting[who] { continue }
+        row = css(".queued:has(a[href='/shipping/{box_ids[who]}'])")
+        expect tab.has_text(row, sams[who].email)
+        expect tab.has_text(row, "Buyer disabled") == is_disabled[who]
+      }
+    }
+
+    for who in 0..2 {
+      tab.visit("/shipping/{box_ids[who]}")
+      expect tab.is_visible(sams[who].email)
+      expect tab.is_visible("Buyer disabled") == (is_disabled[who] and is_waiting[who])
+      if is_waiting[who] {
+        tab.click("Ship Sam's box")
+        expect tab.has_text(css("dialog"), "Buyer disabled") == is_disabled[who]
+        tab.click("Not yet")
+      }
+
+      // The slip goes in the parcel.
+      tab.set_printing(true)
+      expect not tab.screen().contains("@") and not tab.screen().contains("disabled")
       tab.set_printing(false)
     }
   })
