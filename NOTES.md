@@ -1,9 +1,7 @@
 # Notes
 
 ## Open questions
-The brief is silent on these. Each says what the app does today.
-
-- **Should a box show its buyer's email address?** It shows their name and postal address. Two buyers can have the same name, and the maker then can't tell which account a box belongs to.
+There are none.
 
 ## Rules that must always hold
 **Boxes**
@@ -27,7 +25,7 @@ The brief is silent on these. Each says what the app does today.
 | The maker (admin) | The same | Also change the shop's settings and postage, and give out roles |
 
 10. Only its buyer can add to a box. Only the maker or a helper can start or stop packing it, or ship it.
-11. No buyer sees another's box or address, or learns who claimed a cutting.
+11. No buyer sees another's box, address or email address, or learns who claimed a cutting.
 
 ## Other rules
 - A listing is one cutting. To sell several of a plant, the maker lists each.
@@ -51,6 +49,7 @@ The brief is silent on these. Each says what the app does today.
 - When staff stop packing a box, they're told to throw the slip away. The box is open or closed as it was before, and follows its buyer's present address again. If they now have another open box, it comes back closed. Stopping a box that's open or closed changes nothing, and a shipped box can't be stopped.
 - The maker may ship an open or closed box without packing it first. If it changes while they have its Ship dialog open, they're told, and it isn't shipped.
 - Shipping can't be undone.
+- Staff see the buyer's email address on each box in the queue, on its own screen and in its Ship dialog. A disabled buyer's waiting boxes are marked "Buyer disabled" there, and can still be packed and shipped. Neither is printed.
 - The most urgent box has the earliest last shipping day. On the same day, boxes that are being packed come first, then closed ones, then open ones, and within each the oldest.
 - A cutting can be put back only on the day of its claim.
 - A cutting that's put back goes on sale again, unless it no longer fits in any size. One that the maker takes out is off sale until they list it again. A box that loses its last cutting is gone.

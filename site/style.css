@@ -135,6 +135,7 @@ fieldset[name=code] { display: contents }
 .who h3 { font-size: 1.2rem }
 .who .badge { font-family: var(--font-sans) }
 .who p, .when p { margin: 0 }
+.buyer-account { display: flex; flex-wrap: wrap; align-items: center; gap: 0 .5rem }
 .packed { margin: 0; padding-inline-start: 1.1rem }
 .tracking { align-items: end }
 

@@ -2,6 +2,7 @@
 // test the user themselves.
 import calls
 import server/backend { Staff, User }
+import server/members { Member, Members }
 import server/private_rows { Private }
 import ../share/address { Address }
 import ../share/shop_settings { Settings }
@@ -116,6 +117,13 @@ pub fn shipped_boxes(db: State, _staff: Staff) -> List<(Text, SavedBox)> {
 
 pub fn box(db: State, _staff: Staff, id: Str) -> SavedBox {
   db.boxes.get(id) else fail calls.not_found("That box has been emptied, so it's gone.")
+}
+
+// ## Accounts
+
+// Its `name` is their email address.
+pub fn buyer_account(accounts: Members, _staff: Staff, buyer_id: Str) -> Member {
+  accounts.get(buyer_id) else panic("a buyer's account is never removed")
 }
 
 // ## Settings and addresses

@@ -1,10 +1,11 @@
 import server/access_test { Customer }
-import server/scenarios { anonymous }
+import server/scenarios { Reply, TestClient, anonymous }
 import server/two_worlds
 import ./account { joined, signed_in }
 import ./addresses { buyer, move_to }
 import ./boxes { newest_box }
 import ./main { play }
+import ./packing { start_packing_for }
 import ./people { invited }
 import ./photos { photographing }
 import ./sale { claiming }
@@ -65,6 +66,27 @@ test "nobody but staff can tell who claimed a cutting" with scenarios {
     )
     expect cy.send(claiming(fern)) fails _
   })
+}
+
+test "no other buyer or visitor can tell whose box is being packed, or where it goes"
+    with scenarios {
+  set_time_limit(5m)
+  two_worlds.run(play, worlds => {
+    (ann, bo) = (buyer_with_box("ann"), buyer_with_box("bo"))
+    _ = start_packing_for(bo)
+    _ = worlds.secretly_either(
+      owner: signed_in("admin"),
+      outsiders: [copy bo, anonymous()],
+      () => move_and_pack(ann, "1 Fern Way"),
+      () => move_to(ann, "2 Moss Lane"),
+    )
+    expect bo.send(Server.boxes.close(newest_box(ann).id)) fails e and e.kind is :not_found
+  })
+}
+
+fn move_and_pack(person: TestClient, lines: Str) -> Reply {
+  _ = move_to(person, lines)
+  signed_in("admin").post_call(Server.shipping.start_packing(newest_box(person).id))
 }
 
 test "no other buyer or visitor can tell whether someone's box has shipped" with scenarios {

@@ -102,3 +102,17 @@ test "whatever staff do, a box shows its own buyer's email, and a mark if it wai
     }
   })
 }
+
+test "a buyer is never sent another's email address" {
+  play(() => {
+    sams = two_sams()
+    id = newest_box(sams[1].client).id
+    tab = sams[0].client.open_tab("/")
+    for address in ["/boxes", "/account", "/shipping", "/shipping/{id}"] {
+      tab.visit(address)
+      expect not tab.received_text().contains("sam2")
+    }
+
+    expect sams[0].client.send(Server.shipping.one(id)) fails e and e.kind is :forbidden
+  })
+}

@@ -1,25 +1,44 @@
 // The maker's side of the boxes: which have to go first, packing them and marking them shipped.
 import calls { Edit, Seen }
-import server/backend { Staff, Tx, User }
+import server/backend { Request, Staff, Tx, User }
 import server/private_rows { Private }
 import ./access
 import ./account
 import ./boxes { ShownBox, item_in, remove_from, unshipped }
 import ./letters
-import ./state { SavedBox, Shipment, State }
+import ./state { database, SavedBox, Shipment, State }
 
 pub type Tracking = state.Tracking
 
-pub data Order { buyer: Text, box: ShownBox }
+pub data Order { buyer: Text, email: Text, is_buyer_disabled: Bool, box: ShownBox }
 
-fn order(db: State, staff: Staff, id: Str, box: SavedBox) -> Order {
-  Order {
+// The part of an order that's in the State, which doesn't have the accounts.
+data Entry { buyer_id: Text, buyer: Text, box: ShownBox }
+
+fn entry(db: State, staff: Staff, id: Str, box: SavedBox) -> Entry {
+  Entry {
+    buyer_id: box.buyer_id,
     buyer: account.name_of(db, box.buyer_id),
     box: boxes.shown(db, User.of_staff(staff), id, box),
   }
 }
 
-export query waiting(staff: Staff, db: State) -> List<Order> {
+// The accounts are read after the boxes, so that every buyer is among them.
+fn orders(staff: Staff, entries: [Entry]) -> List<Order> {
+  claim result.map(it => it.box) == entries.map(it => it.box)
+
+  accounts = database.members()
+  entries.map(it => {
+    member = access.buyer_account(accounts, staff, it.buyer_id)
+    Order { buyer: it.buyer, email: member.name, is_buyer_disabled: member.disabled, box: it.box }
+  })
+}
+
+export query waiting(staff: Staff, request: Request) -> List<Order> {
+  orders(staff, database.read(request, db => in_queue(db, staff)))
+}
+
+fn in_queue(db: State, staff: Staff) -> List<Entry> {
   // Every box that hasn't shipped is in the queue.
   claim succeeds and every id: Text {
     if db.boxes.row(id) is some(box) and box.stage is not :shipped(_) {
@@ -31,6 +50,7 @@ export query waiting(staff: Staff, db: State) -> List<Order> {
   claim succeeds and every it in result {
     db.boxes.row(it.box.id) is some(box)
       and box.stage is not :shipped(_)
+      and it.buyer_id == box.buyer_id
       and it.box.parcel == box.parcel
       and it.box.stage == box.stage
   }
@@ -40,24 +60,24 @@ export query waiting(staff: Staff, db: State) -> List<Order> {
 
   claim succeeds and is_by_urgency(result)
 
-  by_urgency(access.unshipped_boxes(db, staff).map(((id, box)) => order(db, staff, id, box)))
+  by_urgency(access.unshipped_boxes(db, staff).map(((id, box)) => entry(db, staff, id, box)))
 }
 
 // On the same day, boxes that are being packed come first, and open ones last, since they may still
 // grow. A sort keeps the order of equals, and the oldest are passed first.
-fn by_urgency(orders: List<Order>) -> List<Order> {
-  claim is_permutation(result, orders)
-  claim if orders.all_distinct(it => it.box.id) { result.all_distinct(it => it.box.id) }
+fn by_urgency(entries: List<Entry>) -> List<Entry> {
+  claim is_permutation(result, entries)
+  claim if entries.all_distinct(it => it.box.id) { result.all_distinct(it => it.box.id) }
   claim is_by_urgency(result)
 
-  orders.sorted_by(
+  entries.sorted_by(
     it => (it.box.parcel.deadline(), it.box.stage is not :packing(_), it.box.stage is :open)
   )
 }
 
-spec fn is_by_urgency(orders: [Order]) -> Bool {
-  every i in 1..orders.size {
-    (first, next) = (orders[i - 1].box, orders[i].box)
+spec fn is_by_urgency(entries: [Entry]) -> Bool {
+  every i in 1..entries.size {
+    (first, next) = (entries[i - 1].box, entries[i].box)
     first.parcel.deadline() < next.parcel.deadline()
       or (first.parcel.deadline() == next.parcel.deadline()
         and (first.stage is not :open or next.stage is :open)
@@ -65,19 +85,24 @@ spec fn is_by_urgency(orders: [Order]) -> Bool {
   }
 }
 
-export query shipped(staff: Staff, db: State) -> List<Order> {
-  access.shipped_boxes(db, staff).map(((id, box)) => order(db, staff, id, box))
+export query shipped(staff: Staff, request: Request) -> List<Order> {
+  entries = database.read(request, db => {
+    access.shipped_boxes(db, staff).map(((id, box)) => entry(db, staff, id, box))
+  })
+
+  orders(staff, entries)
 }
 
-export query one(staff: Staff, db: State, id: Text) -> Order {
-  order(db, staff, id, access.box(db, staff, id))
+export query one(staff: Staff, request: Request, id: Text) -> Order {
+  found = database.read(request, db => entry(db, staff, id, access.box(db, staff, id)))
+  copy orders(staff, [found])[0]
 }
 
 // Locks a box against its buyer, and fixes where it goes, so that its slip stays true.
 export mutation start_packing(staff: Staff, edit db: State, id: Text) {
   box = unshipped(access.box(db, staff, id))
   if box.stage is :packing(_) { return }
-  address = boxes.shown(db, User.of_staff(staff), id, box).address
+  address = entry(db, staff, id, box).box.address
   db.boxes.put(id, SavedBox { ..box, stage: :packing(was_open: box.stage is :open) })
   db.shipments.insert(id, Private(box.buyer_id, Shipment { address, tracking: "" }))
 }
@@ -114,7 +139,7 @@ export mutation mark_shipped(
 
   id = seen.value.id
   box = unshipped(access.box(db, staff, id))
-  current = order(db, staff, id, box).box
+  current = entry(db, staff, id, box).box
   seen.check_unchanged(current, message: changed_box)
 
   db.boxes.put(id, SavedBox { ..box, stage: :shipped(db.today(tx.now)) })

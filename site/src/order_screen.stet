@@ -9,6 +9,7 @@ import ../../share/parcel { Item }
 import ../../src/boxes { ShownBox }
 import ../../src/shipping { Tracking }
 import ../../src/shop
+import ./buyer_account { BuyerAccount }
 import ./layout { Field, Wide }
 import ./pack_button { PackButton }
 import ./parcel_views { AddressBlock, Contents, Deadline, NotASlip, SizeAndCost, StageBadge }
@@ -22,7 +23,11 @@ view OrderScreen(id: Text) at "/shipping/{id}" in Wide {
 
   <title>"{@order.buyer}'s box"</title>
   <header>
-    <hgroup><h1>"{@order.buyer}'s box"</h1> <p><StageBadge stage={@box.stage}/></p></hgroup>
+    <hgroup>
+      <h1>"{@order.buyer}'s box"</h1>
+      <BuyerAccount order={@order}/>
+      <p><StageBadge stage={@box.stage}/></p>
+    </hgroup>
     <div class="row screen-only">
       if @box.stage is :packing(_) | :shipped(_) {
         <button on.click={window.print()}><Icon name={icons.printer}/> "Print slip"</button>

@@ -3,6 +3,7 @@ import time { Date }
 import widgets/tabs
 import ../../src/shipping { Order }
 import ../../src/shop { Shop }
+import ./buyer_account { BuyerAccount }
 import ./layout { Wide }
 import ./pack_button { PackButton }
 import ./parcel_views { BoxDrawing, StageBadge, TimeLeft }
@@ -103,6 +104,7 @@ view QueuedBox(order: Order, shop: Shop) {
       <h3>
         <a href="/shipping/{order.box.id}">{order.buyer}</a> <StageBadge stage={order.box.stage}/>
       </h3>
+      <BuyerAccount order={order}/>
       <p>{words.contents(@parcel)}</p>
       <small class="muted">"{words.room(@parcel)} · {words.price(@parcel.total(), shop)}"</small>
     </div>

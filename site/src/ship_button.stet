@@ -5,6 +5,7 @@ import widgets/toasts
 import ../../src/boxes { ShownBox }
 import ../../src/shipping { Order }
 import ../../src/shop { Shop }
+import ./buyer_account { BuyerAccount }
 import ./layout { Field }
 import ./parcel_views { AddressBlock, NotASlip }
 import ./words
@@ -26,6 +27,7 @@ pub view ShipButton(order: Order, shop: Shop) {
   if @is_asking {
     <dialog.Dialog aria-label="Ship this box" on.close={@is_asking = false}>
       <h2>"Ship {order.buyer}'s box"</h2>
+      <BuyerAccount order={order}/>
       <form
         on.submit={
           await Server.shipping.mark_shipped(@decision.seen, form)
