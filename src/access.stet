@@ -91,6 +91,10 @@ pub fn open_box(db: State, user: User) -> (Text, SavedBox)? {
 }
 
 pub fn has_box_being_packed(db: State, user: User) -> Bool {
+  claim result == any id: Text {
+    db.boxes.row(id) is some(box) and box.buyer_id == user.id and box.stage is :packing(_)
+  }
+
   db.boxes.count_by(it => it.packing_for, user.id) > 0
 }
 

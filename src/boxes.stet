@@ -6,6 +6,7 @@ import ../share/address { Address }
 import ../share/parcel { Item, Parcel }
 import ./access
 import ./state { SavedBox, Shipment, State }
+import ./valid { keeps_packed_boxes }
 
 pub type Stage = state.Stage
 
@@ -54,11 +55,15 @@ export query payment_note(_user: User, db: State) -> Text { db.settings.payment_
 
 // Tells the maker that the box can go now. The buyer's next claim starts a new one.
 export mutation close(user: User, edit db: State, id: Text) {
+  claim keeps_packed_boxes(old db, db)
+
   box = unlocked(access.own_box(db, user, id))
   db.boxes.put(id, SavedBox { ..box, stage: :closed })
 }
 
 export mutation reopen(user: User, edit db: State, id: Text) {
+  claim keeps_packed_boxes(old db, db)
+
   box = unlocked(access.own_box(db, user, id))
   if box.stage is :open { return }
   if access.open_box(db, user) is not none {
@@ -69,6 +74,8 @@ export mutation reopen(user: User, edit db: State, id: Text) {
 }
 
 export mutation put_back(user: User, edit db: State, now: Now, box_id: Text, cutting_id: Text) {
+  claim keeps_packed_boxes(old db, db)
+
   box = unlocked(access.own_box(db, user, box_id))
   item = item_in(box, cutting_id)
   if box.stage is :closed { fail calls.invalid("That box is closed. Reopen it first.") }

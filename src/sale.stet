@@ -7,6 +7,7 @@ import ../share/parcel { Item, Parcel }
 import ../share/quote { quote }
 import ./access
 import ./state { Cutting, SavedBox, State }
+import ./valid { keeps_packed_boxes }
 
 // `photo` is the version of its photo, if it has one. The currency is here so that a claim is
 // refused if it has changed since the buyer saw the price.
@@ -62,6 +63,8 @@ export mutation claim_cutting(
         == (had?.items else []) + [Item(seen.value.id, seen.value.details, was.today(tx.now))]
       and box.parcel.postage() - (had?.postage() else 0) <= postage_shown
   }
+
+  claim keeps_packed_boxes(old db, db)
 
   // A fair claim is accepted.
   claim if was.cuttings.row(seen.value.id) is some(cutting)

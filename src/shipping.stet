@@ -7,6 +7,7 @@ import ./account
 import ./boxes { ShownBox, item_in, remove_from, unshipped }
 import ./letters
 import ./state { database, SavedBox, Shipment, State }
+import ./valid { keeps_packed_boxes }
 
 pub type Tracking = state.Tracking
 
@@ -100,6 +101,16 @@ export query one(staff: Staff, request: Request, id: Text) -> Order {
 
 // Locks a box against its buyer, and fixes where it goes, so that its slip stays true.
 export mutation start_packing(staff: Staff, edit db: State, id: Text) {
+  spec was = old db
+  claim succeeds == (was.boxes.row(id)?.stage is some(:open | :closed | :packing(_)))
+  claim if was.boxes.row(id) is some(box) and box.stage is :open | :closed {
+    db.boxes.row(id) == SavedBox { ..box, stage: :packing(was_open: box.stage is :open) }
+  }
+
+  // Starting again changes nothing.
+  claim keeps_packed_boxes(was, db)
+  claim db.boxes.differs_only_at(was.boxes, id)
+
   box = unshipped(access.box(db, staff, id))
   if box.stage is :packing(_) { return }
   address = entry(db, staff, id, box).box.address
@@ -109,6 +120,22 @@ export mutation start_packing(staff: Staff, edit db: State, id: Text) {
 
 // The box goes back to how it was, unless that would give its buyer two open boxes.
 export mutation stop_packing(staff: Staff, edit db: State, id: Text) {
+  spec was = old db
+  claim succeeds == (was.boxes.row(id)?.stage is some(:open | :closed | :packing(_)))
+  claim if was.boxes.row(id) is some(box) and box.stage is :packing(was_open) {
+    has_another = any other: Text {
+      was.boxes.row(other)?.buyer_id == box.buyer_id and was.boxes.row(other)?.stage == :open
+    }
+
+    db.shipments.row(id) is none
+      and db.boxes.row(id)
+        == SavedBox { ..box, stage: if was_open and not has_another { :open } else { :closed } }
+  } else {
+    db.boxes.row(id) == was.boxes.row(id)
+  }
+
+  claim db.boxes.differs_only_at(was.boxes, id)
+
   box = unshipped(access.box(db, staff, id))
   :packing(was_open) = box.stage else return
   reopens = was_open and not access.has_open_box(db, staff, box.buyer_id)
@@ -133,6 +160,11 @@ export mutation mark_shipped(
       and box.parcel == seen.value.parcel
       and db.shipments.row(seen.value.id)
         == Private(box.buyer_id, Shipment { address: seen.value.address, tracking })
+  }
+
+  // A box that was being packed goes to the address on its slip, wherever its buyer lives now.
+  claim if succeeds and access.shipment(old db, User.of_staff(staff), seen.value.id) is some(kept) {
+    kept.address == seen.value.address
   }
 
   claim db.boxes.differs_only_at(old db.boxes, seen.value.id)

@@ -31,6 +31,17 @@ spec fn fits_if_on_sale(db: State, id: Text) -> Bool {
   }
 }
 
+// Each box that was being packed still is, with the same contents and postage, and the same
+// address. The rules hold buyers to this, but not staff, who can buy too. So a buyer's mutations
+// each claim it.
+pub spec fn keeps_packed_boxes(before: State, after: State) -> Bool {
+  every id: Text {
+    if before.boxes.row(id) is some(box) and box.stage is :packing(_) {
+      after.boxes.row(id) == box and after.shipments.row(id) == before.shipments.row(id)
+    }
+  }
+}
+
 pub proof fn a_new_shop_is_valid() { claim is_valid(State {}) }
 
 // The brief's rule: a cutting that's in one box is in no other, and nobody else is offered it.
