@@ -148,9 +148,13 @@ fieldset[name=code] { display: contents }
   .shell { background: none }
 }
 
+@media (max-width: 66rem) {
+  .queued { grid-template-columns: 4.5rem minmax(0, 1fr) auto; column-gap: .75rem }
+  .queued > .who { grid-column: 2 / -1 }
+  .queued > .when { grid-column: 1 / 3 }
+}
+
 @media (max-width: 52rem) {
-  .queued { grid-template-columns: 4.5rem minmax(0, 1fr); column-gap: .75rem }
-  .queued > .when, .queued > .actions { grid-column: 1 / -1 }
   .box { grid-template-columns: minmax(0, 1fr) }
   .box .carton { max-width: 20rem; margin-inline: auto }
   .sale { grid-template-columns: minmax(0, 1fr) }
@@ -161,6 +165,7 @@ fieldset[name=code] { display: contents }
 }
 
 @media (max-width: 40rem) {
+  .queued > .when, .queued > .actions { grid-column: 1 / -1 }
   .contents-list > li { display: grid; grid-template-columns: auto minmax(0, 1fr) auto; column-gap: .75rem }
   .contents-list .cell { grid-row: span 2 }
   .contents-list .price { grid-area: 1 / 3 }

@@ -7,6 +7,8 @@ import ./account { joined, signed_in }
 import ./addresses { move_to }
 import ./boxes { newest_box }
 import ./main { play }
+import ./packing { start_packing_for }
+import ./people { id_of }
 import ./sale { claiming }
 import ./shipping { shipping }
 import ./shop { change_settings }
@@ -50,13 +52,14 @@ pub fn run_the_sale() -> TestClient {
   ann = buyer_of("Ann", [:mood, :oakleaf])
   signed_in("admin").send(shipping(newest_box(ann), tracking: "RR123456785GB"))
   claim_all(ann, [:cushion, :lemon])
-  _ = buyer_of("Bartholomew", [:sinningia])
+  bartholomew = buyer_of("Bartholomew", [:sinningia])
   wait(24h)
   _ = buyer_of("Chidi", [:begonia])
   dana = buyer_of("Dana", [:rabbit, :heart])
   dana.send(Server.boxes.close(newest_box(dana).id))
   wait(48h)
   claim_all(ann, [:jewel])
+  _ = start_packing_for(bartholomew)
   ann
 }
 
@@ -119,14 +122,20 @@ test "every screen fits on a phone when each text is one word of the longest len
     ann.send(claiming(listed(word(80))))
     sent = newest_box(ann)
     maker.send(shipping(sent, tracking: word(100)))
+    ann.send(claiming(listed(word(80))))
+    packed_id = start_packing_for(ann)
+    _ = move_to(ann, word(399), recipient: word(100))
     claimed = listed(word(80))
     ann.send(claiming(claimed))
     expect_to_fit(ann, ["/", "/boxes", "/account"])
+    open_id = newest_box(ann).id
+    maker.send(Server.people.set_disabled(id_of(maker, "w".repeat(60)), true))
     expect_to_fit(maker, [
       "/shipping",
       "/shipping?tab=shipped",
       "/shipping/{sent.id}",
-      "/shipping/{newest_box(ann).id}",
+      "/shipping/{packed_id}",
+      "/shipping/{open_id}",
       "/cuttings",
       "/cuttings/{unclaimed.id}",
       "/cuttings/{claimed.id}",
