@@ -1,7 +1,7 @@
 # Notes
 
 ## Open questions
-There are none.
+- **Should other staff be told when a slip goes out of date?** Only whoever takes a cutting out or stops packing is told. Someone else who holds the slip sees the box as it is now in the Ship dialog, which may not point the change out.
 
 ## Rules that must always hold
 **Boxes**

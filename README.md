@@ -3,7 +3,7 @@
 A terrarium maker's cuttings sale. Buyers gather cuttings in one open box over several visits, and pay postage once. The most delicate cutting decides when the box has to ship.
 
 - **Buyers** see what each listing would do to their box before they claim it: whether it fits, what a larger size would cost, and whether the box would have to ship sooner.
-- **The maker** lists cuttings, with photos, and works through the boxes in order of urgency. Each has a packing slip, and its buyer gets an email when it ships. The app takes no payments.
+- **The maker** lists cuttings, with photos, and works through the boxes in order of urgency. Starting to pack a box locks it against its buyer, and gives it a packing slip. The buyer gets an email when it ships. The app takes no payments.
 
 [NOTES.md](NOTES.md) has the rules, who may do what, and the questions that the brief left open.
 
@@ -23,7 +23,8 @@ Admins give out roles on the People screen, and can demote or disable each other
 |-|-|
 | Each cutting goes to one buyer: it's in one box at most, only once, and isn't on sale meanwhile. No cutting is left claimed for a box that doesn't hold it. | Rows that an earlier release saved are checked when a new one starts, which it refuses to do if they break this. |
 | A cutting can only be claimed while it's on sale, at its listed price and space. Its deadline is the day of the claim plus the days that it can wait. Neither those nor its listing can change while it's in that box. | Working out which day it is in the shop's time zone is only tested. |
-| A shipped box never changes. It has a saved copy of the address that its buyer had when it shipped, and only its tracking number can be edited. | |
+| A shipped box never changes. It has a saved copy of the address that its buyer had when packing began, or when it shipped if it wasn't being packed. Only its tracking number can be edited. | |
+| Only staff can start or stop packing a box. While it's being packed, nobody can add to it, its address stays as it was, and only staff can change it at all. | Staff can buy too, and this doesn't keep them off their own boxes. The next table does, for today's mutations. |
 | Only its buyer can add to a box, and only while it's open. A buyer has one open box at most. They can't ship a box or change anyone else's, and can only put back what they claimed today. | A buyer is proved to rank below staff. Signing in and giving out roles are Stet's own code, and are only tested here. |
 | A box keeps its buyer and its sizes. Whatever is on sale fits in the largest size. The currency doesn't change while there are boxes. | |
 | Only the maker changes the settings, only staff list or edit a cutting, and only its owner changes an address. | |
@@ -37,10 +38,12 @@ Admins give out roles on the People screen, and can demote or disable each other
 | A cutting is said to fit exactly when there's room in the box's present size, and then it costs no extra postage. The page's list of what still fits has just those. | That the page passes it the right box, and draws the answer |
 | The sale lists every cutting that's on sale, and no other. A claim adds just that cutting, at the price and in the currency that the buyer saw, for no more postage than they were shown. It's accepted if the listing is unchanged, it fits, the postage hasn't risen and they have an address. | That the page sends the postage that it showed, and stops a press if that has just risen |
 | Removing a cutting leaves the others as they were. It never raises the postage or the total, or brings the deadline forward. | That putting back and taking out are accepted when they should be, remove the cutting that was named, and leave it on or off sale |
-| The maker's queue has every unshipped box once, and no other. It's sorted by last shipping day, with closed boxes first within a day. | That the oldest comes first after that, the buyer's name on each, and the list of shipped boxes |
-| A box is only shipped with the contents and the address that the maker confirms. Those can be newer than a slip that they printed earlier. | That the page sends what its dialog showed, the day that's saved, and that shipping, closing and reopening are accepted when they should be |
+| No claim, putting back, closing, reopening or change of address changes a box that's being packed, or where it goes, whoever makes it. | What the buyer is told |
+| Staff can start or stop packing any box that hasn't shipped, and no other. Starting leaves its contents alone, and starting again changes nothing. Stopping returns it to open or closed as it was, or to closed if its buyer has another open, and drops its copy of the address. | The warnings, when "Print slip" is offered, and what a sheet says |
+| The maker's queue has every unshipped box once, and no other. It's sorted by last shipping day, and within a day, boxes being packed come first, then closed ones, then open ones. | That the oldest comes first after that, the line that hands the queue to the page, the buyer's name, email address and "Buyer disabled" on each, and the list of shipped boxes |
+| A box is only shipped with the contents and the address that the maker confirms. One that's being packed goes to the address that it kept. A slip goes out of date if staff take a cutting out or stop packing. | That the page sends what its dialog showed, the day that's saved, and that shipping, closing and reopening are accepted when they should be |
 | A buyer's list of boxes has all of theirs, and no others. Only its owner and the staff can open a saved address or shipment, apart from the rules on saved data. | That the order of that list gives nothing away |
-| Another person's address, shipment or box makes no difference to the sale, a buyer's open box or their address, or to how a claim, a closing, a reopening or a putting back is answered. So those don't tell them who claimed a cutting. | Every other reply, and what a buyer can see after such a call. Nothing checks how long a reply takes. |
+| Another person's address, shipment or box makes no difference to the sale, a buyer's open box or their address, or to how a claim, a closing, a reopening or a putting back is answered. So those don't tell them who claimed a cutting. | Every other reply, what a buyer can see after such a call, and that they're never sent another's email address. Nothing checks how long a reply takes. |
 
 That no box is empty or overfull is part of its type, which is checked whenever one is made or changed.
 
