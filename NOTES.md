@@ -1,7 +1,7 @@
 # Notes
 
 ## Open questions
-- **Should other staff be told when a slip goes out of date?** Only whoever takes a cutting out or stops packing is told. Someone else who holds the slip sees the box as it is now in the Ship dialog, which may not point the change out.
+- **May a helper record a payment or a refund for themselves?** Staff can buy too, and the ticket doesn't keep them off their own balance. Today they may, and the entry says who made it.
 
 ## Rules that must always hold
 **Boxes**
@@ -15,17 +15,26 @@
 8. A buyer has at most one open box.
 9. While a box is being packed, nothing that a buyer does changes its contents, its total or where it goes.
 
+**Money**
+
+10. No money is lost or counted twice: what covers a buyer's boxes, plus their credit, is exactly their money. Nobody has credit while a box of theirs owes.
+11. Nothing that a buyer does changes an entry, or makes a box that's being packed or has shipped owe more.
+12. An entry is never edited or removed. It can only be struck out, and then it stays listed and stops counting.
+13. A buyer's refunds never exceed their payments plus allowances, and no refund is more than their credit when it's recorded.
+14. Each buyer has a reference of their own, which never changes.
+
 **Who may see and do what**
 
 | Who | May see | May do |
 |-|-|-|
 | A visitor | The cuttings on sale, the box sizes and their postage | Join and sign in |
-| A buyer (member) | Also their own boxes and address, and how to pay | Claim cuttings, put one back on the day they claimed it, close and reopen their own box, and change their own address |
-| A helper (staff) | Also every cutting and box, the address that each box goes to, and everyone's name and email | Also list, edit and withdraw cuttings, start and stop packing a box, take a cutting out of one, mark boxes shipped, and invite or disable buyers |
-| The maker (admin) | The same | Also change the shop's settings and postage, and give out roles |
+| A buyer (member) | Also their own boxes, address, reference, balance and entries, and how to pay | Claim cuttings, put one back on the day they claimed it, close and reopen their own box, and change their own address |
+| A helper (staff) | Also every cutting and box, the address that each box goes to, and everyone's name, email, reference, balance and entries, with their notes and who made them | Also list, edit and withdraw cuttings, start and stop packing a box, take a cutting out of one, mark boxes shipped, record payments and refunds, and invite or disable buyers |
+| The maker (admin) | The same | Also give allowances, strike out entries, change the shop's settings and postage, and give out roles |
 
-10. Only its buyer can add to a box. Only the maker or a helper can start or stop packing it, or ship it.
-11. No buyer sees another's box, address or email address, or learns who claimed a cutting.
+15. Only its buyer can add to a box. Only the maker or a helper can start or stop packing it, or ship it.
+16. No buyer sees another's box, address, email address, reference, balance or entries, or learns who claimed a cutting.
+17. No buyer is sent an entry's note, or who made it.
 
 ## Other rules
 - A listing is one cutting. To sell several of a plant, the maker lists each.
@@ -36,7 +45,7 @@
 - Each size holds more than the one before it, and costs no less. A cutting has to fit in the largest to be put on sale or edited.
 - A box keeps the sizes and postage that it was opened with.
 - A buyer's claims aren't limited.
-- The app takes no payment itself. Each box shows its total and the maker's own note on how to pay.
+- The app takes no payment itself. Each box shows its total and the maker's own note on how to pay, with its buyer's reference.
 - An overdue box can be added to, for as long as it's open.
 - A buyer gives an address before their first claim. A change of address applies to every box that's open or closed.
 - If a listing's postage rises while a buyer's page is open, other than by a claim that they make there, their next press is refused once, with the reason.
@@ -44,14 +53,31 @@
 - Staff can start packing an open or closed box. They're warned first if it's open and not yet due. Starting again changes nothing, and a shipped box can't be started.
 - A box that's being packed isn't its buyer's open box, so their next claim starts another. They can't put anything back, close it or reopen it. It ships to the address that it had when packing began.
 - "Print slip" is offered only for a box that's being packed or has shipped. Any other box says on paper that it can still change.
+- The printed slip has nothing about payment, no avatar, and no countdown of the days that are left. It keeps its dates.
 - The address form names each of a buyer's boxes that's being packed, says that it keeps its old address, and tells them to ask the shop.
 - Staff can take a cutting out of a box that's being packed, and are told to print the slip again, or to throw it away if that empties the box. The box stays locked.
 - When staff stop packing a box, they're told to throw the slip away. The box is open or closed as it was before, and follows its buyer's present address again. If they now have another open box, it comes back closed. Stopping a box that's open or closed changes nothing, and a shipped box can't be stopped.
-- The maker may ship an open or closed box without packing it first. If it changes while they have its Ship dialog open, they're told, and it isn't shipped.
+- Only whoever takes a cutting out or stops packing is told that the slip is out of date. Other staff aren't.
+- The maker may ship an open or closed box without packing it first. If it changes while they have its Ship dialog open, they're told, and it isn't shipped. A change in what it owes shows in the dialog, and doesn't stop them.
 - Shipping can't be undone.
 - Staff see the buyer's email address on each box in the queue, on its own screen and in its Ship dialog. A disabled buyer's waiting boxes are marked "Buyer disabled" there, and can still be packed and shipped. Neither is printed.
 - The most urgent box has the earliest last shipping day. On the same day, boxes that are being packed come first, then closed ones, then open ones, and within each the oldest.
 - A cutting can be put back only on the day of its claim.
 - A cutting that's put back goes on sale again, unless it no longer fits in any size. One that the maker takes out is off sale until they list it again. A box that loses its last cutting is gone.
 - The buyer gets an email when their box ships, and when the maker takes a cutting out of it.
-- The currency can't be changed while there are any boxes, shipped or not.
+- The currency can't be changed while there are any boxes, shipped or not, or once there's an entry, even one that's struck out.
+
+**Payments**
+- A reference is six random capitals and digits, without vowels or any that are easily confused. Every account has one, since staff can buy too. Staff see it wherever they see that email address.
+- An entry is a payment, a refund or an allowance, of 0.01 to 100,000. It keeps the day that it was recorded, who made it and an optional note.
+- A payment's form starts at what's owed when it's opened, and is blank if nothing is.
+- If the buyer's entries change while a form is open, by a new one or a striking out, nothing is recorded and the form says so. It keeps what was typed, and can be sent again.
+- Striking out is refused if refunds would then exceed payments plus allowances. It can't be undone, and doing it again changes nothing and sends no email.
+- A buyer's money is their payments plus allowances, less refunds. Against their boxes' present totals, they read "Owes $X", "Paid up" or "In credit $X". Credit outlives an emptied box, and goes toward the next.
+- Money covers shipped boxes first, earliest shipping day first, then those being packed, then closed, then open. Among equals, the box that was opened first comes first. So starting to pack a box, or shipping it, can move money to it from another.
+- Each box reads "Paid" or "Owes $X": to its buyer, in the queue, in the shipped list and on its own screen. That doesn't affect the queue's order.
+- Start packing and Ship warn when the box owes, with the amount that it reads then, and can go ahead.
+- Boxes that shipped before the app kept balances are outside them, and read neither. Those that were waiting then started unpaid.
+- The Payments screen lists who owes, most first, then who's in credit, most first, with both sums. Its search, by reference, name or email address, ignores case and finds any account. Staff reach a buyer's entries from there, and from each box.
+- Each entry and each striking out emails the buyer their balance, and so do the emails about shipping and taking out. If they owe, it adds their reference and how to pay.
+- An invitation can't be deleted once that person has an entry, since their money would go with it.
