@@ -2,6 +2,7 @@
 import calls { Edit, Seen }
 import server/backend { Request, Staff, Tx, User }
 import server/private_rows { Private }
+import server/saved_state
 import ./access
 import ./account
 import ./boxes { ShownBox, item_in, remove_from, unshipped }
@@ -35,31 +36,20 @@ fn orders(staff: Staff, entries: [Entry]) -> List<Order> {
   })
 }
 
+// `db` is the State that the call read. A query that took it couldn't read the accounts.
 export query waiting(staff: Staff, request: Request) -> List<Order> {
+  claim if succeeds {
+    any in_queue(db, _) returned _ { is_the_queue(db, result.map(it => it.box)) }
+  }
+
+  claim if fails { saved_state.Database.read failed _ }
+
   orders(staff, database.read(request, db => in_queue(db, staff)))
 }
 
 fn in_queue(db: State, staff: Staff) -> List<Entry> {
-  // Every box that hasn't shipped is in the queue.
-  claim succeeds and every id: Text {
-    if db.boxes.row(id) is some(box) and box.stage is not :shipped(_) {
-      any it in result { it.box.id == id }
-    }
-  }
-
-  // Nothing else is, and each is shown as it's saved.
-  claim succeeds and every it in result {
-    db.boxes.row(it.box.id) is some(box)
-      and box.stage is not :shipped(_)
-      and it.buyer_id == box.buyer_id
-      and it.box.parcel == box.parcel
-      and it.box.stage == box.stage
-  }
-
-  // None is there twice.
-  claim succeeds and result.all_distinct(it => it.box.id)
-
-  claim succeeds and is_by_urgency(result)
+  claim succeeds and is_the_queue(db, result.map(it => it.box))
+  claim succeeds and every it in result { db.boxes.row(it.box.id)?.buyer_id == it.buyer_id }
 
   by_urgency(access.unshipped_boxes(db, staff).map(((id, box)) => entry(db, staff, id, box)))
 }
@@ -69,16 +59,35 @@ fn in_queue(db: State, staff: Staff) -> List<Entry> {
 fn by_urgency(entries: List<Entry>) -> List<Entry> {
   claim is_permutation(result, entries)
   claim if entries.all_distinct(it => it.box.id) { result.all_distinct(it => it.box.id) }
-  claim is_by_urgency(result)
+  claim is_by_urgency(result.map(it => it.box))
 
   entries.sorted_by(
     it => (it.box.parcel.deadline(), it.box.stage is not :packing(_), it.box.stage is :open)
   )
 }
 
-spec fn is_by_urgency(entries: [Entry]) -> Bool {
-  every i in 1..entries.size {
-    (first, next) = (entries[i - 1].box, entries[i].box)
+spec fn is_the_queue(db: State, queue: [ShownBox]) -> Bool {
+  // Every box that hasn't shipped is in the queue.
+  has_all = every id: Text {
+    if db.boxes.row(id) is some(box) and box.stage is not :shipped(_) {
+      any it in queue { it.id == id }
+    }
+  }
+
+  // Nothing else is, and each is shown as it's saved.
+  has_no_other = every it in queue {
+    db.boxes.row(it.id) is some(box)
+      and box.stage is not :shipped(_)
+      and it.parcel == box.parcel
+      and it.stage == box.stage
+  }
+
+  has_all and has_no_other and queue.all_distinct(it => it.id) and is_by_urgency(queue)
+}
+
+spec fn is_by_urgency(queue: [ShownBox]) -> Bool {
+  every i in 1..queue.size {
+    (first, next) = (queue[i - 1], queue[i])
     first.parcel.deadline() < next.parcel.deadline()
       or (first.parcel.deadline() == next.parcel.deadline()
         and (first.stage is not :open or next.stage is :open)
