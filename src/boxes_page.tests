@@ -66,6 +66,7 @@ test "a buyer closes their box, and reopens it" {
     expect not tab.is_visible("Put back Moss")
     tab.click("Reopen")
     expect tab.is_visible("Your open box") and tab.is_visible("Put back Moss")
+    expect tab.has_text(css(".box header"), "Keep adding until it's packed.")
   })
 }
 

@@ -63,7 +63,7 @@ view WaitingBox(box: ShownBox, shop: Shop, payment_note: Str) {
         </h2>
         <p>
           if @is_open {
-            "Keep adding until it ships. You can put a cutting back on the day that you claim it."
+            "Keep adding until it's packed. You can put a cutting back on the day that you claim it."
           } else if @is_packing {
             "The shop is packing this box, so you can't change it now."
           } else {
