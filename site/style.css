@@ -145,6 +145,9 @@ fieldset[name=code] { display: contents }
 
 @media print {
   .screen-only { display: none }
+
+  /* A slip is read days later, so it keeps its dates and drops what counts down to them. */
+  .slip .deadline .badge, .slip .track { display: none }
   .shell { background: none }
 }
 

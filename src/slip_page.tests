@@ -188,3 +188,16 @@ test "they're told so too if packing began while they were being asked" {
     expect tab.is_visible("Orchid is out. Print the slip again.")
   })
 }
+
+test "a slip keeps its dates, and has no avatar and no countdown" {
+  play(() => {
+    tab = signed_in("admin").open_tab("/shipping/{start_packing_for(buyer_with_box("ann"))}")
+    for is_printing in [false, true] {
+      tab.set_printing(is_printing)
+      expect tab.is_visible("Mon, Mar 8") and tab.is_visible("Ship by Mon, Mar 8")
+      for target in [Text("Your account"), "In 7 days", css(".track")] {
+        expect tab.is_visible(target) == not is_printing
+      }
+    }
+  })
+}

@@ -62,7 +62,7 @@ view TopBar(shop_name: Str, me: Me?) {
     </nav>
     <div>
       if me is some(member) {
-        <a class="account-link" href="/account" aria-label="Your account">
+        <a class="account-link screen-only" href="/account" aria-label="Your account">
           <Avatar name={member.name}/>
         </a>
       } else if router.segments().is_empty() {

@@ -39,7 +39,7 @@ view OrderScreen(id: Text) at "/shipping/{id}" in Wide {
     </div>
   </header>
   <NotASlip stage={@box.stage}/>
-  <article class="card box">
+  <article class="card box slip">
     <div class="stack">
       <div class="fields notes">
         <div><h3>"Going to"</h3> <AddressBlock address={@box.address}/></div>
