@@ -107,7 +107,7 @@ fieldset[name=code] { display: contents }
 .notes h3 { font-size: 1.05rem }
 .notes p, address { margin: 0; font-style: normal; white-space: pre-line }
 
-.contents-list { margin: 0; padding: 0; list-style: none; border-bottom: 1px solid var(--border) }
+.contents-list { container-type: inline-size; margin: 0; padding: 0; list-style: none; border-bottom: 1px solid var(--border) }
 .contents-list > li { display: flex; align-items: center; gap: .25rem 1rem; margin: 0; padding: .6rem 0; border-top: 1px solid var(--border) }
 .contents-list .cell { flex: none; width: 2.75rem }
 .contents-list .what { display: grid; flex: 1; min-width: 0; overflow-wrap: anywhere }
@@ -118,6 +118,15 @@ fieldset[name=code] { display: contents }
 .wait.shortest { --bar: var(--warning-mark); font-weight: 600 }
 .track { height: 6px; border-radius: 3px; background: var(--secondary) }
 .track > span { display: block; height: 100%; border-radius: inherit; background: var(--bar) }
+
+/* This goes by the list's own width, since the box's drawing may be beside it. */
+@container (max-width: 37rem) {
+  .contents-list > li { display: grid; grid-template-columns: auto minmax(0, 1fr) auto; column-gap: .75rem }
+  .contents-list .cell { grid-row: span 2 }
+  .contents-list .price { grid-area: 1 / 3 }
+  .wait { width: auto }
+  .item-button { grid-area: 2 / 3 }
+}
 
 .past-box { padding-block: .4rem }
 .past-box > summary { display: flex; align-items: center; gap: .75rem }
@@ -169,11 +178,6 @@ fieldset[name=code] { display: contents }
 
 @media (max-width: 40rem) {
   .queued > .when, .queued > .actions { grid-column: 1 / -1 }
-  .contents-list > li { display: grid; grid-template-columns: auto minmax(0, 1fr) auto; column-gap: .75rem }
-  .contents-list .cell { grid-row: span 2 }
-  .contents-list .price { grid-area: 1 / 3 }
-  .wait { width: auto }
-  .item-button { grid-area: 2 / 3 }
   .listing { grid-template: "picture about" 1fr "offer offer" auto / 6.5rem 1fr; gap: .6rem 0 }
   .listing > .picture { grid-area: picture; height: 5.7rem; margin: .9rem 0 0 .9rem; border-radius: var(--radius) }
   .listing > .about { padding-bottom: 0 }

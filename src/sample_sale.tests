@@ -145,6 +145,26 @@ test "every screen fits on a phone when each text is one word of the longest len
   })
 }
 
+test "a box's cuttings have room for their names at every width, for its buyer and for staff"
+    with scenarios, test_tabs {
+  set_time_limit(2m)
+  play(() => {
+    stock_the_shop()
+    ann = buyer_of("Ann", [:cushion, :marcgravia])
+    for tab in [
+      ann.open_tab("/boxes"),
+      signed_in("admin").open_tab("/shipping/{newest_box(ann).id}"),
+    ] {
+      for width in [320, 360, 480, 640, 641, 720, 832, 833, 900, 960, 1024, 1100, 1280] {
+        tab.resize(width, 900)
+        names = tab.bounding_boxes(css(".what strong"))
+        expect names.size == 2 and names.all(name => name.width >= 110.0)
+        expect names[1].height < 30.0  // "Cushion moss" is on one line.
+      }
+    }
+  })
+}
+
 fn word(length: Int) -> Text { "W".repeat(length) }
 
 fn expect_to_fit(person: TestClient, addresses: [Text]) {
