@@ -159,3 +159,10 @@ pub fn shipment(db: State, user: User, box_id: Str) -> Shipment? {
   stored = try db.shipments.get(box_id)
   copy open_private(user, stored)
 }
+
+// ## Money
+
+pub fn reference(db: State, user: User, buyer_id: Str) -> Text {
+  stored = db.references.get(buyer_id) else panic("every account has a reference")
+  copy open_private(user, stored) else panic("only its owner and the staff ask for a reference")
+}

@@ -4,6 +4,7 @@ import server/backend { Password, Session, User }
 import ../share/joining { anyone_may_join }
 import ./access
 import ./account_mail
+import ./references
 import ./state { database, State }
 
 pub type UserName = state.UserName
@@ -40,6 +41,7 @@ export mutation join(
   account_mail.check_can_send()
   backend.sign_up_with_code(edit session, email, password, code, database, (draft, user) => {
     draft.state.names.insert(user.id, name)
+    references.give(edit draft.state, edit draft.tx, user.id)
   })
 }
 

@@ -15,6 +15,7 @@ import server/saved_state
 import ./access
 import ./people
 import ./privacy  // so that it's proved
+import ./references
 import ./routes
 import ./state { database }
 
@@ -31,6 +32,7 @@ fn main() {
   with saved_state.Store = database.open(state.store_options) {
     // After a deploy, a returning visitor then downloads only what has changed in the scripts.
     earlier_pages.remember(edit page, database.upload_folder().path)
+    references.give_to_everyone()
     people.add_first_admin()
 
     // Up to four cores serve requests. They share what's provided above, and each has its own

@@ -3,7 +3,19 @@ import server/scenarios
 import ./account { joined }  // so that stet eval has it
 
 // Starts the server and runs a scene. Put any settings that the server needs here, as in "LIMIT=5".
-pub fn play(scene: fn()) {
+pub fn play(scene: fn()) { play_on([], scene) }
+
+// The last release without payments saved these files on March 1. Ann has a box of $9 that has
+// shipped, and an open one of $25. Bo has a closed one of $32, and Cy has none.
+const old_head: [u8] = embed "../test/before_payments/state.0"
+const old_log: [u8] = embed "../test/before_payments/state.1"
+const old_end: [u8] = embed "../test/before_payments/state.end"
+
+pub fn play_from_before_payments(scene: fn()) {
+  play_on([("data/state.0", old_head), ("data/state.1", old_log), ("data/state.end", old_end)], scene)
+}
+
+fn play_on(files: [(Str, [u8])], scene: fn()) {
   settings: [Str] = [
     "ADMIN_EMAIL=admin@example.com",
     "ADMIN_PASSWORD=a-password",
@@ -12,5 +24,5 @@ pub fn play(scene: fn()) {
     "SITE_URL=https://app.example",
   ]
 
-  scenarios.run(main, settings: settings, scene)
+  scenarios.run(main, settings: settings, files: files, scene)
 }

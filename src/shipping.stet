@@ -12,15 +12,16 @@ import ./valid { keeps_packed_boxes }
 
 pub type Tracking = state.Tracking
 
-pub data Order { buyer: Text, email: Text, is_buyer_disabled: Bool, box: ShownBox }
+pub data Order { buyer: Text, email: Text, reference: Text, is_buyer_disabled: Bool, box: ShownBox }
 
 // The part of an order that's in the State, which doesn't have the accounts.
-data Entry { buyer_id: Text, buyer: Text, box: ShownBox }
+data Entry { buyer_id: Text, buyer: Text, reference: Text, box: ShownBox }
 
 fn entry(db: State, staff: Staff, id: Str, box: SavedBox) -> Entry {
   Entry {
     buyer_id: box.buyer_id,
     buyer: account.name_of(db, box.buyer_id),
+    reference: access.reference(db, User.of_staff(staff), box.buyer_id),
     box: boxes.shown(db, User.of_staff(staff), id, box),
   }
 }
@@ -32,7 +33,7 @@ fn orders(staff: Staff, entries: [Entry]) -> List<Order> {
   accounts = database.members()
   entries.map(it => {
     member = access.buyer_account(accounts, staff, it.buyer_id)
-    Order { buyer: it.buyer, email: member.name, is_buyer_disabled: member.disabled, box: it.box }
+    Order { buyer: it.buyer, email: member.name, reference: it.reference, is_buyer_disabled: member.disabled, box: it.box }
   })
 }
 

@@ -6,6 +6,7 @@ import ./addresses { move_to }
 import ./boxes { newest_box }
 import ./main { play }
 import ./packing { start_packing_for }
+import ./references { reference_of }
 import ./sale { claiming, open_box_of }
 import ./shipping { buyer_with_box, shipping }
 import ./stock { listed }
@@ -42,7 +43,7 @@ test "the queue counts and groups the boxes by how soon they're due" {
       == ["Overdue", "ed", "bo", "Due today", "di", "Due tomorrow", "cy", "Later", "flo", "ann"]
     expect tab.texts(css(".queued .when"))[0] == "Mon, Mar 1 2 days overdue Set by ed's fern"
     expect tab.texts(css(".queued .who"))[4]
-      == "flo Closed flo@example.com flo's fern, Orchid Medium box, 7 of 12 spaces · $32.00"
+      == "flo Closed flo@example.com {reference_of("flo")} flo's fern, Orchid Medium box, 7 of 12 spaces · $32.00"
   })
 }
 

@@ -67,6 +67,17 @@ pub type Tracking = Text where it.char_count() <= 100, "Keep this to 100 charact
 // stays as it was if the buyer moves.
 pub data Shipment { address: Address, tracking: Tracking }
 
+// What a buyer puts on a transfer, so that the shop can tell whose it is.
+pub type Reference = Text where 1 <= it.size <= 8
+
+pub data ReferenceIndexes { text: store.Index<Text> }
+
+pub ReferenceIndexes is store.Indexes<Text, Private<Reference>> {
+  fn add_keys(edit self, _user_id: Text, stored: Private<Reference>) {
+    @text.add_unique(stored.read_for_index(@text))
+  }
+}
+
 pub type State {
   pub settings: Settings = Settings {},
 
@@ -76,6 +87,10 @@ pub type State {
   pub boxes: store.Table<Text, SavedBox, store.InMemory, BoxIndexes> = store.Table(),
   pub addresses: store.Table<Text, Private<Address>> = store.Table(),   // by user id
   pub shipments: store.Table<Text, Private<Shipment>> = store.Table(),  // by box id
+
+  // By user id. One stays even if its invitation is deleted, so that it's never given again.
+  pub references: store.Table<Text, Private<Reference>, store.InMemory, ReferenceIndexes> =
+    store.Table(),
 }
 
 pub State is store.Tables
@@ -118,7 +133,7 @@ pub State is saved_state.Stored {
   // This runs after every change, whichever mutation, job or sign-up made it. If a rule is broken,
   // nothing is saved. `stet prove` shows that no change can break one.
   fn rules(before: State, after: State, edit tx: saved_state.Tx) {
-    State { settings, names, cuttings: _, boxes, addresses, shipments } = after
+    State { settings, names, cuttings: _, boxes, addresses, shipments, references } = after
     is_staff = tx.role >= Role.staff.rank()
     today = before.today(tx.now)
 
@@ -199,6 +214,18 @@ pub State is saved_state.Stored {
       rules.claims_are_as_listed(before, after, today),
     )
     proved require kept_claims
+
+    are_permanent = references.all_changes(before.references, (id, old_row, new_row) => {
+      old_row is none and new_row?.owner == id
+    })
+
+    kept_references = tx.keeps_rule("a reference is its owner's, and never changes", are_permanent)
+    proved require kept_references
+
+    has_reference =
+      names.all_changes(before.names, (id, _, name) => name is none or references.has(id))
+    kept_has_reference = tx.keeps_rule("whoever joins is given a reference", has_reference)
+    proved require kept_has_reference
 
     // No change puts a cutting in two boxes, or loses one. Only tests skip a proof.
     if not tx.skips_proof {

@@ -24,6 +24,7 @@ fn sample_state() -> State {
   db.cuttings.insert("fern", Cutting { details: plant })
   db.cuttings.insert("vine", Cutting { details: plant, status: :off_sale })
   for id in ["ann", "bo"] { db.addresses.insert(id, Private(id, home)) }
+  db.references.insert("ann", Private<Reference>("ann", "K7M3CX"))
   for (box_id, stage) in [
     ("shipped", Stage.shipped(march(2))),
     ("packing", packing),
@@ -293,4 +294,19 @@ test "a claimed cutting is in its box" {
 test "every box has an address to go to" {
   expect broken_rule("cy", db => force_in(edit db, "new", claimed_today("fern"), buyer_id: "cy"))
     == "every box has an address to go to"
+}
+
+// ## Money
+
+test "a reference is its owner's, and never changes" {
+  rule = "a reference is its owner's, and never changes"
+  (anns, bos) = (Private<Reference>("ann", "33WWHH"), Private<Reference>("bo", "33WWHH"))
+  expect broken_rule("bo", db => db.references.put("bo", bos)) is none
+  expect broken_rule("bo", db => db.references.put("bo", anns)) == rule
+  expect broken_rule("mo", :admin, db => db.references.put("ann", anns)) == rule
+  expect broken_rule("mo", :admin, db => db.references.remove("ann")) == rule
+}
+
+test "whoever joins is given a reference" {
+  expect broken_rule("cy", db => db.names.put("cy", "Cy")) == "whoever joins is given a reference"
 }

@@ -4,6 +4,7 @@ import ../../src/shipping { Order }
 pub view BuyerAccount(order: Order) {
   <p class="buyer-account screen-only">
     <span class="muted">{order.email}</span>
+    <span class="reference">{order.reference}</span>
     if order.is_buyer_disabled and order.box.stage is not :shipped(_) {
       <span class="badge danger">"Buyer disabled"</span>
     }

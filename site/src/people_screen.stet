@@ -45,7 +45,7 @@ view PeopleScreen() at "/people" in Narrow {
 view PersonRow(person: Person, is_admin: Bool) {
   <li tabindex="-1">
     <div>
-      "{person.name} ({person.email})"
+      "{person.name} ({person.email}, {person.reference})"
       <small>
         {person.role.name}
         if person.is_invited { ", invited" }
