@@ -1,13 +1,14 @@
 // Who may see and do what. Queries and mutations get their rows from these functions, and don't
 // test the user themselves.
-import calls
+import calls { CallError }
 import server/backend { Staff, User }
 import server/members { Member, Members }
 import server/private_rows { Private }
 import ../share/address { Address }
+import ../share/ledger { EntryKind, Ledger }
 import ../share/shop_settings { Settings }
 import ./roles { Role }
-import ./state { Cutting, Photo, SavedBox, Shipment, State }
+import ./state { Cutting, Photo, Remark, SavedBox, Shipment, State }
 
 pub fn is_staff(user: User) -> Bool { user.role >= Role.staff.rank() }
 pub fn is_admin(user: User) -> Bool { user.role >= Role.admin.rank() }
@@ -125,10 +126,19 @@ pub fn box(db: State, _staff: Staff, id: Str) -> SavedBox {
 
 // ## Accounts
 
-// Its `name` is their email address.
-pub fn buyer_account(accounts: Members, _staff: Staff, buyer_id: Str) -> Member {
-  accounts.get(buyer_id) else panic("a buyer's account is never removed")
+// Its `name` is their email address. This is none once an invitation has been deleted.
+pub fn account(accounts: Members, _staff: Staff, id: Str) -> Member? { accounts.get(id) }
+
+// For someone who has a box.
+pub fn buyer_account(accounts: Members, staff: Staff, buyer_id: Str) -> Member {
+  account(accounts, staff, buyer_id) else panic("a buyer's account is never removed")
 }
+
+pub fn buyer_name(db: State, _staff: Staff, buyer_id: Str) -> Text {
+  db.names.get(buyer_id) else fail no_such_buyer()
+}
+
+pub fn no_such_buyer() -> CallError { calls.not_found("There's no such buyer.") }
 
 // ## Settings and addresses
 
@@ -165,4 +175,28 @@ pub fn shipment(db: State, user: User, box_id: Str) -> Shipment? {
 pub fn reference(db: State, user: User, buyer_id: Str) -> Text {
   stored = db.references.get(buyer_id) else panic("every account has a reference")
   copy open_private(user, stored) else panic("only its owner and the staff ask for a reference")
+}
+
+pub fn ledger(db: State, user: User, buyer_id: Str) -> Ledger {
+  stored = db.ledgers.get(buyer_id) else return Ledger {}
+  copy open_private(user, stored) else panic("only its owner and the staff ask for a ledger")
+}
+
+pub fn boxes_of(db: State, user: User, buyer_id: Str) -> List<(Text, SavedBox)> {
+  if buyer_id != user.id and not is_staff(user) {
+    panic("only their buyer and the staff ask for someone's boxes")
+  }
+
+  db.boxes.all_with_key(it => it.buyer, buyer_id).to_list()
+}
+
+pub fn remark(db: State, staff: Staff, buyer_id: Str, position: Int) -> Remark {
+  stored = db.remarks.get((buyer_id, position)) else panic("every entry has a remark")
+  copy open_private(User.of_staff(staff), stored) else panic("staff can open any row")
+}
+
+pub fn check_may_record(staff: Staff, kind: EntryKind) {
+  if kind is :allowance and not is_admin(User.of_staff(staff)) {
+    fail calls.forbidden("Only the maker can give an allowance.")
+  }
 }

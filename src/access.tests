@@ -6,6 +6,7 @@ import ./addresses { buyer, move_to }
 import ./boxes { newest_box }
 import ./main { play }
 import ./packing { start_packing_for }
+import ./payments { recording }
 import ./people { invited }
 import ./photos { photographing }
 import ./sale { claiming }
@@ -120,12 +121,14 @@ fn set_up_users(name: Str) -> Customer {
   user.send(claiming(listed("Vine")))
   admin.send(shipping(newest_box(user), tracking: "{name}-tracking"))
   user.send(claiming(listed("Fern")))
+  clerk.send(recording(name, :payment, 5, note: "{name}-note"))
   for number in 1..=4 { _ = listed("Moss {number}") }  // The test uses some of these up.
   admin.send(photographing(listed("Orchid").id))
   Customer {
     people: [user],
     staff: [copy admin, copy clerk],  // They may see every user's data.
     staff_only: [
+      "/_calls/payments/*",
       "/_calls/people/*",
       "/_calls/photos/*",
       "/_calls/stock/*",

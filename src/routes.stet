@@ -7,6 +7,7 @@ import ./account_mail
 import ./addresses
 import ./boxes
 import ./letters
+import ./payments
 import ./people
 import ./photos
 import ./reset
@@ -14,6 +15,7 @@ import ./sale
 import ./shipping
 import ./shop
 import ./state { database }
+import ./statements
 import ./stock
 
 // To keep one user from filling the server, add `calls_per_tenant` (`stet doc OVERLOAD`).
@@ -28,12 +30,14 @@ pub fn add(edit router: backend.Router) {
   account.add_routes(edit router)
   addresses.add_routes(edit router)
   boxes.add_routes(edit router)
+  payments.add_routes(edit router)
   people.add_routes(edit router)
   photos.add_routes(edit router)
   reset.add_routes(edit router)
   sale.add_routes(edit router)
   shipping.add_routes(edit router)
   shop.add_routes(edit router)
+  statements.add_routes(edit router)
   stock.add_routes(edit router)
   router.stream("GET /photos/:id", photos.send)
   backend.add_sign_out(edit router, database)

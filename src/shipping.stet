@@ -184,7 +184,7 @@ export mutation mark_shipped(
   current = entry(db, staff, id, box).box
   seen.check_unchanged(current, message: changed_box)
 
-  db.boxes.put(id, SavedBox { ..box, stage: :shipped(db.today(tx.now)) })
+  db.boxes.put(id, SavedBox { ..box, stage: :shipped(db.today(tx.now)), is_billed: true })
   db.shipments.put(id, Private(box.buyer_id, Shipment { address: current.address, tracking }))
   letters.say_shipped(db, edit tx, box, tracking)
 }

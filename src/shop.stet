@@ -40,6 +40,13 @@ export mutation save_settings(staff: Staff, edit db: State, change: Edit<Setting
     )
   }
 
+  if wanted.currency != db.settings.currency and db.ledgers.size() > 0 {
+    fail calls.invalid(
+      "The currency can't change now that money has been recorded in it.",
+      field: "currency",
+    )
+  }
+
   check_room_for_stock(db, wanted.sizes)
   db.settings = wanted
   db.settings

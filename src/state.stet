@@ -9,6 +9,7 @@ import server/saved_state
 import server/store
 import ../share/address { Address }
 import ../share/cutting { Details }
+import ../share/ledger { Ledger }
 import ../share/parcel { Parcel }
 import ../share/shop_settings { Settings }
 import ../share/sizes { largest }
@@ -39,7 +40,10 @@ pub CuttingIndexes is store.Indexes<Text, Cutting> {
 // starting to pack it.
 pub type Stage = open | closed | packing(was_open: Bool) | shipped(day: Date)
 
-pub data SavedBox { buyer_id: Text, parcel: Parcel, stage: Stage }
+// `is_billed` is set when it ships, so it's false of any that shipped before there were balances.
+pub data SavedBox { buyer_id: Text, parcel: Parcel, stage: Stage, is_billed: Bool = false }
+
+pub fn SavedBox.is_in_balance(self) -> Bool { @stage is not :shipped(_) or @is_billed }
 
 pub data BoxIndexes {
   buyer: store.Index<Text>,
@@ -78,6 +82,12 @@ pub ReferenceIndexes is store.Indexes<Text, Private<Reference>> {
   }
 }
 
+// What only staff may see of an entry. `made_by` is a user's id.
+pub data Remark { made_by: Text, note: Text }
+
+// The owner of a row that's only for staff. No account has this id.
+pub const staff_owner = "staff"
+
 pub type State {
   pub settings: Settings = Settings {},
 
@@ -91,6 +101,12 @@ pub type State {
   // By user id. One stays even if its invitation is deleted, so that it's never given again.
   pub references: store.Table<Text, Private<Reference>, store.InMemory, ReferenceIndexes> =
     store.Table(),
+
+  // By user id, from their first entry on.
+  pub ledgers: store.Table<Text, Private<Ledger>> = store.Table(),
+
+  // By the buyer's id, and the entry's position in their ledger.
+  pub remarks: store.Table<(Text, Int), Private<Remark>> = store.Table(),
 }
 
 pub State is store.Tables
@@ -133,7 +149,7 @@ pub State is saved_state.Stored {
   // This runs after every change, whichever mutation, job or sign-up made it. If a rule is broken,
   // nothing is saved. `stet prove` shows that no change can break one.
   fn rules(before: State, after: State, edit tx: saved_state.Tx) {
-    State { settings, names, cuttings: _, boxes, addresses, shipments, references } = after
+    State { settings, names, cuttings: _, boxes, addresses, shipments, references, ledgers: _, remarks: _ } = after
     is_staff = tx.role >= Role.staff.rank()
     today = before.today(tx.now)
 

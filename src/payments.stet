@@ -1,0 +1,81 @@
+// The staff's side of the balances: recording money, and seeing who has paid.
+import calls { Seen }
+import server/backend { Request, Staff, Tx, User }
+import server/private_rows { Private }
+import ../share/ledger { Amount, Entry, EntryKind }
+import ./access
+import ./account { name_of }
+import ./state { database, Remark, State, staff_owner }
+import ./statements { Statement, balance_of, statement }
+
+// How a buyer's entries stood. Both counts only grow, so any change to the entries changes this.
+pub data Revision { buyer_id: Text, recorded: Int, struck_out: Int }
+
+fn revision_of(buyer_id: Str, entries: [Entry]) -> Revision {
+  Revision { buyer_id, recorded: entries.size, struck_out: entries.count(it => it.is_struck_out) }
+}
+
+// `made_by` is a name.
+pub data ShownRemark { made_by: Text, note: Text }
+
+// There's a remark for each of the statement's entries, in the same order.
+pub data Account {
+  name: Text,
+  email: Text = "",
+  statement: Statement,
+  remarks: List<ShownRemark>,
+  revision: Revision,
+}
+
+export query one(staff: Staff, request: Request, buyer_id: Text) -> Account {
+  found = database.read(request, db => account_of(db, staff, buyer_id))
+  member = access.account(database.members(), staff, buyer_id) else fail access.no_such_buyer()
+  Account { ..found, email: member.name }
+}
+
+fn account_of(db: State, staff: Staff, buyer_id: Str) -> Account {
+  name = access.buyer_name(db, staff, buyer_id)
+  theirs = statement(db, User.of_staff(staff), buyer_id)
+  remarks = List.filled_by(theirs.entries.size, position => {
+    remark = access.remark(db, staff, buyer_id, position)
+    ShownRemark { made_by: name_of(db, remark.made_by), note: remark.note }
+  })
+
+  Account { name, statement: theirs, remarks, revision: revision_of(buyer_id, theirs.entries) }
+}
+
+// `seen` is how the buyer's entries stood when the form was opened.
+export mutation record(
+  staff: Staff,
+  edit db: State,
+  edit tx: Tx,
+  seen: Seen<Revision>,
+  kind: EntryKind,
+  amount: Amount,
+  note: Text,
+) {
+  (user, buyer_id) = (User.of_staff(staff), seen.value.buyer_id)
+  access.check_may_record(staff, kind)
+  _ = access.buyer_name(db, staff, buyer_id)
+  ledger = access.ledger(db, user, buyer_id)
+  seen.check_unchanged(revision_of(buyer_id, ledger.entries), message: changed_entries)
+  if kind is :refund { check_refund(db, user, buyer_id, amount) }
+
+  entry = Entry { kind, amount, day: db.today(tx.now) }
+  longer = ledger.plus(entry) else panic("credit is never more than the money")
+  db.ledgers.put(buyer_id, Private(buyer_id, longer))
+  remark = Remark { made_by: tx.user_id, note }
+  db.remarks.insert((buyer_id, ledger.entries.size), Private(staff_owner, remark))
+}
+
+const changed_entries = "This buyer's entries have changed since you opened this form, so nothing was recorded. Check that yours isn't among them before you send it again."
+
+fn check_refund(db: State, user: User, buyer_id: Str, amount: Amount) {
+  credit = balance_of(db, user, buyer_id).credit
+  if amount > credit {
+    fail calls.invalid(
+      "A refund can't be more than their credit, which is {credit} {db.settings.currency.code}.",
+      field: "amount",
+    )
+  }
+}

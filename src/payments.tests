@@ -1,0 +1,142 @@
+import calls { ExportCall }
+import server/scenarios { TestClient, wait }
+import ./account { joined, signed_in }
+import ./addresses { buyer }
+import ./boxes { newest_box }
+import ./main { play, play_from_before_payments }
+import ./packing { start_packing_for }
+import ./people { id_of, invited }
+import ./sale { Listing, claiming }
+import ./shipping { buyer_with_box, shipping }
+import ./shop { change_settings }
+import ./stock { listed }
+
+with scenarios
+
+pub fn account_for(name: Str) -> Account {
+  maker = signed_in("admin")
+  maker.send(Server.payments.one(id_of(maker, name)))
+}
+
+// The call that a form would make, if it were opened now.
+pub fn recording(name: Str, kind: EntryKind, amount: Amount, note: Str = "") -> ExportCall<()> {
+  Server.payments.record(Seen.of(account_for(name).revision), kind, amount, note)
+}
+
+pub fn pay(name: Str, amount: Amount) { signed_in("admin").send(recording(name, :payment, amount)) }
+
+// Someone's balance, and then what each box owes, in the order that money covers them.
+pub fn standing_of(person: TestClient) -> Text {
+  balance = person.send(Server.statements.mine()).balance
+  boxes = balance.shares.map(it => "{it.owed} of {it.bill.total}").join(", ")
+  "owes {balance.owed}, credit {balance.credit} [{boxes}]"
+}
+
+pub fn orchid() -> Listing { listed("Orchid", price: 20, space: 6, wait_days: 2) }
+
+test "a paid box owes again as it grows, and credit outlives it and goes toward the next" {
+  play(() => {
+    (ann, (helper, _), fern, dear) =
+      (buyer("ann"), invited("sam", :staff), listed("Fern"), orchid())
+    expect standing_of(ann) == "owes 0.00, credit 0.00 []"
+    ann.send(claiming(fern))
+    expect standing_of(ann) == "owes 9.00, credit 0.00 [9.00 of 9.00]"
+    helper.send(recording("ann", :payment, 9))
+    expect standing_of(ann) == "owes 0.00, credit 0.00 [0.00 of 9.00]"
+    ann.send(claiming(dear))
+    expect standing_of(ann) == "owes 23.00, credit 0.00 [23.00 of 32.00]"
+    ann.send(Server.boxes.put_back(newest_box(ann).id, dear.id))
+    expect standing_of(ann) == "owes 0.00, credit 0.00 [0.00 of 9.00]"
+    ann.send(Server.boxes.put_back(newest_box(ann).id, fern.id))
+    expect standing_of(ann) == "owes 0.00, credit 9.00 []"
+    expect change_settings(it => it.currency = :eur) fails e
+      and e.message == "The currency can't change now that money has been recorded in it."
+    ann.send(claiming(listed("Moss")))
+    expect standing_of(ann) == "owes 0.00, credit 0.00 [0.00 of 9.00]"
+  })
+}
+
+test "a refund can't exceed the credit that there is when it arrives" {
+  play(() => {
+    (ann, (helper, _), dear) = (buyer_with_box("ann"), invited("sam", :staff), orchid())
+    ann.send(claiming(dear))
+    pay("ann", 32)
+    _ = helper.send(Server.shipping.take_out(start_packing_for(ann), dear.id))
+    expect standing_of(ann) == "owes 0.00, credit 23.00 [0.00 of 9.00]"
+    expect helper.send(recording("ann", :refund, 23.01)) fails e
+      and e.message == "A refund can't be more than their credit, which is 23.00 USD."
+
+    filled_in = recording("ann", :refund, 23)
+    ann.send(claiming(listed("Moss")))
+    expect helper.send(filled_in) fails e and e.message.ends_with("which is 14.00 USD.")
+    helper.send(recording("ann", :refund, 14))
+    expect standing_of(ann) == "owes 0.00, credit 0.00 [0.00 of 9.00, 0.00 of 9.00]"
+  })
+}
+
+test "a dead cutting is refunded once the maker has given an allowance, which a helper can't" {
+  play(() => {
+    (ann, maker, (helper, _)) = (buyer_with_box("ann"), signed_in("admin"), invited("sam", :staff))
+    pay("ann", 9)
+    maker.send(shipping(newest_box(ann)))
+    expect helper.send(recording("ann", :refund, 4)) fails e and e.kind is :invalid
+    expect helper.send(recording("ann", :allowance, 4)) fails e and e.kind is :forbidden
+    maker.send(recording("ann", :allowance, 4))
+    helper.send(recording("ann", :refund, 4))
+    expect standing_of(ann) == "owes 0.00, credit 0.00 [0.00 of 9.00]"
+  })
+}
+
+test "an entry keeps its day in the shop's time zone, who made it and its note" {
+  play(() => {
+    (_, (helper, _)) = (joined("ann"), invited("sam", :staff))
+    change_settings(it => it.time_zone = "Pacific/Auckland")  // where it's 22:00
+    pay("ann", 0.01)
+    wait(2h)
+    helper.send(recording("ann", :payment, 100_000, note: "seen on statement"))
+    account = account_for("ann")
+    expect account.statement.entries.map(it => "{it.day} {it.amount}")
+      == ["2027-03-01 0.01", "2027-03-02 100000.00"]
+    expect account.remarks.map(it => "{it.made_by}: {it.note}")
+      == ["Admin: ", "sam: seen on statement"]
+  })
+}
+
+test "an amount that's out of range or has too many places is refused, whatever sends it" {
+  play(() => {
+    (_, maker) = (joined("ann"), signed_in("admin"))
+    var call = maker.new_call(recording("ann", :payment, 77.77))
+    expect call.body.contains("77.77")
+    call.body = call.body.replace("77.77", each("0", "-1", "1.005", "100000.01"))
+    expect call.send().status() == 400 and account_for("ann").remarks.is_empty()
+  })
+}
+
+test "nothing is recorded for someone who isn't there, and an invitee who has paid can't be deleted" {
+  play(() => {
+    maker = signed_in("admin")
+    for name in ["ann", "bo"] {
+      maker.send(Server.people.invite(name, "{name}@example.com", :member))
+    }
+
+    (for_bo, bo_id) = (recording("bo", :payment, 5), id_of(maker, "bo"))
+    maker.send(Server.people.withdraw(bo_id))
+    expect maker.send(for_bo) fails e and e.kind is :not_found
+    expect maker.send(Server.payments.one(bo_id)) fails e and e.kind is :not_found
+
+    pay("ann", 5)
+    expect maker.send(Server.people.withdraw(id_of(maker, "ann"))) fails e
+      and e.message == "Money has been recorded for them, so disable them instead."
+    expect account_for("ann").statement.balance.credit == 5
+  })
+}
+
+test "a box that shipped before there were balances is outside them, and a waiting one is unpaid" {
+  play_from_before_payments(() => {
+    (ann, bo) = (signed_in("ann"), signed_in("bo"))
+    expect ann.send(Server.boxes.mine()).map(it => it.parcel.total()) == [25, 9]
+    expect standing_of(ann) == "owes 25.00, credit 0.00 [25.00 of 25.00]"
+    signed_in("admin").send(shipping(newest_box(bo)))
+    expect standing_of(bo) == "owes 32.00, credit 0.00 [32.00 of 32.00]"
+  })
+}
