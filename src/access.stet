@@ -200,3 +200,9 @@ pub fn check_may_record(staff: Staff, kind: EntryKind) {
     fail calls.forbidden("Only the maker can give an allowance.")
   }
 }
+
+pub fn check_may_strike_out(staff: Staff) {
+  if not is_admin(User.of_staff(staff)) {
+    fail calls.forbidden("Only the maker can strike out an entry.")
+  }
+}

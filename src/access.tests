@@ -107,7 +107,7 @@ test "no other buyer or visitor can tell whether someone's box has shipped" with
 
 // List what a lower role may use after `except`, so that a route that's added later is refused too.
 const only_for_admins = """
-  /_calls/people/* /_calls/shop/* except /_calls/people/list /_calls/people/invite /_calls/people/withdraw
+  /_calls/people/* /_calls/shop/* /_calls/payments/strike_out except /_calls/people/list /_calls/people/invite /_calls/people/withdraw
   /_calls/people/set_disabled /_calls/shop/front /_calls/shop/time_zones
   """
 
@@ -122,6 +122,8 @@ fn set_up_users(name: Str) -> Customer {
   admin.send(shipping(newest_box(user), tracking: "{name}-tracking"))
   user.send(claiming(listed("Fern")))
   clerk.send(recording(name, :payment, 5, note: "{name}-note"))
+  admin.send(recording(name, :allowance, 30))
+  clerk.send(recording(name, :refund, 1))
   for number in 1..=4 { _ = listed("Moss {number}") }  // The test uses some of these up.
   admin.send(photographing(listed("Orchid").id))
   Customer {

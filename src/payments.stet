@@ -79,3 +79,16 @@ fn check_refund(db: State, user: User, buyer_id: Str, amount: Amount) {
     )
   }
 }
+
+// An entry is never edited, so its position says all that the maker saw of it.
+export mutation strike_out(staff: Staff, edit db: State, buyer_id: Text, position: Int) {
+  access.check_may_strike_out(staff)
+  ledger = access.ledger(db, User.of_staff(staff), buyer_id)
+  entry = ledger.entries.get(position) else fail calls.not_found("There's no such entry.")
+  if entry.is_struck_out { return }
+  mended = ledger.striking_out(position) else fail calls.invalid(
+    "That can't be struck out, since their refunds would then be more than their payments and allowances."
+  )
+
+  db.ledgers.put(buyer_id, Private(buyer_id, mended))
+}

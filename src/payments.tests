@@ -1,5 +1,5 @@
 import calls { ExportCall }
-import server/scenarios { TestClient, wait }
+import server/scenarios { TestClient, kill, start, wait }
 import ./account { joined, signed_in }
 import ./addresses { buyer }
 import ./boxes { newest_box }
@@ -138,5 +138,59 @@ test "a box that shipped before there were balances is outside them, and a waiti
     expect standing_of(ann) == "owes 25.00, credit 0.00 [25.00 of 25.00]"
     signed_in("admin").send(shipping(newest_box(bo)))
     expect standing_of(bo) == "owes 32.00, credit 0.00 [32.00 of 32.00]"
+  })
+}
+
+pub fn striking_out(name: Str, position: Int) -> ExportCall<()> {
+  Server.payments.strike_out(id_of(signed_in("admin"), name), position)
+}
+
+test "the maker strikes out mistakes, which stay listed, unless refunds would then be too much" {
+  play(() => {
+    (ann, maker, (helper, _)) = (buyer_with_box("ann"), signed_in("admin"), invited("sam", :staff))
+    pay("ann", 90)
+    helper.send(recording("ann", :refund, 81))
+    for position in 0..2 {
+      expect helper.send(striking_out("ann", position)) fails e and e.kind is :forbidden
+    }
+
+    expect maker.send(striking_out("ann", 0)) fails e and e.message.contains("refunds would then")
+    maker.send(striking_out("ann", 1))
+    expect standing_of(ann) == "owes 0.00, credit 81.00 [0.00 of 9.00]"
+    for _ in 0..2 { maker.send(striking_out("ann", 0)) }
+    for position in [-1, 2] {
+      expect maker.send(striking_out("ann", position)) fails e and e.kind is :not_found
+    }
+
+    kill()
+    start([])
+    expect standing_of(ann) == "owes 9.00, credit 0.00 [9.00 of 9.00]"
+    expect ann.send(Server.statements.mine()).entries.map(it => (it.amount, it.is_struck_out))
+      == [(90, true), (81, true)]
+  })
+}
+
+test "a form is refused if that buyer's entries have changed, and not if another's have" {
+  play(() => {
+    (_, _, maker) = (joined("ann"), joined("bo"), signed_in("admin"))
+    pay("ann", 5)
+    (for_ann, for_bo) = (recording("ann", :payment, 9), recording("bo", :payment, 9))
+    if each(true, false) { pay("ann", 9) } else { maker.send(striking_out("ann", 0)) }
+    before = account_for("ann")
+    expect maker.send(for_ann) fails e and e.message.contains("entries have changed")
+    maker.send(for_bo)
+    expect account_for("ann") == before and account_for("bo").statement.balance.credit == 9
+  })
+}
+
+test "a buyer can't record or strike out an entry, their own or another's" {
+  play(() => {
+    (ann, bo) = (joined("ann"), joined("bo"))
+    pay("ann", 5)
+    for call in EntryKind.all.map(it => recording("ann", it, 1)) + [striking_out("ann", 0)] {
+      for person in [copy ann, copy bo] {
+        expect person.send(call) fails e and e.kind is :forbidden
+      }
+    }
   })
 }
