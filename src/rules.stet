@@ -1,7 +1,8 @@
-// The rules about boxes and cuttings, each as a test of one change. state.stet applies them to
+// The rules about boxes, entries and cuttings, each as a test of one change. state.stet applies them to
 // every change, whichever mutation made it.
 import time { Date }
 import server/private_rows { Private }
+import ../share/ledger { Entry, Ledger }
 import ../share/parcel { Item }
 import ./state { Cutting, SavedBox, Shipment, State }
 import ./valid
@@ -111,6 +112,46 @@ fn inside<T: Copy + Owned>(row: Private<T>?) -> T? {
   stored = try row
   copy stored.read(private_rows.read_as(stored.owner))
 }
+
+// ## Entries
+
+pub fn entries_stay(before: State, after: State) -> Bool {
+  after.ledgers.all_changes(before.ledgers, (buyer_id, old_row, new_row) => {
+    (was, now) = (entries_in(old_row), entries_in(new_row))
+    if new_row?.owner != buyer_id or now.size < was.size { return false }
+    for i, entry in was {
+      if now[i] != entry and now[i] != Entry { ..entry, is_struck_out: true } { return false }
+    }
+
+    true
+  })
+}
+
+pub fn only_adds_payments_and_refunds(before: State, after: State) -> Bool {
+  after.ledgers.all_changes(before.ledgers, (_, old_row, new_row) => {
+    was = entries_in(old_row)
+    for i, entry in entries_in(new_row) {
+      is_fair = if i < was.size { entry == was[i] } else { entry.kind is :payment | :refund }
+      if not is_fair { return false }
+    }
+
+    true
+  })
+}
+
+pub fn new_entries_are_signed(before: State, after: State, user_id: Str, today: Date) -> Bool {
+  after.ledgers.all_changes(before.ledgers, (buyer_id, old_row, new_row) => {
+    now = entries_in(new_row)
+    for i in entries_in(old_row).size..now.size {
+      made_by = inside(after.remarks.get((buyer_id, i)))?.made_by
+      if now[i].day != today or now[i].is_struck_out or made_by != user_id { return false }
+    }
+
+    true
+  })
+}
+
+fn entries_in(row: Private<Ledger>?) -> List<Entry> { inside(row)?.entries else [] }
 
 // ## Cuttings
 

@@ -149,7 +149,18 @@ pub State is saved_state.Stored {
   // This runs after every change, whichever mutation, job or sign-up made it. If a rule is broken,
   // nothing is saved. `stet prove` shows that no change can break one.
   fn rules(before: State, after: State, edit tx: saved_state.Tx) {
-    State { settings, names, cuttings: _, boxes, addresses, shipments, references, ledgers: _, remarks: _ } = after
+    State {
+      settings,
+      names,
+      cuttings: _,
+      boxes,
+      addresses,
+      shipments,
+      references,
+      ledgers,
+      remarks,
+    } = after
+
     is_staff = tx.role >= Role.staff.rank()
     today = before.today(tx.now)
 
@@ -242,6 +253,44 @@ pub State is saved_state.Stored {
       names.all_changes(before.names, (id, _, name) => name is none or references.has(id))
     kept_has_reference = tx.keeps_rule("whoever joins is given a reference", has_reference)
     proved require kept_has_reference
+
+    has_no_entries = settings.currency == before.settings.currency or ledgers.size() == 0
+    kept_entry_currency =
+      tx.keeps_rule("the currency doesn't change once there's an entry", has_no_entries)
+    proved require kept_entry_currency
+
+    may_record = is_staff or ledgers.all_changes(before.ledgers, (_, _, _) => false)
+    kept_recording = tx.keeps_rule("only staff can change anyone's entries", may_record)
+    proved require kept_recording
+
+    kept_entries = tx.keeps_rule(
+      "an entry is its buyer's to read, and is never edited or removed, but only struck out",
+      rules.entries_stay(before, after),
+    )
+    proved require kept_entries
+
+    kept_allowances = tx.keeps_rule(
+      "only the maker can give an allowance or strike out an entry",
+      tx.role >= Role.admin.rank() or rules.only_adds_payments_and_refunds(before, after),
+    )
+    proved require kept_allowances
+
+    kept_signed = tx.keeps_rule(
+      "a new entry has today's date, and says who made it",
+      rules.new_entries_are_signed(before, after, tx.user_id, today),
+    )
+    proved require kept_signed
+
+    are_for_staff = remarks.all_changes(before.remarks, (_, old_row, new_row) => {
+      is_staff and old_row is none and new_row?.owner == staff_owner
+    })
+
+    kept_remarks = tx.keeps_rule("a remark is only for staff, and never changes", are_for_staff)
+    proved require kept_remarks
+
+    stays_billed = boxes.all_changes(before.boxes, (_, _, box) => box?.is_in_balance() != false)
+    kept_billed = tx.keeps_rule("a box that ships stays in its buyer's balance", stays_billed)
+    proved require kept_billed
 
     // No change puts a cutting in two boxes, or loses one. Only tests skip a proof.
     if not tx.skips_proof {

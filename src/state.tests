@@ -1,6 +1,7 @@
 // These tests break each rule on purpose. The mutations never do, so nothing else would notice if a
 // rule were weakened or removed.
 import ./boxes { remove_from }
+import ../share/ledger { Entry, EntryKind }
 import ../share/parcel { Item, march, parcel_of }
 import ../share/sizes { BoxSize }
 
@@ -15,16 +16,19 @@ const plant = Details {
 
 const home = Address { recipient: "Ann", lines: "1 Fern Way" }
 const away = Address { recipient: "Ann", lines: "2 Moss Lane" }
+const paid = Entry { kind: :payment, amount: 9, day: march(1) }
 const packing = Stage.packing(was_open: true)
 
 // The fern is on sale, and the vine isn't. Ann has a box at each stage, and each has two cuttings
-// that she claimed on March 1.
+// that she claimed on March 1. She has made one payment.
 fn sample_state() -> State {
   var db = State {}
   db.cuttings.insert("fern", Cutting { details: plant })
   db.cuttings.insert("vine", Cutting { details: plant, status: :off_sale })
   for id in ["ann", "bo"] { db.addresses.insert(id, Private(id, home)) }
   db.references.insert("ann", Private<Reference>("ann", "K7M3CX"))
+  set_entries(edit db, [paid])
+  db.remarks.insert(("ann", 0), remark_by("sam"))
   for (box_id, stage) in [
     ("shipped", Stage.shipped(march(2))),
     ("packing", packing),
@@ -56,7 +60,7 @@ fn set_status(edit db: State, id: Str, status: Status) {
 }
 
 fn set_stage(edit db: State, id: Str, stage: Stage) {
-  expect db.boxes.update(id, box => { box.stage = stage })
+  expect db.boxes.update(id, box => { (box.stage, box.is_billed) = (stage, stage is :shipped(_)) })
 }
 
 fn sent_to(address: Address, tracking: Tracking = "", owner: Str = "ann") -> Private<Shipment> {
@@ -309,4 +313,86 @@ test "a reference is its owner's, and never changes" {
 
 test "whoever joins is given a reference" {
   expect broken_rule("cy", db => db.names.put("cy", "Cy")) == "whoever joins is given a reference"
+}
+
+fn set_entries(edit db: State, entries: [Entry], owner: Str = "ann") {
+  db.ledgers.put("ann", Private(owner, Ledger { entries }))
+}
+
+fn remark_by(made_by: Str, owner: Str = staff_owner) -> Private<Remark> {
+  Private(owner, Remark { made_by, note: "" })
+}
+
+fn add_entry(edit db: State, made_by: Str, kind: EntryKind = :payment, day: Int = 3) {
+  set_entries(edit db, [paid, Entry { kind, amount: 1, day: march(day) }])
+  db.remarks.put(("ann", 1), remark_by(made_by))
+}
+
+test "the currency doesn't change once there's an entry" {
+  var before = State {}, tx = saved_state.fake_tx("mo", march(3).start_of_day(), Role.admin.rank())
+  set_entries(edit before, [paid])
+  var after = copy before
+  after.settings.currency = :eur
+  saved_state.run_rules(before, after, edit tx)
+  expect tx.broken_rule.map(rule => "{rule.text()}")
+    == "the currency doesn't change once there's an entry"
+}
+
+test "only staff can change anyone's entries" {
+  expect broken_rule("sam", :staff, db => add_entry(edit db, "sam")) is none
+  expect broken_rule("ann", db => add_entry(edit db, "ann"))
+    == "only staff can change anyone's entries"
+}
+
+test "an entry is its buyer's to read, and is never edited or removed, but only struck out" {
+  rule = "an entry is its buyer's to read, and is never edited or removed, but only struck out"
+  edited = each(
+    Entry { ..paid, amount: 8 },
+    Entry { ..paid, kind: :allowance },
+    Entry { ..paid, day: march(2), is_struck_out: true },
+  )
+  expect broken_rule("mo", :admin, db => set_entries(edit db, [edited])) == rule
+  expect broken_rule("mo", :admin, db => set_entries(edit db, [])) == rule
+  expect broken_rule("mo", :admin, db => set_entries(edit db, [paid], owner: "bo")) == rule
+  expect broken_rule("mo", :admin, db => db.ledgers.remove("ann")) == rule
+
+  // Nor is a striking out undone.
+  var struck = sample_state()
+  set_entries(edit struck, [Entry { ..paid, is_struck_out: true }])
+  var restored = copy struck
+  set_entries(edit restored, [paid])
+  expect not rules.entries_stay(struck, restored)
+}
+
+test "only the maker can give an allowance or strike out an entry" {
+  (rule, struck) = (
+    "only the maker can give an allowance or strike out an entry",
+    Entry { ..paid, is_struck_out: true },
+  )
+  expect broken_rule("mo", :admin, db => add_entry(edit db, "mo", :allowance)) is none
+  expect broken_rule("mo", :admin, db => set_entries(edit db, [struck])) is none
+  expect broken_rule("sam", :staff, db => add_entry(edit db, "sam", :allowance)) == rule
+  expect broken_rule("sam", :staff, db => set_entries(edit db, [struck])) == rule
+}
+
+test "a new entry has today's date, and says who made it" {
+  rule = "a new entry has today's date, and says who made it"
+  expect broken_rule("sam", :staff, db => add_entry(edit db, "sam", day: 2)) == rule
+  expect broken_rule("sam", :staff, db => add_entry(edit db, "mo")) == rule
+  expect broken_rule("sam", :staff, day: 1, db => set_entries(edit db, [paid, paid])) == rule
+}
+
+test "a remark is only for staff, and never changes" {
+  (rule, anns) = ("a remark is only for staff, and never changes", remark_by("mo", owner: "ann"))
+  expect broken_rule("mo", :admin, db => db.remarks.put(("ann", 0), remark_by("mo"))) == rule
+  expect broken_rule("mo", :admin, db => db.remarks.remove(("ann", 0))) == rule
+  expect broken_rule("mo", :admin, db => db.remarks.put(("ann", 1), anns)) == rule
+  expect broken_rule("ann", db => db.remarks.put(("ann", 1), remark_by("ann"))) == rule
+}
+
+test "a box that ships stays in its buyer's balance" {
+  expect broken_rule("mo", :admin, db => {
+    ship(edit db, "closed", home)
+    _ = db.boxes.update("closed", box => { box.is_billed = false })
+  }) == "a box that ships stays in its buyer's balance"
 }
