@@ -5,6 +5,7 @@ import server/private_rows { Private }
 import ../share/ledger { Amount, Entry, EntryKind }
 import ./access
 import ./account { name_of }
+import ./letters
 import ./state { database, Remark, State, staff_owner }
 import ./statements { Statement, balance_of, statement }
 
@@ -66,6 +67,7 @@ export mutation record(
   db.ledgers.put(buyer_id, Private(buyer_id, longer))
   remark = Remark { made_by: tx.user_id, note }
   db.remarks.insert((buyer_id, ledger.entries.size), Private(staff_owner, remark))
+  letters.say_recorded(db, edit tx, staff, buyer_id, entry)
 }
 
 const changed_entries = "This buyer's entries have changed since you opened this form, so nothing was recorded. Check that yours isn't among them before you send it again."
@@ -81,7 +83,13 @@ fn check_refund(db: State, user: User, buyer_id: Str, amount: Amount) {
 }
 
 // An entry is never edited, so its position says all that the maker saw of it.
-export mutation strike_out(staff: Staff, edit db: State, buyer_id: Text, position: Int) {
+export mutation strike_out(
+  staff: Staff,
+  edit db: State,
+  edit tx: Tx,
+  buyer_id: Text,
+  position: Int,
+) {
   access.check_may_strike_out(staff)
   ledger = access.ledger(db, User.of_staff(staff), buyer_id)
   entry = ledger.entries.get(position) else fail calls.not_found("There's no such entry.")
@@ -91,4 +99,5 @@ export mutation strike_out(staff: Staff, edit db: State, buyer_id: Text, positio
   )
 
   db.ledgers.put(buyer_id, Private(buyer_id, mended))
+  letters.say_struck_out(db, edit tx, staff, buyer_id, entry)
 }
