@@ -145,6 +145,7 @@ fieldset[name=code] { display: contents }
 .who .badge { font-family: var(--font-sans) }
 .who p, .when p { margin: 0 }
 .buyer-account { display: flex; flex-wrap: wrap; align-items: center; gap: 0 .5rem }
+.badges { gap: 0 .5rem }
 .reference { font-family: ui-monospace, monospace; letter-spacing: .05em; white-space: nowrap }
 .packed { margin: 0; padding-inline-start: 1.1rem }
 .tracking { align-items: end }

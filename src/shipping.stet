@@ -3,37 +3,50 @@ import calls { Edit, Seen }
 import server/backend { Request, Staff, Tx, User }
 import server/private_rows { Private }
 import server/saved_state
+import ../share/money { Money }
 import ./access
 import ./account
 import ./boxes { ShownBox, item_in, remove_from, unshipped }
 import ./letters
 import ./state { database, SavedBox, Shipment, State }
+import ./statements
 import ./valid { keeps_packed_boxes }
 
 pub type Tracking = state.Tracking
 
-pub data Order { buyer: Text, email: Text, reference: Text, is_buyer_disabled: Bool, box: ShownBox }
+// `owed` is none if the box is outside its buyer's balance. It isn't part of `box`, so that a
+// payment doesn't stop the box from being shipped as it was seen.
+pub data Order {
+  buyer_id: Text,
+  buyer: Text,
+  email: Text = "",
+  reference: Text,
+  is_buyer_disabled: Bool = false,
+  box: ShownBox,
+  owed: Money?,
+}
 
-// The part of an order that's in the State, which doesn't have the accounts.
-data Entry { buyer_id: Text, buyer: Text, reference: Text, box: ShownBox }
-
-fn entry(db: State, staff: Staff, id: Str, box: SavedBox) -> Entry {
-  Entry {
+// This leaves out what's in the accounts, since the State doesn't have them.
+fn orders_for(db: State, staff: Staff, rows: [(Text, SavedBox)]) -> List<Order> {
+  user = User.of_staff(staff)
+  owed = statements.owed_by_box(db, user, rows.map(((_, box)) => box.buyer_id))
+  rows.map(((id, box)) => Order {
     buyer_id: box.buyer_id,
     buyer: account.name_of(db, box.buyer_id),
-    reference: access.reference(db, User.of_staff(staff), box.buyer_id),
-    box: boxes.shown(db, User.of_staff(staff), id, box),
-  }
+    reference: access.reference(db, user, box.buyer_id),
+    box: boxes.shown(db, user, id, box),
+    owed: owed.get(id),
+  })
 }
 
 // The accounts are read after the boxes, so that every buyer is among them.
-fn orders(staff: Staff, entries: [Entry]) -> List<Order> {
-  claim result.map(it => it.box) == entries.map(it => it.box)
+fn with_accounts(staff: Staff, orders: [Order]) -> List<Order> {
+  claim result.map(it => it.box) == orders.map(it => it.box)
 
   accounts = database.members()
-  entries.map(it => {
+  orders.map(it => {
     member = access.buyer_account(accounts, staff, it.buyer_id)
-    Order { buyer: it.buyer, email: member.name, reference: it.reference, is_buyer_disabled: member.disabled, box: it.box }
+    Order { ..it, email: member.name, is_buyer_disabled: member.disabled }
   })
 }
 
@@ -45,24 +58,24 @@ export query waiting(staff: Staff, request: Request) -> List<Order> {
 
   claim if fails { saved_state.Database.read failed _ }
 
-  orders(staff, database.read(request, db => in_queue(db, staff)))
+  with_accounts(staff, database.read(request, db => in_queue(db, staff)))
 }
 
-fn in_queue(db: State, staff: Staff) -> List<Entry> {
+fn in_queue(db: State, staff: Staff) -> List<Order> {
   claim succeeds and is_the_queue(db, result.map(it => it.box))
   claim succeeds and every it in result { db.boxes.row(it.box.id)?.buyer_id == it.buyer_id }
 
-  by_urgency(access.unshipped_boxes(db, staff).map(((id, box)) => entry(db, staff, id, box)))
+  by_urgency(orders_for(db, staff, access.unshipped_boxes(db, staff)))
 }
 
 // On the same day, boxes that are being packed come first, and open ones last, since they may still
 // grow. A sort keeps the order of equals, and the oldest are passed first.
-fn by_urgency(entries: List<Entry>) -> List<Entry> {
-  claim is_permutation(result, entries)
-  claim if entries.all_distinct(it => it.box.id) { result.all_distinct(it => it.box.id) }
+fn by_urgency(orders: List<Order>) -> List<Order> {
+  claim is_permutation(result, orders)
+  claim if orders.all_distinct(it => it.box.id) { result.all_distinct(it => it.box.id) }
   claim is_by_urgency(result.map(it => it.box))
 
-  entries.sorted_by(
+  orders.sorted_by(
     it => (it.box.parcel.deadline(), it.box.stage is not :packing(_), it.box.stage is :open)
   )
 }
@@ -97,16 +110,13 @@ spec fn is_by_urgency(queue: [ShownBox]) -> Bool {
 }
 
 export query shipped(staff: Staff, request: Request) -> List<Order> {
-  entries = database.read(request, db => {
-    access.shipped_boxes(db, staff).map(((id, box)) => entry(db, staff, id, box))
-  })
-
-  orders(staff, entries)
+  found = database.read(request, db => orders_for(db, staff, access.shipped_boxes(db, staff)))
+  with_accounts(staff, found)
 }
 
 export query one(staff: Staff, request: Request, id: Text) -> Order {
-  found = database.read(request, db => entry(db, staff, id, access.box(db, staff, id)))
-  copy orders(staff, [found])[0]
+  found = database.read(request, db => orders_for(db, staff, [(id, access.box(db, staff, id))]))
+  copy with_accounts(staff, found)[0]
 }
 
 // Locks a box against its buyer, and fixes where it goes, so that its slip stays true.
@@ -123,7 +133,7 @@ export mutation start_packing(staff: Staff, edit db: State, id: Text) {
 
   box = unshipped(access.box(db, staff, id))
   if box.stage is :packing(_) { return }
-  address = entry(db, staff, id, box).box.address
+  address = boxes.shown(db, User.of_staff(staff), id, box).address
   db.boxes.put(id, SavedBox { ..box, stage: :packing(was_open: box.stage is :open) })
   db.shipments.insert(id, Private(box.buyer_id, Shipment { address, tracking: "" }))
 }
@@ -181,7 +191,7 @@ export mutation mark_shipped(
 
   id = seen.value.id
   box = unshipped(access.box(db, staff, id))
-  current = entry(db, staff, id, box).box
+  current = boxes.shown(db, User.of_staff(staff), id, box)
   seen.check_unchanged(current, message: changed_box)
 
   db.boxes.put(id, SavedBox { ..box, stage: :shipped(db.today(tx.now)), is_billed: true })

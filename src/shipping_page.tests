@@ -43,7 +43,7 @@ test "the queue counts and groups the boxes by how soon they're due" {
       == ["Overdue", "ed", "bo", "Due today", "di", "Due tomorrow", "cy", "Later", "flo", "ann"]
     expect tab.texts(css(".queued .when"))[0] == "Mon, Mar 1 2 days overdue Set by ed's fern"
     expect tab.texts(css(".queued .who"))[4]
-      == "flo Closed flo@example.com {reference_of("flo")} flo's fern, Orchid Medium box, 7 of 12 spaces · $32.00"
+      == "flo Closed flo@example.com {reference_of("flo")} flo's fern, Orchid Medium box, 7 of 12 spaces · $32.00 Owes $32.00"
   })
 }
 
@@ -113,8 +113,10 @@ test "shipped boxes are listed for the maker and for their buyer, and so are the
     maker.send(shipping(newest_box(ann), tracking: "AB123"))
     ann.send(claiming(listed("Vine")))
     office = maker.open_tab("/shipping?tab=shipped")
-    expect office.texts(css("tbody tr"))
-      == ["ann Mar 2, 2027 ann's fern, Moss AB123 $11.50", "bo Mar 1, 2027 bo's fern $9.00"]
+    expect office.texts(css("tbody tr")) == [
+      "ann Mar 2, 2027 ann's fern, Moss AB123 $11.50 Owes $11.50",
+      "bo Mar 1, 2027 bo's fern $9.00 Owes $9.00",
+    ]
     office.click("Cuttings")
     rows = office.texts(css("tbody tr"))
     expect rows[0] == "Vine $4.00 1 7 days Claimed ann"

@@ -6,6 +6,7 @@ import ./addresses { buyer, move_to }
 import ./boxes { ShownBox, newest_box }
 import ./main { play }
 import ./packing { start_packing_for }
+import ./payments { pay }
 import ./people { invited }
 import ./sale { claiming }
 import ./shipping { buyer_with_box, shipping }
@@ -84,7 +85,7 @@ test "a sheet says that its box can still change, or else nothing that its buyer
     tab = maker.open_tab("/shipping/{box.id}")
     if is_packed {
       tab.click("Start packing ann's box")
-      if not is_closed { tab.click(css("dialog button", text: "Start packing")) }
+      tab.click(css("dialog button", text: "Start packing"))
     }
 
     if is_shipped { maker.send(shipping(newest_box(ann))) }
@@ -113,10 +114,11 @@ test "a box that can still change says so on paper alone, even from its Ship dia
   })
 }
 
-test "the maker starts packing from the queue, with a warning only for an open box that can wait" {
+test "the maker starts packing paid boxes from the queue, with a warning only for an open one that can wait" {
   play(() => {
     (ann, bo, _) = (buyer_with_box("ann"), buyer_with_box("bo"), buyer_with_box("cy", wait_days: 0))
     bo.send(Server.boxes.close(newest_box(bo).id))
+    for name in ["ann", "bo", "cy"] { pay(name, 9) }
     tab = signed_in("admin").open_tab("/shipping")
     tab.click("Start packing ann's box")
     tab.click("Not yet")

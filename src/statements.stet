@@ -1,6 +1,7 @@
 // Where a buyer stands, worked out from their entries and their boxes as they are now.
 import server/backend { User }
 import ../share/ledger { Entry }
+import ../share/money { Money }
 import ./access
 import ./balance { Balance, Bill, in_turn, settle }
 import ./state { SavedBox, State }
@@ -19,6 +20,16 @@ pub fn statement(db: State, user: User, buyer_id: Str) -> Statement {
 
 pub fn balance_of(db: State, user: User, buyer_id: Str) -> Balance {
   settle(access.ledger(db, user, buyer_id).money(), bills_of(db, user, buyer_id))
+}
+
+// By box id, for each box in these buyers' balances.
+pub fn owed_by_box(db: State, user: User, buyer_ids: [Text]) -> Map<Text, Money> {
+  var owed = Map<Text, Money>()
+  for buyer_id in Set.of(buyer_ids) {
+    for share in balance_of(db, user, buyer_id).shares { owed[share.bill.box_id] = share.owed }
+  }
+
+  owed
 }
 
 fn bills_of(db: State, user: User, buyer_id: Str) -> List<Bill> {

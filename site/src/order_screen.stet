@@ -12,7 +12,7 @@ import ../../src/shop
 import ./buyer_account { BuyerAccount }
 import ./layout { Field, Wide }
 import ./pack_button { PackButton }
-import ./parcel_views { AddressBlock, Contents, Deadline, NotASlip, SizeAndCost, StageBadge }
+import ./parcel_views { AddressBlock, Contents, Deadline, NotASlip, PaidBadge, SizeAndCost, StageBadge }
 import ./ship_button { ShipButton }
 
 view OrderScreen(id: Text) at "/shipping/{id}" in Wide {
@@ -26,7 +26,10 @@ view OrderScreen(id: Text) at "/shipping/{id}" in Wide {
     <hgroup>
       <h1>"{@order.buyer}'s box"</h1>
       <BuyerAccount order={@order}/>
-      <p><StageBadge stage={@box.stage}/></p>
+      <p class="row badges">
+        <StageBadge stage={@box.stage}/>
+        <span class="screen-only"><PaidBadge owed={@order.owed} shop={@shop}/></span>
+      </p>
     </hgroup>
     <div class="row screen-only">
       if @box.stage is :packing(_) | :shipped(_) {

@@ -8,10 +8,18 @@ import ./words
 pub view PackButton(order: Order, shop: Shop) {
   fn start() {
     deadline = order.box.parcel.deadline()
+    var warnings = List<Text>()
     if order.box.stage is :open and deadline > shop.today {
+      warnings.push(
+        "{words.could_wait(deadline)} If it's packed now, anything more will need new postage."
+      )
+    }
+
+    if words.still_owes(order.owed, shop) is some(warning) { warnings.push(warning) }
+    if not warnings.is_empty() {
       is_sure = await dialog.confirm(
         "Start packing {order.buyer}'s box?",
-        "{words.could_wait(deadline)} If it's packed now, anything more will need new postage.",
+        warnings.join(" "),
         accept: "Start packing",
         decline: "Not yet",
       )

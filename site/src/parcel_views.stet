@@ -1,6 +1,7 @@
 // The parts that show a box, for buyers and the maker alike.
 import time { Date }
 import ../../share/address { Address }
+import ../../share/money { Money }
 import ../../share/parcel { Item, Parcel }
 import ../../src/boxes { Stage }
 import ../../src/shop { Shop }
@@ -135,6 +136,15 @@ pub view StageBadge(stage: Stage) {
     :closed => <span class="badge primary">"Closed"</span>
     :packing(_) => <span class="badge warning">"Being packed"</span>
     :shipped(day) => <span class="badge success">"Shipped {words.day(day)}"</span>
+  }
+}
+
+// A box that's outside its buyer's balance reads neither way.
+pub view PaidBadge(owed: Money?, shop: Shop) {
+  if owed is some(amount) {
+    <span class="badge paid" class.success={amount == 0} class.hue-4={amount > 0}>
+      {words.paid_or_owes(amount, shop)}
+    </span>
   }
 }
 

@@ -6,7 +6,7 @@ import ../../src/shop { Shop }
 import ./buyer_account { BuyerAccount }
 import ./layout { Wide }
 import ./pack_button { PackButton }
-import ./parcel_views { BoxDrawing, StageBadge, TimeLeft }
+import ./parcel_views { BoxDrawing, PaidBadge, StageBadge, TimeLeft }
 import ./ship_button { ShipButton }
 import ./shipped_table { ShippedTable }
 import ./words
@@ -106,7 +106,10 @@ view QueuedBox(order: Order, shop: Shop) {
       </h3>
       <BuyerAccount order={order}/>
       <p>{words.contents(@parcel)}</p>
-      <small class="muted">"{words.room(@parcel)} · {words.price(@parcel.total(), shop)}"</small>
+      <p class="row badges">
+        <small class="muted">"{words.room(@parcel)} · {words.price(@parcel.total(), shop)}"</small>
+        <PaidBadge owed={order.owed} shop={shop}/>
+      </p>
     </div>
     <div class="when">
       <p>

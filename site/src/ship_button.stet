@@ -39,6 +39,9 @@ pub view ShipButton(order: Order, shop: Shop) {
             "{words.could_wait(order.box.parcel.deadline())} If it ships now, anything more will need new postage."
           </p>
         }
+        if words.still_owes(order.owed, shop) is some(warning) {
+          <p class="alert warning screen-only">{warning}</p>
+        }
         <NotASlip stage={order.box.stage}/>  // An open dialog is printed in place of the page.
         <LastCheck box={order.box}/>
         <Field label="Tracking number, if there is one" name="tracking" autocomplete="off"/>

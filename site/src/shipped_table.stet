@@ -6,9 +6,10 @@ import extra/data_table { DataTable }
 import ../../share/money { Money }
 import ../../src/shipping { Order }
 import ../../src/shop { Shop }
+import ./parcel_views { PaidBadge }
 import ./words
 
-data Row { id: Text, buyer: Text, day: Date, contents: Text, tracking: Text, total: Money }
+data Row { id: Text, buyer: Text, day: Date, contents: Text, tracking: Text, total: Money, owed: Money? }
 Row is fields.Fields
 
 fn row_for(order: Order) -> Row? {
@@ -22,6 +23,7 @@ fn row_for(order: Order) -> Row? {
     contents,
     tracking: box.tracking,
     total: box.parcel.total(),
+    owed: order.owed,
   }
 }
 
@@ -33,6 +35,7 @@ pub view ShippedTable(shop: Shop) {
     data_table.column("contents", "Contents", sortable: false, cell_class: "wrap"),
     data_table.column("tracking", "Tracking", sortable: false),
     data_table.column("total", "Total"),
+    data_table.column("owed", "Payment", searchable: false),
   ]
   live table =
     data_table.table(@orders.map(all => all.filter_map(row_for)), row => row.id, @columns)
@@ -47,6 +50,7 @@ pub view ShippedTable(shop: Shop) {
             "buyer" => <a class="row-link" href="/shipping/{row.id}">{row.buyer}</a>
             "day" => "{locale.date(row.day)}"
             "total" => "{words.price(row.total, shop)}"
+            "owed" => <PaidBadge owed={row.owed} shop={shop}/>
             else => "{@table.cell_text(row, field)}"
           }
         }

@@ -7,6 +7,16 @@ import ../../src/shop { Shop }
 
 pub fn price(amount: Money, shop: Shop) -> Text { locale.money(amount, shop.currency.code) }
 
+pub fn paid_or_owes(owed: Money, shop: Shop) -> Text {
+  if owed > 0 { "Owes {price(owed, shop)}" } else { "Paid" }
+}
+
+// This is none unless the box owes something.
+pub fn still_owes(owed: Money?, shop: Shop) -> Text? {
+  amount = try owed
+  if amount > 0 { "This box still owes {price(amount, shop)}." } else { none }
+}
+
 pub fn spaces(count: Int) -> Text { count.with_noun("space", "spaces") }
 pub fn days(count: Int) -> Text { count.with_noun("day", "days") }
 

@@ -1,0 +1,114 @@
+// Each box reads "Paid" or what it owes.
+import test_tabs { BrowserTab, css }
+import server/scenarios { wait }
+import ./account { signed_in }
+import ./addresses { buyer }
+import ./boxes { newest_box }
+import ./main { play, play_from_before_payments }
+import ./payments { orchid, pay }
+import ./sale { claiming }
+import ./shipping { buyer_with_box }
+import ./stock { listed }
+import ./statements
+
+with scenarios, test_tabs
+
+// Each box's contents, and then whether it's paid.
+fn queue(tab: BrowserTab) -> List<Text> {
+  wait(3s)
+  tab.texts(css(".who > p:not([class]), .who .paid"))
+}
+
+fn printed(tab: BrowserTab) -> Text {
+  tab.set_printing(true)
+  sheet = tab.screen()
+  tab.set_printing(false)
+  sheet
+}
+
+test "money moves to a box that's being packed, after a warning, and the queue keeps its order" {
+  play(() => {
+    ann = buyer("ann")
+    ann.send(claiming(listed("Fern")))
+    fern_box = newest_box(ann).id
+    ann.send(Server.boxes.close(fern_box))
+    ann.send(claiming(orchid()))
+    pay("ann", 30)
+    tab = signed_in("admin").open_tab("/shipping")
+    expect queue(tab) == ["Orchid", "Owes $4.00", "Fern", "Paid"]
+
+    tab.click(css(".queue li:first-child button", text: "Start packing"))
+    expect tab.has_text(css("dialog"), "This box still owes $4.00.")
+    tab.click(css("dialog button", text: "Start packing"))
+    expect queue(tab) == ["Orchid", "Paid", "Fern", "Owes $4.00"]
+
+    ann.send(Server.boxes.reopen(fern_box))
+    ann.send(claiming(listed("Moss")))
+    expect queue(tab) == ["Orchid", "Paid", "Fern, Moss", "Owes $8.00"]
+    tab.visit("/shipping/{fern_box}")
+    expect tab.texts(css(".paid")) == ["Owes $8.00"]
+  })
+}
+
+test "a closed box that owes is warned of too, and can wait" {
+  play(() => {
+    ann = buyer_with_box("ann")
+    ann.send(Server.boxes.close(newest_box(ann).id))
+    pay("ann", 8.99)
+    tab = signed_in("admin").open_tab("/shipping")
+    tab.click("Start packing ann's box")
+    expect tab.is_visible("This box still owes $0.01.")
+    tab.click("Not yet")
+    expect newest_box(ann).stage is :closed
+  })
+}
+
+test "an unpaid box ships after a warning, is paid first, and its slip says nothing of that" {
+  play(() => {
+    ann = buyer_with_box("ann")
+    (id, tab) = (newest_box(ann).id, signed_in("admin").open_tab("/shipping"))
+    tab.click("Ship ann's box")
+    expect tab.is_visible("This box still owes $9.00.") and not printed(tab).contains("owes")
+    tab.click("Mark shipped")
+    tab.click("Shipped")
+    expect tab.texts(css("tbody .paid")) == ["Owes $9.00"]
+    tab.visit("/shipping/{id}")
+    slip = printed(tab)
+    expect tab.is_visible("Owes $9.00") and slip.contains("Total")
+
+    ann.send(claiming(listed("Moss")))
+    expect ann.send(Server.statements.mine()).balance.owed == 18
+    pay("ann", 10)
+    wait(3s)
+    expect tab.is_visible("Paid") and printed(tab) == slip
+    for word in ["paid", "owe", "pay", "credit"] { expect not slip.lower_ascii().contains(word) }
+    expect not slip.contains(ann.send(Server.statements.mine()).reference)
+    tab.visit("/shipping")
+    expect queue(tab) == ["Moss", "Owes $8.00"]
+    tab.click("Shipped")
+    expect tab.texts(css("tbody .paid")) == ["Paid"]
+  })
+}
+
+test "a payment that comes while the Ship dialog is open ends its warning, and doesn't stop it" {
+  play(() => {
+    (ann, tab) = (buyer_with_box("ann"), signed_in("admin").open_tab("/shipping"))
+    tab.click("Ship ann's box")
+    pay("ann", 9)
+    wait(3s)
+    expect not tab.has_text(css("dialog"), "owes")
+    tab.click("Mark shipped")
+    expect newest_box(ann).stage is :shipped(_)
+  })
+}
+
+test "a box that shipped before there were balances reads neither way" {
+  play_from_before_payments(() => {
+    tab = signed_in("admin").open_tab("/shipping")
+    expect queue(tab) == ["Fern, Orchid", "Owes $32.00", "Orchid", "Owes $25.00"]
+    tab.click("Shipped")
+    expect tab.texts(css("tbody tr")) == ["ann Mar 1, 2027 Fern $9.00"]
+    tab.click("ann")
+    expect tab.is_visible("Print slip") and tab.count(css(".paid")) == 0
+  })
+}
