@@ -100,6 +100,9 @@ fieldset[name=code] { display: contents }
 .receipt dt { color: inherit; font-size: inherit }
 .receipt dd { margin: 0; font-variant-numeric: tabular-nums }
 .receipt > .total { padding-top: .4rem; border-top: 1px solid var(--border); font-weight: 700 }
+.cost { display: grid; gap: .5rem }
+.cost > .paid { justify-self: end }
+.paid-line { min-height: 1.5rem; margin: .25rem 0 0; text-align: center }
 .saving { margin: .4rem 0 0; font-size: .85rem }
 
 .box { display: grid; grid-template-columns: minmax(0, 1fr) 18rem; gap: 1.25rem 2.5rem; align-items: start }
@@ -129,8 +132,8 @@ fieldset[name=code] { display: contents }
 }
 
 .past-box { padding-block: .4rem }
-.past-box > summary { display: flex; align-items: center; gap: .75rem }
-.past-box .names { flex: 1; min-width: 0; overflow: hidden; text-overflow: ellipsis; white-space: nowrap }
+.past-box > summary { display: flex; flex-wrap: wrap; align-items: center; gap: .25rem .75rem }
+.past-box .names { flex: 1 1 6rem; min-width: 0; overflow: hidden; text-overflow: ellipsis; white-space: nowrap }
 .past-box > .box { padding-block: .75rem }
 
 /* The maker's queue */
@@ -149,6 +152,9 @@ fieldset[name=code] { display: contents }
 .reference { font-family: ui-monospace, monospace; letter-spacing: .05em; white-space: nowrap }
 .packed { margin: 0; padding-inline-start: 1.1rem }
 .tracking { align-items: end }
+
+/* Balances */
+.standing { font-family: var(--font-heading); font-size: 1.5rem; font-weight: 700 }
 
 @media screen {
   .print-only { display: none }

@@ -89,7 +89,7 @@ test "a buyer sees that their box is being packed, and a claim starts another at
 
     maker.send(shipping(maker.send(Server.shipping.one(id)).box))
     wait(3s)
-    expect tab.texts(css("summary")) == ["Shipped Mon, Mar 1 Fern $9.00"]
+    expect tab.texts(css("summary")) == ["Shipped Mon, Mar 1 Fern $9.00 Owes $9.00"]
     expect open_box_of(ann) == "Moss: Small 5.00 by 2027-03-08"
   })
 }

@@ -84,7 +84,7 @@ test "every screen fits on a phone" with scenarios, test_tabs {
   set_time_limit(2m)
   play(() => {
     ann = run_the_sale()
-    expect_to_fit(ann, ["/", "/boxes", "/account"])
+    expect_to_fit(ann, ["/", "/boxes", "/boxes/balance", "/account"])
     expect_to_fit(signed_in("admin"), [
       "/",
       "/shipping",
@@ -127,7 +127,7 @@ test "every screen fits on a phone when each text is one word of the longest len
     _ = move_to(ann, word(399), recipient: word(100))
     claimed = listed(word(80))
     ann.send(claiming(claimed))
-    expect_to_fit(ann, ["/", "/boxes", "/account"])
+    expect_to_fit(ann, ["/", "/boxes", "/boxes/balance", "/account"])
     open_id = newest_box(ann).id
     maker.send(Server.people.set_disabled(id_of(maker, "w".repeat(60)), true))
     expect_to_fit(maker, [

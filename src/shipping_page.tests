@@ -125,7 +125,7 @@ test "shipped boxes are listed for the maker and for their buyer, and so are the
     expect office.is_visible("ann's box") and not office.is_visible("Take off sale")
 
     home = ann.open_tab("/boxes")
-    expect home.texts(css("summary")) == ["Shipped Tue, Mar 2 ann's fern, Moss $11.50"]
+    expect home.texts(css("summary")) == ["Shipped Tue, Mar 2 ann's fern, Moss $11.50 Owes $11.50"]
     home.click(css("summary"))
     expect home.is_visible("AB123")
   })

@@ -4,6 +4,7 @@ import site
 import ./layout { Narrow }
 import ./account_screen
 import ./sale_screen
+import ./balance_screen
 import ./boxes_screen
 import ./cutting_screens
 import ./order_screen

@@ -1,15 +1,20 @@
 // The panel beside the sale. It shows the buyer's open box, or else how a box works.
 import ../../share/parcel { Parcel }
 import ../../src/shop { Shop }
-import ./parcel_views { BoxDrawing, Deadline, Receipt }
+import ../../src/statements
+import ./parcel_views { BoxDrawing, Deadline, PaidBadge, Receipt }
 import ./words
 
 pub view OpenBoxPanel(parcel: Parcel, shop: Shop) {
+  live statement = Server.statements.mine()
+  live owed = @statement?.balance.shares.first_where(it => it.bill.stage is :open)?.owed
+
   <aside class="card stack box-panel" aria-label="Your open box">
     <h2 class="wide-only">"Your open box"</h2>
     <div class="drawing">
       <BoxDrawing parcel={parcel}/>
       <p class="room">{words.room(parcel)}</p>
+      <p class="paid-line"><PaidBadge owed={@owed} shop={shop}/></p>
     </div>
     <Deadline parcel={parcel} today={shop.today}/>
     <div class="wide-only"><Receipt parcel={parcel} shop={shop}/></div>

@@ -5,10 +5,12 @@ import ../../share/parcel { Item, Parcel }
 import ../../src/boxes { ShownBox }
 import ../../src/sale { Listing }
 import ../../src/shop { Shop }
+import ../../src/statements { Statement }
+import ./balance_views { HowToPay, owed_on }
 import ./layout { Wide }
 import ./listing_card { ListingCard }
 import ./offers { Offer }
-import ./parcel_views { AddressBlock, Contents, Deadline, SizeAndCost }
+import ./parcel_views { AddressBlock, Contents, Deadline, PaidBadge, SizeAndCost }
 import ./past_boxes { PastBoxes }
 import ./words
 
@@ -17,15 +19,22 @@ view BoxesScreen() at "/boxes" in Wide {
   live mine = await Server.boxes.mine()
   live listings = await Server.sale.listings()
   live payment_note = await Server.boxes.payment_note()
+  live statement = await Server.statements.mine()
   live open = @mine.first_where(box => box.stage is :open)
   live packing = @mine.filter(box => box.stage is :packing(_))
   live closed = @mine.filter(box => box.stage is :closed)
   live shipped = @mine.filter(box => box.stage is :shipped(_))
 
   <title>"My boxes"</title>
-  <h1>"My boxes"</h1>
+  <header>
+    <h1>"My boxes"</h1>
+    <a class="button" href="/boxes/balance">
+      <Icon name={icons.wallet}/>
+      "Your balance: {words.standing(@statement.balance.owed, @statement.balance.credit, @shop)}"
+    </a>
+  </header>
   if @open is some(box) {
-    <WaitingBox box={box} shop={@shop} payment_note={@payment_note} key={box.id}/>
+    <WaitingBox box={box} shop={@shop} payment_note={@payment_note} statement={@statement} key={box.id}/>
   } else {
     <div class="empty">
       <h2>"You have no open box"</h2>
@@ -34,18 +43,18 @@ view BoxesScreen() at "/boxes" in Wide {
     </div>
   }
   for box in @packing + @closed {
-    <WaitingBox box={box} shop={@shop} payment_note={@payment_note}/>
+    <WaitingBox box={box} shop={@shop} payment_note={@payment_note} statement={@statement}/>
   }
   if @open is some(box) {
     <StillFits parcel={box.parcel} listings={@listings} shop={@shop}/>
   }
   if not @shipped.is_empty() {
-    <PastBoxes shipped={@shipped} shop={@shop} payment_note={@payment_note}/>
+    <PastBoxes shipped={@shipped} shop={@shop} payment_note={@payment_note} statement={@statement}/>
   }
 }
 
 // A box that hasn't shipped.
-view WaitingBox(box: ShownBox, shop: Shop, payment_note: Str) {
+view WaitingBox(box: ShownBox, shop: Shop, payment_note: Str, statement: Statement) {
   live is_open = box.stage is :open
   live is_packing = box.stage is :packing(_)
 
@@ -98,10 +107,13 @@ view WaitingBox(box: ShownBox, shop: Shop, payment_note: Str) {
             <a href="/account">"Change address"</a>
           }
         </div>
-        if not payment_note.is_blank() { <div><h3>"How to pay"</h3> <p>{payment_note}</p></div> }
+        <HowToPay note={payment_note} reference={statement.reference}/>
       </div>
     </div>
-    <SizeAndCost parcel={box.parcel} shop={shop}/>
+    <div class="cost">
+      <SizeAndCost parcel={box.parcel} shop={shop}/>
+      <PaidBadge owed={owed_on(statement, box.id)} shop={shop}/>
+    </div>
   </article>
 }
 

@@ -1,10 +1,12 @@
 // The boxes that have shipped to a buyer.
 import ../../src/boxes { ShownBox }
 import ../../src/shop { Shop }
-import ./parcel_views { AddressBlock, Contents, SizeAndCost, StageBadge }
+import ../../src/statements { Statement }
+import ./balance_views { HowToPay, owed_on }
+import ./parcel_views { AddressBlock, Contents, PaidBadge, SizeAndCost, StageBadge }
 import ./words
 
-pub view PastBoxes(shipped: List<ShownBox>, shop: Shop, payment_note: Str) {
+pub view PastBoxes(shipped: List<ShownBox>, shop: Shop, payment_note: Str, statement: Statement) {
   <section>
     <h2>"Shipped"</h2>
     for box in shipped {
@@ -13,6 +15,7 @@ pub view PastBoxes(shipped: List<ShownBox>, shop: Shop, payment_note: Str) {
           <StageBadge stage={box.stage}/>
           <span class="names">{words.contents(box.parcel)}</span>
           <span>{words.price(box.parcel.total(), shop)}</span>
+          <PaidBadge owed={owed_on(statement, box.id)} shop={shop}/>
         </summary>
         <div class="box">
           <div class="stack">
@@ -24,9 +27,7 @@ pub view PastBoxes(shipped: List<ShownBox>, shop: Shop, payment_note: Str) {
               if not box.tracking.is_blank() {
                 <div><h3>"Tracking number"</h3> <p>{box.tracking}</p></div>
               }
-              if not payment_note.is_blank() {
-                <div><h3>"How to pay"</h3> <p>{payment_note}</p></div>
-              }
+              <HowToPay note={payment_note} reference={statement.reference}/>
             </div>
           </div>
           <SizeAndCost parcel={box.parcel} shop={shop}/>

@@ -1,0 +1,29 @@
+// A buyer's own balance and entries.
+import ../../src/boxes
+import ../../src/shop
+import ../../src/statements
+import ./balance_views { EntryTable, HowToPay }
+import ./layout { Narrow }
+import ./words
+
+view BalanceScreen() at "/boxes/balance" in Narrow {
+  live shop = await Server.shop.front()
+  live statement = await Server.statements.mine()
+  live payment_note = await Server.boxes.payment_note()
+
+  <title>"Your balance"</title>
+  <h1>"Your balance"</h1>
+  <div class="card fields notes">
+    <div>
+      <p class="standing">{words.standing(@statement.balance.owed, @statement.balance.credit, @shop)}</p>
+      <small class="muted">
+        "A transfer shows here once the shop has recorded it. Any credit goes toward your next box."
+      </small>
+    </div>
+    <HowToPay note={@payment_note} reference={@statement.reference}/>
+  </div>
+  <h2>"Entries"</h2>
+  <EntryTable entries={@statement.entries} remarks={none} shop={@shop}>
+    view button(_position) {}
+  </EntryTable>
+}
