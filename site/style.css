@@ -154,6 +154,7 @@ fieldset[name=code] { display: contents }
 .tracking { align-items: end }
 
 /* Balances */
+.entry-form { max-width: 32rem }
 .standing { font-family: var(--font-heading); font-size: 1.5rem; font-weight: 700 }
 
 @media screen {

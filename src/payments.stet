@@ -59,7 +59,9 @@ export mutation record(
   access.check_may_record(staff, kind)
   _ = access.buyer_name(db, staff, buyer_id)
   ledger = access.ledger(db, user, buyer_id)
-  seen.check_unchanged(revision_of(buyer_id, ledger.entries), message: changed_entries)
+  seen.check_unchanged(revision_of(buyer_id, ledger.entries), message: changed_entries) catch e {
+    fail e.with_code("entries_changed")
+  }
   if kind is :refund { check_refund(db, user, buyer_id, amount) }
 
   entry = Entry { kind, amount, day: db.today(tx.now) }

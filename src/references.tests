@@ -60,10 +60,10 @@ test "staff see a reference beside its email address" with scenarios, test_tabs 
     expect tab.has_text(css("main"), "ann (ann@example.com, {reference})")
     for address in [Text("/shipping"), "/shipping/{newest_box(ann).id}"] {
       tab.visit(address)
-      expect tab.texts(css(".buyer-account"))[0] == "ann@example.com {reference}"
+      expect tab.texts(css(".buyer-account"))[0] == "ann@example.com {reference} Entries"
     }
 
     tab.click("Ship ann's box")
-    expect tab.texts(css("dialog .buyer-account")) == ["ann@example.com {reference}"]
+    expect tab.texts(css("dialog .buyer-account")) == ["ann@example.com {reference} Entries"]
   })
 }

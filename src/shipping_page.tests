@@ -43,7 +43,7 @@ test "the queue counts and groups the boxes by how soon they're due" {
       == ["Overdue", "ed", "bo", "Due today", "di", "Due tomorrow", "cy", "Later", "flo", "ann"]
     expect tab.texts(css(".queued .when"))[0] == "Mon, Mar 1 2 days overdue Set by ed's fern"
     expect tab.texts(css(".queued .who"))[4]
-      == "flo Closed flo@example.com {reference_of("flo")} flo's fern, Orchid Medium box, 7 of 12 spaces · $32.00 Owes $32.00"
+      == "flo Closed flo@example.com {reference_of("flo")} Entries flo's fern, Orchid Medium box, 7 of 12 spaces · $32.00 Owes $32.00"
   })
 }
 

@@ -6,6 +6,7 @@ import ./account_screen
 import ./sale_screen
 import ./balance_screen
 import ./boxes_screen
+import ./buyer_screen
 import ./cutting_screens
 import ./order_screen
 import ./people_screen

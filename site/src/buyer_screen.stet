@@ -1,0 +1,109 @@
+// One buyer's balance and entries, where staff record money.
+import calls { Seen }
+import locale
+import widgets/dialog
+import widgets/toasts
+import ../../share/ledger { Amount, EntryKind }
+import ../../share/money { Money }
+import ../../src/account
+import ../../src/payments { Account, Revision }
+import ../../src/shop { Shop }
+import ./balance_views { EntryTable }
+import ./layout { Field, Wide }
+import ./words
+
+// These are fixed as the form opens. The amount mustn't follow a box that grows meanwhile, since it
+// may already have been checked against a transfer.
+data OpenForm { kind: EntryKind, amount: Money?, revision: Revision }
+
+view BuyerScreen(id: Text) at "/payments/{id}" in Wide {
+  live me = await Server.account.me()
+  live shop = await Server.shop.front()
+  live buyer = await Server.payments.one(id)
+  live balance = @buyer.statement.balance
+  live is_maker = @me?.is_admin == true
+  var open: OpenForm? = none
+
+  fn open_form(kind: EntryKind) {
+    amount = if kind is :payment and @balance.owed > 0 { some(@balance.owed) } else { none }
+    @open = OpenForm { kind, amount, revision: @buyer.revision }
+  }
+
+  fn record(amount: Amount, note: Text) {
+    sent = @open else return
+    await Server.payments.record(Seen.of(sent.revision), sent.kind, amount, note) catch e {
+      // Once they've been told, and can see the new entries, they may send it again.
+      if e.code == "entries_changed" and @open is not none {
+        @open = OpenForm { ..sent, revision: @buyer.revision }
+      }
+
+      fail e
+    }
+
+    @open = none
+    toasts.show("The {sent.kind.name} is recorded.", kind: :success)
+  }
+
+  <title>"{@buyer.name}'s balance"</title>
+  <header>
+    <hgroup>
+      <h1>"{@buyer.name}'s balance"</h1>
+      <p class="buyer-account">
+        <span>{@buyer.email}</span>
+        <span class="reference">{@buyer.statement.reference}</span>
+      </p>
+    </hgroup>
+    if @open is none {
+      <div class="row">
+        <button class="primary" on.click={open_form(:payment)}>"Record a payment"</button>
+        <button on.click={open_form(:refund)}>"Record a refund"</button>
+        if @is_maker { <button on.click={open_form(:allowance)}>"Give an allowance"</button> }
+      </div>
+    }
+  </header>
+  <p class="standing">{words.standing(@balance.owed, @balance.credit, @shop)}</p>
+  if @open is some(open) {
+    <form class="card entry-form" on.submit={await record(form)}>
+      <h2>"Record {open.kind.noun}"</h2>
+      <Field
+        label="Amount in {@shop.currency.code}"
+        name="amount"
+        value={open.amount}
+        inputmode="decimal"
+        autocomplete="off"
+        autofocus
+      />
+      <Field label="Note for staff, if any" name="note" autocomplete="off"/>
+      <footer>
+        <button type="button" on.click={@open = none}>"Cancel"</button>
+        <button class="primary">"Record {open.kind.name}"</button>
+      </footer>
+    </form>
+  }
+  <EntryTable entries={@buyer.statement.entries} remarks={@buyer.remarks} shop={@shop}>
+    view button(position) {
+      if @is_maker { <StrikeOut buyer={@buyer} position={position} shop={@shop}/> }
+    }
+  </EntryTable>
+}
+
+view StrikeOut(buyer: Account, position: Int, shop: Shop) {
+  entry = buyer.statement.entries.get(position) else return
+  what = "{entry.kind.name} of {words.price(entry.amount, shop)} on {locale.date(entry.day)}"
+  <button
+    class="ghost small"
+    aria-label="Strike out the {what}"
+    on.click={
+      if await dialog.confirm(
+        "Strike out the {what}?",
+        "It stays listed and stops counting, and {buyer.name} is emailed. This can't be undone.",
+        accept: "Strike it out",
+        is_destructive: true,
+      ) {
+        await Server.payments.strike_out(buyer.revision.buyer_id, position)
+      }
+    }
+  >
+    "Strike out"
+  </button>
+}
