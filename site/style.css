@@ -100,8 +100,8 @@ fieldset[name=code] { display: contents }
 .receipt dt { color: inherit; font-size: inherit }
 .receipt dd { margin: 0; font-variant-numeric: tabular-nums }
 .receipt > .total { padding-top: .4rem; border-top: 1px solid var(--border); font-weight: 700 }
-.cost { display: grid; gap: .5rem }
-.cost > .paid { justify-self: end }
+.due { display: flex; flex-wrap: wrap; align-items: start; justify-content: space-between; gap: .5rem }
+.due > .paid { font-size: 1rem }
 .paid-line { min-height: 1.5rem; margin: .25rem 0 0; text-align: center }
 .saving { margin: .4rem 0 0; font-size: .85rem }
 
@@ -154,6 +154,7 @@ fieldset[name=code] { display: contents }
 .tracking { align-items: end }
 
 /* Balances */
+.buyer-search input { width: 20rem; max-width: 100% }
 .entry-form { max-width: 32rem }
 .standing { font-family: var(--font-heading); font-size: 1.5rem; font-weight: 700 }
 

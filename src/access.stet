@@ -134,6 +134,11 @@ pub fn buyer_account(accounts: Members, staff: Staff, buyer_id: Str) -> Member {
   account(accounts, staff, buyer_id) else panic("a buyer's account is never removed")
 }
 
+// Everyone's id and name, since anyone can buy. Whoever joined first comes first.
+pub fn buyers(db: State, _staff: Staff) -> List<(Text, Text)> {
+  db.names.all().map(row => (row.key(), row.value()))
+}
+
 pub fn buyer_name(db: State, _staff: Staff, buyer_id: Str) -> Text {
   db.names.get(buyer_id) else fail no_such_buyer()
 }

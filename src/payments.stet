@@ -3,11 +3,34 @@ import calls { Seen }
 import server/backend { Request, Staff, Tx, User }
 import server/private_rows { Private }
 import ../share/ledger { Amount, Entry, EntryKind }
+import ../share/money { Money }
 import ./access
 import ./account { name_of }
+import ./balance { Balance }
 import ./letters
 import ./state { database, Remark, State, staff_owner }
 import ./statements { Statement, balance_of, statement }
+
+pub data Buyer { key id: Text, name: Text, email: Text = "", reference: Text, owed: Money, credit: Money }
+
+// Those who owe come first, and then those in credit, each with the most first. The rest follow.
+export query everyone(staff: Staff, request: Request) -> List<Buyer> {
+  buyers = database.read(request, db => by_balance(db, staff))
+  accounts = database.members()
+
+  // An invitation may have been deleted between the two reads.
+  buyers.filter_map(it => Buyer { ..it, email: (try access.account(accounts, staff, it.id)).name })
+}
+
+fn by_balance(db: State, staff: Staff) -> List<Buyer> {
+  user = User.of_staff(staff)
+  buyers = access.buyers(db, staff).map(((id, name)) => {
+    Balance { owed, credit, .. } = balance_of(db, user, id)
+    Buyer { id, name, reference: access.reference(db, user, id), owed, credit }
+  })
+
+  buyers.sorted_by(it => (-it.owed, -it.credit))
+}
 
 // How a buyer's entries stood. Both counts only grow, so any change to the entries changes this.
 pub data Revision { buyer_id: Text, recorded: Int, struck_out: Int }

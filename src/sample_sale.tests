@@ -8,6 +8,7 @@ import ./addresses { move_to }
 import ./boxes { newest_box }
 import ./main { play }
 import ./packing { start_packing_for }
+import ./payments { pay, recording, striking_out }
 import ./people { id_of }
 import ./sale { claiming }
 import ./shipping { shipping }
@@ -47,6 +48,7 @@ fn stock_the_shop() {
 }
 
 // Four buyers fill their boxes over three days. Ann, who is returned, has also had one shipped.
+// Ann has paid for that one, Bartholomew is paid up, and Dana is in credit.
 pub fn run_the_sale() -> TestClient {
   stock_the_shop()
   ann = buyer_of("Ann", [:mood, :oakleaf])
@@ -60,6 +62,11 @@ pub fn run_the_sale() -> TestClient {
   wait(48h)
   claim_all(ann, [:jewel])
   _ = start_packing_for(bartholomew)
+  pay("Ann", 155)
+  signed_in("admin").send(striking_out("Ann", 0))
+  signed_in("admin").send(recording("Ann", :payment, 15.5, note: "Seen on the March statement"))
+  pay("Bartholomew", 17)
+  pay("Dana", 40)
   ann
 }
 
@@ -90,6 +97,8 @@ test "every screen fits on a phone" with scenarios, test_tabs {
       "/shipping",
       "/shipping?tab=shipped",
       "/shipping/{newest_box(ann).id}",
+      "/payments",
+      "/payments/{id_of(signed_in("admin"), "Ann")}",
       "/cuttings",
       "/cuttings/new",
       "/settings",
@@ -127,6 +136,7 @@ test "every screen fits on a phone when each text is one word of the longest len
     _ = move_to(ann, word(399), recipient: word(100))
     claimed = listed(word(80))
     ann.send(claiming(claimed))
+    maker.send(recording("w".repeat(60), :payment, 100_000, note: word(400)))
     expect_to_fit(ann, ["/", "/boxes", "/boxes/balance", "/account"])
     open_id = newest_box(ann).id
     maker.send(Server.people.set_disabled(id_of(maker, "w".repeat(60)), true))
@@ -136,6 +146,8 @@ test "every screen fits on a phone when each text is one word of the longest len
       "/shipping/{sent.id}",
       "/shipping/{packed_id}",
       "/shipping/{open_id}",
+      "/payments",
+      "/payments/{id_of(maker, "w".repeat(60))}",
       "/cuttings",
       "/cuttings/{unclaimed.id}",
       "/cuttings/{claimed.id}",

@@ -9,6 +9,7 @@ import ./boxes_screen
 import ./buyer_screen
 import ./cutting_screens
 import ./order_screen
+import ./payments_screen
 import ./people_screen
 import ./queue_screen
 import ./reset_screens

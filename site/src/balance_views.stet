@@ -59,7 +59,7 @@ pub view EntryTable(
   if entries.is_empty() {
     <p class="empty">"Nothing has been recorded yet."</p>
   } else {
-    <div class="card table-card entries">
+    <div class="card stack table-card">
       <data_table.Table table={@table} label="Entries">
         view cell(row, field) {
           match field {

@@ -91,7 +91,10 @@ view WaitingBox(box: ShownBox, shop: Shop, payment_note: Str, statement: Stateme
       }
     </header>
     <div class="stack">
-      <Deadline parcel={box.parcel} today={shop.today}/>
+      <div class="due">
+        <Deadline parcel={box.parcel} today={shop.today}/>
+        <PaidBadge owed={owed_on(statement, box.id)} shop={shop}/>
+      </div>
       <Contents parcel={box.parcel} shop={shop} today={shop.today}>
         view button(item) {
           if @is_open and item.claimed_on == shop.today { <PutBack box_id={box.id} item={item}/> }
@@ -110,10 +113,7 @@ view WaitingBox(box: ShownBox, shop: Shop, payment_note: Str, statement: Stateme
         <HowToPay note={payment_note} reference={statement.reference}/>
       </div>
     </div>
-    <div class="cost">
-      <SizeAndCost parcel={box.parcel} shop={shop}/>
-      <PaidBadge owed={owed_on(statement, box.id)} shop={shop}/>
-    </div>
+    <SizeAndCost parcel={box.parcel} shop={shop}/>
   </article>
 }
 

@@ -54,6 +54,7 @@ view TopBar(shop_name: Str, me: Me?) {
       }
       if me?.is_staff == true {
         <NavLink href="/shipping"><Icon name={icons.truck}/> "To ship"</NavLink>
+        <NavLink href="/payments"><Icon name={icons.wallet}/> "Payments"</NavLink>
         <NavLink href="/cuttings"><Icon name={icons.scissors}/> "Cuttings"</NavLink>
       }
       if me?.is_admin == true {
