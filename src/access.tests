@@ -105,6 +105,35 @@ test "no other buyer or visitor can tell whether someone's box has shipped" with
   })
 }
 
+test "no other buyer or visitor can tell what someone has paid" with scenarios {
+  set_time_limit(5m)
+  two_worlds.run(play, worlds => {
+    (ann, bo, maker) = (buyer_with_box("ann"), buyer_with_box("bo"), signed_in("admin"))
+    (paying, forgiving) = (recording("ann", :payment, 4), recording("ann", :allowance, 90))
+    _ = worlds.secretly_either(
+      owner: ann,
+      outsiders: [bo, anonymous()],
+      () => maker.post_call(paying),
+      () => maker.post_call(forgiving),
+    )
+  })
+}
+
+test "a buyer can't tell who made an entry of theirs, or what its note says" with scenarios {
+  set_time_limit(5m)
+  two_worlds.run(play, worlds => {
+    (ann, maker, (helper, _)) = (buyer_with_box("ann"), signed_in("admin"), invited("sam", :staff))
+    (plain, noted) =
+      (recording("ann", :payment, 9), recording("ann", :payment, 9, note: "late again"))
+    _ = worlds.secretly_either(
+      owner: copy maker,
+      outsiders: [ann, anonymous()],
+      () => maker.post_call(plain),
+      () => helper.post_call(noted),
+    )
+  })
+}
+
 // List what a lower role may use after `except`, so that a route that's added later is refused too.
 const only_for_admins = """
   /_calls/people/* /_calls/shop/* /_calls/payments/strike_out except /_calls/people/list /_calls/people/invite /_calls/people/withdraw
@@ -121,11 +150,11 @@ fn set_up_users(name: Str) -> Customer {
   user.send(claiming(listed("Vine")))
   admin.send(shipping(newest_box(user), tracking: "{name}-tracking"))
   user.send(claiming(listed("Fern")))
+  for number in 1..=4 { _ = listed("Moss {number}") }  // The test uses some of these up.
+  admin.send(photographing(listed("Orchid").id))
   clerk.send(recording(name, :payment, 5, note: "{name}-note"))
   admin.send(recording(name, :allowance, 30))
   clerk.send(recording(name, :refund, 1))
-  for number in 1..=4 { _ = listed("Moss {number}") }  // The test uses some of these up.
-  admin.send(photographing(listed("Orchid").id))
   Customer {
     people: [user],
     staff: [copy admin, copy clerk],  // They may see every user's data.

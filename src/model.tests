@@ -1,9 +1,10 @@
 // Plays random sales against the real server and against a plain model of the brief. After every
-// step it compares whether that was accepted, every box, the queue and what's on sale. The model
-// uses none of the app's own rules.
+// step it compares whether that was accepted, every box, every balance, the queue and what's on
+// sale. The model uses none of the app's own rules.
 import calls { Edit }
 import time
 import server/scenarios { Reply, TestClient, wait }
+import ../share/ledger { Amount, EntryKind }
 import ../share/money { Price }
 import ../share/parcel { march }
 import ../share/shop_settings { Settings }
@@ -12,6 +13,7 @@ import ./account { signed_in }
 import ./addresses { buyer, move_to }
 import ./boxes { ShownBox }
 import ./main { play }
+import ./payments { recording, standing_of, striking_out }
 import ./sale { Listing, claiming }
 import ./shipping { shipping }
 import ./stock { as_stocked, listed }
@@ -22,6 +24,7 @@ type Plant = Int where 0 <= it < 6
 
 // Boxes count from the oldest, at any stage and whoever's they are, and the count wraps round.
 type Nth = Int where 0 <= it < 4
+type Dollars = Int where 1 <= it <= 40
 type Rates = usual | dear | cramped
 
 // Putting back and taking out apply to whichever box holds the plant, or else to the oldest.
@@ -37,6 +40,8 @@ type Step =
   | ship(Nth)
   | set_on_sale(Plant, Bool)
   | set_rates(Rates)
+  | record(Buyer, EntryKind, Dollars)
+  | strike_out(Buyer, Nth)
   | next_day
 
 const spaces = [1, 5, 6, 7, 11, 13]
@@ -70,8 +75,12 @@ data ModelBox {
   packed_for: Int? = none,
 }
 
+// A refund's dollars are negative.
+data ModelEntry { buyer: Buyer, dollars: Int, counts: Bool = true }
+
 data Model {
   boxes: List<ModelBox> = [],
+  entries: List<ModelEntry> = [],
   on_sale: List<Bool> = List.filled(6, true),
   houses: List<Int> = [0, 0],
   rates: Rates = :usual,
@@ -81,6 +90,30 @@ data Model {
 fn ModelBox.space(self) -> Int { @claims.sum(it => spaces[it.plant]) }
 
 fn ModelBox.deadline(self) -> Int { @claims.map(it => it.day + waits[it.plant]).min() else never }
+
+fn ModelBox.total(self) -> Int {
+  (@rates.postage(@space()) else never) + @claims.sum(it => prices[it.plant])
+}
+
+fn Model.money(self, buyer: Buyer) -> Int {
+  @entries.filter(it => it.buyer == buyer and it.counts).sum(it => it.dollars)
+}
+
+// Their boxes in the order that money covers them.
+fn Model.in_turn(self, buyer: Buyer) -> List<ModelBox> {
+  labels = List.filled_by(@day + 1, day => "shipped on {day}") + ["being packed", "closed", "open"]
+  labels.flat_map(label => @boxes.filter(box => box.buyer == buyer and box.label() == label))
+}
+
+// Hands out their money a dollar at a time. Returns what each box then owes, and their credit.
+fn Model.hand_out(self, buyer: Buyer) -> (List<Int>, Int) {
+  var owed = @in_turn(buyer).map(box => box.total()), credit = 0
+  for _ in 0..@money(buyer) {
+    if owed.find_where(it => it > 0) is some(at) { owed[at] -= 1 } else { credit += 1 }
+  }
+
+  (owed, credit)
+}
 
 fn Model.open_box(self, buyer: Buyer) -> Int? {
   @boxes.find_where(box => box.buyer == buyer and box.stage is :open and box.packed_for is none)
@@ -163,6 +196,16 @@ fn Model.apply(edit self, step: Step) -> Bool {
 
       @rates = rates
     }
+    :record(buyer, kind, dollars) => {
+      if kind is :refund and dollars > @hand_out(buyer).1 { return false }
+      @entries.push(ModelEntry { buyer, dollars: if kind is :refund { -dollars } else { dollars } })
+    }
+    :strike_out(buyer, nth) => {
+      theirs = List.filled_by(@entries.size, i => i).filter(i => @entries[i].buyer == buyer)
+      at = theirs.get(nth) else return false
+      if @entries[at].counts and @entries[at].dollars > @money(buyer) { return false }
+      @entries[at].counts = false
+    }
     :next_day => @day += 1
   }
 
@@ -182,8 +225,25 @@ fn Model.describe(self, box: ModelBox) -> Text {
   house = if box.stage is :shipped(_, sent_to) { sent_to } else { @house_for(box) }
   contents = box.claims.map(it => "{it.plant}").join("+")
   postage = box.rates.postage(box.space()) else never
-  total = postage + box.claims.sum(it => prices[it.plant])
+  total = box.total()
   "{contents} {box.label()}, by {box.deadline()}, {postage}.00 of {total}.00, to {street(box.buyer, house)}"
+}
+
+fn Model.standing(self, buyer: Buyer) -> Text {
+  ((owed, credit), boxes) = (@hand_out(buyer), @in_turn(buyer))
+  shares = List.filled_by(boxes.size, i => "{owed[i]}.00 of {boxes[i].total()}.00").join(", ")
+  "owes {owed.sum()}.00, credit {credit}.00 [{shares}]"
+}
+
+// Each box's first cutting, and what that box owes.
+fn Model.debts(self) -> List<Text> {
+  var debts = List<Text>()
+  for buyer in 0..2 {
+    owed = @hand_out(buyer).0
+    for i, box in @in_turn(buyer) { debts.push("{box.claims[0].plant} owes {owed[i]}.00") }
+  }
+
+  debts.sorted()
 }
 
 fn street(buyer: Buyer, house: Int) -> Text { "{house + 1} {names[buyer]} Street" }
@@ -244,6 +304,9 @@ fn Sale.apply(self, step: Step, boxes: [ShownBox], houses: [Int]) -> Bool {
     :set_on_sale(plant, is_on_sale) =>
       @maker.post_call(Server.stock.set_on_sale(as_stocked(@plants[plant]), is_on_sale))
     :set_rates(rates) => @set_rates(rates)
+    :record(who, kind, dollars) =>
+      @maker.post_call(recording(names[who], kind, Amount.units(dollars * 100)))
+    :strike_out(who, nth) => @maker.post_call(striking_out(names[who], nth))
     :next_day => {
       wait(24h)
       return true
@@ -278,10 +341,15 @@ fn Sale.expect_to_match(self, model: Model) -> List<ShownBox> {
     mine = @buyers[who].send(Server.boxes.mine())
     expected = model.boxes.filter(box => box.buyer == who).reversed()
     expect mine.map(describe) == expected.map(box => model.describe(box))
+    expect standing_of(@buyers[who]) == model.standing(who)
     boxes.append(mine)
   }
 
-  expect @maker.send(Server.shipping.waiting()).map(it => describe(it.box)) == model.queue()
+  waiting = @maker.send(Server.shipping.waiting())
+  expect waiting.map(it => describe(it.box)) == model.queue()
+  orders = waiting + @maker.send(Server.shipping.shipped())
+  debts = orders.map(it => "{it.box.parcel.items[0].name} owes {it.owed else never}")
+  expect debts.sorted() == model.debts()
   on_sale = @buyers[0].send(Server.sale.listings())
   expect @plants.map(plant => on_sale.has(plant)) == model.on_sale
   expect on_sale.size == model.on_sale.count(it => it)
@@ -311,9 +379,9 @@ fn compare(steps: [Step]) -> List<Int> {
 
 with scenarios
 
-// The first claims give the other steps something to work on. Sixteen steps can't outlast a
+// The first claims give the other steps something to work on. Twenty steps can't outlast a
 // sign-in.
-test "any run of a sale matches the model" (first: [(Buyer, Plant); 3], steps: [Step; 16]) {
+test "any run of a sale matches the model" (first: [(Buyer, Plant); 3], steps: [Step; 20]) {
   set_time_limit(5m)
   _ = compare(first.map(((who, plant)) => Step.claim_one(who, plant)) + steps)
 }
@@ -373,4 +441,30 @@ test "a sale that packs two boxes of one buyer's, who keeps moving, matches the 
     :start_packing(1),
     :take_out(4),
   ]) == [2, 3, 4, 18]
+}
+
+test "a sale that ships a buyer's boxes out of order, and mends their entries, matches the model" {
+  expect compare([
+    :claim_one(0, 0),
+    :close(0, 0),
+    :claim_one(0, 1),
+    :close(0, 1),
+    :claim_one(0, 2),
+    :record(0, :payment, 16),
+    :start_packing(2),
+    :ship(1),
+    :next_day,
+    :ship(0),  // It's the oldest, but it's covered after the one that shipped yesterday.
+    :stop_packing(2),
+    :record(0, :refund, 1),  // Refused: she has no credit.
+    :record(0, :allowance, 20),
+    :record(1, :refund, 1),  // Refused: that credit isn't his.
+    :take_out(2),
+    :record(0, :refund, 13),
+    :strike_out(0, 0),
+    :strike_out(0, 1),  // Refused: only the refund would be left.
+    :strike_out(0, 0),
+    :strike_out(0, 2),
+    :strike_out(1, 0),  // Refused: he has no entry.
+  ]) == [11, 13, 17, 20]
 }

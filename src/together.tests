@@ -10,6 +10,8 @@ import ../share/address { Address }
 import ./boxes { newest_box }
 import ./main { play }
 import ./packing { start_packing_for }
+import ./payments { account_for, pay, recording, standing_of, striking_out }
+import ./people { invited }
 import ./sale { claiming, open_box_of }
 import ./shipping { buyer_with_box, shipping }
 import ./stock { listed, names_on_sale }
@@ -91,6 +93,47 @@ test "if a claim races with stopping packing, its buyer ends up with one open bo
       boxes = ann.send(Server.boxes.mine()).map(box => (box.stage, box.parcel.items.size))
       expect boxes == [(:open, 2)] or boxes == [(:open, 1), (:closed, 1)]
     })
+  })
+}
+
+test "the maker and two helpers all enter one transfer at once, and it's recorded once" {
+  set_time_limit(2m)
+  play(() => {
+    ann = buyer_with_box("ann")
+    staff = [signed_in("admin"), invited("sam", :staff).0, invited("hal", :staff).0]
+    call = recording("ann", :payment, 9)
+    simulate(only: [], () => {
+      replies = tasks.map_index(staff.size, i => staff[i].post_call(call))
+      expect replies.count(reply => reply.status() == 200) == 1
+      expect replies.count(reply => reply.contains("entries have changed")) == 2
+      expect standing_of(ann) == "owes 0.00, credit 0.00 [0.00 of 9.00]"
+    })
+  })
+}
+
+test "if a refund races with striking out the payment behind it, just one succeeds" {
+  set_time_limit(2m)
+  play(() => {
+    (ann, maker, (helper, _)) = (buyer("ann"), signed_in("admin"), invited("sam", :staff))
+    pay("ann", 9)
+    attempts = [(helper, recording("ann", :refund, 9)), (maker, striking_out("ann", 0))]
+    simulate(only: [], () => {
+      statuses = tasks.map_index(2, i => attempts[i].0.post_call(attempts[i].1).status())
+      expect statuses.count(it => it == 200) == 1 and statuses.all(it => it < 500)
+      expect standing_of(ann) == "owes 0.00, credit 0.00 []"
+    })
+  })
+}
+
+test "a payment is saved once, even if the server crashes or its disk fails" {
+  set_time_limit(2m)
+  play(() => {
+    (ann, call) = (buyer_with_box("ann"), recording("ann", :payment, 9, note: "seen on statement"))
+    same_call = signed_in("admin").with_header("idempotency-key", "first-payment")
+    _ = simulate(() => same_call.post_call(call))
+    same_call.send(call)
+    expect standing_of(ann) == "owes 0.00, credit 0.00 [0.00 of 9.00]"
+    expect account_for("ann").remarks.map(it => it.note) == ["seen on statement"]
   })
 }
 
