@@ -15,7 +15,9 @@ view BalanceScreen() at "/boxes/balance" in Narrow {
   <h1>"Your balance"</h1>
   <div class="card fields notes">
     <div>
-      <p class="standing">{words.standing(@statement.balance.owed, @statement.balance.credit, @shop)}</p>
+      <p class="standing">
+        {words.standing(@statement.balance.owed, @statement.balance.credit, @shop)}
+      </p>
       <small class="muted">
         "A transfer shows here once the shop has recorded it. Any credit goes toward your next box."
       </small>

@@ -54,7 +54,8 @@ pub view EntryTable(
   button: view(Int),
 ) {
   live columns = columns_for(remarks is not none)
-  live table = data_table.table(rows_for(entries, remarks else []), row => "{row.position}", @columns)
+  live table =
+    data_table.table(rows_for(entries, remarks else []), row => "{row.position}", @columns)
 
   if entries.is_empty() {
     <p class="empty">"Nothing has been recorded yet."</p>

@@ -34,7 +34,13 @@ view BoxesScreen() at "/boxes" in Wide {
     </a>
   </header>
   if @open is some(box) {
-    <WaitingBox box={box} shop={@shop} payment_note={@payment_note} statement={@statement} key={box.id}/>
+    <WaitingBox
+      box={box}
+      shop={@shop}
+      payment_note={@payment_note}
+      statement={@statement}
+      key={box.id}
+    />
   } else {
     <div class="empty">
       <h2>"You have no open box"</h2>

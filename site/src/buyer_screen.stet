@@ -31,6 +31,8 @@ view BuyerScreen(id: Text) at "/payments/{id}" in Wide {
 
   fn record(amount: Amount, note: Text) {
     sent = @open else return
+
+    // allow(unchecked-edit): The revision is the one that the form opened on, and no refresh moves it.
     await Server.payments.record(Seen.of(sent.revision), sent.kind, amount, note) catch e {
       // Once they've been told, and can see the new entries, they may send it again.
       if e.code == "entries_changed" and @open is not none {
@@ -57,12 +59,15 @@ view BuyerScreen(id: Text) at "/payments/{id}" in Wide {
       <div class="row">
         <button class="primary" on.click={open_form(:payment)}>"Record a payment"</button>
         <button on.click={open_form(:refund)}>"Record a refund"</button>
-        if @is_maker { <button on.click={open_form(:allowance)}>"Give an allowance"</button> }
+        if @is_maker {
+          <button on.click={open_form(:allowance)}>"Give an allowance"</button>
+        }
       </div>
     }
   </header>
   <p class="standing">{words.standing(@balance.owed, @balance.credit, @shop)}</p>
   if @open is some(open) {
+    // allow(unchecked-edit): This adds an entry, and replaces nothing.
     <form class="card entry-form" on.submit={await record(form)}>
       <h2>"Record {open.kind.noun}"</h2>
       <Field
@@ -82,7 +87,9 @@ view BuyerScreen(id: Text) at "/payments/{id}" in Wide {
   }
   <EntryTable entries={@buyer.statement.entries} remarks={@buyer.remarks} shop={@shop}>
     view button(position) {
-      if @is_maker { <StrikeOut buyer={@buyer} position={position} shop={@shop}/> }
+      if @is_maker {
+        <StrikeOut buyer={@buyer} position={position} shop={@shop}/>
+      }
     }
   </EntryTable>
 }
@@ -90,6 +97,7 @@ view BuyerScreen(id: Text) at "/payments/{id}" in Wide {
 view StrikeOut(buyer: Account, position: Int, shop: Shop) {
   entry = buyer.statement.entries.get(position) else return
   what = "{entry.kind.name} of {words.price(entry.amount, shop)} on {locale.date(entry.day)}"
+
   <button
     class="ghost small"
     aria-label="Strike out the {what}"

@@ -12,7 +12,9 @@ import ../../src/shop
 import ./buyer_account { BuyerAccount }
 import ./layout { Field, Wide }
 import ./pack_button { PackButton }
-import ./parcel_views { AddressBlock, Contents, Deadline, NotASlip, PaidBadge, SizeAndCost, StageBadge }
+import ./parcel_views {
+  AddressBlock, Contents, Deadline, NotASlip, PaidBadge, SizeAndCost, StageBadge,
+}
 import ./ship_button { ShipButton }
 
 view OrderScreen(id: Text) at "/shipping/{id}" in Wide {

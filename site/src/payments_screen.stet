@@ -24,7 +24,9 @@ view PaymentsScreen(edit search: Text = "") at "/payments" in Wide {
   live listed = @buyers.filter(it => not @search.is_blank() or it.owed > 0 or it.credit > 0)
   live columns = [
     data_table.column("name", "Buyer", sortable: false, cell_class: "wrap"),
-    data_table.column("email", "Account", sortable: false, cell_class: "wrap", also_shows: ["reference"]),
+    data_table.column("email", "Account", sortable: false, cell_class: "wrap", also_shows: [
+      "reference",
+    ]),
     data_table.column("owed", "Balance", sortable: false, searchable: false),
   ]
   live table = data_table.table(
@@ -42,12 +44,16 @@ view PaymentsScreen(edit search: Text = "") at "/payments" in Wide {
     <div><dt>"In credit"</dt><dd>{words.price(@buyers.sum(it => it.credit), @shop)}</dd></div>
   </dl>
   <div class="card stack table-card">
-    <div class="buyer-search"><data_table.Search table={@table} label="Reference, name or email"/></div>
+    <div class="buyer-search">
+      <data_table.Search table={@table} label="Reference, name or email"/>
+    </div>
     <data_table.Table table={@table} label="Balances" empty="Everyone is paid up.">
       view cell(row, field) {
         match field {
           "name" => <a class="row-link" href="/payments/{row.id}">{row.name}</a>
-          "email" => <span>"{row.email} " <span class="reference muted">{row.reference}</span></span>
+          "email" => <span>
+            "{row.email} " <span class="reference muted">{row.reference}</span>
+          </span>
           "owed" => "{words.standing(row.owed, row.credit, @shop)}"
           else => "{@table.cell_text(row, field)}"
         }

@@ -9,7 +9,16 @@ import ../../src/shop { Shop }
 import ./parcel_views { PaidBadge }
 import ./words
 
-data Row { id: Text, buyer: Text, day: Date, contents: Text, tracking: Text, total: Money, owed: Money? }
+data Row {
+  id: Text,
+  buyer: Text,
+  day: Date,
+  contents: Text,
+  tracking: Text,
+  total: Money,
+  owed: Money?,
+}
+
 Row is fields.Fields
 
 fn row_for(order: Order) -> Row? {
