@@ -8,7 +8,8 @@ import ../share/address { Address }
 import ../share/ledger { EntryKind, Ledger }
 import ../share/shop_settings { Settings }
 import ./roles { Role }
-import ./state { Cutting, Photo, Remark, SavedBox, Shipment, State }
+import ./state { Cutting, Photo, Reference, Remark, SavedBox, Shipment, State }
+import ./valid { entries_of }
 
 pub fn is_staff(user: User) -> Bool { user.role >= Role.staff.rank() }
 pub fn is_admin(user: User) -> Bool { user.role >= Role.admin.rank() }
@@ -177,17 +178,29 @@ pub fn shipment(db: State, user: User, box_id: Str) -> Shipment? {
 
 // ## Money
 
-pub fn reference(db: State, user: User, buyer_id: Str) -> Text {
+pub fn reference(db: State, user: User, buyer_id: Str) -> Reference {
+  claim db.references.row(buyer_id) is some(row) and row == Private<Reference>(row.owner, result)
+
   stored = db.references.get(buyer_id) else panic("every account has a reference")
   copy open_private(user, stored) else panic("only its owner and the staff ask for a reference")
 }
 
 pub fn ledger(db: State, user: User, buyer_id: Str) -> Ledger {
+  claim result.entries == entries_of(db, buyer_id)
+  claim if db.ledgers.row(buyer_id) is some(row) { row.owner == user.id or is_staff(user) }
+
   stored = db.ledgers.get(buyer_id) else return Ledger {}
   copy open_private(user, stored) else panic("only its owner and the staff ask for a ledger")
 }
 
 pub fn boxes_of(db: State, user: User, buyer_id: Str) -> List<(Text, SavedBox)> {
+  claim every (id, box) in result { db.boxes.row(id) == box and box.buyer_id == buyer_id }
+  claim every id: Text {
+    if db.boxes.row(id) is some(box) and box.buyer_id == buyer_id { result.has((id, box)) }
+  }
+
+  claim result.all_distinct(row => row.0)
+
   if buyer_id != user.id and not is_staff(user) {
     panic("only their buyer and the staff ask for someone's boxes")
   }

@@ -13,15 +13,20 @@ pub data Balance { owed: Money, credit: Money, shares: List<Share> }
 // Puts boxes in the order that money covers them.
 pub fn in_turn(bills: [Bill]) -> List<Bill> {
   claim is_permutation(result, bills)
-  claim every i, earlier in result {
-    every j in i..result.size { comes_no_later(earlier, result[j]) }
-  }
+  claim if bills.all_distinct(it => it.box_id) { result.all_distinct(it => it.box_id) }
+  claim is_in_turn(result)
 
   bills.sorted_by(it => (turn(it.stage), it.box_id[..]))
 }
 
+pub spec fn is_in_turn(bills: [Bill]) -> Bool {
+  every i in 0..bills.size {
+    every j in i..bills.size { comes_no_later(bills[i], bills[j]) }
+  }
+}
+
 // Of two boxes' ids, the older's is the lesser.
-pub spec fn comes_no_later(first: Bill, next: Bill) -> Bool {
+spec fn comes_no_later(first: Bill, next: Bill) -> Bool {
   is_older = first.box_id <= next.box_id
   match (first.stage, next.stage) {
     (:shipped(day), :shipped(next_day)) => day < next_day or (day == next_day and is_older)

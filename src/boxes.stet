@@ -6,7 +6,7 @@ import ../share/address { Address }
 import ../share/parcel { Item, Parcel }
 import ./access
 import ./state { SavedBox, Shipment, State }
-import ./valid { keeps_packed_boxes }
+import ./valid { keeps_debts, keeps_packed_boxes }
 
 pub type Stage = state.Stage
 
@@ -56,6 +56,7 @@ export query payment_note(_user: User, db: State) -> Text { db.settings.payment_
 // Tells the maker that the box can go now. The buyer's next claim starts a new one.
 export mutation close(user: User, edit db: State, id: Text) {
   claim keeps_packed_boxes(old db, db)
+  claim keeps_debts(old db, db)
 
   box = unlocked(access.own_box(db, user, id))
   db.boxes.put(id, SavedBox { ..box, stage: :closed })
@@ -63,6 +64,7 @@ export mutation close(user: User, edit db: State, id: Text) {
 
 export mutation reopen(user: User, edit db: State, id: Text) {
   claim keeps_packed_boxes(old db, db)
+  claim keeps_debts(old db, db)
 
   box = unlocked(access.own_box(db, user, id))
   if box.stage is :open { return }
@@ -75,6 +77,7 @@ export mutation reopen(user: User, edit db: State, id: Text) {
 
 export mutation put_back(user: User, edit db: State, now: Now, box_id: Text, cutting_id: Text) {
   claim keeps_packed_boxes(old db, db)
+  claim keeps_debts(old db, db)
 
   box = unlocked(access.own_box(db, user, box_id))
   item = item_in(box, cutting_id)

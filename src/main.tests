@@ -12,7 +12,10 @@ const old_log: [u8] = embed "../test/before_payments/state.1"
 const old_end: [u8] = embed "../test/before_payments/state.end"
 
 pub fn play_from_before_payments(scene: fn()) {
-  play_on([("data/state.0", old_head), ("data/state.1", old_log), ("data/state.end", old_end)], scene)
+  play_on(
+    [("data/state.0", old_head), ("data/state.1", old_log), ("data/state.end", old_end)],
+    scene,
+  )
 }
 
 fn play_on(files: [(Str, [u8])], scene: fn()) {

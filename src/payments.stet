@@ -8,10 +8,19 @@ import ./access
 import ./account { name_of }
 import ./balance { Balance }
 import ./letters
+import ./roles { Role }
 import ./state { database, Remark, State, staff_owner }
 import ./statements { Statement, balance_of, statement }
+import ./valid { entries_of }
 
-pub data Buyer { key id: Text, name: Text, email: Text = "", reference: Text, owed: Money, credit: Money }
+pub data Buyer {
+  key id: Text,
+  name: Text,
+  email: Text = "",
+  reference: Text,
+  owed: Money,
+  credit: Money,
+}
 
 // Those who owe come first, and then those in credit, each with the most first. The rest follow.
 export query everyone(staff: Staff, request: Request) -> List<Buyer> {
@@ -78,6 +87,30 @@ export mutation record(
   amount: Amount,
   note: Text,
 ) {
+  spec was = old db
+  spec whose = seen.value.buyer_id
+  spec had = entries_of(was, whose)
+
+  // It's accepted whenever it's fair, and only then.
+  claim succeeds
+    == (was.names.row(whose) is not none
+      and (kind is not :allowance or staff.role >= Role.admin.rank())
+      and seen.value.recorded == had.size
+      and seen.value.struck_out == had.count(it => it.is_struck_out)
+      and (kind is not :refund or amount <= balance_of(was, User.of_staff(staff), whose).credit))
+
+  // Just that entry is added, for just that buyer.
+  claim if succeeds {
+    entries_of(db, whose) == had + [Entry { kind, amount, day: was.today(tx.now) }]
+      and db.ledgers.row(whose)?.owner == whose
+      and db.remarks.row((whose, had.size))
+        == Private(staff_owner, Remark { made_by: tx.user_id, note })
+  }
+
+  claim db.ledgers.differs_only_at(was.ledgers, whose)
+  claim db.remarks.differs_only_at(was.remarks, (whose, had.size))
+  claim if succeeds { was.remarks.row((whose, had.size)) is none }
+
   (user, buyer_id) = (User.of_staff(staff), seen.value.buyer_id)
   access.check_may_record(staff, kind)
   _ = access.buyer_name(db, staff, buyer_id)
@@ -85,6 +118,7 @@ export mutation record(
   seen.check_unchanged(revision_of(buyer_id, ledger.entries), message: changed_entries) catch e {
     fail e.with_code("entries_changed")
   }
+
   if kind is :refund { check_refund(db, user, buyer_id, amount) }
 
   entry = Entry { kind, amount, day: db.today(tx.now) }
@@ -115,6 +149,26 @@ export mutation strike_out(
   buyer_id: Text,
   position: Int,
 ) {
+  spec had = entries_of(old db, buyer_id)
+  claim succeeds
+    == (staff.role >= Role.admin.rank()
+      and had.get(position) is some(it)
+      and (it.is_struck_out
+        or it.kind is :refund
+        or it.amount <= access.ledger(old db, User.of_staff(staff), buyer_id).money()))
+
+  // Just that entry is struck out, and doing so again changes nothing.
+  claim if succeeds and had.get(position)?.is_struck_out == false {
+    now = entries_of(db, buyer_id)
+    db.ledgers.row(buyer_id)?.owner == buyer_id and now.size == had.size and every i, it in had {
+      now[i] == Entry { ..it, is_struck_out: it.is_struck_out or i == position }
+    }
+  } else {
+    db.ledgers.row(buyer_id) == (old db).ledgers.row(buyer_id)
+  }
+
+  claim db.ledgers.differs_only_at(old db.ledgers, buyer_id)
+
   access.check_may_strike_out(staff)
   ledger = access.ledger(db, User.of_staff(staff), buyer_id)
   entry = ledger.entries.get(position) else fail calls.not_found("There's no such entry.")

@@ -1,25 +1,31 @@
-// Proves that what a buyer is told doesn't depend on anyone else's address, shipment or box. A box
-// says who claimed a cutting, so that's hidden too. Each function makes a call twice, with and
+// Proves that what a buyer is told doesn't depend on anyone else's address, shipment, box,
+// reference or entries, or on any remark. A box says who claimed a cutting, so that's hidden too.
+// Each function makes a call twice, with and
 // without a secret, and compares the replies or the refusals. Nothing calls this code.
 import calls { Seen }
 import server/backend { Tx, User }
 import server/private_rows { Private }
 import ../share/address { Address }
+import ../share/ledger { Ledger }
 import ../share/money { Money }
 import ./account
 import ./addresses
 import ./boxes
 import ./sale { Listing }
 import ./shop
-import ./state { SavedBox, Shipment, State }
+import ./state { Reference, Remark, SavedBox, Shipment, State }
+import ./statements
 
 // A row that's added or replaced.
 pub type Secret =
   | address(owner_id: Text, row: Private<Address>)
   | shipment(box_id: Text, row: Private<Shipment>)
   | box(box_id: Text, row: SavedBox)
+  | reference(owner_id: Text, row: Private<Reference>)
+  | ledger(owner_id: Text, row: Private<Ledger>)
+  | remark(buyer_id: Text, position: Int, row: Private<Remark>)
 
-// This is none if the row is the user's own.
+// This is none if the row is the user's own. A remark never is, even on an entry of theirs.
 fn with_secret(db: State, user: User, secret: Secret) -> State? {
   var other = copy db
   match secret {
@@ -35,6 +41,15 @@ fn with_secret(db: State, user: User, secret: Secret) -> State? {
       if db.boxes.get(box_id)?.buyer_id == user.id or row.buyer_id == user.id { return none }
       other.boxes.put(box_id, row)
     }
+    :reference(owner_id, row) => {
+      if owner_id == user.id { return none }
+      other.references.put(owner_id, row)
+    }
+    :ledger(owner_id, row) => {
+      if owner_id == user.id { return none }
+      other.ledgers.put(owner_id, row)
+    }
+    :remark(buyer_id, position, row) => other.remarks.put((buyer_id, position), row)
   }
 
   other
@@ -80,13 +95,13 @@ pub fn queries_hide(db: State, user: User, secret: Secret, now: Moment) -> Proof
 }
 
 // This leaves out other people's boxes, since the prover can't tell that a walk of an index finds
-// the same rows once its table has changed. `boxes.mine` claims to list just the buyer's own.
+// the same rows once its table has changed. Both queries claim to list just the buyer's own.
 pub fn my_boxes_hide(db: State, user: User, secret: Secret) -> ProofOnly<Bool> fails nothing {
   claim result
 
   if secret is :box(_, _) { return proof_only(true) }
   other = with_secret(db, user, secret) else return proof_only(true)
-  are_alike(copy db, other, it => boxes.mine(user, it))
+  are_alike(copy db, other, it => (boxes.mine(user, it), statements.mine(user, it)))
 }
 
 pub fn a_claim_hides(

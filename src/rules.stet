@@ -1,5 +1,5 @@
-// The rules about boxes, entries and cuttings, each as a test of one change. state.stet applies them to
-// every change, whichever mutation made it.
+// The rules about boxes, entries and cuttings, each as a test of one change. state.stet applies
+// them to every change, whichever mutation made it.
 import time { Date }
 import server/private_rows { Private }
 import ../share/ledger { Entry, Ledger }
@@ -117,38 +117,59 @@ fn inside<T: Copy + Owned>(row: Private<T>?) -> T? {
 
 pub fn entries_stay(before: State, after: State) -> Bool {
   after.ledgers.all_changes(before.ledgers, (buyer_id, old_row, new_row) => {
-    (was, now) = (entries_in(old_row), entries_in(new_row))
-    if new_row?.owner != buyer_id or now.size < was.size { return false }
-    for i, entry in was {
-      if now[i] != entry and now[i] != Entry { ..entry, is_struck_out: true } { return false }
-    }
-
-    true
+    new_row?.owner == buyer_id and are_kept(entries_in(old_row), entries_in(new_row))
   })
+}
+
+fn are_kept(was: [Entry], now: [Entry]) -> Bool {
+  claim result
+    == (was.size <= now.size and every i, entry in was {
+      now[i] == Entry { ..entry, is_struck_out: entry.is_struck_out or now[i].is_struck_out }
+    })
+
+  if now.size < was.size { return false }
+  for i, entry in was {
+    if now[i] != entry and now[i] != Entry { ..entry, is_struck_out: true } { return false }
+  }
+
+  true
 }
 
 pub fn only_adds_payments_and_refunds(before: State, after: State) -> Bool {
   after.ledgers.all_changes(before.ledgers, (_, old_row, new_row) => {
-    was = entries_in(old_row)
-    for i, entry in entries_in(new_row) {
-      is_fair = if i < was.size { entry == was[i] } else { entry.kind is :payment | :refund }
-      if not is_fair { return false }
-    }
-
-    true
+    (was, now) = (entries_in(old_row), entries_in(new_row))
+    was.size <= now.size
+      and now[..was.size] == was
+      and now[was.size..].all(it => it.kind is :payment | :refund)
   })
 }
 
 pub fn new_entries_are_signed(before: State, after: State, user_id: Str, today: Date) -> Bool {
   after.ledgers.all_changes(before.ledgers, (buyer_id, old_row, new_row) => {
-    now = entries_in(new_row)
-    for i in entries_in(old_row).size..now.size {
-      made_by = inside(after.remarks.get((buyer_id, i)))?.made_by
-      if now[i].day != today or now[i].is_struck_out or made_by != user_id { return false }
-    }
-
-    true
+    are_signed(after, buyer_id, entries_in(new_row), entries_in(old_row).size, user_id, today)
   })
+}
+
+fn are_signed(
+  db: State,
+  buyer_id: Text,
+  entries: [Entry],
+  first: Size,
+  user_id: Str,
+  today: Date,
+) -> Bool {
+  claim result == every i in first..entries.size {
+    entries[i].day == today
+      and not entries[i].is_struck_out
+      and inside(db.remarks.row((buyer_id, i)))?.made_by == user_id
+  }
+
+  for i in first..entries.size {
+    made_by = inside(db.remarks.get((buyer_id, i)))?.made_by
+    if entries[i].day != today or entries[i].is_struck_out or made_by != user_id { return false }
+  }
+
+  true
 }
 
 fn entries_in(row: Private<Ledger>?) -> List<Entry> { inside(row)?.entries else [] }

@@ -7,7 +7,7 @@ import ../share/parcel { Item, Parcel }
 import ../share/quote { quote }
 import ./access
 import ./state { Cutting, SavedBox, State }
-import ./valid { keeps_packed_boxes }
+import ./valid { keeps_debts, keeps_packed_boxes }
 
 // `photo` is the version of its photo, if it has one. The currency is here so that a claim is
 // refused if it has changed since the buyer saw the price.
@@ -65,6 +65,7 @@ export mutation claim_cutting(
   }
 
   claim keeps_packed_boxes(old db, db)
+  claim keeps_debts(old db, db)
 
   // A fair claim is accepted.
   claim if was.cuttings.row(seen.value.id) is some(cutting)

@@ -187,7 +187,15 @@ export mutation mark_shipped(
     kept.address == seen.value.address
   }
 
+  // Any other goes to where they live now.
+  claim if succeeds and access.shipment(old db, User.of_staff(staff), seen.value.id) is none {
+    db.boxes.row(seen.value.id) is some(box)
+      and db.addresses.row(box.buyer_id) is some(home)
+      and home == Private(home.owner, seen.value.address)
+  }
+
   claim db.boxes.differs_only_at(old db.boxes, seen.value.id)
+  claim db.shipments.differs_only_at(old db.shipments, seen.value.id)
 
   id = seen.value.id
   box = unshipped(access.box(db, staff, id))

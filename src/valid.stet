@@ -1,6 +1,8 @@
 // What's true of all the saved rows together. state.stet proves that every mutation keeps it true,
 // and checks it on the rows that a new release starts with.
-import ./state { State }
+import server/private_rows
+import ../share/ledger { Entry }
+import ./state { SavedBox, State }
 
 pub spec fn is_valid(db: State) -> Bool {
   (every id: Text { has_valid_box(db, id) })
@@ -41,6 +43,24 @@ pub spec fn keeps_packed_boxes(before: State, after: State) -> Bool {
     }
   }
 }
+
+pub spec fn entries_of(db: State, buyer_id: Text) -> [Entry] {
+  row = db.ledgers.row(buyer_id) else return []
+  row.read(private_rows.read_as(row.owner))?.entries else []
+}
+
+// No entry has changed, and nor has which boxes are being packed or have shipped, or what's in
+// them. debts.stet proves that each of those then owes what it did. A buyer's mutations each claim
+// this.
+pub spec fn keeps_debts(before: State, after: State) -> Bool {
+  (every id: Text { after.ledgers.row(id) == before.ledgers.row(id) }) and every id: Text {
+    if is_locked(before.boxes.row(id)) or is_locked(after.boxes.row(id)) {
+      after.boxes.row(id) == before.boxes.row(id)
+    }
+  }
+}
+
+spec fn is_locked(box: SavedBox?) -> Bool { box?.stage is some(:packing(_) | :shipped(_)) }
 
 pub proof fn a_new_shop_is_valid() { claim is_valid(State {}) }
 
