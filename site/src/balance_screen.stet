@@ -25,7 +25,5 @@ view BalanceScreen() at "/boxes/balance" in Narrow {
     <HowToPay note={@payment_note} reference={@statement.reference}/>
   </div>
   <h2>"Entries"</h2>
-  <EntryTable entries={@statement.entries} remarks={none} shop={@shop}>
-    view button(_position) {}
-  </EntryTable>
+  <EntryTable entries={@statement.entries} remarks={none} shop={@shop}/>
 }

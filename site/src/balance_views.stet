@@ -46,12 +46,13 @@ fn rows_for(entries: [Entry], remarks: [ShownRemark]) -> List<Row> {
   rows.reversed()
 }
 
-// Only staff have `remarks`. `button` draws whatever can be done to the entry at that position.
+// Only staff have `remarks`. `on.strike_out` is given the entry's position.
 pub view EntryTable(
   entries: List<Entry>,
   remarks: List<ShownRemark>?,
   shop: Shop,
-  button: view(Int),
+  may_strike_out: Bool = false,
+  on.strike_out: Int,
 ) {
   live columns = columns_for(remarks is not none)
   live table =
@@ -68,7 +69,15 @@ pub view EntryTable(
             "amount" if row.is_struck_out => <s>{words.price(row.amount, shop)}</s>
             "amount" => "{words.price(row.amount, shop)}"
             "is_struck_out" if row.is_struck_out => <span class="badge">"Struck out"</span>
-            "is_struck_out" => button(row.position)
+            "is_struck_out" => if may_strike_out {
+              <button
+                class="ghost small"
+                aria-label="Strike out the {words.entry(entries[row.position], shop)}"
+                on.click={await on.strike_out(row.position)}
+              >
+                "Strike out"
+              </button>
+            }
             else => "{@table.cell_text(row, field)}"
           }
         }

@@ -1,13 +1,12 @@
 // One buyer's balance and entries, where staff record money.
 import calls { Seen }
-import locale
 import widgets/dialog
 import widgets/toasts
 import ../../share/ledger { Amount, EntryKind }
 import ../../share/money { Money }
 import ../../src/account
-import ../../src/payments { Account, Revision }
-import ../../src/shop { Shop }
+import ../../src/payments { Revision }
+import ../../src/shop
 import ./balance_views { EntryTable }
 import ./layout { Field, Wide }
 import ./words
@@ -44,6 +43,17 @@ view BuyerScreen(id: Text) at "/payments/{id}" in Wide {
 
     @open = none
     toasts.show("The {sent.kind.name} is recorded.", kind: :success)
+  }
+
+  fn strike_out(position: Int) {
+    if await dialog.confirm(
+      "Strike out the {words.entry(@buyer.statement.entries[position], @shop)}?",
+      "It stays listed and stops counting, and {@buyer.name} is emailed. This can't be undone.",
+      accept: "Strike it out",
+      is_destructive: true,
+    ) {
+      await Server.payments.strike_out(id, position)
+    }
   }
 
   <title>"{@buyer.name}'s balance"</title>
@@ -85,33 +95,11 @@ view BuyerScreen(id: Text) at "/payments/{id}" in Wide {
       </footer>
     </form>
   }
-  <EntryTable entries={@buyer.statement.entries} remarks={@buyer.remarks} shop={@shop}>
-    view button(position) {
-      if @is_maker {
-        <StrikeOut buyer={@buyer} position={position} shop={@shop}/>
-      }
-    }
-  </EntryTable>
-}
-
-view StrikeOut(buyer: Account, position: Int, shop: Shop) {
-  entry = buyer.statement.entries.get(position) else return
-  what = "{entry.kind.name} of {words.price(entry.amount, shop)} on {locale.date(entry.day)}"
-
-  <button
-    class="ghost small"
-    aria-label="Strike out the {what}"
-    on.click={
-      if await dialog.confirm(
-        "Strike out the {what}?",
-        "It stays listed and stops counting, and {buyer.name} is emailed. This can't be undone.",
-        accept: "Strike it out",
-        is_destructive: true,
-      ) {
-        await Server.payments.strike_out(buyer.revision.buyer_id, position)
-      }
-    }
-  >
-    "Strike out"
-  </button>
+  <EntryTable
+    entries={@buyer.statement.entries}
+    remarks={@buyer.remarks}
+    shop={@shop}
+    may_strike_out={@is_maker}
+    on.strike_out={await strike_out(value)}
+  />
 }

@@ -1,6 +1,7 @@
 // How amounts and days are worded, so that every screen says them the same way.
 import locale
 import time { Date }
+import ../../share/ledger { Entry }
 import ../../share/money { Money }
 import ../../share/parcel { Parcel }
 import ../../src/shop { Shop }
@@ -20,6 +21,11 @@ pub fn paid_or_owes(owed: Money, shop: Shop) -> Text {
 pub fn still_owes(owed: Money?, shop: Shop) -> Text? {
   amount = try owed
   if amount > 0 { "This box still owes {price(amount, shop)}." } else { none }
+}
+
+// Such as "payment of $9.00 on Mar 1, 2027".
+pub fn entry(it: Entry, shop: Shop) -> Text {
+  "{it.kind.name} of {price(it.amount, shop)} on {locale.date(it.day)}"
 }
 
 pub fn spaces(count: Int) -> Text { count.with_noun("space", "spaces") }
