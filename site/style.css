@@ -176,6 +176,12 @@ fieldset[name=code] { display: contents }
   .queued > .when { grid-column: 1 / 3 }
 }
 
+/* The staff's links only fit across a tablet without their icons. */
+@media (48rem < width <= 62rem) {
+  .shell > header nav { flex-shrink: 0 }
+  .shell > header nav:has(a:nth-child(5)) svg { display: none }
+}
+
 @media (max-width: 52rem) {
   .box { grid-template-columns: minmax(0, 1fr) }
   .box .carton { max-width: 20rem; margin-inline: auto }

@@ -177,6 +177,16 @@ test "a box's cuttings have room for their names at every width, for its buyer a
   })
 }
 
+test "the maker's links all fit in the bar at every width" with scenarios, test_tabs {
+  play(() => {
+    tab = signed_in("admin").open_tab("/payments")
+    for width in [320, 760, 768, 769, 800, 900, 993, 1024] {
+      tab.resize(width, 600)
+      expect not tab.overflows_horizontally(css("header nav"))
+    }
+  })
+}
+
 fn word(length: Int) -> Text { "W".repeat(length) }
 
 fn expect_to_fit(person: TestClient, addresses: [Text]) {
