@@ -3,14 +3,15 @@
 A terrarium maker's cuttings sale. Buyers gather cuttings in one open box over several visits, and pay postage once. The most delicate cutting decides when the box has to ship.
 
 - **Buyers** see what each listing would do to their box before they claim it: whether it fits, what a larger size would cost, and whether the box would have to ship sooner.
-- **The maker** lists cuttings, with photos, and works through the boxes in order of urgency. Starting to pack a box locks it against its buyer, and gives it a packing slip. The buyer gets an email when it ships. The app takes no payments.
+- **The maker** lists cuttings, with photos, and works through the boxes in order of urgency. Starting to pack a box locks it against its buyer, and gives it a packing slip. The buyer gets an email when it ships.
+- **Buyers pay by transfer,** with a reference of their own, and staff record it. The app keeps each buyer's balance and says which boxes are paid, but takes no payment itself.
 
 [NOTES.md](NOTES.md) has the rules, who may do what, and the questions that the brief left open.
 
 ## Starting it
     ADMIN_EMAIL=you@example.com ADMIN_PASSWORD=a-long-password stet run --watch
 
-Open http://127.0.0.1:8081 and sign in as the maker. Set your time zone and box sizes in Settings, and then list a cutting. Buyers join with a code that's mailed to them, and `stet run` prints that mail. It needs Node 22.15 or later.
+Open http://127.0.0.1:8081 and sign in as the maker. Set your time zone, currency, box sizes and how to pay in Settings, and then list a cutting. Buyers join with a code that's mailed to them, and `stet run` prints that mail. It needs Node 22.15 or later.
 
 Admins give out roles on the People screen, and can demote or disable each other.
 
@@ -26,7 +27,10 @@ Admins give out roles on the People screen, and can demote or disable each other
 | A shipped box never changes. It has a saved copy of the address that its buyer had when packing began, or when it shipped if it wasn't being packed. Only its tracking number can be edited. | |
 | Only staff can start or stop packing a box. While it's being packed, nobody can add to it, its address stays as it was, and only staff can change it at all. | Staff can buy too, and this doesn't keep them off their own boxes. The next table does, for today's mutations. |
 | Only its buyer can add to a box, and only while it's open. A buyer has one open box at most. They can't ship a box or change anyone else's, and can only put back what they claimed today. | A buyer is proved to rank below staff. Signing in and giving out roles are Stet's own code, and are only tested here. |
-| A box keeps its buyer and its sizes. Whatever is on sale fits in the largest size. The currency doesn't change while there are boxes. | |
+| A box keeps its buyer and its sizes. Whatever is on sale fits in the largest size. The currency doesn't change while there are boxes, or once there's an entry. | |
+| An entry is never edited or removed, but only struck out, and that's never undone. Only staff can add one, and only the maker can give an allowance or strike one out. A new one has today's date and says who made it, and its note never changes. | Staff can buy too, and can record money for themselves. |
+| A box that ships stays in its buyer's balance. | That one which shipped before there were balances stays outside is tested, on a store that the last release wrote. |
+| Whoever joins or is invited gets a reference, and it never changes. | That no two are the same is checked on every change. Giving one to those who joined earlier is only tested. |
 | Only the maker changes the settings, only staff list or edit a cutting, and only its owner changes an address. | |
 
 **About the answers.** These cover today's functions.
@@ -40,25 +44,34 @@ Admins give out roles on the People screen, and can demote or disable each other
 | Removing a cutting leaves the others as they were. It never raises the postage or the total, or brings the deadline forward. | That putting back and taking out are accepted when they should be, remove the cutting that was named, and leave it on or off sale |
 | No claim, putting back, closing, reopening or change of address changes a box that's being packed, or where it goes, whoever makes it. | What the buyer is told |
 | Staff can start or stop packing any box that hasn't shipped, and no other. Starting leaves its contents alone, and starting again changes nothing. Stopping returns it to open or closed as it was, or to closed if its buyer has another open, and drops its copy of the address. | The warnings, when "Print slip" is offered, and what a sheet says |
-| The maker's queue has every unshipped box once, and no other. It's sorted by last shipping day, and within a day, boxes being packed come first, then closed ones, then open ones. | That the oldest comes first after that, the line that hands the queue to the page, the buyer's name, email address and "Buyer disabled" on each, and the list of shipped boxes |
+| The queue that the page is sent has every unshipped box once, and no other, in the saved data that the call read. It's sorted by last shipping day, and within a day, boxes being packed come first, then closed ones, then open ones. | That the oldest comes first after that, the buyer's name, email address, reference and "Buyer disabled" on each, and the list of shipped boxes |
 | A box is only shipped with the contents and the address that the maker confirms. One that's being packed goes to the address that it kept. A slip goes out of date if staff take a cutting out or stop packing. | That the page sends what its dialog showed, the day that's saved, and that shipping, closing and reopening are accepted when they should be |
-| A buyer's list of boxes has all of theirs, and no others. Only its owner and the staff can open a saved address or shipment, apart from the rules on saved data. | That the order of that list gives nothing away |
-| Another person's address, shipment or box makes no difference to the sale, a buyer's open box or their address, or to how a claim, a closing, a reopening or a putting back is answered. So those don't tell them who claimed a cutting. | Every other reply, what a buyer can see after such a call, and that they're never sent another's email address. Nothing checks how long a reply takes. |
+| A buyer's money is their payments plus allowances, less refunds, leaving out what's struck out. What covers their boxes, plus their credit, is exactly that, and they have no credit while a box owes. Each of their boxes counts once, at its present total, unless it shipped before there were balances. | That the staff's screens and the emails give these same figures. It's proved of what a buyer's own page is sent. |
+| Money covers each box in full before the next: shipped ones by day, then those being packed, then closed, then open, and among equals by id. | That an older box has the lesser id, and the Payments screen's order, sums and search |
+| No claim, putting back, closing, reopening or change of address changes an entry, or what a box owes once it's being packed or has shipped, whoever makes it. | |
+| An entry is accepted exactly when there's such a buyer, the form saw as many entries and strikings out as there are, an allowance is the maker's, and a refund is within the credit. It adds just that entry, with its note, for just that buyer. | That the page sends what it saw when the form opened, and that a request that's sent again is answered as before |
+| The maker can strike out any entry, unless refunds would then exceed payments plus allowances. That changes no other entry, and doing it again changes none. | That doing it again sends no email |
+| A buyer's list of boxes has all of theirs, and no others. Only its owner and the staff can open a saved address, shipment, reference or list of entries, apart from the rules on saved data. A buyer's balance has only their own boxes. | That the order of that list gives nothing away |
+| Another person's address, shipment, box, reference or entries make no difference to the sale, a buyer's open box or their address, or to how a claim, a closing, a reopening or a putting back is answered. So those don't tell them who claimed a cutting. | Every other reply, what a buyer can see after such a call, and that they're never sent another's email address. Nothing checks how long a reply takes. |
+| Another person's reference or entries make no difference to what a buyer is sent of their own boxes, reference, balance and entries. No entry's note, or who made it, makes a difference to those or to the replies in the row above, even if the entry is theirs. | That an email has neither |
 
-That no box is empty or overfull is part of its type, which is checked whenever one is made or changed.
+That no box is empty or overfull is part of its type, which is checked whenever one is made or changed. So are an entry's limits, and that refunds never exceed payments plus allowances.
 
-Nothing else about the page is proved, and nothing about the emails. `stet test --thorough --scripts` opens the page as each kind of person and reads back its figures. It tries races, lost replies, crashes and restarts. It compares random sales with a plain model, which covers the boxes, the queue, what's on sale and which steps are refused. It reads the packing slip in its print styles, but doesn't press Print or split it into sheets.
+Nothing else about the page is proved, and nothing about the emails. `stet test --thorough --scripts` opens the page as each kind of person and reads back its figures. It tries races, lost replies, crashes and restarts. It compares random sales with a plain model, which covers the boxes, the balances, the queue, what's on sale and which steps are refused. It reads the packing slip in its print styles, but doesn't press Print or split it into sheets.
 
 ## The code
-- share/ has the pure rules, which the server and the page both use. Start with parcel.stet and quote.stet.
-- src/ is the server. state.stet has the saved data, rules.stet what every change has to obey, and access.stet who may see what. valid.stet and privacy.stet are only for proofs. Most other files export what the page calls.
+- share/ has the pure rules, which the server and the page both use. Start with parcel.stet, quote.stet and ledger.stet.
+- src/ is the server. state.stet has the saved data, rules.stet what every change has to obey, and access.stet who may see what. balance.stet says which boxes a buyer's money covers. valid.stet, privacy.stet and debts.stet are only for proofs. Most other files export what the page calls.
 - site/src/ is the page, with a file for each screen.
+- test/before_payments/ is a small store that the last release without payments wrote, which tests start from.
 - After changing a saved type, run `stet accept`, and commit saved/.
 
 The page uses Stet's look, data table, dialogs, tabs, toasts, tooltips, combobox, uploads and zoomable picture. The queue isn't a data table, since its order is the point and each box has a drawing. The sizes aren't a sortable list, since their capacities fix their order. Lists are sent whole, which suits a sale of some hundreds of cuttings.
 
 ## Putting it online
 Stet's pages are experimental, and `stet doc KNOWN.pages` lists their known bugs.
+
+Take a backup before you first release payments. That start gives everyone a reference, and an earlier release then refuses the data.
 
 For a hosting service, run `stet release --verify --target x86_64-linux-gnu` and then `stet deploy docker`, which adds a Dockerfile and out/backup. Ship everything in out/, and give it these settings. `stet doc DEPLOY BACKUPS` has the rest.
 - HOST=0.0.0.0 serves other machines, and PORT is 8080 by default. HOSTS lists the names that people call it by, separated by commas, such as notes.example.com or a router's nas.lan or nas.fritz.box. The server refuses any other, apart from an address or a local name such as localhost.
