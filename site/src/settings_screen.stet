@@ -43,7 +43,9 @@ view ShopFields(edit draft: Draft<Settings>, time_zone: Text?) {
     <label>
       "How to pay"
       <textarea aria-label="How to pay" value={edit @draft.payment_note}></textarea>
-      <small>"Buyers see this with their reference, and in emails while they owe. The shop takes no payments itself."</small>
+      <small>
+        "Buyers see this with their reference, and in emails while they owe. The shop takes no payments itself."
+      </small>
     </label>
     <div class="fields">
       <label>
