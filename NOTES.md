@@ -1,7 +1,7 @@
 # Notes
 
 ## Open questions
-- **May a helper record a payment or a refund for themselves?** Staff can buy too, and the ticket doesn't keep them off their own balance. Today they may, and the entry says who made it.
+- **May a buyer join two boxes when that costs more postage?** It can, if the open box has newer rates, or a larger size costs more than two smaller ones. Today that press is refused, with the amount, since nobody pays more postage than they were shown (rule 7). To allow it, the page would have to show the cost first.
 
 ## Rules that must always hold
 **Boxes**
@@ -14,27 +14,29 @@
 7. A buyer pays the price that they saw, in the currency that they saw, and never more postage than they were shown. A claimed cutting's price, space and deadline don't change.
 8. A buyer has at most one open box.
 9. While a box is being packed, nothing that a buyer does changes its contents, its total or where it goes.
+10. Joining two boxes loses no cutting and doubles none. Each keeps the day of its claim and its deadline, and none is on sale in between.
 
 **Money**
 
-10. No money is lost or counted twice: what covers a buyer's boxes, plus their credit, is exactly their money. Nobody has credit while a box of theirs owes.
-11. Nothing that a buyer does changes an entry, or makes a box that's being packed or has shipped owe more.
-12. An entry is never edited or removed. It can only be struck out, and then it stays listed and stops counting.
-13. A buyer's refunds never exceed their payments plus allowances, and no refund is more than their credit when it's recorded.
-14. Each buyer has a reference of their own, which never changes.
+11. No money is lost or counted twice: what covers a buyer's boxes, plus their credit, is exactly their money. Nobody has credit while a box of theirs owes.
+12. Nothing that a buyer does changes an entry, or makes a box that's being packed or has shipped owe more.
+13. An entry is never edited or removed. It can only be struck out, and then it stays listed and stops counting.
+14. A buyer's refunds never exceed their payments plus allowances, and no refund is more than their credit when it's recorded.
+15. Each buyer has a reference of their own, which never changes.
+16. A helper never adds an entry to their own balance.
 
 **Who may see and do what**
 
 | Who | May see | May do |
 |-|-|-|
 | A visitor | The cuttings on sale, the box sizes and their postage | Join and sign in |
-| A buyer (member) | Also their own boxes, address, reference, balance and entries, and how to pay | Claim cuttings, put one back on the day they claimed it, close and reopen their own box, and change their own address |
-| A helper (staff) | Also every cutting and box, the address that each box goes to, and everyone's name, email, reference, balance and entries, with their notes and who made them | Also list, edit and withdraw cuttings, start and stop packing a box, take a cutting out of one, mark boxes shipped, record payments and refunds, and invite or disable buyers |
-| The maker (admin) | The same | Also give allowances, strike out entries, change the shop's settings and postage, and give out roles |
+| A buyer (member) | Also their own boxes, address, reference, balance and entries, and how to pay | Claim cuttings, put one back on the day they claimed it, close, reopen and join their own boxes, and change their own address |
+| A helper (staff) | Also every cutting and box, the address that each box goes to, and everyone's name, email, reference, balance and entries, with their notes and who made them | Also list, edit and withdraw cuttings, start and stop packing a box, take a cutting out of one, mark boxes shipped, record payments and refunds for anyone else, and invite or disable buyers |
+| The maker (admin) | The same | Also record their own payments and refunds, give allowances, strike out entries, change the shop's settings and postage, and give out roles |
 
-15. Only its buyer can add to a box. Only the maker or a helper can start or stop packing it, or ship it.
-16. No buyer sees another's box, address, email address, reference, balance or entries, or learns who claimed a cutting.
-17. No buyer is sent an entry's note, or who made it.
+17. Only its buyer can add to a box, or join it to another of theirs. Only the maker or a helper can start or stop packing it, or ship it.
+18. No buyer sees another's box, address, email address, reference, balance or entries, or learns who claimed a cutting.
+19. No buyer is sent an entry's note, or who made it.
 
 ## Other rules
 - A listing is one cutting. To sell several of a plant, the maker lists each.
@@ -51,7 +53,7 @@
 - If a listing's postage rises while a buyer's page is open, other than by a claim that they make there, their next press is refused once, with the reason.
 - Closing a box tells the maker that it can go now. Nothing can be added or put back while it's closed, and the next claim starts a new box. Of a closing and a reopening from two devices, the last to arrive stands.
 - Staff can start packing an open or closed box. They're warned first if it's open and not yet due. Starting again changes nothing, and a shipped box can't be started.
-- A box that's being packed isn't its buyer's open box, so their next claim starts another. They can't put anything back, close it or reopen it. It ships to the address that it had when packing began.
+- A box that's being packed isn't its buyer's open box, so their next claim starts another. They can't put anything back, close it, reopen it or join it. It ships to the address that it had when packing began.
 - "Print slip" is offered only for a box that's being packed or has shipped. Any other box says on paper that it can still change.
 - The printed slip has nothing about payment, no avatar, and no countdown of the days that are left. It keeps its dates.
 - The address form names each of a buyer's boxes that's being packed, says that it keeps its old address, and tells them to ask the shop.
@@ -67,13 +69,22 @@
 - The buyer gets an email when their box ships, and when the maker takes a cutting out of it.
 - The currency can't be changed while there are any boxes, shipped or not, or once there's an entry, even one that's struck out.
 
+**Joining boxes**
+- While a buyer has an open box, each of their closed boxes has "Join to my open box". One press moves all its cuttings into the open box, after those already there, and the closed box is gone. No email is sent.
+- The joined box keeps the open one's sizes, rates and age. The buyer is told the saving, which is the two postages less the new one, and can be nothing.
+- A press is refused, with the reason, if the cuttings wouldn't fit in the open box's largest size, or if the postage would be more than the two boxes' together.
+- A press is for the two boxes that the page showed. It's refused, with the reason, if either is being packed, has shipped, is gone, or has been closed or reopened since. If only their contents have changed, they're joined as they are now.
+- Staff who have the open box's Ship dialog open are told when they press, as for any change. The closed box's dialog closes, and they're told at once that the box is gone, in the same words as if it had been emptied.
+
 **Payments**
 - A reference is six random capitals and digits, without vowels or any that are easily confused. Every account has one, since staff can buy too. Staff see it wherever they see that email address.
 - An entry is a payment, a refund or an allowance, of 0.01 to 100,000. It keeps the day that it was recorded, who made it and an optional note.
+- A helper can't record a payment or a refund for themselves, and is told to ask someone else. Any that they recorded before this rule still count.
 - A payment's form starts at what's owed when it's opened, and is blank if nothing is.
 - If the buyer's entries change while a form is open, by a new one or a striking out, nothing is recorded and the form says so. It keeps what was typed, and can be sent again.
 - Striking out is refused if refunds would then exceed payments plus allowances. It can't be undone, and doing it again changes nothing and sends no email.
 - A buyer's money is their payments plus allowances, less refunds. Against their boxes' present totals, they read "Owes $X", "Paid up" or "In credit $X". Credit outlives an emptied box, and goes toward the next.
+- A balance's screen, the buyer's and the staff's, shows the two sums behind it: the boxes that count, and the money.
 - Money covers shipped boxes first, earliest shipping day first, then those being packed, then closed, then open. Among equals, the box that was opened first comes first. So starting to pack a box, or shipping it, can move money to it from another.
 - Each box reads "Paid" or "Owes $X": to its buyer, in the queue, in the shipped list and on its own screen. That doesn't affect the queue's order.
 - Start packing and Ship warn when the box owes, with the amount that it reads then, and can go ahead.
