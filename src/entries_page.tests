@@ -140,3 +140,15 @@ test "the maker gives an allowance and strikes out mistakes, which a helper isn'
       ]
   })
 }
+
+test "on their own balance, a helper is told to ask someone else, and the maker isn't" {
+  play(() => {
+    (maker, (helper, helper_id)) = (signed_in("admin"), invited("sam", :staff))
+    advice = "You can't record a payment or a refund for yourself. Ask someone else to."
+    tab = helper.open_tab("/payments/{helper_id}")
+    expect tab.is_visible(advice) and tab.count(css("main button")) == 0
+
+    office = maker.open_tab("/payments/{id_of(maker, "admin")}")
+    expect office.is_visible("Record a payment") and not office.is_visible(advice)
+  })
+}

@@ -1,7 +1,7 @@
 import calls { ExportCall }
-import server/scenarios { TestClient, kill, start, wait }
+import server/scenarios { TestClient, checkpoint, kill, start, wait }
 import ./account { joined, signed_in }
-import ./addresses { buyer }
+import ./addresses { buyer, move_to }
 import ./boxes { newest_box }
 import ./main { play, play_from_before_payments }
 import ./packing { start_packing_for }
@@ -192,5 +192,44 @@ test "a buyer can't record or strike out an entry, their own or another's" {
         expect person.send(call) fails e and e.kind is :forbidden
       }
     }
+  })
+}
+
+test "a helper can't record a payment or a refund for themselves, but the maker can" {
+  play(() => {
+    (maker, (sam, _), (hal, _)) =
+      (signed_in("admin"), invited("sam", :staff), invited("hal", :staff))
+    for person in [copy sam, copy maker] { _ = move_to(person, "1 Shop Street") }
+    sam.send(claiming(listed("Fern")))
+    since = checkpoint()
+    expect sam.send(recording("sam", :payment, 9)) fails e
+      and e.message == "You can't record a payment for yourself. Ask someone else to."
+    wait(20s)
+    expect since.outgoing_calls("MAIL sam@example.com").is_empty()
+    expect standing_of(sam) == "owes 9.00, credit 0.00 [9.00 of 9.00]"
+
+    hal.send(recording("sam", :payment, 10))
+    expect sam.send(recording("sam", :refund, 1)) fails e
+      and e.message == "You can't record a refund for yourself. Ask someone else to."
+    expect standing_of(sam) == "owes 0.00, credit 1.00 [0.00 of 9.00]"
+    maker.send(recording("sam", :refund, 1))
+    expect standing_of(sam) == "owes 0.00, credit 0.00 [0.00 of 9.00]"
+
+    maker.send(claiming(listed("Moss")))
+    maker.send(recording("admin", :payment, 9))
+    expect standing_of(maker) == "owes 0.00, credit 0.00 [0.00 of 9.00]"
+  })
+}
+
+test "an entry that a helper has already made for themselves still counts after a restart" {
+  play(() => {
+    (sam, sam_id) = invited("sam", :admin)
+    sam.send(recording("sam", :payment, 9))
+    signed_in("admin").send(Server.people.set_role(sam_id, :staff))
+    kill()
+    start([])
+    account = account_for("sam")
+    expect account.statement.balance.credit == 9
+      and account.remarks.map(it => it.made_by) == ["sam"]
   })
 }

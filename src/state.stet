@@ -275,6 +275,13 @@ pub State is saved_state.Stored {
     )
     proved require kept_allowances
 
+    leaves_own_entries = ledgers.all_changes(before.ledgers, (id, _, _) => id != tx.user_id)
+    kept_own_entries = tx.keeps_rule(
+      "a helper never adds an entry to their own balance",
+      tx.role >= Role.admin.rank() or leaves_own_entries,
+    )
+    proved require kept_own_entries
+
     kept_signed = tx.keeps_rule(
       "a new entry has today's date, and says who made it",
       rules.new_entries_are_signed(before, after, tx.user_id, today),

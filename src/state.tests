@@ -375,6 +375,14 @@ test "only the maker can give an allowance or strike out an entry" {
   expect broken_rule("sam", :staff, db => set_entries(edit db, [struck])) == rule
 }
 
+test "a helper never adds an entry to their own balance" {
+  kind = each(EntryKind.payment, :refund)
+  expect broken_rule("sam", :staff, db => add_entry(edit db, "sam", kind)) is none
+  expect broken_rule("ann", :admin, db => add_entry(edit db, "ann", kind)) is none
+  expect broken_rule("ann", :staff, db => add_entry(edit db, "ann", kind))
+    == "a helper never adds an entry to their own balance"
+}
+
 test "a new entry has today's date, and says who made it" {
   rule = "a new entry has today's date, and says who made it"
   expect broken_rule("sam", :staff, db => add_entry(edit db, "sam", day: 2)) == rule

@@ -65,7 +65,9 @@ view BuyerScreen(id: Text) at "/payments/{id}" in Wide {
         <span class="reference">{@buyer.statement.reference}</span>
       </p>
     </hgroup>
-    if @open is none {
+    if not @buyer.may_record {
+      <p class="muted">"You can't record a payment or a refund for yourself. Ask someone else to."</p>
+    } else if @open is none {
       <div class="row">
         <button class="primary" on.click={open_form(:payment)}>"Record a payment"</button>
         <button on.click={open_form(:refund)}>"Record a refund"</button>
