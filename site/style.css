@@ -156,7 +156,10 @@ fieldset[name=code] { display: contents }
 /* Balances */
 .buyer-search input { width: 20rem; max-width: 100% }
 .entry-form { max-width: 32rem }
-.standing { font-family: var(--font-heading); font-size: 1.5rem; font-weight: 700 }
+.balance { display: grid; gap: .4rem; max-width: 22rem }
+.notes .balance { margin-bottom: .75rem }
+.balance small { display: block }
+.standing { margin: 0; font-family: var(--font-heading); font-size: 1.5rem; font-weight: 700 }
 
 @media screen {
   .print-only { display: none }

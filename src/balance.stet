@@ -8,7 +8,8 @@ pub data Bill { box_id: Text, stage: Stage, total: Money } where @total >= 0
 // A box, and how much of it the money doesn't cover.
 pub data Share { bill: Bill, owed: Money }
 
-pub data Balance { owed: Money, credit: Money, shares: List<Share> }
+// `billed` is the sum of the boxes that count.
+pub data Balance { billed: Money, money: Money, owed: Money, credit: Money, shares: List<Share> }
 
 // Puts boxes in the order that money covers them.
 pub fn in_turn(bills: [Bill]) -> List<Bill> {
@@ -63,6 +64,7 @@ pub fn settle(money: Money, bills: [Bill]) -> Balance {
 
   claim result.owed == result.shares.sum(it => it.owed)
   claim result.credit - result.owed == money - bills.sum(it => it.total)
+  claim result.money == money and result.billed == result.shares.sum(it => it.bill.total)
 
   var shares = List<Share>(), left = money
   for at, bill in bills {
@@ -79,7 +81,8 @@ pub fn settle(money: Money, bills: [Bill]) -> Balance {
     left -= covered
   }
 
-  Balance { owed: shares.sum(it => it.owed), credit: left, shares }
+  billed = shares.sum(it => it.bill.total)
+  Balance { billed, money, owed: shares.sum(it => it.owed), credit: left, shares }
 }
 
 pub spec fn owed_for(money: Money, bills: [Bill], at: Int) -> Money {

@@ -6,7 +6,7 @@ import ./addresses { buyer }
 import ./boxes { newest_box }
 import ./main { play, play_from_before_payments }
 import ./payments { orchid, pay, recording, striking_out }
-import ./people { invited }
+import ./people { id_of, invited }
 import ./references { reference_of }
 import ./sale { claiming }
 import ./shipping { buyer_with_box, shipping }
@@ -96,10 +96,39 @@ test "a buyer is sent their entries without the notes or who made them, and noth
   })
 }
 
+// The balance, the boxes and the money, which Ann's screen and the staff's have to agree on.
+fn anns_sums() -> List<Text> {
+  (ann, maker, sums) = (signed_in("ann"), signed_in("admin"), css(".standing, .balance dd"))
+  hers = ann.open_tab("/boxes/balance").texts(sums)
+  expect maker.open_tab("/payments/{id_of(maker, "ann")}").texts(sums) == hers
+  hers
+}
+
+test "a balance shows the sums of the boxes and of the money, to its buyer and to staff" {
+  play(() => {
+    (ann, _, maker) = (buyer("ann"), buyer_with_box("bo"), signed_in("admin"))
+    expect anns_sums() == ["Paid up", "$0.00", "$0.00"]
+    ann.send(claiming(listed("Fern")))
+    maker.send(shipping(newest_box(ann)))
+    ann.send(claiming(orchid()))
+    pay("ann", 90)
+    expect anns_sums() == ["In credit $56.00", "$34.00", "$90.00"]
+    maker.send(striking_out("ann", 0))
+    pay("ann", 26)
+    maker.send(recording("ann", :allowance, 4))
+    expect anns_sums() == ["Owes $4.00", "$34.00", "$30.00"]
+    expect ann.open_tab("/boxes/balance").texts(css(".balance dl > div")) == [
+      "Boxes that count Their cuttings and postage $34.00",
+      "Money Payments and allowances, less refunds $30.00",
+    ]
+  })
+}
+
 test "a buyer's box that shipped before there were balances reads neither way" {
   play_from_before_payments(() => {
     tab = signed_in("ann").open_tab("/boxes")
     expect figures(tab) == ["Your balance: Owes $25.00", "Owes $25.00"]
     expect tab.texts(css("summary")) == ["Shipped Mon, Mar 1 Fern $9.00"]
+    expect anns_sums() == ["Owes $25.00", "$25.00", "$0.00"]
   })
 }

@@ -32,6 +32,10 @@ pub fn balance_of(db: State, user: User, buyer_id: Str) -> Balance {
   claim result.credit == 0 or every it in result.shares { it.owed == 0 }
   claim result.credit >= 0 and result.owed == result.shares.sum(it => it.owed)
 
+  // Whoever checks the balance against the two sums finds that they agree.
+  claim result.money == money and result.billed == result.shares.sum(it => it.bill.total)
+  claim result.owed - result.credit == result.billed - result.money
+
   claim are_their_bills(db, buyer_id, result.shares.map(it => it.bill))
   claim every i, it in result.shares {
     it.owed == owed_for(money, result.shares.map(other => other.bill), i)

@@ -2,9 +2,8 @@
 import ../../src/boxes
 import ../../src/shop
 import ../../src/statements
-import ./balance_views { EntryTable, HowToPay }
+import ./balance_views { EntryTable, HowToPay, Standing }
 import ./layout { Narrow }
-import ./words
 
 view BalanceScreen() at "/boxes/balance" in Narrow {
   live shop = await Server.shop.front()
@@ -15,9 +14,7 @@ view BalanceScreen() at "/boxes/balance" in Narrow {
   <h1>"Your balance"</h1>
   <div class="card fields notes">
     <div>
-      <p class="standing">
-        {words.standing(@statement.balance.owed, @statement.balance.credit, @shop)}
-      </p>
+      <Standing balance={@statement.balance} shop={@shop}/>
       <small class="muted">
         "A transfer shows here once the shop has recorded it. Any credit goes toward your next box."
       </small>

@@ -5,6 +5,7 @@ import time { Date }
 import extra/data_table { Column }
 import ../../share/ledger { Entry }
 import ../../share/money { Money }
+import ../../src/balance { Balance }
 import ../../src/payments { ShownRemark }
 import ../../src/shop { Shop }
 import ../../src/statements { Statement }
@@ -13,6 +14,23 @@ import ./words
 // This is none for a box that's outside the balance.
 pub fn owed_on(statement: Statement, box_id: Str) -> Money? {
   statement.balance.shares.first_where(it => it.bill.box_id == box_id)?.owed
+}
+
+// A balance, and the two sums that it can be checked against.
+pub view Standing(balance: Balance, shop: Shop) {
+  <div class="balance">
+    <p class="standing">{words.standing(balance.owed, balance.credit, shop)}</p>
+    <dl class="receipt">
+      <div>
+        <dt>"Boxes that count " <small class="muted">"Their cuttings and postage"</small></dt>
+        <dd>{words.price(balance.billed, shop)}</dd>
+      </div>
+      <div>
+        <dt>"Money " <small class="muted">"Payments and allowances, less refunds"</small></dt>
+        <dd>{words.price(balance.money, shop)}</dd>
+      </div>
+    </dl>
+  </div>
 }
 
 pub view HowToPay(note: Str, reference: Str) {
