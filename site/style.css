@@ -91,7 +91,7 @@ fieldset[name=code] { display: contents }
 .shade-3 { background: light-dark(#fdf3bd, #5c5622) }
 .shade-4 { background: light-dark(#dfd6f2, #40365c) }
 .shade-5 { background: light-dark(#fffaf0, #565650) }
-.room { margin: .4rem 0 0; text-align: center; font-size: .85rem; text-wrap: balance }
+.room { max-width: none; margin: .4rem 0 0; text-align: center; font-size: .85rem; text-wrap: balance }
 .deadline { display: grid; align-content: start }
 .deadline p { display: flex; flex-wrap: wrap; align-items: center; gap: 0 .6rem; margin: 0 }
 .deadline strong { font-family: var(--font-heading); font-size: 1.5rem }

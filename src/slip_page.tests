@@ -203,3 +203,17 @@ test "a slip keeps its dates, and has no avatar and no countdown" {
     }
   })
 }
+
+test "the caption is centred under a slip's drawing at every width, on screen and on paper" {
+  play(() => {
+    tab = signed_in("admin").open_tab("/shipping/{start_packing_for(buyer_with_box("ann"))}")
+    for is_printing in [false, true] {
+      tab.set_printing(is_printing)
+      for width in [360, 720, 794, 832, 833, 1280] {
+        tab.resize(width, 1123)
+        (drawing, caption) = (tab.bounding_box(css(".carton")), tab.bounding_box(css(".room")))
+        expect (drawing.x + drawing.width / 2.0 - caption.x - caption.width / 2.0).abs() < 1.0
+      }
+    }
+  })
+}
