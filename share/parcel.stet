@@ -128,6 +128,15 @@ pub fn Parcel.holds(self, cutting_id: Str) -> Bool {
 // This is none if the item doesn't fit, even in the largest size.
 pub fn Parcel.plus(self, item: Item) -> Parcel? { pack(@sizes, @items + [item]) }
 
+// The other's items go after these, and its sizes play no part. This is none if they don't all fit.
+pub fn Parcel.plus_all(self, other: Parcel) -> Parcel? {
+  claim (result is not none)
+    == any size in @sizes { @space_used() + other.space_used() <= size.capacity }
+  claim if result is some(both) { both.sizes == @sizes and both.items == @items + other.items }
+
+  pack(@sizes, @items + other.items)
+}
+
 // This is none if nothing would be left.
 pub fn Parcel.minus(self, cutting_id: Str) -> Parcel? {
   claim (result is none) == every item in @items { item.cutting_id == cutting_id }

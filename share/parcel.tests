@@ -55,3 +55,10 @@ test "the largest size can be filled, but no more" {
   expect parcel.plus(item("Fern", space: 4))?.room_left() == 0 and parcel.next_size() is none
   expect parcel.plus(item("Fern", space: 5)) is none
 }
+
+test "a parcel takes all of another's items after its own, if its own largest size holds them" {
+  (palm, fern, moss) = (item("Palm", space: 20), item("Fern", space: 3), item("Moss"))
+  crated = pack([BoxSize { name: "Crate", capacity: 99, postage: 1 }], [fern, moss]) else never
+  expect parcel_of([palm]).plus_all(crated) == parcel_of([palm, fern, moss])
+  expect parcel_of([palm, item("Vine")]).plus_all(crated) is none
+}

@@ -50,7 +50,9 @@ pub fn only_changes_own_box(before: State, after: State, user_id: Str, today: Da
     if new_box?.stage is some(:shipped(_)) { return false }
     earlier = old_box else return new_box?.buyer_id == user_id
     earlier.buyer_id == user_id and earlier.parcel.items.all(item => {
-      has_item(new_box, item) or (earlier.stage is :open and item.claimed_on == today)
+      has_item(new_box, item)
+        or (earlier.stage is :open and item.claimed_on == today)
+        or is_moved_by_joining(before, after, item)
     })
   })
 }
@@ -60,9 +62,25 @@ pub fn claims_are_as_listed(before: State, after: State, today: Date) -> Bool {
     box = new_box else return true
     box.parcel.items.all(item => {
       has_item(old_box, item)
-        or (was_on_offer(before, item, today) and is_claimed_for(after, item.cutting_id, box_id))
+        or (is_claimed_for(after, item.cutting_id, box_id)
+          and (was_on_offer(before, item, today) or is_moved_by_joining(before, after, item)))
     })
   })
+}
+
+// Whether the item went, as it was, from a closed box that's now gone to that buyer's open one,
+// along with everything else that was in there.
+fn is_moved_by_joining(before: State, after: State, item: Item) -> Bool {
+  some(:claimed(from_id)) = before.cuttings.get(item.cutting_id)?.status else return false
+  some(:claimed(to_id)) = after.cuttings.get(item.cutting_id)?.status else return false
+  closed = before.boxes.get(from_id) else return false
+  open = before.boxes.get(to_id) else return false
+  closed.stage is :closed
+    and open.stage is :open
+    and closed.buyer_id == open.buyer_id
+    and closed.parcel.items.has(item)
+    and not after.boxes.has(from_id)
+    and after.boxes.get(to_id)?.parcel.items == open.parcel.items + closed.parcel.items
 }
 
 fn has_item(box: SavedBox?, item: Item) -> Bool {
@@ -199,13 +217,15 @@ fn fits_if_on_sale(db: State, cutting: Cutting) -> Bool {
   cutting.status is not :on_sale or db.can_ship(cutting.details.space)
 }
 
-// All that a buyer can do to a cutting is move it between the sale and their own box.
+// All that a buyer can do to a cutting is move it between the sale and their own boxes.
 pub fn only_moves_own_cuttings(before: State, after: State, user_id: Str) -> Bool {
   after.cuttings.all_changes(before.cuttings, (_, old_cutting, new_cutting) => {
     (some(was), some(now)) = (old_cutting, new_cutting) else return false
     was == Cutting { ..now, status: was.status } and match (was.status, now.status) {
       (:on_sale, :claimed(box_id)) => after.boxes.get(box_id)?.buyer_id == user_id
       (:claimed(box_id), :on_sale | :off_sale) => before.boxes.get(box_id)?.buyer_id == user_id
+      (:claimed(from_id), :claimed(to_id)) =>
+        before.boxes.get(from_id)?.buyer_id == user_id and after.boxes.get(to_id)?.buyer_id == user_id
       else => false
     }
   })

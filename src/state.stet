@@ -237,7 +237,7 @@ pub State is saved_state.Stored {
     proved require kept_own
 
     kept_claims = tx.keeps_rule(
-      "only a cutting that's on sale can be claimed, and only as it's listed",
+      "a cutting only enters a box from the sale, as it's listed, or by joining, as it was",
       rules.claims_are_as_listed(before, after, today),
     )
     proved require kept_claims

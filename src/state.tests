@@ -236,7 +236,7 @@ test "a buyer only changes their own box, and only puts back what they claimed t
   expect broken_rule("sam", :staff, db => remove_first(edit db, "closed")) is none
 }
 
-test "only a cutting that's on sale can be claimed, and only as it's listed" {
+test "a cutting only enters a box from the sale, as it's listed, or by joining, as it was" {
   fern = claimed_today("fern")
   item = each(
     claimed_today("vine"),
@@ -247,7 +247,54 @@ test "only a cutting that's on sale can be claimed, and only as it's listed" {
     Item { ..fern, claimed_on: march(4) },
   )
   expect broken_rule("mo", :admin, db => force_in(edit db, "new", item, buyer_id: "mo"))
-    == "only a cutting that's on sale can be claimed, and only as it's listed"
+    == "a cutting only enters a box from the sale, as it's listed, or by joining, as it was"
+}
+
+// Moves these into another box, and removes the one that they were in, with no checks.
+fn force_join(edit db: State, from_id: Str, to_id: Str, items: [Item]) {
+  for item in items { force_in(edit db, to_id, item) }
+  db.boxes.remove(from_id)
+}
+
+fn items_of(box_id: Str) -> List<Item> { sample_state().boxes.get(box_id)?.parcel.items else never }
+
+test "its buyer can join a closed box to their open one, and nobody else can" {
+  items = items_of("closed")
+  role = each(Role.member, :staff, :admin)
+  expect broken_rule("ann", role, db => force_join(edit db, "closed", "open", items)) is none
+  expect broken_rule("bo", db => force_join(edit db, "closed", "open", items))
+    == "only staff can list or edit a cutting"
+  expect broken_rule("mo", :admin, db => force_join(edit db, "closed", "open", items))
+    == "only its buyer can add to a box, and only while it's open"
+}
+
+test "joining moves all of a closed box's cuttings, in order and as they were" {
+  [first, second] = items_of("closed") else never
+  items: List<Item> = each(
+    [first],
+    [second, first],
+    [first, second, second],
+    [first, Item { ..second, claimed_on: march(3) }],
+    [first, Item { ..second, deadline: march(9) }],
+  )
+  expect broken_rule("ann", db => force_join(edit db, "closed", "open", items))
+    == "a buyer only changes their own box, and only puts back what they claimed today"
+  expect broken_rule("ann", :admin, db => force_join(edit db, "closed", "open", items))
+    == "a cutting only enters a box from the sale, as it's listed, or by joining, as it was"
+}
+
+test "not even the maker can join a box that's being packed, or join into a new one" {
+  (from_id, to_id) = each(("packing", "open"), ("closed", "new"))
+  expect broken_rule("ann", :admin, db => force_join(edit db, from_id, to_id, items_of(from_id)))
+    == "a cutting only enters a box from the sale, as it's listed, or by joining, as it was"
+}
+
+test "not even the maker can join someone else's box to their own" {
+  var before = sample_state()
+  expect before.boxes.update("closed", box => { box.buyer_id = "bo" })
+  var after = copy before
+  force_join(edit after, "closed", "open", items_of("closed"))
+  expect not rules.claims_are_as_listed(before, after, march(3))
 }
 
 test "a cutting is in only one box, only once, and as it's listed" {
