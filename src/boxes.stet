@@ -3,6 +3,7 @@ import calls
 import server/backend { Now, User }
 import server/private_rows { Private }
 import ../share/address { Address }
+import ../share/money { Money }
 import ../share/parcel { Item, Parcel }
 import ./access
 import ./state { SavedBox, Shipment, State }
@@ -91,6 +92,51 @@ export mutation put_back(user: User, edit db: State, now: Now, box_id: Text, cut
 
   // The sizes may have shrunk since this box was opened.
   remove_from(edit db, box_id, box, cutting_id, goes_on_sale: db.can_ship(item.space))
+}
+
+// Moves all of a closed box's cuttings into the open one, and returns the postage that's saved. The
+// page names both, so that a late press can't reach a box that has been opened since.
+export mutation join(user: User, edit db: State, closed_id: Text, open_id: Text) -> Money {
+  closed = unlocked(access.own_box(db, user, closed_id))
+  if closed.stage is :open { fail calls.invalid("That box has been reopened.") }
+  open = still_open(db, user, open_id)
+  parcel = open.parcel.plus_all(closed.parcel) else fail calls.invalid(
+    "Those cuttings won't all fit in your open box, even at its largest size."
+  )
+
+  // The open box may have newer rates, and a large size may cost more than two small ones.
+  saved = open.parcel.postage() + closed.parcel.postage() - parcel.postage()
+  if saved < 0 {
+    fail calls.invalid(
+      "One box would cost {-saved} {db.settings.currency.code} more in postage than these two, so they weren't joined."
+    )
+  }
+
+  for item in closed.parcel.items {
+    var cutting = db.cuttings.get(item.cutting_id) else panic("a claimed cutting is never deleted")
+    if cutting.status != :claimed(closed_id) { panic("what's in a box is claimed for it") }
+    cutting.status = :claimed(open_id)
+    db.cuttings.put(item.cutting_id, cutting)
+  }
+
+  db.boxes.remove(closed_id)
+  db.boxes.put(open_id, SavedBox { ..open, parcel })
+  saved
+}
+
+fn still_open(db: State, user: User, id: Str) -> SavedBox {
+  box = access.own_box(db, user, id) catch _ {
+    fail calls.not_found("The box that you had open is no longer there.")
+  }
+
+  news = match box.stage {
+    :open => return box
+    :closed => "has been closed"
+    :packing(_) => "is being packed"
+    :shipped(_) => "has already shipped"
+  }
+
+  fail calls.invalid("The box that you had open {news}, so nothing can be joined to it.")
 }
 
 // A box that its buyer can still change.
