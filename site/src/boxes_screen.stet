@@ -49,7 +49,7 @@ view BoxesScreen() at "/boxes" in Wide {
     </div>
   }
   for box in @packing + @closed {
-    <WaitingBox box={box} shop={@shop} payment_note={@payment_note} statement={@statement}/>
+    <WaitingBox box={box} open_id={@open?.id} shop={@shop} payment_note={@payment_note} statement={@statement}/>
   }
   if @open is some(box) {
     <StillFits parcel={box.parcel} listings={@listings} shop={@shop}/>
@@ -59,8 +59,8 @@ view BoxesScreen() at "/boxes" in Wide {
   }
 }
 
-// A box that hasn't shipped.
-view WaitingBox(box: ShownBox, shop: Shop, payment_note: Str, statement: Statement) {
+// A box that hasn't shipped. If it's closed, it can be joined to the one that has `open_id`.
+view WaitingBox(box: ShownBox, open_id: Text? = none, shop: Shop, payment_note: Str, statement: Statement) {
   live is_open = box.stage is :open
   live is_packing = box.stage is :packing(_)
 
@@ -91,9 +91,12 @@ view WaitingBox(box: ShownBox, shop: Shop, payment_note: Str, statement: Stateme
           <Icon name={icons.package_check}/> "I'm done, close my box"
         </button>
       } else if not @is_packing {
-        <button on.click={await Server.boxes.reopen(box.id)}>
-          <Icon name={icons.package_open}/> "Reopen"
-        </button>
+        <div class="row">
+          if open_id is some(id) { <Join closed_id={box.id} open_id={id} shop={shop}/> }
+          <button on.click={await Server.boxes.reopen(box.id)}>
+            <Icon name={icons.package_open}/> "Reopen"
+          </button>
+        </div>
       }
     </header>
     <div class="stack">
@@ -121,6 +124,17 @@ view WaitingBox(box: ShownBox, shop: Shop, payment_note: Str, statement: Stateme
     </div>
     <SizeAndCost parcel={box.parcel} shop={shop}/>
   </article>
+}
+
+view Join(closed_id: Text, open_id: Text, shop: Shop) {
+  <button
+    on.click={
+      saved = await Server.boxes.join(closed_id, open_id)
+      toasts.show("Your boxes are joined. That saved {words.price(saved, shop)} in postage.", kind: :success)
+    }
+  >
+    <Icon name={icons.merge}/> "Join to my open box"
+  </button>
 }
 
 view PutBack(box_id: Text, item: Item) {
