@@ -1,6 +1,7 @@
 // The boxes that the maker has yet to ship, with the most urgent first.
 import time { Date }
 import widgets/tabs
+import widgets/toasts
 import ../../src/shipping { Order }
 import ../../src/shop { Shop }
 import ./buyer_account { BuyerAccount }
@@ -54,6 +55,20 @@ view QueueScreen(edit tab: Tab = :waiting) at "/shipping" in Wide {
 }
 
 view Queue(orders: List<Order>, shop: Shop) {
+  var asking_about: Order? = none
+
+  // A box that leaves the queue takes its Ship dialog with it, which could pass for its having
+  // shipped. The notice stays, since whoever opened that may be away packing.
+  task say_if_gone {
+    run while @asking_about is some(asked) and not orders.any(it => it.box.id == asked.box.id)
+
+    missing = @asking_about else return
+    _ = await Server.shipping.one(missing.box.id) catch e {
+      if e.kind is not :not_found { fail e }
+      toasts.show("{missing.buyer}'s box wasn't shipped. {e.message}", kind: :warning, duration: 0s)
+    }
+  }
+
   if orders.is_empty() {
     <div class="empty">
       <h2>"No boxes are waiting"</h2>
@@ -71,7 +86,7 @@ view Queue(orders: List<Order>, shop: Shop) {
         if position == 0 or urgency_of(orders[position - 1], shop.today) != urgency {
           <h2 class.danger={urgency is :overdue}>{urgency.title}</h2>
         }
-        <QueuedBox order={order} shop={shop}/>
+        <QueuedBox order={order} shop={shop} on.ask={@asking_about = if value { order } else { none }}/>
       </li>
     }
   </ol>
@@ -95,7 +110,7 @@ view Tally(orders: List<Order>, shop: Shop) {
   </dl>
 }
 
-view QueuedBox(order: Order, shop: Shop) {
+view QueuedBox(order: Order, shop: Shop, on.ask: Bool) {
   live parcel = order.box.parcel
 
   <div class="card queued">
@@ -122,7 +137,7 @@ view QueuedBox(order: Order, shop: Shop) {
     </div>
     <div class="row actions">
       <PackButton order={order} shop={shop}/>
-      <ShipButton order={order} shop={shop}/>
+      <ShipButton order={order} shop={shop} on.ask={on.ask(value)}/>
     </div>
   </div>
 }

@@ -11,21 +11,27 @@ import ./parcel_views { AddressBlock, NotASlip }
 import ./words
 
 // Shipping can't be undone, so this first shows what should be in the box, and where it goes.
-pub view ShipButton(order: Order, shop: Shop) {
+// `on.ask` hears whether that dialog has been opened or dismissed.
+pub view ShipButton(order: Order, shop: Shop, on.ask: Bool) {
   live decision = calls.deciding_on(order.box)
   live is_due = order.box.parcel.deadline() <= shop.today
   var is_asking = false
 
+  fn set_asking(is_open: Bool) {
+    @is_asking = is_open
+    on.ask(is_open)
+  }
+
   <button
     class.primary={@is_due or order.box.stage is :closed | :packing(_)}
     aria-label="Ship {order.buyer}'s box"
-    on.click={@is_asking = true}
+    on.click={set_asking(true)}
   >
     <Icon name={icons.truck}/>
     "Ship"
   </button>
   if @is_asking {
-    <dialog.Dialog aria-label="Ship this box" on.close={@is_asking = false}>
+    <dialog.Dialog aria-label="Ship this box" on.close={set_asking(false)}>
       <h2>"Ship {order.buyer}'s box"</h2>
       <BuyerAccount order={order}/>
       <form
@@ -46,7 +52,7 @@ pub view ShipButton(order: Order, shop: Shop) {
         <LastCheck box={order.box}/>
         <Field label="Tracking number, if there is one" name="tracking" autocomplete="off"/>
         <footer>
-          <button type="button" on.click={@is_asking = false}>"Not yet"</button>
+          <button type="button" on.click={set_asking(false)}>"Not yet"</button>
           <button class="primary">"Mark shipped"</button>
         </footer>
       </form>
