@@ -122,7 +122,8 @@ pub fn shipped_boxes(db: State, _staff: Staff) -> List<(Text, SavedBox)> {
 }
 
 pub fn box(db: State, _staff: Staff, id: Str) -> SavedBox {
-  db.boxes.get(id) else fail calls.not_found("That box has been joined to another or emptied, so it's gone.")
+  db.boxes.get(id)
+    else fail calls.not_found("That box has been joined to another or emptied, so it's gone.")
 }
 
 // ## Accounts

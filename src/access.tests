@@ -4,6 +4,7 @@ import server/two_worlds
 import ./account { joined, signed_in }
 import ./addresses { buyer, move_to }
 import ./boxes { newest_box }
+import ./join { close_with, open_with }
 import ./main { play }
 import ./packing { start_packing_for }
 import ./payments { recording }
@@ -82,6 +83,8 @@ test "no other buyer or visitor can tell whose box is being packed, or where it 
       () => move_to(ann, "2 Moss Lane"),
     )
     expect bo.send(Server.boxes.close(newest_box(ann).id)) fails e and e.kind is :not_found
+    expect bo.send(Server.boxes.join(newest_box(ann).id, newest_box(bo).id)) fails e
+      and e.kind is :not_found
   })
 }
 
@@ -149,7 +152,8 @@ fn set_up_users(name: Str) -> Customer {
     (invited("clerk-{name}", :staff), invited("left-{name}", :staff))
   user.send(claiming(listed("Vine")))
   admin.send(shipping(newest_box(user), tracking: "{name}-tracking"))
-  user.send(claiming(listed("Fern")))
+  closed_id = close_with(user, listed("Palm"))
+  _ = user.send(Server.boxes.join(closed_id, open_with(user, listed("Fern"))))
   for number in 1..=4 { _ = listed("Moss {number}") }  // The test uses some of these up.
   admin.send(photographing(listed("Orchid").id))
   clerk.send(recording(name, :payment, 5, note: "{name}-note"))

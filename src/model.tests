@@ -18,6 +18,7 @@ import ./sale { Listing, claiming }
 import ./shipping { shipping }
 import ./stock { as_stocked, listed }
 import ./shop
+import ./statements
 
 type Buyer = Int where 0 <= it < 2
 type Plant = Int where 0 <= it < 6
@@ -28,11 +29,13 @@ type Dollars = Int where 1 <= it <= 40
 type Rates = usual | dear | cramped
 
 // Putting back and taking out apply to whichever box holds the plant, or else to the oldest.
+// Joining is to that buyer's open box, if they have one.
 type Step =
   | claim_one(Buyer, Plant)
   | put_back(Buyer, Plant)
   | close(Buyer, Nth)
   | reopen(Buyer, Nth)
+  | join(Buyer, Nth)
   | move_house(Buyer)
   | take_out(Plant)
   | start_packing(Nth)
@@ -164,6 +167,15 @@ fn Model.apply(edit self, step: Step) -> Bool {
       if @boxes[at].packed_for is not none { return false }
       @boxes[at].stage = :open
     }
+    :join(buyer, nth) => {
+      (some(from), some(to)) = (@unshipped(nth), @open_box(buyer)) else return false
+      if @boxes[from].buyer != buyer or @boxes[from].label() != "closed" { return false }
+      joined = ModelBox { ..@boxes[to], claims: @boxes[to].claims + @boxes[from].claims }
+      if joined.rates.postage(joined.space()) is none { return false }
+      if joined.total() > @boxes[from].total() + @boxes[to].total() { return false }
+      @boxes[to] = joined
+      _ = @boxes.remove(from)
+    }
     :move_house(buyer) => @houses[buyer] += 1
     :take_out(plant) => {
       at = @box_with(plant) else return false
@@ -291,6 +303,10 @@ fn Sale.apply(self, step: Step, boxes: [ShownBox], houses: [Int]) -> Bool {
     :close(who, nth) => @buyers[who].post_call(Server.boxes.close(nth_box(boxes, nth)?.id else ""))
     :reopen(who, nth) =>
       @buyers[who].post_call(Server.boxes.reopen(nth_box(boxes, nth)?.id else ""))
+    :join(who, nth) => {
+      open = @buyers[who].send(Server.boxes.mine()).first_where(it => it.stage is :open)?.id
+      @buyers[who].post_call(Server.boxes.join(nth_box(boxes, nth)?.id else "", open else ""))
+    }
     :move_house(who) => move_to(@buyers[who], street(who, houses[who] + 1))
     :take_out(plant) => {
       id = @plants[plant].id
@@ -342,6 +358,9 @@ fn Sale.expect_to_match(self, model: Model) -> List<ShownBox> {
     expected = model.boxes.filter(box => box.buyer == who).reversed()
     expect mine.map(describe) == expected.map(box => model.describe(box))
     expect standing_of(@buyers[who]) == model.standing(who)
+    balance = @buyers[who].send(Server.statements.mine()).balance
+    expect "{balance.billed} {balance.money}"
+      == "{expected.sum(box => box.total())}.00 {model.money(who)}.00"
     boxes.append(mine)
   }
 
@@ -467,4 +486,47 @@ test "a sale that ships a buyer's boxes out of order, and mends their entries, m
     :strike_out(0, 2),
     :strike_out(1, 0),  // Refused: he has no entry.
   ]) == [11, 13, 17, 20]
+}
+
+// A random run seldom has a closed box beside an open one, so this starts with two.
+test "any run of a sale that starts with boxes to join matches the model" (
+  plants: [Plant; 3],
+  rates: Rates,
+  steps: [Step; 6],
+) {
+  set_time_limit(5m)
+  start: List<Step> = [
+    :claim_one(0, plants[0]),
+    :close(0, 0),
+    :claim_one(0, plants[1]),
+    :close(0, 1),
+    :set_rates(rates),
+    :claim_one(0, plants[2]),
+  ]
+
+  _ = compare(start + steps[..3] + [:join(0, 1), :join(0, 0)] + steps[3..])
+}
+
+test "a sale that joins boxes with different rates and days matches the model" {
+  expect compare([
+    :claim_one(0, 0),
+    :close(0, 0),
+    :join(0, 0),  // Refused: she has no open box.
+    :claim_one(0, 5),
+    :close(0, 1),
+    :claim_one(0, 1),
+    :close(0, 2),
+    :record(0, :payment, 20),
+    :next_day,
+    :set_rates(:dear),
+    :claim_one(1, 3),
+    :claim_one(0, 2),
+    :join(1, 0),  // Refused: it isn't his.
+    :join(0, 2),
+    :put_back(0, 1),  // Refused: she claimed it yesterday.
+    :join(0, 0),
+    :join(0, 0),
+    :take_out(0),
+    :put_back(0, 2),
+  ]) == [2, 12, 14]
 }

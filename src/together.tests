@@ -8,6 +8,7 @@ import ./account { signed_in }
 import ./addresses { buyer }
 import ../share/address { Address }
 import ./boxes { newest_box }
+import ./join { ann_with_two_boxes, close_with, open_with }
 import ./main { play }
 import ./packing { start_packing_for }
 import ./payments { account_for, pay, recording, standing_of, striking_out }
@@ -93,6 +94,51 @@ test "if a claim races with stopping packing, its buyer ends up with one open bo
       boxes = ann.send(Server.boxes.mine()).map(box => (box.stage, box.parcel.items.size))
       expect boxes == [(:open, 2)] or boxes == [(:open, 1), (:closed, 1)]
     })
+  })
+}
+
+test "if joining races with shipping either box, just one succeeds, and each cutting is in one box" {
+  set_time_limit(2m)
+  at = each(0, 1)
+  play(() => {
+    ((ann, closed_id, open_id), maker) = (ann_with_two_boxes(), signed_in("admin"))
+    box = copy ann.send(Server.boxes.mine())[at]
+    simulate(only: [], () => {
+      calls = [ann.new_call(Server.boxes.join(closed_id, open_id)), maker.new_call(shipping(box))]
+      worked = tasks.map_index(2, i => calls[i].send().status() == 200)
+      boxes = ann.send(Server.boxes.mine())
+      expect worked[0] != worked[1] and boxes.size == (if worked[0] { 1 } else { 2 })
+      expect boxes.any(it => it.stage is :shipped(_)) == worked[1]
+      expect boxes.flat_map(it => it.parcel.items).map(it => it.name) == ["Moss", "Fern"]
+    })
+  })
+}
+
+test "if two devices join the same boxes while another buyer tries for a cutting, one succeeds" {
+  set_time_limit(2m)
+  play(() => {
+    (ann, bo, fern) = (buyer("ann"), buyer("bo"), listed("Fern"))
+    closed_id = close_with(ann, fern)
+    joining = Server.boxes.join(closed_id, open_with(ann, listed("Moss")))
+    simulate(only: [], () => {
+      calls = [ann.new_call(joining), bo.new_call(claiming(fern)), ann.new_call(joining)]
+      worked = tasks.map_index(3, i => calls[i].send().status() == 200)
+      expect worked[0] != worked[2] and not worked[1]
+      expect open_box_of(ann) == "Moss, Fern: Small 5.00 by 2027-03-08"
+    })
+  })
+}
+
+test "boxes are joined once, even if the server crashes or its disk fails" {
+  set_time_limit(2m)
+  play(() => {
+    (ann, closed_id, open_id) = ann_with_two_boxes()
+    (same_call, joining) =
+      (ann.with_header("idempotency-key", "first-join"), Server.boxes.join(closed_id, open_id))
+    _ = simulate(() => same_call.post_call(joining))
+    expect same_call.send(joining) == 5
+    expect ann.send(Server.boxes.mine()).size == 1 and names_on_sale().is_empty()
+    expect open_box_of(ann) == "Moss, Fern: Small 5.00 by 2027-03-08"
   })
 }
 
