@@ -224,8 +224,8 @@ pub fn only_moves_own_cuttings(before: State, after: State, user_id: Str) -> Boo
     was == Cutting { ..now, status: was.status } and match (was.status, now.status) {
       (:on_sale, :claimed(box_id)) => after.boxes.get(box_id)?.buyer_id == user_id
       (:claimed(box_id), :on_sale | :off_sale) => before.boxes.get(box_id)?.buyer_id == user_id
-      (:claimed(from_id), :claimed(to_id)) =>
-        before.boxes.get(from_id)?.buyer_id == user_id and after.boxes.get(to_id)?.buyer_id == user_id
+      (:claimed(from_id), :claimed(to_id)) => before.boxes.get(from_id)?.buyer_id == user_id
+        and after.boxes.get(to_id)?.buyer_id == user_id
       else => false
     }
   })

@@ -49,7 +49,13 @@ view BoxesScreen() at "/boxes" in Wide {
     </div>
   }
   for box in @packing + @closed {
-    <WaitingBox box={box} open_id={@open?.id} shop={@shop} payment_note={@payment_note} statement={@statement}/>
+    <WaitingBox
+      box={box}
+      open_id={@open?.id}
+      shop={@shop}
+      payment_note={@payment_note}
+      statement={@statement}
+    />
   }
   if @open is some(box) {
     <StillFits parcel={box.parcel} listings={@listings} shop={@shop}/>
@@ -60,7 +66,13 @@ view BoxesScreen() at "/boxes" in Wide {
 }
 
 // A box that hasn't shipped. If it's closed, it can be joined to the one that has `open_id`.
-view WaitingBox(box: ShownBox, open_id: Text? = none, shop: Shop, payment_note: Str, statement: Statement) {
+view WaitingBox(
+  box: ShownBox,
+  open_id: Text? = none,
+  shop: Shop,
+  payment_note: Str,
+  statement: Statement,
+) {
   live is_open = box.stage is :open
   live is_packing = box.stage is :packing(_)
 
@@ -130,7 +142,10 @@ view Join(closed_id: Text, open_id: Text, shop: Shop) {
   <button
     on.click={
       saved = await Server.boxes.join(closed_id, open_id)
-      toasts.show("Your boxes are joined. That saved {words.price(saved, shop)} in postage.", kind: :success)
+      toasts.show(
+        "Your boxes are joined. That saved {words.price(saved, shop)} in postage.",
+        kind: :success,
+      )
     }
   >
     <Icon name={icons.merge}/> "Join to my open box"

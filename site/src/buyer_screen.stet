@@ -66,7 +66,9 @@ view BuyerScreen(id: Text) at "/payments/{id}" in Wide {
       </p>
     </hgroup>
     if not @buyer.may_record {
-      <p class="muted">"You can't record a payment or a refund for yourself. Ask someone else to."</p>
+      <p class="muted">
+        "You can't record a payment or a refund for yourself. Ask someone else to."
+      </p>
     } else if @open is none {
       <div class="row">
         <button class="primary" on.click={open_form(:payment)}>"Record a payment"</button>

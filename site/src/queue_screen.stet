@@ -86,7 +86,11 @@ view Queue(orders: List<Order>, shop: Shop) {
         if position == 0 or urgency_of(orders[position - 1], shop.today) != urgency {
           <h2 class.danger={urgency is :overdue}>{urgency.title}</h2>
         }
-        <QueuedBox order={order} shop={shop} on.ask={@asking_about = if value { order } else { none }}/>
+        <QueuedBox
+          order={order}
+          shop={shop}
+          on.ask={@asking_about = if value { order } else { none }}
+        />
       </li>
     }
   </ol>
