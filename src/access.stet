@@ -214,16 +214,17 @@ pub fn remark(db: State, staff: Staff, buyer_id: Str, position: Int) -> Remark {
   copy open_private(User.of_staff(staff), stored) else panic("staff can open any row")
 }
 
-pub fn may_record_for(staff: Staff, buyer_id: Str) -> Bool {
-  buyer_id != staff.id or is_admin(User.of_staff(staff))
+// `own_id` is the caller's. A mutation passes `tx.user_id`, since that's what the rules go by.
+pub fn may_record_for(staff: Staff, own_id: Str, buyer_id: Str) -> Bool {
+  buyer_id != own_id or is_admin(User.of_staff(staff))
 }
 
-pub fn check_may_record(staff: Staff, buyer_id: Str, kind: EntryKind) {
+pub fn check_may_record(staff: Staff, own_id: Str, buyer_id: Str, kind: EntryKind) {
   if kind is :allowance and not is_admin(User.of_staff(staff)) {
     fail calls.forbidden("Only the maker can give an allowance.")
   }
 
-  if not may_record_for(staff, buyer_id) {
+  if not may_record_for(staff, own_id, buyer_id) {
     fail calls.forbidden("You can't record {kind.noun} for yourself. Ask someone else to.")
   }
 }

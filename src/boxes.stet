@@ -6,7 +6,7 @@ import ../share/address { Address }
 import ../share/money { Money }
 import ../share/parcel { Item, Parcel }
 import ./access
-import ./state { SavedBox, Shipment, State }
+import ./state { Cutting, SavedBox, Shipment, State }
 import ./valid { keeps_debts, keeps_packed_boxes }
 
 pub type Stage = state.Stage
@@ -97,6 +97,50 @@ export mutation put_back(user: User, edit db: State, now: Now, box_id: Text, cut
 // Moves all of a closed box's cuttings into the open one, and returns the postage that's saved. The
 // page names both, so that a late press can't reach a box that has been opened since.
 export mutation join(user: User, edit db: State, closed_id: Text, open_id: Text) -> Money {
+  spec was = old db
+
+  // It's accepted whenever both boxes are theirs and it's fair, and only then.
+  claim succeeds
+    == (was.boxes.row(closed_id) is some(from)
+      and was.boxes.row(open_id) is some(to)
+      and from.buyer_id == user.id
+      and from.stage is :closed
+      and to.buyer_id == user.id
+      and to.stage is :open
+      and any size in to.parcel.sizes {
+        to.parcel.space_used() + from.parcel.space_used() <= size.capacity
+          and size.postage <= to.parcel.postage() + from.parcel.postage()
+      })
+
+  // Each cutting arrives once and as it was, and the buyer owes less by just what they're told.
+  claim if succeeds {
+    was.boxes.row(closed_id) is some(from)
+      and was.boxes.row(open_id) is some(to)
+      and db.boxes.row(closed_id) is none
+      and db.boxes.row(open_id) is some(joined)
+      and joined == SavedBox { ..to, parcel: joined.parcel }
+      and joined.parcel.sizes == to.parcel.sizes
+      and joined.parcel.items == to.parcel.items + from.parcel.items
+      and joined.parcel.total() == to.parcel.total() + from.parcel.total() - result
+      and result >= 0
+  }
+
+  claim every id: Text {
+    db.boxes.row(id) == was.boxes.row(id) or (succeeds and (id == closed_id or id == open_id))
+  }
+
+  // No cutting goes on sale, or changes in any other way.
+  claim every id: Text { is_same_or_moved(was, db, id, closed_id, open_id) }
+  claim if succeeds and was.boxes.row(closed_id) is some(from) {
+    every item in from.parcel.items {
+      was.cuttings.row(item.cutting_id)?.status == :claimed(closed_id)
+        and db.cuttings.row(item.cutting_id)?.status == :claimed(open_id)
+    }
+  }
+
+  claim keeps_packed_boxes(was, db)
+  claim keeps_debts(was, db)
+
   closed = unlocked(access.own_box(db, user, closed_id))
   if closed.stage is :open { fail calls.invalid("That box has been reopened.") }
   open = still_open(db, user, open_id)
@@ -122,6 +166,19 @@ export mutation join(user: User, edit db: State, closed_id: Text, open_id: Text)
   db.boxes.remove(closed_id)
   db.boxes.put(open_id, SavedBox { ..open, parcel })
   saved
+}
+
+spec fn is_same_or_moved(
+  before: State,
+  after: State,
+  id: Text,
+  from_id: Text,
+  to_id: Text,
+) -> Bool {
+  after.cuttings.row(id) == before.cuttings.row(id)
+    or (before.cuttings.row(id) is some(cutting)
+      and cutting.status == :claimed(from_id)
+      and after.cuttings.row(id) == Cutting { ..cutting, status: :claimed(to_id) })
 }
 
 fn still_open(db: State, user: User, id: Str) -> SavedBox {

@@ -80,7 +80,7 @@ fn account_of(db: State, staff: Staff, buyer_id: Str) -> Account {
     statement: theirs,
     remarks,
     revision: revision_of(buyer_id, theirs.entries),
-    may_record: access.may_record_for(staff, buyer_id),
+    may_record: access.may_record_for(staff, staff.id, buyer_id),
   }
 }
 
@@ -102,7 +102,7 @@ export mutation record(
   claim succeeds
     == (was.names.row(whose) is not none
       and (kind is not :allowance or staff.role >= Role.admin.rank())
-      and (whose != staff.id or staff.role >= Role.admin.rank())
+      and (whose != tx.user_id or staff.role >= Role.admin.rank())
       and seen.value.recorded == had.size
       and seen.value.struck_out == had.count(it => it.is_struck_out)
       and (kind is not :refund or amount <= balance_of(was, User.of_staff(staff), whose).credit))
@@ -120,7 +120,7 @@ export mutation record(
   claim if succeeds { was.remarks.row((whose, had.size)) is none }
 
   (user, buyer_id) = (User.of_staff(staff), seen.value.buyer_id)
-  access.check_may_record(staff, buyer_id, kind)
+  access.check_may_record(staff, tx.user_id, buyer_id, kind)
   _ = access.buyer_name(db, staff, buyer_id)
   ledger = access.ledger(db, user, buyer_id)
   seen.check_unchanged(revision_of(buyer_id, ledger.entries), message: changed_entries) catch e {

@@ -123,7 +123,7 @@ pub fn a_claim_hides(
   })
 }
 
-pub type BoxChange = close | reopen | put_back(cutting_id: Text, now: Moment)
+pub type BoxChange = close | reopen | put_back(cutting_id: Text, now: Moment) | join(open_id: Text)
 
 pub fn a_change_to_a_box_hides(
   db: State,
@@ -140,5 +140,6 @@ pub fn a_change_to_a_box_hides(
     :reopen => are_alike(copy db, other, it => boxes.reopen(user, edit it, box_id))
     :put_back(cutting_id, now) =>
       are_alike(copy db, other, it => boxes.put_back(user, edit it, now, box_id, cutting_id))
+    :join(open_id) => are_alike(copy db, other, it => boxes.join(user, edit it, box_id, open_id))
   }
 }
