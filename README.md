@@ -18,6 +18,10 @@ Admins give out roles on the People screen, and can demote or disable each other
 ## What's proved, and what's only tested
 `stet prove --thorough` proves what's on the left for every input. The proofs trust Stet's store, and say nothing of a call that panics, which saves nothing.
 
+"The maker" is any admin, and "staff" are the maker and the helpers. Two gaps apply to several rules:
+- **Staff can buy too, and keep their powers over their own boxes.** A helper can pack their own box, take a cutting out of it on any day, and ship it.
+- **What someone "saw" or "confirms" is what their page sent.** An open page redraws when a price, the postage or a box changes. That it sends what it showed, and stops the first press after such a change, is only tested. [REVIEWS.md](REVIEWS.md) has cases where a slow network lets that press through.
+
 **About saved data.** These cover every mutation, including any that's added later. Each is also checked on every change.
 
 | Proved | Where that stops |
@@ -26,11 +30,11 @@ Admins give out roles on the People screen, and can demote or disable each other
 | A cutting can only be claimed while it's on sale, at its listed price and space. Its deadline is the day of the claim plus the days that it can wait. Neither those nor its listing can change while it's in that box. | Working out which day it is in the shop's time zone is only tested. |
 | A cutting only goes straight from one box to another when its buyer joins the whole of a closed box to their open one. It keeps its price, its space, the day of its claim and its deadline. | |
 | A shipped box never changes. It has a saved copy of the address that its buyer had when packing began, or when it shipped if it wasn't being packed. Only its tracking number can be edited. | |
-| Only staff can start or stop packing a box. While it's being packed, nobody can add to it, its address stays as it was, and only staff can change it at all. | Staff can buy too, and this doesn't keep them off their own boxes. The next table does, for today's mutations. |
+| Only staff can start or stop packing a box. While it's being packed, nobody can add to it, its address stays as it was, and only staff can change it at all. | |
 | Only its buyer can add to a box, and only while it's open. A buyer has one open box at most. They can't ship a box or change anyone else's, and can only put back what they claimed today. | A buyer is proved to rank below staff. Signing in and giving out roles are Stet's own code, and are only tested here. |
 | A box keeps its buyer and its sizes. Whatever is on sale fits in the largest size. The currency doesn't change while there are boxes, or once there's an entry. | |
 | An entry is never edited or removed, but only struck out, and that's never undone. Only staff can add one, and only the maker can give an allowance or strike one out. A helper never adds one to their own balance. A new one has today's date and says who made it, and its note never changes. | The maker can add one to their own. This goes by the role that someone has at the time. |
-| A box that ships stays in its buyer's balance. | That one which shipped before there were balances stays outside is tested, on a store that the last release wrote. |
+| A box that ships stays in its buyer's balance. | Boxes that shipped before the app kept balances stay outside them. That's only tested, on data that an earlier release saved. |
 | Whoever joins or is invited gets a reference, and it never changes. | That no two are the same is checked on every change. Giving one to those who joined earlier is only tested. |
 | Only the maker changes the settings, only staff list or edit a cutting, and only its owner changes an address. | |
 
@@ -41,17 +45,17 @@ Admins give out roles on the People screen, and can demote or disable each other
 | A box's last shipping day is the earliest deadline in it, and adding a cutting never makes it later. | |
 | A box's postage is that of the smallest size that holds everything, and no size that would hold it is cheaper. Its total is that plus its cuttings' prices. | The postage that's saved |
 | A cutting is said to fit exactly when there's room in the box's present size, and then it costs no extra postage. The page's list of what still fits has just those. | That the page passes it the right box, and draws the answer |
-| The sale lists every cutting that's on sale, and no other. A claim adds just that cutting, at the price and in the currency that the buyer saw, for no more postage than they were shown. It's accepted if the listing is unchanged, it fits, the postage hasn't risen and they have an address. | That the page sends the postage that it showed, and stops a press if that has just risen |
+| The sale lists every cutting that's on sale, and no other. A claim adds just that cutting, at the price and in the currency that the buyer saw, for no more postage than they were shown. It's accepted if the listing is unchanged, it fits, the postage hasn't risen and they have an address. | |
 | Removing a cutting leaves the others as they were. It never raises the postage or the total, or brings the deadline forward. | That putting back and taking out are accepted when they should be, remove the cutting that was named, and leave it on or off sale |
-| Joining is accepted exactly when both boxes are the caller's, one closed and one open, and the open one has a size that holds everything for no more postage than the two had. The open box then has its own cuttings followed by the other's, each once and as it was, and keeps its id and its sizes. The closed one is gone, no other box changes, and no cutting goes on sale. The reply is just what that took off their total. | That the page sends the two boxes that it showed, the words for a saving or a refusal, that no email is sent, and that staff with a Ship dialog open are told |
+| Joining is accepted exactly when both boxes are the caller's, one closed and one open, and the open one has a size that holds everything for no more postage than the two had. The open box then has its own cuttings followed by the other's, each once and as it was, and keeps its id and its sizes. The closed one is gone, no other box changes, and no cutting goes on sale. The saving in the reply is exactly what came off their total. | That the page sends the two boxes that it showed, the words for a saving or a refusal, that no email is sent, and that staff with a Ship dialog open are told |
 | No claim, putting back, closing, reopening, joining or change of address changes a box that's being packed, or where it goes, whoever makes it. | What the buyer is told |
 | Staff can start or stop packing any box that hasn't shipped, and no other. Starting leaves its contents alone, and starting again changes nothing. Stopping returns it to open or closed as it was, or to closed if its buyer has another open, and drops its copy of the address. | The warnings, when "Print slip" is offered, and what a sheet says |
 | The queue that the page is sent has every unshipped box once, and no other, in the saved data that the call read. It's sorted by last shipping day, and within a day, boxes being packed come first, then closed ones, then open ones. | That the oldest comes first after that, the buyer's name, email address, reference and "Buyer disabled" on each, and the list of shipped boxes |
-| A box is only shipped with the contents and the address that the maker confirms. One that's being packed goes to the address that it kept. A slip goes out of date if staff take a cutting out or stop packing. | That the page sends what its dialog showed, the day that's saved, and that shipping, closing and reopening are accepted when they should be |
+| A box is only shipped with the contents and the address that the maker confirms. One that's being packed goes to the address that it kept. | The day that's saved, and that shipping, closing and reopening are accepted when they should be. Nothing checks a box against its printed slip, which goes out of date if staff take a cutting out or stop packing. |
 | A buyer's money is their payments plus allowances, less refunds, leaving out what's struck out. What covers their boxes, plus their credit, is exactly that, and they have no credit while a box owes. Each of their boxes counts once, at its present total, unless it shipped before there were balances. The two sums behind a balance are those boxes' totals and that money, and differ by just what's owed or in credit. | That the staff's screens and the emails give these same figures. It's proved of what a buyer's own page is sent. |
-| Money covers each box in full before the next: shipped ones by day, then those being packed, then closed, then open, and among equals by id. | That an older box has the lesser id, and the Payments screen's order, sums and search |
+| Money covers each box in full before the next: shipped ones by day, then those being packed, then closed, then open. | That among equals the oldest comes first, and the Payments screen's order, sums and search |
 | No claim, putting back, closing, reopening, joining or change of address changes an entry, or what a box owes once it's being packed or has shipped, whoever makes it. | |
-| An entry is accepted exactly when there's such a buyer, the form saw as many entries and strikings out as there are, it's the maker's if it's an allowance or for whoever records it, and a refund is within the credit. It adds just that entry, with its note, for just that buyer. | That the page sends what it saw when the form opened, and that a request that's sent again is answered as before |
+| An entry is refused if there's no such buyer, their entries have changed since the form was opened, or it's a refund of more than their credit. A helper is also refused an allowance, or any entry for themselves. Otherwise just that entry is added, with its note, for just that buyer. | That the page sends what it saw when the form opened, and that a request that's sent again is answered as before |
 | The maker can strike out any entry, unless refunds would then exceed payments plus allowances. That changes no other entry, and doing it again changes none. | That doing it again sends no email |
 | A buyer's list of boxes has all of theirs, and no others. Only its owner and the staff can open a saved address, shipment, reference or list of entries, apart from the rules on saved data. A buyer's balance has only their own boxes. | That the order of that list gives nothing away |
 | Another person's address, shipment, box, reference or entries make no difference to the sale, a buyer's open box or their address, or to how a claim, a closing, a reopening, a joining or a putting back is answered. So those don't tell them who claimed a cutting. | Every other reply, what a buyer can see after such a call, and that they're never sent another's email address. Nothing checks how long a reply takes. |
@@ -59,7 +63,9 @@ Admins give out roles on the People screen, and can demote or disable each other
 
 That no box is empty or overfull is part of its type, which is checked whenever one is made or changed. So are an entry's limits, and that refunds never exceed payments plus allowances.
 
-Nothing else about the page is proved, and nothing about the emails. `stet test --thorough --scripts` opens the page as each kind of person and reads back its figures. It tries races, lost replies, crashes and restarts. It compares random sales with a plain model, which covers the boxes, the balances, the queue, what's on sale and which steps are refused. It reads the packing slip in its print styles, but doesn't press Print or split it into sheets.
+Nothing else about the page is proved, and nothing about the emails. An email has the balance from when it was queued, and after a mail outage an older one can arrive last.
+
+`stet test --thorough --scripts` opens the page as each kind of person and reads back its figures. It tries races, lost replies, crashes and restarts. It compares random sales with a plain model, which covers the boxes, the balances, the queue, what's on sale and which steps are refused. It reads the packing slip in its print styles, but doesn't press Print or split it into sheets.
 
 ## The code
 - share/ has the pure rules, which the server and the page both use. Start with parcel.stet, quote.stet and ledger.stet.
