@@ -34,3 +34,39 @@ Each was seen, and may be as intended.
 - **In scenes:** a stranger and a visitor calling for another's boxes and entries; two buyers pressing for one cutting, and then a power cut; a join with a lost reply and a restart; a payment sent again after two minutes of lost replies; a double press; a join while staff are offline or being asked about packing; fitting and joining at a size's limit and one over; amounts such as `12,50` and `1.250` in English and German; odd shop names in mail; browsers at UTC+14 and UTC−11; an expired invitation with money on it; removing a half-edited size; and the Payments search.
 - **On the built server, in Chromium:** a full Large box's slip, printed to PDF from dark mode, is dark on white and has all 24 cuttings, on three sheets. A sale of about 1,000 listings loads in 1.4 s, and a claim there takes 0.3 s. A queue of 400 boxes loads in 0.9 s, and is the same after kill -9.
 - **Not tried:** a real mail relay, real photos, backups, and any browser but Chromium.
+
+## 2027-01-08, at aa5d422
+A second look at the same code, where the review above didn't go. Its bugs are still open. Here are three more, all on a fast network, and each seen on the built server in Chromium. Prices are as above.
+
+### Bugs, worst first
+**1. A box that changes while staff are signing in again ships with no warning.**
+- **Input:** The maker opens the Ship dialog for Ann's open box, which lists Fern. They change their password on another device, so this page asks them to sign in again. Ann claims Moss. The maker signs in there, gets the dialog back, and presses "Mark shipped".
+- **Right:** They're told, and nothing ships, as when the session doesn't end. NOTES.md says "If it changes while they have its Ship dialog open, they're told, and it isn't shipped".
+- **Seen:** The list has gained Moss with no warning, and the first press ships both, which can't be undone. The same happens if Ann changes her address. In a scene, it also happened to a helper whose password was reset, on the box's own screen, when Ann joined her boxes.
+
+**2. "List another like it" throws away what was typed, and doesn't say so.**
+- **Input:** On Fern's screen, the maker types a price of 40 and a description. Before saving, they press "List another like it".
+- **Right:** The typing is kept, or they're told that it wasn't saved. If they leave that form by a link, Back restores it, and if a claim removes the form, a notice quotes it.
+- **Seen:** The only message is "Another one is on sale". Both Ferns are on sale at $4 with no description, and Back doesn't bring the typing back.
+
+**3. A rise in postage isn't refused once the buyer has used the search.**
+- **Input:** Ann has an open box with Fern, and the sale is open, where Vine "Fits, with no extra postage". The maker starts packing her box. She types `z` in Search, deletes it, and adds Vine.
+- **Right:** That press is refused once, with the reason, as it is without the search. NOTES.md says so of any rise "while a buyer's page is open".
+- **Seen:** It's accepted at once, and starts a second box with another $5 of postage, so she owes $18. Vine's card did show the new postage.
+- **After another refusal too:** In a scene, Moss gets a photo as packing starts. Her press on Moss is stopped with "this has changed since you opened it", and nothing about postage. Her first press on Vine then starts the second box.
+
+### For the owner to decide
+Each was seen, and may be as intended.
+- **Should "Put on sale" go by the price that's typed below it?** The maker takes Fern off sale, types 40 and presses "Put on sale", without Save. Their screen shows "On sale" and 40, and a buyer claims it at $4.
+- **Should a helper set the price of what they buy?** Sam changes Orchid from $20 to $0 and claims it, so he owes just the postage.
+- **Should the form for joining offer a new code?** After an hour it says that the code "is wrong or has expired". It won't send without one, and has no button for another.
+- **Should the sale's search match each word?** `pilea moon` doesn't find "Pilea ‘Moon Valley’".
+
+### Tried, with nothing wrong
+- **Photos:** a generated 12-megapixel JPEG with a rotation and metadata, a WebP and a PNG; two in a row on a slow link; another after a failed one; leaving the screen during an upload; and 41 on the sale after kill -9.
+- **Mail, by SMTP to a stand-in relay:** addresses with an apostrophe, accents, capitals or stray dots; a note on how to pay with a lone dot and 380 emoji; and recipients refused with 450 and 550, who held up nobody else.
+- **Accounts:** joining twice, or when invited; a helper inviting an admin again, or deleting their invitation; and ADMIN_EMAIL set to a buyer's address.
+- **The page:** a click or a tap just as another's claim moves the cards; a Ship dialog that moves in the queue, is in a hidden tab, or follows a press that failed offline; two edits of the sizes, or of an address; Back from a half-typed payment or a question about striking out; and choosing a time zone.
+- **Size:** 60 buyers all pressing for the same 100 cuttings, each of which went to one. With about 3,000 shipped boxes and 9,000 cuttings, the staff's three tables each load within 2 s, and are in the right order across pages.
+- **An upgrade** from a store that 24ce431 wrote, before there was packing, and then joining two of its boxes.
+- **Not tried:** backups, since this copy of Stet can't write out/backup; a relay with TLS or a login; and any browser but Chromium.
