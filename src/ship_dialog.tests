@@ -1,6 +1,6 @@
 // Shipping can't be undone, so a press is stopped if the box isn't what its dialog first listed.
 import test_tabs { BrowserTab, css }
-import server/scenarios { TestClient, wait }
+import server/scenarios { TestClient, becomes_true, wait }
 import ./account { sign_in_by_form, signed_in }
 import ./addresses { buyer, move_to }
 import ./boxes { newest_box }
@@ -73,5 +73,130 @@ test "a box that changes while the maker signs in again isn't shipped by the fir
     box = newest_box(ann)
     expect has_shipped(ann) and box.parcel.items.size == (if what is :claims { 2 } else { 1 })
     expect box.address.lines == (if what is :moves { "2 New Road" } else { "1 ann Street" })
+  })
+}
+
+// What the maker's page is doing when the box changes.
+type Page =
+  | idle
+  | request_is_late
+  | reply_is_late
+  | reply_is_lost
+  | signed_out
+  | press_was_signed_out
+  | offline
+  | hidden
+  | not_hearing
+
+// Runs `change` while the page is doing this, with the Ship dialog open.
+fn Page.open_dialog_during(self, tab: BrowserTab, ship: Str, change: fn()) {
+  match self {
+    :request_is_late => tab.set_network(:late_request(5s))
+    :reply_is_late => tab.set_network(:late_reply(5s))
+    :reply_is_lost => tab.set_network(:lost_reply(2))
+    :not_hearing | :press_was_signed_out => tab.set_network(:hold_streams)
+    else => {}
+  }
+
+  if self is :request_is_late | :reply_is_late | :reply_is_lost { start_packing_bos(tab) }
+  tab.click(ship)
+  match self {
+    :signed_out | :press_was_signed_out => {
+      signed_in("admin").send(Server.account.change_password("a-password", "another-password"))
+      if self is :press_was_signed_out { tab.click("Mark shipped") }
+      expect becomes_true(5s, () => tab.is_visible("Your session has ended."))
+    }
+    :offline => tab.set_network(:offline)
+    :hidden => tab.hide()
+    else => {}
+  }
+
+  change()
+  match self {
+    :signed_out | :press_was_signed_out => sign_in_by_form(tab, "admin", "another-password")
+    :offline => tab.set_network(:ok)
+    :hidden => tab.show()
+    else => {}
+  }
+
+  if self is not :not_hearing { wait(10s) }
+}
+
+type Change = payment | new_cutting | putting_back | joining | move
+
+test "whatever the page is doing, just the first press after a change to the box is stopped" {
+  set_time_limit(5m)
+  (page, change) = (each(Page.all), each(Change.all))
+  play(() => {
+    ((ann, closed_id, open_id), _) = (ann_with_two_boxes(), buyer_with_box("bo"))
+    ((helper, _), vine, palm) = (invited("sam", :staff), listed("Vine"), listed("Palm"))
+    ann.send(claiming(vine))
+    (payment, tab) = (recording("ann", :payment, 9), signed_in("admin").open_tab("/shipping"))
+    ship = css(".queued:has([href='/shipping/{open_id}']) button", text: "Ship")
+    page.open_dialog_during(tab, ship, () => match change {
+      :payment => helper.send(payment)
+      :new_cutting => ann.send(claiming(palm))
+      :putting_back => ann.send(Server.boxes.put_back(open_id, vine.id))
+      :joining => _ = ann.send(Server.boxes.join(closed_id, open_id))
+      :move => _ = move_to(ann, "2 New Road")
+    })
+
+    if change is not :payment {
+      expect_to_be_stopped(tab, ann)
+      expect tab.texts(css(".packed li")) == newest_box(ann).parcel.items.map(it => it.name)
+    }
+
+    tab.click("Mark shipped")
+    expect has_shipped(ann)
+  })
+}
+
+type When = before_opening | while_open | before_opening_again | after_a_stopped_press
+
+test "a change that the page draws stops one press, whenever it comes, and even if it's undone" {
+  set_time_limit(2m)
+  (when, is_undone) = (each(When.all), each(false, true))
+  play(() => {
+    (ann, moss) = (buyer_with_box("ann"), listed("Moss"))
+    tab = signed_in("admin").open_tab("/shipping/{newest_box(ann).id}")
+    if when is not :before_opening { tab.click("Ship ann's box") }
+    if when is :after_a_stopped_press {
+      _ = move_to(ann, "2 New Road")
+      wait(3s)
+      expect_to_be_stopped(tab, ann)
+    }
+
+    ann.send(claiming(moss))
+    wait(3s)
+    if is_undone { ann.send(Server.boxes.put_back(newest_box(ann).id, moss.id)) }
+    wait(3s)
+    if when is :before_opening_again { tab.click("Not yet") }
+    if when is :before_opening | :before_opening_again { tab.click("Ship ann's box") }
+    expect_to_be_stopped(tab, ann)
+    tab.click("Mark shipped")
+    expect has_shipped(ann)
+  })
+}
+
+test "what staff have just done to a box themselves doesn't stop them from shipping it" {
+  play(() => {
+    ann = buyer_with_box("ann")
+    ann.send(claiming(listed("Moss")))
+    tab = signed_in("admin").open_tab("/shipping/{newest_box(ann).id}")
+    tab.click("Ship ann's box")
+    if each(false, true) {
+      _ = move_to(ann, "2 New Road")
+      wait(3s)
+      expect_to_be_stopped(tab, ann)
+    }
+
+    tab.click("Not yet")
+    tab.click("Take out Moss")
+    tab.click("Take it out")
+    tab.click("Start packing ann's box")
+    tab.click(css("dialog button", text: "Start packing"))
+    tab.click("Ship ann's box")
+    tab.click("Mark shipped")
+    expect has_shipped(ann)
   })
 }
