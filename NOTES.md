@@ -10,7 +10,7 @@
 3. A box's postage is that of the smallest size that holds everything in it.
 4. No box is empty, or holds more than its largest size does.
 5. Each cutting goes to one buyer.
-6. A shipped box never changes. Nothing is added to it or taken out, and it isn't shipped twice. It keeps the address that it went to, and only its tracking number can be edited.
+6. A shipped box never changes. Nothing is added to it or taken out, and it isn't shipped twice. It keeps the address that it went to, and only its tracking number can be edited. No first press ships a box that changed after its dialog opened.
 7. A buyer pays the price that they saw, in the currency that they saw, and never more postage than they were shown. A claimed cutting's price, space and deadline don't change.
 8. A buyer has at most one open box.
 9. While a box is being packed, nothing that a buyer does changes its contents, its total or where it goes.
@@ -60,7 +60,8 @@
 - Staff can take a cutting out of a box that's being packed, and are told to print the slip again, or to throw it away if that empties the box. The box stays locked.
 - When staff stop packing a box, they're told to throw the slip away. The box is open or closed as it was before, and follows its buyer's present address again. If they now have another open box, it comes back closed. Stopping a box that's open or closed changes nothing, and a shipped box can't be stopped.
 - Only whoever takes a cutting out or stops packing is told that the slip is out of date. Other staff aren't.
-- The maker may ship an open or closed box without packing it first. If it changes while they have its Ship dialog open, they're told, and it isn't shipped. A change in what it owes shows in the dialog, and doesn't stop them.
+- The maker may ship an open or closed box without packing it first. If its contents or its address change after its Ship dialog opens, the first press says so and ships nothing, whatever else the page was doing. The next press ships it. A change that's undone before the page hears of it doesn't count. A change in what it owes shows in the dialog, and doesn't stop them.
+- Someone else's change to a box that's on the screen also stops the first press, even if it came before the dialog opened.
 - Shipping can't be undone.
 - Staff see the buyer's email address on each box in the queue, on its own screen and in its Ship dialog. A disabled buyer's waiting boxes are marked "Buyer disabled" there, and can still be packed and shipped. Neither is printed.
 - The most urgent box has the earliest last shipping day. On the same day, boxes that are being packed come first, then closed ones, then open ones, and within each the oldest.

@@ -164,14 +164,16 @@ export mutation stop_packing(staff: Staff, edit db: State, id: Text) {
 }
 
 // `seen` has the contents and the address that the maker confirmed. If the buyer has changed either
-// since, the box isn't shipped.
-// allow(mass-assignment): The address in `seen` is only compared.
+// since, the box isn't shipped. Their dialog follows the box, and they may have packed from what it
+// listed as it opened. So the same goes for `first_seen`, which is the box as it was then.
+// allow(mass-assignment): The addresses in those two are only compared.
 export mutation mark_shipped(
   staff: Staff,
   edit db: State,
   edit tx: Tx,
   seen: Seen<ShownBox>,
   tracking: Tracking,
+  first_seen: ShownBox? = none,
 ) {
   // What's shipped is what the maker saw, and it goes to the address that they saw.
   claim if succeeds {
@@ -180,6 +182,10 @@ export mutation mark_shipped(
       and box.parcel == seen.value.parcel
       and db.shipments.row(seen.value.id)
         == Private(box.buyer_id, Shipment { address: seen.value.address, tracking })
+  }
+
+  claim if succeeds and first_seen is some(first) {
+    first.parcel == seen.value.parcel and first.address == seen.value.address
   }
 
   // A box that was being packed goes to the address on its slip, wherever its buyer lives now.
@@ -201,6 +207,10 @@ export mutation mark_shipped(
   box = unshipped(access.box(db, staff, id))
   current = boxes.shown(db, User.of_staff(staff), id, box)
   seen.check_unchanged(current, message: changed_box)
+  if first_seen is some(first)
+      and (first.parcel != current.parcel or first.address != current.address) {
+    fail calls.invalid(changed_box).with_code("changed_elsewhere")  // as `check_unchanged` does
+  }
 
   db.boxes.put(id, SavedBox { ..box, stage: :shipped(db.today(tx.now)), is_billed: true })
   db.shipments.put(id, Private(box.buyer_id, Shipment { address: current.address, tracking }))

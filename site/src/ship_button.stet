@@ -3,7 +3,7 @@ import icons { Icon }
 import widgets/dialog
 import widgets/toasts
 import ../../src/boxes { ShownBox }
-import ../../src/shipping { Order }
+import ../../src/shipping { Order, Tracking }
 import ../../src/shop { Shop }
 import ./buyer_account { BuyerAccount }
 import ./layout { Field }
@@ -17,9 +17,29 @@ pub view ShipButton(order: Order, shop: Shop, on.ask: Bool) {
   live is_due = order.box.parcel.deadline() <= shop.today
   var is_asking = false
 
+  // The box as it was when the dialog opened, or last stopped a press. `decision` isn't enough,
+  // since it takes whatever comes with a save's answer or a sign-in for this person's own change.
+  var first_seen: ShownBox? = none
+
+  // A handler can't do this after a refusal, since it keeps the `order` that it began with.
+  task take_a_look {
+    run while @is_asking and @first_seen is none
+
+    @first_seen = order.box
+  }
+
   fn set_asking(is_open: Bool) {
-    @is_asking = is_open
+    (@is_asking, @first_seen) = (is_open, none)
     on.ask(is_open)
+  }
+
+  fn ship(tracking: Tracking) {
+    await Server.shipping.mark_shipped(@decision.seen, tracking, first_seen: @first_seen) catch e {
+      if e.code == "changed_elsewhere" { @first_seen = none }
+      fail e
+    }
+
+    toasts.show("{order.buyer}'s box is marked as shipped.", kind: :success)
   }
 
   <button
@@ -34,12 +54,7 @@ pub view ShipButton(order: Order, shop: Shop, on.ask: Bool) {
     <dialog.Dialog aria-label="Ship this box" on.close={set_asking(false)}>
       <h2>"Ship {order.buyer}'s box"</h2>
       <BuyerAccount order={order}/>
-      <form
-        on.submit={
-          await Server.shipping.mark_shipped(@decision.seen, form)
-          toasts.show("{order.buyer}'s box is marked as shipped.", kind: :success)
-        }
-      >
+      <form on.submit={await ship(form)}>
         if order.box.stage is :open and not @is_due {
           <p class="alert warning">
             "{words.could_wait(order.box.parcel.deadline())} If it ships now, anything more will need new postage."
