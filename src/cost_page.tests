@@ -6,11 +6,13 @@ import ../share/cutting { Details }
 import ../share/money { Money, Price }
 import ./account { signed_in }
 import ./addresses { buyer }
+import ./boxes { newest_box }
 import ./main { play }
 import ./packing { start_packing_for }
-import ./sale { Listing, claiming }
+import ./sale { Listing, claiming, open_box_of }
+import ./shop { change_settings }
 import ./statements
-import ./stock { listed }
+import ./stock { as_stocked, listed }
 
 with scenarios, test_tabs
 
@@ -104,14 +106,217 @@ test "packing that starts before a search stops one press, which covers every li
   })
 }
 
-test "a press that's stopped for its price doesn't cover a rise in postage" {
+test "a press that's stopped for a changed listing only covers a rise in postage if it says so" {
+  is_dearer = each(true, false)
   play(() => {
     (ann, moss, _) = ann_moss_and_vine()
     tab = ann.open_tab("/")
-    set_price(moss, 5)
+    if is_dearer { set_price(moss, 5) } else { edit_listing(moss, it => it.description = "Rooted") }
     _ = start_packing_for(ann)
-    expect owed_after_press(tab, ann, "Moss") == 9 and not says_postage_rose(tab, "Moss")
-    expect owed_after_press(tab, ann, "Vine") == 9 and says_postage_rose(tab, "Vine")
-    expect owed_after_press(tab, ann, "Moss") == 19
+    expect owed_after_press(tab, ann, "Moss") == 9 and says_postage_rose(tab, "Moss") == is_dearer
+    if not is_dearer {
+      expect owed_after_press(tab, ann, "Vine") == 9 and says_postage_rose(tab, "Vine")
+    }
+
+    expect owed_after_press(tab, ann, "Vine") == 18
+    expect owed_after_press(tab, ann, "Moss") == (if is_dearer { 23 } else { 22 })
+  })
+}
+
+// What she's doing on the sale, while or just after something changes.
+type Busy =
+  | idle
+  | searching
+  | searches_after
+  | claim_is_late
+  | reply_is_lost
+  | refused_after
+  | offline_press_after
+  | hidden
+
+// Anything that she claims meanwhile is Moss, which costs nothing and leaves room for Vine.
+fn Busy.during(self, tab: BrowserTab, moss: Listing, change: fn()) {
+  match self {
+    :searching => tab.type("Search", "z")
+    :claim_is_late => tab.set_network(:late_reply(5s))
+    :reply_is_lost => tab.set_network(:lost_reply(1))
+    :hidden => tab.hide()
+    else => {}
+  }
+
+  if self is :claim_is_late | :reply_is_lost { tab.click("Add Moss to my box") }
+  change()
+  wait(3s)
+  match self {
+    :searching => tab.type("Search", "")
+    :searches_after => search_and_clear(tab)
+    :refused_after => {
+      edit_listing(moss, it => it.description = "It has rooted.")
+      wait(2s)
+      tab.click("Add Moss to my box")
+    }
+    :offline_press_after => {
+      tab.set_network(:offline)
+      tab.click("Add Moss to my box")
+      wait(40s)
+      tab.set_network(:ok)
+    }
+    :hidden => tab.show()
+    else => {}
+  }
+
+  wait(5s)
+}
+
+// What the maker does, or she does on another device.
+type Change = nothing | dearer | cheaper | relisted_dearer | bulkier | packing | box_filled
+
+// Returns what Vine then adds to her balance.
+fn Change.happen_to(self, ann: TestClient, vine: Listing) -> Money {
+  maker = signed_in("admin")
+  match self {
+    :nothing => 4
+    :dearer => {
+      set_price(vine, 40)
+      40
+    }
+    :cheaper => {
+      set_price(vine, 3)
+      3
+    }
+    :relisted_dearer => {
+      maker.send(Server.stock.set_on_sale(as_stocked(vine), false))
+      set_price(vine, 40)
+      maker.send(Server.stock.set_on_sale(as_stocked(vine), true))
+      40
+    }
+    :bulkier => {
+      edit_listing(vine, it => it.space = 6)
+      7
+    }
+    :packing => {
+      _ = start_packing_for(ann)
+      9
+    }
+    :box_filled => {
+      ann.send(claiming(listed("Palm", space: 6 - newest_box(ann).parcel.space_used())))
+      7
+    }
+  }
+}
+
+test "whatever she's doing, a new price or more postage stops her first press, and only that does" {
+  set_time_limit(5m)
+  (busy, change) = (each(Busy.all), each(Change.all))
+  play(() => {
+    (ann, moss, vine) = ann_moss_and_vine()
+    tab = ann.open_tab("/")
+    var cost: Money = 0
+    busy.during(tab, moss, () => cost = change.happen_to(ann, vine))
+    before = ann.send(Server.statements.mine()).balance.owed
+    if change is not :nothing { expect owed_after_press(tab, ann, "Vine") == before }
+
+    // Reading the screen moves a run to Chromium, so the server's refusals are read as they came.
+    expect tab.received_text().contains("The postage for Vine has gone up")
+      == (change is :packing | :box_filled)
+    if change is :bulkier { expect says_postage_rose(tab, "Vine") }
+    expect owed_after_press(tab, ann, "Vine") == before + cost
+  })
+}
+
+test "a price stops one press even if it was changed back, or she had no open box meanwhile" {
+  play(() => {
+    (ann, moss, _) = ann_moss_and_vine()
+    tab = ann.open_tab("/boxes")
+    tab.click("I'm done, close my box")
+    set_price(moss, 40)
+    wait(2s)
+    is_changed_back = each(false, true)
+    if is_changed_back { set_price(moss, 4) }
+    wait(2s)
+    tab.click("Reopen")
+    expect owed_after_press(tab, ann, "Moss") == 9
+    expect owed_after_press(tab, ann, "Moss") == (if is_changed_back { 13 } else { 49 })
+  })
+}
+
+test "a price that changes after her press stops just that press" {
+  play(() => {
+    (ann, moss, _) = ann_moss_and_vine()
+    tab = ann.open_tab("/")
+    tab.set_network(:late_request(1s))
+    tab.click("Add Moss to my box")
+    set_price(moss, 40)
+    wait(5s)
+    expect open_box_of(ann) == "Fern: Small 5.00 by 2027-03-08"
+    expect owed_after_press(tab, ann, "Moss") == 49
+  })
+}
+
+test "what changed before the screen first showed a listing stops nothing" {
+  play(() => {
+    (ann, moss, _) = ann_moss_and_vine()
+    tab = ann.open_tab("/?search=vine")
+    set_price(moss, 40)
+    _ = start_packing_for(ann)
+    wait(2s)
+    tab.type("Search", "")
+    expect owed_after_press(tab, ann, "Moss") == 54
+  })
+}
+
+test "her own claims don't stop her, even if they overlap or the listing is out of sight" {
+  play(() => {
+    (ann, _, _) = ann_moss_and_vine()
+    _ = listed("Big moss", space: 4)
+    tab = ann.open_tab("/")
+    tab.type("Search", "moss")
+    tab.set_network(each(:ok, :late_request(5s), :lost_reply(1)))
+    tab.click("Add Moss to my box")
+    wait(1s)
+    tab.click("Add Big moss to my box")
+    wait(10s)
+    tab.type("Search", "")
+    expect owed_after_press(tab, ann, "Vine") == 24
+  })
+}
+
+test "her own claim doesn't cover a rise that came before it" {
+  play(() => {
+    (ann, _, _) = ann_moss_and_vine()
+    _ = listed("Palm", space: 4)
+    tab = ann.open_tab("/")
+    ann.send(claiming(listed("Ivy", space: 2)))
+    expect owed_after_press(tab, ann, "Moss") == 17
+    expect owed_after_press(tab, ann, "Palm") == 17
+    expect owed_after_press(tab, ann, "Palm") == 24
+  })
+}
+
+test "she's stopped if her first box is being packed before she hears that she has it" {
+  play(() => {
+    (ann, _, _) = (buyer("ann"), listed("Moss"), listed("Vine"))
+    tab = ann.open_tab("/")
+    tab.set_network(:lost_reply(1))
+    tab.click("Add Moss to my box")
+    _ = start_packing_for(ann)
+    wait(10s)
+    expect owed_after_press(tab, ann, "Vine") == 9
+    expect owed_after_press(tab, ann, "Vine") == 18
+  })
+}
+
+test "a refusal for one rise in postage doesn't cover another, whether it's earlier or later" {
+  is_earlier = each(true, false)
+  play(() => {
+    (ann, _, _) = (buyer("ann"), listed("Vine"), listed("Palm", space: 7))
+    tab = ann.open_tab("/")
+    if is_earlier { change_settings(it => it.sizes[1].postage = 9) }
+    wait(2s)
+    change_settings(it => it.sizes[0].postage = 6)
+    expect owed_after_press(tab, ann, "Vine") == 0
+    if not is_earlier { change_settings(it => it.sizes[1].postage = 9) }
+    expect owed_after_press(tab, ann, "Palm") == 0
+    expect owed_after_press(tab, ann, "Palm") == 13
   })
 }
