@@ -11,7 +11,7 @@
 4. No box is empty, or holds more than its largest size does.
 5. Each cutting goes to one buyer.
 6. A shipped box never changes. Nothing is added to it or taken out, and it isn't shipped twice. It keeps the address that it went to, and only its tracking number can be edited. No first press ships a box that changed after its dialog opened.
-7. A buyer pays the price that they saw, in the currency that they saw, and never more postage than they were shown. A claimed cutting's price, space and deadline don't change.
+7. A buyer pays the price that they saw, in the currency that they saw, and never more postage than they were shown. No first press charges them for a rise that they didn't cause and weren't stopped for. A claimed cutting's price, space and deadline don't change.
 8. A buyer has at most one open box.
 9. While a box is being packed, nothing that a buyer does changes its contents, its total or where it goes.
 10. Joining two boxes loses no cutting and doubles none. Each keeps the day of its claim and its deadline, and none is on sale in between.
@@ -50,7 +50,9 @@
 - The app takes no payment itself. Each box shows its total and the maker's own note on how to pay, with its buyer's reference.
 - An overdue box can be added to, for as long as it's open.
 - A buyer gives an address before their first claim. A change of address applies to every box that's open or closed.
-- If a listing's postage rises while a buyer's page is open, other than by a claim that they make there, their next press is refused once, with the reason.
+- Once a screen has shown a listing, a change in its price or its space stops the first press on it, even if that's since been changed back, and whatever else the page was doing. Any other change to a listing only stops a press if it came while that was in sight and no save was unanswered.
+- A rise in its postage stops the first press too, with that reason, unless the buyer's own accepted claim on that screen caused it. Where the cause can't be told, it's refused once.
+- A refusal that names the postage covers the same rise for every listing, and no other refusal does. One that's for a new price or space also names the postage, if that has risen. Reloading, or going to another screen, starts afresh.
 - Closing a box tells the maker that it can go now. Nothing can be added or put back while it's closed, and the next claim starts a new box. Of a closing and a reopening from two devices, the last to arrive stands.
 - Staff can start packing an open or closed box. They're warned first if it's open and not yet due. Starting again changes nothing, and a shipped box can't be started.
 - A box that's being packed isn't its buyer's open box, so their next claim starts another. They can't put anything back, close it, reopen it or join it. It ships to the address that it had when packing began.

@@ -240,6 +240,24 @@ test "a price stops one press even if it was changed back, or she had no open bo
   })
 }
 
+test "a price that changes while its cutting is too big stops a press, even a double one" {
+  play(() => {
+    (ann, _, _) = ann_moss_and_vine()
+    palm = listed("Palm", space: 24)
+    tab = ann.open_tab("/")
+    set_price(palm, 40)
+    wait(2s)
+    search_and_clear(tab)
+    _ = start_packing_for(ann)
+    wait(2s)
+    tab.double_click("Add Palm to my box")
+    expect open_box_of(ann) == "no box"
+    wait(2s)
+    tab.click("Add Palm to my box")
+    expect newest_box(ann).parcel.items.map(it => it.price) == [40]
+  })
+}
+
 test "a price that changes after her press stops just that press" {
   play(() => {
     (ann, moss, _) = ann_moss_and_vine()

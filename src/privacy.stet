@@ -111,6 +111,7 @@ pub fn a_claim_hides(
   secret: Secret,
   seen: Seen<Listing>,
   postage: Money,
+  seen_before: Listing?,
 ) -> ProofOnly<Bool> fails nothing {
   claim result
 
@@ -119,7 +120,7 @@ pub fn a_claim_hides(
     var own_tx = copy tx
 
     // allow(lost-edit): This is a dry run.
-    sale.claim_cutting(user, edit it, edit own_tx, seen, postage)
+    sale.claim_cutting(user, edit it, edit own_tx, seen, postage, seen_before: seen_before)
   })
 }
 

@@ -42,13 +42,15 @@ export query listings(_user: User?, db: State) -> List<Listing> by anyone {
 export query my_parcel(user: User?, db: State) -> Parcel? by anyone { open_parcel(db, try user) }
 
 // Puts a cutting in the caller's open box, or in a new one. `postage_shown` is how much the page
-// said that this would add to their postage.
+// said that this would add to their postage. `seen_before` is the listing as the page showed it
+// earlier, if the buyer may still be going by that.
 export mutation claim_cutting(
   user: User,
   edit db: State,
   edit tx: Tx,
   seen: Seen<Listing>,
   postage_shown: Money,
+  seen_before: Listing? = none,
 ) {
   spec was = old db
   spec had = open_parcel(was, user)
@@ -64,6 +66,7 @@ export mutation claim_cutting(
       and box.parcel.postage() - (had?.postage() else 0) <= postage_shown
   }
 
+  claim if succeeds and seen_before is some(earlier) { earlier == seen.value }
   claim keeps_packed_boxes(old db, db)
   claim keeps_debts(old db, db)
 
@@ -71,6 +74,7 @@ export mutation claim_cutting(
   claim if was.cuttings.row(seen.value.id) is some(cutting)
       and cutting.status is :on_sale
       and seen.value == listing(was, seen.value.id, cutting)
+      and (seen_before is none or seen_before == seen.value)
       and was.addresses.row(user.id)?.owner == user.id
       and quote(had, was.settings.sizes, Item(seen.value.id, cutting.details, was.today(tx.now)))
         is some(offer)
@@ -81,6 +85,7 @@ export mutation claim_cutting(
   id = seen.value.id
   var cutting = access.cutting_on_sale(db, user, id)
   seen.check_unchanged(listing(db, id, cutting), message: changed_listing)
+  if seen_before is some(earlier) { seen.check_unchanged(earlier, message: changed_earlier) }
   if access.address(db, user, user.id) is none {
     fail calls.invalid("Tell us where to send your box first.").with_code("no_address")
   }
@@ -99,6 +104,8 @@ fn open_parcel(db: State, user: User) -> Parcel? { access.open_box(db, user)?.1.
 
 const changed_listing =
   "The maker has just changed this listing. Have another look before you add it."
+
+const changed_earlier = "Not added, as this has changed since you first saw it."
 
 // Returns the parcel with the item in it, unless it doesn't fit or costs more than was shown.
 fn agreed_parcel(db: State, user: User, open: Parcel?, item: Item, postage_shown: Money) -> Parcel {
@@ -132,7 +139,7 @@ fn agreed_parcel(db: State, user: User, open: Parcel?, item: Item, postage_shown
 
     fail calls.invalid(
       "{cause}The postage for {item.name} has gone up since you saw it, so it wasn't added. Check the new postage, and add it again if you still want it."
-    )
+    ).with_code("postage_rose")
   }
 
   offer.parcel

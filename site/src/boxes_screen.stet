@@ -9,7 +9,7 @@ import ../../src/statements { Statement }
 import ./balance_views { HowToPay, owed_on }
 import ./layout { Wide }
 import ./listing_card { ListingCard }
-import ./offers { Offer }
+import ./offers { Offer, claiming }
 import ./parcel_views { AddressBlock, Contents, Deadline, PaidBadge, SizeAndCost }
 import ./past_boxes { PastBoxes }
 import ./words
@@ -24,6 +24,9 @@ view BoxesScreen() at "/boxes" in Wide {
   live packing = @mine.filter(box => box.stage is :packing(_))
   live closed = @mine.filter(box => box.stage is :closed)
   live shipped = @mine.filter(box => box.stage is :shipped(_))
+  live parcel = copy @open?.parcel
+  live fitting = offers.that_fit(@listings, @parcel, @shop)
+  live claims = offers.claiming(@listings, @fitting, @parcel, @shop)
 
   <title>"My boxes"</title>
   <header>
@@ -58,7 +61,7 @@ view BoxesScreen() at "/boxes" in Wide {
     />
   }
   if @open is some(box) {
-    <StillFits parcel={box.parcel} listings={@listings} shop={@shop}/>
+    <StillFits parcel={box.parcel} fitting={@fitting} shop={@shop} claims={@claims}/>
   }
   if not @shipped.is_empty() {
     <PastBoxes shipped={@shipped} shop={@shop} payment_note={@payment_note} statement={@statement}/>
@@ -165,22 +168,21 @@ view PutBack(box_id: Text, item: Item) {
   </button>
 }
 
-view StillFits(parcel: Parcel, listings: List<Listing>, shop: Shop) {
+view StillFits(parcel: Parcel, fitting: List<Listing>, shop: Shop, claims: claiming) {
   live open = some(copy parcel)
-  live fitting = offers.that_fit(listings, @open, shop)
 
   <section class="still-fits">
     <hgroup>
       <h2>"What would still fit"</h2>
       <p>{room_advice(parcel, shop)}</p>
     </hgroup>
-    if @fitting.is_empty() {
+    if fitting.is_empty() {
       <p class="empty">"Nothing on sale fits without a larger box."</p>
     }
     <ul class="listings" tabindex="-1">
-      for listing in @fitting {
+      for listing in fitting {
         <ListingCard listing={listing} shop={shop}>
-          <Offer listing={listing} open={@open} shop={shop}/>
+          <Offer listing={listing} open={@open} shop={shop} claims={claims}/>
         </ListingCard>
       }
     </ul>

@@ -4,18 +4,14 @@ import icons { Icon }
 import widgets/dialog
 import widgets/toasts
 import ../../share/money { Money }
-import ../../share/parcel { Item, Parcel }
-import ../../share/quote { Quote, quote }
+import ../../share/parcel { Parcel }
+import ../../share/quote { Quote }
 import ../../src/addresses
 import ../../src/sale { Listing }
 import ../../src/shop { Shop }
 import ./address_form { AddressForm }
+import ./costs { Cost, Costs, quote_for }
 import ./words
-
-// `open` is what's in the buyer's open box.
-fn quote_for(listing: Listing, open: Parcel?, shop: Shop) -> Quote? {
-  quote(open, shop.sizes, Item(listing.id, listing.details, shop.today))
-}
 
 // The listings that would go in the open box without moving it to a larger size.
 pub fn that_fit(listings: [Listing], open: Parcel?, shop: Shop) -> List<Listing> {
@@ -30,56 +26,34 @@ pub fn that_fit(listings: [Listing], open: Parcel?, shop: Shop) -> List<Listing>
 }
 
 // A first claim is passed to `on.no_address`, to be made once the buyer has given one.
-pub view Offer(listing: Listing, open: Parcel?, shop: Shop, on.no_address: Request) {
+pub view Offer(
+  listing: Listing,
+  open: Parcel?,
+  shop: Shop,
+  claims: claiming,
+  on.no_address: Request,
+) {
   live decision = calls.deciding_on(listing)
 
   if quote_for(listing, open, shop) is some(offer) {
     <Effects offer={offer} shop={shop}/>
-    <AddButton
-      name={listing.details.name}
-      offer={offer}
-      on.add={
-        request = Request { seen: @decision.seen, postage: value }
-        await add_to_box(request) catch refusal {
+    <button
+      class.primary={offer.fit is not :moves_up}
+      aria-label="Add {listing.details.name} to my box"
+      on.click={
+        request = claims.request(@decision.seen, offer)
+        await claims.add_to_box(request) catch refusal {
           if refusal.code != "no_address" { fail refusal }
           await on.no_address(request)
         }
       }
-    />
+    >
+      "Add to my box"
+    </button>
   } else {
     <p class="effect muted"><Icon name={icons.package_x}/> "Too big for the room that's left"</p>
     <a class="button" href="/boxes">"Close my box to start another"</a>
   }
-}
-
-// How many of this page's claims have ended, whether or not they were accepted.
-var claims_ended = 0
-
-// The postage can rise on the screen, as when the box ships, and the buyer may not have noticed. So
-// this sends the lowest that it has shown since their last claim, and the server refuses a rise.
-// `calls.deciding_on` would stop a press after their own claim too, which changes every listing's.
-view AddButton(name: Str, offer: Quote, on.add: Money) {
-  var lowest = offer.extra_postage
-
-  task follow_falls {
-    restart on offer.extra_postage
-
-    @lowest = min(@lowest, offer.extra_postage)
-  }
-
-  task start_over {
-    restart on @claims_ended
-
-    @lowest = offer.extra_postage
-  }
-
-  <button
-    class.primary={offer.fit is not :moves_up}
-    aria-label="Add {name} to my box"
-    on.click={await on.add(@lowest)}
-  >
-    "Add to my box"
-  </button>
 }
 
 view Effects(offer: Quote, shop: Shop) {
@@ -102,21 +76,62 @@ view Effects(offer: Quote, shop: Shop) {
   }
 }
 
-// A claim, with the extra postage that the buyer was shown for it.
-pub type Request { seen: Seen<Listing>, postage: Money }
+// A claim, with the extra postage that the buyer has agreed to, and the box that it should make.
+pub type Request { seen: Seen<Listing>, seen_before: Listing?, postage: Money, expected: Parcel }
 
-fn add_to_box(request: Request) {
-  await Server.sale.claim_cutting(request.seen, request.postage) catch refusal {
-    @claims_ended += 1
-    fail refusal
+type Answer = accepted(id: Text, expected: Parcel) | changed(id: Text) | postage_rose(id: Text)
+
+// Makes a screen's claims, and has one stopped if its cost has changed since the screen showed it.
+// `calls.deciding_on` isn't enough: it goes with its card, and it takes whatever comes with a
+// save's answer for the buyer's own change. `drawn` are those of the `listings` that are on the
+// screen.
+pub helper claiming(listings: List<Listing>, drawn: List<Listing>, open: Parcel?, shop: Shop) {
+  var costs = Costs {}
+
+  // An answer has to be read against the box that came with it, which only a task is given.
+  var answers: List<Answer> = []
+
+  task follow {
+    restart on listings, drawn, open, shop, @answers.is_empty()
+
+    @costs.follow(listings, open, shop)
+    @costs.show(drawn, open, shop)
+    for answer in @answers.take() {
+      match answer {
+        :accepted(id, expected) => @costs.cover_claim(id, expected, open, shop)
+        :changed(id) => @costs.cover_change(id)
+        :postage_rose(id) => @costs.cover_rises(id)
+      }
+    }
   }
 
-  @claims_ended += 1
-  toasts.show("{request.seen.value.details.name} is in your box.", kind: :success)
+  pub fn request(seen: Seen<Listing>, offer: Quote) -> Request {
+    cost: read Cost? = @costs.by_id.get(seen.value.id)
+    postage = cost?.agreed_postage else offer.extra_postage
+    Request { seen, seen_before: cost?.seen_before, postage, expected: offer.parcel }
+  }
+
+  pub fn add_to_box(request: Request) {
+    Request { seen, seen_before, postage, expected } = request
+    (id, name) = (seen.value.id, seen.value.details.name)
+    await Server.sale.claim_cutting(seen, postage, seen_before: seen_before) catch refusal {
+      if refusal.code == "postage_rose" { @answers.push(:postage_rose(id)) }
+      if refusal.code != "changed_elsewhere" { fail refusal }
+      @answers.push(:changed(id))
+      if seen_before is none or @costs.by_id.get(id)?.has_risen() != true { fail refusal }
+
+      // One press answers for both.
+      @answers.push(:postage_rose(id))
+      fail calls.invalid("{refusal.message} The postage for {name} has gone up too.")
+    }
+
+    @answers.push(:accepted(id, expected))
+    toasts.show("{name} is in your box.", kind: :success)
+  }
 }
 
 // The screen draws this, and not a listing, so that it stays if someone else claims the cutting.
-pub view AddressQuestion(edit waiting: Request?) {
+pub view AddressQuestion(edit waiting: Request?, claims: claiming) {
   var ready: Request? = none
 
   // If the form's submit made the claim, a refusal would be reported as a lost address.
@@ -124,7 +139,7 @@ pub view AddressQuestion(edit waiting: Request?) {
     run while @ready is not none
 
     request = @ready else return
-    await add_to_box(request)
+    await claims.add_to_box(request)
   }
 
   if @waiting is not none {

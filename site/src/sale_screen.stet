@@ -29,6 +29,7 @@ view SaleScreen(
   live fitting = offers.that_fit(@listings, @open, @shop)
   live offered = if @only_fitting and @open is not none { @fitting } else { @listings }
   live shown = in_order(@offered.filter(it => matches(it, @search, @kind)), @order)
+  live claims = offers.claiming(@listings, @shown, @open, @shop)
 
   // A first claim waits here while the buyer gives their address. Leaving the screen drops it.
   var waiting: Request? = none
@@ -69,14 +70,20 @@ view SaleScreen(
             if @me is none {
               <a class="button" href="/sign-in">"Sign in to claim"</a>
             } else {
-              <Offer listing={listing} open={@open} shop={@shop} on.no_address={@waiting = value}/>
+              <Offer
+                listing={listing}
+                open={@open}
+                shop={@shop}
+                claims={@claims}
+                on.no_address={@waiting = value}
+              />
             }
           </ListingCard>
         }
       </ul>
     </div>
   </div>
-  <AddressQuestion waiting={edit @waiting}/>
+  <AddressQuestion waiting={edit @waiting} claims={@claims}/>
 }
 
 view Filters(edit search: Text, edit kind: Kind?, edit order: Order, children: view()) {

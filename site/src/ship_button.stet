@@ -54,6 +54,7 @@ pub view ShipButton(order: Order, shop: Shop, on.ask: Bool) {
     <dialog.Dialog aria-label="Ship this box" on.close={set_asking(false)}>
       <h2>"Ship {order.buyer}'s box"</h2>
       <BuyerAccount order={order}/>
+      // allow(unchecked-edit): The tracking number starts blank, and replaces nothing.
       <form on.submit={await ship(form)}>
         if order.box.stage is :open and not @is_due {
           <p class="alert warning">
