@@ -1,10 +1,14 @@
 // Whatever the relay does, each buyer's emails reach them in the order that things happened.
-import server/scenarios { Checkpoint, checkpoint, kill, set_peer, start, wait }
+import server/scenarios {
+  Behavior, Checkpoint, PeerResponse, checkpoint, kill, set_peer, set_peer_behavior, start, wait,
+}
 import ./account { signed_in }
 import ./boxes { newest_box }
 import ./main { play }
-import ./payments { pay, striking_out }
+import ./payments { account_for, pay, striking_out }
+import ./sale { claiming }
 import ./shipping { buyer_with_box, shipping }
+import ./stock { listed }
 
 with scenarios
 
@@ -49,5 +53,115 @@ test "two emails from an outage keep their order across a restart" {
     set_peer("smtp", :ok)
     wait(20m)
     expect balances_mailed("ann", since) == [has_81, owes_9]
+  })
+}
+
+fn answer_for(name: Str, response: PeerResponse) {
+  behavior = Behavior { response, path: "{name}@example.com" }
+  set_peer_behavior("smtp", behavior, optional: true)
+}
+
+test "emails that are refused for good are logged and never sent, and the next still goes" {
+  play(() => {
+    (_, since) = (buyer_with_box("ann"), checkpoint())
+    set_peer("smtp", :down)
+    for _ in 0..each(1, 2) { pay("ann", 45) }
+    wait(1m)
+    set_peer("smtp", :status(550))
+    start([])
+    wait(10m)
+    set_peer("smtp", :ok)
+    signed_in("admin").send(shipping(newest_box(signed_in("ann"))))
+    wait(20m)
+    expect since.outgoing_calls("MAIL").map(it => it.header("subject")) == ["Your box has shipped"]
+    expect since.was_logged("gave up on")
+  })
+}
+
+test "an email that keeps failing holds up no other buyer's, and is given up after three days" {
+  set_time_limit(2m)
+  play(() => {
+    (_, _, since) = (buyer_with_box("ann"), buyer_with_box("bo"), checkpoint())
+    answer_for("ann", :status(450))
+    pay("ann", 90)
+    wait(71h)
+    signed_in("admin").send(striking_out("ann", 0))
+    pay("bo", 90)
+    wait(20s)
+    expect balances_mailed("bo", since) == [has_81] and not since.was_logged("gave up on")
+    wait(2h)
+    answer_for("ann", :ok)
+    wait(20m)
+    expect balances_mailed("ann", since) == [owes_9] and since.was_logged("gave up on")
+  })
+}
+
+type Buyer = Int where 0 <= it < 2
+type Minutes = Int where 0 <= it <= 8
+type News = payment | striking_out | shipping | taking_out
+
+type Step =
+  | tell(Buyer, News)
+  | pass(Minutes)
+  | relay_up
+  | relay_down
+  | relay_busy
+  | relay_drops
+  | relay_stalls
+  | restart
+  | crash
+
+const names = ["ann", "bo"]
+
+// Each of these sends one email. Returns the balance that it has to give.
+fn tell(name: Str, news: News) -> List<Text> {
+  (maker, person) = (signed_in("admin"), signed_in(name))
+  if news is :shipping | :taking_out { person.send(claiming(listed("Moss"))) }
+  entries = account_for(name).statement.entries
+  box = newest_box(person)
+  match news {
+    :payment => pay(name, 7)
+    :striking_out => {
+      position = entries.find_where(it => not it.is_struck_out) else return []
+      maker.send(striking_out(name, position))
+    }
+    :shipping => maker.send(shipping(box))
+    :taking_out => _ = maker.send(Server.shipping.take_out(box.id, box.parcel.items[0].cutting_id))
+  }
+
+  balance = account_for(name).statement.balance
+  if balance.owed > 0 { return ["You owe {balance.owed} USD in all."] }
+  if balance.credit > 0 { ["You're {balance.credit} USD in credit."] } else { ["You're paid up."] }
+}
+
+test "whatever the relay and the server do, each buyer is mailed every balance, in order" (
+  steps: [Step; 16],
+) {
+  set_time_limit(5m)
+  play(() => {
+    (_, _, since) = (buyer_with_box("ann"), buyer_with_box("bo"), checkpoint())
+    var wanted: List<List<Text>> = [[], []]
+    set_peer("smtp", :down, optional: true)
+    opening: List<Step> = [:tell(0, :payment), :pass(1), :tell(0, :shipping)]
+    for step in opening + steps {
+      match step {
+        :tell(who, news) => wanted[who].extend(tell(names[who], news))
+        :pass(minutes) => wait(minutes * 1m)
+        :relay_up => set_peer("smtp", :ok, optional: true)
+        :relay_down => set_peer("smtp", :down, optional: true)
+        :relay_busy => set_peer("smtp", :status(421), optional: true)
+        :relay_drops => set_peer("smtp", :drop, optional: true)
+        :relay_stalls => set_peer("smtp", :stall, optional: true)
+        :restart => start([])
+        :crash => {
+          kill()
+          start([])
+        }
+      }
+    }
+
+    set_peer("smtp", :ok, optional: true)
+    wait(30m)
+    for who, name in names { expect balances_mailed(name, since) == wanted[who] }
   })
 }
