@@ -24,6 +24,7 @@
 14. A buyer's refunds never exceed their payments plus allowances, and no refund is more than their credit when it's recorded.
 15. Each buyer has a reference of their own, which never changes.
 16. A helper never adds an entry to their own balance.
+17. No buyer is mailed an older balance after a newer one.
 
 **Who may see and do what**
 
@@ -34,9 +35,9 @@
 | A helper (staff) | Also every cutting and box, the address that each box goes to, and everyone's name, email, reference, balance and entries, with their notes and who made them | Also list, edit and withdraw cuttings, start and stop packing a box, take a cutting out of one, mark boxes shipped, record payments and refunds for anyone else, and invite or disable buyers |
 | The maker (admin) | The same | Also record their own payments and refunds, give allowances, strike out entries, change the shop's settings and postage, and give out roles |
 
-17. Only its buyer can add to a box, or join it to another of theirs. Only the maker or a helper can start or stop packing it, or ship it.
-18. No buyer sees another's box, address, email address, reference, balance or entries, or learns who claimed a cutting.
-19. No buyer is sent an entry's note, or who made it.
+18. Only its buyer can add to a box, or join it to another of theirs. Only the maker or a helper can start or stop packing it, or ship it.
+19. No buyer sees another's box, address, email address, reference, balance or entries, or learns who claimed a cutting.
+20. No buyer is sent an entry's note, or who made it.
 
 ## Other rules
 - A listing is one cutting. To sell several of a plant, the maker lists each.
@@ -94,4 +95,6 @@
 - Boxes that shipped before the app kept balances are outside them, and read neither. Those that were waiting then started unpaid.
 - The Payments screen lists who owes, most first, then who's in credit, most first, with both sums. Its search, by reference, name or email address, ignores case and finds any account. Staff reach a buyer's entries from there, and from each box.
 - Each entry and each striking out emails the buyer their balance, and so do the emails about shipping and taking out. If they owe, it adds their reference and how to pay.
+- Each buyer's emails about boxes and money go one at a time, in the order that things happened, and each has the balance from that moment. One that fails is tried again, and holds up only that buyer's later ones. It's given up, and logged, if the relay refuses it for good, or if it still fails three days after its turn came. It's then never sent.
+- Emails that an earlier release left waiting go first, in the order that it queued them. One that it had already let a newer email overtake is still sent, since nothing recorded that. Those that it had given up are dropped.
 - An invitation can't be deleted once that person has an entry, since their money would go with it.

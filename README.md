@@ -63,7 +63,7 @@ Admins give out roles on the People screen, and can demote or disable each other
 
 That no box is empty or overfull is part of its type, which is checked whenever one is made or changed. So are an entry's limits, and that refunds never exceed payments plus allowances.
 
-Nothing else about the page is proved, and nothing about the emails. An email has the balance from when it was queued, and after a mail outage an older one can arrive last.
+Nothing else about the page is proved, and nothing about the emails.
 
 `stet test --thorough --scripts` opens the page as each kind of person and reads back its figures. It tries races, lost replies, crashes and restarts. It compares random sales with a plain model, which covers the boxes, the balances, the queue, what's on sale and which steps are refused. It reads the packing slip in its print styles, but doesn't press Print or split it into sheets.
 
@@ -71,7 +71,7 @@ Nothing else about the page is proved, and nothing about the emails. An email ha
 - share/ has the pure rules, which the server and the page both use. Start with parcel.stet, quote.stet and ledger.stet.
 - src/ is the server. state.stet has the saved data, rules.stet what every change has to obey, and access.stet who may see what. balance.stet says which boxes a buyer's money covers. valid.stet, privacy.stet and debts.stet are only for proofs. Most other files export what the page calls.
 - site/src/ is the page, with a file for each screen.
-- test/before_payments/ is a small store that the last release without payments wrote, which tests start from.
+- test/before_payments/ and test/before_outbox/ are small stores that earlier releases wrote, which tests start from.
 - After changing a saved type, run `stet accept`, and commit saved/.
 
 The page uses Stet's look, data table, dialogs, tabs, toasts, tooltips, combobox, uploads and zoomable picture. The queue isn't a data table, since its order is the point and each box has a drawing. The sizes aren't a sortable list, since their capacities fix their order. Lists are sent whole, which suits a sale of some hundreds of cuttings.
@@ -79,7 +79,7 @@ The page uses Stet's look, data table, dialogs, tabs, toasts, tooltips, combobox
 ## Putting it online
 Stet's pages are experimental, and `stet doc KNOWN.pages` lists their known bugs.
 
-Take a backup before you first release payments. That start gives everyone a reference, and an earlier release then refuses the data.
+Take a backup before you first release payments. That start gives everyone a reference, and an earlier release then refuses the data. The same goes for the first release that keeps emails in an outbox.
 
 For a hosting service, run `stet release --verify --target x86_64-linux-gnu` and then `stet deploy docker`, which adds a Dockerfile and out/backup. Ship everything in out/, and give it these settings. `stet doc DEPLOY BACKUPS` has the rest.
 - HOST=0.0.0.0 serves other machines, and PORT is 8080 by default. HOSTS lists the names that people call it by, separated by commas, such as notes.example.com or a router's nas.lan or nas.fritz.box. The server refuses any other, apart from an address or a local name such as localhost.

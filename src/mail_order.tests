@@ -4,7 +4,7 @@ import server/scenarios {
 }
 import ./account { signed_in }
 import ./boxes { newest_box }
-import ./main { play }
+import ./main { play, play_from_before_outbox }
 import ./payments { account_for, pay, striking_out }
 import ./sale { claiming }
 import ./shipping { buyer_with_box, shipping }
@@ -96,6 +96,33 @@ test "an email that keeps failing holds up no other buyer's, and is given up aft
   })
 }
 
+test "an email is given up after three days even if the relay only ever hangs" {
+  set_time_limit(2m)
+  play(() => {
+    (_, since) = (buyer_with_box("ann"), checkpoint())
+    set_peer("smtp", :stall)
+    pay("ann", 90)
+    signed_in("admin").send(striking_out("ann", 0))
+    wait(73h)
+    expect balances_mailed("ann", since) == [has_81, owes_9] and since.was_logged("gave up on")
+  })
+}
+
+test "emails that the last release left waiting go once each, in order, and before any new one" {
+  is_down = each(false, true)
+  play_from_before_outbox(() => {
+    since = Checkpoint {}
+    if is_down { set_peer("smtp", :down) }
+    wait(25h)  // A test's requests repeat the keys of those in that store, which last a day.
+    pay("ann", 9)
+    start([])
+    set_peer("smtp", :ok)
+    wait(30m)
+    expect balances_mailed("ann", since) == [owes_9, has_81, owes_9, "You're paid up."]
+    expect balances_mailed("bo", since) == ["You owe 6.00 USD in all."]
+  })
+}
+
 type Buyer = Int where 0 <= it < 2
 type Minutes = Int where 0 <= it <= 8
 type News = payment | striking_out | shipping | taking_out
@@ -108,6 +135,7 @@ type Step =
   | relay_busy
   | relay_drops
   | relay_stalls
+  | relay_slow
   | restart
   | crash
 
@@ -152,6 +180,7 @@ test "whatever the relay and the server do, each buyer is mailed every balance, 
         :relay_busy => set_peer("smtp", :status(421), optional: true)
         :relay_drops => set_peer("smtp", :drop, optional: true)
         :relay_stalls => set_peer("smtp", :stall, optional: true)
+        :relay_slow => set_peer("smtp", :slow(40s), optional: true)
         :restart => start([])
         :crash => {
           kill()

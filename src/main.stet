@@ -14,6 +14,7 @@ import server/private_rows
 import server/saved_state
 import ./access
 import ./debts  // so that it's proved
+import ./letters
 import ./people
 import ./privacy  // so that it's proved
 import ./references
@@ -21,8 +22,13 @@ import ./routes
 import ./state { database }
 
 // Only its owner and the staff can look inside a private row, apart from the rules, which show
-// nobody what they read. This doesn't cover a copy of one.
-claim never uses private_rows.read_as except [access.open_private, state.State.rules]
+// nobody what they read, and the job that mails a buyer their letters. This doesn't cover a copy of
+// one.
+claim never uses private_rows.read_as except [
+  access.open_private,
+  state.State.rules,
+  letters.send_all,
+]
 
 fn main() {
   system.private_file_modes()  // so that this machine's other users can't read what it saves
@@ -34,6 +40,7 @@ fn main() {
     // After a deploy, a returning visitor then downloads only what has changed in the scripts.
     earlier_pages.remember(edit page, database.upload_folder().path)
     references.give_to_everyone()
+    letters.adopt_old_letters()
     people.add_first_admin()
 
     // Up to four cores serve requests. They share what's provided above, and each has its own

@@ -18,6 +18,16 @@ pub fn play_from_before_payments(scene: fn()) {
   )
 }
 
+// The last release without an outbox was killed during a mail outage. Ann's box of $9 had shipped,
+// and then a payment of $90 was recorded and struck out. Bo had paid $1, whose email was refused
+// for good, and then $2.
+const outage_log: [u8] = embed "../test/before_outbox/state.0"
+const outage_head: [u8] = embed "../test/before_outbox/state.1"
+
+pub fn play_from_before_outbox(scene: fn()) {
+  play_on([("data/state.0", outage_log), ("data/state.1", outage_head)], scene)
+}
+
 fn play_on(files: [(Str, [u8])], scene: fn()) {
   settings: [Str] = [
     "ADMIN_EMAIL=admin@example.com",

@@ -134,7 +134,7 @@ export mutation record(
   db.ledgers.put(buyer_id, Private(buyer_id, longer))
   remark = Remark { made_by: tx.user_id, note }
   db.remarks.insert((buyer_id, ledger.entries.size), Private(staff_owner, remark))
-  letters.say_recorded(db, edit tx, staff, buyer_id, entry)
+  letters.say_recorded(edit db, edit tx, staff, buyer_id, entry)
 }
 
 const changed_entries = "This buyer's entries have changed since you opened this form, so nothing was recorded. Check that yours isn't among them before you send it again."
@@ -186,5 +186,5 @@ export mutation strike_out(
   )
 
   db.ledgers.put(buyer_id, Private(buyer_id, mended))
-  letters.say_struck_out(db, edit tx, staff, buyer_id, entry)
+  letters.say_struck_out(edit db, edit tx, staff, buyer_id, entry)
 }

@@ -214,7 +214,7 @@ export mutation mark_shipped(
 
   db.boxes.put(id, SavedBox { ..box, stage: :shipped(db.today(tx.now)), is_billed: true })
   db.shipments.put(id, Private(box.buyer_id, Shipment { address: current.address, tracking }))
-  letters.say_shipped(db, edit tx, staff, box, tracking)
+  letters.say_shipped(edit db, edit tx, staff, box, tracking)
 }
 
 const changed_box =
@@ -247,6 +247,6 @@ export mutation take_out(
   box = unshipped(access.box(db, staff, box_id))
   item = item_in(box, cutting_id)
   remove_from(edit db, box_id, box, cutting_id)
-  letters.say_taken_out(db, edit tx, staff, box, item)
+  letters.say_taken_out(edit db, edit tx, staff, box, item)
   box.stage is :packing(_) and db.boxes.has(box_id)
 }

@@ -1,5 +1,6 @@
 // What the server saves, and the rules that it follows. Rows are held in memory, and each change is
 // synced to a log on disk before the reply is sent.
+import json { Json }
 import time { Date }
 import tzdata
 import server/backend_uploads { SavedFile }
@@ -88,6 +89,12 @@ pub data Remark { made_by: Text, note: Text }
 // The owner of a row that's only for staff. No account has this id.
 pub const staff_owner = "staff"
 
+pub data Letter { to: Text, shop_name: Text, subject: Text, text: Text }
+pub Letter is Json { is_saved = true }
+
+// `mail_key` is the same at every try, so that a mailbox can hide a second copy.
+pub data Unsent { letter: Letter, mail_key: Text }
+
 pub type State {
   pub settings: Settings = Settings {},
 
@@ -107,6 +114,9 @@ pub type State {
 
   // By the buyer's id, and the entry's position in their ledger.
   pub remarks: store.Table<(Text, Int), Private<Remark>> = store.Table(),
+
+  // By the buyer's id, and a number that's higher than those of their earlier letters here.
+  pub outbox: store.Table<(Text, Int), Private<Unsent>> = store.Table(),
 }
 
 pub State is store.Tables
@@ -159,6 +169,7 @@ pub State is saved_state.Stored {
       references,
       ledgers,
       remarks,
+      outbox,
     } = after
 
     is_staff = tx.role >= Role.staff.rank()
@@ -294,6 +305,13 @@ pub State is saved_state.Stored {
 
     kept_remarks = tx.keeps_rule("a remark is only for staff, and never changes", are_for_staff)
     proved require kept_remarks
+
+    are_sealed = outbox.all_changes(before.outbox, ((buyer_id, _), old_row, new_row) => {
+      new_row is none or (old_row is none and new_row?.owner == buyer_id)
+    })
+
+    kept_letters = tx.keeps_rule("a letter is its buyer's to read, and never changes", are_sealed)
+    proved require kept_letters
 
     stays_billed = boxes.all_changes(before.boxes, (_, _, box) => box?.is_in_balance() != false)
     kept_billed = tx.keeps_rule("a box that ships stays in its buyer's balance", stays_billed)

@@ -29,6 +29,7 @@ fn sample_state() -> State {
   db.references.insert("ann", Private<Reference>("ann", "K7M3CX"))
   set_entries(edit db, [paid])
   db.remarks.insert(("ann", 0), remark_by("sam"))
+  db.outbox.insert(("ann", 1), letter_for("ann", "Paid"))
   for (box_id, stage) in [
     ("shipped", Stage.shipped(march(2))),
     ("packing", packing),
@@ -450,4 +451,20 @@ test "a box that ships stays in its buyer's balance" {
     ship(edit db, "closed", home)
     _ = db.boxes.update("closed", box => { box.is_billed = false })
   }) == "a box that ships stays in its buyer's balance"
+}
+
+fn letter_for(owner: Str, text: Str) -> Private<Unsent> {
+  letter = Letter { to: "ann@example.com", shop_name: "Fernery", subject: "News", text }
+  Private(owner, Unsent { letter, mail_key: text })
+}
+
+test "a letter is its buyer's to read, and never changes" {
+  rule = "a letter is its buyer's to read, and never changes"
+  expect broken_rule("mo", :admin, db => db.outbox.put(("ann", 2), letter_for("ann", "Sent")))
+    is none
+  expect broken_rule("mo", :admin, db => db.outbox.remove(("ann", 1))) is none
+  expect broken_rule("mo", :admin, db => db.outbox.put(("ann", 2), letter_for("bo", "Sent")))
+    == rule
+  expect broken_rule("mo", :admin, db => db.outbox.put(("ann", 1), letter_for("ann", "Sent")))
+    == rule
 }
