@@ -3,7 +3,7 @@ import test_tabs { BrowserTab, css }
 import server/scenarios { anonymous, wait }
 import ./account { signed_in }
 import ./main { play }
-import ./stock { listed }
+import ./stock { listed, names_on_sale }
 import ./sale
 
 with scenarios, test_tabs
@@ -35,5 +35,59 @@ test "a price that's typed over has to be saved before the cutting is copied or 
     tab.visit(screen)
     expect on_sale_after(tab, "Put on sale") == ["40.00"]
     expect on_sale_after(tab, "List another like it") == ["40.00", "40.00"]
+  })
+}
+
+// Each field of the form, and something else to type there, which may not be valid.
+const typings: [(Str, Str)] = [
+  ("Name", "Moss"),
+  ("Name", ""),
+  ("Kind", "Moss"),
+  ("Description", "Rooted"),
+  ("Price in USD", "40"),
+  ("Price in USD", "4x"),
+  ("Spaces it takes", "2"),
+  ("Days it can wait", "0"),
+]
+
+type Afterward = nothing | reloads | types_it_back | save_is_late
+
+test "either button lists something just when every field shows what's saved, and keeps the typing" {
+  set_time_limit(5m)
+  ((field, text), afterward) = (each(typings), each(Afterward.all))
+  play(() => {
+    tab = fern_screen()
+    tab.click("Take off sale")
+    (saved, screen) = (tab.value(field), tab.address())
+    tab.type(field, text)
+    typed = tab.value(field)
+    wait(2s)
+    match afterward {
+      :nothing => {}
+      :reloads => tab.reload()
+      :types_it_back => tab.type(field, if field == "Kind" { "Fern" } else { saved })
+      :save_is_late => {
+        tab.set_network(:late_request(20s))
+        tab.click("Save")
+      }
+    }
+
+    is_saved = afterward is :types_it_back
+    expect on_sale_after(tab, "Put on sale").size == (if is_saved { 1 } else { 0 })
+    expect on_sale_after(tab, "List another like it").size == (if is_saved { 2 } else { 0 })
+    if not is_saved { expect tab.address() == screen and tab.value(field) == typed }
+  })
+}
+
+test "what's typed while a copy is being listed isn't lost" {
+  play(() => {
+    tab = fern_screen()
+    screen = tab.address()
+    tab.set_network(:late_request(5s))
+    tab.click("List another like it")
+    tab.type("Price in USD", "40")
+    wait(10s)
+    expect names_on_sale() == ["Fern", "Fern"]
+    expect tab.address() == screen and tab.value("Price in USD") == "40"
   })
 }
