@@ -41,6 +41,7 @@
 
 ## Other rules
 - A listing is one cutting. To sell several of a plant, the maker lists each.
+- While a cutting's form has unsaved changes, "List another like it" and "Put on sale" change nothing, keep the typing and say to save first. "Take off sale" works at once. If something is typed while a copy is being listed, the screen stays on this cutting.
 - A cutting's photo is public, even after it has left the sale. The page shrinks it, puts it on white and drops its metadata before sending it.
 - Days are those of the shop's time zone. A cutting that can wait 0 days ships on the day it's claimed. Changing the zone leaves saved dates as they are, so it can move the day on which a cutting may be put back.
 - Every calendar day counts toward a deadline, so a last shipping day can be a Sunday.

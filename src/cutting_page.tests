@@ -12,7 +12,7 @@ fn fern_screen() -> BrowserTab { signed_in("admin").open_tab("/cuttings/{listed(
 
 // Presses a button, and returns the prices that are then on sale.
 fn on_sale_after(tab: BrowserTab, button: Str) -> List<Text> {
-  wait(2s)
+  wait(1s)
   tab.click(button)
   anonymous().send(Server.sale.listings()).map(it => "{it.details.price}")
 }
@@ -55,6 +55,7 @@ type Afterward = nothing | reloads | types_it_back | save_is_late
 test "either button lists something just when every field shows what's saved, and keeps the typing" {
   set_time_limit(5m)
   ((field, text), afterward) = (each(typings), each(Afterward.all))
+  button = each("Put on sale", "List another like it")
   play(() => {
     tab = fern_screen()
     tab.click("Take off sale")
@@ -67,15 +68,15 @@ test "either button lists something just when every field shows what's saved, an
       :reloads => tab.reload()
       :types_it_back => tab.type(field, if field == "Kind" { "Fern" } else { saved })
       :save_is_late => {
-        tab.set_network(:late_request(20s))
+        tab.set_network(:late_request(20s), optional: true)  // What isn't valid isn't sent.
         tab.click("Save")
       }
     }
 
     is_saved = afterward is :types_it_back
-    expect on_sale_after(tab, "Put on sale").size == (if is_saved { 1 } else { 0 })
-    expect on_sale_after(tab, "List another like it").size == (if is_saved { 2 } else { 0 })
+    expect on_sale_after(tab, button).size == (if is_saved { 1 } else { 0 })
     if not is_saved { expect tab.address() == screen and tab.value(field) == typed }
+    wait(30s)  // for a late Save to arrive
   })
 }
 

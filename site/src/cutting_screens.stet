@@ -1,6 +1,7 @@
 // The screens on which the maker lists a cutting, and edits one.
 import calls
 import editing { Draft }
+import form_state
 import router
 import widgets/dialog
 import widgets/toasts
@@ -61,12 +62,24 @@ view CuttingScreen(id: Text) at "/cuttings/{id}" in Narrow {
   }
 }
 
+const editor_id = "details"
+
+// What goes on sale is the saved cutting, so the screen mustn't be showing anything else.
+fn check_saved() {
+  if form_state.is_dirty(editor_id) { fail calls.invalid("Save your changes first.") }
+}
+
 view CopyButton(details: Details) {
   <button
     on.click={
+      check_saved()
       id = await Server.stock.add(details)
-      toasts.show("Another one is on sale. This is the new one.", kind: :success)
-      router.push("/cuttings/{id}")
+      if form_state.is_dirty(editor_id) {
+        toasts.show("Another one is on sale, without what you've typed since.", kind: :success)
+      } else {
+        toasts.show("Another one is on sale. This is the new one.", kind: :success)
+        router.push("/cuttings/{id}")
+      }
     }
   >
     "List another like it"
@@ -79,7 +92,12 @@ view SaleButtons(cutting: Stocked) {
 
   <div class="row">
     <CopyButton details={cutting.details}/>
-    <button on.click={await Server.stock.set_on_sale(@decision.seen, not @is_on_sale)}>
+    <button
+      on.click={
+        if not @is_on_sale { check_saved() }
+        await Server.stock.set_on_sale(@decision.seen, not @is_on_sale)
+      }
+    >
       if @is_on_sale { "Take off sale" } else { "Put on sale" }
     </button>
     <button
@@ -104,6 +122,7 @@ view DetailsEditor(cutting: Stocked, shop: Shop) {
   var draft = Draft.of(cutting.details)
 
   <form
+    id={editor_id}
     class="card"
     edits={edit @draft}
     key={cutting.id}
