@@ -1,0 +1,72 @@
+// Staff can buy too, but a helper only removes a cutting from their own box as any buyer can.
+import test_tabs { css }
+import server/scenarios { TestClient, checkpoint, wait }
+import ./account { signed_in }
+import ./addresses { move_to }
+import ./boxes { newest_box }
+import ./main { play }
+import ./payments { orchid }
+import ./people { invited }
+import ./sale { Listing, claiming, open_box_of }
+import ./shipping { shipping }
+import ./statements
+import ./stock { listed }
+
+with scenarios
+
+// A helper, who claimed Fern and Orchid yesterday.
+fn sam_and_orchid() -> (TestClient, Listing) {
+  (sam, dear) = (invited("sam", :staff).0, orchid())
+  expect move_to(sam, "1 Sam Street").status() == 200
+  for listing in [listed("Fern"), copy dear] { sam.send(claiming(listing)) }
+  wait(24h)
+  (sam, dear)
+}
+
+fn owed_by(person: TestClient) -> Text { "{person.send(Server.statements.mine()).balance.owed}" }
+
+const refusal = "You can't take a cutting out of your own box. Ask someone else to."
+
+test "a helper can't take a cutting out of their own box, but another helper can" {
+  stage = each("open", "closed", "being packed")
+  play(() => {
+    ((sam, dear), (tess, _)) = (sam_and_orchid(), invited("tess", :staff))
+    id = newest_box(sam).id
+    if stage == "closed" { sam.send(Server.boxes.close(id)) }
+    if stage == "being packed" { _ = sam.send(Server.shipping.start_packing(id)) }
+    since = checkpoint()
+    expect sam.send(Server.shipping.take_out(id, dear.id)) fails e and e.message == refusal
+    wait(20s)
+    expect owed_by(sam) == "32.00" and since.outgoing_calls("MAIL").is_empty()
+
+    _ = tess.send(Server.shipping.take_out(id, dear.id))
+    expect owed_by(sam) == "9.00"
+    sam.send(shipping(newest_box(sam)))
+    moss = listed("Moss")
+    sam.send(claiming(moss))
+    expect sam.send(Server.shipping.take_out(newest_box(sam).id, moss.id)) fails _
+    sam.send(Server.boxes.put_back(newest_box(sam).id, moss.id))
+    expect open_box_of(sam) == "no box" and owed_by(sam) == "9.00"
+  })
+}
+
+test "the page tells a helper to ask someone else" with test_tabs {
+  play(() => {
+    (sam, _) = sam_and_orchid()
+    tab = sam.open_tab("/shipping/{newest_box(sam).id}")
+    tab.click("Take out Orchid")
+    tab.click("Take it out")
+    expect owed_by(sam) == "32.00" and tab.has_text(css("body"), refusal)
+  })
+}
+
+test "the maker can take a cutting out of their own box on a later day" {
+  play(() => {
+    (maker, vine) = (signed_in("admin"), listed("Vine"))
+    expect move_to(maker, "1 Shop Street").status() == 200
+    maker.send(claiming(vine))
+    wait(24h)
+    _ = maker.send(Server.shipping.take_out(newest_box(maker).id, vine.id))
+    expect open_box_of(maker) == "no box"
+  })
+}
