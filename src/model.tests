@@ -14,6 +14,7 @@ import ./addresses { buyer, move_to }
 import ./boxes { ShownBox }
 import ./main { play }
 import ./payments { recording, standing_of, striking_out }
+import ./people { invited }
 import ./sale { Listing, claiming }
 import ./shipping { shipping }
 import ./stock { as_stocked, listed }
@@ -29,7 +30,7 @@ type Dollars = Int where 1 <= it <= 40
 type Rates = usual | dear | cramped
 
 // Putting back and taking out apply to whichever box holds the plant, or else to the oldest.
-// Joining is to that buyer's open box, if they have one.
+// Joining is to that buyer's open box, if they have one. The second buyer is also a helper.
 type Step =
   | claim_one(Buyer, Plant)
   | put_back(Buyer, Plant)
@@ -38,6 +39,7 @@ type Step =
   | join(Buyer, Nth)
   | move_house(Buyer)
   | take_out(Plant)
+  | helper_takes_out(Plant)
   | start_packing(Nth)
   | stop_packing(Nth)
   | ship(Nth)
@@ -182,6 +184,10 @@ fn Model.apply(edit self, step: Step) -> Bool {
       if @boxes[at].stage is :shipped(_, _) { return false }
       @remove(at, plant)
     }
+    :helper_takes_out(plant) => {
+      at = @box_with(plant) else return false
+      return @boxes[at].buyer != 1 and @apply(:take_out(plant))
+    }
     :start_packing(nth) => {
       at = @unshipped(nth) else return false
       @boxes[at].packed_for = @house_for(@boxes[at])
@@ -308,10 +314,8 @@ fn Sale.apply(self, step: Step, boxes: [ShownBox], houses: [Int]) -> Bool {
       @buyers[who].post_call(Server.boxes.join(nth_box(boxes, nth)?.id else "", open else ""))
     }
     :move_house(who) => move_to(@buyers[who], street(who, houses[who] + 1))
-    :take_out(plant) => {
-      id = @plants[plant].id
-      @maker.post_call(Server.shipping.take_out(id_of_box_with(boxes, id), id))
-    }
+    :take_out(plant) => @take_out(@maker, plant, boxes)
+    :helper_takes_out(plant) => @take_out(@buyers[1], plant, boxes)
     :start_packing(nth) =>
       @maker.post_call(Server.shipping.start_packing(nth_box(boxes, nth)?.id else ""))
     :stop_packing(nth) =>
@@ -331,6 +335,11 @@ fn Sale.apply(self, step: Step, boxes: [ShownBox], houses: [Int]) -> Bool {
 
   expect reply.status() < 500
   reply.status() == 200
+}
+
+fn Sale.take_out(self, staff: TestClient, plant: Plant, boxes: [ShownBox]) -> Reply {
+  id = @plants[plant].id
+  staff.post_call(Server.shipping.take_out(id_of_box_with(boxes, id), id))
 }
 
 fn nth_box(boxes: [ShownBox], nth: Nth) -> ShownBox? { copy boxes.get(nth % max(boxes.size, 1)) }
@@ -383,7 +392,9 @@ fn compare(steps: [Step]) -> List<Int> {
       listed("{i}", price: Price.units(prices[i] * 100), space: spaces[i], wait_days: waits[i])
     })
 
-    sale = Sale { buyers: names.map(name => buyer(name)), maker: signed_in("admin"), plants }
+    (helper, _) = invited(names[1], :staff)
+    expect move_to(helper, street(1, 0)).status() == 200
+    sale = Sale { buyers: [buyer(names[0]), helper], maker: signed_in("admin"), plants }
     var model = Model {}, boxes = List<ShownBox>()
     for position, step in steps {
       is_accepted = sale.apply(step, boxes, model.houses)
@@ -529,4 +540,19 @@ test "a sale that joins boxes with different rates and days matches the model" {
     :take_out(0),
     :put_back(0, 2),
   ]) == [2, 12, 14]
+}
+
+test "a sale in which a helper takes out of another's box, and tries their own, matches the model" {
+  expect compare([
+    :claim_one(0, 0),
+    :claim_one(1, 1),
+    :claim_one(1, 2),
+    :helper_takes_out(0),
+    :helper_takes_out(1),  // Refused: it's his own.
+    :put_back(1, 1),
+    :next_day,
+    :put_back(1, 2),  // This is refused, and so is the next.
+    :helper_takes_out(2),
+    :take_out(2),
+  ]) == [4, 7, 8]
 }

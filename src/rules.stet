@@ -49,11 +49,23 @@ pub fn only_changes_own_box(before: State, after: State, user_id: Str, today: Da
   after.boxes.all_changes(before.boxes, (_, old_box, new_box) => {
     if new_box?.stage is some(:shipped(_)) { return false }
     earlier = old_box else return new_box?.buyer_id == user_id
-    earlier.buyer_id == user_id and earlier.parcel.items.all(item => {
-      has_item(new_box, item)
-        or (earlier.stage is :open and item.claimed_on == today)
-        or is_moved_by_joining(before, after, item)
-    })
+    earlier.buyer_id == user_id and keeps_or_puts_back(before, after, earlier, new_box, today)
+  })
+}
+
+// Whatever leaves a box of theirs is put back on the day of its claim, or moved by joining.
+pub fn only_removes_as_a_buyer(before: State, after: State, user_id: Str, today: Date) -> Bool {
+  after.boxes.all_changes(before.boxes, (_, old_box, new_box) => {
+    earlier = old_box else return true
+    earlier.buyer_id != user_id or keeps_or_puts_back(before, after, earlier, new_box, today)
+  })
+}
+
+fn keeps_or_puts_back(before: State, after: State, earlier: SavedBox, box: SavedBox?, today: Date) -> Bool {
+  earlier.parcel.items.all(item => {
+    has_item(box, item)
+      or (earlier.stage is :open and item.claimed_on == today)
+      or is_moved_by_joining(before, after, item)
   })
 }
 

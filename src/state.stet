@@ -247,6 +247,13 @@ pub State is saved_state.Stored {
     )
     proved require kept_own
 
+    kept_own_cuttings = tx.keeps_rule(
+      "a helper only removes a cutting from their own box as any buyer can",
+      tx.role >= Role.admin.rank()
+        or rules.only_removes_as_a_buyer(before, after, tx.user_id, today),
+    )
+    proved require kept_own_cuttings
+
     kept_claims = tx.keeps_rule(
       "a cutting only enters a box from the sale, as it's listed, or by joining, as it was",
       rules.claims_are_as_listed(before, after, today),

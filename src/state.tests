@@ -237,6 +237,15 @@ test "a buyer only changes their own box, and only puts back what they claimed t
   expect broken_rule("sam", :staff, db => remove_first(edit db, "closed")) is none
 }
 
+test "a helper only removes a cutting from their own box as any buyer can" {
+  rule = "a helper only removes a cutting from their own box as any buyer can"
+  (box_id, day) = (each("open", "closed", "packing"), each(1, 2))
+  expect broken_rule("ann", :staff, day: day, db => remove_first(edit db, box_id))
+    == (if box_id == "open" and day == 1 { none } else { some(Text(rule)) })
+  expect broken_rule("sam", :staff, day: day, db => remove_first(edit db, box_id)) is none
+  expect broken_rule("ann", :admin, day: day, db => remove_first(edit db, box_id)) is none
+}
+
 test "a cutting only enters a box from the sale, as it's listed, or by joining, as it was" {
   fern = claimed_today("fern")
   item = each(
