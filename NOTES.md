@@ -32,12 +32,13 @@
 |-|-|-|
 | A visitor | The cuttings on sale, the box sizes and their postage | Join and sign in |
 | A buyer (member) | Also their own boxes, address, reference, balance and entries, and how to pay | Claim cuttings, put one back on the day they claimed it, close, reopen and join their own boxes, and change their own address |
-| A helper (staff) | Also every cutting and box, the address that each box goes to, and everyone's name, email, reference, balance and entries, with their notes and who made them | Also list, edit and withdraw cuttings, start and stop packing a box, take a cutting out of one, mark boxes shipped, record payments and refunds for anyone else, and invite or disable buyers |
-| The maker (admin) | The same | Also record their own payments and refunds, give allowances, strike out entries, change the shop's settings and postage, and give out roles |
+| A helper (staff) | Also every cutting and box, the address that each box goes to, and everyone's name, email, reference, balance and entries, with their notes and who made them | Also list, edit and withdraw cuttings, start and stop packing a box, take a cutting out of anyone else's, mark boxes shipped, record payments and refunds for anyone else, and invite or disable buyers |
+| The maker (admin) | The same | Also take a cutting out of their own box, record their own payments and refunds, give allowances, strike out entries, change the shop's settings and postage, and give out roles |
 
 18. Only its buyer can add to a box, or join it to another of theirs. Only the maker or a helper can start or stop packing it, or ship it.
-19. No buyer sees another's box, address, email address, reference, balance or entries, or learns who claimed a cutting.
-20. No buyer is sent an entry's note, or who made it.
+19. A helper removes a cutting from their own box only as any buyer can.
+20. No buyer sees another's box, address, email address, reference, balance or entries, or learns who claimed a cutting.
+21. No buyer is sent an entry's note, or who made it.
 
 ## Other rules
 - A listing is one cutting. To sell several of a plant, the maker lists each.
@@ -62,6 +63,7 @@
 - The printed slip has nothing about payment, no avatar, and no countdown of the days that are left. It keeps its dates.
 - The address form names each of a buyer's boxes that's being packed, says that it keeps its old address, and tells them to ask the shop.
 - Staff can take a cutting out of a box that's being packed, and are told to print the slip again, or to throw it away if that empties the box. The box stays locked.
+- A helper who tries to take a cutting out of their own box is told to ask someone else, even on the day of its claim, when they can put it back. They can still pack and ship their own box, and set prices.
 - When staff stop packing a box, they're told to throw the slip away. The box is open or closed as it was before, and follows its buyer's present address again. If they now have another open box, it comes back closed. Stopping a box that's open or closed changes nothing, and a shipped box can't be stopped.
 - Only whoever takes a cutting out or stops packing is told that the slip is out of date. Other staff aren't.
 - The maker may ship an open or closed box without packing it first. If its contents or its address change after its Ship dialog opens, the first press says so and ships nothing, whatever else the page was doing. The next press ships it. A change that's undone before the page hears of it doesn't count. A change in what it owes shows in the dialog, and doesn't stop them.

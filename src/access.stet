@@ -126,6 +126,13 @@ pub fn box(db: State, _staff: Staff, id: Str) -> SavedBox {
     else fail calls.not_found("That box has been joined to another or emptied, so it's gone.")
 }
 
+// `own_id` is the caller's, as the rules have it.
+pub fn check_may_take_out(staff: Staff, own_id: Str, taken_from: SavedBox) {
+  if taken_from.buyer_id == own_id and not is_admin(User.of_staff(staff)) {
+    fail calls.forbidden("You can't take a cutting out of your own box. Ask someone else to.")
+  }
+}
+
 // ## Accounts
 
 // Its `name` is their email address. This is none once an invitation has been deleted.

@@ -8,6 +8,7 @@ import ./access
 import ./account
 import ./boxes { ShownBox, item_in, remove_from, unshipped }
 import ./letters
+import ./roles { Role }
 import ./state { database, SavedBox, Shipment, State }
 import ./statements
 import ./valid { keeps_packed_boxes }
@@ -244,7 +245,15 @@ export mutation take_out(
   box_id: Text,
   cutting_id: Text,
 ) -> Bool {
+  // Any staff can take a cutting out of any box that hasn't shipped, but a helper not of their own.
+  claim succeeds
+    == ((old db).boxes.row(box_id) is some(it)
+      and it.stage is not :shipped(_)
+      and it.parcel.holds(cutting_id)
+      and (it.buyer_id != tx.user_id or staff.role >= Role.admin.rank()))
+
   box = unshipped(access.box(db, staff, box_id))
+  access.check_may_take_out(staff, tx.user_id, box)
   item = item_in(box, cutting_id)
   remove_from(edit db, box_id, box, cutting_id)
   letters.say_taken_out(edit db, edit tx, staff, box, item)
