@@ -16,8 +16,9 @@ import ../share/ledger { Entry }
 import ../share/money { Money }
 import ../share/parcel { Item, Parcel }
 import ./mail_settings
-import ./state { database, Letter, SavedBox, State, Unsent }
+import ./state { database, Letter, Outbox, SavedBox, State, Unsent }
 import ./statements { statement }
+import ./valid { only_adds_letters }
 
 // A job holds a buyer's id.
 data Rounds {}
@@ -80,12 +81,14 @@ fn post(edit db: State, edit tx: Tx, staff: Staff, buyer_id: Str, subject: Str, 
   text = "{news}\n{standing(db, staff, buyer_id)}"
   to = tx.members.get(buyer_id)?.name else panic("a buyer's account is never removed")
   letter = Letter { to, shop_name: db.settings.name, subject, text }
-  line_up(edit db, edit tx, buyer_id, Unsent { letter, mail_key: tx.new_id() })
+  line_up(edit db.outbox, edit tx, buyer_id, Unsent { letter, mail_key: tx.new_id() })
 }
 
-fn line_up(edit db: State, edit tx: Tx, buyer_id: Str, unsent: Unsent) {
-  newest = db.outbox.all().under(buyer_id).reversed().limit(1).keys().first()
-  db.outbox.insert((buyer_id, (newest?.1 else 0) + 1), Private(buyer_id, unsent))
+fn line_up(edit outbox: Outbox, edit tx: Tx, buyer_id: Str, unsent: Unsent) {
+  claim only_adds_letters(old outbox, outbox)
+
+  newest = outbox.all().under(buyer_id).reversed().limit(1).keys().first()
+  outbox.insert((buyer_id, (newest?.1 else 0) + 1), Private(buyer_id, unsent))
   if newest is none {
     Rounds {}.add(edit tx, buyer_id, buyer_id)
   } else {
@@ -170,6 +173,9 @@ fn adopt_for(edit db: State, edit tx: Tx, buyer_id: Str) {
   OldLetters {}.remove_for(edit tx, buyer_id)  // The rest had been given up.
   waiting.sort_by(job => job.added_at)
   for job in waiting {
-    line_up(edit db, edit tx, buyer_id, Unsent { letter: job.value, mail_key: job.idempotency_key })
+    line_up(edit db.outbox, edit tx, buyer_id, Unsent {
+      letter: job.value,
+      mail_key: job.idempotency_key,
+    })
   }
 }

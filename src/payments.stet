@@ -11,7 +11,7 @@ import ./letters
 import ./roles { Role }
 import ./state { database, Remark, State, staff_owner }
 import ./statements { Statement, balance_of, statement }
-import ./valid { entries_of }
+import ./valid { entries_of, only_adds_letters }
 
 pub data Buyer {
   key id: Text,
@@ -118,6 +118,7 @@ export mutation record(
   claim db.ledgers.differs_only_at(was.ledgers, whose)
   claim db.remarks.differs_only_at(was.remarks, (whose, had.size))
   claim if succeeds { was.remarks.row((whose, had.size)) is none }
+  claim only_adds_letters(was.outbox, db.outbox)
 
   (user, buyer_id) = (User.of_staff(staff), seen.value.buyer_id)
   access.check_may_record(staff, tx.user_id, buyer_id, kind)

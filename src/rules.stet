@@ -61,7 +61,13 @@ pub fn only_removes_as_a_buyer(before: State, after: State, user_id: Str, today:
   })
 }
 
-fn keeps_or_puts_back(before: State, after: State, earlier: SavedBox, box: SavedBox?, today: Date) -> Bool {
+fn keeps_or_puts_back(
+  before: State,
+  after: State,
+  earlier: SavedBox,
+  box: SavedBox?,
+  today: Date,
+) -> Bool {
   earlier.parcel.items.all(item => {
     has_item(box, item)
       or (earlier.stage is :open and item.claimed_on == today)

@@ -207,7 +207,12 @@ export mutation mark_shipped(
   id = seen.value.id
   box = unshipped(access.box(db, staff, id))
   current = boxes.shown(db, User.of_staff(staff), id, box)
+  prove if db.shipments.row(id) is none {
+    db.addresses.row(box.buyer_id) is some(home) and home == Private(home.owner, current.address)
+  }
+
   seen.check_unchanged(current, message: changed_box)
+  prove seen.value.address == current.address
   if first_seen is some(first)
       and (first.parcel != current.parcel or first.address != current.address) {
     fail calls.invalid(changed_box).with_code("changed_elsewhere")  // as `check_unchanged` does
@@ -216,6 +221,7 @@ export mutation mark_shipped(
   db.boxes.put(id, SavedBox { ..box, stage: :shipped(db.today(tx.now)), is_billed: true })
   db.shipments.put(id, Private(box.buyer_id, Shipment { address: current.address, tracking }))
   letters.say_shipped(edit db, edit tx, staff, box, tracking)
+  prove db.addresses.row(box.buyer_id) == (old db).addresses.row(box.buyer_id)
 }
 
 const changed_box =

@@ -95,6 +95,8 @@ pub Letter is Json { is_saved = true }
 // `mail_key` is the same at every try, so that a mailbox can hide a second copy.
 pub data Unsent { letter: Letter, mail_key: Text }
 
+pub type Outbox = store.Table<(Text, Int), Private<Unsent>>
+
 pub type State {
   pub settings: Settings = Settings {},
 

@@ -2,7 +2,7 @@
 // and checks it on the rows that a new release starts with.
 import server/private_rows
 import ../share/ledger { Entry }
-import ./state { SavedBox, State }
+import ./state { Outbox, SavedBox, State }
 
 pub spec fn is_valid(db: State) -> Bool {
   (every id: Text { has_valid_box(db, id) })
@@ -61,6 +61,14 @@ pub spec fn keeps_debts(before: State, after: State) -> Bool {
 }
 
 spec fn is_locked(box: SavedBox?) -> Bool { box?.stage is some(:packing(_) | :shipped(_)) }
+
+// Any letter that has been added is its buyer's, and the others are as they were.
+pub spec fn only_adds_letters(before: Outbox, after: Outbox) -> Bool {
+  every key: (Text, Int) {
+    after.row(key) == before.row(key)
+      or (before.row(key) is none and after.row(key)?.owner == key.0)
+  }
+}
 
 pub proof fn a_new_shop_is_valid() { claim is_valid(State {}) }
 
