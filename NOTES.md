@@ -1,7 +1,7 @@
 # Notes
 
 ## Open questions
-- **May a buyer join two boxes when that costs more postage?** It can, if the open box has newer rates, or a larger size costs more than two smaller ones. Today that press is refused, with the amount, since nobody pays more postage than they were shown (rule 7). To allow it, the page would have to show the cost first.
+None.
 
 ## Rules that must always hold
 **Boxes**

@@ -1,5 +1,7 @@
 # Reviews
 
+The ticket "Five faults" fixed all six bugs below, and answered the questions. NOTES.md says what holds today.
+
 ## 2027-01-08, at 0944147
 Three bugs, each of which needs a slow network or a mail outage. In none of them is a saved figure wrong. Fern, Moss and Vine each cost $4 and take 1 space, and Small costs $5.
 
