@@ -1,6 +1,6 @@
-// Emails that tell a buyer what staff have done to their box or their entries. Each is queued in
-// the change that it's about, so none is sent for a change that wasn't saved. Each ends with their
-// balance, so pass the State once it has been changed.
+// Emails that tell a buyer what staff have done to their box or their entries. Post each in
+// the change that it's about, so that none is sent for a change that wasn't saved. Each ends with
+// their balance, so pass the State once it has been changed.
 //
 // Jobs run in any order, and a buyer's letters mustn't. So those wait in the outbox, and whoever
 // has any there has just one job, which sends their oldest.
@@ -24,32 +24,32 @@ import ./valid { only_adds_letters }
 data Rounds {}
 Rounds is jobs.Queue { name = "outbox" }
 
-pub fn say_shipped(edit db: State, edit tx: Tx, staff: Staff, box: SavedBox, tracking: Str) {
+pub fn shipped(db: State, tx: Tx, staff: Staff, box: SavedBox, tracking: Str) -> Letter {
   var text = "Your box is on its way.\n\n{receipt(db, box.parcel)}"
   if not tracking.is_blank() { text.add("\nTracking number: {tracking}\n") }
-  post(edit db, edit tx, staff, box.buyer_id, "Your box has shipped", text)
+  written(db, tx, staff, box.buyer_id, "Your box has shipped", text)
 }
 
 // `box` is as it was with the item still in it.
-pub fn say_taken_out(edit db: State, edit tx: Tx, staff: Staff, box: SavedBox, item: Item) {
+pub fn taken_out(db: State, tx: Tx, staff: Staff, box: SavedBox, item: Item) -> Letter {
   outcome = match box.parcel.minus(item.cutting_id) {
     some(rest) => "Your box now ships by {rest.deadline()}.\n\n{receipt(db, rest)}"
     none => "It was the only cutting in that box, so there's no postage to pay either.\n"
   }
 
   text = "We've taken {item.name} out of your box, and you don't owe anything for it. {outcome}"
-  post(edit db, edit tx, staff, box.buyer_id, "A change to your box", text)
+  written(db, tx, staff, box.buyer_id, "A change to your box", text)
 }
 
-pub fn say_recorded(edit db: State, edit tx: Tx, staff: Staff, buyer_id: Str, entry: Entry) {
+pub fn recorded(db: State, tx: Tx, staff: Staff, buyer_id: Str, entry: Entry) -> Letter {
   text = "We've recorded {entry.kind.noun} of {price(db, entry.amount)}.\n"
-  post(edit db, edit tx, staff, buyer_id, "We've recorded {entry.kind.noun}", text)
+  written(db, tx, staff, buyer_id, "We've recorded {entry.kind.noun}", text)
 }
 
-pub fn say_struck_out(edit db: State, edit tx: Tx, staff: Staff, buyer_id: Str, entry: Entry) {
+pub fn struck_out(db: State, tx: Tx, staff: Staff, buyer_id: Str, entry: Entry) -> Letter {
   what = "{entry.kind.noun} of {price(db, entry.amount)}"
   text = "We've struck out {what}, which was recorded by mistake on {entry.day}.\n"
-  post(edit db, edit tx, staff, buyer_id, "A correction to your balance", text)
+  written(db, tx, staff, buyer_id, "A correction to your balance", text)
 }
 
 fn receipt(db: State, parcel: Parcel) -> Text {
@@ -77,11 +77,16 @@ fn standing(db: State, staff: Staff, buyer_id: Str) -> Text {
   text
 }
 
-fn post(edit db: State, edit tx: Tx, staff: Staff, buyer_id: Str, subject: Str, news: Str) {
+fn written(db: State, tx: Tx, staff: Staff, buyer_id: Str, subject: Str, news: Str) -> Letter {
   text = "{news}\n{standing(db, staff, buyer_id)}"
   to = tx.members.get(buyer_id)?.name else panic("a buyer's account is never removed")
-  letter = Letter { to, shop_name: db.settings.name, subject, text }
-  line_up(edit db.outbox, edit tx, buyer_id, Unsent { letter, mail_key: tx.new_id() })
+  Letter { to, shop_name: db.settings.name, subject, text }
+}
+
+pub fn post(edit outbox: Outbox, edit tx: Tx, buyer_id: Str, letter: Letter) {
+  claim only_adds_letters(old outbox, outbox)
+
+  line_up(edit outbox, edit tx, buyer_id, Unsent { letter, mail_key: tx.new_id() })
 }
 
 fn line_up(edit outbox: Outbox, edit tx: Tx, buyer_id: Str, unsent: Unsent) {

@@ -135,7 +135,8 @@ export mutation record(
   db.ledgers.put(buyer_id, Private(buyer_id, longer))
   remark = Remark { made_by: tx.user_id, note }
   db.remarks.insert((buyer_id, ledger.entries.size), Private(staff_owner, remark))
-  letters.say_recorded(edit db, edit tx, staff, buyer_id, entry)
+  letter = letters.recorded(db, tx, staff, buyer_id, entry)
+  letters.post(edit db.outbox, edit tx, buyer_id, letter)
 }
 
 const changed_entries = "This buyer's entries have changed since you opened this form, so nothing was recorded. Check that yours isn't among them before you send it again."
@@ -187,5 +188,6 @@ export mutation strike_out(
   )
 
   db.ledgers.put(buyer_id, Private(buyer_id, mended))
-  letters.say_struck_out(edit db, edit tx, staff, buyer_id, entry)
+  letter = letters.struck_out(db, tx, staff, buyer_id, entry)
+  letters.post(edit db.outbox, edit tx, buyer_id, letter)
 }

@@ -207,12 +207,7 @@ export mutation mark_shipped(
   id = seen.value.id
   box = unshipped(access.box(db, staff, id))
   current = boxes.shown(db, User.of_staff(staff), id, box)
-  prove if db.shipments.row(id) is none {
-    db.addresses.row(box.buyer_id) is some(home) and home == Private(home.owner, current.address)
-  }
-
   seen.check_unchanged(current, message: changed_box)
-  prove seen.value.address == current.address
   if first_seen is some(first)
       and (first.parcel != current.parcel or first.address != current.address) {
     fail calls.invalid(changed_box).with_code("changed_elsewhere")  // as `check_unchanged` does
@@ -220,8 +215,8 @@ export mutation mark_shipped(
 
   db.boxes.put(id, SavedBox { ..box, stage: :shipped(db.today(tx.now)), is_billed: true })
   db.shipments.put(id, Private(box.buyer_id, Shipment { address: current.address, tracking }))
-  letters.say_shipped(edit db, edit tx, staff, box, tracking)
-  prove db.addresses.row(box.buyer_id) == (old db).addresses.row(box.buyer_id)
+  letter = letters.shipped(db, tx, staff, box, tracking)
+  letters.post(edit db.outbox, edit tx, box.buyer_id, letter)
 }
 
 const changed_box =
@@ -262,6 +257,7 @@ export mutation take_out(
   access.check_may_take_out(staff, tx.user_id, box)
   item = item_in(box, cutting_id)
   remove_from(edit db, box_id, box, cutting_id)
-  letters.say_taken_out(edit db, edit tx, staff, box, item)
+  letter = letters.taken_out(db, tx, staff, box, item)
+  letters.post(edit db.outbox, edit tx, box.buyer_id, letter)
   box.stage is :packing(_) and db.boxes.has(box_id)
 }
