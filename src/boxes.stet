@@ -20,7 +20,10 @@ pub fn shown(db: State, user: User, id: Str, box: SavedBox) -> ShownBox {
     if sent.owner == user.id or access.is_staff(user) {
       sent == Private(sent.owner, Shipment { address: result.address, tracking: result.tracking })
     }
-  } else {
+  }
+
+  // With no shipment that this user can open, it has the buyer's present address.
+  claim if db.shipments.row(id) is none or access.shipment(db, user, id) is none {
     db.addresses.row(box.buyer_id) is some(home) and home == Private(home.owner, result.address)
   }
 

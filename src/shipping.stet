@@ -11,7 +11,7 @@ import ./letters
 import ./roles { Role }
 import ./state { database, SavedBox, Shipment, State }
 import ./statements
-import ./valid { keeps_packed_boxes }
+import ./valid { destination, keeps_packed_boxes }
 
 pub type Tracking = state.Tracking
 
@@ -199,6 +199,12 @@ export mutation mark_shipped(
     db.boxes.row(seen.value.id) is some(box)
       and db.addresses.row(box.buyer_id) is some(home)
       and home == Private(home.owner, seen.value.address)
+  }
+
+  // The same, in the terms that the rules use.
+  claim if succeeds and staff.role >= Role.staff.rank() {
+    destination(old db, seen.value.id) == seen.value.address
+      and destination(db, seen.value.id) == seen.value.address
   }
 
   claim db.boxes.differs_only_at(old db.boxes, seen.value.id)

@@ -1,6 +1,7 @@
 // What's true of all the saved rows together. state.stet proves that every mutation keeps it true,
 // and checks it on the rows that a new release starts with.
 import server/private_rows
+import ../share/address { Address }
 import ../share/ledger { Entry }
 import ./state { Outbox, SavedBox, State }
 
@@ -47,6 +48,16 @@ pub spec fn keeps_packed_boxes(before: State, after: State) -> Bool {
 pub spec fn entries_of(db: State, buyer_id: Text) -> [Entry] {
   row = db.ledgers.row(buyer_id) else return []
   row.read(private_rows.read_as(row.owner))?.entries else []
+}
+
+// The address that the box's shipment has, or else its buyer's.
+pub spec fn destination(db: State, box_id: Text) -> Address? {
+  if db.shipments.row(box_id) is some(sent) {
+    return sent.read(private_rows.read_as(sent.owner))?.address
+  }
+
+  home = try db.addresses.row((try db.boxes.row(box_id)).buyer_id)
+  copy home.read(private_rows.read_as(home.owner))
 }
 
 // No entry has changed, and nor has which boxes are being packed or have shipped, or what's in
