@@ -1,3 +1,4 @@
+import calls { Seen }
 import server/access_test { Customer }
 import server/scenarios { Reply, TestClient, anonymous }
 import server/two_worlds
@@ -151,7 +152,8 @@ fn set_up_users(name: Str) -> Customer {
   ((clerk, _), (leaver, leaver_id)) =
     (invited("clerk-{name}", :staff), invited("left-{name}", :staff))
   user.send(claiming(listed("Vine")))
-  admin.send(shipping(newest_box(user), tracking: "{name}-tracking"))
+  box = newest_box(user)
+  admin.send(Server.shipping.mark_shipped(Seen.of(box), "{name}-tracking", first_seen: box))
   closed_id = close_with(user, listed("Palm"))
   _ = user.send(Server.boxes.join(closed_id, open_with(user, listed("Fern"))))
   for number in 1..=4 { _ = listed("Moss {number}") }  // The test uses some of these up.
