@@ -338,3 +338,31 @@ test "a refusal for one rise in postage doesn't cover another, whether it's earl
     expect owed_after_press(tab, ann, "Palm") == 13
   })
 }
+
+test "one stop names both a new space and more postage, and her claim then stops no other" {
+  play(() => {
+    (ann, _, vine) = ann_moss_and_vine()
+    tab = ann.open_tab("/")
+    edit_listing(vine, it => it.space = 6)
+    expect owed_after_press(tab, ann, "Vine") == 9
+    expect tab.is_visible(
+      "That wasn't saved, because this has changed since you opened it. Please check it and try again. The postage for Vine has gone up too."
+    )
+    expect owed_after_press(tab, ann, "Vine") == 16
+    expect owed_after_press(tab, ann, "Moss") == 20
+  })
+}
+
+test "a currency that changes before a search stops the first press" {
+  play(() => {
+    (ann, _) = (buyer("ann"), listed("Moss"))
+    tab = ann.open_tab("/")
+    change_settings(it => it.currency = :gbp)
+    wait(2s)
+    search_and_clear(tab)
+    expect owed_after_press(tab, ann, "Moss") == 0 and open_box_of(ann) == "no box"
+    expect tab.is_visible("Not added, as this has changed since you first saw it.")
+    expect owed_after_press(tab, ann, "Moss") == 9
+    expect tab.texts(css(".total")) == ["Total £9.00"]
+  })
+}

@@ -2,9 +2,11 @@
 import test_tabs { BrowserTab, css }
 import server/scenarios { anonymous, wait }
 import ./account { signed_in }
+import ./addresses { buyer }
+import ./boxes { newest_box }
 import ./main { play }
+import ./sale { claiming }
 import ./stock { listed, names_on_sale }
-import ./sale
 
 with scenarios, test_tabs
 
@@ -90,5 +92,18 @@ test "what's typed while a copy is being listed isn't lost" {
     wait(10s)
     expect names_on_sale() == ["Fern", "Fern"]
     expect tab.address() == screen and tab.value("Price in USD") == "40"
+  })
+}
+
+test "a claimed cutting can be copied, and stays in its buyer's box" {
+  play(() => {
+    (ann, fern) = (buyer("ann"), listed("Fern"))
+    ann.send(claiming(fern))
+    tab = signed_in("admin").open_tab("/cuttings/{fern.id}")
+    expect on_sale_after(tab, "List another like it") == ["4.00"] and names_on_sale() == ["Fern"]
+    expect tab.is_visible("Another one is on sale. This is the new one.")
+    expect tab.address() == "/cuttings/{ann.send(Server.sale.listings())[0].id}"
+    parcel = newest_box(ann).parcel
+    expect parcel.items.map(it => it.cutting_id) == [fern.id] and parcel.total() == 9
   })
 }

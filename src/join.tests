@@ -176,3 +176,17 @@ test "neither another buyer nor the maker can join someone's boxes, to each othe
     expect ann.send(Server.boxes.mine()) == before
   })
 }
+
+test "a cutting that's left alone in a joined box is posted at the open one's rates" {
+  play(() => {
+    (ann, moss) = (buyer("ann"), listed("Moss"))
+    change_settings(it => it.sizes[0].postage = 3)
+    closed_id = close_with(ann, listed("Fern"))
+    change_settings(it => it.sizes[0].postage = 6)
+    open_id = open_with(ann, moss)
+    _ = ann.send(Server.boxes.join(closed_id, open_id))
+    ann.send(Server.boxes.put_back(open_id, moss.id))
+    expect ann.send(Server.boxes.mine()).map(it => it.parcel.total()) == [10]
+    expect open_box_of(ann) == "Fern: Small 6.00 by 2027-03-08"
+  })
+}

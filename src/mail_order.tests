@@ -8,6 +8,7 @@ import ./main { play, play_from_before_outbox }
 import ./payments { account_for, pay, striking_out }
 import ./sale { claiming }
 import ./shipping { buyer_with_box, shipping }
+import ./shop { change_settings }
 import ./stock { listed }
 
 with scenarios
@@ -192,5 +193,24 @@ test "whatever the relay and the server do, each buyer is mailed every balance, 
     set_peer("smtp", :ok, optional: true)
     wait(30m)
     for who, name in names { expect balances_mailed(name, since) == wanted[who] }
+  })
+}
+
+test "an email that waits keeps the shop's name, the balance and how to pay from when it was written" {
+  play(() => {
+    change_settings(it => it.payment_note = "Pay in acorns.")
+    (_, since) = (buyer_with_box("ann"), checkpoint())
+    set_peer("smtp", :down)
+    pay("ann", 4)
+    change_settings(it => (it.name, it.payment_note) = ("Fernery", "Pay in cash."))
+    pay("ann", 1)
+    wait(1m)
+    set_peer("smtp", :ok)
+    wait(20m)
+    expect balances_mailed("ann", since) == ["You owe 5.00 USD in all.", "You owe 4.00 USD in all."]
+    mails = since.outgoing_calls("MAIL ann@example.com")
+    expect mails.map(it => it.header("from"))
+      == ["Keep My Box Open <app@example.com>", "Fernery <app@example.com>"]
+    expect mails[0].body.contains("Pay in acorns.") and mails[1].body.contains("Pay in cash.")
   })
 }

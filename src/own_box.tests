@@ -4,6 +4,7 @@ import server/scenarios { TestClient, checkpoint, wait }
 import ./account { signed_in }
 import ./addresses { move_to }
 import ./boxes { newest_box }
+import ./join { close_with, open_with }
 import ./main { play }
 import ./payments { orchid }
 import ./people { invited }
@@ -68,5 +69,25 @@ test "the maker can take a cutting out of their own box on a later day" {
     wait(24h)
     _ = maker.send(Server.shipping.take_out(newest_box(maker).id, vine.id))
     expect open_box_of(maker) == "no box"
+  })
+}
+
+test "joining doesn't let a helper remove yesterday's cutting, and they can ship their own box" {
+  play(() => {
+    ((sam, _), fern, moss) = (invited("sam", :staff), listed("Fern"), listed("Moss"))
+    expect move_to(sam, "1 Sam Street").status() == 200
+    closed_id = close_with(sam, fern)
+    wait(24h)
+    id = open_with(sam, moss)
+    _ = sam.send(Server.boxes.join(closed_id, id))
+    expect owed_by(sam) == "13.00"
+    expect sam.send(Server.boxes.put_back(id, fern.id)) fails e
+      and e.message.contains("on the day that it's claimed")
+    expect sam.send(Server.shipping.take_out(id, fern.id)) fails e and e.message == refusal
+    sam.send(Server.boxes.put_back(id, moss.id))
+    expect owed_by(sam) == "9.00"
+    sam.send(shipping(newest_box(sam)))
+    expect sam.send(Server.shipping.take_out(id, fern.id)) fails e
+      and e.message == "That box has already shipped."
   })
 }

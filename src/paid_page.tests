@@ -4,10 +4,11 @@ import server/scenarios { wait }
 import ./account { signed_in }
 import ./addresses { buyer }
 import ./boxes { newest_box }
+import ./join { ann_with_two_boxes }
 import ./main { play, play_from_before_payments }
 import ./payments { orchid, pay }
 import ./sale { claiming }
-import ./shipping { buyer_with_box }
+import ./shipping { buyer_with_box, shipping }
 import ./stock { listed }
 import ./statements
 
@@ -110,5 +111,18 @@ test "a box that shipped before there were balances reads neither way" {
     expect tab.texts(css("tbody tr")) == ["ann Mar 1, 2027 Fern $9.00"]
     tab.click("ann")
     expect tab.is_visible("Print slip") and tab.count(css(".paid")) == 0
+  })
+}
+
+test "a paid box that's being packed owes again once its buyer's other box has shipped" {
+  play(() => {
+    ((ann, closed_id, _), maker) = (ann_with_two_boxes(), signed_in("admin"))
+    maker.send(Server.shipping.start_packing(closed_id))
+    pay("ann", 9)
+    tab = maker.open_tab("/shipping/{closed_id}")
+    expect tab.texts(css(".paid")) == ["Paid"]
+    maker.send(shipping(newest_box(ann)))
+    wait(3s)
+    expect tab.texts(css(".paid")) == ["Owes $9.00"]
   })
 }
