@@ -5,6 +5,7 @@ import ../share/cutting { Details }
 import ../share/money { Currency, Money }
 import ../share/parcel { Item, Parcel }
 import ../share/quote { quote }
+import ../share/stops { Stop }
 import ./access
 import ./state { Cutting, SavedBox, State }
 import ./valid { keeps_debts, keeps_packed_boxes }
@@ -43,7 +44,7 @@ export query my_parcel(user: User?, db: State) -> Parcel? by anyone { open_parce
 
 // Puts a cutting in the caller's open box, or in a new one. `postage_shown` is how much the page
 // said that this would add to their postage. `seen_before` is the listing as the page showed it
-// earlier, if the buyer may still be going by that.
+// earlier, if the buyer may still be going by that (see share/stops.stet).
 export mutation claim_cutting(
   user: User,
   edit db: State,
@@ -85,7 +86,10 @@ export mutation claim_cutting(
   id = seen.value.id
   var cutting = access.cutting_on_sale(db, user, id)
   seen.check_unchanged(listing(db, id, cutting), message: changed_listing)
-  if seen_before is some(earlier) { seen.check_unchanged(earlier, message: changed_earlier) }
+  if seen_before is some(earlier) and earlier != seen.value {
+    fail Stop.changed.refusal(changed_earlier)
+  }
+
   if access.address(db, user, user.id) is none {
     fail calls.invalid("Tell us where to send your box first.").with_code("no_address")
   }
@@ -137,9 +141,9 @@ fn agreed_parcel(db: State, user: User, open: Parcel?, item: Item, postage_shown
       ""
     }
 
-    fail calls.invalid(
+    fail Stop.postage_rose.refusal(
       "{cause}The postage for {item.name} has gone up since you saw it, so it wasn't added. Check the new postage, and add it again if you still want it."
-    ).with_code("postage_rose")
+    )
   }
 
   offer.parcel

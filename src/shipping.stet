@@ -4,6 +4,7 @@ import server/backend { Request, Staff, Tx, User }
 import server/private_rows { Private }
 import server/saved_state
 import ../share/money { Money }
+import ../share/stops { Stop }
 import ./access
 import ./account
 import ./boxes { ShownBox, item_in, remove_from, unshipped }
@@ -164,9 +165,9 @@ export mutation stop_packing(staff: Staff, edit db: State, id: Text) {
   db.shipments.remove(id)
 }
 
-// `seen` has the contents and the address that the maker confirmed. If the buyer has changed either
-// since, the box isn't shipped. Their dialog follows the box, and they may have packed from what it
-// listed as it opened. So the same goes for `first_seen`, which is the box as it was then.
+// `seen` has the contents and the address that staff confirmed. If the buyer has changed either
+// since, the box isn't shipped. The same goes for `first_seen`, which is the box as the dialog
+// showed it earlier, since they may have packed from that (see share/stops.stet).
 // allow(mass-assignment): The addresses in those two are only compared.
 export mutation mark_shipped(
   staff: Staff,
@@ -185,8 +186,8 @@ export mutation mark_shipped(
         == Private(box.buyer_id, Shipment { address: seen.value.address, tracking })
   }
 
-  claim if succeeds and first_seen is some(first) {
-    first.parcel == seen.value.parcel and first.address == seen.value.address
+  claim if succeeds and first_seen is some(earlier) {
+    earlier.parcel == seen.value.parcel and earlier.address == seen.value.address
   }
 
   // A box that was being packed goes to the address on its slip, wherever its buyer lives now.
@@ -214,9 +215,9 @@ export mutation mark_shipped(
   box = unshipped(access.box(db, staff, id))
   current = boxes.shown(db, User.of_staff(staff), id, box)
   seen.check_unchanged(current, message: changed_box)
-  if first_seen is some(first)
-      and (first.parcel != current.parcel or first.address != current.address) {
-    fail calls.invalid(changed_box).with_code("changed_elsewhere")  // as `check_unchanged` does
+  if first_seen is some(earlier)
+      and (earlier.parcel != current.parcel or earlier.address != current.address) {
+    fail Stop.changed.refusal(changed_box)
   }
 
   db.boxes.put(id, SavedBox { ..box, stage: :shipped(db.today(tx.now)), is_billed: true })

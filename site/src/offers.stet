@@ -1,16 +1,17 @@
 // What each listing would do to the buyer's box, and the button that claims it.
-import calls { Seen }
+import calls { CallError, Seen }
 import icons { Icon }
 import widgets/dialog
 import widgets/toasts
 import ../../share/money { Money }
 import ../../share/parcel { Parcel }
 import ../../share/quote { Quote }
+import ../../share/stops { stop_in }
 import ../../src/addresses
 import ../../src/sale { Listing }
 import ../../src/shop { Shop }
 import ./address_form { AddressForm }
-import ./costs { Cost, Costs, quote_for }
+import ./costs { Answer, Cost, Costs, quote_for }
 import ./words
 
 // The listings that would go in the open box without moving it to a larger size.
@@ -79,30 +80,21 @@ view Effects(offer: Quote, shop: Shop) {
 // A claim, with the extra postage that the buyer has agreed to, and the box that it should make.
 pub type Request { seen: Seen<Listing>, seen_before: Listing?, postage: Money, expected: Parcel }
 
-type Answer = accepted(id: Text, expected: Parcel) | changed(id: Text) | postage_rose(id: Text)
-
 // Makes a screen's claims, and has one stopped if its cost has changed since the screen showed it.
-// `calls.deciding_on` isn't enough: it goes with its card, and it takes whatever comes with a
-// save's answer for the buyer's own change. `drawn` are those of the `listings` that are on the
-// screen.
+// The screen holds this, since a card goes whenever a search hides it. `drawn` are those of the
+// `listings` that are on the screen.
 pub helper claiming(listings: List<Listing>, drawn: List<Listing>, open: Parcel?, shop: Shop) {
   var costs = Costs {}
 
   // An answer has to be read against the box that came with it, which only a task is given.
-  var answers: List<Answer> = []
+  var answers: List<(Text, Answer)> = []
 
   task follow {
     restart on listings, drawn, open, shop, @answers.is_empty()
 
-    @costs.follow(listings, open, shop)
-    @costs.show(drawn, open, shop)
-    for answer in @answers.take() {
-      match answer {
-        :accepted(id, expected) => @costs.cover_claim(id, expected, open, shop)
-        :changed(id) => @costs.cover_change(id)
-        :postage_rose(id) => @costs.cover_rises(id)
-      }
-    }
+    @costs.refresh(listings, open, shop)
+    @costs.add_new(drawn, open, shop)
+    for (id, answer) in @answers.take() { @costs.follow_answer(id, answer, open, shop) }
   }
 
   pub fn request(seen: Seen<Listing>, offer: Quote) -> Request {
@@ -115,17 +107,23 @@ pub helper claiming(listings: List<Listing>, drawn: List<Listing>, open: Parcel?
     Request { seen, seen_before, postage, expected } = request
     (id, name) = (seen.value.id, seen.value.details.name)
     await Server.sale.claim_cutting(seen, postage, seen_before: seen_before) catch refusal {
-      if refusal.code == "postage_rose" { @answers.push(:postage_rose(id)) }
-      if refusal.code != "changed_elsewhere" { fail refusal }
-      @answers.push(:changed(id))
-      if seen_before is none or @costs.by_id.get(id)?.has_risen() != true { fail refusal }
+      // A stop for a new price or space names the postage too, so that one press answers for both.
+      are_both_new = seen_before is not none and @costs.by_id.get(id)?.has_risen() == true
+      (answer, told): (Answer, CallError) = match stop_in(refusal) {
+        none => fail refusal
+        some(:postage_rose) => (:postage_rose, refusal)
+        some(:changed) if are_both_new => (
+          :changed_and_postage_rose,
+          calls.invalid("{refusal.message} The postage for {name} has gone up too."),
+        )
+        some(:changed) => (:changed, refusal)
+      }
 
-      // One press answers for both.
-      @answers.push(:postage_rose(id))
-      fail calls.invalid("{refusal.message} The postage for {name} has gone up too.")
+      @answers.push((id, answer))
+      fail told
     }
 
-    @answers.push(:accepted(id, expected))
+    @answers.push((id, :accepted(expected)))
     toasts.show("{name} is in your box.", kind: :success)
   }
 }

@@ -1,7 +1,9 @@
+// The button that marks a box shipped, and its dialog.
 import calls
 import icons { Icon }
 import widgets/dialog
 import widgets/toasts
+import ../../share/stops { stop_in }
 import ../../src/boxes { ShownBox }
 import ../../src/shipping { Order, Tracking }
 import ../../src/shop { Shop }
@@ -17,12 +19,12 @@ pub view ShipButton(order: Order, shop: Shop, on.ask: Bool) {
   live is_due = order.box.parcel.deadline() <= shop.today
   var is_asking = false
 
-  // The box as it was when the dialog opened, or last stopped a press. `decision` isn't enough,
-  // since it takes whatever comes with a save's answer or a sign-in for this person's own change.
+  // The box as it was when the dialog opened, or last stopped a press. share/stops.stet says why
+  // `decision` isn't enough.
   var first_seen: ShownBox? = none
 
   // A handler can't do this after a refusal, since it keeps the `order` that it began with.
-  task take_a_look {
+  task note_first_seen {
     run while @is_asking and @first_seen is none
 
     @first_seen = order.box
@@ -35,7 +37,7 @@ pub view ShipButton(order: Order, shop: Shop, on.ask: Bool) {
 
   fn ship(tracking: Tracking) {
     await Server.shipping.mark_shipped(@decision.seen, tracking, first_seen: @first_seen) catch e {
-      if e.code == "changed_elsewhere" { @first_seen = none }
+      if stop_in(e) == :changed { @first_seen = none }
       fail e
     }
 
