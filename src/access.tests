@@ -2,18 +2,15 @@ import calls { Seen }
 import server/access_test { Customer }
 import server/scenarios { Reply, TestClient, anonymous }
 import server/two_worlds
-import ./account { joined, signed_in }
-import ./addresses { buyer, move_to }
-import ./boxes { newest_box }
-import ./join { close_with, open_with }
+import ./boxes
+import ./fixtures {
+  buyer, buyer_with_box, claiming, close_with, invited, joined, listed, marking_shipped, move_to,
+  newest_box, open_with, recording, signed_in, start_packing_for,
+}
 import ./main { play }
-import ./packing { start_packing_for }
-import ./payments { recording }
-import ./people { invited }
+import ./people
 import ./photos { photographing }
-import ./sale { claiming }
-import ./shipping { buyer_with_box, shipping }
-import ./stock { listed }
+import ./shipping
 
 // This fails if a user can see or change what's another's, or use what's only for staff. It finds
 // each export by itself. What the app is meant to share is listed here.
@@ -103,7 +100,7 @@ test "no other buyer or visitor can tell whether someone's box has shipped" with
       owner: copy ann,
       outsiders: [copy bo, anonymous()],
       () => ann.post_call(Server.boxes.close(box.id)),
-      () => maker.post_call(shipping(box, tracking: "AB123")),
+      () => maker.post_call(marking_shipped(box, tracking: "AB123")),
     )
     expect bo.send(Server.boxes.put_back(box.id, box.parcel.items[0].cutting_id)) fails _
   })

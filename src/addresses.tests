@@ -1,21 +1,9 @@
 import test_tabs
-import server/scenarios { Reply, TestClient }
-import ./account { joined }
+import server/scenarios
+import ./fixtures { buyer, joined }
 import ./main { play }
 
 with scenarios
-
-pub fn move_to(person: TestClient, lines: Str, recipient: Str = "The Owner") -> Reply {
-  saved = person.send(Server.addresses.mine())
-  person.post_call(Server.addresses.save(Edit.of(saved, some(Address { recipient, lines }))))
-}
-
-// Someone who has joined and given their address.
-pub fn buyer(name: Str) -> TestClient {
-  person = joined(name)
-  expect move_to(person, "1 {name} Street", recipient: name).status() == 200
-  person
-}
 
 test "a buyer saves an address, and changes it" with test_tabs {
   play(() => {

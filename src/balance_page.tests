@@ -1,17 +1,12 @@
 // A balance, as its buyer sees it.
 import test_tabs { BrowserTab, css }
 import server/scenarios { wait }
-import ./account { joined, signed_in }
-import ./addresses { buyer }
-import ./boxes { newest_box }
+import ./boxes
+import ./fixtures {
+  buyer, buyer_with_box, change_settings, claiming, id_of, invited, joined, listed, marking_shipped,
+  newest_box, orchid, pay, recording, reference_of, signed_in, striking_out,
+}
 import ./main { play, play_from_before_payments }
-import ./payments { orchid, pay, recording, striking_out }
-import ./people { id_of, invited }
-import ./references { reference_of }
-import ./sale { claiming }
-import ./shipping { buyer_with_box, shipping }
-import ./shop { change_settings }
-import ./stock { listed }
 
 with scenarios, test_tabs
 
@@ -43,7 +38,7 @@ test "a buyer's box and balance follow what they claim, pay and put back" {
 test "each of a buyer's boxes reads for itself, and the open one does beside the sale too" {
   play(() => {
     ann = buyer_with_box("ann")
-    signed_in("admin").send(shipping(newest_box(ann)))
+    signed_in("admin").send(marking_shipped(newest_box(ann)))
     ann.send(claiming(listed("Moss")))
     ann.send(Server.boxes.close(newest_box(ann).id))
     ann.send(claiming(orchid()))
@@ -109,7 +104,7 @@ test "a balance shows the sums of the boxes and of the money, to its buyer and t
     (ann, _, maker) = (buyer("ann"), buyer_with_box("bo"), signed_in("admin"))
     expect anns_sums() == ["Paid up", "$0.00", "$0.00"]
     ann.send(claiming(listed("Fern")))
-    maker.send(shipping(newest_box(ann)))
+    maker.send(marking_shipped(newest_box(ann)))
     ann.send(claiming(orchid()))
     pay("ann", 90)
     expect anns_sums() == ["In credit $56.00", "$34.00", "$90.00"]

@@ -1,13 +1,10 @@
-import server/scenarios { TestClient, wait }
-import ./addresses { buyer }
+import server/scenarios { wait }
+import ./fixtures {
+  buyer, change_settings, claiming, listed, names_on_sale, newest_box, open_box_of,
+}
 import ./main { play }
-import ./sale { claiming, open_box_of }
-import ./shop { change_settings }
-import ./stock { listed, names_on_sale }
 
 with scenarios
-
-pub fn newest_box(person: TestClient) -> ShownBox { copy person.send(Server.boxes.mine())[0] }
 
 test "a cutting that's put back is on sale again, and the box forgets it" {
   play(() => {

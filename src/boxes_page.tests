@@ -1,14 +1,12 @@
 // A buyer's boxes, as they see them.
 import test_tabs { css, wait }
 import server/scenarios
-import ./account { signed_in }
-import ./addresses { buyer }
+import ./fixtures {
+  buyer, change_settings, claiming, listed, marking_shipped, open_box_of, signed_in,
+  start_packing_for,
+}
 import ./main { play }
-import ./packing { start_packing_for }
-import ./sale { claiming, open_box_of }
-import ./shipping { shipping }
-import ./shop { change_settings }
-import ./stock { listed }
+import ./shipping
 
 with scenarios, test_tabs
 
@@ -87,7 +85,7 @@ test "a buyer sees that their box is being packed, and a claim starts another at
     expect tab.texts(boxes)
       == ["Your open box", "Moss", "Total $9.00", "Being packed", "Fern", "Total $9.00"]
 
-    maker.send(shipping(maker.send(Server.shipping.one(id)).box))
+    maker.send(marking_shipped(maker.send(Server.shipping.one(id)).box))
     wait(3s)
     expect tab.texts(css("summary")) == ["Shipped Mon, Mar 1 Fern $9.00 Owes $9.00"]
     expect open_box_of(ann) == "Moss: Small 5.00 by 2027-03-08"

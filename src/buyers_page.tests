@@ -1,14 +1,10 @@
 // Staff can tell whose each box is, and whether that account is disabled.
 import test_tabs { css }
 import server/scenarios { TestClient, wait }
-import ./account { signed_in }
-import ./addresses { move_to }
-import ./boxes { newest_box }
+import ./fixtures { claiming, invited, listed, marking_shipped, move_to, newest_box, signed_in }
 import ./main { play }
-import ./people { invited }
-import ./sale { claiming }
-import ./shipping { shipping }
-import ./stock { listed }
+import ./people
+import ./shipping
 
 with scenarios, test_tabs
 
@@ -70,7 +66,7 @@ test "whatever staff do, a box shows its own buyer's email, and a mark if it wai
         :start_packing(who) if is_waiting[who] =>
           helper.send(Server.shipping.start_packing(box_ids[who]))
         :ship(who) if is_waiting[who] => {
-          helper.send(shipping(helper.send(Server.shipping.one(box_ids[who])).box))
+          helper.send(marking_shipped(helper.send(Server.shipping.one(box_ids[who])).box))
           is_waiting[who] = false
         }
         else => {}

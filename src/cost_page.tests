@@ -4,15 +4,14 @@ import test_tabs { BrowserTab, css }
 import server/scenarios { TestClient, wait }
 import ../share/cutting { Details }
 import ../share/money { Money, Price }
-import ./account { signed_in }
-import ./addresses { buyer }
-import ./boxes { newest_box }
+import ./fixtures {
+  as_stocked, buyer, change_settings, claiming, listed, newest_box, open_box_of, signed_in,
+  start_packing_for,
+}
 import ./main { play }
-import ./packing { start_packing_for }
-import ./sale { Listing, claiming, open_box_of }
-import ./shop { change_settings }
+import ./sale { Listing }
 import ./statements
-import ./stock { as_stocked, listed }
+import ./stock
 
 with scenarios, test_tabs
 

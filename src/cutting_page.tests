@@ -1,12 +1,9 @@
 // Nothing goes on sale from a cutting's screen while it shows something other than what's saved.
 import test_tabs { BrowserTab, css }
 import server/scenarios { anonymous, wait }
-import ./account { signed_in }
-import ./addresses { buyer }
-import ./boxes { newest_box }
+import ./fixtures { buyer, claiming, listed, names_on_sale, newest_box, signed_in }
 import ./main { play }
-import ./sale { claiming }
-import ./stock { listed, names_on_sale }
+import ./sale
 
 with scenarios, test_tabs
 

@@ -1,14 +1,11 @@
 // Recording and striking out, as staff do it.
 import test_tabs { BrowserTab, css, open_blank_tab }
 import server/scenarios { TestClient, becomes_true, wait }
-import ./account { sign_in_by_form, signed_in }
-import ./boxes { newest_box }
+import ./fixtures {
+  account_for, buyer_with_box, claiming, id_of, invited, marking_shipped, newest_box, orchid, pay,
+  recording, reference_of, sign_in_by_form, signed_in, standing_of,
+}
 import ./main { play }
-import ./payments { account_for, orchid, pay, recording, standing_of }
-import ./people { id_of, invited }
-import ./references { reference_of }
-import ./sale { claiming }
-import ./shipping { buyer_with_box, shipping }
 
 with scenarios, test_tabs
 
@@ -111,7 +108,7 @@ test "a payment is recorded once, and reported as recorded, whatever the network
 test "the maker gives an allowance and strikes out mistakes, which a helper isn't offered" {
   play(() => {
     (ann, maker, (helper, _)) = (buyer_with_box("ann"), signed_in("admin"), invited("sam", :staff))
-    maker.send(shipping(newest_box(ann)))
+    maker.send(marking_shipped(newest_box(ann)))
     pay("ann", 90)
     helper.send(recording("ann", :refund, 81))
     expect anns_entries(helper).count(css("tbody button")) == 0

@@ -3,14 +3,15 @@ import calls { Edit }
 import test_tabs { BrowserTab }
 import server/scenarios { anonymous, wait }
 import ../share/cutting { Details }
-import ./account { joined, signed_in }
-import ./addresses { buyer, move_to }
-import ./boxes { newest_box }
+import ./addresses
+import ./fixtures {
+  buyer, buyer_with_box, change_settings, joined, listed, marking_shipped, move_to, names_on_sale,
+  newest_box, open_box_of, signed_in,
+}
 import ./main { play }
-import ./sale { open_box_of }
-import ./shipping { buyer_with_box, shipping }
-import ./shop { change_settings }
-import ./stock { listed, names_on_sale }
+import ./shipping
+import ./shop
+import ./stock
 
 with scenarios, test_tabs
 
@@ -69,7 +70,7 @@ test "a shipped box's form can overrule a tracking number that was saved meanwhi
   play(() => {
     (ann, maker) = (buyer_with_box("ann"), signed_in("admin"))
     box = newest_box(ann)
-    maker.send(shipping(box))
+    maker.send(marking_shipped(box))
     tracking = Server.shipping.set_tracking(box.id, Edit.of("", "Theirs"))
     tab = maker.open_tab("/shipping/{box.id}")
     overrule(tab, "Tracking number", "Save", () => _ = maker.send(tracking))

@@ -2,37 +2,16 @@
 import calls { ExportCall }
 import server/scenarios { TestClient, checkpoint, wait }
 import ../share/money { Money }
-import ./account { signed_in }
-import ./addresses { buyer, move_to }
-import ./boxes { ShownBox, newest_box }
+import ./boxes { ShownBox }
+import ./fixtures {
+  ann_with_two_boxes, buyer, change_settings, claiming, close_with, invited, listed,
+  marking_shipped, move_to, names_on_sale, newest_box, open_box_of, open_with, signed_in,
+}
 import ./main { play }
-import ./people { invited }
-import ./sale { Listing, claiming, open_box_of }
-import ./shipping { shipping }
-import ./shop { change_settings }
-import ./stock { listed, names_on_sale }
+import ./shipping
+import ./stock
 
 with scenarios
-
-// Has someone claim a cutting and close the box that it's in, and returns that box's id.
-pub fn close_with(person: TestClient, cutting: Listing) -> Text {
-  id = open_with(person, cutting)
-  person.send(Server.boxes.close(id))
-  id
-}
-
-pub fn open_with(person: TestClient, cutting: Listing) -> Text {
-  person.send(claiming(cutting))
-  newest_box(person).id
-}
-
-// Ann, the id of her closed box with Fern, and that of her open one with Moss.
-pub fn ann_with_two_boxes() -> (TestClient, Text, Text) {
-  ann = buyer("ann")
-  closed_id = close_with(ann, listed("Fern"))
-  open_id = open_with(ann, listed("Moss"))
-  (ann, closed_id, open_id)
-}
 
 // Returns the reason that's given, once it has checked that their boxes are as they were.
 fn refusal(person: TestClient, call: ExportCall<Money>) -> Text {
@@ -138,13 +117,13 @@ test "a press that comes too late says why, and doesn't reach a box that has bee
     ((ann, closed_id, open_id), maker) = (ann_with_two_boxes(), signed_in("admin"))
     [open, closed] = ann.send(Server.boxes.mine()) else never
     match meanwhile {
-      :closed_ships => maker.send(shipping(closed))
+      :closed_ships => maker.send(marking_shipped(closed))
       :closed_reopens => {
         ann.send(Server.boxes.close(open_id))
         ann.send(Server.boxes.reopen(closed_id))
       }
       :closed_is_emptied => empty_out(closed)
-      :open_ships => maker.send(shipping(open))
+      :open_ships => maker.send(marking_shipped(open))
       :open_closes => ann.send(Server.boxes.close(open_id))
       :open_is_emptied => empty_out(open)
     }

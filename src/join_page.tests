@@ -1,16 +1,13 @@
 // Joining two boxes, as their buyer and the staff see it.
 import test_tabs { BrowserTab, css }
 import server/scenarios { TestClient, becomes_true, kill, start, wait }
-import ./account { signed_in }
-import ./addresses { buyer }
-import ./boxes { newest_box }
-import ./join { ann_with_two_boxes, close_with }
+import ./boxes
+import ./fixtures {
+  ann_with_two_boxes, buyer, claiming, close_with, invited, listed, newest_box, open_box_of, orchid,
+  pay, signed_in,
+}
 import ./main { play }
-import ./payments { orchid, pay }
-import ./people { invited }
-import ./sale { claiming, open_box_of }
 import ./shipping
-import ./stock { listed }
 
 with scenarios, test_tabs
 

@@ -1,16 +1,12 @@
 import calls { ExportCall }
 import server/scenarios { Checkpoint, checkpoint, last_as_reply, wait }
-import ./account { signed_in }
-import ./boxes { newest_box }
+import ./fixtures {
+  buyer_with_box, change_settings, claiming, id_of, listed, marking_shipped, newest_box, orchid,
+  pay, recording, reference_of, signed_in, start_packing_for, striking_out,
+}
 import ./main { play }
-import ./packing { start_packing_for }
-import ./payments { orchid, pay, recording, striking_out }
-import ./people { id_of }
-import ./references { reference_of }
-import ./sale { claiming }
-import ./shipping { buyer_with_box, shipping }
-import ./shop { change_settings }
-import ./stock { listed }
+import ./people
+import ./shipping
 
 with scenarios
 
@@ -28,7 +24,7 @@ test "a buyer is mailed a receipt when their box ships" {
     ann.send(claiming(listed("Moss", price: 2.5, space: 6)))
     change_settings(it => it.payment_note = "Pay in acorns.")
     since = checkpoint()
-    signed_in("admin").send(shipping(newest_box(ann), tracking: "AB123"))
+    signed_in("admin").send(marking_shipped(newest_box(ann), tracking: "AB123"))
     expect only_mail("ann", since) == [
       "Your box is on its way.",
       "ann's fern: 4.00 USD",
@@ -71,7 +67,7 @@ test "a buyer's account can't be removed, and they're mailed even once it's disa
     expect maker.post_call(Server.people.withdraw(id)).status() == 409
     maker.send(Server.people.set_disabled(id, true))
     since = checkpoint()
-    maker.send(shipping(box))
+    maker.send(marking_shipped(box))
     expect only_mail("ann", since)[0] == "Your box is on its way."
   })
 }
@@ -120,6 +116,6 @@ test "the mails about taking out and shipping give the balance as it is afterwar
     expect mail_for(taking_out).last() == "You're 23.00 USD in credit."
     packed = newest_box(ann)
     ann.send(claiming(listed("Moss", price: 18)))
-    expect mail_for(shipping(packed)).last() == "You're paid up."
+    expect mail_for(marking_shipped(packed)).last() == "You're paid up."
   })
 }

@@ -2,14 +2,12 @@
 import server/scenarios {
   Behavior, Checkpoint, PeerResponse, checkpoint, kill, set_peer, set_peer_behavior, start, wait,
 }
-import ./account { signed_in }
-import ./boxes { newest_box }
+import ./fixtures {
+  account_for, buyer_with_box, change_settings, claiming, listed, marking_shipped, newest_box, pay,
+  signed_in, striking_out,
+}
 import ./main { play, play_from_before_outbox }
-import ./payments { account_for, pay, striking_out }
-import ./sale { claiming }
-import ./shipping { buyer_with_box, shipping }
-import ./shop { change_settings }
-import ./stock { listed }
+import ./shipping
 
 with scenarios
 
@@ -31,7 +29,7 @@ test "an email from an outage goes before one from after it" {
   play(() => {
     (box, since) = (newest_box(buyer_with_box("ann")), checkpoint())
     set_peer("smtp", :down)
-    signed_in("admin").send(shipping(box))
+    signed_in("admin").send(marking_shipped(box))
     wait(5m)
     set_peer("smtp", :ok)
     pay("ann", 9)
@@ -72,7 +70,7 @@ test "emails that are refused for good are logged and never sent, and the next s
     start([])
     wait(10m)
     set_peer("smtp", :ok)
-    signed_in("admin").send(shipping(newest_box(signed_in("ann"))))
+    signed_in("admin").send(marking_shipped(newest_box(signed_in("ann"))))
     wait(20m)
     expect since.outgoing_calls("MAIL").map(it => it.header("subject")) == ["Your box has shipped"]
     expect since.was_logged("gave up on")
@@ -154,7 +152,7 @@ fn tell(name: Str, news: News) -> List<Text> {
       position = entries.find_where(it => not it.is_struck_out) else return []
       maker.send(striking_out(name, position))
     }
-    :shipping => maker.send(shipping(box))
+    :shipping => maker.send(marking_shipped(box))
     :taking_out => _ = maker.send(Server.shipping.take_out(box.id, box.parcel.items[0].cutting_id))
   }
 

@@ -9,17 +9,17 @@ import ../share/money { Price }
 import ../share/parcel { march }
 import ../share/shop_settings { Settings }
 import ../share/sizes { BoxSize, Sizes }
-import ./account { signed_in }
-import ./addresses { buyer, move_to }
 import ./boxes { ShownBox }
+import ./fixtures {
+  as_stocked, buyer, claiming, invited, listed, marking_shipped, move_to, recording, signed_in,
+  standing_of, striking_out,
+}
 import ./main { play }
-import ./payments { recording, standing_of, striking_out }
-import ./people { invited }
-import ./sale { Listing, claiming }
-import ./shipping { shipping }
-import ./stock { as_stocked, listed }
+import ./sale { Listing }
+import ./shipping
 import ./shop
 import ./statements
+import ./stock
 
 type Buyer = Int where 0 <= it < 2
 type Plant = Int where 0 <= it < 6
@@ -320,7 +320,7 @@ fn Sale.apply(self, step: Step, boxes: [ShownBox], houses: [Int]) -> Bool {
       @maker.post_call(Server.shipping.start_packing(nth_box(boxes, nth)?.id else ""))
     :stop_packing(nth) =>
       @maker.post_call(Server.shipping.stop_packing(nth_box(boxes, nth)?.id else ""))
-    :ship(nth) => @maker.post_call(shipping(nth_box(boxes, nth) else return false))
+    :ship(nth) => @maker.post_call(marking_shipped(nth_box(boxes, nth) else return false))
     :set_on_sale(plant, is_on_sale) =>
       @maker.post_call(Server.stock.set_on_sale(as_stocked(@plants[plant]), is_on_sale))
     :set_rates(rates) => @set_rates(rates)

@@ -1,17 +1,15 @@
 // Staff can buy too, but a helper only removes a cutting from their own box as any buyer can.
 import test_tabs { css }
 import server/scenarios { TestClient, checkpoint, wait }
-import ./account { signed_in }
-import ./addresses { move_to }
-import ./boxes { newest_box }
-import ./join { close_with, open_with }
+import ./boxes
+import ./fixtures {
+  claiming, close_with, invited, listed, marking_shipped, move_to, newest_box, open_box_of,
+  open_with, orchid, signed_in,
+}
 import ./main { play }
-import ./payments { orchid }
-import ./people { invited }
-import ./sale { Listing, claiming, open_box_of }
-import ./shipping { shipping }
+import ./sale { Listing }
+import ./shipping
 import ./statements
-import ./stock { listed }
 
 with scenarios
 
@@ -42,7 +40,7 @@ test "a helper can't take a cutting out of their own box, but another helper can
 
     _ = tess.send(Server.shipping.take_out(id, dear.id))
     expect owed_by(sam) == "9.00"
-    sam.send(shipping(newest_box(sam)))
+    sam.send(marking_shipped(newest_box(sam)))
     moss = listed("Moss")
     sam.send(claiming(moss))
     expect sam.send(Server.shipping.take_out(newest_box(sam).id, moss.id)) fails _
@@ -86,7 +84,7 @@ test "joining doesn't let a helper remove yesterday's cutting, and they can ship
     expect sam.send(Server.shipping.take_out(id, fern.id)) fails e and e.message == refusal
     sam.send(Server.boxes.put_back(id, moss.id))
     expect owed_by(sam) == "9.00"
-    sam.send(shipping(newest_box(sam)))
+    sam.send(marking_shipped(newest_box(sam)))
     expect sam.send(Server.shipping.take_out(id, fern.id)) fails e
       and e.message == "That box has already shipped."
   })

@@ -1,23 +1,15 @@
 // Locking a box while it's packed.
 import calls { Edit }
-import server/scenarios { TestClient, kill, start }
-import ./account { signed_in }
-import ./addresses { buyer, move_to }
-import ./boxes { Stage, newest_box }
+import server/scenarios { kill, start }
+import ./boxes { Stage }
+import ./fixtures {
+  buyer, buyer_with_box, claiming, invited, listed, marking_shipped, move_to, newest_box,
+  open_box_of, signed_in, start_packing_for,
+}
 import ./main { play }
-import ./people { invited }
-import ./sale { claiming, open_box_of }
-import ./shipping { buyer_with_box, shipping }
-import ./stock { listed }
+import ./shipping
 
 with scenarios
-
-// Has the maker start packing someone's newest box, and returns its id.
-pub fn start_packing_for(person: TestClient) -> Text {
-  id = newest_box(person).id
-  signed_in("admin").send(Server.shipping.start_packing(id))
-  id
-}
 
 test "a buyer can't add to a box that's being packed, put anything back, close it or reopen it" {
   play(() => {
@@ -52,7 +44,7 @@ test "a box keeps the address that it had when packing began, and other boxes fo
     start([])
     expect helper.send(Server.shipping.one(id)).box == packed
 
-    helper.send(shipping(packed))
+    helper.send(marking_shipped(packed))
     expect ann.send(Server.boxes.mine()).map(box => box.address.lines)
       == ["2 New Road", "1 ann Street"]
   })
@@ -115,7 +107,7 @@ test "a buyer can't start or stop packing any box, and nobody can once it has sh
     box = newest_box(ann)
     call = each(Server.shipping.start_packing(box.id), Server.shipping.stop_packing(box.id))
     for person in [copy ann, bo] { expect person.send(call) fails e and e.kind is :forbidden }
-    maker.send(shipping(box))
+    maker.send(marking_shipped(box))
     as_shipped = newest_box(ann)
     expect maker.send(call) fails e and e.message == "That box has already shipped."
     expect newest_box(ann) == as_shipped

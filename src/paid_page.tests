@@ -1,15 +1,13 @@
 // Each box reads "Paid" or what it owes.
 import test_tabs { BrowserTab, css }
 import server/scenarios { wait }
-import ./account { signed_in }
-import ./addresses { buyer }
-import ./boxes { newest_box }
-import ./join { ann_with_two_boxes }
+import ./boxes
+import ./fixtures {
+  ann_with_two_boxes, buyer, buyer_with_box, claiming, listed, marking_shipped, newest_box, orchid,
+  pay, signed_in,
+}
 import ./main { play, play_from_before_payments }
-import ./payments { orchid, pay }
-import ./sale { claiming }
-import ./shipping { buyer_with_box, shipping }
-import ./stock { listed }
+import ./shipping
 import ./statements
 
 with scenarios, test_tabs
@@ -121,7 +119,7 @@ test "a paid box that's being packed owes again once its buyer's other box has s
     pay("ann", 9)
     tab = maker.open_tab("/shipping/{closed_id}")
     expect tab.texts(css(".paid")) == ["Paid"]
-    maker.send(shipping(newest_box(ann)))
+    maker.send(marking_shipped(newest_box(ann)))
     wait(3s)
     expect tab.texts(css(".paid")) == ["Owes $9.00"]
   })

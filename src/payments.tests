@@ -1,38 +1,16 @@
-import calls { ExportCall }
-import server/scenarios { TestClient, checkpoint, kill, start, wait }
-import ./account { joined, signed_in }
-import ./addresses { buyer, move_to }
-import ./boxes { newest_box }
+import server/scenarios { checkpoint, kill, start, wait }
+import ./boxes
+import ./fixtures {
+  account_for, buyer, buyer_with_box, change_settings, claiming, id_of, invited, joined, listed,
+  marking_shipped, move_to, newest_box, orchid, pay, recording, signed_in, standing_of,
+  start_packing_for, striking_out,
+}
 import ./main { play, play_from_before_payments }
-import ./packing { start_packing_for }
-import ./people { id_of, invited }
-import ./sale { Listing, claiming }
-import ./shipping { buyer_with_box, shipping }
-import ./shop { change_settings }
-import ./stock { listed }
+import ./people
+import ./shipping
+import ./statements
 
 with scenarios
-
-pub fn account_for(name: Str) -> Account {
-  maker = signed_in("admin")
-  maker.send(Server.payments.one(id_of(maker, name)))
-}
-
-// The call that a form would make, if it were opened now.
-pub fn recording(name: Str, kind: EntryKind, amount: Amount, note: Str = "") -> ExportCall<()> {
-  Server.payments.record(Seen.of(account_for(name).revision), kind, amount, note)
-}
-
-pub fn pay(name: Str, amount: Amount) { signed_in("admin").send(recording(name, :payment, amount)) }
-
-// Someone's balance, and then what each box owes, in the order that money covers them.
-pub fn standing_of(person: TestClient) -> Text {
-  balance = person.send(Server.statements.mine()).balance
-  boxes = balance.shares.map(it => "{it.owed} of {it.bill.total}").join(", ")
-  "owes {balance.owed}, credit {balance.credit} [{boxes}]"
-}
-
-pub fn orchid() -> Listing { listed("Orchid", price: 20, space: 6, wait_days: 2) }
 
 test "a paid box owes again as it grows, and credit outlives it and goes toward the next" {
   play(() => {
@@ -78,7 +56,7 @@ test "a dead cutting is refunded once the maker has given an allowance, which a 
   play(() => {
     (ann, maker, (helper, _)) = (buyer_with_box("ann"), signed_in("admin"), invited("sam", :staff))
     pay("ann", 9)
-    maker.send(shipping(newest_box(ann)))
+    maker.send(marking_shipped(newest_box(ann)))
     expect helper.send(recording("ann", :refund, 4)) fails e and e.kind is :invalid
     expect helper.send(recording("ann", :allowance, 4)) fails e and e.kind is :forbidden
     maker.send(recording("ann", :allowance, 4))
@@ -136,13 +114,9 @@ test "a box that shipped before there were balances is outside them, and a waiti
     (ann, bo) = (signed_in("ann"), signed_in("bo"))
     expect ann.send(Server.boxes.mine()).map(it => it.parcel.total()) == [25, 9]
     expect standing_of(ann) == "owes 25.00, credit 0.00 [25.00 of 25.00]"
-    signed_in("admin").send(shipping(newest_box(bo)))
+    signed_in("admin").send(marking_shipped(newest_box(bo)))
     expect standing_of(bo) == "owes 32.00, credit 0.00 [32.00 of 32.00]"
   })
-}
-
-pub fn striking_out(name: Str, position: Int) -> ExportCall<()> {
-  Server.payments.strike_out(id_of(signed_in("admin"), name), position)
 }
 
 test "the maker strikes out mistakes, which stay listed, unless refunds would then be too much" {

@@ -1,13 +1,11 @@
 // The staff's list of who owes and who's in credit.
 import test_tabs { BrowserTab, css }
 import server/scenarios { wait }
-import ./account { joined, signed_in }
+import ./fixtures {
+  buyer_with_box, claiming, id_of, invited, joined, orchid, pay, reference_of, signed_in,
+}
 import ./main { play, play_from_before_payments }
-import ./payments { orchid, pay }
-import ./people { id_of, invited }
-import ./references { reference_of }
-import ./sale { claiming }
-import ./shipping { buyer_with_box }
+import ./people
 
 with scenarios, test_tabs
 

@@ -1,11 +1,8 @@
 import codec
 import test_tabs { becomes_true, css }
 import server/scenarios { anonymous }
-import ./account { signed_in }
-import ./addresses { buyer }
+import ./fixtures { buyer, claiming, listed, signed_in }
 import ./main { play }
-import ./sale { claiming }
-import ./stock { listed }
 
 with scenarios
 

@@ -2,14 +2,12 @@
 import test_tabs { css, in_row }
 import server/scenarios { TestClient, wait }
 import ../share/money { Money }
-import ./account { signed_in }
-import ./addresses { buyer }
-import ./boxes { newest_box }
+import ./boxes
+import ./fixtures {
+  buyer, change_settings, claiming, listed, marking_shipped, names_on_sale, newest_box, signed_in,
+}
 import ./main { play }
-import ./sale { claiming }
-import ./shipping { shipping }
-import ./shop { change_settings }
-import ./stock { listed, names_on_sale }
+import ./shipping
 
 with scenarios, test_tabs
 
@@ -21,7 +19,7 @@ fn Elsewhere.happen_to(self, ann: TestClient) {
   match self {
     :nothing => {}
     :start_packing => maker.send(Server.shipping.start_packing(box.id))
-    :ship => maker.send(shipping(box))
+    :ship => maker.send(marking_shipped(box))
     :take_out => _ = maker.send(Server.shipping.take_out(box.id, box.parcel.items[0].cutting_id))
     :raise_postage => change_settings(it => it.sizes[0].postage = 7)
     :close => ann.send(Server.boxes.close(box.id))

@@ -1,17 +1,9 @@
 import test_tabs { css }
 import server/saved_state
 import server/scenarios { kill, start }
-import ./account { joined, signed_in }
-import ./addresses { move_to }
-import ./boxes { newest_box }
+import ./fixtures { buyer_with_box, invited, joined, move_to, newest_box, reference_of, signed_in }
 import ./main { play, play_from_before_payments }
-import ./people { invited }
-import ./shipping { buyer_with_box }
-
-pub fn reference_of(name: Str) -> Text {
-  everyone = signed_in("admin").send(Server.people.list())
-  copy (everyone.first_where(it => it.email == "{name}@example.com") else never).reference
-}
+import ./people
 
 fn all_references() -> List<Text> {
   signed_in("admin").send(Server.people.list()).map(it => it.reference)

@@ -1,24 +1,14 @@
-import calls { Edit, ExportCall }
+import calls { Edit }
 import test_tabs { open_tab }
-import server/scenarios { TestClient, anonymous, wait }
-import ./account { join_by_form, joined, signed_in }
-import ./addresses { buyer }
+import server/scenarios { anonymous, wait }
+import ./fixtures {
+  as_stocked, buyer, change_settings, claiming, join_by_form, joined, listed, names_on_sale,
+  open_box_of, signed_in,
+}
 import ./main { play }
-import ./shop { change_settings }
-import ./stock { as_stocked, listed, names_on_sale }
+import ./stock
 
 with scenarios
-
-pub fn claiming(cutting: Listing, postage_shown: Money = 99) -> ExportCall<()> {
-  Server.sale.claim_cutting(Seen.of(cutting), postage_shown)
-}
-
-// Someone's open box in a line: its contents, its size, its postage and its last shipping day.
-pub fn open_box_of(person: TestClient) -> Text {
-  parcel = person.send(Server.sale.my_parcel()) else return "no box"
-  names = parcel.items.map(item => item.name).join(", ")
-  "{names}: {parcel.size().name} {parcel.postage()} by {parcel.deadline()}"
-}
 
 test "a visitor sees the sale, joins, and is brought back to it" with test_tabs {
   play(() => {

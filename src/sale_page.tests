@@ -3,12 +3,13 @@ import calls { Edit }
 import test_tabs { BrowserTab, css, in_row, open_tab, wait }
 import server/scenarios
 import ../share/cutting { Details }
-import ./account { joined, signed_in }
-import ./addresses { buyer }
+import ./addresses
+import ./fixtures {
+  as_stocked, buyer, change_settings, claiming, joined, listed, open_box_of, signed_in,
+}
 import ./main { play }
-import ./sale { Listing, claiming, open_box_of }
-import ./shop { change_settings }
-import ./stock { as_stocked, listed }
+import ./sale { Listing }
+import ./stock
 
 with scenarios, test_tabs
 

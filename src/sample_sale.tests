@@ -3,17 +3,15 @@ import test_tabs { css }
 import server/scenarios { TestClient, wait }
 import ../share/cutting { Details, Kind }
 import ../share/money { Price }
-import ./account { joined, signed_in }
-import ./addresses { move_to }
-import ./boxes { newest_box }
+import ./boxes
+import ./fixtures {
+  change_settings, claiming, id_of, joined, listed, marking_shipped, move_to, newest_box, pay,
+  recording, signed_in, start_packing_for, striking_out,
+}
 import ./main { play }
-import ./packing { start_packing_for }
-import ./payments { pay, recording, striking_out }
-import ./people { id_of }
-import ./sale { claiming }
-import ./shipping { shipping }
-import ./shop { change_settings }
-import ./stock { listed }
+import ./people
+import ./sale
+import ./stock
 
 table Sample | title: Str              | kind: Kind | price: Price | space: Int | wait_days: Int | note: Str {
   cushion    | "Cushion moss"          | :moss      | 4.5          | 2          | 21             | "A palm-sized pad, rinsed and free of pests."
@@ -52,7 +50,7 @@ fn stock_the_shop() {
 pub fn run_the_sale() -> TestClient {
   stock_the_shop()
   ann = buyer_of("Ann", [:mood, :oakleaf])
-  signed_in("admin").send(shipping(newest_box(ann), tracking: "RR123456785GB"))
+  signed_in("admin").send(marking_shipped(newest_box(ann), tracking: "RR123456785GB"))
   claim_all(ann, [:cushion, :lemon])
   bartholomew = buyer_of("Bartholomew", [:sinningia])
   wait(24h)
@@ -130,7 +128,7 @@ test "every screen fits on a phone when each text is one word of the longest len
     _ = move_to(ann, word(400), recipient: word(100))
     ann.send(claiming(listed(word(80))))
     sent = newest_box(ann)
-    maker.send(shipping(sent, tracking: word(100)))
+    maker.send(marking_shipped(sent, tracking: word(100)))
     ann.send(claiming(listed(word(80))))
     packed_id = start_packing_for(ann)
     _ = move_to(ann, word(399), recipient: word(100))

@@ -1,16 +1,13 @@
 // Shipping can't be undone, so a press is stopped if the box isn't what its dialog first listed.
 import test_tabs { BrowserTab, css }
 import server/scenarios { TestClient, wait }
-import ./account { sign_in_by_form, signed_in }
-import ./addresses { buyer, move_to }
-import ./boxes { newest_box }
-import ./join { ann_with_two_boxes }
+import ./account
+import ./boxes
+import ./fixtures {
+  ann_with_two_boxes, buyer_with_box, claiming, invited, listed, move_to, newest_box, recording,
+  sign_in_by_form, signed_in,
+}
 import ./main { play }
-import ./payments { recording }
-import ./people { invited }
-import ./sale { claiming }
-import ./shipping { buyer_with_box }
-import ./stock { listed }
 
 with scenarios, test_tabs
 

@@ -1,26 +1,13 @@
-import calls { ExportCall }
-import server/scenarios { TestClient, wait }
-import ./account { signed_in }
-import ./addresses { buyer, move_to }
-import ./boxes { newest_box }
+import server/scenarios { wait }
+import ./boxes
+import ./fixtures {
+  as_stocked, buyer_with_box, claiming, invited, listed, marking_shipped, move_to, names_on_sale,
+  newest_box, open_box_of, signed_in, start_packing_for,
+}
 import ./main { play }
-import ./packing { start_packing_for }
-import ./people { invited }
-import ./sale { claiming, open_box_of }
-import ./stock { as_stocked, listed, names_on_sale }
+import ./stock
 
 with scenarios
-
-pub fn shipping(box: ShownBox, tracking: Tracking = "") -> ExportCall<()> {
-  Server.shipping.mark_shipped(Seen.of(box), tracking)
-}
-
-// Someone who has a box with one cutting in it, which is named after them.
-pub fn buyer_with_box(name: Str, wait_days: Int = 7) -> TestClient {
-  person = buyer(name)
-  person.send(claiming(listed("{name}'s fern", wait_days: wait_days)))
-  person
-}
 
 fn queue() -> List<Text> {
   signed_in("admin").send(Server.shipping.waiting()).map(it => it.buyer)
@@ -35,7 +22,7 @@ test "boxes are in order of deadline, then closed before open, and then oldest f
     di.send(Server.boxes.close(newest_box(di).id))
     ann.send(claiming(listed("Orchid", wait_days: 2)))
     expect queue() == ["ann", "di", "bo", "cy"]
-    signed_in("admin").send(shipping(newest_box(ann)))
+    signed_in("admin").send(marking_shipped(newest_box(ann)))
     expect queue() == ["di", "bo", "cy"]
   })
 }
@@ -58,7 +45,7 @@ test "nothing changes a shipped box, and the next claim starts a new one" {
   play(() => {
     (ann, (helper, _)) = (buyer_with_box("ann"), invited("sam", :staff))
     box = newest_box(ann)
-    helper.send(shipping(box))
+    helper.send(marking_shipped(box))
     as_shipped = newest_box(ann)
 
     (id, fern_id, reason) =
@@ -71,7 +58,7 @@ test "nothing changes a shipped box, and the next claim starts a new one" {
       expect ann.send(call) fails e and e.message == reason
     }
 
-    for call in [shipping(box), shipping(as_shipped)] {
+    for call in [marking_shipped(box), marking_shipped(as_shipped)] {
       expect helper.send(call) fails e and e.message == reason
     }
 
@@ -96,7 +83,7 @@ test "a box isn't shipped if its contents or its address have changed since the 
       move_to(ann, "2 New Road")
     }
 
-    expect signed_in("admin").send(shipping(packed)) fails e and e.message == changed_box
+    expect signed_in("admin").send(marking_shipped(packed)) fails e and e.message == changed_box
     expect queue() == ["ann"]
   })
 }
@@ -107,7 +94,7 @@ test "an overdue box can still be added to and shipped, and keeps the address th
     wait(72h)
     ann.send(claiming(listed("Moss"), postage_shown: 0))
     expect open_box_of(ann) == "ann's fern, Moss: Small 5.00 by 2027-03-02"
-    signed_in("admin").send(shipping(newest_box(ann), tracking: "AB123"))
+    signed_in("admin").send(marking_shipped(newest_box(ann), tracking: "AB123"))
     _ = move_to(ann, "2 New Road")
     box = newest_box(ann)
     expect box.stage is :shipped(day) and "{day}" == "2027-03-04"
@@ -132,7 +119,7 @@ test "a buyer can't ship a box or take from it, even their own, or see the queue
   play(() => {
     ann = buyer_with_box("ann")
     box = newest_box(ann)
-    expect ann.send(shipping(box)) fails e and e.kind is :forbidden
+    expect ann.send(marking_shipped(box)) fails e and e.kind is :forbidden
     expect ann.send(Server.shipping.take_out(box.id, box.parcel.items[0].cutting_id)) fails e
       and e.kind is :forbidden
     expect ann.send(Server.shipping.waiting()) fails e and e.kind is :forbidden

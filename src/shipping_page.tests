@@ -1,15 +1,12 @@
 // The boxes, as the maker sees them.
 import test_tabs { css, open_tab, wait }
 import server/scenarios
-import ./account { sign_in_by_form, signed_in }
-import ./addresses { move_to }
-import ./boxes { newest_box }
+import ./boxes
+import ./fixtures {
+  buyer_with_box, claiming, listed, marking_shipped, move_to, newest_box, open_box_of, reference_of,
+  sign_in_by_form, signed_in, start_packing_for,
+}
 import ./main { play }
-import ./packing { start_packing_for }
-import ./references { reference_of }
-import ./sale { claiming, open_box_of }
-import ./shipping { buyer_with_box, shipping }
-import ./stock { listed }
 
 with scenarios, test_tabs
 
@@ -107,10 +104,10 @@ test "shipped boxes are listed for the maker and for their buyer, and so are the
     expect tab.is_visible("Nothing has shipped yet.")
     tab.close()
 
-    maker.send(shipping(newest_box(bo)))
+    maker.send(marking_shipped(newest_box(bo)))
     wait(24h)
     ann.send(claiming(listed("Moss", price: 2.5)))
-    maker.send(shipping(newest_box(ann), tracking: "AB123"))
+    maker.send(marking_shipped(newest_box(ann), tracking: "AB123"))
     ann.send(claiming(listed("Vine")))
     office = maker.open_tab("/shipping?tab=shipped")
     expect office.texts(css("tbody tr")) == [
@@ -151,7 +148,7 @@ test "a printed slip has the box's address, contents and total, and none of the 
     ann.send(claiming(listed("Orchid", price: 20, space: 6, wait_days: 2)))
     (is_packed, is_shipped) = (each(false, true), each(false, true))
     if is_packed { _ = start_packing_for(ann) }
-    if is_shipped { maker.send(shipping(newest_box(ann))) }
+    if is_shipped { maker.send(marking_shipped(newest_box(ann))) }
     _ = move_to(ann, "2 New Road", recipient: "Ann Ames")
     tab = maker.open_tab("/shipping/{newest_box(ann).id}")
     tab.resize(720, 1000)  // about the width of a sheet of paper

@@ -1,18 +1,9 @@
 import test_tabs { css }
 import server/scenarios { anonymous, wait }
-import ./account { joined, signed_in }
+import ./fixtures { change_settings, invited, joined, signed_in }
 import ./main { play }
-import ./people { invited }
 
 with scenarios
-
-pub fn change_settings(change: fn(edit Settings)) {
-  maker = signed_in("admin")
-  saved = maker.send(Server.shop.settings())
-  var wanted = copy saved
-  change(edit wanted)
-  _ = maker.send(Server.shop.save_settings(Edit.of(saved, wanted)))
-}
 
 test "the maker renames the shop and changes its sizes" with test_tabs {
   play(() => {

@@ -1,16 +1,13 @@
 // What ships is what's on the slip.
 import test_tabs { BrowserTab, css }
 import server/scenarios { TestClient, wait }
-import ./account { signed_in }
-import ./addresses { buyer, move_to }
-import ./boxes { ShownBox, newest_box }
+import ./boxes { ShownBox }
+import ./fixtures {
+  buyer, buyer_with_box, claiming, invited, listed, marking_shipped, move_to, newest_box, pay,
+  signed_in, start_packing_for,
+}
 import ./main { play }
-import ./packing { start_packing_for }
-import ./payments { pay }
-import ./people { invited }
-import ./sale { claiming }
-import ./shipping { buyer_with_box, shipping }
-import ./stock { listed }
+import ./shipping
 
 with scenarios, test_tabs
 
@@ -42,7 +39,7 @@ test "a box ships as its slip was printed, though its buyer then claims more or 
     }
 
     expect reply.status() == 200
-    maker.send(shipping(maker.send(Server.shipping.one(id)).box))
+    maker.send(marking_shipped(maker.send(Server.shipping.one(id)).box))
     wait(3s)
     expect tab.is_visible("Shipped Mon, Mar 1") and slip(tab) == printed
   })
@@ -88,7 +85,7 @@ test "a sheet says that its box can still change, or else nothing that its buyer
       tab.click(css("dialog button", text: "Start packing"))
     }
 
-    if is_shipped { maker.send(shipping(newest_box(ann))) }
+    if is_shipped { maker.send(marking_shipped(newest_box(ann))) }
     wait(3s)
     can_change = sheet_says(tab, "This box can still change")
     expect can_change == not (is_packed or is_shipped)

@@ -1,35 +1,11 @@
 import test_tabs { BrowserTab, css }
-import server/scenarios { anonymous }
-import ../share/cutting { Kind, Name, Space, WaitDays }
-import ../share/money { Price }
+import server/scenarios
+import ../share/cutting { Name }
 import ../share/sizes { BoxSize }
-import ./account { joined, signed_in }
+import ./fixtures { as_stocked, change_settings, joined, listed, names_on_sale, signed_in }
 import ./main { play }
-import ./sale { Listing }
-import ./shop { change_settings }
 
 with scenarios
-
-// The maker lists a cutting.
-pub fn listed(
-  name: Name,
-  kind: Kind = :fern,
-  price: Price = 4,
-  space: Space = 1,
-  wait_days: WaitDays = 7,
-) -> Listing {
-  details = Details { name, kind, description: "", price, space, wait_days }
-  id = signed_in("admin").send(Server.stock.add(details))
-  copy anonymous().send(Server.sale.listings()).first_where(it => it.id == id) else never
-}
-
-pub fn names_on_sale() -> List<Text> {
-  anonymous().send(Server.sale.listings()).map(listing => listing.details.name)
-}
-
-pub fn as_stocked(listing: Listing) -> Seen<Stocked> {
-  Seen.of(signed_in("admin").send(Server.stock.one(listing.id)))
-}
 
 fn fill_in(tab: BrowserTab, space: Str) {
   tab.type("Name", "Lemon button fern")

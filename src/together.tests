@@ -4,18 +4,17 @@ import tasks
 import test_tabs { css }
 import server/scenarios { becomes_true, kill, start, wait }
 import ../share/cutting { Details }
-import ./account { signed_in }
-import ./addresses { buyer }
-import ../share/address { Address }
-import ./boxes { newest_box }
-import ./join { ann_with_two_boxes, close_with, open_with }
+import ./addresses
+import ./boxes
+import ./fixtures {
+  account_for, ann_with_two_boxes, buyer, buyer_with_box, claiming, close_with, invited, listed,
+  marking_shipped, names_on_sale, newest_box, open_box_of, open_with, pay, recording, signed_in,
+  standing_of, start_packing_for, striking_out,
+}
 import ./main { play }
-import ./packing { start_packing_for }
-import ./payments { account_for, pay, recording, standing_of, striking_out }
-import ./people { invited }
-import ./sale { claiming, open_box_of }
-import ./shipping { buyer_with_box, shipping }
-import ./stock { listed, names_on_sale }
+import ./shipping
+import ./stock
+import ../share/address { Address }
 
 with scenarios
 
@@ -50,7 +49,10 @@ test "if a claim races with shipping, just one succeeds, and no box leaves witho
   play(() => {
     simulate(only: [], () => {
       (ann, maker, moss) = (buyer_with_box("ann"), signed_in("admin"), listed("Moss"))
-      attempts = [(copy ann, claiming(moss, postage_shown: 0)), (maker, shipping(newest_box(ann)))]
+      attempts = [
+        (copy ann, claiming(moss, postage_shown: 0)),
+        (maker, marking_shipped(newest_box(ann))),
+      ]
       worked = tasks.map_index(2, i => attempts[i].0.post_call(attempts[i].1).status() == 200)
       box = newest_box(ann)
       expect worked[0] != worked[1]
@@ -104,7 +106,10 @@ test "if joining races with shipping either box, just one succeeds, and each cut
     ((ann, closed_id, open_id), maker) = (ann_with_two_boxes(), signed_in("admin"))
     box = copy ann.send(Server.boxes.mine())[at]
     simulate(only: [], () => {
-      calls = [ann.new_call(Server.boxes.join(closed_id, open_id)), maker.new_call(shipping(box))]
+      calls = [
+        ann.new_call(Server.boxes.join(closed_id, open_id)),
+        maker.new_call(marking_shipped(box)),
+      ]
       worked = tasks.map_index(2, i => calls[i].send().status() == 200)
       boxes = ann.send(Server.boxes.mine())
       expect worked[0] != worked[1] and boxes.size == (if worked[0] { 1 } else { 2 })
@@ -201,7 +206,7 @@ test "a buyer whose box has just shipped isn't surprised by new postage" with te
     tab = ann.open_tab("/")
     tab.set_network(:late_request(2s))
     tab.click("Add Moss to my box")
-    maker.send(shipping(newest_box(ann)))
+    maker.send(marking_shipped(newest_box(ann)))
     tab.set_network(:ok)
     wait(10s)
     expect tab.has_text(css("body"), "The postage for Moss has gone up since you saw it")
@@ -216,7 +221,7 @@ test "postage that rose on the screen just before a press isn't charged unasked"
     (ann, maker, _) = (buyer_with_box("ann"), signed_in("admin"), listed("Moss"))
     tab = ann.open_tab("/")
     expect tab.is_visible("Fits, with no extra postage")
-    maker.send(shipping(newest_box(ann)))
+    maker.send(marking_shipped(newest_box(ann)))
     wait(1s)
     tab.click("Add Moss to my box")
     expect open_box_of(ann) == "no box"
@@ -270,7 +275,7 @@ test "a claim is saved once, even if the server crashes or its disk fails" {
 test "open and shipped boxes are as they were after a restart" {
   play(() => {
     (ann, maker) = (buyer_with_box("ann"), signed_in("admin"))
-    maker.send(shipping(newest_box(ann), tracking: "AB123"))
+    maker.send(marking_shipped(newest_box(ann), tracking: "AB123"))
     ann.send(claiming(listed("Moss")))
     before = ann.send(Server.boxes.mine())
     kill()
