@@ -92,23 +92,6 @@ test "a buyer sees that their box is being packed, and a claim starts another at
   })
 }
 
-test "a press that was meant for a box that's now being packed is refused once, and says why" {
-  play(() => {
-    (ann, _) = (buyer("ann"), listed("Moss"))
-    ann.send(claiming(listed("Fern")))
-    tab = ann.open_tab("/")
-    expect tab.is_visible("Fits, with no extra postage")
-    _ = start_packing_for(ann)
-    wait(1s)
-    tab.click("Add Moss to my box")
-    expect tab.has_text(css("body"), "Your box is being packed, so this would start a new one.")
-    expect open_box_of(ann) == "no box"
-    wait(1s)
-    tab.click("Add Moss to my box")
-    expect open_box_of(ann) == "Moss: Small 5.00 by 2027-03-08"
-  })
-}
-
 test "a buyer who moves is told that a box that's being packed still goes to the old address" {
   play(() => {
     ann = buyer("ann")

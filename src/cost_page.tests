@@ -1,15 +1,17 @@
 // Whatever else a buyer's page is doing, they're stopped once if a listing's cost has changed.
 import calls { Edit }
-import test_tabs { BrowserTab, css }
+import test_tabs { BrowserTab, css, in_row }
 import server/scenarios { TestClient, wait }
 import ../share/cutting { Details }
 import ../share/money { Money, Price }
+import ./boxes
 import ./fixtures {
-  as_stocked, buyer, change_settings, claiming, listed, newest_box, open_box_of, signed_in,
-  start_packing_for,
+  as_stocked, buyer, buyer_with_box, change_settings, claiming, listed, marking_shipped,
+  names_on_sale, newest_box, open_box_of, signed_in, start_packing_for,
 }
 import ./main { play }
 import ./sale { Listing }
+import ./shipping
 import ./statements
 import ./stock
 
@@ -48,6 +50,24 @@ fn says_postage_rose(tab: BrowserTab, name: Str) -> Bool {
   tab.has_text(css("body"), "The postage for {name} has gone up")
 }
 
+// ## A new price
+
+test "a price that changed on the screen just before a press isn't charged unasked" {
+  play(() => {
+    (ann, moss) = (buyer("ann"), listed("Moss"))
+    tab = ann.open_tab("/")
+    dearer = Edit.of(moss.details, Details { ..moss.details, price: 9 })
+    _ = signed_in("admin").send(Server.stock.update(moss.id, dearer))
+    wait(1s)
+    expect tab.is_visible("$9.00")
+    tab.click("Add Moss to my box")
+    expect open_box_of(ann) == "no box" and tab.has_text(css("body"), "this has changed since")
+    wait(1s)
+    tab.click("Add Moss to my box")
+    expect newest_box(ann).parcel.total() == 14
+  })
+}
+
 test "a price that changes while a putting back is unanswered stops the first press" {
   play(() => {
     (ann, moss, vine) = ann_moss_and_vine()
@@ -75,6 +95,251 @@ test "a price that changes before a search stops the first press" {
   })
 }
 
+test "a currency that changes before a search stops the first press" {
+  play(() => {
+    (ann, _) = (buyer("ann"), listed("Moss"))
+    tab = ann.open_tab("/")
+    change_settings(it => it.currency = :gbp)
+    wait(2s)
+    search_and_clear(tab)
+    expect owed_after_press(tab, ann, "Moss") == 0 and open_box_of(ann) == "no box"
+    expect tab.is_visible("Not added, as this has changed since you first saw it.")
+    expect owed_after_press(tab, ann, "Moss") == 9
+    expect tab.texts(css(".total")) == ["Total £9.00"]
+  })
+}
+
+test "a price stops one press even if it was changed back, or she had no open box meanwhile" {
+  play(() => {
+    (ann, moss, _) = ann_moss_and_vine()
+    tab = ann.open_tab("/boxes")
+    tab.click("I'm done, close my box")
+    set_price(moss, 40)
+    wait(2s)
+    is_changed_back = each(false, true)
+    if is_changed_back { set_price(moss, 4) }
+    wait(2s)
+    tab.click("Reopen")
+    expect owed_after_press(tab, ann, "Moss") == 9
+    expect owed_after_press(tab, ann, "Moss") == (if is_changed_back { 13 } else { 49 })
+  })
+}
+
+test "a price that changes while its cutting is too big stops a press, even a double one" {
+  play(() => {
+    (ann, _, _) = ann_moss_and_vine()
+    palm = listed("Palm", space: 24)
+    tab = ann.open_tab("/")
+    set_price(palm, 40)
+    wait(2s)
+    search_and_clear(tab)
+    _ = start_packing_for(ann)
+    wait(2s)
+    tab.double_click("Add Palm to my box")
+    expect open_box_of(ann) == "no box"
+    wait(2s)
+    tab.click("Add Palm to my box")
+    expect newest_box(ann).parcel.items.map(it => it.price) == [40]
+  })
+}
+
+test "a price that changes after her press stops just that press" {
+  play(() => {
+    (ann, moss, _) = ann_moss_and_vine()
+    tab = ann.open_tab("/")
+    tab.set_network(:late_request(1s))
+    tab.click("Add Moss to my box")
+    set_price(moss, 40)
+    wait(5s)
+    expect open_box_of(ann) == "Fern: Small 5.00 by 2027-03-08"
+    expect owed_after_press(tab, ann, "Moss") == 49
+  })
+}
+
+// ## More postage
+
+test "a press that was meant for a box that's now being packed is refused once, and says why" {
+  play(() => {
+    (ann, _) = (buyer("ann"), listed("Moss"))
+    ann.send(claiming(listed("Fern")))
+    tab = ann.open_tab("/")
+    expect tab.is_visible("Fits, with no extra postage")
+    _ = start_packing_for(ann)
+    wait(1s)
+    tab.click("Add Moss to my box")
+    expect tab.has_text(css("body"), "Your box is being packed, so this would start a new one.")
+    expect open_box_of(ann) == "no box"
+    wait(1s)
+    tab.click("Add Moss to my box")
+    expect open_box_of(ann) == "Moss: Small 5.00 by 2027-03-08"
+  })
+}
+
+test "postage that rose on the screen just before a press isn't charged unasked" {
+  play(() => {
+    (ann, maker, _) = (buyer_with_box("ann"), signed_in("admin"), listed("Moss"))
+    tab = ann.open_tab("/")
+    expect tab.is_visible("Fits, with no extra postage")
+    maker.send(marking_shipped(newest_box(ann)))
+    wait(1s)
+    tab.click("Add Moss to my box")
+    expect open_box_of(ann) == "no box"
+    expect tab.has_text(css("body"), "The postage for Moss has gone up since you saw it")
+    wait(1s)
+    tab.click("Add Moss to my box")
+    expect open_box_of(ann) == "Moss: Small 5.00 by 2027-03-08"
+  })
+}
+
+test "a buyer whose box has just shipped isn't surprised by new postage" {
+  play(() => {
+    (ann, maker, _) = (buyer_with_box("ann"), signed_in("admin"), listed("Moss"))
+    tab = ann.open_tab("/")
+    tab.set_network(:late_request(2s))
+    tab.click("Add Moss to my box")
+    maker.send(marking_shipped(newest_box(ann)))
+    tab.set_network(:ok)
+    wait(10s)
+    expect tab.has_text(css("body"), "The postage for Moss has gone up since you saw it")
+    expect tab.is_visible("New Small box, $5.00 postage") and open_box_of(ann) == "no box"
+    tab.click("Add Moss to my box")
+    expect open_box_of(ann) == "Moss: Small 5.00 by 2027-03-08"
+  })
+}
+
+test "packing that starts before a search stops one press, which covers every listing" {
+  next = each("Vine", "Moss")
+  play(() => {
+    (ann, _, _) = ann_moss_and_vine()
+    tab = ann.open_tab("/")
+    _ = start_packing_for(ann)
+    wait(2s)
+    search_and_clear(tab)
+    expect owed_after_press(tab, ann, "Vine") == 9 and says_postage_rose(tab, "Vine")
+    expect owed_after_press(tab, ann, next) == 18
+  })
+}
+
+test "a refusal for one rise in postage doesn't cover another, whether it's earlier or later" {
+  is_earlier = each(true, false)
+  play(() => {
+    (ann, _, _) = (buyer("ann"), listed("Vine"), listed("Palm", space: 7))
+    tab = ann.open_tab("/")
+    if is_earlier { change_settings(it => it.sizes[1].postage = 9) }
+    wait(2s)
+    change_settings(it => it.sizes[0].postage = 6)
+    expect owed_after_press(tab, ann, "Vine") == 0
+    if not is_earlier { change_settings(it => it.sizes[1].postage = 9) }
+    expect owed_after_press(tab, ann, "Palm") == 0
+    expect owed_after_press(tab, ann, "Palm") == 13
+  })
+}
+
+// What the maker does, or the buyer does on another device.
+type Elsewhere = nothing | start_packing | ship | take_out | raise_postage | close | claim_another
+
+fn Elsewhere.happen_to(self, ann: TestClient) {
+  (maker, box) = (signed_in("admin"), newest_box(ann))
+  match self {
+    :nothing => {}
+    :start_packing => maker.send(Server.shipping.start_packing(box.id))
+    :ship => maker.send(marking_shipped(box))
+    :take_out => _ = maker.send(Server.shipping.take_out(box.id, box.parcel.items[0].cutting_id))
+    :raise_postage => change_settings(it => it.sizes[0].postage = 7)
+    :close => ann.send(Server.boxes.close(box.id))
+    :claim_another => ann.send(claiming(listed("Vine", space: 2)))
+  }
+}
+
+fn postage_owed(person: TestClient) -> Money {
+  person.send(Server.boxes.mine()).sum(box => box.parcel.postage())
+}
+
+// The moss fits for nothing beside a cutting of 3 spaces, and the palm moves the box up for $3.
+test "a press costs no more postage than was first shown, and the next press is accepted" {
+  set_time_limit(5m)
+  (change, is_open) = (each(Elsewhere.all), each(true, false))
+  (name, space) = each(("Moss", 2), ("Palm", 4))
+  if not is_open and change is :close { return }
+  play(() => {
+    ann = buyer("ann")
+    ann.send(claiming(listed("Fern", space: 3)))
+    if not is_open { ann.send(Server.boxes.close(newest_box(ann).id)) }
+    _ = listed(name, space: space)
+    first_shown: Money = if not is_open { 5 } else if name == "Moss" { 0 } else { 3 }
+    tab = ann.open_tab("/")
+    change.happen_to(ann)
+    wait(3s)
+
+    before = postage_owed(ann)
+    tab.click("Add {name} to my box")
+    expect postage_owed(ann) - before <= first_shown
+
+    // They're only stopped for a rise.
+    if names_on_sale().has(name) {
+      wait(1s)
+      tab.click("Add {name} to my box")
+      expect postage_owed(ann) - before > first_shown
+    }
+  })
+}
+
+test "a rise stops a press even if it only undoes a fall" {
+  play(() => {
+    (ann, _) = (buyer("ann"), listed("Moss"))
+    tab = ann.open_tab("/")
+    ann.send(claiming(listed("Fern")))
+    wait(3s)
+    expect tab.is_visible("Fits, with no extra postage")
+    Elsewhere.ship.happen_to(ann)
+    wait(3s)
+    tab.click("Add Moss to my box")
+    expect names_on_sale() == ["Moss"]
+  })
+}
+
+// ## A buyer's own claims
+
+test "a rise that follows from the buyer's own claim doesn't stop their next" {
+  play(() => {
+    for name in ["Moss", "Fern", "Vine"] { _ = listed(name, space: 3) }
+    ann = buyer("ann")
+    tab = ann.open_tab("/")
+    for name in ["Moss", "Fern"] { tab.click("Add {name} to my box") }
+    expect tab.texts(in_row("Vine", css(".effect"))) == ["Moves up to Medium, $3.00 more postage"]
+    tab.click("Add Vine to my box")
+    expect names_on_sale().is_empty() and postage_owed(ann) == 8
+  })
+}
+
+test "her own claims don't stop her, even if they overlap or the listing is out of sight" {
+  play(() => {
+    (ann, _, _) = ann_moss_and_vine()
+    _ = listed("Big moss", space: 4)
+    tab = ann.open_tab("/")
+    tab.type("Search", "moss")
+    tab.set_network(each(:ok, :late_request(5s), :lost_reply(1)))
+    tab.click("Add Moss to my box")
+    wait(1s)
+    tab.click("Add Big moss to my box")
+    wait(10s)
+    tab.type("Search", "")
+    expect owed_after_press(tab, ann, "Vine") == 24
+  })
+}
+
+test "her own claim doesn't cover a rise that came before it" {
+  play(() => {
+    (ann, _, _) = ann_moss_and_vine()
+    _ = listed("Palm", space: 4)
+    tab = ann.open_tab("/")
+    ann.send(claiming(listed("Ivy", space: 2)))
+    expect owed_after_press(tab, ann, "Moss") == 17
+    expect owed_after_press(tab, ann, "Palm") == 17
+    expect owed_after_press(tab, ann, "Palm") == 24
+  })
+}
+
 test "packing that starts while a claim is unanswered stops the next, and the claim alone doesn't" {
   is_packed = each(true, false)
   play(() => {
@@ -92,16 +357,32 @@ test "packing that starts while a claim is unanswered stops the next, and the cl
   })
 }
 
-test "packing that starts before a search stops one press, which covers every listing" {
-  next = each("Vine", "Moss")
+test "she's stopped if her first box is being packed before she hears that she has it" {
   play(() => {
-    (ann, _, _) = ann_moss_and_vine()
+    (ann, _, _) = (buyer("ann"), listed("Moss"), listed("Vine"))
     tab = ann.open_tab("/")
+    tab.set_network(:lost_reply(1))
+    tab.click("Add Moss to my box")
     _ = start_packing_for(ann)
-    wait(2s)
-    search_and_clear(tab)
-    expect owed_after_press(tab, ann, "Vine") == 9 and says_postage_rose(tab, "Vine")
-    expect owed_after_press(tab, ann, next) == 18
+    wait(10s)
+    expect owed_after_press(tab, ann, "Vine") == 9
+    expect owed_after_press(tab, ann, "Vine") == 18
+  })
+}
+
+// ## Either kind of change, or both
+
+test "one stop names both a new space and more postage, and her claim then stops no other" {
+  play(() => {
+    (ann, _, vine) = ann_moss_and_vine()
+    tab = ann.open_tab("/")
+    edit_listing(vine, it => it.space = 6)
+    expect owed_after_press(tab, ann, "Vine") == 9
+    expect tab.is_visible(
+      "That wasn't saved, because this has changed since you opened it. Please check it and try again. The postage for Vine has gone up too."
+    )
+    expect owed_after_press(tab, ann, "Vine") == 16
+    expect owed_after_press(tab, ann, "Moss") == 20
   })
 }
 
@@ -119,6 +400,18 @@ test "a press that's stopped for a changed listing only covers a rise in postage
 
     expect owed_after_press(tab, ann, "Vine") == 18
     expect owed_after_press(tab, ann, "Moss") == (if is_dearer { 23 } else { 22 })
+  })
+}
+
+test "what changed before the screen first showed a listing stops nothing" {
+  play(() => {
+    (ann, moss, _) = ann_moss_and_vine()
+    tab = ann.open_tab("/?search=vine")
+    set_price(moss, 40)
+    _ = start_packing_for(ann)
+    wait(2s)
+    tab.type("Search", "")
+    expect owed_after_press(tab, ann, "Moss") == 54
   })
 }
 
@@ -220,148 +513,5 @@ test "whatever she's doing, a new price or more postage stops her first press, a
       == (change is :packing | :box_filled)
     if change is :bulkier { expect says_postage_rose(tab, "Vine") }
     expect owed_after_press(tab, ann, "Vine") == before + cost
-  })
-}
-
-test "a price stops one press even if it was changed back, or she had no open box meanwhile" {
-  play(() => {
-    (ann, moss, _) = ann_moss_and_vine()
-    tab = ann.open_tab("/boxes")
-    tab.click("I'm done, close my box")
-    set_price(moss, 40)
-    wait(2s)
-    is_changed_back = each(false, true)
-    if is_changed_back { set_price(moss, 4) }
-    wait(2s)
-    tab.click("Reopen")
-    expect owed_after_press(tab, ann, "Moss") == 9
-    expect owed_after_press(tab, ann, "Moss") == (if is_changed_back { 13 } else { 49 })
-  })
-}
-
-test "a price that changes while its cutting is too big stops a press, even a double one" {
-  play(() => {
-    (ann, _, _) = ann_moss_and_vine()
-    palm = listed("Palm", space: 24)
-    tab = ann.open_tab("/")
-    set_price(palm, 40)
-    wait(2s)
-    search_and_clear(tab)
-    _ = start_packing_for(ann)
-    wait(2s)
-    tab.double_click("Add Palm to my box")
-    expect open_box_of(ann) == "no box"
-    wait(2s)
-    tab.click("Add Palm to my box")
-    expect newest_box(ann).parcel.items.map(it => it.price) == [40]
-  })
-}
-
-test "a price that changes after her press stops just that press" {
-  play(() => {
-    (ann, moss, _) = ann_moss_and_vine()
-    tab = ann.open_tab("/")
-    tab.set_network(:late_request(1s))
-    tab.click("Add Moss to my box")
-    set_price(moss, 40)
-    wait(5s)
-    expect open_box_of(ann) == "Fern: Small 5.00 by 2027-03-08"
-    expect owed_after_press(tab, ann, "Moss") == 49
-  })
-}
-
-test "what changed before the screen first showed a listing stops nothing" {
-  play(() => {
-    (ann, moss, _) = ann_moss_and_vine()
-    tab = ann.open_tab("/?search=vine")
-    set_price(moss, 40)
-    _ = start_packing_for(ann)
-    wait(2s)
-    tab.type("Search", "")
-    expect owed_after_press(tab, ann, "Moss") == 54
-  })
-}
-
-test "her own claims don't stop her, even if they overlap or the listing is out of sight" {
-  play(() => {
-    (ann, _, _) = ann_moss_and_vine()
-    _ = listed("Big moss", space: 4)
-    tab = ann.open_tab("/")
-    tab.type("Search", "moss")
-    tab.set_network(each(:ok, :late_request(5s), :lost_reply(1)))
-    tab.click("Add Moss to my box")
-    wait(1s)
-    tab.click("Add Big moss to my box")
-    wait(10s)
-    tab.type("Search", "")
-    expect owed_after_press(tab, ann, "Vine") == 24
-  })
-}
-
-test "her own claim doesn't cover a rise that came before it" {
-  play(() => {
-    (ann, _, _) = ann_moss_and_vine()
-    _ = listed("Palm", space: 4)
-    tab = ann.open_tab("/")
-    ann.send(claiming(listed("Ivy", space: 2)))
-    expect owed_after_press(tab, ann, "Moss") == 17
-    expect owed_after_press(tab, ann, "Palm") == 17
-    expect owed_after_press(tab, ann, "Palm") == 24
-  })
-}
-
-test "she's stopped if her first box is being packed before she hears that she has it" {
-  play(() => {
-    (ann, _, _) = (buyer("ann"), listed("Moss"), listed("Vine"))
-    tab = ann.open_tab("/")
-    tab.set_network(:lost_reply(1))
-    tab.click("Add Moss to my box")
-    _ = start_packing_for(ann)
-    wait(10s)
-    expect owed_after_press(tab, ann, "Vine") == 9
-    expect owed_after_press(tab, ann, "Vine") == 18
-  })
-}
-
-test "a refusal for one rise in postage doesn't cover another, whether it's earlier or later" {
-  is_earlier = each(true, false)
-  play(() => {
-    (ann, _, _) = (buyer("ann"), listed("Vine"), listed("Palm", space: 7))
-    tab = ann.open_tab("/")
-    if is_earlier { change_settings(it => it.sizes[1].postage = 9) }
-    wait(2s)
-    change_settings(it => it.sizes[0].postage = 6)
-    expect owed_after_press(tab, ann, "Vine") == 0
-    if not is_earlier { change_settings(it => it.sizes[1].postage = 9) }
-    expect owed_after_press(tab, ann, "Palm") == 0
-    expect owed_after_press(tab, ann, "Palm") == 13
-  })
-}
-
-test "one stop names both a new space and more postage, and her claim then stops no other" {
-  play(() => {
-    (ann, _, vine) = ann_moss_and_vine()
-    tab = ann.open_tab("/")
-    edit_listing(vine, it => it.space = 6)
-    expect owed_after_press(tab, ann, "Vine") == 9
-    expect tab.is_visible(
-      "That wasn't saved, because this has changed since you opened it. Please check it and try again. The postage for Vine has gone up too."
-    )
-    expect owed_after_press(tab, ann, "Vine") == 16
-    expect owed_after_press(tab, ann, "Moss") == 20
-  })
-}
-
-test "a currency that changes before a search stops the first press" {
-  play(() => {
-    (ann, _) = (buyer("ann"), listed("Moss"))
-    tab = ann.open_tab("/")
-    change_settings(it => it.currency = :gbp)
-    wait(2s)
-    search_and_clear(tab)
-    expect owed_after_press(tab, ann, "Moss") == 0 and open_box_of(ann) == "no box"
-    expect tab.is_visible("Not added, as this has changed since you first saw it.")
-    expect owed_after_press(tab, ann, "Moss") == 9
-    expect tab.texts(css(".total")) == ["Total £9.00"]
   })
 }

@@ -1,9 +1,8 @@
 // What happens between people: races, screens that are out of date, lost replies and crashes.
 import calls { Edit }
 import tasks
-import test_tabs { css }
+import test_tabs
 import server/scenarios { becomes_true, kill, start, wait }
-import ../share/cutting { Details }
 import ./addresses
 import ./boxes
 import ./fixtures {
@@ -13,7 +12,6 @@ import ./fixtures {
 }
 import ./main { play }
 import ./shipping
-import ./stock
 import ../share/address { Address }
 
 with scenarios
@@ -197,54 +195,6 @@ test "of two buyers who both see a cutting, the slower is told that it's gone" w
     ann.click("Add Fern to my box")
     expect becomes_true(10s, () => bo.is_visible("Someone else has just claimed Fern."))
     expect ann.is_visible("Your open box") and not bo.is_visible("Your open box")
-  })
-}
-
-test "a buyer whose box has just shipped isn't surprised by new postage" with test_tabs {
-  play(() => {
-    (ann, maker, _) = (buyer_with_box("ann"), signed_in("admin"), listed("Moss"))
-    tab = ann.open_tab("/")
-    tab.set_network(:late_request(2s))
-    tab.click("Add Moss to my box")
-    maker.send(marking_shipped(newest_box(ann)))
-    tab.set_network(:ok)
-    wait(10s)
-    expect tab.has_text(css("body"), "The postage for Moss has gone up since you saw it")
-    expect tab.is_visible("New Small box, $5.00 postage") and open_box_of(ann) == "no box"
-    tab.click("Add Moss to my box")
-    expect open_box_of(ann) == "Moss: Small 5.00 by 2027-03-08"
-  })
-}
-
-test "postage that rose on the screen just before a press isn't charged unasked" with test_tabs {
-  play(() => {
-    (ann, maker, _) = (buyer_with_box("ann"), signed_in("admin"), listed("Moss"))
-    tab = ann.open_tab("/")
-    expect tab.is_visible("Fits, with no extra postage")
-    maker.send(marking_shipped(newest_box(ann)))
-    wait(1s)
-    tab.click("Add Moss to my box")
-    expect open_box_of(ann) == "no box"
-    expect tab.has_text(css("body"), "The postage for Moss has gone up since you saw it")
-    wait(1s)
-    tab.click("Add Moss to my box")
-    expect open_box_of(ann) == "Moss: Small 5.00 by 2027-03-08"
-  })
-}
-
-test "a price that changed on the screen just before a press isn't charged unasked" with test_tabs {
-  play(() => {
-    (ann, moss) = (buyer("ann"), listed("Moss"))
-    tab = ann.open_tab("/")
-    dearer = Edit.of(moss.details, Details { ..moss.details, price: 9 })
-    _ = signed_in("admin").send(Server.stock.update(moss.id, dearer))
-    wait(1s)
-    expect tab.is_visible("$9.00")
-    tab.click("Add Moss to my box")
-    expect open_box_of(ann) == "no box" and tab.has_text(css("body"), "this has changed since")
-    wait(1s)
-    tab.click("Add Moss to my box")
-    expect newest_box(ann).parcel.total() == 14
   })
 }
 
