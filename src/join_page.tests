@@ -1,6 +1,6 @@
-// Joining two boxes, as their buyer and the staff see it.
+// Joining two boxes, as their buyer sees it. ship_dialog.tests has what staff are told.
 import test_tabs { BrowserTab, css }
-import server/scenarios { TestClient, becomes_true, kill, start, wait }
+import server/scenarios { becomes_true, kill, start, wait }
 import ./boxes
 import ./fixtures {
   ann_with_two_boxes, buyer, claiming, close_with, invited, listed, newest_box, open_box_of, orchid,
@@ -124,67 +124,5 @@ test "boxes are joined once, and the saving is told, whatever the network does" 
     wait(10s)
     expect ann.send(Server.boxes.mine()).size == 1
     expect open_box_of(ann) == "Moss, Fern: Small 5.00 by 2027-03-08"
-  })
-}
-
-const gone = "That box has been joined to another or emptied, so it's gone."
-
-fn ship_dialog(staff: TestClient, box_id: Str, is_in_queue: Bool = true) -> BrowserTab {
-  if not is_in_queue {
-    own_screen = staff.open_tab("/shipping/{box_id}")
-    own_screen.click("Ship ann's box")
-    return own_screen
-  }
-
-  queue = staff.open_tab("/shipping")
-  queue.click(css(".queued:has([href='/shipping/{box_id}']) button", text: "Ship"))
-  queue
-}
-
-test "staff who have a Ship dialog open for either box are told, and nothing ships" {
-  is_in_queue = each(true, false)
-  play(() => {
-    (ann, closed_id, open_id) = ann_with_two_boxes()
-    makers = ship_dialog(signed_in("admin"), open_id, is_in_queue: is_in_queue)
-    helpers = ship_dialog(invited("sam", :staff).0, closed_id, is_in_queue: is_in_queue)
-    _ = ann.send(Server.boxes.join(closed_id, open_id))
-    wait(1m)
-    expect not helpers.is_visible("Mark shipped")
-    expect helpers.is_visible(if is_in_queue { "ann's box wasn't shipped. {gone}" } else { gone })
-    makers.click("Mark shipped")
-    expect makers.has_text(css("dialog"), "has changed since")
-    expect makers.texts(css(".packed li")) == ["Moss", "Fern"]
-    expect ann.send(Server.boxes.mine()).map(it => it.stage) == [:open]
-  })
-}
-
-test "they're told too if they had pressed before their page heard of the joining" {
-  play(() => {
-    ((ann, closed_id, open_id), is_open) = (ann_with_two_boxes(), each(true, false))
-    tab = ship_dialog(signed_in("admin"), if is_open { open_id } else { closed_id })
-    tab.set_network(:late_request(2s))
-    tab.click("Mark shipped")
-    _ = ann.send(Server.boxes.join(closed_id, open_id))
-    tab.set_network(:ok)
-    wait(4s)
-    expect tab.has_text(css("body"), if is_open { "This box has changed since" } else { gone })
-    expect ann.send(Server.boxes.mine()).map(it => it.stage) == [:open]
-  })
-}
-
-test "the queue doesn't say that a box is gone once its dialog is dismissed, or if it has shipped" {
-  play(() => {
-    (ann, closed_id, open_id) = ann_with_two_boxes()
-    tab = ship_dialog(signed_in("admin"), closed_id)
-    if each(true, false) { tab.click("Not yet") } else { tab.press("escape") }
-    _ = ann.send(Server.boxes.join(closed_id, open_id))
-    wait(3s)
-    expect tab.count(css(".queued")) == 1 and not tab.screen().contains(gone)
-
-    tab.reload()  // Otherwise the first press would be stopped, since the open box has changed.
-    tab.click("Ship ann's box")
-    tab.click("Mark shipped")
-    wait(3s)
-    expect tab.is_visible("ann's box is marked as shipped.") and not tab.screen().contains(gone)
   })
 }

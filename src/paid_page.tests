@@ -89,18 +89,6 @@ test "an unpaid box ships after a warning, is paid first, and its slip says noth
   })
 }
 
-test "a payment that comes while the Ship dialog is open ends its warning, and doesn't stop it" {
-  play(() => {
-    (ann, tab) = (buyer_with_box("ann"), signed_in("admin").open_tab("/shipping"))
-    tab.click("Ship ann's box")
-    pay("ann", 9)
-    wait(3s)
-    expect not tab.has_text(css("dialog"), "owes")
-    tab.click("Mark shipped")
-    expect newest_box(ann).stage is :shipped(_)
-  })
-}
-
 test "a box that shipped before there were balances reads neither way" {
   play_from_before_payments(() => {
     tab = signed_in("admin").open_tab("/shipping")

@@ -1,11 +1,12 @@
-// Shipping can't be undone, so a press is stopped if the box isn't what its dialog first listed.
+// The Ship dialog. Shipping can't be undone, so a press is stopped if the box isn't what the dialog
+// first listed.
 import test_tabs { BrowserTab, css }
 import server/scenarios { TestClient, wait }
 import ./account
 import ./boxes
 import ./fixtures {
-  ann_with_two_boxes, buyer_with_box, claiming, invited, listed, move_to, newest_box, recording,
-  sign_in_by_form, signed_in,
+  ann_with_two_boxes, buyer_with_box, claiming, invited, listed, move_to, newest_box, pay,
+  recording, sign_in_by_form, signed_in,
 }
 import ./main { play }
 
@@ -28,6 +29,57 @@ fn start_packing_bos(tab: BrowserTab) {
 fn end_session(tab: BrowserTab) {
   signed_in("admin").send(Server.account.change_password("a-password", "another-password"))
   wait(5s)
+}
+
+// ## What it says
+
+test "the maker is warned about shipping an open box early, and ships it" {
+  play(() => {
+    ann = buyer_with_box("ann")
+    tab = signed_in("admin").open_tab("/")
+    tab.click("To ship")
+    tab.click("Ship ann's box")
+    expect tab.has_text(css("dialog"), "This box is still open, and could wait until Mon, Mar 8.")
+    expect tab.texts(css("dialog address")) == ["ann 1 ann Street"]
+    tab.type("Tracking number, if there is one", "AB123")
+    tab.click("Mark shipped")
+    expect tab.is_visible("No boxes are waiting") and newest_box(ann).tracking == "AB123"
+
+    tab.visit("/shipping/{newest_box(ann).id}")
+    expect tab.is_visible("Shipped Mon, Mar 1") and not tab.is_visible("Take out ann's fern")
+    tab.type("Tracking number", "AB124")
+    tab.click("Save")
+    expect newest_box(ann).tracking == "AB124"
+  })
+}
+
+test "a payment that comes while the Ship dialog is open ends its warning, and doesn't stop it" {
+  play(() => {
+    (ann, tab) = (buyer_with_box("ann"), signed_in("admin").open_tab("/shipping"))
+    tab.click("Ship ann's box")
+    pay("ann", 9)
+    wait(3s)
+    expect not tab.has_text(css("dialog"), "owes")
+    tab.click("Mark shipped")
+    expect newest_box(ann).stage is :shipped(_)
+  })
+}
+
+// ## A box that changes
+
+test "if a cutting is added while the maker is confirming, they have to look again" {
+  play(() => {
+    ann = buyer_with_box("ann")
+    tab = signed_in("admin").open_tab("/shipping")
+    tab.click("Ship ann's box")
+    ann.send(claiming(listed("Moss")))
+    wait(5s)
+    tab.click("Mark shipped")
+    expect tab.has_text(css("dialog"), "has changed since") and newest_box(ann).stage is :open
+    expect tab.texts(css(".packed li")) == ["ann's fern", "Moss"]
+    tab.click("Mark shipped")
+    expect newest_box(ann).stage is :shipped(_)
+  })
 }
 
 test "boxes that are joined while another save is unanswered aren't shipped by the first press" {
@@ -193,5 +245,69 @@ test "what staff have just done to a box themselves doesn't stop them from shipp
     tab.click("Ship ann's box")
     tab.click("Mark shipped")
     expect has_shipped(ann)
+  })
+}
+
+// ## Boxes that are joined
+
+const gone = "That box has been joined to another or emptied, so it's gone."
+
+fn ship_dialog(staff: TestClient, box_id: Str, is_in_queue: Bool = true) -> BrowserTab {
+  if not is_in_queue {
+    own_screen = staff.open_tab("/shipping/{box_id}")
+    own_screen.click("Ship ann's box")
+    return own_screen
+  }
+
+  queue = staff.open_tab("/shipping")
+  queue.click(css(".queued:has([href='/shipping/{box_id}']) button", text: "Ship"))
+  queue
+}
+
+test "staff who have a Ship dialog open for either box are told, and nothing ships" {
+  is_in_queue = each(true, false)
+  play(() => {
+    (ann, closed_id, open_id) = ann_with_two_boxes()
+    makers = ship_dialog(signed_in("admin"), open_id, is_in_queue: is_in_queue)
+    helpers = ship_dialog(invited("sam", :staff).0, closed_id, is_in_queue: is_in_queue)
+    _ = ann.send(Server.boxes.join(closed_id, open_id))
+    wait(1m)
+    expect not helpers.is_visible("Mark shipped")
+    expect helpers.is_visible(if is_in_queue { "ann's box wasn't shipped. {gone}" } else { gone })
+    makers.click("Mark shipped")
+    expect makers.has_text(css("dialog"), "has changed since")
+    expect makers.texts(css(".packed li")) == ["Moss", "Fern"]
+    expect ann.send(Server.boxes.mine()).map(it => it.stage) == [:open]
+  })
+}
+
+test "they're told too if they had pressed before their page heard of the joining" {
+  play(() => {
+    ((ann, closed_id, open_id), is_open) = (ann_with_two_boxes(), each(true, false))
+    tab = ship_dialog(signed_in("admin"), if is_open { open_id } else { closed_id })
+    tab.set_network(:late_request(2s))
+    tab.click("Mark shipped")
+    _ = ann.send(Server.boxes.join(closed_id, open_id))
+    tab.set_network(:ok)
+    wait(4s)
+    expect tab.has_text(css("body"), if is_open { "This box has changed since" } else { gone })
+    expect ann.send(Server.boxes.mine()).map(it => it.stage) == [:open]
+  })
+}
+
+test "the queue doesn't say that a box is gone once its dialog is dismissed, or if it has shipped" {
+  play(() => {
+    (ann, closed_id, open_id) = ann_with_two_boxes()
+    tab = ship_dialog(signed_in("admin"), closed_id)
+    if each(true, false) { tab.click("Not yet") } else { tab.press("escape") }
+    _ = ann.send(Server.boxes.join(closed_id, open_id))
+    wait(3s)
+    expect tab.count(css(".queued")) == 1 and not tab.screen().contains(gone)
+
+    tab.reload()  // Otherwise the first press would be stopped, since the open box has changed.
+    tab.click("Ship ann's box")
+    tab.click("Mark shipped")
+    wait(3s)
+    expect tab.is_visible("ann's box is marked as shipped.") and not tab.screen().contains(gone)
   })
 }

@@ -1,10 +1,10 @@
-// The boxes, as the maker sees them.
+// The queue, a box's own screen and the shipped list, as staff see them.
 import test_tabs { css, open_tab, wait }
 import server/scenarios
 import ./boxes
 import ./fixtures {
-  buyer_with_box, claiming, listed, marking_shipped, move_to, newest_box, open_box_of, reference_of,
-  sign_in_by_form, signed_in, start_packing_for,
+  buyer_with_box, claiming, listed, marking_shipped, move_to, newest_box, open_box_of, pay,
+  reference_of, sign_in_by_form, signed_in,
 }
 import ./main { play }
 
@@ -44,38 +44,27 @@ test "the queue counts and groups the boxes by how soon they're due" {
   })
 }
 
-test "the maker is warned about shipping an open box early, and ships it" {
+test "the maker starts packing paid boxes from the queue, with a warning only for an open one that can wait" {
   play(() => {
-    ann = buyer_with_box("ann")
-    tab = signed_in("admin").open_tab("/")
-    tab.click("To ship")
-    tab.click("Ship ann's box")
-    expect tab.has_text(css("dialog"), "This box is still open, and could wait until Mon, Mar 8.")
-    expect tab.texts(css("dialog address")) == ["ann 1 ann Street"]
-    tab.type("Tracking number, if there is one", "AB123")
-    tab.click("Mark shipped")
-    expect tab.is_visible("No boxes are waiting") and newest_box(ann).tracking == "AB123"
-
-    tab.visit("/shipping/{newest_box(ann).id}")
-    expect tab.is_visible("Shipped Mon, Mar 1") and not tab.is_visible("Take out ann's fern")
-    tab.type("Tracking number", "AB124")
-    tab.click("Save")
-    expect newest_box(ann).tracking == "AB124"
-  })
-}
-
-test "if a cutting is added while the maker is confirming, they have to look again" {
-  play(() => {
-    ann = buyer_with_box("ann")
+    (ann, bo, _) = (buyer_with_box("ann"), buyer_with_box("bo"), buyer_with_box("cy", wait_days: 0))
+    bo.send(Server.boxes.close(newest_box(bo).id))
+    for name in ["ann", "bo", "cy"] { pay(name, 9) }
     tab = signed_in("admin").open_tab("/shipping")
+    tab.click("Start packing ann's box")
+    tab.click("Not yet")
+    for name in ["bo", "cy"] { tab.click("Start packing {name}'s box") }
+    expect tab.texts(css(".queued h3")) == ["cy Being packed", "bo Being packed", "ann Open"]
+    expect tab.texts(css(".when strong")) == ["Mon, Mar 1", "Mon, Mar 8", "Mon, Mar 8"]
+
+    tab.click("Start packing ann's box")
+    tab.click(css("dialog button", text: "Start packing"))
+    _ = move_to(ann, "2 New Road")
+    wait(3s)
     tab.click("Ship ann's box")
-    ann.send(claiming(listed("Moss")))
-    wait(5s)
+    expect tab.texts(css("dialog address")) == ["ann 1 ann Street"]
+    expect not tab.has_text(css("dialog"), "still open")
     tab.click("Mark shipped")
-    expect tab.has_text(css("dialog"), "has changed since") and newest_box(ann).stage is :open
-    expect tab.texts(css(".packed li")) == ["ann's fern", "Moss"]
-    tab.click("Mark shipped")
-    expect newest_box(ann).stage is :shipped(_)
+    expect newest_box(ann).stage is :shipped(_) and newest_box(ann).address.lines == "1 ann Street"
   })
 }
 
@@ -139,39 +128,5 @@ test "a box is as urgent as its most delicate cutting, and stands out from its l
     expect tab.name_of(css(".queued .primary")) == "Ship ann's box"
     tab.click("Ship ann's box")
     expect tab.is_visible("Mark shipped") and not tab.has_text(css("dialog"), "still open")
-  })
-}
-
-test "a printed slip has the box's address, contents and total, and none of the controls" {
-  play(() => {
-    (ann, _, maker) = (buyer_with_box("ann"), buyer_with_box("bo"), signed_in("admin"))
-    ann.send(claiming(listed("Orchid", price: 20, space: 6, wait_days: 2)))
-    (is_packed, is_shipped) = (each(false, true), each(false, true))
-    if is_packed { _ = start_packing_for(ann) }
-    if is_shipped { maker.send(marking_shipped(newest_box(ann))) }
-    _ = move_to(ann, "2 New Road", recipient: "Ann Ames")
-    tab = maker.open_tab("/shipping/{newest_box(ann).id}")
-    tab.resize(720, 1000)  // about the width of a sheet of paper
-    controls: [Str] = if is_shipped {
-      ["To ship", "Print slip", "Tracking number", "Save"]
-    } else if is_packed {
-      ["To ship", "Print slip", "Stop packing ann's box", "Ship ann's box", "Take out Orchid"]
-    } else {
-      ["To ship", "Start packing ann's box", "Ship ann's box", "Take out Orchid"]
-    }
-
-    expect controls.all(control => tab.is_visible(control))
-    tab.set_printing(true)
-    expect not controls.any(control => tab.is_visible(control))
-
-    expect tab.is_visible("Keep My Box Open") and tab.is_visible("ann's box")
-    expect tab.texts(css("address"))
-      == [if is_packed or is_shipped { "ann 1 ann Street" } else { "Ann Ames 2 New Road" }]
-    expect tab.texts(css(".what strong, .contents-list .price"))
-      == ["Orchid", "$20.00", "ann's fern", "$4.00"]
-    expect tab.texts(css(".receipt > div"))
-      == ["2 cuttings $24.00", "Postage, Medium $8.00", "Total $32.00"]
-    expect tab.is_visible("Wed, Mar 3") == not is_shipped
-    expect not tab.overflows_horizontally(css("html"))
   })
 }

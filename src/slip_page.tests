@@ -1,10 +1,10 @@
-// What ships is what's on the slip.
+// The printed slip. What ships is what's on it.
 import test_tabs { BrowserTab, css }
 import server/scenarios { TestClient, wait }
 import ./boxes { ShownBox }
 import ./fixtures {
-  buyer, buyer_with_box, claiming, invited, listed, marking_shipped, move_to, newest_box, pay,
-  signed_in, start_packing_for,
+  buyer, buyer_with_box, claiming, invited, listed, marking_shipped, move_to, newest_box, signed_in,
+  start_packing_for,
 }
 import ./main { play }
 import ./shipping
@@ -17,6 +17,40 @@ fn slip(tab: BrowserTab) -> List<Text> {
   lines = tab.texts(css("address, .what strong, .total"))
   tab.set_printing(false)
   lines
+}
+
+test "a printed slip has the box's address, contents and total, and none of the controls" {
+  play(() => {
+    (ann, _, maker) = (buyer_with_box("ann"), buyer_with_box("bo"), signed_in("admin"))
+    ann.send(claiming(listed("Orchid", price: 20, space: 6, wait_days: 2)))
+    (is_packed, is_shipped) = (each(false, true), each(false, true))
+    if is_packed { _ = start_packing_for(ann) }
+    if is_shipped { maker.send(marking_shipped(newest_box(ann))) }
+    _ = move_to(ann, "2 New Road", recipient: "Ann Ames")
+    tab = maker.open_tab("/shipping/{newest_box(ann).id}")
+    tab.resize(720, 1000)  // about the width of a sheet of paper
+    controls: [Str] = if is_shipped {
+      ["To ship", "Print slip", "Tracking number", "Save"]
+    } else if is_packed {
+      ["To ship", "Print slip", "Stop packing ann's box", "Ship ann's box", "Take out Orchid"]
+    } else {
+      ["To ship", "Start packing ann's box", "Ship ann's box", "Take out Orchid"]
+    }
+
+    expect controls.all(control => tab.is_visible(control))
+    tab.set_printing(true)
+    expect not controls.any(control => tab.is_visible(control))
+
+    expect tab.is_visible("Keep My Box Open") and tab.is_visible("ann's box")
+    expect tab.texts(css("address"))
+      == [if is_packed or is_shipped { "ann 1 ann Street" } else { "Ann Ames 2 New Road" }]
+    expect tab.texts(css(".what strong, .contents-list .price"))
+      == ["Orchid", "$20.00", "ann's fern", "$4.00"]
+    expect tab.texts(css(".receipt > div"))
+      == ["2 cuttings $24.00", "Postage, Medium $8.00", "Total $32.00"]
+    expect tab.is_visible("Wed, Mar 3") == not is_shipped
+    expect not tab.overflows_horizontally(css("html"))
+  })
 }
 
 test "a box ships as its slip was printed, though its buyer then claims more or moves" {
@@ -108,30 +142,6 @@ test "a box that can still change says so on paper alone, even from its Ship dia
     tab.click("Ship ann's box")
     expect not tab.screen().contains("can still change")
     expect sheet_says(tab, "This box can still change")
-  })
-}
-
-test "the maker starts packing paid boxes from the queue, with a warning only for an open one that can wait" {
-  play(() => {
-    (ann, bo, _) = (buyer_with_box("ann"), buyer_with_box("bo"), buyer_with_box("cy", wait_days: 0))
-    bo.send(Server.boxes.close(newest_box(bo).id))
-    for name in ["ann", "bo", "cy"] { pay(name, 9) }
-    tab = signed_in("admin").open_tab("/shipping")
-    tab.click("Start packing ann's box")
-    tab.click("Not yet")
-    for name in ["bo", "cy"] { tab.click("Start packing {name}'s box") }
-    expect tab.texts(css(".queued h3")) == ["cy Being packed", "bo Being packed", "ann Open"]
-    expect tab.texts(css(".when strong")) == ["Mon, Mar 1", "Mon, Mar 8", "Mon, Mar 8"]
-
-    tab.click("Start packing ann's box")
-    tab.click(css("dialog button", text: "Start packing"))
-    _ = move_to(ann, "2 New Road")
-    wait(3s)
-    tab.click("Ship ann's box")
-    expect tab.texts(css("dialog address")) == ["ann 1 ann Street"]
-    expect not tab.has_text(css("dialog"), "still open")
-    tab.click("Mark shipped")
-    expect newest_box(ann).stage is :shipped(_) and newest_box(ann).address.lines == "1 ann Street"
   })
 }
 
