@@ -1,7 +1,9 @@
 // Staff can tell whose each box is, and whether that account is disabled.
 import test_tabs { css }
 import server/scenarios { TestClient, wait }
-import ./fixtures { claiming, invited, listed, marking_shipped, move_to, newest_box, signed_in }
+import ./fixtures {
+  claiming, invited, listed, marking_shipped, move_to, newest_box, printed, signed_in,
+}
 import ./main { play }
 import ./people
 import ./shipping
@@ -38,9 +40,7 @@ test "two buyers of one name are told apart, and a disabled one's box is marked 
     for i, id in box_ids {
       tab.visit("/shipping/{id}")
       expect tab.is_visible(sams[i].email) and not tab.is_visible(sams[1 - i].email)
-      tab.set_printing(true)
-      expect not tab.screen().contains("@")
-      tab.set_printing(false)
+      expect not printed(tab).contains("@")
     }
   })
 }
@@ -92,9 +92,8 @@ test "whatever staff do, a box shows its own buyer's email, and a mark if it wai
       }
 
       // The slip goes in the parcel.
-      tab.set_printing(true)
-      expect not tab.screen().contains("@") and not tab.screen().contains("disabled")
-      tab.set_printing(false)
+      sheet = printed(tab)
+      expect not sheet.contains("@") and not sheet.contains("disabled")
     }
   })
 }

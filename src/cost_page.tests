@@ -1,18 +1,16 @@
 // Whatever else a buyer's page is doing, they're stopped once if a listing's cost has changed.
-import calls { Edit }
 import test_tabs { BrowserTab, css, in_row }
 import server/scenarios { TestClient, wait }
-import ../share/cutting { Details }
-import ../share/money { Money, Price }
+import ../share/money { Money }
 import ./boxes
 import ./fixtures {
-  as_stocked, buyer, buyer_with_box, change_settings, claiming, listed, marking_shipped,
-  names_on_sale, newest_box, open_box_of, signed_in, start_packing_for,
+  as_stocked, buyer, buyer_with_box, change_settings, claiming, edit_listing, listed,
+  marking_shipped, names_on_sale, newest_box, open_box_of, owed_by, set_price, signed_in,
+  start_packing_for,
 }
 import ./main { play }
 import ./sale { Listing }
 import ./shipping
-import ./statements
 import ./stock
 
 with scenarios, test_tabs
@@ -24,16 +22,6 @@ fn ann_moss_and_vine() -> (TestClient, Listing, Listing) {
   (ann, listed("Moss"), listed("Vine"))
 }
 
-fn edit_listing(listing: Listing, change: fn(edit Details)) {
-  maker = signed_in("admin")
-  saved = maker.send(Server.stock.one(listing.id)).details
-  var wanted = copy saved
-  change(edit wanted)
-  _ = maker.send(Server.stock.update(listing.id, Edit.of(saved, wanted)))
-}
-
-fn set_price(listing: Listing, price: Price) { edit_listing(listing, it => it.price = price) }
-
 fn search_and_clear(tab: BrowserTab) {
   tab.type("Search", "z")
   tab.type("Search", "")
@@ -43,7 +31,7 @@ fn search_and_clear(tab: BrowserTab) {
 fn owed_after_press(tab: BrowserTab, ann: TestClient, name: Str) -> Money {
   wait(2s)
   tab.click("Add {name} to my box")
-  ann.send(Server.statements.mine()).balance.owed
+  owed_by(ann)
 }
 
 fn says_postage_rose(tab: BrowserTab, name: Str) -> Bool {
@@ -56,8 +44,7 @@ test "a price that changed on the screen just before a press isn't charged unask
   play(() => {
     (ann, moss) = (buyer("ann"), listed("Moss"))
     tab = ann.open_tab("/")
-    dearer = Edit.of(moss.details, Details { ..moss.details, price: 9 })
-    _ = signed_in("admin").send(Server.stock.update(moss.id, dearer))
+    set_price(moss, 9)
     wait(1s)
     expect tab.is_visible("$9.00")
     tab.click("Add Moss to my box")
@@ -505,7 +492,7 @@ test "whatever she's doing, a new price or more postage stops her first press, a
     tab = ann.open_tab("/")
     var cost: Money = 0
     busy.during(tab, moss, () => cost = change.happen_to(ann, vine))
-    before = ann.send(Server.statements.mine()).balance.owed
+    before = owed_by(ann)
     if change is not :nothing { expect owed_after_press(tab, ann, "Vine") == before }
 
     // Reading the screen moves a run to Chromium, so the server's refusals are read as they came.

@@ -133,6 +133,16 @@ pub fn listed(
 
 pub fn orchid() -> Listing { listed("Orchid", price: 20, space: 6, wait_days: 2) }
 
+pub fn edit_listing(listing: Listing, change: fn(edit Details)) {
+  maker = signed_in("admin")
+  saved = maker.send(Server.stock.one(listing.id)).details
+  var wanted = copy saved
+  change(edit wanted)
+  _ = maker.send(Server.stock.update(listing.id, Edit.of(saved, wanted)))
+}
+
+pub fn set_price(listing: Listing, price: Price) { edit_listing(listing, it => it.price = price) }
+
 pub fn names_on_sale() -> List<Text> {
   anonymous().send(Server.sale.listings()).map(listing => listing.details.name)
 }
@@ -213,9 +223,24 @@ pub fn striking_out(name: Str, position: Int) -> ExportCall<()> {
   Server.payments.strike_out(id_of(signed_in("admin"), name), position)
 }
 
+pub fn owed_by(person: TestClient) -> Money { person.send(Server.statements.mine()).balance.owed }
+
 // Someone's balance, and then what each box owes, in the order that money covers them.
 pub fn standing_of(person: TestClient) -> Text {
   balance = person.send(Server.statements.mine()).balance
   boxes = balance.shares.map(it => "{it.owed} of {it.bill.total}").join(", ")
   "owes {balance.owed}, credit {balance.credit} [{boxes}]"
 }
+
+// ## Paper
+
+// Reads a tab while it's in its print styles.
+pub fn on_paper<T: Owned>(tab: BrowserTab, look: fn() -> T) -> T {
+  tab.set_printing(true)
+  found = look()
+  tab.set_printing(false)
+  found
+}
+
+// All that's on the sheet, if the tab is printed.
+pub fn printed(tab: BrowserTab) -> Text { on_paper(tab, () => tab.screen()) }

@@ -2,16 +2,14 @@
 import calls { Edit }
 import test_tabs { BrowserTab }
 import server/scenarios { anonymous, wait }
-import ../share/cutting { Details }
 import ./addresses
 import ./fixtures {
-  buyer, buyer_with_box, change_settings, joined, listed, marking_shipped, move_to, names_on_sale,
-  newest_box, open_box_of, signed_in,
+  buyer, buyer_with_box, change_settings, edit_listing, joined, listed, marking_shipped, move_to,
+  names_on_sale, newest_box, open_box_of, signed_in,
 }
 import ./main { play }
 import ./shipping
 import ./shop
-import ./stock
 
 with scenarios, test_tabs
 
@@ -50,10 +48,9 @@ test "the account's form can overrule an address that was saved meanwhile" {
 
 test "a cutting's form can overrule a name that was saved meanwhile" {
   play(() => {
-    (fern, maker) = (listed("Fern"), signed_in("admin"))
-    renaming = Edit.of(fern.details, Details { ..fern.details, name: "Theirs" })
-    tab = maker.open_tab("/cuttings/{fern.id}")
-    overrule(tab, "Name", "Save", () => _ = maker.send(Server.stock.update(fern.id, renaming)))
+    fern = listed("Fern")
+    tab = signed_in("admin").open_tab("/cuttings/{fern.id}")
+    overrule(tab, "Name", "Save", () => edit_listing(fern, it => it.name = "Theirs"))
     expect names_on_sale() == ["Mine"]
   })
 }

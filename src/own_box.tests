@@ -4,12 +4,11 @@ import server/scenarios { TestClient, checkpoint, wait }
 import ./boxes
 import ./fixtures {
   claiming, close_with, invited, listed, marking_shipped, move_to, newest_box, open_box_of,
-  open_with, orchid, signed_in,
+  open_with, orchid, owed_by, signed_in,
 }
 import ./main { play }
 import ./sale { Listing }
 import ./shipping
-import ./statements
 
 with scenarios
 
@@ -21,8 +20,6 @@ fn sam_and_orchid() -> (TestClient, Listing) {
   wait(24h)
   (sam, dear)
 }
-
-fn owed_by(person: TestClient) -> Text { "{person.send(Server.statements.mine()).balance.owed}" }
 
 const refusal = "You can't take a cutting out of your own box. Ask someone else to."
 
@@ -36,16 +33,16 @@ test "a helper can't take a cutting out of their own box, but another helper can
     since = checkpoint()
     expect sam.send(Server.shipping.take_out(id, dear.id)) fails e and e.message == refusal
     wait(20s)
-    expect owed_by(sam) == "32.00" and since.outgoing_calls("MAIL").is_empty()
+    expect owed_by(sam) == 32 and since.outgoing_calls("MAIL").is_empty()
 
     _ = tess.send(Server.shipping.take_out(id, dear.id))
-    expect owed_by(sam) == "9.00"
+    expect owed_by(sam) == 9
     sam.send(marking_shipped(newest_box(sam)))
     moss = listed("Moss")
     sam.send(claiming(moss))
     expect sam.send(Server.shipping.take_out(newest_box(sam).id, moss.id)) fails _
     sam.send(Server.boxes.put_back(newest_box(sam).id, moss.id))
-    expect open_box_of(sam) == "no box" and owed_by(sam) == "9.00"
+    expect open_box_of(sam) == "no box" and owed_by(sam) == 9
   })
 }
 
@@ -55,7 +52,7 @@ test "the page tells a helper to ask someone else" with test_tabs {
     tab = sam.open_tab("/shipping/{newest_box(sam).id}")
     tab.click("Take out Orchid")
     tab.click("Take it out")
-    expect owed_by(sam) == "32.00" and tab.has_text(css("body"), refusal)
+    expect owed_by(sam) == 32 and tab.has_text(css("body"), refusal)
   })
 }
 
@@ -78,12 +75,12 @@ test "joining doesn't let a helper remove yesterday's cutting, and they can ship
     wait(24h)
     id = open_with(sam, moss)
     _ = sam.send(Server.boxes.join(closed_id, id))
-    expect owed_by(sam) == "13.00"
+    expect owed_by(sam) == 13
     expect sam.send(Server.boxes.put_back(id, fern.id)) fails e
       and e.message.contains("on the day that it's claimed")
     expect sam.send(Server.shipping.take_out(id, fern.id)) fails e and e.message == refusal
     sam.send(Server.boxes.put_back(id, moss.id))
-    expect owed_by(sam) == "9.00"
+    expect owed_by(sam) == 9
     sam.send(marking_shipped(newest_box(sam)))
     expect sam.send(Server.shipping.take_out(id, fern.id)) fails e
       and e.message == "That box has already shipped."

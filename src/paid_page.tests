@@ -4,7 +4,7 @@ import server/scenarios { wait }
 import ./boxes
 import ./fixtures {
   ann_with_two_boxes, buyer, buyer_with_box, claiming, listed, marking_shipped, newest_box, orchid,
-  pay, signed_in,
+  owed_by, pay, printed, signed_in,
 }
 import ./main { play, play_from_before_payments }
 import ./shipping
@@ -16,13 +16,6 @@ with scenarios, test_tabs
 fn queue(tab: BrowserTab) -> List<Text> {
   wait(3s)
   tab.texts(css(".who > p:not([class]), .who .paid"))
-}
-
-fn printed(tab: BrowserTab) -> Text {
-  tab.set_printing(true)
-  sheet = tab.screen()
-  tab.set_printing(false)
-  sheet
 }
 
 test "money moves to a box that's being packed, after a warning, and the queue keeps its order" {
@@ -76,7 +69,7 @@ test "an unpaid box ships after a warning, is paid first, and its slip says noth
     expect tab.is_visible("Owes $9.00") and slip.contains("Total")
 
     ann.send(claiming(listed("Moss")))
-    expect ann.send(Server.statements.mine()).balance.owed == 18
+    expect owed_by(ann) == 18
     pay("ann", 10)
     wait(3s)
     expect tab.is_visible("Paid") and printed(tab) == slip

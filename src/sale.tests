@@ -1,9 +1,8 @@
-import calls { Edit }
 import test_tabs { open_tab }
 import server/scenarios { anonymous, wait }
 import ./fixtures {
   as_stocked, buyer, change_settings, claiming, join_by_form, joined, listed, names_on_sale,
-  open_box_of, signed_in,
+  open_box_of, set_price, signed_in,
 }
 import ./main { play }
 import ./stock
@@ -74,8 +73,7 @@ test "a full box takes no more" {
 test "nobody pays a price or a postage that they weren't shown" {
   play(() => {
     (ann, fern, moss) = (buyer("ann"), listed("Fern"), listed("Moss"))
-    dearer = Edit.of(fern.details, Details { ..fern.details, price: 40 })
-    _ = signed_in("admin").send(Server.stock.update(fern.id, dearer))
+    set_price(fern, 40)
     expect ann.send(claiming(fern)) fails e and e.message == changed_listing
     expect ann.send(claiming(moss, postage_shown: 4.99)) fails e and e.message.contains("gone up")
     expect open_box_of(ann) == "no box"
@@ -109,9 +107,8 @@ test "the maker can't edit, withdraw or delete a cutting that's been claimed" {
   play(() => {
     (maker, fern) = (signed_in("admin"), listed("Fern"))
     buyer("ann").send(claiming(fern))
-    dearer = Edit.of(fern.details, Details { ..fern.details, price: 40 })
     reason = "Fern has been claimed, so it can't be changed."
-    expect maker.send(Server.stock.update(fern.id, dearer)) fails e and e.message == reason
+    expect set_price(fern, 40) fails e and e.message == reason
     expect maker.send(Server.stock.set_on_sale(as_stocked(fern), each(true, false))) fails e
       and e.message == reason
     expect maker.send(Server.stock.delete(as_stocked(fern))) fails e and e.message == reason

@@ -1,11 +1,9 @@
 // The sale, as a visitor and a buyer see it.
-import calls { Edit }
 import test_tabs { BrowserTab, css, in_row, open_tab, wait }
 import server/scenarios
-import ../share/cutting { Details }
 import ./addresses
 import ./fixtures {
-  as_stocked, buyer, change_settings, claiming, joined, listed, open_box_of, signed_in,
+  as_stocked, buyer, change_settings, claiming, joined, listed, open_box_of, set_price, signed_in,
 }
 import ./main { play }
 import ./sale { Listing }
@@ -87,12 +85,11 @@ type Meanwhile = nothing | claimed | withdrawn | new_price | new_postage | new_c
 // Returns what a buyer who then claims the cutting, as they first saw it, should be told.
 fn Meanwhile.happen_to(self, fern: Listing) -> Text {
   maker = signed_in("admin")
-  dearer = Edit.of(fern.details, Details { ..fern.details, price: 9 })
   match self {
     :nothing => {}
     :claimed => buyer("bo").send(claiming(fern))
     :withdrawn => maker.send(Server.stock.set_on_sale(as_stocked(fern), false))
-    :new_price => _ = maker.send(Server.stock.update(fern.id, dearer))
+    :new_price => set_price(fern, 9)
     :new_postage => change_settings(it => it.sizes[0].postage = 7)
     :new_currency => change_settings(it => it.currency = :gbp)
   }

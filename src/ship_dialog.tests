@@ -12,6 +12,18 @@ import ./main { play }
 
 with scenarios, test_tabs
 
+// In the queue, where two boxes may have one buyer's name.
+fn ship_button_for(box_id: Str) -> Text {
+  css(".queued:has([href='/shipping/{box_id}']) button", text: "Ship")
+}
+
+// Opens the dialog for one of Ann's boxes, from the queue or from the box's own screen.
+fn ship_dialog(staff: TestClient, box_id: Str, is_in_queue: Bool = true) -> BrowserTab {
+  tab = staff.open_tab(if is_in_queue { "/shipping" } else { "/shipping/{box_id}" })
+  tab.click(if is_in_queue { ship_button_for(box_id) } else { "Ship ann's box" })
+  tab
+}
+
 fn has_shipped(person: TestClient) -> Bool { newest_box(person).stage is :shipped(_) }
 
 fn expect_to_be_stopped(tab: BrowserTab, ann: TestClient) {
@@ -88,7 +100,7 @@ test "boxes that are joined while another save is unanswered aren't shipped by t
     tab = signed_in("admin").open_tab("/shipping")
     tab.set_network(:late_request(5s))
     start_packing_bos(tab)
-    tab.click(css(".queued:has([href='/shipping/{open_id}']) button", text: "Ship"))
+    tab.click(ship_button_for(open_id))
     expect tab.texts(css(".packed li")) == ["Moss"]
     _ = ann.send(Server.boxes.join(closed_id, open_id))
     wait(2m)
@@ -178,7 +190,7 @@ test "whatever the page is doing, just the first press after a change to the box
     ((helper, _), vine, palm) = (invited("sam", :staff), listed("Vine"), listed("Palm"))
     ann.send(claiming(vine))
     (payment, tab) = (recording("ann", :payment, 9), signed_in("admin").open_tab("/shipping"))
-    ship = css(".queued:has([href='/shipping/{open_id}']) button", text: "Ship")
+    ship = ship_button_for(open_id)
     page.open_dialog_during(tab, ship, () => match change {
       :payment => helper.send(payment)
       :new_cutting => ann.send(claiming(palm))
@@ -251,18 +263,6 @@ test "what staff have just done to a box themselves doesn't stop them from shipp
 // ## Boxes that are joined
 
 const gone = "That box has been joined to another or emptied, so it's gone."
-
-fn ship_dialog(staff: TestClient, box_id: Str, is_in_queue: Bool = true) -> BrowserTab {
-  if not is_in_queue {
-    own_screen = staff.open_tab("/shipping/{box_id}")
-    own_screen.click("Ship ann's box")
-    return own_screen
-  }
-
-  queue = staff.open_tab("/shipping")
-  queue.click(css(".queued:has([href='/shipping/{box_id}']) button", text: "Ship"))
-  queue
-}
 
 test "staff who have a Ship dialog open for either box are told, and nothing ships" {
   is_in_queue = each(true, false)

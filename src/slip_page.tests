@@ -3,8 +3,8 @@ import test_tabs { BrowserTab, css }
 import server/scenarios { TestClient, wait }
 import ./boxes { ShownBox }
 import ./fixtures {
-  buyer, buyer_with_box, claiming, invited, listed, marking_shipped, move_to, newest_box, signed_in,
-  start_packing_for,
+  buyer, buyer_with_box, claiming, invited, listed, marking_shipped, move_to, newest_box, on_paper,
+  printed, signed_in, start_packing_for,
 }
 import ./main { play }
 import ./shipping
@@ -13,10 +13,7 @@ with scenarios, test_tabs
 
 // The address, the cuttings and the total, as they're printed.
 fn slip(tab: BrowserTab) -> List<Text> {
-  tab.set_printing(true)
-  lines = tab.texts(css("address, .what strong, .total"))
-  tab.set_printing(false)
-  lines
+  on_paper(tab, () => tab.texts(css("address, .what strong, .total")))
 }
 
 test "a printed slip has the box's address, contents and total, and none of the controls" {
@@ -63,8 +60,9 @@ test "a box ships as its slip was printed, though its buyer then claims more or 
     tab.click("Start packing ann's box")
     expect tab.has_text(css("dialog"), "This box is still open, and could wait until Mon, Mar 8.")
     tab.click(css("dialog button", text: "Start packing"))
-    printed = slip(tab)
-    expect tab.is_visible("Print slip") and printed == ["ann 1 ann Street", "Fern", "Total $9.00"]
+    first_slip = slip(tab)
+    expect tab.is_visible("Print slip")
+      and first_slip == ["ann 1 ann Street", "Fern", "Total $9.00"]
 
     reply = if each(true, false) {
       ann.post_call(claiming(moss))
@@ -75,7 +73,7 @@ test "a box ships as its slip was printed, though its buyer then claims more or 
     expect reply.status() == 200
     maker.send(marking_shipped(maker.send(Server.shipping.one(id)).box))
     wait(3s)
-    expect tab.is_visible("Shipped Mon, Mar 1") and slip(tab) == printed
+    expect tab.is_visible("Shipped Mon, Mar 1") and slip(tab) == first_slip
   })
 }
 
@@ -92,13 +90,6 @@ fn Act.attempt(self, ann: TestClient, box: ShownBox, turn: Int) {
   }
 
   expect reply.status() < 500
-}
-
-fn sheet_says(tab: BrowserTab, words: Str) -> Bool {
-  tab.set_printing(true)
-  is_there = tab.screen().contains(words)
-  tab.set_printing(false)
-  is_there
 }
 
 test "a sheet says that its box can still change, or else nothing that its buyer does changes it" (
@@ -121,16 +112,16 @@ test "a sheet says that its box can still change, or else nothing that its buyer
 
     if is_shipped { maker.send(marking_shipped(newest_box(ann))) }
     wait(3s)
-    can_change = sheet_says(tab, "This box can still change")
+    can_change = printed(tab).contains("This box can still change")
     expect can_change == not (is_packed or is_shipped)
     expect tab.is_visible("Print slip") == not can_change
     if can_change { return }
 
-    printed = slip(tab)
+    first_slip = slip(tab)
     for turn, act in acts {
       act.attempt(ann, box, turn)
       wait(3s)
-      expect slip(tab) == printed
+      expect slip(tab) == first_slip
     }
   })
 }
@@ -141,7 +132,7 @@ test "a box that can still change says so on paper alone, even from its Ship dia
     tab = signed_in("admin").open_tab(each("/shipping", "/shipping/{newest_box(ann).id}"))
     tab.click("Ship ann's box")
     expect not tab.screen().contains("can still change")
-    expect sheet_says(tab, "This box can still change")
+    expect printed(tab).contains("This box can still change")
   })
 }
 
@@ -175,7 +166,7 @@ test "whoever takes a cutting out of a box that's being packed is told to print 
     tab.click("Take it out")
     expect tab.texts(figures) == ["Mon, Mar 8", "Postage, Small $5.00", "Total $9.00"]
     expect tab.is_visible("Orchid is out. Print the slip again.")
-    expect tab.is_visible("Being packed") and not sheet_says(tab, "Print the slip again")
+    expect tab.is_visible("Being packed") and not printed(tab).contains("Print the slip again")
 
     tab.click("Take out ann's fern")
     expect tab.has_text(css("dialog"), "throw its slip away")

@@ -2,7 +2,9 @@ import test_tabs { BrowserTab, css }
 import server/scenarios
 import ../share/cutting { Name }
 import ../share/sizes { BoxSize }
-import ./fixtures { as_stocked, change_settings, joined, listed, names_on_sale, signed_in }
+import ./fixtures {
+  as_stocked, change_settings, edit_listing, joined, listed, names_on_sale, signed_in,
+}
 import ./main { play }
 
 with scenarios
@@ -59,8 +61,7 @@ test "the maker takes a cutting off sale, puts it back, and deletes it" with tes
 test "whatever is on sale fits in the largest box" {
   play(() => {
     (maker, palm) = (signed_in("admin"), listed("Palm", space: 20))
-    taller = Edit.of(palm.details, Details { ..palm.details, space: 25 })
-    expect maker.send(Server.stock.update(palm.id, taller)) fails e and e.field == "space"
+    expect edit_listing(palm, it => it.space = 25) fails e and e.field == "space"
 
     tin = BoxSize { name: "Tin", capacity: 19, postage: 3 }
     expect change_settings(it => it.sizes = [tin]) fails e
