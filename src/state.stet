@@ -15,7 +15,13 @@ import ../share/parcel { Parcel }
 import ../share/shop_settings { Settings }
 import ../share/sizes { largest }
 import ./roles { Role }
-import ./rules
+import ./rules/box_rules
+import ./rules/cutting_rules
+import ./rules/letter_rules
+import ./rules/money_rules
+import ./rules/people_rules
+import ./rules/settings_rules
+import ./rules/shipment_rules
 import ./valid { is_valid }
 
 // A form shows the message that follows each `where`.
@@ -159,172 +165,31 @@ pub State is saved_state.Stored {
   staff_role = Role.staff.rank()  // The lowest rank for an export that takes `Staff`.
 
   // This runs after every change, whichever mutation, job or sign-up made it. If a rule is broken,
-  // nothing is saved. `stet prove` shows that no change can break one.
+  // nothing is saved. `stet prove` shows that no change can break one, by the `proved require` that
+  // follows each. rules/ has a file for each subject.
   fn rules(before: State, after: State, edit tx: saved_state.Tx) {
+    // A new table won't compile until it's listed here, as a reminder to give it rules.
     State {
-      settings,
-      names,
+      settings: _,
+      names: _,
       cuttings: _,
-      boxes,
-      addresses,
-      shipments,
-      references,
-      ledgers,
-      remarks,
-      outbox,
+      boxes: _,
+      addresses: _,
+      shipments: _,
+      references: _,
+      ledgers: _,
+      remarks: _,
+      outbox: _,
     } = after
 
-    is_staff = tx.role >= Role.staff.rank()
     today = before.today(tx.now)
-
-    may_set = settings == before.settings or tx.role >= Role.admin.rank()
-    kept_settings = tx.keeps_rule("only the maker can change the settings", may_set)
-    proved require kept_settings
-
-    same_money = settings.currency == before.settings.currency or boxes.size() == 0
-    kept_currency = tx.keeps_rule("the currency doesn't change while there are boxes", same_money)
-    proved require kept_currency
-
-    only_own_name = names.all_changes(before.names, (member_id, _, _) => member_id == tx.user_id)
-    kept_names = tx.keeps_rule("only staff can set someone else's name", only_own_name or is_staff)
-    proved require kept_names
-
-    only_own_address = addresses.all_changes(before.addresses, (id, _, address) => {
-      id == tx.user_id and address?.owner == id
-    })
-
-    kept_own_address =
-      tx.keeps_rule("an address is only changed by its owner, and never removed", only_own_address)
-    proved require kept_own_address
-
-    is_buyers_shipment = shipments.all_changes(before.shipments, (box_id, _, shipment) => {
-      row = shipment else return is_staff and rules.is_being_packed(before.boxes.get(box_id))
-      is_staff and boxes.get(box_id) is some(box) and row.owner == box.buyer_id
-    })
-
-    kept_owners = tx.keeps_rule(
-      "only staff can record a shipment, and it's the buyer's to read",
-      is_buyers_shipment,
-    )
-    proved require kept_owners
-
-    may_edit = is_staff or rules.only_moves_own_cuttings(before, after, tx.user_id)
-    kept_listings = tx.keeps_rule("only staff can list or edit a cutting", may_edit)
-    proved require kept_listings
-
-    // This one is proved as part of `is_valid`, below.
-    tx.guard_rule("whatever is on sale fits in the largest box", rules.sale_can_ship(before, after))
-
-    kept_shipped =
-      tx.keeps_rule("a shipped box never changes", rules.shipped_boxes_stay(before, after))
-    proved require kept_shipped
-
-    kept_packing = tx.keeps_rule(
-      "only staff can start or stop packing a box, or change one that's being packed",
-      is_staff or rules.leaves_packing_alone(before, after),
-    )
-    proved require kept_packing
-
-    kept_address = tx.keeps_rule(
-      "a box goes to its buyer's address, and then only its tracking number can change",
-      rules.shipments_keep_their_address(before, after),
-    )
-    proved require kept_address
-
-    kept_terms = tx.keeps_rule(
-      "a box keeps its buyer and its sizes",
-      rules.boxes_keep_their_terms(before, after),
-    )
-    proved require kept_terms
-
-    kept_adding = tx.keeps_rule(
-      "only its buyer can add to a box, and only while it's open",
-      rules.only_buyers_add(before, after, tx.user_id),
-    )
-    proved require kept_adding
-
-    kept_own = tx.keeps_rule(
-      "a buyer only changes their own box, and only puts back what they claimed today",
-      is_staff or rules.only_changes_own_box(before, after, tx.user_id, today),
-    )
-    proved require kept_own
-
-    kept_own_cuttings = tx.keeps_rule(
-      "a helper only removes a cutting from their own box as any buyer can",
-      tx.role >= Role.admin.rank()
-        or rules.only_removes_as_a_buyer(before, after, tx.user_id, today),
-    )
-    proved require kept_own_cuttings
-
-    kept_claims = tx.keeps_rule(
-      "a cutting only enters a box from the sale, as it's listed, or by joining, as it was",
-      rules.claims_are_as_listed(before, after, today),
-    )
-    proved require kept_claims
-
-    are_permanent = references.all_changes(before.references, (id, old_row, new_row) => {
-      old_row is none and new_row?.owner == id
-    })
-
-    kept_references = tx.keeps_rule("a reference is its owner's, and never changes", are_permanent)
-    proved require kept_references
-
-    has_reference =
-      names.all_changes(before.names, (id, _, name) => name is none or references.has(id))
-    kept_has_reference = tx.keeps_rule("whoever joins is given a reference", has_reference)
-    proved require kept_has_reference
-
-    has_no_entries = settings.currency == before.settings.currency or ledgers.size() == 0
-    kept_entry_currency =
-      tx.keeps_rule("the currency doesn't change once there's an entry", has_no_entries)
-    proved require kept_entry_currency
-
-    may_record = is_staff or ledgers.all_changes(before.ledgers, (_, _, _) => false)
-    kept_recording = tx.keeps_rule("only staff can change anyone's entries", may_record)
-    proved require kept_recording
-
-    kept_entries = tx.keeps_rule(
-      "an entry is its buyer's to read, and is never edited or removed, but only struck out",
-      rules.entries_stay(before, after),
-    )
-    proved require kept_entries
-
-    kept_allowances = tx.keeps_rule(
-      "only the maker can give an allowance or strike out an entry",
-      tx.role >= Role.admin.rank() or rules.only_adds_payments_and_refunds(before, after),
-    )
-    proved require kept_allowances
-
-    leaves_own_entries = ledgers.all_changes(before.ledgers, (id, _, _) => id != tx.user_id)
-    kept_own_entries = tx.keeps_rule(
-      "a helper never adds an entry to their own balance",
-      tx.role >= Role.admin.rank() or leaves_own_entries,
-    )
-    proved require kept_own_entries
-
-    kept_signed = tx.keeps_rule(
-      "a new entry has today's date, and says who made it",
-      rules.new_entries_are_signed(before, after, tx.user_id, today),
-    )
-    proved require kept_signed
-
-    are_for_staff = remarks.all_changes(before.remarks, (_, old_row, new_row) => {
-      is_staff and old_row is none and new_row?.owner == staff_owner
-    })
-
-    kept_remarks = tx.keeps_rule("a remark is only for staff, and never changes", are_for_staff)
-    proved require kept_remarks
-
-    are_sealed = outbox.all_changes(before.outbox, ((buyer_id, _), old_row, new_row) => {
-      new_row is none or (old_row is none and new_row?.owner == buyer_id)
-    })
-
-    kept_letters = tx.keeps_rule("a letter is its buyer's to read, and never changes", are_sealed)
-    proved require kept_letters
-
-    stays_billed = boxes.all_changes(before.boxes, (_, _, box) => box?.is_in_balance() != false)
-    kept_billed = tx.keeps_rule("a box that ships stays in its buyer's balance", stays_billed)
-    proved require kept_billed
+    settings_rules.check_change(before, after, edit tx)
+    people_rules.check_change(before, after, edit tx)
+    cutting_rules.check_change(before, after, edit tx)
+    box_rules.check_change(before, after, edit tx, today)
+    shipment_rules.check_change(before, after, edit tx)
+    money_rules.check_change(before, after, edit tx, today)
+    letter_rules.check_change(before, after, edit tx)
 
     // No change puts a cutting in two boxes, or loses one. Only tests skip a proof.
     if not tx.skips_proof {
@@ -334,37 +199,12 @@ pub State is saved_state.Stored {
 
   // These run after every change too, and a new release tests them on the rows that it starts with.
   fn invariants(before: State, after: State, edit checks: saved_state.Checks) {
-    checks.guard_rule(
-      "a cutting is in only one box, only once, and as it's listed",
-      rules.contents_are_claimed(before, after),
-    )
-    checks.guard_rule("a claimed cutting is in its box", rules.no_cutting_is_lost(before, after))
+    cutting_rules.check_rows(before, after, edit checks)
+    box_rules.check_rows(before, after, edit checks)
+    shipment_rules.check_rows(before, after, edit checks)
 
-    has_address =
-      after.boxes.all_new_values(before.boxes, box => box.buyer_id, id => after.addresses.has(id))
-    kept_has_address = checks.keeps_rule("every box has an address to go to", has_address)
-    proved require kept_has_address
-
-    kept_in_box = checks.keeps_rule(
-      "a cutting doesn't change while it's in a box",
-      rules.claimed_cuttings_stay(before, after),
-    )
-    proved require kept_in_box
-
-    kept_one_open =
-      checks.keeps_rule("a buyer has at most one open box", rules.one_open_box_each(before, after))
-    proved require kept_one_open
-
-    kept_shipments = checks.keeps_rule(
-      "a box has a shipment if it's being packed or has shipped, and only then",
-      rules.shipments_match_boxes(before, after),
-    )
-    proved require kept_shipments
-
-    // At a start `before` is empty. This gives the proof in `rules` a valid state to begin from.
-    checks.guard_rule(
-      "the stored rows agree",
-      before.cuttings.size() > 0 or rules.all_rows_agree(after),
-    )
+    // The prover only takes those functions' `proved require` lines on to each mutation if this one
+    // has such a line too. Otherwise it asks them of any two States at all.
+    proved require true
   }
 }

@@ -304,7 +304,7 @@ test "not even the maker can join someone else's box to their own" {
   expect before.boxes.update("closed", box => { box.buyer_id = "bo" })
   var after = copy before
   force_join(edit after, "closed", "open", items_of("closed"))
-  expect not rules.claims_are_as_listed(before, after, march(3))
+  expect not box_rules.claims_are_as_listed(before, after, march(3))
 }
 
 test "a cutting is in only one box, only once, and as it's listed" {
@@ -320,14 +320,14 @@ test "a cutting is in only one box, only once, and as it's listed" {
 
 test "a start's check finds a cutting that's in two boxes, in none, or too large to sell" {
   var db = sample_state()
-  expect rules.all_rows_agree(db)
+  expect cutting_rules.all_rows_agree(db)
   match each(1, 2, 3) {
     1 => force_in(edit db, "new", claimed_today("shipped 1"), buyer_id: "bo")
     2 => set_status(edit db, "fern", :claimed("open"))
     else => db.cuttings.put("tree", Cutting { details: Details { ..plant, space: 25 } })
   }
 
-  expect not rules.all_rows_agree(db)
+  expect not cutting_rules.all_rows_agree(db)
 }
 
 test "a cutting doesn't change while it's in a box" {
@@ -418,7 +418,7 @@ test "an entry is its buyer's to read, and is never edited or removed, but only 
   set_entries(edit struck, [Entry { ..paid, is_struck_out: true }])
   var restored = copy struck
   set_entries(edit restored, [paid])
-  expect not rules.entries_stay(struck, restored)
+  expect not money_rules.entries_stay(struck, restored)
 }
 
 test "only the maker can give an allowance or strike out an entry" {
