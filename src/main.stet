@@ -14,7 +14,8 @@ import server/private_rows
 import server/saved_state
 import ./access
 import ./debts  // so that it's proved
-import ./letters
+import ./old_letters
+import ./outbox
 import ./people
 import ./privacy  // so that it's proved
 import ./references
@@ -27,7 +28,7 @@ import ./state { database }
 claim never uses private_rows.read_as except [
   access.open_private,
   state.State.rules,
-  letters.send_all,
+  outbox.send_all,
 ]
 
 fn main() {
@@ -40,7 +41,7 @@ fn main() {
     // After a deploy, a returning visitor then downloads only what has changed in the scripts.
     earlier_pages.remember(edit page, database.upload_folder().path)
     references.give_to_everyone()
-    letters.adopt_old_letters()
+    old_letters.move_to_outbox()
     people.add_first_admin()
 
     // Up to four cores serve requests. They share what's provided above, and each has its own

@@ -8,6 +8,7 @@ import ./access
 import ./account { name_of }
 import ./balance { Balance }
 import ./letters
+import ./outbox
 import ./roles { Role }
 import ./state { database, Remark, State, staff_owner }
 import ./statements { Statement, balance_of, statement }
@@ -136,7 +137,7 @@ export mutation record(
   remark = Remark { made_by: tx.user_id, note }
   db.remarks.insert((buyer_id, ledger.entries.size), Private(staff_owner, remark))
   letter = letters.recorded(db, tx, staff, buyer_id, entry)
-  letters.post(edit db.outbox, edit tx, buyer_id, letter)
+  outbox.post(edit db.outbox, edit tx, buyer_id, letter)
 }
 
 const changed_entries = "This buyer's entries have changed since you opened this form, so nothing was recorded. Check that yours isn't among them before you send it again."
@@ -189,5 +190,5 @@ export mutation strike_out(
 
   db.ledgers.put(buyer_id, Private(buyer_id, mended))
   letter = letters.struck_out(db, tx, staff, buyer_id, entry)
-  letters.post(edit db.outbox, edit tx, buyer_id, letter)
+  outbox.post(edit db.outbox, edit tx, buyer_id, letter)
 }

@@ -6,7 +6,7 @@ import ./account
 import ./account_mail
 import ./addresses
 import ./boxes
-import ./letters
+import ./outbox
 import ./payments
 import ./people
 import ./photos
@@ -43,7 +43,7 @@ pub fn add(edit router: backend.Router) {
   backend.add_sign_out(edit router, database)
   router.background(() => account_mail.send_codes(database))
   router.background(() => account_mail.send_links(database))
-  router.background(() => letters.send_all())
+  router.background(() => outbox.send_all())
 }
 
 // Says who sent each request.

@@ -9,6 +9,7 @@ import ./access
 import ./account
 import ./boxes { ShownBox, item_in, remove_from, unshipped }
 import ./letters
+import ./outbox
 import ./roles { Role }
 import ./state { database, SavedBox, Shipment, State }
 import ./statements
@@ -223,7 +224,7 @@ export mutation mark_shipped(
   db.boxes.put(id, SavedBox { ..box, stage: :shipped(db.today(tx.now)), is_billed: true })
   db.shipments.put(id, Private(box.buyer_id, Shipment { address: current.address, tracking }))
   letter = letters.shipped(db, tx, staff, box, tracking)
-  letters.post(edit db.outbox, edit tx, box.buyer_id, letter)
+  outbox.post(edit db.outbox, edit tx, box.buyer_id, letter)
 }
 
 const changed_box =
@@ -265,6 +266,6 @@ export mutation take_out(
   item = item_in(box, cutting_id)
   remove_from(edit db, box_id, box, cutting_id)
   letter = letters.taken_out(db, tx, staff, box, item)
-  letters.post(edit db.outbox, edit tx, box.buyer_id, letter)
+  outbox.post(edit db.outbox, edit tx, box.buyer_id, letter)
   box.stage is :packing(_) and db.boxes.has(box_id)
 }

@@ -101,6 +101,7 @@ pub Letter is Json { is_saved = true }
 // `mail_key` is the same at every try, so that a mailbox can hide a second copy.
 pub data Unsent { letter: Letter, mail_key: Text }
 
+// By the buyer's id, and a number that's higher than those of their earlier letters here.
 pub type Outbox = store.Table<(Text, Int), Private<Unsent>>
 
 pub type State {
@@ -123,8 +124,7 @@ pub type State {
   // By the buyer's id, and the entry's position in their ledger.
   pub remarks: store.Table<(Text, Int), Private<Remark>> = store.Table(),
 
-  // By the buyer's id, and a number that's higher than those of their earlier letters here.
-  pub outbox: store.Table<(Text, Int), Private<Unsent>> = store.Table(),
+  pub outbox: Outbox = store.Table(),
 }
 
 pub State is store.Tables
