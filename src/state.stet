@@ -200,11 +200,14 @@ pub State is saved_state.Stored {
   // These run after every change too, and a new release tests them on the rows that it starts with.
   fn invariants(before: State, after: State, edit checks: saved_state.Checks) {
     cutting_rules.check_rows(before, after, edit checks)
-    box_rules.check_rows(before, after, edit checks)
     shipment_rules.check_rows(before, after, edit checks)
 
-    // The prover only takes those functions' `proved require` lines on to each mutation if this one
-    // has such a line too. Otherwise it asks them of any two States at all.
-    proved require true
+    // One rule has to be named here. A function with no `proved require` of its own must prove
+    // those of the functions that it calls, and can't leave them to each mutation.
+    at_most_one_is_open = checks.keeps_rule(
+      "a buyer has at most one open box",
+      box_rules.one_open_box_each(before, after),
+    )
+    proved require at_most_one_is_open
   }
 }

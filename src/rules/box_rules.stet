@@ -1,6 +1,6 @@
 // The rules about boxes: who may change one at each stage, and how a cutting enters or leaves it.
 import time { Date }
-import server/saved_state { Checks, Tx }
+import server/saved_state { Tx }
 import ../../share/parcel { Item }
 import ../state { SavedBox, State }
 import ./common { is_being_packed, is_maker, is_staff }
@@ -46,10 +46,13 @@ pub fn check_change(before: State, after: State, edit tx: Tx, today: Date) {
   proved require cutting_enters_as_listed
 }
 
-pub fn check_rows(before: State, after: State, edit checks: Checks) {
-  at_most_one_is_open =
-    checks.keeps_rule("a buyer has at most one open box", one_open_box_each(before, after))
-  proved require at_most_one_is_open
+// "A buyer has at most one open box". `State.invariants` applies this one itself, and says why.
+pub fn one_open_box_each(before: State, after: State) -> Bool {
+  after.boxes.all_changes(before.boxes, (_, old_box, new_box) => {
+    box = new_box else return true
+    was_open = old_box?.stage == :open and old_box?.buyer_id == box.buyer_id
+    box.stage is not :open or was_open or after.boxes.count_by(it => it.open_for, box.buyer_id) <= 1
+  })
 }
 
 fn shipped_boxes_stay(before: State, after: State) -> Bool {
@@ -145,12 +148,4 @@ fn was_on_offer(before: State, item: Item, today: Date) -> Bool {
     and item.space == cutting.details.space
     and item.claimed_on == today
     and today.plus_days(cutting.details.wait_days) == item.deadline
-}
-
-fn one_open_box_each(before: State, after: State) -> Bool {
-  after.boxes.all_changes(before.boxes, (_, old_box, new_box) => {
-    box = new_box else return true
-    was_open = old_box?.stage == :open and old_box?.buyer_id == box.buyer_id
-    box.stage is not :open or was_open or after.boxes.count_by(it => it.open_for, box.buyer_id) <= 1
-  })
 }
