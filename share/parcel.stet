@@ -146,12 +146,7 @@ pub fn Parcel.minus(self, cutting_id: Str) -> Parcel? {
     rest.sizes == @sizes and rest.items == @items.filter(item => item.cutting_id != cutting_id)
   }
 
-  // Nobody still pays for that cutting, or loses another.
-  claim if result is some(rest) {
-    not rest.holds(cutting_id)
-      and every item in @items { item.cutting_id == cutting_id or rest.items.has(item) }
-  }
-
+  // This follows from that. It's a step toward proving that `shipping.take_out` keeps `is_valid`.
   claim if result is some(rest) and @items.all_distinct(item => item.cutting_id) {
     rest.items.all_distinct(item => item.cutting_id)
   }

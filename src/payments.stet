@@ -116,6 +116,8 @@ export mutation record(
         == Private(staff_owner, Remark { made_by: tx.user_id, note })
   }
 
+  // These are also steps toward the rules in rules/, whose proofs know this mutation only by its
+  // claims. They follow the code of the other three that post a letter, so those needn't say so.
   claim db.ledgers.differs_only_at(was.ledgers, whose)
   claim db.remarks.differs_only_at(was.remarks, (whose, had.size))
   claim if succeeds { was.remarks.row((whose, had.size)) is none }

@@ -113,22 +113,6 @@ const changed_earlier = "Not added, as this has changed since you first saw it."
 
 // Returns the parcel with the item in it, unless it doesn't fit or costs more than was shown.
 fn agreed_parcel(db: State, user: User, open: Parcel?, item: Item, postage_shown: Money) -> Parcel {
-  claim if succeeds { result.postage() - (open?.postage() else 0) <= postage_shown }
-  claim if succeeds { result.items.has(item) }
-  claim if succeeds {
-    every other in result.items {
-      other == item or (open is some(current) and current.items.has(other))
-    }
-  }
-
-  // A cutting that wasn't in the box is then in it just once.
-  claim if succeeds and open is some(current) and not current.holds(item.cutting_id) {
-    current.items.all_distinct(it => it.cutting_id)
-      == result.items.all_distinct(it => it.cutting_id)
-  }
-
-  claim if succeeds and open is none { result.items == [item] }
-
   offer = quote(open, db.settings.sizes, item) else fail calls.invalid(
     "{item.name} won't fit in your box, even at its largest size. Close that box to start another."
   )

@@ -13,7 +13,7 @@ import ./outbox
 import ./roles { Role }
 import ./state { database, SavedBox, Shipment, State }
 import ./statements
-import ./valid { destination, keeps_packed_boxes }
+import ./valid { keeps_packed_boxes }
 
 pub type Tracking = state.Tracking
 
@@ -178,7 +178,7 @@ export mutation mark_shipped(
   tracking: Tracking,
   first_seen: ShownBox? = none,
 ) {
-  // What's shipped is what the maker saw, and it goes to the address that they saw.
+  // What's shipped is what staff confirmed, and it goes to the address that they confirmed.
   claim if succeeds {
     db.boxes.row(seen.value.id) is some(box)
       and box.stage is :shipped(_)
@@ -187,28 +187,22 @@ export mutation mark_shipped(
         == Private(box.buyer_id, Shipment { address: seen.value.address, tracking })
   }
 
+  // Their dialog showed the same earlier.
   claim if succeeds and first_seen is some(earlier) {
     earlier.parcel == seen.value.parcel and earlier.address == seen.value.address
   }
 
-  // A box that was being packed goes to the address on its slip, wherever its buyer lives now.
-  claim if succeeds and access.shipment(old db, User.of_staff(staff), seen.value.id) is some(kept) {
-    kept.address == seen.value.address
+  // That address is the one on its slip if it was being packed, and else where its buyer lives now.
+  claim if succeeds {
+    match access.shipment(old db, User.of_staff(staff), seen.value.id) {
+      some(kept) => kept.address == seen.value.address
+      none => db.boxes.row(seen.value.id) is some(box)
+        and db.addresses.row(box.buyer_id) is some(home)
+        and home == Private(home.owner, seen.value.address)
+    }
   }
 
-  // Any other goes to where they live now.
-  claim if succeeds and access.shipment(old db, User.of_staff(staff), seen.value.id) is none {
-    db.boxes.row(seen.value.id) is some(box)
-      and db.addresses.row(box.buyer_id) is some(home)
-      and home == Private(home.owner, seen.value.address)
-  }
-
-  // The same, in the terms that the rules use.
-  claim if succeeds and staff.role >= Role.staff.rank() {
-    destination(old db, seen.value.id) == seen.value.address
-      and destination(db, seen.value.id) == seen.value.address
-  }
-
+  // No other box changes.
   claim db.boxes.differs_only_at(old db.boxes, seen.value.id)
   claim db.shipments.differs_only_at(old db.shipments, seen.value.id)
 

@@ -1,7 +1,6 @@
 // What's true of all the saved rows together. state.stet proves that every mutation keeps it true,
 // and checks it on the rows that a new release starts with.
 import server/private_rows
-import ../share/address { Address }
 import ../share/ledger { Entry }
 import ./state { Outbox, SavedBox, State }
 
@@ -50,16 +49,6 @@ pub spec fn entries_of(db: State, buyer_id: Text) -> [Entry] {
   row.read(private_rows.read_as(row.owner))?.entries else []
 }
 
-// The address that the box's shipment has, or else its buyer's.
-pub spec fn destination(db: State, box_id: Text) -> Address? {
-  if db.shipments.row(box_id) is some(sent) {
-    return sent.read(private_rows.read_as(sent.owner))?.address
-  }
-
-  home = try db.addresses.row((try db.boxes.row(box_id)).buyer_id)
-  copy home.read(private_rows.read_as(home.owner))
-}
-
 // No entry has changed, and nor has which boxes are being packed or have shipped, or what's in
 // them. debts.stet proves that each of those then owes what it did. A buyer's mutations each claim
 // this.
@@ -73,7 +62,8 @@ pub spec fn keeps_debts(before: State, after: State) -> Bool {
 
 spec fn is_locked(box: SavedBox?) -> Bool { box?.stage is some(:packing(_) | :shipped(_)) }
 
-// Any letter that has been added is its buyer's, and the others are as they were.
+// Any letter that has been added is its buyer's, and the others are as they were. Whatever claims
+// this does so as a step toward the rule in rules/letter_rules.stet.
 pub spec fn only_adds_letters(before: Outbox, after: Outbox) -> Bool {
   every key: (Text, Int) {
     after.row(key) == before.row(key)
