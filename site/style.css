@@ -159,7 +159,7 @@ fieldset[name=code] { display: contents }
 .balance { display: grid; gap: .4rem; max-width: 22rem }
 .notes .balance { margin-bottom: .75rem }
 .balance small { display: block }
-.standing { margin: 0; font-family: var(--font-heading); font-size: 1.5rem; font-weight: 700 }
+.bottom-line { margin: 0; font-family: var(--font-heading); font-size: 1.5rem; font-weight: 700 }
 
 @media screen {
   .print-only { display: none }

@@ -93,7 +93,7 @@ test "a buyer is sent their entries without the notes or who made them, and noth
 
 // The balance, the boxes and the money, which Ann's screen and the staff's have to agree on.
 fn anns_sums() -> List<Text> {
-  (ann, maker, sums) = (signed_in("ann"), signed_in("admin"), css(".standing, .balance dd"))
+  (ann, maker, sums) = (signed_in("ann"), signed_in("admin"), css(".bottom-line, .balance dd"))
   hers = ann.open_tab("/boxes/balance").texts(sums)
   expect maker.open_tab("/payments/{id_of(maker, "ann")}").texts(sums) == hers
   hers

@@ -3,7 +3,7 @@ import test_tabs { BrowserTab, css, open_blank_tab }
 import server/scenarios { TestClient, becomes_true, wait }
 import ./fixtures {
   account_for, buyer_with_box, claiming, id_of, invited, marking_shipped, newest_box, orchid, pay,
-  recording, reference_of, sign_in_by_form, signed_in, standing_of,
+  recording, reference_of, sign_in_by_form, signed_in, balance_line_of,
 }
 import ./main { play }
 
@@ -49,7 +49,7 @@ test "a form's amount doesn't follow a box that grows, and is read as it's shown
     ann.send(claiming(orchid()))
     wait(3s)
     tab.click("Record payment")
-    expect standing_of(ann) == "owes 23.00, credit 0.00 [23.00 of 32.00]"
+    expect balance_line_of(ann) == "owes 23.00, credit 0.00 [23.00 of 32.00]"
   })
 }
 
@@ -89,7 +89,7 @@ test "of two who enter one transfer, the second is told, and can still enter ano
     wait(1s)
     second.type(amount, "2")
     second.click("Record payment")
-    expect standing_of(ann) == "owes 0.00, credit 2.00 [0.00 of 9.00]"
+    expect balance_line_of(ann) == "owes 0.00, credit 2.00 [0.00 of 9.00]"
   })
 }
 
@@ -115,15 +115,15 @@ test "the maker gives an allowance and strikes out mistakes, which a helper isn'
 
     tab = maker.open_tab("/shipping/{newest_box(ann).id}")
     tab.click("Entries for ann")
-    for (what, standing) in [
+    for (what, balance) in [
       ("payment of $90.00", "Paid up"),
       ("refund of $81.00", "In credit $81.00"),
       ("payment of $90.00", "Owes $9.00"),
     ] {
       tab.click("Strike out the {what} on Mar 1, 2027")
       tab.click("Strike it out")
-      expect tab.texts(css(".standing")) == [standing]
-      expect tab.has_text(css("body"), "That can't be struck out") == (standing == "Paid up")
+      expect tab.texts(css(".bottom-line")) == [balance]
+      expect tab.has_text(css("body"), "That can't be struck out") == (balance == "Paid up")
     }
 
     tab.click("Give an allowance")

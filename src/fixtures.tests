@@ -226,7 +226,7 @@ pub fn striking_out(name: Str, position: Int) -> ExportCall<()> {
 pub fn owed_by(person: TestClient) -> Money { person.send(Server.statements.mine()).balance.owed }
 
 // Someone's balance, and then what each box owes, in the order that money covers them.
-pub fn standing_of(person: TestClient) -> Text {
+pub fn balance_line_of(person: TestClient) -> Text {
   balance = person.send(Server.statements.mine()).balance
   boxes = balance.shares.map(it => "{it.owed} of {it.bill.total}").join(", ")
   "owes {balance.owed}, credit {balance.credit} [{boxes}]"

@@ -48,7 +48,7 @@ fn line(db: State, label: Str, amount: Money) -> Text { "{label}: {price(db, amo
 
 fn price(db: State, amount: Money) -> Text { "{amount} {db.settings.currency.code}" }
 
-fn standing(db: State, staff: Staff, buyer_id: Str) -> Text {
+fn balance_lines(db: State, staff: Staff, buyer_id: Str) -> Text {
   theirs = statement(db, User.of_staff(staff), buyer_id)
   (owed, credit) = (theirs.balance.owed, theirs.balance.credit)
   if credit > 0 { return "You're {price(db, credit)} in credit.\n" }
@@ -62,7 +62,7 @@ fn standing(db: State, staff: Staff, buyer_id: Str) -> Text {
 }
 
 fn written(db: State, tx: Tx, staff: Staff, buyer_id: Str, subject: Str, news: Str) -> Letter {
-  text = "{news}\n{standing(db, staff, buyer_id)}"
+  text = "{news}\n{balance_lines(db, staff, buyer_id)}"
   to = tx.members.get(buyer_id)?.name else panic("a buyer's account is never removed")
   Letter { to, shop_name: db.settings.name, subject, text }
 }

@@ -12,7 +12,7 @@ import ../share/sizes { BoxSize, Sizes }
 import ./boxes { ShownBox }
 import ./fixtures {
   as_stocked, buyer, claiming, invited, listed, marking_shipped, move_to, recording, signed_in,
-  standing_of, striking_out,
+  balance_line_of, striking_out,
 }
 import ./main { play }
 import ./sale { Listing }
@@ -247,7 +247,7 @@ fn Model.describe(self, box: ModelBox) -> Text {
   "{contents} {box.label()}, by {box.deadline()}, {postage}.00 of {total}.00, to {street(box.buyer, house)}"
 }
 
-fn Model.standing(self, buyer: Buyer) -> Text {
+fn Model.balance_line(self, buyer: Buyer) -> Text {
   ((owed, credit), boxes) = (@hand_out(buyer), @in_turn(buyer))
   shares = List.filled_by(boxes.size, i => "{owed[i]}.00 of {boxes[i].total()}.00").join(", ")
   "owes {owed.sum()}.00, credit {credit}.00 [{shares}]"
@@ -366,7 +366,7 @@ fn Sale.expect_to_match(self, model: Model) -> List<ShownBox> {
     mine = @buyers[who].send(Server.boxes.mine())
     expected = model.boxes.filter(box => box.buyer == who).reversed()
     expect mine.map(describe) == expected.map(box => model.describe(box))
-    expect standing_of(@buyers[who]) == model.standing(who)
+    expect balance_line_of(@buyers[who]) == model.balance_line(who)
     balance = @buyers[who].send(Server.statements.mine()).balance
     expect "{balance.billed} {balance.money}"
       == "{expected.sum(box => box.total())}.00 {model.money(who)}.00"

@@ -2,7 +2,7 @@ import server/scenarios { checkpoint, kill, start, wait }
 import ./boxes
 import ./fixtures {
   account_for, buyer, buyer_with_box, change_settings, claiming, id_of, invited, joined, listed,
-  marking_shipped, move_to, newest_box, orchid, pay, recording, signed_in, standing_of,
+  marking_shipped, move_to, newest_box, orchid, pay, recording, signed_in, balance_line_of,
   start_packing_for, striking_out,
 }
 import ./main { play, play_from_before_payments }
@@ -16,21 +16,21 @@ test "a paid box owes again as it grows, and credit outlives it and goes toward 
   play(() => {
     (ann, (helper, _), fern, dear) =
       (buyer("ann"), invited("sam", :staff), listed("Fern"), orchid())
-    expect standing_of(ann) == "owes 0.00, credit 0.00 []"
+    expect balance_line_of(ann) == "owes 0.00, credit 0.00 []"
     ann.send(claiming(fern))
-    expect standing_of(ann) == "owes 9.00, credit 0.00 [9.00 of 9.00]"
+    expect balance_line_of(ann) == "owes 9.00, credit 0.00 [9.00 of 9.00]"
     helper.send(recording("ann", :payment, 9))
-    expect standing_of(ann) == "owes 0.00, credit 0.00 [0.00 of 9.00]"
+    expect balance_line_of(ann) == "owes 0.00, credit 0.00 [0.00 of 9.00]"
     ann.send(claiming(dear))
-    expect standing_of(ann) == "owes 23.00, credit 0.00 [23.00 of 32.00]"
+    expect balance_line_of(ann) == "owes 23.00, credit 0.00 [23.00 of 32.00]"
     ann.send(Server.boxes.put_back(newest_box(ann).id, dear.id))
-    expect standing_of(ann) == "owes 0.00, credit 0.00 [0.00 of 9.00]"
+    expect balance_line_of(ann) == "owes 0.00, credit 0.00 [0.00 of 9.00]"
     ann.send(Server.boxes.put_back(newest_box(ann).id, fern.id))
-    expect standing_of(ann) == "owes 0.00, credit 9.00 []"
+    expect balance_line_of(ann) == "owes 0.00, credit 9.00 []"
     expect change_settings(it => it.currency = :eur) fails e
       and e.message == "The currency can't change now that money has been recorded in it."
     ann.send(claiming(listed("Moss")))
-    expect standing_of(ann) == "owes 0.00, credit 0.00 [0.00 of 9.00]"
+    expect balance_line_of(ann) == "owes 0.00, credit 0.00 [0.00 of 9.00]"
   })
 }
 
@@ -40,7 +40,7 @@ test "a refund can't exceed the credit that there is when it arrives" {
     ann.send(claiming(dear))
     pay("ann", 32)
     _ = helper.send(Server.shipping.take_out(start_packing_for(ann), dear.id))
-    expect standing_of(ann) == "owes 0.00, credit 23.00 [0.00 of 9.00]"
+    expect balance_line_of(ann) == "owes 0.00, credit 23.00 [0.00 of 9.00]"
     expect helper.send(recording("ann", :refund, 23.01)) fails e
       and e.message == "A refund can't be more than their credit, which is 23.00 USD."
 
@@ -48,7 +48,7 @@ test "a refund can't exceed the credit that there is when it arrives" {
     ann.send(claiming(listed("Moss")))
     expect helper.send(filled_in) fails e and e.message.ends_with("which is 14.00 USD.")
     helper.send(recording("ann", :refund, 14))
-    expect standing_of(ann) == "owes 0.00, credit 0.00 [0.00 of 9.00, 0.00 of 9.00]"
+    expect balance_line_of(ann) == "owes 0.00, credit 0.00 [0.00 of 9.00, 0.00 of 9.00]"
   })
 }
 
@@ -61,7 +61,7 @@ test "a dead cutting is refunded once the maker has given an allowance, which a 
     expect helper.send(recording("ann", :allowance, 4)) fails e and e.kind is :forbidden
     maker.send(recording("ann", :allowance, 4))
     helper.send(recording("ann", :refund, 4))
-    expect standing_of(ann) == "owes 0.00, credit 0.00 [0.00 of 9.00]"
+    expect balance_line_of(ann) == "owes 0.00, credit 0.00 [0.00 of 9.00]"
   })
 }
 
@@ -113,9 +113,9 @@ test "a box that shipped before there were balances is outside them, and a waiti
   play_from_before_payments(() => {
     (ann, bo) = (signed_in("ann"), signed_in("bo"))
     expect ann.send(Server.boxes.mine()).map(it => it.parcel.total()) == [25, 9]
-    expect standing_of(ann) == "owes 25.00, credit 0.00 [25.00 of 25.00]"
+    expect balance_line_of(ann) == "owes 25.00, credit 0.00 [25.00 of 25.00]"
     signed_in("admin").send(marking_shipped(newest_box(bo)))
-    expect standing_of(bo) == "owes 32.00, credit 0.00 [32.00 of 32.00]"
+    expect balance_line_of(bo) == "owes 32.00, credit 0.00 [32.00 of 32.00]"
   })
 }
 
@@ -130,7 +130,7 @@ test "the maker strikes out mistakes, which stay listed, unless refunds would th
 
     expect maker.send(striking_out("ann", 0)) fails e and e.message.contains("refunds would then")
     maker.send(striking_out("ann", 1))
-    expect standing_of(ann) == "owes 0.00, credit 81.00 [0.00 of 9.00]"
+    expect balance_line_of(ann) == "owes 0.00, credit 81.00 [0.00 of 9.00]"
     for _ in 0..2 { maker.send(striking_out("ann", 0)) }
     for position in [-1, 2] {
       expect maker.send(striking_out("ann", position)) fails e and e.kind is :not_found
@@ -138,7 +138,7 @@ test "the maker strikes out mistakes, which stay listed, unless refunds would th
 
     kill()
     start([])
-    expect standing_of(ann) == "owes 9.00, credit 0.00 [9.00 of 9.00]"
+    expect balance_line_of(ann) == "owes 9.00, credit 0.00 [9.00 of 9.00]"
     expect ann.send(Server.statements.mine()).entries.map(it => (it.amount, it.is_struck_out))
       == [(90, true), (81, true)]
   })
@@ -180,18 +180,18 @@ test "a helper can't record a payment or a refund for themselves, but the maker 
       and e.message == "You can't record a payment for yourself. Ask someone else to."
     wait(20s)
     expect since.outgoing_calls("MAIL sam@example.com").is_empty()
-    expect standing_of(sam) == "owes 9.00, credit 0.00 [9.00 of 9.00]"
+    expect balance_line_of(sam) == "owes 9.00, credit 0.00 [9.00 of 9.00]"
 
     hal.send(recording("sam", :payment, 10))
     expect sam.send(recording("sam", :refund, 1)) fails e
       and e.message == "You can't record a refund for yourself. Ask someone else to."
-    expect standing_of(sam) == "owes 0.00, credit 1.00 [0.00 of 9.00]"
+    expect balance_line_of(sam) == "owes 0.00, credit 1.00 [0.00 of 9.00]"
     maker.send(recording("sam", :refund, 1))
-    expect standing_of(sam) == "owes 0.00, credit 0.00 [0.00 of 9.00]"
+    expect balance_line_of(sam) == "owes 0.00, credit 0.00 [0.00 of 9.00]"
 
     maker.send(claiming(listed("Moss")))
     maker.send(recording("admin", :payment, 9))
-    expect standing_of(maker) == "owes 0.00, credit 0.00 [0.00 of 9.00]"
+    expect balance_line_of(maker) == "owes 0.00, credit 0.00 [0.00 of 9.00]"
   })
 }
 

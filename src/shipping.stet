@@ -17,8 +17,9 @@ import ./valid { keeps_packed_boxes }
 
 pub type Tracking = state.Tracking
 
-// `owed` is none if the box is outside its buyer's balance. It isn't part of `box`, so that a
-// payment doesn't stop the box from being shipped as it was seen.
+// A box as staff see it, with whose it is. `owed` is none if the box is outside its buyer's
+// balance. It isn't part of `box`, so that a payment doesn't stop the box from being shipped as it
+// was seen.
 pub data Order {
   buyer_id: Text,
   buyer: Text,

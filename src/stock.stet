@@ -7,6 +7,7 @@ import ./access
 import ./account { name_of }
 import ./state { Cutting, State, Status }
 
+// A cutting's status as staff see it, which also tells whether its box has shipped.
 pub type Standing = on_sale | off_sale | claimed | shipped
 
 // The box that a cutting has been claimed for.

@@ -8,7 +8,7 @@ import ./boxes
 import ./fixtures {
   account_for, ann_with_two_boxes, buyer, buyer_with_box, claiming, close_with, invited, listed,
   marking_shipped, names_on_sale, newest_box, open_box_of, open_with, pay, recording, signed_in,
-  standing_of, start_packing_for, striking_out,
+  balance_line_of, start_packing_for, striking_out,
 }
 import ./main { play }
 import ./shipping
@@ -155,7 +155,7 @@ test "the maker and two helpers all enter one transfer at once, and it's recorde
       replies = tasks.map_index(staff.size, i => staff[i].post_call(call))
       expect replies.count(reply => reply.status() == 200) == 1
       expect replies.count(reply => reply.contains("entries have changed")) == 2
-      expect standing_of(ann) == "owes 0.00, credit 0.00 [0.00 of 9.00]"
+      expect balance_line_of(ann) == "owes 0.00, credit 0.00 [0.00 of 9.00]"
     })
   })
 }
@@ -169,7 +169,7 @@ test "if a refund races with striking out the payment behind it, just one succee
     simulate(only: [], () => {
       statuses = tasks.map_index(2, i => attempts[i].0.post_call(attempts[i].1).status())
       expect statuses.count(it => it == 200) == 1 and statuses.all(it => it < 500)
-      expect standing_of(ann) == "owes 0.00, credit 0.00 []"
+      expect balance_line_of(ann) == "owes 0.00, credit 0.00 []"
     })
   })
 }
@@ -181,7 +181,7 @@ test "a payment is saved once, even if the server crashes or its disk fails" {
     same_call = signed_in("admin").with_header("idempotency-key", "first-payment")
     _ = simulate(() => same_call.post_call(call))
     same_call.send(call)
-    expect standing_of(ann) == "owes 0.00, credit 0.00 [0.00 of 9.00]"
+    expect balance_line_of(ann) == "owes 0.00, credit 0.00 [0.00 of 9.00]"
     expect account_for("ann").remarks.map(it => it.note) == ["seen on statement"]
   })
 }

@@ -2,7 +2,7 @@
 import ../../src/boxes
 import ../../src/shop
 import ../../src/statements
-import ./balance_views { EntryTable, HowToPay, Standing }
+import ./balance_views { EntryTable, HowToPay, BalanceSummary }
 import ./layout { Narrow }
 
 view BalanceScreen() at "/boxes/balance" in Narrow {
@@ -14,7 +14,7 @@ view BalanceScreen() at "/boxes/balance" in Narrow {
   <h1>"Your balance"</h1>
   <div class="card fields notes">
     <div>
-      <Standing balance={@statement.balance} shop={@shop}/>
+      <BalanceSummary balance={@statement.balance} shop={@shop}/>
       <small class="muted">
         "A transfer shows here once the shop has recorded it. Any credit goes toward your next box."
       </small>

@@ -17,9 +17,9 @@ pub fn owed_on(statement: Statement, box_id: Str) -> Money? {
 }
 
 // A balance, and the two sums that it can be checked against.
-pub view Standing(balance: Balance, shop: Shop) {
+pub view BalanceSummary(balance: Balance, shop: Shop) {
   <div class="balance">
-    <p class="standing">{words.standing(balance.owed, balance.credit, shop)}</p>
+    <p class="bottom-line">{words.balance(balance.owed, balance.credit, shop)}</p>
     <dl class="receipt">
       <div>
         <dt>"Boxes that count " <small class="muted">"Their cuttings and postage"</small></dt>

@@ -33,7 +33,7 @@ view BoxesScreen() at "/boxes" in Wide {
     <h1>"My boxes"</h1>
     <a class="button" href="/boxes/balance">
       <Icon name={icons.wallet}/>
-      "Your balance: {words.standing(@statement.balance.owed, @statement.balance.credit, @shop)}"
+      "Your balance: {words.balance(@statement.balance.owed, @statement.balance.credit, @shop)}"
     </a>
   </header>
   if @open is some(box) {

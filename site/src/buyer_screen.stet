@@ -7,7 +7,7 @@ import ../../share/money { Money }
 import ../../src/account
 import ../../src/payments { Revision }
 import ../../src/shop
-import ./balance_views { EntryTable, Standing }
+import ./balance_views { EntryTable, BalanceSummary }
 import ./layout { Field, Wide }
 import ./words
 
@@ -79,7 +79,7 @@ view BuyerScreen(id: Text) at "/payments/{id}" in Wide {
       </div>
     }
   </header>
-  <Standing balance={@balance} shop={@shop}/>
+  <BalanceSummary balance={@balance} shop={@shop}/>
   if @open is some(open) {
     // allow(unchecked-edit): This adds an entry, and replaces nothing.
     <form class="card entry-form" on.submit={await record(form)}>

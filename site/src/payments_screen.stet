@@ -54,7 +54,7 @@ view PaymentsScreen(edit search: Text = "") at "/payments" in Wide {
           "email" => <span>
             "{row.email} " <span class="reference muted">{row.reference}</span>
           </span>
-          "owed" => "{words.standing(row.owed, row.credit, @shop)}"
+          "owed" => "{words.balance(row.owed, row.credit, @shop)}"
           else => "{@table.cell_text(row, field)}"
         }
       }

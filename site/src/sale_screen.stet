@@ -9,17 +9,18 @@ import ./layout { Wide }
 import ./listing_card { ListingCard }
 import ./offers { AddressQuestion, Offer, Request }
 
-table Order | label: Str {
-  newest    | "Newest first"
-  cheapest  | "Cheapest first"
-  smallest  | "Smallest first"
-  hardiest  | "Longest wait first"
+table Sorting | label: Str {
+  newest      | "Newest first"
+  cheapest    | "Cheapest first"
+  smallest    | "Smallest first"
+  hardiest    | "Longest wait first"
 }
 
+// These parameters' names are in the address, as in `/?order=cheapest`.
 view SaleScreen(
   edit search: Text = "",
   edit kind: Kind? = none,
-  edit order: Order = :newest,
+  edit order: Sorting = :newest,
   edit only_fitting: Bool = false,
 ) at "/" in Wide {
   live me = await Server.account.me()
@@ -28,7 +29,7 @@ view SaleScreen(
   live open = await Server.sale.my_parcel()
   live fitting = offers.that_fit(@listings, @open, @shop)
   live offered = if @only_fitting and @open is not none { @fitting } else { @listings }
-  live shown = in_order(@offered.filter(it => matches(it, @search, @kind)), @order)
+  live shown = sorted(@offered.filter(it => matches(it, @search, @kind)), @order)
   live claims = offers.claiming(@listings, @shown, @open, @shop)
 
   // A first claim waits here while the buyer gives their address. Leaving the screen drops it.
@@ -54,7 +55,7 @@ view SaleScreen(
           }
         </div>
       } else {
-        <Filters search={edit @search} kind={edit @kind} order={edit @order}>
+        <Filters search={edit @search} kind={edit @kind} sorting={edit @order}>
           if @open is not none {
             <label>
               <input type="checkbox" role="switch" checked={edit @only_fitting}/>
@@ -86,15 +87,15 @@ view SaleScreen(
   <AddressQuestion waiting={edit @waiting} claims={@claims}/>
 }
 
-view Filters(edit search: Text, edit kind: Kind?, edit order: Order, children: view()) {
+view Filters(edit search: Text, edit kind: Kind?, edit sorting: Sorting, children: view()) {
   <div class="filters">
     <input type="search" aria-label="Search" placeholder="Search cuttings" value={edit @search}/>
     <select aria-label="Kind" value={edit @kind}>
       <option value="">"All kinds"</option>
       for choice in Kind.all { <option value={choice.name}>{choice.label}</option> }
     </select>
-    <select aria-label="Order" value={edit @order}>
-      for choice in Order.all { <option value={choice.name}>{choice.label}</option> }
+    <select aria-label="Order" value={edit @sorting}>
+      for choice in Sorting.all { <option value={choice.name}>{choice.label}</option> }
     </select>
     children()
   </div>
@@ -107,8 +108,8 @@ fn matches(listing: Listing, search: Str, kind: Kind?) -> Bool {
 }
 
 // The server sends the newest first, and a sort keeps that order among equals.
-fn in_order(listings: List<Listing>, order: Order) -> List<Listing> {
-  match order {
+fn sorted(listings: List<Listing>, sorting: Sorting) -> List<Listing> {
+  match sorting {
     :newest => listings
     :cheapest => listings.sorted_by(it => it.details.price)
     :smallest => listings.sorted_by(it => it.details.space)

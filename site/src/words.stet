@@ -8,7 +8,7 @@ import ../../src/shop { Shop }
 
 pub fn price(amount: Money, shop: Shop) -> Text { locale.money(amount, shop.currency.code) }
 
-pub fn standing(owed: Money, credit: Money, shop: Shop) -> Text {
+pub fn balance(owed: Money, credit: Money, shop: Shop) -> Text {
   if owed > 0 { return "Owes {price(owed, shop)}" }
   if credit > 0 { "In credit {price(credit, shop)}" } else { "Paid up" }
 }
