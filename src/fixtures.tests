@@ -11,7 +11,6 @@ import server/scenarios {
 }
 import ../share/address { Address }
 import ../share/cutting { Details, Kind, Name, Space, WaitDays }
-import ../share/joining { anyone_may_join }
 import ../share/ledger { Amount, EntryKind }
 import ../share/money { Money, Price }
 import ../share/shop_settings { Settings }
@@ -37,7 +36,6 @@ pub fn signed_in(name: Str) -> TestClient {
 }
 
 pub fn joined(name: Str) -> TestClient {
-  if not anyone_may_join { return invited(name).0 }
   since = checkpoint()
   _ = post_join(name, none)
   as_user(name).with_login(post_join(name, mailed_code(name, since)))
@@ -57,11 +55,6 @@ pub fn mailed_code(name: Str, since: Checkpoint) -> Text {
 }
 
 pub fn join_by_form(tab: BrowserTab, name: Str) {
-  if not anyone_may_join {
-    _ = invited(name)
-    return sign_in_by_form(tab, name, "a-password")
-  }
-
   tab.click("Create an account")
   tab.type("Email", "{name}@example.com")
   tab.type("Name", name)
