@@ -1,4 +1,4 @@
-// What the maker says about a cutting when they list it.
+// What staff say about a cutting when they list it.
 import ./money { Price }
 
 // A form shows the message that follows each `where`.

@@ -57,7 +57,7 @@ export query mine(user: User, db: State) -> List<ShownBox> {
 
 export query payment_note(_user: User, db: State) -> Text { db.settings.payment_note }
 
-// Tells the maker that the box can go now. The buyer's next claim starts a new one.
+// Tells staff that the box can go now. The buyer's next claim starts a new one.
 export mutation close(user: User, edit db: State, id: Text) {
   claim keeps_packed_boxes(old db, db)
   claim keeps_debts(old db, db)

@@ -2,10 +2,10 @@
 import server/scenarios
 import ./fixtures { joined }  // so that stet eval has it
 
-// Starts the server and runs a scene. Put any settings that the server needs here, as in "LIMIT=5".
+// Starts the server and runs a scene.
 pub fn play(scene: fn()) { play_on([], scene) }
 
-// The last release without payments saved these files on March 1. Ann has a box of $9 that has
+// A release from before payments saved these files on March 1. Ann has a box of $9 that has
 // shipped, and an open one of $25. Bo has a closed one of $32, and Cy has none.
 const old_head: [u8] = embed "../test/before_payments/state.0"
 const old_log: [u8] = embed "../test/before_payments/state.1"
@@ -18,7 +18,7 @@ pub fn play_from_before_payments(scene: fn()) {
   )
 }
 
-// The last release without an outbox was killed during a mail outage. Ann's box of $9 had shipped,
+// A release from before the outbox was killed during a mail outage. Ann's box of $9 had shipped,
 // and then a payment of $90 was recorded and struck out. Bo had paid $1, whose email was refused
 // for good, and then $2.
 const outage_log: [u8] = embed "../test/before_outbox/state.0"

@@ -1,7 +1,7 @@
 // Proves that what a buyer is told doesn't depend on anyone else's address, shipment, box,
 // reference or entries, or on any remark. A box says who claimed a cutting, so that's hidden too.
-// Each function makes a call twice, with and
-// without a secret, and compares the replies or the refusals. Nothing calls this code.
+// Each function makes a call twice, with and without a secret, and compares the replies or the
+// refusals. Nothing calls this code.
 import calls { Seen }
 import server/backend { Tx, User }
 import server/private_rows { Private }

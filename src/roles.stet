@@ -2,9 +2,11 @@
 // in place of `User` refuses anyone whose rank is below the staff's.
 import calls
 
+// A member is a buyer, and an admin is "the maker". Someone whose role is `staff` is a helper, and
+// elsewhere "staff" means the helpers and the maker together.
 pub type Role = member | staff | admin
 
-// The gap is for roles that you add later, since a saved rank can't change its meaning.
+// A saved rank can't change its meaning, so the gap leaves room for another role.
 pub table Role.rank(self) -> Int {
   :member => 0
   :staff  => 1

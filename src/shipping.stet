@@ -1,4 +1,4 @@
-// The maker's side of the boxes: which have to go first, packing them and marking them shipped.
+// The staff's side of the boxes: which have to go first, packing them and marking them shipped.
 import calls { Edit, Seen }
 import server/backend { Request, Staff, Tx, User }
 import server/private_rows { Private }

@@ -1,4 +1,4 @@
-// The maker's side of the cuttings: listing them, editing them and taking them off sale.
+// The staff's side of the cuttings: listing them, editing them and taking them off sale.
 import calls { Edit, Seen }
 import server/backend { Staff, Tx }
 import ../share/cutting { Details }

@@ -1,4 +1,4 @@
-// The screens on which the maker lists a cutting, and edits one.
+// The screens on which staff list a cutting, and edit one.
 import calls
 import editing { Draft }
 import form_state

@@ -1,4 +1,4 @@
-// One box, as the maker packs it. It prints as a packing slip.
+// One box, as staff pack it. It prints as a packing slip.
 import browser
 import editing { Draft }
 import icons { Icon }

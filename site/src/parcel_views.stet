@@ -1,4 +1,4 @@
-// The parts that show a box, for buyers and the maker alike.
+// The parts that show a box, for buyers and staff alike.
 import time { Date }
 import ../../share/address { Address }
 import ../../share/money { Money }

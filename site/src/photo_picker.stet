@@ -1,4 +1,4 @@
-// Where the maker gives a cutting its photo.
+// Where staff give a cutting its photo.
 import browser
 import calls
 import icons { Icon }
@@ -49,8 +49,8 @@ action set_photo(cutting_id: Text, files: List<File>) {
 
 const longest_side = 900
 
-// Redrawing a photo makes it quick to load, and drops its metadata, which may say where the maker
-// lives.
+// Redrawing a photo makes it quick to load, and drops its metadata, which may say where it was
+// taken.
 fn shrunk(file: File) -> File {
   bitmap = await window.create_image_bitmap(file)
   side = max(max(bitmap.width, bitmap.height), longest_side)

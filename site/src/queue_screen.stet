@@ -1,4 +1,4 @@
-// The boxes that the maker has yet to ship, with the most urgent first.
+// The boxes that staff have yet to ship, with the most urgent first.
 import time { Date }
 import widgets/tabs
 import widgets/toasts

@@ -1,4 +1,4 @@
-// The boxes that the maker has shipped.
+// The boxes that staff have shipped.
 import fields
 import locale
 import time { Date }

@@ -1,4 +1,4 @@
-// Every cutting that the maker has listed.
+// Every cutting that staff have listed.
 import fields
 import icons { Icon }
 import extra/data_table { DataTable, FilterOption }
