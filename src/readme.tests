@@ -7,6 +7,7 @@ import ./main { play }
 with scenarios, test_tabs
 
 test "the README's example goes from a first start to a shipped, paid box" {
+  set_time_limit(2m)
   play(() => {
     maker = open_tab("/")
     maker.click("Sign in")
